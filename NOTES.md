@@ -1,0 +1,38 @@
+# Notes
+
+## Open questions
+The brief leaves these open. Each says what the app does today.
+
+- **How much of a day makes it someone's?** More than half of its working hours, which are 9:00 to 17:00 in the project's time zone. A single cut-off time would let either side pass a whole day to the other with a minute to spare.
+- **What if the client owes one answer while another sits unread?** The day counts on both clocks. Delivery still moves, since work had stopped for the client either way.
+- **When has an answer been read?** When the studio accepts it or reopens the request. Just looking at it doesn't stop the studio's clock.
+- **Does an unread answer count if work hadn't stopped for it?** Yes. The brief makes no exception.
+- **Can a promise be renegotiated?** No. More work is a new project.
+- **What if the studio disables a client's only account while it's their turn?** Their clock runs on, since shutting out a stolen account can't wait. No new request can be posted until someone can answer it.
+
+## Rules that always hold
+### Who may see and do what
+- A visitor sees only the sign-in form. People join by invitation.
+- A client sees only the projects that they've been added to, and can't tell that any other exists.
+- Only a client on the project can answer its requests. The studio can't answer for them.
+- The studio's staff see every project. Only they start and deliver projects, choose who is on them, post, accept, reopen and withdraw requests, say whether work has stopped, and list days off.
+- An admin is staff who also gives out roles.
+
+### The record
+- Nobody can backdate anything. A request, each step in it and a delivery carry the server's time.
+- Nobody can act in another's name.
+- What's been said stays said: a request and its history are never edited or removed.
+- Only an answer can be accepted or reopened, and reopening takes a reason. An accepted or withdrawn request is closed for good.
+- The promise never changes: not its start, its number of days, its time zone or its days off.
+- A project that has requests is never deleted, and always has someone from the client on it.
+- Delivery is final, and stops both clocks.
+
+### The clock
+- A day is the client's if work had stopped for them for more than half of it.
+- Delivery moves by one working day for each of the client's days, however many blocking requests were open.
+- A request that work hasn't stopped for never moves delivery.
+- A day is the studio's if an answer sat unread for more than half of it. An unread answer never moves delivery.
+- Nothing that anyone does today changes an earlier day. Reopening a request, or saying that work has now stopped, counts from that minute on.
+
+## Other rules
+- Working days are Monday to Friday, apart from the project's days off. The first one on or after the start date is day 1.
