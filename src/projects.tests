@@ -1,9 +1,7 @@
 import server/scenarios { kill, start }
 import ./account { joined, signed_in }
 import ./main { play }
-
-// A scene starts on Monday, March 1, 2027.
-pub fn march(day: Int) -> Date { Date.of(2027, 3, day) else panic("March has no such day") }
+import ./promise { march }
 
 // Ten working days, which end on Friday, March 12.
 pub fn two_weeks(name: Name = "Brand refresh") -> NewProject {

@@ -1,8 +1,36 @@
 // What the studio promises, and the calendar that it's counted on.
-import time { Date }
+import time { Date, DayNumber }
 
 // The limit is about four years, which keeps a slip of the finger from drawing an endless strip.
 pub type DayCount = Int where 1 <= it <= 1_000, "Promise from 1 to 1,000 working days."
 
 // `zone` is the name of a time zone, such as Europe/Berlin.
 pub data Promise { start: Date, working_days: DayCount, zone: Text, days_off: List<Date> = [] }
+
+pub fn Promise.is_working_day(self, date: Date) -> Bool {
+  date.weekday() <= 5 and not @days_off.has(date)
+}
+
+// The day that delivery is due, once it has moved by `delay` working days.
+pub fn Promise.due_date(self, delay: Size) -> Date {
+  claim @is_working_day(result)
+  claim @working_days_before(result.day_number() + 1) == @working_days + delay
+
+  var day = @start.day_number(), left = @working_days + delay
+  loop {
+    invariant day >= @start.day_number()
+    invariant left > 0 and @working_days_before(day) + left == @working_days + delay
+
+    date = Date.from_day_number(day)
+    if @is_working_day(date) { left -= 1 }
+    if left == 0 { return date }
+    day += 1
+  }
+}
+
+// How many working days there are from the start up to the day with this number.
+pub spec fn Promise.working_days_before(self, day: Int) -> Int {
+  if day <= @start.day_number() { return 0 }
+  previous = DayNumber.of(day - 1) else return 0
+  @working_days_before(day - 1) + Int(@is_working_day(Date.from_day_number(previous)))
+}
