@@ -30,6 +30,8 @@ pub fn Promise.due_date(self, delay: Size) -> Date {
 
 // How many working days there are from the start up to the day with this number.
 pub spec fn Promise.working_days_before(self, day: Int) -> Int {
+  decreases max(0, day - @start.day_number())
+
   if day <= @start.day_number() { return 0 }
   previous = DayNumber.of(day - 1) else return 0
   @working_days_before(day - 1) + Int(@is_working_day(Date.from_day_number(previous)))

@@ -1,0 +1,61 @@
+// How a request passes between the two sides. The server follows these tables, and the page uses
+// them to offer only what would be allowed.
+
+pub type Side = client | studio
+pub type Stage = asked | answered | accepted | withdrawn
+
+// `is_blocking` says that work has stopped for the request.
+pub data Standing { stage: Stage, is_blocking: Bool }
+
+pub type Action = post | answer | accept | reopen | withdraw | stop_work | resume_work
+
+pub table Action.side(self) -> Side {
+  :answer => :client
+  else    => :studio
+}
+
+// Whose turn it is, or none if the request is closed.
+pub table Stage.turn(self) -> Side? {
+  :asked    => :client
+  :answered => :studio
+  else      => none
+}
+
+// Whose clock a request runs.
+pub fn Standing.held_up_by(self) -> Side? {
+  claim (result == :client) == (@stage == :asked and @is_blocking)
+  claim (result == :studio) == (@stage == :answered)
+
+  if @stage == :asked and not @is_blocking { none } else { @stage.turn() }
+}
+
+// Where the request stands after `action`, or none if that can't be done now.
+pub fn Standing.after(self, action: Action) -> Standing? {
+  // A closed request stays closed.
+  claim if @stage is :accepted | :withdrawn { result is none }
+
+  // The client can always stop their clock by answering.
+  claim if @stage == :asked and action == :answer { result?.stage == :answered }
+
+  // The studio can't be rid of an answer without accepting it or reopening the request.
+  claim if @stage == :answered and result is some(next) and next.stage != :answered {
+    action is :accept | :reopen
+  }
+
+  Standing {
+    stage: try next_stage(action, @stage, @is_blocking),
+    is_blocking: action == :stop_work or (@is_blocking and action != :resume_work),
+  }
+}
+
+pub fn Standing.allows(self, action: Action) -> Bool { @after(action) is not none }
+
+table next_stage(action: Action, stage: Stage, is_blocking: Bool) -> Stage? {
+  :answer      | :asked or :answered | _     => :answered
+  :accept      | :answered           | _     => :accepted
+  :reopen      | :answered           | _     => :asked
+  :withdraw    | :asked              | _     => :withdrawn
+  :stop_work   | :asked              | false => :asked
+  :resume_work | :asked              | true  => :asked
+  _            | _                   | _     => none
+}

@@ -1,0 +1,33 @@
+// Posts a request, and then takes each of the `steps` that's allowed.
+pub fn played(posted_at: Moment, is_blocking: Bool, steps: [(Action, Moment)]) -> Request {
+  standing = Standing { stage: :asked, is_blocking }
+  posted = Move { action: :post, standing, author_id: "sam", at: posted_at, message: "" }
+  var request = Request { title: "Logo files", posted }
+  for (action, at) in steps {
+    next = request.standing().after(action) else continue
+    author_id = if action == :answer { "cleo" } else { "sam" }
+    request.later.push(Move { action, standing: next, author_id, at, message: "Some words" })
+  }
+
+  request
+}
+
+fn waits_of(is_blocking: Bool, steps: [(Action, Minute)]) -> List<Text> {
+  request =
+    played(clock.start_of(0), is_blocking, steps.map(step => (step.0, clock.start_of(step.1))))
+  request.waits(99).map(wait => "{wait.side.name} {wait.from}-{wait.until}")
+}
+
+test "a blocking request passes from one clock to the other until it's accepted" {
+  expect waits_of(true, [(:answer, 10), (:reopen, 25), (:answer, 30), (:accept, 32)])
+    == ["client 0-10", "studio 10-25", "client 25-30", "studio 30-32"]
+}
+
+test "if work hasn't stopped, only the unread answer runs a clock" {
+  expect waits_of(false, [(:answer, 10)]) == ["studio 10-99"]
+}
+
+test "the client's clock runs from when work stops until it resumes or the request is withdrawn" {
+  expect waits_of(false, [(:stop_work, 40), (each(Action.resume_work, Action.withdraw), 50)])
+    == ["client 40-50"]
+}
