@@ -17,6 +17,10 @@ pub fn Request.latest(self) -> Move { @later.last() else @posted }
 pub fn Request.standing(self) -> Standing { @latest().standing }
 pub fn Request.is_open(self) -> Bool { @standing().stage.turn() is not none }
 
+pub fn Request.was_open_during(self, from: Minute, until: Minute) -> Bool {
+  minute_of(@posted.at) < until and (@is_open() or minute_of(@latest().at) > from)
+}
+
 // The times for which this request held things up, if nobody touches it before `until`.
 pub fn Request.waits(self, until: Minute) -> List<Wait> {
   // The client's clock only starts at a step that left work stopped for them.

@@ -1,0 +1,146 @@
+import ../share/turns { Action }
+import ./promise { march }
+import ./request { played }
+
+fn at(day: Int, hour: Int, minute: Int = 0) -> Moment {
+  march(day).start_of_day() + 1h * hour + 1m * minute
+}
+
+fn ten_days(zone: Str = "UTC") -> Promise { Promise { start: march(1), working_days: 10, zone } }
+
+fn reckoned(requests: [Request], now: Moment, promise: Promise = ten_days()) -> Timeline {
+  var numbered = Map<Int, Request>()
+  for index, request in requests { numbered[index + 1] = request }
+  reckon(promise, numbered, now)
+}
+
+table letter(kind: DayKind) -> Str {
+  :worked => "w"
+  :client => "C"
+  :studio => "S"
+  :both   => "B"
+  :off    => "-"
+  :ahead  => "."
+}
+
+fn Timeline.strip(self) -> Text { @days.map(day => Text(letter(day.kind))).join("") }
+
+test "with no requests, delivery is as promised" {
+  timeline = reckoned([], at(3, 12))
+  expect timeline.strip() == "www......." and timeline.days_used == 3
+  expect timeline.due == march(12) and timeline.promised == march(12) and timeline.next_slip is none
+}
+
+test "three blocking requests over the same days move delivery no more than one does" {
+  three = [played(at(2, 9), true, []), played(at(2, 10), true, []), played(at(3, 9), true, [])]
+  timeline = reckoned(three, at(3, 18))
+  expect timeline.strip() == "wCC........." and timeline.due == march(16)
+  expect timeline.days[1].causes.map(cause => cause.number) == [1, 2]
+  expect reckoned(three[..1], at(3, 18)).due == march(16)
+}
+
+test "the days that an answer sat unread stay the studio's when the request is reopened" {
+  request = played(at(1, 9), true, [(:answer, at(2, 10)), (:reopen, at(4, 16))])
+  timeline = reckoned([request], at(8, 18))
+  expect timeline.strip() == "CSSSCC......."
+  expect (timeline.client_days, timeline.studio_days, timeline.due) == (3, 3, march(17))
+}
+
+test "a day on which each side owes the other counts on both clocks, and moves delivery once" {
+  requests = [played(at(1, 9), true, []), played(at(1, 9), false, [(:answer, at(2, 8))])]
+  timeline = reckoned(requests, at(2, 18))
+  expect timeline.strip() == "CB.........."
+  expect (timeline.client_days, timeline.studio_days, timeline.due) == (2, 1, march(16))
+}
+
+test "a request that's posted late on Friday and answered on Monday morning costs nothing" {
+  request = played(at(5, 16), true, [(:answer, at(8, 11)), (:accept, at(8, 12))])
+  expect reckoned([request], at(9, 18)).strip() == "wwwwwww..."
+}
+
+test "days off and days before the start count against nobody" {
+  promise = Promise { ..ten_days(), start: march(3), days_off: [march(4), march(10)] }
+  early = [played(at(1, 9), true, [])]
+  expect reckoned(early, at(5, 18), promise: promise).strip() == "C-C..-........"
+
+  not_begun = reckoned(early, at(1, 18), promise: promise)
+  expect not_begun.days_used == 0 and not_begun.next_slip?.deadline == at(3, 13)
+}
+
+test "working hours follow the project's time zone, across a change of its clocks" {
+  // New York goes from five hours behind UTC to four on Sunday, March 14.
+  promise = ten_days(zone: "America/New_York")
+  request = [played(at(12, 2), true, [])]
+  expect reckoned(request, at(12, 2), promise: promise).today == march(11)
+  expect reckoned(request, at(12, 2), promise: promise).next_slip?.deadline == at(12, 18)
+  expect reckoned(request, at(13, 2), promise: promise).next_slip?.deadline == at(15, 17)
+}
+
+test "an answer at the deadline keeps the date, and one a minute later doesn't" {
+  slip = reckoned(
+    [played(at(2, 10, minute: 30), true, [])],
+    each(at(2, 11), at(2, 14, minute: 30)),
+  ).next_slip else never
+  expect slip == Slip { deadline: at(2, 14, minute: 30), due: march(15) }
+
+  for (lateness, due) in [(0m, march(12)), (1m, march(15))] {
+    request = played(at(2, 10, minute: 30), true, [(:answer, slip.deadline + lateness)])
+    expect reckoned([request], at(3, 9)).due == due
+  }
+}
+
+test "a late studio can't catch up by stopping work" {
+  expect reckoned([], at(16, 18)).days_used == 12
+  timeline = reckoned([played(at(16, 18), true, [])], at(31, 18))
+  expect timeline.days_used == 12 and timeline.due == march(29)
+}
+
+// ## Generated histories
+
+type QuarterHours = Int where 0 <= it <= 200
+data Script { is_blocking: Bool, posted: QuarterHours, steps: [(Action, QuarterHours); 8] }
+
+// Plays the script as far as `now`.
+fn Script.request(self, now: Moment) -> Request? {
+  posted_at = at(1, 0) + 15m * @posted
+  var steps = List<(Action, Moment)>(), moment = posted_at
+  for (action, pause) in @steps {
+    moment += 15m * pause
+    if moment <= now { steps.push((action, moment)) }
+  }
+
+  if posted_at <= now { played(posted_at, @is_blocking, steps) } else { none }
+}
+
+// The plain way to find whose day it was: look at every request in each quarter of an hour.
+fn plain_letter(requests: [Request], day: Int) -> Str {
+  var stopped = 0, unread = 0
+  for quarter in 0..32 {
+    moment = at(day, 9, minute: quarter * 15)
+    standings = requests.filter_map(
+      request => request.moves().last_where(move => move.at <= moment)?.standing
+    )
+    if standings.any(it => it.stage == :asked and it.is_blocking) { stopped += 1 }
+    if standings.any(it => it.stage == :answered) { unread += 1 }
+  }
+
+  ["w", "C", "S", "B"][Int(stopped > 16) + 2 * Int(unread > 16)]
+}
+
+test "the strip and the date match a plain model" (scripts: [Script; 3]) {
+  requests = scripts.filter_map(script => script.request(at(12, 18)))
+  expected = [1, 2, 3, 4, 5, 8, 9, 10, 11, 12].map(day => Text(plain_letter(requests, day)))
+  lost = expected.count(it => it is "C" | "B")
+
+  timeline = reckoned(requests, at(12, 18))
+  expect timeline.strip() == expected.join("") + ".".repeat(lost)
+  expect timeline.due == march([12, 15, 16, 17, 18, 19, 22, 23, 24, 25, 26][lost])
+}
+
+test "nothing that happens after a day has closed changes it" (scripts: [Script; 3]) {
+  [on_wednesday, later] = [at(3, 17), at(19, 12)].map(now => {
+    reckoned(scripts.filter_map(script => script.request(now)), now)
+  }) else never
+
+  expect on_wednesday.days[..3] == later.days[..3]
+}
