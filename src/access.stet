@@ -3,18 +3,27 @@
 import calls
 import server/backend { User }
 import server/private_rows { Reader }
+import ../share/turns { Side }
 import ./roles { Role }
 import ./state { Project, State }
 
 // Someone who may see one project. Only `viewer` makes one, and nothing else can open its rows.
-pub check Viewer { reader: Reader }
+pub check Viewer { reader: Reader, pub readonly side: Side }
 
 pub fn viewer(db: State, user: User, project_id: Str) -> Viewer {
-  claim succeeds == (db.projects.has(project_id) and user.role >= Role.staff.rank())
+  claim succeeds
+    == (db.projects.has(project_id)
+      and (user.role >= Role.staff.rank() or db.contacts.has((project_id, user.id))))
   claim if succeeds { result.reader.owner == project_id }
 
-  if not (db.projects.has(project_id) and roles.is_studio(user.role)) { fail no_such_project() }
-  Viewer { reader: private_rows.read_as(project_id) }
+  side = side_of(user)
+  may_see = side == :studio or db.contacts.has((project_id, user.id))
+  if not (may_see and db.projects.has(project_id)) { fail no_such_project() }
+  Viewer { reader: private_rows.read_as(project_id), side }
+}
+
+pub fn side_of(user: User) -> Side {
+  if roles.is_studio(user.role) { :studio } else { :client }
 }
 
 // Someone else's project gets the same answer as one that doesn't exist.
@@ -23,7 +32,7 @@ fn no_such_project() -> calls.CallError {
 }
 
 pub fn project_ids(db: State, user: User) -> List<Text> {
-  if roles.is_studio(user.role) { db.projects.all().keys() } else { [] }
+  if roles.is_studio(user.role) { db.projects.all().keys() } else { db.projects_of(user.id) }
 }
 
 pub fn Viewer.project_id(self) -> Str { @reader.owner }

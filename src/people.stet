@@ -9,6 +9,7 @@ import server/members
 import server/password_reset
 import ./account
 import ./account_mail
+import ./contacts
 import ./roles
 import ./roles { Role }
 import ./state { database, Name, State }
@@ -70,6 +71,7 @@ Invitation is backend.Change {
 // Removes someone who hasn't accepted, which ends their link and frees their address.
 export mutation withdraw(staff: Staff, edit db: State, edit tx: Tx, id: Text) {
   members.withdraw_invitation(edit tx, id, members.as_staff(staff), database)
+  for project_id in db.projects_of(id) { contacts.take_off(edit db, project_id, id) }
   db.names.remove(id)
 }
 

@@ -14,14 +14,33 @@ pub type Name = Text
 // `client` is the name of the client's company.
 pub data Project { name: Name, client: Name, promise: Promise }
 
+// Someone from the client who is on a project. The row's key says who, and which.
+pub data Contact {}
+pub data ContactIndexes { user: store.Index<Text> }
+
+pub ContactIndexes is store.Indexes<(Text, Text), Contact> {
+  fn add_keys(edit self, key: (Text, Text), _contact: Contact) { @user.add(key.1) }
+}
+
 // The owner of each private row is its project's id.
 pub type State {
   // By user id. Show these to others, and not email addresses.
   pub names: store.Table<Text, Name> = store.Table(),
   pub projects: store.Table<Text, Private<Project>> = store.Table(),  // by id
+
+  // By project id and user id.
+  pub contacts: store.Table<(Text, Text), Contact, store.InMemory, ContactIndexes> = store.Table(),
 }
 
 pub State is store.Tables
+
+pub fn State.projects_of(self, user_id: Str) -> List<Text> {
+  @contacts.all_with_key(it => it.user, user_id).keys().map(key => key.0)
+}
+
+pub fn State.contacts_on(self, project_id: Str) -> List<Text> {
+  @contacts.all().under(project_id).keys().map(key => key.1)
+}
 
 pub const database = saved_state.Database<State>.new()
 
@@ -44,7 +63,7 @@ pub State is saved_state.Stored {
   // This runs after every change, and nothing is saved if a rule is broken. `stet prove` also shows
   // that no mutation can break one that has a `proved require`.
   fn rules(before: State, after: State, edit tx: saved_state.Tx) {
-    State { names, projects } = after
+    State { names, projects, contacts } = after
 
     only_own_name = names.all_changes(before.names, (member_id, _, _) => member_id == tx.user_id)
     tx.guard_rule(
@@ -52,10 +71,10 @@ pub State is saved_state.Stored {
       only_own_name or tx.role >= Role.staff.rank(),
     )
 
-    kept_studio_only = tx.keeps_rule(
-      "only the studio sets up projects",
-      roles.is_studio(tx.role) or projects.all_changes(before.projects, (_, _, _) => false),
-    )
+    is_set_up_alike = projects.all_changes(before.projects, (_, _, _) => false)
+      and contacts.all_changes(before.contacts, (_, _, _) => false)
+    kept_studio_only =
+      tx.keeps_rule("only the studio sets up projects", roles.is_studio(tx.role) or is_set_up_alike)
     proved require kept_studio_only
 
     promises_stand = projects.all_changes(before.projects, (id, old_row, new_row) => {

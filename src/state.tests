@@ -35,6 +35,8 @@ test "only the studio sets up projects" {
   expect broken_by("sam", db => put_project(edit db, renamed)) is none
   expect broken_by("cleo", db => put_project(edit db, renamed))
     == "only the studio sets up projects"
+  expect broken_by("mal", db => db.contacts.put(("logo", "mal"), Contact {}))
+    == "only the studio sets up projects"
 }
 
 test "the promise never changes" {
