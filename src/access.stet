@@ -3,7 +3,8 @@
 import calls
 import server/backend { User }
 import server/private_rows { Reader }
-import ../share/turns { Side }
+import ../share/turns { Action, Side }
+import ./request { Request }
 import ./roles { Role }
 import ./state { Project, State }
 
@@ -20,6 +21,16 @@ pub fn viewer(db: State, user: User, project_id: Str) -> Viewer {
   may_see = side == :studio or db.contacts.has((project_id, user.id))
   if not (may_see and db.projects.has(project_id)) { fail no_such_project() }
   Viewer { reader: private_rows.read_as(project_id), side }
+}
+
+// The same, for someone who wants to take a step in one of the project's requests.
+pub fn viewer_for(action: Action, db: State, user: User, project_id: Str) -> Viewer {
+  found = viewer(db, user, project_id)
+  if found.side == action.side() { return found }
+  fail match action.side() {
+    :client => calls.forbidden("Only the client can answer a request.")
+    :studio => calls.forbidden("Only the studio can do that.")
+  }
 }
 
 pub fn side_of(user: User) -> Side {
@@ -40,4 +51,16 @@ pub fn Viewer.project_id(self) -> Str { @reader.owner }
 pub fn project(db: State, viewer: Viewer) -> Project {
   stored = db.projects.get(viewer.project_id()) else fail no_such_project()
   stored.read(viewer.reader) else fail no_such_project()
+}
+
+pub fn request(db: State, viewer: Viewer, number: Int) -> Request {
+  stored = db.requests.get((viewer.project_id(), number))
+    else fail calls.not_found("There's no such request.")
+  stored.read(viewer.reader) else fail no_such_project()
+}
+
+// The project's requests by number, oldest first.
+pub fn requests(db: State, viewer: Viewer) -> Map<Int, Request> {
+  keys = db.requests.all().under(viewer.project_id()).keys()
+  Map.of(keys, key => (key.1, request(db, viewer, key.1)))
 }

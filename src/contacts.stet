@@ -52,4 +52,9 @@ export mutation remove(_: Staff, edit db: State, project_id: Text, user_id: Text
 
 pub fn take_off(edit db: State, project_id: Str, user_id: Str) {
   db.contacts.remove((project_id, user_id))
+  if db.contacts.count_under(project_id) == 0 and db.requests.count_under(project_id) > 0 {
+    fail calls.invalid(
+      "That would leave a project's requests with nobody from the client. Add someone else to it first."
+    )
+  }
 }

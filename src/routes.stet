@@ -6,8 +6,10 @@ import ./account_mail
 import ./contacts
 import ./people
 import ./projects
+import ./requests
 import ./reset
 import ./state { database }
+import ./threads
 
 // To keep one user from filling the server, add `calls_per_tenant` (`stet doc OVERLOAD`).
 pub fn config() -> http.Config {
@@ -22,7 +24,9 @@ pub fn add(edit router: backend.Router) {
   contacts.add_routes(edit router)
   people.add_routes(edit router)
   projects.add_routes(edit router)
+  requests.add_routes(edit router)
   reset.add_routes(edit router)
+  threads.add_routes(edit router)
   backend.add_sign_out(edit router, database)
   router.background(() => account_mail.send_codes(database))
   router.background(() => account_mail.send_links(database))

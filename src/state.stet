@@ -4,8 +4,11 @@ import server/members
 import server/private_rows { Private }
 import server/saved_state
 import server/store
+import ../share/turns { Side }
 import ./promise { Promise }
+import ./request { Request }
 import ./roles { Role }
+import ./rules { grew_by_one_step, is_for_side, is_in_turn }
 
 // A form shows the message that follows each `where`.
 pub type Name = Text
@@ -27,6 +30,9 @@ pub type State {
   // By user id. Show these to others, and not email addresses.
   pub names: store.Table<Text, Name> = store.Table(),
   pub projects: store.Table<Text, Private<Project>> = store.Table(),  // by id
+
+  // By project id and number. Each project counts its own, so a number says nothing about others.
+  pub requests: store.Table<(Text, Int), Private<Request>> = store.Table(),
 
   // By project id and user id.
   pub contacts: store.Table<(Text, Text), Contact, store.InMemory, ContactIndexes> = store.Table(),
@@ -63,7 +69,7 @@ pub State is saved_state.Stored {
   // This runs after every change, and nothing is saved if a rule is broken. `stet prove` also shows
   // that no mutation can break one that has a `proved require`.
   fn rules(before: State, after: State, edit tx: saved_state.Tx) {
-    State { names, projects, contacts } = after
+    State { names, projects, requests, contacts } = after
 
     only_own_name = names.all_changes(before.names, (member_id, _, _) => member_id == tx.user_id)
     tx.guard_rule(
@@ -85,5 +91,58 @@ pub State is saved_state.Stored {
 
     kept_promises = tx.keeps_rule("the promise never changes", promises_stand)
     proved require kept_promises
+
+    only_grows = requests.all_changes(before.requests, (key, was, now) => {
+      reader = private_rows.read_as(key.0)
+      grew_by_one_step(was?.read(reader), now?.read(reader))
+    })
+
+    kept_history = tx.keeps_rule("what's been said stays said", only_grows)
+    proved require kept_history
+
+    is_stamped = requests.all_changes(before.requests, (key, _, now) => {
+      step = now?.read(private_rows.read_as(key.0))?.latest() else return false
+      step.at == tx.now and step.author_id == tx.user_id
+    })
+
+    kept_stamps = tx.keeps_rule("no step is backdated, or in another's name", is_stamped)
+    proved require kept_stamps
+
+    in_turn = requests.all_changes(before.requests, (key, was, now) => {
+      reader = private_rows.read_as(key.0)
+      is_in_turn(was?.read(reader), now?.read(reader))
+    })
+
+    kept_turns = tx.keeps_rule("steps come in turn, and reopening takes a reason", in_turn)
+    proved require kept_turns
+
+    for_own_side = requests.all_changes(before.requests, (key, _, now) => {
+      is_for_side(
+        now?.read(private_rows.read_as(key.0)),
+        before.side_on(key.0, tx.user_id, tx.role),
+      )
+    })
+
+    kept_sides = tx.keeps_rule("only the client answers, and only the studio decides", for_own_side)
+    proved require kept_sides
+
+    has_client = contacts.all_changes(
+      before.contacts,
+      (key, _, _) => after.has_client_if_needed(key.0),
+    )
+      and requests.all_changes(
+        before.requests,
+        (key, was, _) => was is not none or after.has_client_if_needed(key.0),
+      )
+    tx.guard_rule("a project that has requests has someone from the client", has_client)
   }
+}
+
+fn State.side_on(self, project_id: Str, user_id: Str, rank: Int) -> Side? {
+  if rank >= Role.staff.rank() { return :studio }
+  if @contacts.has((project_id, user_id)) { :client } else { none }
+}
+
+fn State.has_client_if_needed(self, project_id: Str) -> Bool {
+  @requests.count_under(project_id) == 0 or @contacts.count_under(project_id) > 0
 }

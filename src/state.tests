@@ -1,6 +1,8 @@
 // These tests break each rule in `State.rules` on purpose. The mutations never do, so nothing else
 // would notice if a rule were weakened or removed.
 import time
+import ../share/turns { Action, Standing }
+import ./request { Move, played }
 
 const now = Moment.from_seconds(1_800_000_000)
 
@@ -13,11 +15,24 @@ fn put_project(edit db: State, project: Project) {
   db.projects.put("logo", Private("logo", project))
 }
 
+fn answered() -> Request { played(now - 48h, true, [(:answer, now - 24h)]) }
+
+// The answered request, with one more step that's taken now.
+fn answered_then(action: Action) -> Request {
+  played(now - 48h, true, [(:answer, now - 24h), (action, now)])
+}
+
+fn put_request(edit db: State, number: Int, request: Request) {
+  db.requests.put(("logo", number), Private("logo", request))
+}
+
 // Returns the name of the rule that `user_id` would break by this edit. Sam works at the studio,
-// and everyone else is a client.
+// Cleo is the project's client, and anyone else is a stranger.
 fn broken_by(user_id: Str, make_edit: fn(edit State)) -> Text? {
   var before = State {}
   put_project(edit before, logo())
+  put_request(edit before, 1, answered())
+  before.contacts.put(("logo", "cleo"), Contact {})
   role = if user_id == "sam" { Role.staff } else { Role.client }
   var after = copy before, tx = saved_state.fake_tx(user_id, now, role.rank())
   make_edit(edit after)
@@ -49,4 +64,60 @@ test "the promise never changes" {
   )
   expect broken_by("sam", db => put_project(edit db, Project { ..logo(), promise }))
     == "the promise never changes"
+}
+
+test "what's been said stays said" {
+  var reworded = answered_then(:accept)
+  expect broken_by("sam", db => put_request(edit db, 1, reworded)) is none
+  match each(0..3) {
+    0 => reworded.title = "Something else"
+    1 => reworded.posted.at = now - 96h
+    else => reworded.later[0].at = now
+  }
+
+  expect broken_by("sam", db => put_request(edit db, 1, reworded)) == "what's been said stays said"
+  expect broken_by("sam", db => db.requests.remove(("logo", 1))) == "what's been said stays said"
+}
+
+test "no step is backdated, or in another's name" {
+  rule = "no step is backdated, or in another's name"
+  expect broken_by("sam", db => put_request(edit db, 2, played(now, true, []))) is none
+  expect broken_by("sam", db => put_request(edit db, 2, played(now - 1s, true, []))) == rule
+
+  var forged = answered_then(:accept)
+  if each(true, false) { forged.later[1].at = now - 1h } else { forged.later[1].author_id = "sue" }
+  expect broken_by("sam", db => put_request(edit db, 1, forged)) == rule
+}
+
+test "steps come in turn, and reopening takes a reason" {
+  var reopened = answered_then(:reopen)
+  expect broken_by("sam", db => put_request(edit db, 1, reopened)) is none
+  if each(true, false) {
+    reopened.later[1].message = " "
+  } else {
+    reopened.later[1].action = :stop_work
+  }
+
+  expect broken_by("sam", db => put_request(edit db, 1, reopened))
+    == "steps come in turn, and reopening takes a reason"
+}
+
+test "only the client answers, and only the studio decides" {
+  rule = "only the client answers, and only the studio decides"
+  expect broken_by("cleo", db => put_request(edit db, 1, answered_then(:answer))) is none
+  expect broken_by("cleo", db => {
+    var accepted = answered_then(:accept)
+    accepted.later[1].author_id = "cleo"
+    put_request(edit db, 1, accepted)
+  }) == rule
+
+  impostor = each("sam", "mal")
+  var by_impostor = answered_then(:answer)
+  by_impostor.later[1].author_id = impostor
+  expect broken_by(impostor, db => put_request(edit db, 1, by_impostor)) == rule
+}
+
+test "a project that has requests has someone from the client" {
+  expect broken_by("sam", db => db.contacts.remove(("logo", "cleo")))
+    == "a project that has requests has someone from the client"
 }

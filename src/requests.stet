@@ -1,0 +1,110 @@
+// Posting a request, answering it, and deciding on the answer. None of these takes a time: each
+// step gets the server's.
+import calls { Seen }
+import unicode
+import server/backend { Staff, Tx, User }
+import server/private_rows { Private }
+import ../share/turns { Action, Stage, Standing }
+import ./access { Viewer }
+import ./request { Message, Move, Request, Title }
+import ./roles
+import ./state { State }
+import ./threads { Revision }
+
+pub data NewRequest { title: Title, message: Message, is_blocking: Bool }
+
+// Returns the request's number.
+export mutation post(
+  staff: Staff,
+  edit db: State,
+  edit tx: Tx,
+  project_id: Text,
+  wanted: NewRequest,
+) -> Int {
+  _ = access.viewer_for(:post, db, User.of_staff(staff), project_id)
+  check_someone_can_answer(db, tx, project_id)
+
+  standing = Standing { stage: :asked, is_blocking: wanted.is_blocking }
+  posted = Move {
+    action: :post,
+    standing,
+    author_id: tx.user_id,
+    at: tx.now,
+    message: wanted.message,
+  }
+
+  number = db.requests.count_under(project_id) + 1
+  db.requests.insert((project_id, number), Private(project_id, Request {
+    title: wanted.title,
+    posted,
+  }))
+
+  number
+}
+
+// It wouldn't be fair to start a clock that nobody can stop.
+fn check_someone_can_answer(db: State, tx: Tx, project_id: Str) {
+  for user_id in db.contacts_on(project_id) {
+    member = tx.members.get(user_id) else continue
+    if not member.disabled and not roles.is_studio(member.role) { return }
+  }
+
+  fail calls.invalid(
+    "Nobody could answer this yet. Add someone from the client to the project first."
+  )
+}
+
+// This takes no `Seen`, since a screen that's out of date mustn't keep the client's clock running.
+export mutation answer(
+  user: User,
+  edit db: State,
+  edit tx: Tx,
+  project_id: Text,
+  number: Int,
+  message: Message,
+) {
+  viewer = access.viewer_for(:answer, db, user, project_id)
+  if says_nothing(message) {
+    fail calls.invalid("Write your answer first.", field: "message")
+  }
+
+  add_move(edit db, tx, viewer, number, :answer, message)
+}
+
+// Any of the studio's steps after posting. It's refused if there's been one that they haven't seen.
+export mutation decide(
+  staff: Staff,
+  edit db: State,
+  edit tx: Tx,
+  seen: Seen<Revision>,
+  action: Action,
+  message: Message,
+) {
+  Revision { project_id, number, .. } = seen.value
+  viewer = access.viewer_for(action, db, User.of_staff(staff), project_id)
+  seen.check_unchanged(threads.revision(viewer, number, access.request(db, viewer, number)))
+  if action == :reopen and says_nothing(message) {
+    fail calls.invalid("Tell the client what's still missing.", field: "message")
+  }
+
+  add_move(edit db, tx, viewer, number, action, message)
+}
+
+fn says_nothing(message: Str) -> Bool { message.is_blank() or unicode.trim(message).is_empty() }
+
+fn add_move(edit db: State, tx: Tx, viewer: Viewer, number: Int, action: Action, message: Message) {
+  var request = access.request(db, viewer, number)
+  current = request.standing()
+  standing = current.after(action) else fail calls.invalid(why_not(action, current.stage))
+  request.later.push(Move { action, standing, author_id: tx.user_id, at: tx.now, message })
+  db.requests.put((viewer.project_id(), number), Private(viewer.project_id(), request))
+}
+
+table why_not(action: Action, stage: Stage) -> Str {
+  _            | :accepted  => "The studio has already accepted an answer to this request."
+  _            | :withdrawn => "The studio has withdrawn this request."
+  _            | :answered  => "The client has answered. Accept their answer, or reopen the request."
+  :stop_work   | :asked     => "Work has already stopped for this request."
+  :resume_work | :asked     => "Work hasn't stopped for this request."
+  _            | :asked     => "The client hasn't answered this request yet."
+}

@@ -1,0 +1,170 @@
+// These call the server directly, as anyone could.
+import tasks
+import time
+import server/scenarios { TestClient, anonymous, move_clock }
+import ./account { joined, signed_in }
+import ./contacts { added, sam_and_cleo }
+import ./main { play }
+import ./people { id_of }
+import ./projects { two_weeks }
+
+pub fn ask(studio: TestClient, project_id: Str, title: Title, is_blocking: Bool = true) {
+  _ = studio.send(Server.requests.post(project_id, NewRequest { title, message: "", is_blocking }))
+}
+
+pub fn reply(client: TestClient, project_id: Str, number: Int, message: Message = "Here you are.") {
+  client.send(Server.requests.answer(project_id, number, message))
+}
+
+pub fn act(
+  studio: TestClient,
+  project_id: Str,
+  number: Int,
+  action: Action,
+  message: Message = "",
+) {
+  seen = Seen.of(thread(studio, project_id, number).revision)
+  studio.send(Server.requests.decide(seen, action, message))
+}
+
+pub fn thread(person: TestClient, project_id: Str, number: Int) -> threads.Thread {
+  copy person.send(Server.threads.list(project_id))[number - 1]
+}
+
+test "a request is answered, reopened and accepted, and each step has its author and its time"
+    with scenarios {
+  play(() => {
+    (sam, cleo, id) = sam_and_cleo()
+    ask(sam, id, "Logo files")
+    move_clock(2h)
+    reply(cleo, id, 1)
+    move_clock(1h)
+    act(sam, id, 1, :reopen, message: "We need vectors.")
+    reply(cleo, id, 1)
+    act(sam, id, 1, :accept)
+
+    expect thread(cleo, id, 1).entries
+        .map(it => "{time.time_of_day(it.at).hour} {it.author} {it.action.name}")
+      == ["9 sam post", "11 cleo answer", "12 sam reopen", "12 cleo answer", "12 sam accept"]
+  })
+}
+
+test "an answer and a reason can't be blank" with scenarios {
+  play(() => {
+    (sam, cleo, id) = sam_and_cleo()
+    ask(sam, id, "Logo files")
+    expect reply(cleo, id, 1, message: " ") fails e and e.message.starts_with("Write your answer")
+    reply(cleo, id, 1)
+    expect act(sam, id, 1, :reopen, message: each("", "\n", "\u{a0}")) fails e
+      and e.message == "Tell the client what's still missing."
+  })
+}
+
+test "a step that's out of turn is refused, with the reason" with scenarios {
+  play(() => {
+    (sam, cleo, id) = sam_and_cleo()
+    ask(sam, id, "Logo files")
+    for action in [Action.accept, :reopen, :post] {
+      expect act(sam, id, 1, action, message: "Why") fails e
+        and e.message.contains("hasn't answered")
+    }
+
+    expect act(sam, id, 1, :stop_work) fails e and e.message.contains("already stopped")
+    reply(cleo, id, 1)
+    expect act(sam, id, 1, :withdraw) fails e and e.message.contains("The client has answered")
+    act(sam, id, 1, :accept)
+    expect reply(cleo, id, 1) fails e and e.message.contains("already accepted")
+
+    ask(sam, id, "Photos")
+    act(sam, id, 2, :withdraw)
+    expect reply(cleo, id, 2) fails e and e.message.contains("has withdrawn")
+    expect reply(cleo, id, 3) fails e and e.kind is :not_found
+  })
+}
+
+test "neither side can take the other's turn" with scenarios {
+  play(() => {
+    (sam, cleo, id) = sam_and_cleo()
+    ask(sam, id, "Logo files")
+    expect reply(sam, id, 1) fails e and e.message == "Only the client can answer a request."
+    expect act(sam, id, 1, :answer, message: "Done") fails e and e.kind is :forbidden
+    expect ask(cleo, id, "A discount") fails e and e.kind is :forbidden
+    for action in Action.all {
+      expect act(cleo, id, 1, action, message: "Why") fails e and e.kind is :forbidden
+    }
+  })
+}
+
+test "a stranger can't read or answer a request" with scenarios {
+  play(() => {
+    ((sam, _, id), mal) = (sam_and_cleo(), joined("mal"))
+    ask(sam, id, "Logo files")
+    expect thread(mal, id, 1) fails e and e.kind is :not_found
+    expect reply(mal, id, 1) fails e and e.kind is :not_found
+    expect thread(anonymous(), id, 1) fails e and e.kind is :signed_out
+  })
+}
+
+test "a request needs someone who can answer it" with scenarios {
+  play(() => {
+    studio = signed_in("admin")
+    id = studio.send(Server.projects.create(two_weeks()))
+    expect ask(studio, id, "Logo files") fails e and e.message.contains("Nobody could answer")
+
+    studio.send(Server.contacts.add(id, "Cleo", "cleo@example.com"))
+    ask(studio, id, "Logo files")
+    cleo_id = id_of(studio, "cleo")
+    expect studio.send(Server.contacts.remove(id, cleo_id)) fails e
+      and e.message.contains("Add someone else")
+    expect studio.send(Server.people.withdraw(cleo_id)) fails e
+      and e.message.contains("Add someone else")
+
+    _ = added(studio, id, "otto")
+    studio.send(Server.people.withdraw(cleo_id))
+    studio.send(Server.people.set_disabled(id_of(studio, "otto"), true))
+    expect ask(studio, id, "Photos") fails e and e.message.contains("Nobody could answer")
+  })
+}
+
+test "an answer isn't accepted if the client has added to it since" with scenarios {
+  play(() => {
+    (sam, cleo, id) = sam_and_cleo()
+    ask(sam, id, "Pick a color")
+    reply(cleo, id, 1, message: "Green")
+    seen = Seen.of(thread(sam, id, 1).revision)
+    reply(cleo, id, 1, message: "No, blue!")
+    expect sam.send(Server.requests.decide(seen, :accept, "")) fails e
+      and e.code == "changed_elsewhere"
+  })
+}
+
+test "if one person accepts while another reopens, just one of them succeeds" with scenarios {
+  play(() => {
+    ((sam, cleo, id), admin) = (sam_and_cleo(), signed_in("admin"))
+    ask(sam, id, "Logo files")
+    reply(cleo, id, 1)
+    seen = Seen.of(thread(sam, id, 1).revision)
+    simulate(only: [], () => {
+      racers = [(copy sam, Action.accept), (copy admin, Action.reopen)]
+      replies = tasks.map_index(
+        2,
+        i => racers[i].0.post_call(Server.requests.decide(seen, racers[i].1, "Why")),
+      )
+      expect replies.count(it => it.status() < 300) == 1
+    })
+
+    expect thread(cleo, id, 1).entries.size == 3
+  })
+}
+
+test "an answer is saved once, even if the server crashes or its disk fails" with scenarios {
+  set_time_limit(5m)
+  play(() => {
+    (sam, cleo, id) = sam_and_cleo()
+    ask(sam, id, "Logo files")
+    same_call = cleo.with_header("idempotency-key", "first-answer")
+    _ = simulate(() => reply(same_call, id, 1) catch _ {})
+    reply(same_call, id, 1)
+    expect thread(sam, id, 1).entries.map(it => it.action) == [:post, :answer]
+  })
+}

@@ -1,0 +1,33 @@
+// A project's requests as both sides read them, with names in place of ids.
+import server/backend { User }
+import ../share/turns { Action, Standing }
+import ./access { Viewer }
+import ./account
+import ./request { Request }
+import ./state { State }
+
+// A request as someone saw it. Its history only grows, so the length tells whether it has changed.
+pub data Revision { project_id: Text, number: Int, length: Int }
+
+pub data Entry { action: Action, is_blocking: Bool, author: Text, at: Moment, message: Text }
+pub data Thread { revision: Revision, title: Text, standing: Standing, entries: List<Entry> }
+
+pub fn revision(viewer: Viewer, number: Int, request: Request) -> Revision {
+  Revision { project_id: viewer.project_id(), number, length: request.later.size + 1 }
+}
+
+export query list(user: User, db: State, project_id: Text) -> List<Thread> {
+  viewer = access.viewer(db, user, project_id)
+  access.requests(db, viewer).map((number, request) => Thread {
+    revision: revision(viewer, number, request),
+    title: request.title,
+    standing: request.standing(),
+    entries: request.moves().map(move => Entry {
+      action: move.action,
+      is_blocking: move.standing.is_blocking,
+      author: account.name_of(db, move.author_id),
+      at: move.at,
+      message: move.message,
+    }),
+  })
+}
