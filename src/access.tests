@@ -2,8 +2,11 @@ import server/access_test { Customer }
 import server/scenarios { anonymous }
 import server/two_worlds
 import ./account { joined, signed_in }
+import ./contacts { added, sam_and_cleo }
 import ./main { play }
 import ./people { invited }
+import ./projects { two_weeks }
+import ./requests { NewRequest, ask, reply }
 
 // This fails if a user can see or change what's another's, or use what's only for staff. It finds
 // each export by itself, so keep it when you replace the example. If the app is meant to share
@@ -32,6 +35,28 @@ test "only staff can tell what a member's email address is" with scenarios {
   })
 }
 
+test "a client can't tell that another client's project exists" with scenarios {
+  set_time_limit(5m)
+  two_worlds.run(play, worlds => {
+    (sam, cleo, _) = sam_and_cleo()
+    starting = Server.projects.create(two_weeks(name: "Merger"))
+    _ = worlds.secretly(owner: sam, outsiders: [cleo, anonymous()], () => sam.post_call(starting))
+  })
+}
+
+test "a client can't tell what's been asked on another client's project" with scenarios {
+  set_time_limit(5m)
+  two_worlds.run(play, worlds => {
+    (sam, cleo, _) = sam_and_cleo()
+    menu = sam.send(Server.projects.create(two_weeks(name: "Menu")))
+    _ = added(sam, menu, "otto")
+    posting =
+      Server.requests.post(menu, NewRequest { title: "Prices", message: "", is_blocking: true })
+    _ = worlds.secretly(owner: sam, outsiders: [cleo, anonymous()], () => sam.post_call(posting))
+    expect reply(cleo, menu, 1) fails e and e.kind is :not_found
+  })
+}
+
 // List what a lower role may use after `except`, so that a route that's added later is refused too.
 const only_for_admins = """
   /_calls/people/* except /_calls/people/list /_calls/people/invite /_calls/people/withdraw
@@ -45,11 +70,20 @@ fn set_up_users(name: Str) -> Customer {
   expect signed_out.post("/_calls/sign_out", "").status() == 204
   ((clerk, _), (leaver, leaver_id)) =
     (invited("clerk-{name}", :staff), invited("left-{name}", :staff))
+  [current, finished] = ["Logo for {name}", "Menu for {name}"].map(title => {
+    id = admin.send(Server.projects.create(two_weeks(name: title)))
+    admin.send(Server.contacts.add(id, name, "{name}@example.com"))
+    id
+  }) else never
+
+  admin.send(Server.projects.deliver(finished))
+  ask(admin, current, "Photos of {name}")
+  reply(user, current, 1, message: "Here is {name}.")
   Customer {
     people: [user],
     staff: [copy admin, copy clerk],  // They may see every user's data.
     staff_only: [
-      "/_calls/people/*", "/_calls/contacts/*", "/_calls/projects/create", "/_calls/requests/post",
+      "/_calls/people/*", "/_calls/contacts/*", "/_calls/projects/*", "/_calls/requests/post",
       "/_calls/requests/decide",
     ],
     refused: [(signed_out, "/_calls/account/my_name"), (clerk, only_for_admins)],

@@ -1,6 +1,7 @@
 import server/scenarios { TestClient, anonymous, checkpoint }
 import ./account { mailed_code, signed_in }
 import ./main { play }
+import ./overviews
 import ./people { id_of, invited }
 import ./projects { two_weeks }
 import ./reset
@@ -22,7 +23,7 @@ pub fn sam_and_cleo() -> (TestClient, TestClient, Text) {
 }
 
 fn project_names(person: TestClient) -> List<Text> {
-  person.send(Server.projects.list()).map(it => it.name)
+  person.send(Server.overviews.under_way()).map(it => Text(it.names.name))
 }
 
 test "a client sees the projects that they're on, for as long as they're on them" with scenarios {

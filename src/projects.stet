@@ -1,5 +1,5 @@
-// Starting a project, and listing those that someone may see.
-import calls
+// A project's life, from its start to its delivery.
+import calls { Edit }
 import time { Date }
 import tzdata
 import server/backend { Staff, Tx, User }
@@ -27,11 +27,37 @@ export mutation create(_: Staff, edit db: State, edit tx: Tx, wanted: NewProject
   id
 }
 
-pub data Summary { key id: Text, name: Text, client: Text }
+pub data Names { name: Name, client: Name }
 
-export query list(user: User, db: State) -> List<Summary> {
-  access.project_ids(db, user).map(id => {
-    project = access.project(db, access.viewer(db, user, id))
-    Summary { id, name: project.name, client: project.client }
-  })
+export mutation rename(staff: Staff, edit db: State, id: Text, change: Edit<Names>) -> Names {
+  project = access.project(db, access.viewer(db, User.of_staff(staff), id))
+  names = change.over(Names { name: project.name, client: project.client })
+  db.projects.put(id, Private(id, Project { ..project, name: names.name, client: names.client }))
+  names
+}
+
+export mutation deliver(staff: Staff, edit db: State, edit tx: Tx, id: Text) {
+  viewer = access.viewer(db, User.of_staff(staff), id)
+  project = access.project(db, viewer)
+  check_under_way(project)
+  if access.requests(db, viewer).any((_, request) => request.is_open()) {
+    fail calls.invalid("Some requests are still open. Accept or withdraw them before you deliver.")
+  }
+
+  db.projects.put(id, Private(id, Project { ..project, delivered_at: tx.now }))
+}
+
+// For a project that was started by mistake, since its promise can't be edited.
+export mutation delete(staff: Staff, edit db: State, id: Text) {
+  check_under_way(access.project(db, access.viewer(db, User.of_staff(staff), id)))
+  if db.requests.count_under(id) > 0 {
+    fail calls.invalid("This project has requests, so it stays on the record.")
+  }
+
+  for user_id in db.contacts_on(id) { db.contacts.remove((id, user_id)) }
+  db.projects.remove(id)
+}
+
+pub fn check_under_way(project: Project) {
+  if project.delivered_at is not none { fail calls.invalid("This project has been delivered.") }
 }

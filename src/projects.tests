@@ -1,7 +1,10 @@
-import server/scenarios { kill, start }
+import server/scenarios { day, kill, move_clock, start }
 import ./account { joined, signed_in }
+import ./contacts { sam_and_cleo }
 import ./main { play }
+import ./overviews
 import ./promise { march }
+import ./requests { act, ask, reply }
 
 // Ten working days, which end on Friday, March 12.
 pub fn two_weeks(name: Name = "Brand refresh") -> NewProject {
@@ -16,7 +19,7 @@ test "a project is started once, even if it's sent again after a crash" with sce
     kill()
     start([])
     expect same_call.send(Server.projects.create(two_weeks())) == id
-    expect studio.send(Server.projects.list()).map(it => it.id) == [id]
+    expect studio.send(Server.overviews.under_way()).map(it => it.id) == [id]
   })
 }
 
@@ -38,5 +41,64 @@ test "a project needs a real time zone, and a start within a year" with scenario
       expect studio.send(Server.projects.create(mistyped)) fails e
         and e.message == "Choose a start within a year of today."
     }
+  })
+}
+
+test "a client can't rename, deliver or delete their project" with scenarios {
+  play(() => {
+    (_, cleo, id) = sam_and_cleo()
+    names = cleo.send(Server.overviews.one(id)).names
+    renaming = Server.projects.rename(id, Edit.of(names, Names { ..names, name: "Mine" }))
+    expect cleo.send(renaming) fails e and e.kind is :forbidden
+    expect cleo.send(Server.projects.deliver(id)) fails e and e.kind is :forbidden
+    expect cleo.send(Server.projects.delete(id)) fails e and e.kind is :forbidden
+  })
+}
+
+test "delivery waits for open requests, and then freezes the project" with scenarios {
+  play(() => {
+    (sam, cleo, id) = sam_and_cleo()
+    ask(sam, id, "Logo files")
+    move_clock(day * 2)
+    reply(cleo, id, 1)
+    expect sam.send(Server.projects.deliver(id)) fails e and e.message.contains("still open")
+    act(sam, id, 1, :accept)
+    sam.send(Server.projects.deliver(id))
+
+    at_delivery = cleo.send(Server.overviews.one(id))
+    expect at_delivery.timeline.today == march(3) and at_delivery.timeline.due == march(16)
+    move_clock(day * 20)
+    expect cleo.send(Server.overviews.one(id)) == at_delivery
+
+    refusal = "This project has been delivered."
+    expect ask(sam, id, "One more thing") fails e and e.message == refusal
+    expect sam.send(Server.projects.deliver(id)) fails e and e.message == refusal
+    expect sam.send(Server.projects.delete(id)) fails e and e.message == refusal
+  })
+}
+
+test "a project can be deleted only until it has a request" with scenarios {
+  play(() => {
+    (sam, cleo, id) = sam_and_cleo()
+    if each(true, false) {
+      ask(sam, id, "Logo files")
+      expect sam.send(Server.projects.delete(id)) fails e and e.message.contains("on the record")
+    } else {
+      sam.send(Server.projects.delete(id))
+      expect cleo.send(Server.overviews.under_way()).is_empty()
+    }
+  })
+}
+
+test "the clock runs on while the server is down, and both sides get the same figures"
+    with scenarios {
+  play(() => {
+    (sam, cleo, id) = sam_and_cleo()
+    ask(sam, id, "Logo files")
+    kill()
+    move_clock(day * 3)
+    start([])
+    expect cleo.send(Server.overviews.one(id)).timeline.due == march(17)
+    expect cleo.send(Server.overviews.one(id)) == sam.send(Server.overviews.one(id))
   })
 }

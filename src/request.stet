@@ -17,6 +17,14 @@ pub fn Request.latest(self) -> Move { @later.last() else @posted }
 pub fn Request.standing(self) -> Standing { @latest().standing }
 pub fn Request.is_open(self) -> Bool { @standing().stage.turn() is not none }
 
+// Adding to an answer, or stopping work, doesn't begin a new turn.
+pub fn Request.turn_began(self) -> Moment {
+  moves = @moves()
+  other_turn =
+    moves.find_last_where(move => move.standing.stage != @standing().stage) else return @posted.at
+  moves[other_turn + 1].at
+}
+
 pub fn Request.was_open_during(self, from: Minute, until: Minute) -> Bool {
   minute_of(@posted.at) < until and (@is_open() or minute_of(@latest().at) > from)
 }

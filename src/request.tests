@@ -31,3 +31,11 @@ test "the client's clock runs from when work stops until it resumes or the reque
   expect waits_of(false, [(:stop_work, 40), (each(Action.resume_work, Action.withdraw), 50)])
     == ["client 40-50"]
 }
+
+test "a turn begins when the request changes hands" {
+  steps = [(Action.stop_work, 1), (:answer, 2), (:answer, 3)].map(
+    step => (step.0, clock.start_of(step.1))
+  )
+  expect played(clock.start_of(0), false, steps[..1]).turn_began() == clock.start_of(0)
+  expect played(clock.start_of(0), false, steps).turn_began() == clock.start_of(2)
+}

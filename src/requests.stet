@@ -6,6 +6,7 @@ import server/backend { Staff, Tx, User }
 import server/private_rows { Private }
 import ../share/turns { Action, Stage, Standing }
 import ./access { Viewer }
+import ./projects
 import ./request { Message, Move, Request, Title }
 import ./roles
 import ./state { State }
@@ -21,7 +22,8 @@ export mutation post(
   project_id: Text,
   wanted: NewRequest,
 ) -> Int {
-  _ = access.viewer_for(:post, db, User.of_staff(staff), project_id)
+  viewer = access.viewer_for(:post, db, User.of_staff(staff), project_id)
+  projects.check_under_way(access.project(db, viewer))
   check_someone_can_answer(db, tx, project_id)
 
   standing = Standing { stage: :asked, is_blocking: wanted.is_blocking }
@@ -93,6 +95,7 @@ export mutation decide(
 fn says_nothing(message: Str) -> Bool { message.is_blank() or unicode.trim(message).is_empty() }
 
 fn add_move(edit db: State, tx: Tx, viewer: Viewer, number: Int, action: Action, message: Message) {
+  projects.check_under_way(access.project(db, viewer))
   var request = access.request(db, viewer, number)
   current = request.standing()
   standing = current.after(action) else fail calls.invalid(why_not(action, current.stage))

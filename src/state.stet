@@ -15,7 +15,7 @@ pub type Name = Text
   where not it.is_blank() and it.char_count() <= 100, "Enter a name of up to 100 characters."
 
 // `client` is the name of the client's company.
-pub data Project { name: Name, client: Name, promise: Promise }
+pub data Project { name: Name, client: Name, promise: Promise, delivered_at: Moment? = none }
 
 // Someone from the client who is on a project. The row's key says who, and which.
 pub data Contact {}
@@ -83,14 +83,37 @@ pub State is saved_state.Stored {
       tx.keeps_rule("only the studio sets up projects", roles.is_studio(tx.role) or is_set_up_alike)
     proved require kept_studio_only
 
-    promises_stand = projects.all_changes(before.projects, (id, old_row, new_row) => {
+    promises_stand = projects.all_changes(before.projects, (id, was, now) => {
       reader = private_rows.read_as(id)
-      was = old_row?.read(reader) else return true
-      new_row is none or new_row?.read(reader)?.promise == was.promise
+      was is none or now is none or now?.read(reader)?.promise == was?.read(reader)?.promise
     })
 
     kept_promises = tx.keeps_rule("the promise never changes", promises_stand)
     proved require kept_promises
+
+    delivery_is_final = projects.all_changes(before.projects, (id, was, now) => {
+      reader = private_rows.read_as(id)
+      (earlier, later) = (was?.read(reader)?.delivered_at, now?.read(reader)?.delivered_at)
+      later == earlier or (earlier is none and later == tx.now)
+    })
+
+    kept_deliveries = tx.keeps_rule("a delivery isn't backdated or undone", delivery_is_final)
+    proved require kept_deliveries
+
+    stays_on_record = projects.all_changes(
+      before.projects,
+      (id, _, now) => now is not none or requests.count_under(id) == 0,
+    )
+    kept_records = tx.keeps_rule("a project that has requests isn't deleted", stays_on_record)
+    proved require kept_records
+
+    is_under_way = requests.all_changes(before.requests, (key, _, _) => {
+      stored = before.projects.get(key.0) else return false
+      stored.read(private_rows.read_as(key.0))?.delivered_at is none
+    })
+
+    kept_under_way = tx.keeps_rule("nothing is added after delivery", is_under_way)
+    proved require kept_under_way
 
     only_grows = requests.all_changes(before.requests, (key, was, now) => {
       reader = private_rows.read_as(key.0)

@@ -28,9 +28,9 @@ fn put_request(edit db: State, number: Int, request: Request) {
 
 // Returns the name of the rule that `user_id` would break by this edit. Sam works at the studio,
 // Cleo is the project's client, and anyone else is a stranger.
-fn broken_by(user_id: Str, make_edit: fn(edit State)) -> Text? {
+fn broken_by(user_id: Str, project: Project = logo(), make_edit: fn(edit State)) -> Text? {
   var before = State {}
-  put_project(edit before, logo())
+  put_project(edit before, project)
   put_request(edit before, 1, answered())
   before.contacts.put(("logo", "cleo"), Contact {})
   role = if user_id == "sam" { Role.staff } else { Role.client }
@@ -120,4 +120,27 @@ test "only the client answers, and only the studio decides" {
 test "a project that has requests has someone from the client" {
   expect broken_by("sam", db => db.contacts.remove(("logo", "cleo")))
     == "a project that has requests has someone from the client"
+}
+
+fn delivered(at: Moment) -> Project { Project { ..logo(), delivered_at: at } }
+
+test "a delivery isn't backdated or undone" {
+  rule = "a delivery isn't backdated or undone"
+  expect broken_by("sam", db => put_project(edit db, delivered(now))) is none
+  expect broken_by("sam", db => put_project(edit db, delivered(now - 1h))) == rule
+  changed = each(logo(), delivered(now))
+  expect broken_by("sam", project: delivered(now - 1h), db => put_project(edit db, changed)) == rule
+}
+
+test "a project that has requests isn't deleted" {
+  expect broken_by("sam", db => db.projects.remove("logo"))
+    == "a project that has requests isn't deleted"
+}
+
+test "nothing is added after delivery" {
+  expect broken_by(
+    "sam",
+    project: delivered(now - 1h),
+    db => put_request(edit db, 2, played(now, true, [])),
+  ) == "nothing is added after delivery"
 }

@@ -1,14 +1,14 @@
 // The first screen, which lists the projects that someone may see.
-import ../../src/projects
+import ../../src/overviews
 import ./layout { Shell }
 
 view ProjectsScreen() at "/" in Shell {
-  live summaries = await Server.projects.list()
+  live summaries = await Server.overviews.under_way()
 
   <h1>"Projects"</h1>
   <ul class="list">
     for summary in @summaries {
-      <li><div>{summary.name} <small>{summary.client}</small></div></li>
+      <li><div>{summary.names.name} <small>{summary.names.client}</small></div></li>
     }
   </ul>
 }
