@@ -1,26 +1,105 @@
-// What `State.rules` asks of each row that a change touches. A row is none before it's added, and
-// after it's removed. The mutations don't call these, so a slip in one can't hide in the other.
-import ../share/turns { Side }
+// What `State.rules` asks of each change, given the State before it and after. The mutations never
+// call these, and can't, since only the rules may open every project's rows.
+import server/private_rows { Private }
+import server/saved_state { Tx }
 import ./request { Request }
+import ./roles { Role }
+import ./state { State }
 
-pub fn grew_by_one_step(was: Request?, now: Request?) -> Bool {
-  request = now else return false
-  previous = was else return request.later.is_empty()
+// A row is none before it's added, and after it's removed.
+fn opened<T: Copy + Owned>(row: Private<T>?, project_id: Str) -> T? {
+  row?.read(private_rows.read_as(project_id))
+}
+
+fn is_by_studio(tx: Tx) -> Bool { tx.role >= Role.staff.rank() }
+
+// ## People and projects
+
+pub fn may_set_names(before: State, after: State, tx: Tx) -> Bool {
+  is_by_studio(tx) or after.names.all_changes(before.names, (id, _, _) => id == tx.user_id)
+}
+
+pub fn may_set_up(before: State, after: State, tx: Tx) -> Bool {
+  is_unchanged = after.projects.all_changes(before.projects, (_, _, _) => false)
+    and after.contacts.all_changes(before.contacts, (_, _, _) => false)
+  is_by_studio(tx) or is_unchanged
+}
+
+pub fn promises_stand(before: State, after: State) -> Bool {
+  after.projects.all_changes(before.projects, (id, was, now) => {
+    was is none or now is none or opened(now, id)?.promise == opened(was, id)?.promise
+  })
+}
+
+pub fn deliveries_stand(before: State, after: State, tx: Tx) -> Bool {
+  after.projects.all_changes(before.projects, (id, was, now) => {
+    (earlier, later) = (opened(was, id)?.delivered_at, opened(now, id)?.delivered_at)
+    later == earlier or (earlier is none and later == tx.now)
+  })
+}
+
+pub fn projects_stay(before: State, after: State) -> Bool {
+  after.projects.all_changes(before.projects, (id, _, now) => {
+    now is not none or after.requests.count_under(id) == 0
+  })
+}
+
+pub fn clients_stay(before: State, after: State) -> Bool {
+  after.contacts.all_changes(before.contacts, (key, _, _) => has_client_if_needed(after, key.0))
+    and after.requests.all_changes(
+      before.requests,
+      (key, _, _) => has_client_if_needed(after, key.0),
+    )
+}
+
+fn has_client_if_needed(db: State, project_id: Str) -> Bool {
+  db.requests.count_under(project_id) == 0 or db.contacts.count_under(project_id) > 0
+}
+
+// ## Requests
+
+// A change adds just one step, so the other rules need only look at the latest.
+pub fn histories_only_grow(before: State, after: State) -> Bool {
+  after.requests.all_changes(before.requests, (key, was, now) => {
+    request = opened(now, key.0) else return false
+    previous = opened(was, key.0) else return request.later.is_empty()
+    has_one_more_step(request, previous)
+  })
+}
+
+fn has_one_more_step(request: Request, previous: Request) -> Bool {
   request.title == previous.title
     and request.posted == previous.posted
     and request.later.size == previous.later.size + 1
     and request.later[..previous.later.size] == previous.later
 }
 
-pub fn is_in_turn(was: Request?, now: Request?) -> Bool {
-  step = now?.latest() else return false
-  previous = was else return step.action == :post and step.standing.stage == :asked
-  previous.standing().after(step.action) == step.standing
-    and (step.action != :reopen or not step.message.is_blank())
+pub fn steps_are_stamped(before: State, after: State, tx: Tx) -> Bool {
+  after.requests.all_changes(before.requests, (key, _, now) => {
+    step = opened(now, key.0)?.latest() else return false
+    step.at == tx.now and step.author_id == tx.user_id
+  })
 }
 
-// `side` is none for someone who has nothing to do with the project.
-pub fn is_for_side(now: Request?, side: Side?) -> Bool {
-  step = now?.latest() else return false
-  if step.action == :answer { side == :client } else { side == :studio }
+pub fn steps_are_in_turn(before: State, after: State) -> Bool {
+  after.requests.all_changes(before.requests, (key, was, now) => {
+    step = opened(now, key.0)?.latest() else return false
+    previous = opened(was, key.0) else return step.action == :post and step.standing.stage == :asked
+    previous.standing().after(step.action) == step.standing
+      and (step.action != :reopen or not step.message.is_blank())
+  })
+}
+
+pub fn steps_are_by_their_side(before: State, after: State, tx: Tx) -> Bool {
+  after.requests.all_changes(before.requests, (key, _, now) => {
+    step = opened(now, key.0)?.latest() else return false
+    if step.action != :answer { return is_by_studio(tx) }
+    not is_by_studio(tx) and before.contacts.has((key.0, tx.user_id))
+  })
+}
+
+pub fn steps_precede_delivery(before: State, after: State) -> Bool {
+  after.requests.all_changes(before.requests, (key, _, _) => {
+    opened(before.projects.get(key.0), key.0) is some(project) and project.delivered_at is none
+  })
 }
