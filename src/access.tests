@@ -83,8 +83,8 @@ fn set_up_users(name: Str) -> Customer {
     people: [user],
     staff: [copy admin, copy clerk],  // They may see every user's data.
     staff_only: [
-      "/_calls/people/*", "/_calls/contacts/*", "/_calls/projects/*", "/_calls/requests/post",
-      "/_calls/requests/decide",
+      "/_calls/people/*", "/_calls/contacts/*", "/_calls/projects/*", "/_calls/days_off/*",
+      "/_calls/requests/post", "/_calls/requests/decide",
     ],
     refused: [(signed_out, "/_calls/account/my_name"), (clerk, only_for_admins)],
     leavers: [(leaver, admin.new_call(Server.people.set_disabled(leaver_id, true)))],

@@ -22,7 +22,8 @@ export mutation create(_: Staff, edit db: State, edit tx: Tx, wanted: NewProject
   }
 
   id = tx.new_id()
-  promise = Promise { start, working_days, zone }
+  days_off = db.days_off.all().from(start).keys()
+  promise = Promise { start, working_days, zone, days_off }
   db.projects.insert(id, Private(id, Project { name, client, promise }))
   id
 }

@@ -4,6 +4,7 @@ import server/http
 import ./account
 import ./account_mail
 import ./contacts
+import ./days_off
 import ./overviews
 import ./people
 import ./projects
@@ -23,6 +24,7 @@ pub fn config() -> http.Config {
 pub fn add(edit router: backend.Router) {
   account.add_routes(edit router)
   contacts.add_routes(edit router)
+  days_off.add_routes(edit router)
   overviews.add_routes(edit router)
   people.add_routes(edit router)
   projects.add_routes(edit router)

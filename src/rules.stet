@@ -22,6 +22,7 @@ pub fn may_set_names(before: State, after: State, tx: Tx) -> Bool {
 pub fn may_set_up(before: State, after: State, tx: Tx) -> Bool {
   is_unchanged = after.projects.all_changes(before.projects, (_, _, _) => false)
     and after.contacts.all_changes(before.contacts, (_, _, _) => false)
+    and after.days_off.all_changes(before.days_off, (_, _, _) => false)
   is_by_studio(tx) or is_unchanged
 }
 

@@ -1,5 +1,6 @@
 // What the server saves, and the rules that it follows. Rows are held in memory, and each change is
 // synced to a log on disk before the reply is sent.
+import time { Date }
 import server/members
 import server/private_rows { Private }
 import server/saved_state
@@ -29,6 +30,7 @@ pub type State {
   // By user id. Show these to others, and not email addresses.
   pub names: store.Table<Text, Name> = store.Table(),
   pub projects: store.Table<Text, Private<Project>> = store.Table(),  // by id
+  pub days_off: store.Table<Date, Name> = store.Table(),
 
   // By project id and number. Each project counts its own, so a number says nothing about others.
   pub requests: store.Table<(Text, Int), Private<Request>> = store.Table(),
@@ -69,7 +71,7 @@ pub State is saved_state.Stored {
   // that no mutation can break one that has a `proved require`.
   fn rules(before: State, after: State, edit tx: saved_state.Tx) {
     // A new table won't compile until it's listed here, as a reminder to give it a rule.
-    State { names: _, projects: _, requests: _, contacts: _ } = after
+    State { names: _, projects: _, days_off: _, requests: _, contacts: _ } = after
 
     kept_names = tx.keeps_rule(
       "only staff can set someone else's name",

@@ -52,6 +52,8 @@ test "only the studio sets up projects" {
     == "only the studio sets up projects"
   expect broken_by("mal", db => db.contacts.put(("logo", "mal"), Contact {}))
     == "only the studio sets up projects"
+  expect broken_by("cleo", db => db.days_off.put(time.date(now), "Nap"))
+    == "only the studio sets up projects"
 }
 
 test "the promise never changes" {

@@ -1,0 +1,27 @@
+import server/scenarios
+import ./account { joined, signed_in }
+import ./main { play }
+import ./overviews
+import ./projects { two_weeks }
+import ./promise { march }
+
+test "a project keeps the days off that were listed when it started" with scenarios {
+  play(() => {
+    studio = signed_in("admin")
+    earlier = studio.send(Server.projects.create(two_weeks()))
+    studio.send(Server.days_off.add(march(8), "Studio outing"))
+    later = studio.send(Server.projects.create(two_weeks()))
+    expect studio.send(Server.overviews.one(earlier)).timeline.due == march(12)
+
+    studio.send(Server.days_off.remove(march(8)))
+    expect studio.send(Server.overviews.one(later)).timeline.due == march(15)
+  })
+}
+
+test "a client can't change the days off" with scenarios {
+  play(() => {
+    cleo = joined("cleo")
+    expect cleo.send(Server.days_off.add(march(8), "Nap")) fails e and e.kind is :forbidden
+    expect cleo.send(Server.days_off.remove(march(8))) fails e and e.kind is :forbidden
+  })
+}
