@@ -16,6 +16,13 @@
   --studio-soft: light-dark(#efecff, #28234a);
 }
 
+/* Whatever belongs to a side takes its colors from one of these. */
+.side-client { --side: var(--client); --on-side: var(--on-client); --side-text: var(--client-text); --side-soft: var(--client-soft) }
+.side-studio { --side: var(--studio); --on-side: var(--on-studio); --side-text: var(--studio-text); --side-soft: var(--studio-soft) }
+
+.shell h1 { font-size: 1.9rem; letter-spacing: -.02em; overflow-wrap: anywhere }
+.halves { display: grid; grid-template-columns: repeat(auto-fit, minmax(min(22rem, 100%), 1fr)); column-gap: 1.25rem; margin-top: .75rem }
+
 .brand { display: flex; align-items: center; gap: .6rem; color: inherit; font-weight: 650; text-decoration: none }
 .logo { flex: none; width: 1.4rem; height: 1.4rem; border-radius: 50%; background: linear-gradient(90deg, var(--client) 47%, transparent 0 53%, var(--studio) 0) }
 

@@ -2,6 +2,8 @@
 import calls
 import server/backend { Password, Session, User }
 import ../share/joining { anyone_may_join }
+import ../share/turns { Side }
+import ./access
 import ./account_mail
 import ./roles { Role }
 import ./state { database, Name, State }
@@ -10,7 +12,7 @@ pub fn name_of(db: State, user_id: Str) -> Text { db.names.get(user_id) else "" 
 
 export query my_name(user: User, db: State) -> Text { name_of(db, user.id) }
 
-export query is_staff(user: User) -> Bool { roles.is_studio(user.role) }
+export query my_side(user: User) -> Side { access.side_of(user) }
 export query is_admin(user: User) -> Bool { user.role >= Role.admin.rank() }
 
 // The page calls this twice: the first call mails a code, and the second brings it. Without that, a

@@ -22,7 +22,7 @@ pub view Layout(children: view()) {
 // Goes around the screens that need an account.
 pub view Shell(children: view()) in Layout {
   live name = await Server.account.my_name()
-  live is_staff = await Server.account.is_staff()
+  live side = await Server.account.my_side()
   live section = router.segments().first() else "projects"
 
   task live { await Server.follow_changes() }
@@ -30,7 +30,7 @@ pub view Shell(children: view()) in Layout {
   <div class="shell">
     <header>
       <Brand/>
-      if @is_staff {
+      if @side == :studio {
         <nav>
           <a href="/" aria-current={if @section == "projects" { "page" }}>
             <Icon name={icons.layout_list}/>"Projects"

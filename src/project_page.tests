@@ -1,0 +1,96 @@
+// These read a project's page, and compare it with figures that were worked out by hand.
+import test_tabs { css }
+import server/scenarios { TestClient, becomes_true, day, move_clock }
+import ./account { joined }
+import ./contacts { sam_and_cleo }
+import ./main { play }
+import ./projects
+import ./requests { act, ask, reply }
+
+with scenarios, test_tabs
+
+// Plays the two-week project up to 9:00 on Tuesday, March 9. The studio worked on the 1st, and
+// waited on the 2nd and 3rd. It has left an answer unread since the 4th, and has been waiting again
+// since the 8th.
+pub fn eventful_week() -> (TestClient, TestClient, Text) {
+  (sam, cleo, id) = sam_and_cleo()
+  move_clock(day)
+  ask(sam, id, "Logo files")
+  ask(sam, id, "Photos")
+  move_clock(day * 2)
+  reply(cleo, id, 1)
+  act(sam, id, 2, :withdraw)
+  move_clock(day * 4)
+  ask(sam, id, "Menu copy")
+  ask(sam, id, "Opening hours", is_blocking: false)
+  move_clock(day)
+  (sam, cleo, id)
+}
+
+test "both sides see the same clock and the same delivery date" {
+  play(() => {
+    (sam, cleo, id) = eventful_week()
+    for person in [sam, cleo] {
+      tab = person.open_tab("/projects/{id}")
+      expect tab.texts(css(".face.side-client p"))
+        == ["Fern Coffee", "3", "days waiting on the client", "On the clock"]
+      expect tab.texts(css(".face.side-studio p"))
+        == ["The studio", "3", "days with an answer unread", "On the clock"]
+      expect tab.texts(css(".delivery dd")) == ["Fri, Mar 12", "+ 3 working days", "Wed, Mar 17"]
+      expect tab.is_visible("Wednesday, Mar 17, 2027") and tab.is_visible("Day 4 of 10")
+    }
+  })
+}
+
+test "an open page warns of the next slip, and shows it when the time comes" {
+  play(() => {
+    (sam, cleo, id) = sam_and_cleo()
+    tab = cleo.open_tab("/projects/{id}")
+    expect tab.texts(css(".notice")) == ["Nobody is holding things up."]
+
+    ask(sam, id, "Logo files")
+    ask(sam, id, "Opening hours", is_blocking: false)
+    expect becomes_true(10s, () => tab.is_visible("Your turn."))
+    expect tab.texts(css(".notice")) == [
+      "Your turn. Work has stopped for 1 request. If it's still stopped after Mon, Mar 1, 1:00 PM, delivery moves to Mon, Mar 15.",
+    ]
+    expect tab.texts(css(".face .state")) == ["On the clock", "Paused"]
+
+    move_clock(4h + 1m)
+    expect becomes_true(10s, () => tab.is_visible("Monday, Mar 15, 2027"))
+    expect tab.texts(css(".face .count")) == ["1", "0"]
+  })
+}
+
+test "a studio that leaves an answer unread gets no more time, and runs late" {
+  play(() => {
+    (sam, cleo, id) = sam_and_cleo()
+    ask(sam, id, "Logo files")
+    reply(cleo, id, 1)
+    move_clock(day * 15)
+    tab = cleo.open_tab("/projects/{id}")
+    expect tab.texts(css(".notice"))
+      == ["Studio's turn. The studio's clock is running on 1 unread answer."]
+    expect tab.texts(css(".face .count")) == ["0", "11"]
+    expect tab.is_visible("Friday, Mar 12, 2027") and tab.is_visible("2 working days late")
+  })
+}
+
+test "a delivery is on time up to the day that it's due" {
+  play(() => {
+    (sam, cleo, id) = sam_and_cleo()
+    (days_later, verdict) = each((11, "On time"), (12, "Late"), (14, "1 working day late"))
+    move_clock(day * days_later)
+    sam.send(Server.projects.deliver(id))
+    expect cleo.open_tab("/projects/{id}").texts(css(".delivery .badge")) == [verdict]
+  })
+}
+
+test "a stranger who has a project's address sees nothing of it" {
+  play(() => {
+    (_, _, id) = sam_and_cleo()
+    tab = joined("mal").open_tab("/projects/{id}")
+    expect tab.is_visible("That project doesn't exist, or hasn't been shared with you.")
+    expect not tab.received_text().contains("Fern Coffee")
+  })
+}
