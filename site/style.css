@@ -8,17 +8,43 @@
   --radius: 10px;
   --client: #f5a524;
   --on-client: #3a2300;
-  --client-text: light-dark(#8f5200, #f8bd5c);
-  --client-soft: light-dark(#fff4de, #382a12);
-  --studio: light-dark(#5b47d6, #7160e6);
+  --client-text: #8f5200;
+  --client-soft: #fff4de;
+  --studio: #5b47d6;
   --on-studio: #fff;
-  --studio-text: light-dark(#4f3bc9, #b6abff);
-  --studio-soft: light-dark(#efecff, #28234a);
+  --studio-text: #4f3bc9;
+  --studio-soft: #efecff;
+  --worked: #c5ddce;
+  --clock-case: #211f1d;
+  --clock-face: #38342f;
+}
+
+@media screen and (prefers-color-scheme: dark) {
+  :root {
+    --client-text: #f8bd5c;
+    --client-soft: #382a12;
+    --studio: #6d5be4;
+    --studio-text: #b6abff;
+    --studio-soft: #28234a;
+    --worked: #34503f;
+    --clock-case: #38342f;
+    --clock-face: #211f1d;
+  }
 }
 
 /* Whatever belongs to a side takes its colors from one of these. */
 .side-client { --side: var(--client); --on-side: var(--on-client); --side-text: var(--client-text); --side-soft: var(--client-soft) }
 .side-studio { --side: var(--studio); --on-side: var(--on-studio); --side-text: var(--studio-text); --side-soft: var(--studio-soft) }
+
+/* The kinds of day, wherever one is drawn. */
+[class*="kind-"] { --on-fill: var(--foreground); background: var(--fill); print-color-adjust: exact }
+.kind-worked { --fill: var(--worked) }
+.kind-client { --fill: var(--client); --on-fill: var(--on-client) }
+.kind-studio { --fill: var(--studio); --on-fill: var(--on-studio) }
+.kind-both { --fill: linear-gradient(to bottom right, var(--client) 50%, var(--studio) 0); --on-fill: #fff }
+.kind-off { --fill: repeating-linear-gradient(135deg, var(--accent) 0 2px, transparent 0 5px); --on-fill: var(--muted-foreground) }
+.kind-ahead { --fill: var(--secondary); --on-fill: var(--muted-foreground) }
+.swatch { display: inline-block; flex: none; width: .8rem; height: .8rem; border-radius: 3px }
 
 .shell h1 { font-size: 1.9rem; letter-spacing: -.02em; overflow-wrap: anywhere }
 .halves { display: grid; grid-template-columns: repeat(auto-fit, minmax(min(22rem, 100%), 1fr)); column-gap: 1.25rem; margin-top: .75rem }

@@ -1,5 +1,5 @@
 // These read a project's page, and compare it with figures that were worked out by hand.
-import test_tabs { css }
+import test_tabs { BrowserTab, css }
 import server/scenarios { TestClient, becomes_true, day, move_clock }
 import ./account { joined }
 import ./contacts { sam_and_cleo }
@@ -92,5 +92,40 @@ test "a stranger who has a project's address sees nothing of it" {
     tab = joined("mal").open_tab("/projects/{id}")
     expect tab.is_visible("That project doesn't exist, or hasn't been shared with you.")
     expect not tab.received_text().contains("Fern Coffee")
+  })
+}
+
+fn days_colored(tab: BrowserTab, kind: Str) -> Text {
+  tab.texts(css(".cell.kind-{kind}")).join(" ")
+}
+
+test "the strip colors each day by who held it up, and marks the days that were added" {
+  play(() => {
+    (_, cleo, id) = eventful_week()
+    tab = cleo.open_tab("/projects/{id}")
+    expect days_colored(tab, "worked") == "1 9" and days_colored(tab, "client") == "2 3"
+    expect days_colored(tab, "studio") == "4 5" and days_colored(tab, "both") == "8"
+    expect days_colored(tab, "ahead") == "10 11 12 15 16 17"
+    expect tab.texts(css(".cell.added")) == ["15", "16", "17"]
+    expect tab.texts(css(".week small")) == ["Mar 1", "Mar 8", "Mar 15"]
+    for (index, milestone) in [(6, "Today"), (9, "Was due"), (12, "Due")] {
+      expect tab.texts(css("#day-{index} + .milestone")) == [milestone]
+    }
+  })
+}
+
+test "choosing a day, by a click or by the arrows, says which requests held it up" {
+  play(() => {
+    (_, cleo, id) = eventful_week()
+    tab = cleo.open_tab("/projects/{id}")
+    tab.click("Wed, Mar 3: Waiting on the client")
+    expect tab.texts(css(".detail p")) == [
+      "Wed, Mar 3: Work had stopped for the client, so delivery moved by one working day.",
+      "8h with the client: #1 Logo files, #2 Photos",
+    ]
+
+    for _ in 0..3 { tab.press("arrowright") }
+    expect tab.texts(css(".cause"))
+      == ["8h with the client: #3 Menu copy", "8h with the studio: #1 Logo files"]
   })
 }

@@ -4,6 +4,7 @@ import ../../src/overviews
 import ./chess_clock { ChessClock }
 import ./delivery { DeliveryCard }
 import ./layout { Shell }
+import ./strip { Strip }
 import ./turn { TurnNotices }
 
 view ProjectScreen(id: Text) at "/projects/{id}" in Shell {
@@ -24,4 +25,5 @@ view ProjectScreen(id: Text) at "/projects/{id}" in Shell {
       <DeliveryCard project={@project}/>
     </div>
   </div>
+  <Strip project={@project}/>
 }
