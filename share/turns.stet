@@ -1,5 +1,4 @@
-// How a request passes between the two sides. The server follows these tables, and the page uses
-// them to offer only what would be allowed.
+// How a request passes between the two sides.
 
 pub type Side = client | studio
 pub type Stage = asked | answered | accepted | withdrawn
@@ -47,8 +46,6 @@ pub fn Standing.after(self, action: Action) -> Standing? {
     is_blocking: action == :stop_work or (@is_blocking and action != :resume_work),
   }
 }
-
-pub fn Standing.allows(self, action: Action) -> Bool { @after(action) is not none }
 
 table next_stage(action: Action, stage: Stage, is_blocking: Bool) -> Stage? {
   :answer      | :asked or :answered | _     => :answered

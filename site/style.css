@@ -35,6 +35,7 @@
 /* Whatever belongs to a side takes its colors from one of these. */
 .side-client { --side: var(--client); --on-side: var(--on-client); --side-text: var(--client-text); --side-soft: var(--client-soft) }
 .side-studio { --side: var(--studio); --on-side: var(--on-studio); --side-text: var(--studio-text); --side-soft: var(--studio-soft) }
+.badge:is(.side-client, .side-studio) { background: var(--side-soft); color: var(--side-text) }
 
 /* The kinds of day, wherever one is drawn. */
 [class*="kind-"] { --on-fill: var(--foreground); background: var(--fill); print-color-adjust: exact }

@@ -1,0 +1,112 @@
+// The two sides take their turns through the page.
+import test_tabs { BrowserTab, css }
+import server/scenarios { becomes_true, wait }
+import ./contacts { sam_and_cleo }
+import ./main { play }
+import ./requests { act, ask, reply, thread }
+
+with scenarios, test_tabs
+
+fn badges(tab: BrowserTab) -> List<Text> { tab.texts(css(".request .badge")) }
+
+test "a request goes back and forth between two open pages" {
+  play(() => {
+    (sam, cleo, id) = sam_and_cleo()
+    (studio, client) = (sam.open_tab("/projects/{id}"), cleo.open_tab("/projects/{id}"))
+    expect client.is_visible("The studio has all that it needs.")
+      and not client.is_visible("New request")
+
+    studio.click("New request")
+    studio.type("What do you need?", "Logo")
+    studio.type("Details", "Any version.")
+    studio.click("Work has stopped for this")
+    studio.click("Post request")
+    expect becomes_true(10s, () => badges(client) == ["Your turn", "Work stopped"])
+    expect badges(studio) == ["Client's turn", "Work stopped"]
+
+    client.type("Your answer to Logo", "It's on our site.")
+    client.click("Send answer to Logo")
+    wait(5s)
+    studio.click("Reopen Logo")
+    studio.type("What's still missing?", "That's too small.")
+    studio.click("Reopen request")
+    reply(cleo, id, 1)
+    wait(5s)
+    studio.click("Accept answer to Logo")
+    wait(5s)
+
+    client.click("Closed (1)")
+    expect badges(client) == ["Accepted"] and client.is_visible("Open (0)")
+    expect client.texts(css(".deed")) == [
+      "sam asked, and stopped work",
+      "cleo answered",
+      "sam reopened the request",
+      "cleo answered",
+      "sam accepted the answer",
+    ]
+    expect client.texts(css(".message"))
+      == ["Any version.", "It's on our site.", "That's too small.", "Here you are."]
+  })
+}
+
+test "the studio stops work, resumes it, and withdraws the request" {
+  play(() => {
+    (sam, _, id) = sam_and_cleo()
+    ask(sam, id, "Logo", is_blocking: false)
+    tab = sam.open_tab("/projects/{id}")
+    tab.click("Stop work for Logo")
+    expect tab.texts(css(".face .state")) == ["On the clock", "Paused"]
+    tab.click("Resume work without Logo")
+    expect badges(tab) == ["Client's turn", "Work goes on"]
+    tab.click("Withdraw Logo")
+    tab.click("Withdraw it")
+    tab.click("Closed (1)")
+    expect badges(tab) == ["Withdrawn"]
+  })
+}
+
+test "an answer is saved once, whatever the network does" {
+  play(() => {
+    (sam, cleo, id) = sam_and_cleo()
+    ask(sam, id, "Logo")
+    tab = cleo.open_tab("/projects/{id}")
+    tab.type("Your answer to Logo", "Here")
+    tab.set_network(each(:lost_request(1), :lost_reply(1), :repeat(5s)))
+    tab.click("Send answer to Logo")
+    wait(45s)
+    expect thread(sam, id, 1).entries.size == 2 and tab.value("Your answer to Logo") == ""
+  })
+}
+
+test "Accept is refused once if the client has added to their answer meanwhile" {
+  play(() => {
+    (sam, cleo, id) = sam_and_cleo()
+    ask(sam, id, "Color")
+    reply(cleo, id, 1, message: "Green")
+    tab = sam.open_tab("/projects/{id}")
+    tab.hide()
+    reply(cleo, id, 1, message: "No, blue!")
+    tab.show()
+    wait(5s)
+    tab.click("Accept answer to Color")
+    expect tab.has_text(css("body"), "has changed since") and tab.is_visible("No, blue!")
+    tab.click("Accept answer to Color")
+    expect thread(cleo, id, 1).standing.stage == :accepted
+  })
+}
+
+test "a client whose answer crosses with a withdrawal is told so" {
+  play(() => {
+    (sam, cleo, id) = sam_and_cleo()
+    ask(sam, id, "Logo")
+    tab = cleo.open_tab("/projects/{id}")
+    tab.type("Your answer to Logo", "Here")
+    tab.set_network(:late_request(2s))
+    tab.click("Send answer to Logo")
+    act(sam, id, 1, :withdraw)
+    expect becomes_true(
+      10s,
+      () => tab.has_text(css("body"), "The studio has withdrawn this request."),
+    )
+  })
+}
