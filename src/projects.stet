@@ -1,5 +1,6 @@
 // A project's life, from its start to its delivery.
 import calls { Edit }
+import text_search
 import time { Date }
 import tzdata
 import server/backend { Staff, Tx, User }
@@ -26,6 +27,13 @@ export mutation create(_: Staff, edit db: State, edit tx: Tx, wanted: NewProject
   promise = Promise { start, working_days, zone, days_off }
   db.projects.insert(id, Private(id, Project { name, client, promise }))
   id
+}
+
+// The first few time zones whose names have what's been typed.
+export query zones(_: Staff, typed: Text) -> List<Text> {
+  var found = tzdata.names().filter(name => text_search.contains(name.replace("_", " "), typed))
+  found.truncate(20)
+  found
 }
 
 pub data Names { name: Name, client: Name }

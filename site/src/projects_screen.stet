@@ -1,14 +1,77 @@
-// The first screen, which lists the projects that someone may see.
-import ../../src/overviews
+// The first screen: what's waiting for this person, and how each of their projects stands.
+import icons { Icon }
+import widgets/relative_time { RelativeTime }
+import ../../share/turns { Side }
+import ../../src/account
+import ../../src/overviews { OpenRequest, Overview }
 import ./layout { Shell }
+import ./new_project { NewProjectDialog }
+import ./project_card { ProjectCard }
 
 view ProjectsScreen() at "/" in Shell {
-  live summaries = await Server.overviews.under_way()
+  live projects = await Server.overviews.under_way()
+  live reader = await Server.account.my_side()
+  var is_starting = false
 
-  <h1>"Projects"</h1>
-  <ul class="list">
-    for summary in @summaries {
-      <li><div>{summary.names.name} <small>{summary.names.client}</small></div></li>
+  <header>
+    <h1>"Projects"</h1>
+    if @reader == :studio {
+      <button class="primary" on.click={@is_starting = true}>
+        <Icon name={icons.plus}/>"New project"
+      </button>
     }
-  </ul>
+  </header>
+  <YourTurn projects={@projects} reader={@reader}/>
+  if @projects.is_empty() {
+    <p class="empty">
+      match @reader {
+        :studio => "No project is under way. Start one, add your client, and you'll both see the same clock."
+        :client => "No project is under way. When the studio adds you to one, it will show up here."
+      }
+    </p>
+  } else {
+    <div class="cards">
+      for project in @projects { <ProjectCard project={project} reader={@reader}/> }
+    </div>
+  }
+  if @is_starting { <NewProjectDialog on.close={@is_starting = false}/> }
+}
+
+data Chore { project_id: Text, project_name: Text, request: OpenRequest }
+
+// Those that are running a clock come first, and among them the oldest.
+fn chores(projects: [Overview], reader: Side) -> List<Chore> {
+  var found = List<Chore>()
+  for project in projects {
+    for request in project.open_requests {
+      if request.standing.stage.turn() != reader { continue }
+      found.push(Chore { project_id: project.id, project_name: project.names.name, request })
+    }
+  }
+
+  found.sorted_by(it => (it.request.standing.held_up_by() is none, it.request.since))
+}
+
+view YourTurn(projects: [Overview], reader: Side) {
+  live waiting = chores(projects, reader)
+
+  if not @waiting.is_empty() {
+    <div class="your-turn side-{reader.name}">
+      <h2>"It's your turn on {@waiting.size.with_noun("request", "requests")}"</h2>
+      for chore in @waiting key "{chore.project_id}/{chore.request.number}" {
+        request = chore.request
+        <a class="chore" href="/projects/{chore.project_id}#request-{request.number}">
+          <strong>{request.title}</strong>
+          <span class="muted">{chore.project_name}</span>
+          if request.standing.held_up_by() == :client {
+            <span class="badge danger">"Work stopped"</span>
+          }
+          <small class="muted">
+            if reader == :client { "Asked " } else { "Answered " }
+            <RelativeTime at={request.since} is_past={true}/>
+          </small>
+        </a>
+      }
+    </div>
+  }
 }

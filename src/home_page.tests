@@ -1,0 +1,67 @@
+import test_tabs { css }
+import server/scenarios
+import ./account { joined, signed_in }
+import ./main { play }
+import ./project_page { eventful_week }
+import ./projects { two_weeks }
+
+with scenarios, test_tabs
+
+test "the studio starts a project, after being told of a mistake" {
+  play(() => {
+    tab = signed_in("admin").open_tab("/")
+    tab.click("New project")
+    expect tab.value("Starts on") == "2027-03-01"
+    tab.type("Project", "Packaging")
+    tab.type("Client", "Fern Coffee")
+    tab.type("Starts on", "2027-03-03")
+    tab.type("Working days", "0")
+    tab.type("The studio's time zone", "new york")
+    tab.click("America/New York")
+    tab.click("Start project")
+    expect tab.is_visible("Promise from 1 to 1,000 working days.")
+
+    tab.type("Working days", "15")
+    tab.click("Start project")
+    expect tab.is_visible("Tuesday, Mar 23, 2027") and tab.is_visible("Starts Wed, Mar 3")
+    expect tab.has_text(css("main"), "America/New York time")
+  })
+}
+
+test "each project's card has its date, its clocks and its strip, and the soonest comes first" {
+  play(() => {
+    (sam, cleo, _) = eventful_week()
+    _ = sam.send(Server.projects.create(two_weeks(name: "Menu")))
+    tab = sam.open_tab("/")
+    expect tab.texts(css(".project h2")) == ["Menu", "Brand refresh"]
+    expect tab.texts(css(".due strong")) == ["Due Fri, Mar 12", "Due Wed, Mar 17"]
+    expect tab.texts(css(".due p")) == ["Day 7 of 10", "Day 4 of 10"]
+    expect tab.texts(css(".tally"))
+      == ["Client 0 days", "Studio 0 days", "Client 3 days", "Studio 3 days"]
+    expect tab.texts(css(".project .badge")) == ["Client's turn", "Your turn"]
+
+    hers = cleo.open_tab("/")
+    expect hers.texts(css(".project h2")) == ["Brand refresh"]
+      and not hers.is_visible("New project")
+    expect ["worked", "client", "studio", "both", "ahead"].map(
+      kind => hers.count(css(".mini-strip .kind-{kind}"))
+    ) == [2, 2, 2, 1, 6]
+  })
+}
+
+test "each side is shown the requests that are waiting for it" {
+  play(() => {
+    (sam, cleo, id) = eventful_week()
+    expect sam.open_tab("/").texts(css(".chore strong")) == ["Logo files"]
+    tab = cleo.open_tab("/")
+    expect tab.texts(css(".chore strong")) == ["Menu copy", "Opening hours"]
+    tab.click(css(".chore strong", text: "Menu copy"))
+    expect tab.address() == "/projects/{id}#request-3"
+  })
+}
+
+test "a client who has no project is told what to expect" {
+  play(() => {
+    expect joined("cleo").open_tab("/").has_text(css(".empty"), "When the studio adds you to one")
+  })
+}
