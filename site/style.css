@@ -43,11 +43,13 @@
 .kind-client { --fill: var(--client); --on-fill: var(--on-client) }
 .kind-studio { --fill: var(--studio); --on-fill: var(--on-studio) }
 .kind-both { --fill: linear-gradient(to bottom right, var(--client) 50%, var(--studio) 0); --on-fill: #fff }
+.kind-unsettled { --fill: linear-gradient(to top, var(--worked) 30%, var(--secondary) 0) }
 .kind-off { --fill: repeating-linear-gradient(135deg, var(--accent) 0 2px, transparent 0 5px); --on-fill: var(--muted-foreground) }
 .kind-ahead { --fill: var(--secondary); --on-fill: var(--muted-foreground) }
 .swatch { display: inline-block; flex: none; width: .8rem; height: .8rem; border-radius: 3px }
 
 .shell h1 { font-size: 1.9rem; letter-spacing: -.02em; overflow-wrap: anywhere }
+:where(.shell) p { max-width: none; margin: 0 }
 .halves { display: grid; grid-template-columns: repeat(auto-fit, minmax(min(22rem, 100%), 1fr)); column-gap: 1.25rem; margin-top: .75rem }
 
 .brand { display: flex; align-items: center; gap: .6rem; color: inherit; font-weight: 650; text-decoration: none }

@@ -43,9 +43,9 @@ test "each project's card has its date, its clocks and its strip, and the soones
     hers = cleo.open_tab("/")
     expect hers.texts(css(".project h2")) == ["Brand refresh"]
       and not hers.is_visible("New project")
-    expect ["worked", "client", "studio", "both", "ahead"].map(
+    expect ["worked", "client", "studio", "both", "unsettled", "ahead"].map(
       kind => hers.count(css(".mini-strip .kind-{kind}"))
-    ) == [2, 2, 2, 1, 6]
+    ) == [1, 2, 2, 1, 1, 6]
   })
 }
 

@@ -103,7 +103,8 @@ test "the strip colors each day by who held it up, and marks the days that were 
   play(() => {
     (_, cleo, id) = eventful_week()
     tab = cleo.open_tab("/projects/{id}")
-    expect days_colored(tab, "worked") == "1 9" and days_colored(tab, "client") == "2 3"
+    expect days_colored(tab, "worked") == "1" and days_colored(tab, "unsettled") == "9"
+    expect days_colored(tab, "client") == "2 3"
     expect days_colored(tab, "studio") == "4 5" and days_colored(tab, "both") == "8"
     expect days_colored(tab, "ahead") == "10 11 12 15 16 17"
     expect tab.texts(css(".cell.added")) == ["15", "16", "17"]
@@ -127,5 +128,13 @@ test "choosing a day, by a click or by the arrows, says which requests held it u
     for _ in 0..3 { tab.press("arrowright") }
     expect tab.texts(css(".cause"))
       == ["8h with the client: #3 Menu copy", "8h with the studio: #1 Logo files"]
+  })
+}
+
+test "the requests that are waiting for the reader come first" {
+  play(() => {
+    (_, cleo, id) = eventful_week()
+    expect cleo.open_tab("/projects/{id}").texts(css(".request h3"))
+      == ["Menu copy", "Opening hours", "Logo files"]
   })
 }

@@ -8,8 +8,9 @@ import ./clock { Minute, Wait, is_most_of_day, minute_of, minutes_held }
 import ./promise { Promise }
 import ./request { Request }
 
-// `client`, `studio` and `both` say who held the day up.
-pub type DayKind = worked | client | studio | both | off | ahead
+// `client`, `studio` and `both` say who held the day up. Today is `unsettled` while a clock is
+// running, until one side has had more than half of it.
+pub type DayKind = worked | client | studio | both | unsettled | off | ahead
 
 // A request that was with `side` for some of a day.
 pub data Cause { number: Int, title: Text, side: Side }
@@ -50,10 +51,15 @@ pub fn reckon(promise: Promise, requests: Map<Int, Request>, now: Moment) -> Tim
   zone = zone_of(promise)
   today = zone.to_local(now).date
   waits = requests.values().flat_map(request => request.waits(minute_of(now)))
+  is_running = requests.any((_, request) => request.standing().held_up_by() is not none)
   so_far = weekdays(promise.start, today).map(date => {
     if not promise.is_working_day(date) { return Day { date, kind: :off } }
     opens = opening(zone, date)
-    Day { ..judge(date, opens, waits), causes: causes(requests, opens, minute_of(now)) }
+    var day = judge(date, opens, waits)
+    day.causes = causes(requests, opens, minute_of(now))
+    has_closed = minute_of(now) >= opens + clock.minutes_in_day
+    if day.kind == :worked and is_running and not has_closed { day.kind = :unsettled }
+    day
   })
 
   client_days = so_far.count(is_clients)
@@ -65,7 +71,7 @@ pub fn reckon(promise: Promise, requests: Map<Int, Request>, now: Moment) -> Tim
     due,
     client_days,
     studio_days: so_far.count(is_studios),
-    days_used: so_far.count(day => day.kind is :worked | :studio),
+    days_used: so_far.count(day => day.kind is :worked | :studio | :unsettled),
     next_slip: deadline(promise, zone, requests, now)
       .map(at => Slip { deadline: at, due: promise.due_date(client_days + 1) }),
   }

@@ -15,12 +15,13 @@ fn reckoned(requests: [Request], now: Moment, promise: Promise = ten_days()) -> 
 }
 
 table letter(kind: DayKind) -> Str {
-  :worked => "w"
-  :client => "C"
-  :studio => "S"
-  :both   => "B"
-  :off    => "-"
-  :ahead  => "."
+  :worked    => "w"
+  :client    => "C"
+  :studio    => "S"
+  :both      => "B"
+  :unsettled => "?"
+  :off       => "-"
+  :ahead     => "."
 }
 
 fn Timeline.strip(self) -> Text { @days.map(day => Text(letter(day.kind))).join("") }
@@ -56,6 +57,12 @@ test "a day on which each side owes the other counts on both clocks, and moves d
 test "a request that's posted late on Friday and answered on Monday morning costs nothing" {
   request = played(at(5, 16), true, [(:answer, at(8, 11)), (:accept, at(8, 12))])
   expect reckoned([request], at(9, 18)).strip() == "wwwwwww..."
+}
+
+test "today isn't settled while a clock is running, until it tips or closes" {
+  expect reckoned([played(at(2, 9), true, [])], at(2, 13)).strip() == "w?........"
+  expect reckoned([played(at(2, 9), true, [])], at(2, 14)).strip() == "wC........."
+  expect reckoned([played(at(2, 15), true, [])], at(2, 17)).strip() == "ww........"
 }
 
 test "days off and days before the start count against nobody" {

@@ -18,7 +18,9 @@ fn pile_of(thread: Thread) -> Pile {
 
 pub view RequestList(threads: [Thread], reader: Side, is_delivered: Bool) {
   var pile: Pile = if is_delivered { :closed } else { :open }
-  live shown = threads.filter(thread => pile_of(thread) == @pile)
+  live shown = threads
+    .filter(thread => pile_of(thread) == @pile)
+    .sorted_by(thread => thread.standing.stage.turn() != reader)
 
   <div id="requests" class="stack">
     <h2>"Requests"</h2>

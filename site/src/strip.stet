@@ -8,17 +8,20 @@ import ../../src/timeline { Day, DayKind }
 import ./words { short_date, zone_label }
 
 pub table kind_label(kind: DayKind) -> Str {
-  :worked => "Studio at work"
-  :client => "Waiting on the client"
-  :studio => "Answer unread"
-  :both   => "Held up by both"
-  :off    => "Day off"
-  :ahead  => "Still to come"
+  :worked    => "Studio at work"
+  :client    => "Waiting on the client"
+  :studio    => "Answer unread"
+  :both      => "Held up by both"
+  :unsettled => "Not settled yet"
+  :off       => "Day off"
+  :ahead     => "Still to come"
 }
 
 pub view Strip(project: Overview) {
   var chosen: Size? = none
   live days = project.timeline.days
+  live legend =
+    DayKind.all.filter(kind => kind is :client | :studio or @days.any(day => day.kind == kind))
   live shown = @chosen else @days.find_last_where(day => day.date <= project.timeline.today) else 0
 
   // The strip is one stop for the Tab key, and the arrows move along it.
@@ -33,14 +36,18 @@ pub view Strip(project: Overview) {
     <div class="row">
       <h2>"Day by day"</h2>
       <ul class="legend">
-        for kind in DayKind.all key kind {
+        for kind in @legend key kind {
           <li><span class="swatch kind-{kind.name}"></span>{kind_label(kind)}</li>
+        }
+        if project.timeline.client_days > 0 { <li><span class="swatch added"></span>"Added"</li> }
+        if project.timeline.today > project.timeline.due {
+          <li><span class="swatch overdue"></span>"Past due"</li>
         }
       </ul>
     </div>
     <div class="strip" role="group" aria-label="Working days" on.keydown={press(event.key)}>
       for week in weeks(@days) key week[0] {
-        <div class="week">
+        <div class="week" style.--days={week.size}>
           <small>{locale.date(@days[week[0]].date, :month_and_day)}</small>
           for index in week key index {
             <DayButton
@@ -56,7 +63,7 @@ pub view Strip(project: Overview) {
     </div>
     if @days.get(@shown) is some(day) { <DayDetail day={day}/> }
     <small class="muted">
-      "A day goes to a side that held things up for more than half of it. Days run from 9:00 to 17:00, {zone_label(project.promise.zone)} time. Each of the client's moves delivery by one working day, however many requests were open."
+      "A day goes to a side that held things up for more than half of it. Days run from 9:00 to 17:00, {zone_label(project.promise.zone)} time. Each of the client's days moves delivery by one working day, however many requests were open."
     </small>
   </div>
 }
@@ -91,6 +98,7 @@ view DayButton(project: Overview, day: Day, is_shown: Bool, ...button) {
     <button
       class="plain cell kind-{day.kind.name}"
       class.added={project.timeline.promised < day.date <= project.timeline.due}
+      class.overdue={day.date > project.timeline.due}
       aria-label={@label}
       data-tip={@label}
       aria-pressed={is_shown}
@@ -122,10 +130,11 @@ pub fn causes_text(day: Day, side: Side) -> Text {
 }
 
 table consequence(kind: DayKind) -> Str {
-  :worked => "A working day, which counts against nobody."
-  :client => "Work had stopped for the client, so delivery moved by one working day."
-  :studio => "An answer sat unread. That counts against the studio, and delivery didn't move."
-  :both   => "Each side owed the other. It counts on both clocks, and delivery moved by one working day."
-  :off    => "The studio is closed, so this day isn't counted."
-  :ahead  => "Still to come."
+  :worked    => "A working day, which counts against nobody."
+  :client    => "Work had stopped for the client, so delivery moved by one working day."
+  :studio    => "An answer sat unread. That counts against the studio, and delivery didn't move."
+  :both      => "Each side owed the other. It counts on both clocks, and delivery moved by one working day."
+  :unsettled => "A clock is running, but it hasn't taken more than half of the day."
+  :off       => "The studio is closed, so this day isn't counted."
+  :ahead     => "Still to come."
 }
