@@ -1,0 +1,59 @@
+// The studio looks after a project through the page.
+import test_tabs { css }
+import server/scenarios
+import ./account { signed_in }
+import ./contacts { sam_and_cleo }
+import ./main { play }
+import ./projects { two_weeks }
+import ./requests { act, ask }
+
+with scenarios, test_tabs
+
+test "the studio adds the client's people before it can ask them anything" {
+  play(() => {
+    studio = signed_in("admin")
+    tab = studio.open_tab("/projects/{studio.send(Server.projects.create(two_weeks()))}")
+    expect not tab.is_visible("New request")
+    tab.click("Add the client")
+    for name in ["Cleo", "Otto"] {
+      tab.type("Their name", name)
+      tab.type("Their email", "{name}@example.com")
+      tab.click("Add to project")
+    }
+
+    tab.click("Remove Cleo")
+    expect tab.texts(css(".contact")) == ["Otto"]
+    tab.click("Close")
+    expect tab.is_visible("New request") and tab.is_visible("For Fern Coffee · Shared with Otto")
+  })
+}
+
+test "the studio renames a project, and deletes it" {
+  play(() => {
+    (sam, cleo, id) = sam_and_cleo()
+    expect not cleo.open_tab("/projects/{id}").is_visible("Manage")
+    tab = sam.open_tab("/projects/{id}")
+    for label in ["Manage", "Rename"] { tab.click(label) }
+    tab.type("Project", "Wordmark")
+    tab.click("Save")
+    expect tab.texts(css("h1")) == ["Wordmark"]
+
+    for label in ["Manage", "Delete", "Delete it"] { tab.click(label) }
+    expect tab.address() == "/" and tab.has_text(css(".empty"), "No project is under way.")
+  })
+}
+
+test "the studio delivers a project once its requests are closed" {
+  play(() => {
+    (sam, _, id) = sam_and_cleo()
+    ask(sam, id, "Logo")
+    tab = sam.open_tab("/projects/{id}")
+    for label in ["Manage", "Mark as delivered", "It's delivered"] { tab.click(label) }
+    expect tab.has_text(css("body"), "Some requests are still open.")
+
+    act(sam, id, 1, :withdraw)
+    for label in ["Manage", "Mark as delivered", "It's delivered"] { tab.click(label) }
+    expect tab.texts(css(".delivery :is(h2, .date)")) == ["Delivered", "Monday, Mar 1, 2027"]
+    expect not tab.is_visible("New request")
+  })
+}
