@@ -51,6 +51,7 @@
 .shell h1 { font-size: 1.9rem; letter-spacing: -.02em; overflow-wrap: anywhere }
 :where(.shell) p { max-width: none; margin: 0 }
 .halves { display: grid; grid-template-columns: repeat(auto-fit, minmax(min(22rem, 100%), 1fr)); column-gap: 1.25rem; margin-top: .75rem }
+@media print { .screen-only { display: none } }
 
 .brand { display: flex; align-items: center; gap: .6rem; color: inherit; font-weight: 650; text-decoration: none }
 .logo { flex: none; width: 1.4rem; height: 1.4rem; border-radius: 50%; background: linear-gradient(90deg, var(--client) 47%, transparent 0 53%, var(--studio) 0) }

@@ -1,9 +1,10 @@
 import test_tabs { css }
-import server/scenarios
+import server/scenarios { day, move_clock }
 import ./account { joined, signed_in }
 import ./main { play }
 import ./project_page { eventful_week }
 import ./projects { two_weeks }
+import ./requests { act }
 
 with scenarios, test_tabs
 
@@ -63,5 +64,23 @@ test "each side is shown the requests that are waiting for it" {
 test "a client who has no project is told what to expect" {
   play(() => {
     expect joined("cleo").open_tab("/").has_text(css(".empty"), "When the studio adds you to one")
+  })
+}
+
+test "a delivered project moves to a table of how each one went" {
+  play(() => {
+    (sam, cleo, id) = eventful_week()
+    act(sam, id, 1, :accept)
+    move_clock(day)
+    for number in [3, 4] { act(sam, id, number, :withdraw) }
+    expect cleo.open_tab("/").texts(css(".tally")) == ["Client 4 days", "Studio 3 days"]
+
+    (days_later, delivered) = each((8, "Mar 18, 2027"), (9, "Mar 19, 2027 (late)"))
+    move_clock(day * days_later)
+    sam.send(Server.projects.deliver(id))
+    tab = cleo.open_tab("/")
+    expect tab.count(css(".project")) == 0
+    expect tab.texts(css("tbody :is(th, td)"))
+      == ["Brand refresh", "Fern Coffee", "Mar 12, 2027", "4", "3", "Mar 18, 2027", delivered]
   })
 }

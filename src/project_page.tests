@@ -138,3 +138,18 @@ test "the requests that are waiting for the reader come first" {
       == ["Menu copy", "Opening hours", "Logo files"]
   })
 }
+
+test "the statement lists each day that was held up, and what it did to delivery" {
+  play(() => {
+    (_, cleo, id) = eventful_week()
+    tab = cleo.open_tab("/projects/{id}")
+    tab.click("Statement")
+    expect tab.texts(css("tbody :is(th, td)")).chunks(5).map(row => row.join(" | ")) == [
+      "Tue, Mar 2 | Waiting on the client | #1 Logo files, #2 Photos |  | + 1 day",
+      "Wed, Mar 3 | Waiting on the client | #1 Logo files, #2 Photos |  | + 1 day",
+      "Thu, Mar 4 | Answer unread |  | #1 Logo files | Unchanged",
+      "Fri, Mar 5 | Answer unread |  | #1 Logo files | Unchanged",
+      "Mon, Mar 8 | Held up by both | #3 Menu copy | #1 Logo files | + 1 day",
+    ]
+  })
+}

@@ -9,6 +9,7 @@ import ./project_screen
 import ./projects_screen
 import ./reset_screens
 import ./sign_in { SignInForm }
+import ./statement_screen
 
 // The page's settings, which an ordinary app leaves as they are.
 const config = site.Config {}

@@ -1,4 +1,4 @@
-.clock { display: grid; grid-template-columns: repeat(2, minmax(0, 1fr)); gap: .75rem; margin-top: 1rem; padding: .75rem; border-radius: 1.25rem; background: var(--clock-case) }
+.clock { display: grid; grid-template-columns: repeat(2, minmax(0, 1fr)); gap: .75rem; margin-top: 1rem; padding: .75rem; border-radius: 1.25rem; background: var(--clock-case); print-color-adjust: exact }
 
 .face { position: relative; display: grid; justify-items: center; align-content: center; gap: .25rem; padding: 1.1rem .75rem; border-radius: .75rem; background: var(--clock-face); color: #f3efe9; text-align: center; transition: background-color .3s, color .3s }
 .face.running { background: var(--side); color: var(--on-side) }

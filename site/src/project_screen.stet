@@ -1,4 +1,5 @@
 // One project's page, which the studio and the client both see.
+import icons { Icon }
 import locale
 import ../../src/account
 import ../../src/overviews
@@ -27,6 +28,9 @@ view ProjectScreen(id: Text) at "/projects/{id}" in Shell {
       </p>
     </hgroup>
     <div class="row">
+      <a class="button ghost" href="/projects/{id}/statement">
+        <Icon name={icons.receipt_text}/>"Statement"
+      </a>
       if @reader == :studio {
         <StudioTools project={@project} has_requests={not @requests.is_empty()}/>
       }

@@ -4,12 +4,14 @@ import widgets/relative_time { RelativeTime }
 import ../../share/turns { Side }
 import ../../src/account
 import ../../src/overviews { OpenRequest, Overview }
+import ./deliveries { Deliveries }
 import ./layout { Shell }
 import ./new_project { NewProjectDialog }
 import ./project_card { ProjectCard }
 
 view ProjectsScreen() at "/" in Shell {
   live projects = await Server.overviews.under_way()
+  live delivered = await Server.overviews.deliveries()
   live reader = await Server.account.my_side()
   var is_starting = false
 
@@ -34,6 +36,7 @@ view ProjectsScreen() at "/" in Shell {
       for project in @projects { <ProjectCard project={project} reader={@reader}/> }
     </div>
   }
+  if not @delivered.is_empty() { <Deliveries deliveries={@delivered}/> }
   if @is_starting { <NewProjectDialog on.close={@is_starting = false}/> }
 }
 

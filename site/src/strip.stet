@@ -62,10 +62,14 @@ pub view Strip(project: Overview) {
       }
     </div>
     if @days.get(@shown) is some(day) { <DayDetail day={day}/> }
-    <small class="muted">
-      "A day goes to a side that held things up for more than half of it. Days run from 9:00 to 17:00, {zone_label(project.promise.zone)} time. Each of the client's days moves delivery by one working day, however many requests were open."
-    </small>
+    <CountingRule zone={project.promise.zone}/>
   </div>
+}
+
+pub view CountingRule(zone: Str) {
+  <small class="muted">
+    "A day goes to a side that held things up for more than half of it. Days run from 9:00 to 17:00, {zone_label(zone)} time. Each of the client's days moves delivery by one working day, however many requests were open."
+  </small>
 }
 
 // The days' positions, in a list for each week.
