@@ -24,6 +24,7 @@ test "an admin invites someone as staff, demotes them, and disables them"
   play(() => {
     (office, since) = (signed_in("admin").open_tab("/account"), checkpoint())
     office.click("People")
+    office.click("Invite someone")
     office.type("Their name", "ann")
     office.type("Their email", "ann@example.com")
     office.type("Their role", "staff")
@@ -32,9 +33,9 @@ test "an admin invites someone as staff, demotes them, and disables them"
 
     ann = signed_in("ann")
     expect ann.send(Server.people.list()).size == 2
-    office.click("Make ann@example.com client")
+    for label in ["Change ann@example.com", "Make client"] { office.click(label) }
     expect ann.send(Server.people.list()) fails e and e.kind is :forbidden
-    office.click("Disable ann@example.com")
+    for label in ["Change ann@example.com", "Disable"] { office.click(label) }
     expect ann.send(Server.people.list()) fails e and e.kind is :signed_out
   })
 }

@@ -57,3 +57,21 @@ test "the studio delivers a project once its requests are closed" {
     expect not tab.is_visible("New request")
   })
 }
+
+test "the studio lists its days off in order, and can't list a Sunday" {
+  play(() => {
+    tab = signed_in("admin").open_tab("/days-off")
+    for (date, occasion) in [
+      ("2027-03-29", "Easter Monday"), ("2027-03-26", "Good Friday"), ("2027-03-28", "Easter"),
+    ] {
+      tab.type("Date", date)
+      tab.type("Occasion", occasion)
+      tab.click("Add day off")
+    }
+
+    expect tab.is_visible("That's at a weekend, which is never counted.")
+    expect tab.texts(css(".list small")) == ["Friday, March 26, 2027", "Monday, March 29, 2027"]
+    tab.click("Remove Good Friday")
+    expect tab.texts(css(".list small")) == ["Monday, March 29, 2027"]
+  })
+}

@@ -4,6 +4,7 @@ import calls { CallError }
 import site
 import ./layout { Lobby }
 import ./account_screen
+import ./days_off_screen
 import ./people_screen
 import ./project_screen
 import ./projects_screen

@@ -39,6 +39,9 @@ pub view Shell(children: view()) in Layout {
           <a href="/people" aria-current={if @section == "people" { "page" }}>
             <Icon name={icons.users}/>"People"
           </a>
+          <a href="/days-off" aria-current={if @section == "days-off" { "page" }}>
+            <Icon name={icons.calendar_off}/>"Days off"
+          </a>
         </nav>
       }
       <div class="row end">
