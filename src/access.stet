@@ -2,13 +2,14 @@
 // test the user themselves.
 import calls
 import server/backend { User }
+import server/members { Member }
 import server/private_rows { Reader }
 import ../share/turns { Action, Side }
 import ./request { Request }
 import ./roles { Role }
 import ./state { Project, State }
 
-// Someone who may see one project. Only `viewer` makes one, and nothing else can open its rows.
+// Someone who may see one project. Only `admit` makes one, and nothing else can open its rows.
 pub check Viewer { reader: Reader, pub readonly side: Side }
 
 pub fn viewer(db: State, user: User, project_id: Str) -> Viewer {
@@ -17,13 +18,27 @@ pub fn viewer(db: State, user: User, project_id: Str) -> Viewer {
       and (user.role >= Role.staff.rank() or db.contacts.has((project_id, user.id))))
   claim if succeeds { result.reader.owner == project_id }
 
-  side = side_of(user)
-  may_see = side == :studio or db.contacts.has((project_id, user.id))
-  if not (may_see and db.projects.has(project_id)) { fail no_such_project() }
+  admit(db, user.id, user.role, project_id) else fail no_such_project()
+}
+
+// The same test, for someone who is about to be mailed.
+pub fn recipient(db: State, member: Member, project_id: Str) -> Viewer? {
+  claim if result is some(found) {
+    not member.disabled
+      and (member.role >= Role.staff.rank() or db.contacts.has((found.reader.owner, member.id)))
+  }
+
+  if member.disabled { none } else { admit(db, member.id, member.role, project_id) }
+}
+
+fn admit(db: State, user_id: Str, rank: Int, project_id: Str) -> Viewer? {
+  side = side_of(rank)
+  may_see = side == :studio or db.contacts.has((project_id, user_id))
+  if not (may_see and db.projects.has(project_id)) { return none }
   Viewer { reader: private_rows.read_as(project_id), side }
 }
 
-// The same, for someone who wants to take a step in one of the project's requests.
+// A Viewer for someone who wants to take a step in one of the project's requests.
 pub fn viewer_for(action: Action, db: State, user: User, project_id: Str) -> Viewer {
   found = viewer(db, user, project_id)
   if found.side == action.side() { return found }
@@ -33,8 +48,8 @@ pub fn viewer_for(action: Action, db: State, user: User, project_id: Str) -> Vie
   }
 }
 
-pub fn side_of(user: User) -> Side {
-  if roles.is_studio(user.role) { :studio } else { :client }
+pub fn side_of(rank: Int) -> Side {
+  if roles.is_studio(rank) { :studio } else { :client }
 }
 
 // Someone else's project gets the same answer as one that doesn't exist.

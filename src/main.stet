@@ -18,7 +18,7 @@ import ./routes
 import ./state { database }
 
 // A project's rows can only be opened for someone who may see it, or to check the rules.
-claim never uses private_rows.read_as except [access.viewer, state.State.rules]
+claim never uses private_rows.read_as except [access.viewer, access.recipient, state.State.rules]
 
 fn main() {
   system.private_file_modes()  // so that this machine's other users can't read what it saves

@@ -11,6 +11,7 @@ import ./request { Message, Move, Request, Title }
 import ./roles
 import ./state { State }
 import ./threads { Revision }
+import ./turn_mail
 
 pub data NewRequest { title: Title, message: Message, is_blocking: Bool }
 
@@ -36,11 +37,9 @@ export mutation post(
   }
 
   number = db.requests.count_under(project_id) + 1
-  db.requests.insert((project_id, number), Private(project_id, Request {
-    title: wanted.title,
-    posted,
-  }))
-
+  request = Request { title: wanted.title, posted }
+  turn_mail.queue(db, edit tx, project_id, number, request)
+  db.requests.insert((project_id, number), Private(project_id, request))
   number
 }
 
@@ -70,7 +69,7 @@ export mutation answer(
     fail calls.invalid("Write your answer first.", field: "message")
   }
 
-  add_move(edit db, tx, viewer, number, :answer, message)
+  add_move(edit db, edit tx, viewer, number, :answer, message)
 }
 
 // Any of the studio's steps after posting. It's refused if there's been one that they haven't seen.
@@ -89,17 +88,25 @@ export mutation decide(
     fail calls.invalid("Tell the client what's still missing.", field: "message")
   }
 
-  add_move(edit db, tx, viewer, number, action, message)
+  add_move(edit db, edit tx, viewer, number, action, message)
 }
 
 fn says_nothing(message: Str) -> Bool { message.is_blank() or unicode.trim(message).is_empty() }
 
-fn add_move(edit db: State, tx: Tx, viewer: Viewer, number: Int, action: Action, message: Message) {
+fn add_move(
+  edit db: State,
+  edit tx: Tx,
+  viewer: Viewer,
+  number: Int,
+  action: Action,
+  message: Message,
+) {
   projects.check_under_way(access.project(db, viewer))
   var request = access.request(db, viewer, number)
   current = request.standing()
   standing = current.after(action) else fail calls.invalid(why_not(action, current.stage))
   request.later.push(Move { action, standing, author_id: tx.user_id, at: tx.now, message })
+  turn_mail.queue(db, edit tx, viewer.project_id(), number, request)
   db.requests.put((viewer.project_id(), number), Private(viewer.project_id(), request))
 }
 

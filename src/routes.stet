@@ -12,6 +12,7 @@ import ./requests
 import ./reset
 import ./state { database }
 import ./threads
+import ./turn_mail
 
 // To keep one user from filling the server, add `calls_per_tenant` (`stet doc OVERLOAD`).
 pub fn config() -> http.Config {
@@ -34,6 +35,7 @@ pub fn add(edit router: backend.Router) {
   backend.add_sign_out(edit router, database)
   router.background(() => account_mail.send_codes(database))
   router.background(() => account_mail.send_links(database))
+  router.background(() => turn_mail.send_queued())
 }
 
 // Says who sent each request.
