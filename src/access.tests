@@ -1,3 +1,4 @@
+import calls
 import server/access_test { Customer }
 import server/scenarios { anonymous }
 import server/two_worlds
@@ -6,7 +7,7 @@ import ./contacts { added, sam_and_cleo }
 import ./main { play }
 import ./people { invited }
 import ./projects { two_weeks }
-import ./requests { NewRequest, ask, reply }
+import ./requests { Files, NewRequest, ask, no_files, reply }
 
 // This fails if a user can see or change what's another's, or use what's only for staff. It finds
 // each export by itself, so keep it when you replace the example. If the app is meant to share
@@ -50,8 +51,12 @@ test "a client can't tell what's been asked on another client's project" with sc
     (sam, cleo, _) = sam_and_cleo()
     menu = sam.send(Server.projects.create(two_weeks(name: "Menu")))
     _ = added(sam, menu, "otto")
-    posting =
-      Server.requests.post(menu, NewRequest { title: "Prices", message: "", is_blocking: true })
+    posting = Server.requests.post(menu, no_files(), NewRequest {
+      title: "Prices",
+      message: "",
+      is_blocking: true,
+    })
+
     _ = worlds.secretly(owner: sam, outsiders: [cleo, anonymous()], () => sam.post_call(posting))
     expect reply(cleo, menu, 1) fails e and e.kind is :not_found
   })
@@ -78,7 +83,17 @@ fn set_up_users(name: Str) -> Customer {
 
   admin.send(Server.projects.deliver(finished))
   ask(admin, current, "Photos of {name}")
-  reply(user, current, 1, message: "Here is {name}.")
+  files = Files {
+    files: [
+      calls.Upload {
+        client_file_name: "{name}.txt",
+        client_content_type: "text/plain",
+        bytes: concat(["All about {name}"]),
+      },
+    ],
+  }
+
+  user.send(Server.requests.answer(current, 1, files, "Here is {name}."))
   Customer {
     people: [user],
     staff: [copy admin, copy clerk],  // They may see every user's data.

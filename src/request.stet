@@ -1,4 +1,5 @@
 // A request, and the history of who did what to it.
+import server/backend_uploads { SavedFile }
 import ../share/turns { Action, Standing }
 import ./clock { Minute, Wait, minute_of }
 
@@ -8,7 +9,14 @@ pub type Title = Text
 pub type Message = Text where it.char_count() <= 5_000, "Keep it to 5,000 characters."
 
 // One step in a request's history. `standing` is where it left the request.
-pub data Move { action: Action, standing: Standing, author_id: Text, at: Moment, message: Message }
+pub data Move {
+  action: Action,
+  standing: Standing,
+  author_id: Text,
+  at: Moment,
+  message: Message,
+  files: List<SavedFile> = [],
+}
 
 pub data Request { title: Title, posted: Move, later: List<Move> = [] }
 

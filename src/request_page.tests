@@ -1,6 +1,7 @@
 // The two sides take their turns through the page.
 import test_tabs { BrowserTab, css }
-import server/scenarios { becomes_true, wait }
+import server/scenarios { anonymous, becomes_true, wait }
+import ./account { joined }
 import ./contacts { sam_and_cleo }
 import ./main { play }
 import ./requests { act, ask, reply, thread }
@@ -108,5 +109,29 @@ test "a client whose answer crosses with a withdrawal is told so" {
       10s,
       () => tab.has_text(css("body"), "The studio has withdrawn this request."),
     )
+  })
+}
+
+test "an answer can be just files, which only the project's people can fetch" {
+  play(() => {
+    (sam, cleo, id) = sam_and_cleo()
+    ask(sam, id, "Copy")
+    tab = cleo.open_tab("/projects/{id}")
+    tab.click("Send answer to Copy")
+    expect tab.is_visible("Write your answer, or attach a file.")
+
+    names: [Str] = ["a.txt", "b.txt", "c.txt", "d.txt", "e.txt", "f.txt"]
+    for name in names { tab.add_file(name, "text/plain", "Words of {name}") }
+    tab.drop_files("Your answer to Copy", names)
+    expect tab.is_visible("You can attach up to 5 files at a time.")
+    tab.click("Remove a.txt")
+    tab.click("Send answer to Copy")
+    expect becomes_true(10s, () => not tab.is_visible("Remove b.txt"))
+
+    studio = sam.open_tab("/projects/{id}")
+    expect studio.texts(css(".file")) == ["b.txt", "c.txt", "d.txt", "e.txt"]
+    address = studio.attribute("d.txt", "href") else never
+    expect sam.get(address).body == "Words of d.txt"
+    expect joined("mal").get(address).status() == 404 and anonymous().get(address).status() == 401
   })
 }

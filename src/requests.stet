@@ -2,8 +2,10 @@
 // step gets the server's.
 import calls { Seen }
 import unicode
-import server/backend { Staff, Tx, User }
+import server/backend { After, Staff, Tx, User }
+import server/backend_uploads { SavedFile }
 import server/private_rows { Private }
+import ../share/file_limits { max_file_bytes, max_files }
 import ../share/turns { Action, Stage, Standing }
 import ./access { Viewer }
 import ./projects
@@ -15,32 +17,34 @@ import ./turn_mail
 
 pub data NewRequest { title: Title, message: Message, is_blocking: Bool }
 
+pub type Files = calls.Uploads<max_files, max_file_bytes>
+
 // Returns the request's number.
 export mutation post(
-  staff: Staff,
-  edit db: State,
-  edit tx: Tx,
+  _: Staff,
   project_id: Text,
+  files: Files,
   wanted: NewRequest,
-) -> Int {
-  viewer = access.viewer_for(:post, db, User.of_staff(staff), project_id)
-  projects.check_under_way(access.project(db, viewer))
-  check_someone_can_answer(db, tx, project_id)
+) -> After<Posting, Int> {
+  After(Posting { project_id, wanted, files })
+}
 
-  standing = Standing { stage: :asked, is_blocking: wanted.is_blocking }
-  posted = Move {
-    action: :post,
-    standing,
-    author_id: tx.user_id,
-    at: tx.now,
-    message: wanted.message,
+data Posting { project_id: Text, wanted: NewRequest, files: Files }
+
+Posting is backend_uploads.Change {
+  fn save(self, staff: Staff, edit db: State, edit tx: Tx, files: [SavedFile]) -> Int {
+    viewer = access.viewer_for(:post, db, User.of_staff(staff), @project_id)
+    projects.check_under_way(access.project(db, viewer))
+    check_someone_can_answer(db, tx, @project_id)
+
+    NewRequest { title, message, is_blocking } = @wanted
+    standing = Standing { stage: :asked, is_blocking }
+    posted = Move { action: :post, standing, author_id: tx.user_id, at: tx.now, message, files }
+    (number, request) = (db.requests.count_under(@project_id) + 1, Request { title, posted })
+    turn_mail.queue(db, edit tx, @project_id, number, request)
+    db.requests.insert((@project_id, number), Private(@project_id, request))
+    number
   }
-
-  number = db.requests.count_under(project_id) + 1
-  request = Request { title: wanted.title, posted }
-  turn_mail.queue(db, edit tx, project_id, number, request)
-  db.requests.insert((project_id, number), Private(project_id, request))
-  number
 }
 
 // It wouldn't be fair to start a clock that nobody can stop.
@@ -57,19 +61,26 @@ fn check_someone_can_answer(db: State, tx: Tx, project_id: Str) {
 
 // This takes no `Seen`, since a screen that's out of date mustn't keep the client's clock running.
 export mutation answer(
-  user: User,
-  edit db: State,
-  edit tx: Tx,
+  _: User,
   project_id: Text,
   number: Int,
+  files: Files,
   message: Message,
-) {
-  viewer = access.viewer_for(:answer, db, user, project_id)
-  if says_nothing(message) {
-    fail calls.invalid("Write your answer first.", field: "message")
-  }
+) -> After<Answer, ()> {
+  After(Answer { project_id, number, message, files })
+}
 
-  add_move(edit db, edit tx, viewer, number, :answer, message)
+data Answer { project_id: Text, number: Int, message: Message, files: Files }
+
+Answer is backend_uploads.Change {
+  fn save(self, user: User, edit db: State, edit tx: Tx, files: [SavedFile]) {
+    viewer = access.viewer_for(:answer, db, user, @project_id)
+    if says_nothing(@message) and files.is_empty() {
+      fail calls.invalid("Write your answer, or attach a file.", field: "message")
+    }
+
+    add_move(edit db, edit tx, viewer, @number, :answer, @message, files)
+  }
 }
 
 // Any of the studio's steps after posting. It's refused if there's been one that they haven't seen.
@@ -88,7 +99,7 @@ export mutation decide(
     fail calls.invalid("Tell the client what's still missing.", field: "message")
   }
 
-  add_move(edit db, edit tx, viewer, number, action, message)
+  add_move(edit db, edit tx, viewer, number, action, message, [])
 }
 
 fn says_nothing(message: Str) -> Bool { message.is_blank() or unicode.trim(message).is_empty() }
@@ -100,12 +111,13 @@ fn add_move(
   number: Int,
   action: Action,
   message: Message,
+  files: [SavedFile],
 ) {
   projects.check_under_way(access.project(db, viewer))
   var request = access.request(db, viewer, number)
   current = request.standing()
   standing = current.after(action) else fail calls.invalid(why_not(action, current.stage))
-  request.later.push(Move { action, standing, author_id: tx.user_id, at: tx.now, message })
+  request.later.push(Move { action, standing, author_id: tx.user_id, at: tx.now, message, files })
   turn_mail.queue(db, edit tx, viewer.project_id(), number, request)
   db.requests.put((viewer.project_id(), number), Private(viewer.project_id(), request))
 }

@@ -8,12 +8,18 @@ import ./main { play }
 import ./people { id_of }
 import ./projects { two_weeks }
 
+pub fn no_files() -> Files { Files { files: [] } }
+
 pub fn ask(studio: TestClient, project_id: Str, title: Title, is_blocking: Bool = true) {
-  _ = studio.send(Server.requests.post(project_id, NewRequest { title, message: "", is_blocking }))
+  _ = studio.send(Server.requests.post(project_id, no_files(), NewRequest {
+    title,
+    message: "",
+    is_blocking,
+  }))
 }
 
 pub fn reply(client: TestClient, project_id: Str, number: Int, message: Message = "Here you are.") {
-  client.send(Server.requests.answer(project_id, number, message))
+  client.send(Server.requests.answer(project_id, number, no_files(), message))
 }
 
 pub fn act(

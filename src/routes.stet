@@ -1,10 +1,12 @@
 // The server's routes.
 import server/backend
 import server/http
+import server/verbs { Verbs }
 import ./account
 import ./account_mail
 import ./contacts
 import ./days_off
+import ./downloads
 import ./overviews
 import ./people
 import ./projects
@@ -32,6 +34,7 @@ pub fn add(edit router: backend.Router) {
   requests.add_routes(edit router)
   reset.add_routes(edit router)
   threads.add_routes(edit router)
+  router.stream("GET /files/:project_id/:number/:step/:index", downloads.send)
   backend.add_sign_out(edit router, database)
   router.background(() => account_mail.send_codes(database))
   router.background(() => account_mail.send_links(database))

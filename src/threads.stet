@@ -9,7 +9,17 @@ import ./state { State }
 // A request as someone saw it. Its history only grows, so the length tells whether it has changed.
 pub data Revision { project_id: Text, number: Int, length: Int }
 
-pub data Entry { action: Action, is_blocking: Bool, author: Text, at: Moment, message: Text }
+pub data Attachment { name: Text, is_picture: Bool }
+
+pub data Entry {
+  action: Action,
+  is_blocking: Bool,
+  author: Text,
+  at: Moment,
+  message: Text,
+  files: List<Attachment>,
+}
+
 pub data Thread { revision: Revision, title: Text, standing: Standing, entries: List<Entry> }
 
 pub fn revision(viewer: Viewer, number: Int, request: Request) -> Revision {
@@ -28,6 +38,7 @@ export query list(user: User, db: State, project_id: Text) -> List<Thread> {
       author: account.name_of(db, move.author_id),
       at: move.at,
       message: move.message,
+      files: move.files.map(file => Attachment { name: file.name, is_picture: file.is_picture() }),
     }),
   })
 }

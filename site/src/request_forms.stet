@@ -4,20 +4,25 @@ import widgets/dialog
 import widgets/toasts
 import ../../src/requests
 import ../../src/threads { Thread }
+import ./file_picker { FilePicker, Picked, files_of }
 import ./layout { Field }
 
 pub view NewRequestDialog(project_id: Text, on.close) {
+  var picked: List<Picked> = []
+
   <dialog.Dialog aria-label="Ask the client" on.close={on.close()}>
     <form
       on.submit={
-        number = await Server.requests.post(project_id, form)
+        number = await Server.requests.post(project_id, files_of(@picked), form)
         toasts.show("Request #{number} is with the client.", kind: :success)
         on.close()
       }
     >
       <h2>"Ask the client"</h2>
       <Field label="What do you need?" name="title" required autofocus autocomplete="off"/>
-      <div><label>"Details" <textarea name="message" rows="3"></textarea></label></div>
+      <FilePicker picked={edit @picked}>
+        <label>"Details" <textarea name="message" rows="3"></textarea></label>
+      </FilePicker>
       <label>
         <input type="checkbox" role="switch" name="is_blocking"/> "Work has stopped for this"
       </label>
@@ -35,23 +40,24 @@ pub view NewRequestDialog(project_id: Text, on.close) {
 pub view AnswerForm(thread: Thread) {
   live revision = thread.revision
   live is_owed = thread.standing.stage == :asked
+  var picked: List<Picked> = []
 
   <form
     on.submit={
-      await Server.requests.answer(@revision.project_id, @revision.number, form)
+      await Server.requests.answer(@revision.project_id, @revision.number, files_of(@picked), form)
       form.reset()
+      @picked = []
       toasts.show("Sent. It's the studio's turn.", kind: :success)
     }
   >
-    <div>
+    <FilePicker picked={edit @picked}>
       <textarea
         name="message"
         rows="2"
-        required
         aria-label="Your answer to {thread.title}"
         placeholder={if @is_owed { "Write your answer" } else { "Anything to add?" }}
       ></textarea>
-    </div>
+    </FilePicker>
     <footer>
       <button class.primary={@is_owed} aria-label="Send answer to {thread.title}">
         "Send answer"

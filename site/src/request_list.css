@@ -14,3 +14,8 @@ ol { display: grid; max-width: none; gap: 1rem; margin: 0; padding: 0; list-styl
 li { display: grid; max-width: none; grid-template-columns: auto minmax(0, 1fr); align-items: start; gap: .65rem; margin: 0; overflow-wrap: anywhere }
 .byline { display: flex; flex-wrap: wrap; align-items: baseline; justify-content: space-between; column-gap: 1rem }
 .message { width: fit-content; margin-top: .35rem; padding: .55rem .8rem; border-radius: 2px var(--radius) var(--radius); background: var(--side-soft); white-space: pre-wrap }
+
+.file { display: inline-grid; max-width: 100%; margin: .5rem .5rem 0 0; overflow: hidden; border: 1px solid var(--border); border-radius: var(--radius); color: inherit; font-size: .85rem; text-decoration: none; vertical-align: top }
+.file:hover { border-color: var(--side) }
+.file img { width: 100%; max-width: 16rem; height: 7rem; object-fit: contain; background: var(--muted) }
+.file span { display: flex; align-items: center; gap: .35rem; padding: .35rem .6rem }

@@ -1,8 +1,9 @@
 // A project's requests, each with its history.
 import avatar { Avatar }
+import icons { Icon }
 import widgets/tabs
 import ../../share/turns { Action, Side, Standing }
-import ../../src/threads { Entry, Thread }
+import ../../src/threads { Entry, Revision, Thread }
 import ./request_forms { AnswerForm, Review, WaitingButtons }
 import ./turn { turn_label }
 import ./words { short_moment }
@@ -60,7 +61,9 @@ view RequestCard(thread: Thread, reader: Side) {
     </div>
     <div class="stack conversation">
       <ol>
-        for index, entry in thread.entries key index { <EntryRow entry={entry}/> }
+        for index, entry in thread.entries key index {
+          <EntryRow entry={entry} request={thread.revision} step={index}/>
+        }
       </ol>
       match (reader, thread.standing.stage) {
         (:client, :asked | :answered) => <AnswerForm thread={thread}/>
@@ -89,7 +92,7 @@ pub view StandingBadges(standing: Standing, reader: Side) {
   }
 }
 
-view EntryRow(entry: Entry) {
+view EntryRow(entry: Entry, request: Revision, step: Int) {
   <li class="side-{entry.action.side().name}">
     <Avatar name={entry.author}/>
     <div>
@@ -100,6 +103,13 @@ view EntryRow(entry: Entry) {
         <small class="muted">{short_moment(entry.at)}</small>
       </p>
       if not entry.message.is_blank() { <p class="message">{entry.message}</p> }
+      for index, file in entry.files key index {
+        address: Url = "/files/{request.project_id}/{request.number}/{step}/{index}"
+        <a class="file" href="{address}" target="_blank" rel="external">
+          if file.is_picture { <img src={address} alt="" loading="lazy"/> }
+          <span><Icon name={icons.paperclip}/>{file.name}</span>
+        </a>
+      }
     </div>
   </li>
 }

@@ -1,0 +1,24 @@
+// Sends an attached file to someone who may see its project.
+import calls
+import server/backend { Request }
+import server/backend_uploads
+import server/http
+import ./access
+import ./state { database }
+
+// `step` is a position in the request's history, and `index` is one among that step's files.
+pub fn send(
+  caller: http.SignedIn<Text>,
+  edit out: http.Stream,
+  request: Request,
+  project_id: Str,
+  number: Int,
+  step: Int,
+  index: Int,
+) {
+  folder = database.upload_folder()
+  backend_uploads.send(request, caller, database.state(), folder, edit out, (db, user) => {
+    moves = access.request(db, access.viewer(db, user, project_id), number).moves()
+    moves.get(step)?.files.get(index) else fail calls.not_found("There's no such file.")
+  })
+}
