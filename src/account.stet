@@ -1,5 +1,5 @@
 // Joining, signing in, and a user's own account.
-import calls
+import calls { Edit }
 import server/backend { Password, Session, User }
 import ../share/joining { anyone_may_join }
 import ../share/turns { Side }
@@ -10,7 +10,17 @@ import ./state { database, Name, State }
 
 pub fn name_of(db: State, user_id: Str) -> Text { db.names.get(user_id) else "" }
 
-export query my_name(user: User, db: State) -> Text { name_of(db, user.id) }
+export query my_name(user: User, db: State) -> Name { saved_name(db, user) }
+
+export mutation rename(user: User, edit db: State, change: Edit<Name>) -> Name {
+  name = change.over(saved_name(db, user))
+  db.names.put(user.id, name)
+  name
+}
+
+fn saved_name(db: State, user: User) -> Name {
+  db.names.get(user.id) else panic("an account is given a name when it's made")
+}
 
 export query my_side(user: User) -> Side { access.side_of(user.role) }
 export query is_admin(user: User) -> Bool { user.role >= Role.admin.rank() }

@@ -15,7 +15,7 @@ view DaysOffScreen() at "/days-off" in Shell {
       </p>
     </hgroup>
   </header>
-  <div class="columns beside">
+  <div class="columns">
     <div class="wide">
       if @days.is_empty() {
         <p class="empty">"None yet. Add this year's public holidays before you start a project."</p>

@@ -14,6 +14,7 @@ pub view NewProjectDialog(on.close) {
   <dialog.Dialog aria-label="Start a project" on.close={on.close()}>
     <form
       on.submit={
+        // allow(unchecked-edit): the form only suggests today's date and this device's zone.
         id = await Server.projects.create(form)
         router.push("/projects/{id}")
       }

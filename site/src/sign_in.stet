@@ -9,7 +9,12 @@ pub view SignInForm() {
   var is_joining = false
 
   <div class="card stack sign-in">
-    <h1>"Welcome"</h1>
+    <hgroup>
+      <h1>"One clock, two sides"</h1>
+      <p>
+        "See who your project is waiting on, and what that does to delivery. New here? Your studio will invite you by email."
+      </p>
+    </hgroup>
     if @is_joining {
       <JoinForm/>
     } else {
