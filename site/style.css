@@ -50,6 +50,9 @@
 
 .shell h1 { font-size: 1.9rem; letter-spacing: -.02em; overflow-wrap: anywhere }
 :where(.shell) p { max-width: none; margin: 0 }
+.shell hgroup p { margin-top: .25rem }
+form.card { align-self: start }
+dialog [role=combobox] { width: 100% }
 .halves { display: grid; grid-template-columns: repeat(auto-fit, minmax(min(22rem, 100%), 1fr)); column-gap: 1.25rem; margin-top: .75rem }
 @media print { .screen-only { display: none } }
 
@@ -57,6 +60,7 @@
 .logo { flex: none; width: 1.4rem; height: 1.4rem; border-radius: 50%; background: linear-gradient(90deg, var(--client) 47%, transparent 0 53%, var(--studio) 0) }
 
 .lobby { --gap: 1.5rem; max-width: 26rem; margin-inline: auto; padding: 12vh 1rem 2rem }
+.refusal { max-width: 34rem; margin-inline: auto; padding: 12vh 1rem; text-align: center }
 .sign-in { width: 100%; max-width: 24rem; margin-inline: auto }
 .signed-out { visibility: hidden }
 .sign-in-again { width: 26rem; border: 0; background: none; box-shadow: none }

@@ -73,6 +73,10 @@ test "a studio that leaves an answer unread gets no more time, and runs late" {
       == ["Studio's turn. The studio's clock is running on 1 unread answer."]
     expect tab.texts(css(".face .count")) == ["0", "11"]
     expect tab.is_visible("Friday, Mar 12, 2027") and tab.is_visible("2 working days late")
+    expect tab.texts(css(".cell.overdue")) == ["15", "16"]
+
+    act(sam, id, 1, :accept)
+    expect becomes_true(10s, () => tab.has_text(css(".notice"), "Delivery is overdue"))
   })
 }
 

@@ -15,11 +15,9 @@ pub view Deliveries(deliveries: List<Delivery>) {
   ]
   live table = data_table.table(deliveries, row => row.id, @columns, default_sort: "-delivered")
 
-  <section>
-    <header>
-      <h2>"Delivered"</h2>
-      <data_table.Search table={@table}/>
-    </header>
+  <div class="stack" style.margin-top="2.5rem">
+    <h2>"Delivered"</h2>
+    if deliveries.size > 10 { <data_table.Search table={@table}/> }
     <data_table.Table table={@table} label="Delivered projects">
       view cell(row, field) {
         match field {
@@ -33,5 +31,5 @@ pub view Deliveries(deliveries: List<Delivery>) {
       }
     </data_table.Table>
     if deliveries.size > 10 { <data_table.Footer table={@table}/> }
-  </section>
+  </div>
 }

@@ -60,7 +60,10 @@ pub view Shell(children: view()) in Layout {
 }
 
 // Goes around the screens that a visitor may see.
-pub view Lobby(children: view()) in Layout {
+pub view Lobby(children: view()) in Layout { <Doorway>children()</Doorway> }
+
+// The sign-in form needs this too, and can't be in Lobby, since it takes another screen's place.
+pub view Doorway(children: view()) {
   <main class="lobby stack">
     <Brand/>
     children()

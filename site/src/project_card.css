@@ -2,6 +2,7 @@
 .project:hover { border-color: var(--input) }
 
 .top { display: flex; align-items: baseline; justify-content: space-between; gap: 1rem; overflow-wrap: anywhere }
+.top h2 { margin: 0 }
 .due { flex: none; text-align: end }
 .tally { display: flex; align-items: center; gap: .35rem; min-height: 1.5rem; margin-inline-end: .5rem }
 

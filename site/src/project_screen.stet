@@ -28,8 +28,9 @@ view ProjectScreen(id: Text) at "/projects/{id}" in Shell {
       </p>
     </hgroup>
     <div class="row">
-      <a class="button ghost" href="/projects/{id}/statement">
-        <Icon name={icons.receipt_text}/>"Statement"
+      <a class="button" aria-label="Statement" href="/projects/{id}/statement">
+        <Icon name={icons.receipt_text}/>
+        <span class.wide-only={@reader == :studio}>"Statement"</span>
       </a>
       if @reader == :studio {
         <StudioTools project={@project} has_requests={not @requests.is_empty()}/>

@@ -30,11 +30,11 @@ fn held_days(timeline: Timeline) -> List<HeldDay> {
 view StatementScreen(id: Text) at "/projects/{id}/statement" in Shell {
   live project = await Server.overviews.one(id)
   live columns = [
-    column("date", "Day"),
-    column("kind", "Held up"),
+    column("date", "Day", width: 130),
+    column("kind", "Held up", width: 200),
     column("with_client", "With the client", sortable: false, cell_class: "wrap"),
     column("with_studio", "With the studio", sortable: false, cell_class: "wrap"),
-    column("effect", "Delivery", sortable: false),
+    column("effect", "Delivery", sortable: false, width: 120),
   ]
   live table = data_table.table(
     held_days(@project.timeline),

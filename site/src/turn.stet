@@ -2,6 +2,7 @@
 import icons { Icon }
 import ../../share/turns { Side }
 import ../../src/overviews { Overview }
+import ./delivery { is_late }
 import ./words { short_date, short_moment }
 
 // How many requests are running `side`'s clock.
@@ -42,7 +43,15 @@ pub view TurnNotices(project: Overview, reader: Side) {
         </span>
       </p>
     }
-    if @stopped + @unread == 0 {
+    if @stopped + @unread == 0 and is_late(project) {
+      <p class="notice side-studio">
+        <Icon name={icons.alarm_clock}/>
+        <span>
+          <strong>"{turn_label(:studio, reader)}. "</strong>
+          "Delivery is overdue, and work hasn't stopped for the client."
+        </span>
+      </p>
+    } else if @stopped + @unread == 0 {
       <p class="notice">
         <Icon name={icons.circle_check}/>
         <span>
