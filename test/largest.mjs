@@ -1,0 +1,67 @@
+#!/usr/bin/env node
+// Gives the built server the longest project, hundreds of requests, and the largest attachments.
+import assert from "node:assert/strict";
+import { spawn } from "node:child_process";
+import { setTimeout as sleep } from "node:timers/promises";
+
+const { PROGRAM, URL: site } = process.env;
+const admin = { email: "admin@example.com", password: "a-long-password" };
+const server = spawn(PROGRAM, {
+  env: { ...process.env, SMTP: "log", ADMIN_EMAIL: admin.email, ADMIN_PASSWORD: admin.password },
+  stdio: "ignore",
+  timeout: 120_000,
+});
+let cookie = "";
+
+async function call(name, args, files) {
+  const headers = { cookie, origin: site, "idempotency-key": crypto.randomUUID() };
+  let body = JSON.stringify(args);
+  if (files) {
+    body = new FormData();
+    body.append("arguments", JSON.stringify({ ...args, files: files.length }));
+    for (const bytes of files) body.append("files", new Blob([bytes]), "proof.png");
+  } else {
+    headers["content-type"] = "application/json";
+  }
+
+  const reply = await fetch(`${site}/_calls/${name}`, { method: "POST", headers, body });
+  const text = await reply.text();
+  assert(reply.ok, `${name}: ${reply.status} ${text}`);
+  cookie ||= reply.headers.getSetCookie().map(line => line.split(";")[0]).join("; ");
+  return text && JSON.parse(text);
+}
+
+try {
+  for (let tries = 0; tries < 100 && !(await fetch(`${site}/healthz`).catch(() => {}))?.ok; tries++) {
+    await sleep(100);
+  }
+
+  await call("account/sign_in", admin);
+  const start = new Date(Date.now() - 365 * 86_400_000).toISOString().slice(0, 10);
+  const id = await call("projects/create", {
+    wanted: { name: "Atlas", client: "Fern", start, working_days: 1000, zone: "Pacific/Auckland" },
+  });
+
+  await call("contacts/add", { project_id: id, name: "Cleo", email: "cleo@example.com" });
+  const request = { project_id: id, wanted: { title: "Proofs", message: "é".repeat(5000), is_blocking: true } };
+  const picture = Buffer.alloc(10_000_000);
+  picture.write("89504e470d0a1a0a0000000d49484452", "hex");
+  await call("requests/post", request, Array(5).fill(picture));
+  for (let number = 2; number <= 300; number++) await call("requests/post", request, []);
+
+  const download = await fetch(`${site}/files/${id}/1/0/4`, { headers: { cookie } });
+  assert.equal(download.headers.get("content-type"), "image/png");
+  assert(picture.equals(Buffer.from(await download.arrayBuffer())));
+
+  console.time("the project's overview");
+  const overview = await call("overviews/one", { id });
+  console.timeEnd("the project's overview");
+  assert.equal(overview.timeline.days.length, 1000);
+  assert.equal(overview.open_requests.length, 300);
+  assert.equal((await call("threads/list", { project_id: id })).length, 300);
+
+  // The project began a year ago, but its requests didn't.
+  assert.equal(overview.timeline.client_days, 0);
+} finally {
+  server.kill();
+}
