@@ -36,3 +36,14 @@ The brief leaves these open. Each says what the app does today.
 
 ## Other rules
 - Working days are Monday to Friday, apart from the project's days off. The first one on or after the start date is day 1.
+- A promise is for 1 to 1,000 working days, and starts within a year of the day that it's made. Days before the start count against nobody.
+- A project takes a copy of the studio's days off when it's created.
+- Today counts against a side from the minute that they pass half of it.
+- The client's days move delivery even once it's overdue, so waiting neither adds to the studio's lateness nor takes from it.
+- The client can add to an answer until it's accepted. The studio can't accept or reopen without having been shown the addition.
+- The studio can withdraw a request, stop work for it or resume only while it's the client's turn. A reopened request is blocking if it was before.
+- A project can be delivered once all its requests are closed, and deleted only while it has no requests and hasn't been delivered.
+- A request or an answer can have up to five files of 10 MB each. An answer needs words or a file.
+- The client's people are mailed when a request is posted or reopened, or work stops for it. An answer is mailed to the staff who have taken a step in that request.
+- A client who has been invited counts as able to answer. Adding them again before they've accepted sends a new invitation.
+- Times are shown in the reader's time zone, and dates on the strip are the project's. A history shows each person's current name.
