@@ -18,6 +18,15 @@ test "a project keeps the days off that were listed when it started" with scenar
   })
 }
 
+test "a day off on a project's first day is left out too" with scenarios {
+  play(() => {
+    studio = signed_in("admin")
+    studio.send(Server.days_off.add(march(1), "Moving day"))
+    id = studio.send(Server.projects.create(two_weeks()))
+    expect studio.send(Server.overviews.one(id)).timeline.due == march(15)
+  })
+}
+
 test "a client can't change the days off" with scenarios {
   play(() => {
     cleo = joined("cleo")

@@ -4,7 +4,7 @@ import ./account { joined, signed_in }
 import ./main { play }
 import ./project_page { eventful_week }
 import ./projects { two_weeks }
-import ./requests { act }
+import ./requests { act, reply }
 
 with scenarios, test_tabs
 
@@ -82,5 +82,20 @@ test "a delivered project moves to a table of how each one went" {
     expect tab.count(css(".project")) == 0
     expect tab.texts(css("tbody :is(th, td)"))
       == ["Brand refresh", "Fern Coffee", "Mar 12, 2027", "4", "3", "Mar 18, 2027", delivered]
+  })
+}
+
+test "answers are listed by how long they've waited, and not by when they were asked for" {
+  play(() => {
+    (sam, cleo, id) = eventful_week()
+    for number in [4, 3] {
+      reply(cleo, id, number)
+      move_clock(2h + 1m)
+    }
+
+    tab = sam.open_tab("/")
+    expect tab.texts(css(".chore strong")) == ["Logo files", "Opening hours", "Menu copy"]
+    expect tab.texts(css(".chore small"))
+      == ["Answered 5 days ago", "Answered 4 hours ago", "Answered 2 hours ago"]
   })
 }

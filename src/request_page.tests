@@ -1,7 +1,7 @@
 // The two sides take their turns through the page.
-import test_tabs { BrowserTab, css }
-import server/scenarios { anonymous, becomes_true, wait }
-import ./account { joined }
+import test_tabs { BrowserTab, css, open_blank_tab }
+import server/scenarios { anonymous, becomes_true, move_clock, wait }
+import ./account { joined, sign_in_by_form }
 import ./contacts { sam_and_cleo }
 import ./main { play }
 import ./requests { act, ask, reply, thread }
@@ -133,5 +133,31 @@ test "an answer can be just files, which only the project's people can fetch" {
     address = studio.attribute("d.txt", "href") else never
     expect sam.get(address).body == "Words of d.txt"
     expect joined("mal").get(address).status() == 404 and anonymous().get(address).status() == 401
+  })
+}
+
+test "a history gives each step's time in the reader's zone" {
+  play(() => {
+    (sam, cleo, id) = sam_and_cleo()
+    ask(sam, id, "Logo")
+    move_clock(7h + 30m)
+    reply(cleo, id, 1)
+    tab = open_blank_tab()
+    tab.set_time_zone("Asia/Tokyo")
+    tab.visit("/projects/{id}")
+    sign_in_by_form(tab, "cleo", "a-password")
+    expect tab.texts(css(".byline small")) == ["Mon, Mar 1, 6:00 PM", "Tue, Mar 2, 1:30 AM"]
+  })
+}
+
+test "a file that's too large is turned away before it's sent" {
+  set_time_limit(2m)
+  play(() => {
+    (sam, cleo, id) = sam_and_cleo()
+    ask(sam, id, "Photos")
+    tab = cleo.open_tab("/projects/{id}")
+    tab.add_file("all.zip", "application/zip", List.filled(10_000_001, u8(0)))
+    tab.drop_files("Your answer to Photos", ["all.zip"])
+    expect tab.is_visible("all.zip is over 10 MB. Send a link to it instead.")
   })
 }
