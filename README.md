@@ -25,7 +25,7 @@ Proved of single functions:
 - Each side's total is the number of its days on the strip. The due date gives the studio its promised working days, and exactly one more for each of the client's.
 
 Only tested:
-- When each wait ends, which dates are on the strip, and when each day opens in the project's time zone. Generated histories are compared with a plain model, and check that nothing changes a day after it has closed.
+- How those functions are put together, when each wait ends, which dates are on the strip, and when each day opens in the project's time zone. Generated histories are compared with a plain model, and check that nothing changes a day after it has closed.
 - The warning of when delivery will next move, and how late the studio is.
 - That a project with requests keeps someone from the client, which is also checked on every write.
 - That a fair call succeeds and saves what was sent, and what happens after a race, a lost reply or a crash.

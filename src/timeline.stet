@@ -138,7 +138,7 @@ fn weekdays(first: Date, last: Date) -> List<Date> {
   first.through(last).filter(date => date.weekday() <= 5)
 }
 
-pub fn zone_of(promise: Promise) -> Zone {
+fn zone_of(promise: Promise) -> Zone {
   tzdata.load(promise.zone) else panic("a project is only started in a zone that exists")
 }
 

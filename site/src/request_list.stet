@@ -75,7 +75,7 @@ view RequestCard(thread: Thread, reader: Side) {
   </article>
 }
 
-pub view StandingBadges(standing: Standing, reader: Side) {
+view StandingBadges(standing: Standing, reader: Side) {
   match standing.stage {
     :asked => {
       <span class="badge side-client">{turn_label(:client, reader)}</span>
