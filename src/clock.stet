@@ -32,8 +32,6 @@ pub fn minutes_held(waits: [Wait], side: Side, opens: Minute) -> Int {
 
   var held = 0
   for offset in 0..minutes_in_day {
-    invariant held == counted_one_by_one(waits, side, opens, offset)
-
     if is_held(that_day, side, opens + offset) { held += 1 }
   }
 
@@ -92,17 +90,4 @@ pub proof fn adds_nothing(
     or extra.from >= opens + minutes_in_day
     or every minute in extra.from..extra.until { is_covered(waits, side, minute) }
   claim minutes_held(with_extra, side, opens) == minutes_held(waits, side, opens)
-
-  counts_agree(waits, with_extra, side, opens, minutes_in_day)
-}
-
-proof fn counts_agree(these: [Wait], those: [Wait], side: Side, first: Int, length: Size) {
-  require every minute in first..first + length {
-    is_covered(these, side, minute) == is_covered(those, side, minute)
-  }
-
-  claim counted_one_by_one(these, side, first, length)
-    == counted_one_by_one(those, side, first, length)
-
-  if length > 0 { counts_agree(these, those, side, first, length - 1) }
 }

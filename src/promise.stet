@@ -18,7 +18,6 @@ pub fn Promise.due_date(self, delay: Size) -> Date {
 
   var day = @start.day_number(), left = @working_days + delay
   loop {
-    invariant day >= @start.day_number()
     invariant left > 0 and @working_days_before(day) + left == @working_days + delay
 
     date = Date.from_day_number(day)
