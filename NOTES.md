@@ -9,6 +9,7 @@ The brief leaves these open. Each says what the app does today.
 - **Does an unread answer count if work hadn't stopped for it?** Yes. The brief makes no exception.
 - **Can a promise be renegotiated?** No. More work is a new project.
 - **What if the studio disables a client's only account while it's their turn?** Their clock runs on, since shutting out a stolen account can't wait. No new request can be posted until someone can answer it.
+- **What if the server's clock is wrong?** While it's behind a project's latest step, the studio's steps and delivery are refused, so a step that was dated by a fast clock holds the studio up until that time comes. An answer is refused only while the clock is behind its own request. A clock that's wrong, but later than the project's latest step, can't be told from a right one, so whoever runs the server is trusted that far.
 
 ## Rules that always hold
 ### Who may see and do what
@@ -20,12 +21,13 @@ The brief leaves these open. Each says what the app does today.
 
 ### The record
 - Nobody can backdate anything. A request, each step in it and a delivery carry the server's time.
+- A request's steps are in order of time. The studio's steps and a delivery are also never dated before any step that's already on the project.
 - Nobody can act in another's name.
 - What's been said stays said: a request and its history are never edited or removed.
 - Only an answer can be accepted or reopened, and reopening takes a reason. An accepted or withdrawn request is closed for good.
 - The promise never changes: not its start, its number of days, its time zone or its days off.
 - A project that has requests is never deleted, and always has someone from the client on it.
-- Delivery is final, and stops both clocks.
+- Delivery comes after every request has closed. It's final, and stops both clocks.
 
 ### The clock
 - A day is the client's if work had stopped for them for more than half of it.
@@ -42,7 +44,7 @@ The brief leaves these open. Each says what the app does today.
 - The client's days move delivery even once it's overdue, so waiting neither adds to the studio's lateness nor takes from it.
 - The client can add to an answer until it's accepted. The studio can't accept or reopen without having been shown the addition.
 - The studio can withdraw a request, stop work for it or resume only while it's the client's turn. A reopened request is blocking if it was before.
-- A project can be delivered once all its requests are closed, and deleted only while it has no requests and hasn't been delivered.
+- A project can be deleted only while it has no requests and hasn't been delivered.
 - A request or an answer can have up to five files of 10 MB each. An answer needs words or a file.
 - The client's people are mailed when a request is posted or reopened, or work stops for it. An answer is mailed to the staff who have taken a step in that request.
 - A client who has been invited counts as able to answer. Adding them again before they've accepted sends a new invitation.

@@ -76,6 +76,32 @@ pub fn request(db: State, viewer: Viewer, number: Int) -> Request {
 
 // The project's requests by number, oldest first.
 pub fn requests(db: State, viewer: Viewer) -> Map<Int, Request> {
+  claim if succeeds { are_saved_requests(db, viewer.project_id(), result) }
+
+  var found = Map<Int, Request>()
   keys = db.requests.all().under(viewer.project_id()).keys()
-  Map.of(keys, key => (key.1, request(db, viewer, key.1)))
+  for done, key in keys {
+    invariant every number, request in found {
+      saved_request(db, viewer.project_id(), number) == request
+    }
+
+    invariant every i in 0..done { found.has(keys[i].1) }
+
+    found[key.1] = request(db, viewer, key.1)
+  }
+
+  found
+}
+
+// ## What's saved, for claims to compare with
+
+pub spec fn saved_request(db: State, project_id: Str, number: Int) -> Request? {
+  db.requests.row((project_id, number))?.read(private_rows.read_as(project_id))
+}
+
+pub spec fn are_saved_requests(db: State, project_id: Str, found: Map<Int, Request>) -> Bool {
+  (every number, request in found { saved_request(db, project_id, number) == request })
+    and every key: (Text, Int) {
+      if key.0 == project_id and db.requests.row(key) is not none { found.has(key.1) }
+    }
 }

@@ -7,6 +7,7 @@ import server/backend { Staff, Tx, User }
 import server/private_rows { Private }
 import ./access
 import ./promise { DayCount, Promise }
+import ./request { Request }
 import ./state { Name, Project, State }
 
 pub data NewProject { name: Name, client: Name, start: Date, working_days: DayCount, zone: Text }
@@ -49,7 +50,9 @@ export mutation deliver(staff: Staff, edit db: State, edit tx: Tx, id: Text) {
   viewer = access.viewer(db, User.of_staff(staff), id)
   project = access.project(db, viewer)
   check_under_way(project)
-  if access.requests(db, viewer).any((_, request) => request.is_open()) {
+  requests = access.requests(db, viewer)
+  check_clock(requests, tx.now)
+  if requests.any((_, request) => request.is_open()) {
     fail calls.invalid("Some requests are still open. Accept or withdraw them before you deliver.")
   }
 
@@ -69,4 +72,17 @@ export mutation delete(staff: Staff, edit db: State, id: Text) {
 
 pub fn check_under_way(project: Project) {
   if project.delivered_at is not none { fail calls.invalid("This project has been delivered.") }
+}
+
+// The server's clock can be set back, so the studio can't act before anything that's on a project's
+// record. An answer has to follow only its own request, or a step that was dated by a fast clock
+// would keep the client from stopping theirs.
+pub fn check_clock(requests: Map<Int, Request>, now: Moment) {
+  if requests.any((_, request) => now < request.latest().at) { fail clock_is_behind() }
+}
+
+pub fn clock_is_behind() -> calls.CallError {
+  calls.invalid(
+    "The server's clock is behind this project's latest step, so this would be backdated. Try again once it has caught up."
+  )
 }

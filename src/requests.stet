@@ -35,6 +35,7 @@ Posting is backend_uploads.Change {
   fn save(self, staff: Staff, edit db: State, edit tx: Tx, files: [SavedFile]) -> Int {
     viewer = access.viewer_for(:post, db, User.of_staff(staff), @project_id)
     projects.check_under_way(access.project(db, viewer))
+    projects.check_clock(access.requests(db, viewer), tx.now)
     check_someone_can_answer(db, tx, @project_id)
 
     NewRequest { title, message, is_blocking } = @wanted
@@ -99,6 +100,7 @@ export mutation decide(
     fail calls.invalid("Tell the client what's still missing.", field: "message")
   }
 
+  projects.check_clock(access.requests(db, viewer), tx.now)
   add_move(edit db, edit tx, viewer, number, action, message, [])
 }
 
@@ -115,6 +117,7 @@ fn add_move(
 ) {
   projects.check_under_way(access.project(db, viewer))
   var request = access.request(db, viewer, number)
+  if tx.now < request.latest().at { fail projects.clock_is_behind() }
   current = request.standing()
   standing = current.after(action) else fail calls.invalid(why_not(action, current.stage))
   request.later.push(Move { action, standing, author_id: tx.user_id, at: tx.now, message, files })

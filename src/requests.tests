@@ -1,12 +1,14 @@
 // These call the server directly, as anyone could.
 import tasks
 import time
-import server/scenarios { TestClient, anonymous, move_clock }
+import server/scenarios { TestClient, anonymous, day, move_clock }
 import ./account { joined, signed_in }
 import ./contacts { added, sam_and_cleo }
 import ./main { play }
+import ./overviews
 import ./people { id_of }
 import ./projects { two_weeks }
+import ./promise { march }
 
 pub fn no_files() -> Files { Files { files: [] } }
 
@@ -172,5 +174,56 @@ test "an answer is saved once, even if the server crashes or its disk fails" wit
     _ = simulate(() => reply(same_call, id, 1) catch _ {})
     reply(same_call, id, 1)
     expect thread(sam, id, 1).entries.map(it => it.action) == [:post, :answer]
+  })
+}
+
+// ## A wrong clock
+
+test "setting the server's clock back doesn't let the studio backdate anything" with scenarios {
+  play(() => {
+    (sam, cleo, id) = sam_and_cleo()
+    move_clock(day * 3)
+    ask(sam, id, "Logo files", is_blocking: false)
+    move_clock(day * -2)
+    expect act(sam, id, 1, :stop_work) fails e and e.message.contains("clock is behind")
+    expect ask(sam, id, "Photos") fails e and e.message.contains("clock is behind")
+    expect reply(cleo, id, 1) fails e and e.message.contains("clock is behind")
+
+    move_clock(day * 2)
+    act(sam, id, 1, :stop_work)
+    expect cleo.send(Server.overviews.one(id)).timeline.due == march(12)
+
+    act(sam, id, 1, :withdraw)
+    move_clock(day * -2)
+    expect sam.send(Server.projects.deliver(id)) fails e and e.message.contains("clock is behind")
+    move_clock(day * 2)
+    sam.send(Server.projects.deliver(id))
+    expect cleo.send(Server.overviews.one(id)).timeline.today == march(4)
+  })
+}
+
+test "a small correction to the server's clock refuses nothing" with scenarios {
+  play(() => {
+    (sam, cleo, id) = sam_and_cleo()
+    ask(sam, id, "Logo files")
+    move_clock(-30s)
+    reply(cleo, id, 1)
+    [posted, answered] = thread(sam, id, 1).entries else never
+    expect posted.at <= answered.at
+  })
+}
+
+test "a step that was dated by a fast clock doesn't keep the client from stopping theirs"
+    with scenarios {
+  play(() => {
+    (sam, cleo, id) = sam_and_cleo()
+    ask(sam, id, "Logo files")
+    move_clock(day * 4)
+    ask(sam, id, "Photos")
+    move_clock(day * -4)
+    reply(cleo, id, 1)
+    move_clock(day * 4)
+    reply(cleo, id, 2)
+    expect cleo.send(Server.overviews.one(id)).timeline.client_days == 0
   })
 }

@@ -2,6 +2,7 @@
 // call these, and can't, since only the rules may open every project's rows.
 import server/private_rows { Private }
 import server/saved_state { Tx }
+import ./access { saved_request }
 import ./request { Request }
 import ./roles { Role }
 import ./state { State }
@@ -9,6 +10,11 @@ import ./state { State }
 // A row is none before it's added, and after it's removed.
 fn opened<T: Copy + Owned>(row: Private<T>?, project_id: Str) -> T? {
   row?.read(private_rows.read_as(project_id))
+}
+
+fn all_requests(db: State, project_id: Str, passes: fn(Request) -> Bool) -> Bool {
+  keys = db.requests.all().under(project_id).keys()
+  keys.all(key => passes(opened(db.requests.get(key), project_id) else return true))
 }
 
 fn is_by_studio(tx: Tx) -> Bool { tx.role >= Role.staff.rank() }
@@ -36,6 +42,14 @@ pub fn deliveries_stand(before: State, after: State, tx: Tx) -> Bool {
   after.projects.all_changes(before.projects, (id, was, now) => {
     (earlier, later) = (opened(was, id)?.delivered_at, opened(now, id)?.delivered_at)
     later == earlier or (earlier is none and later == tx.now)
+  })
+}
+
+pub fn deliveries_come_last(before: State, after: State) -> Bool {
+  after.projects.all_changes(before.projects, (id, was, now) => {
+    at = opened(now, id)?.delivered_at else return true
+    opened(was, id)?.delivered_at == at
+      or all_requests(after, id, request => not request.is_open() and request.latest().at <= at)
   })
 }
 
@@ -80,6 +94,25 @@ pub fn steps_are_stamped(before: State, after: State, tx: Tx) -> Bool {
     step = opened(now, key.0)?.latest() else return false
     step.at == tx.now and step.author_id == tx.user_id
   })
+}
+
+// The server's time isn't enough to rule out backdating, since its clock can be set back.
+pub fn steps_are_in_order(before: State, after: State) -> Bool {
+  after.requests.all_changes(before.requests, (key, was, now) => {
+    step = opened(now, key.0)?.latest() else return false
+    if opened(was, key.0) is some(previous) and step.at < previous.latest().at { return false }
+    step.action == :answer or follows_every_step(before, key.0, step.at)
+  })
+}
+
+fn follows_every_step(db: State, project_id: Str, at: Moment) -> Bool {
+  claim if every number: Int {
+    if saved_request(db, project_id, number) is some(request) { request.latest().at <= at }
+  } {
+    result
+  }
+
+  all_requests(db, project_id, request => request.latest().at <= at)
 }
 
 pub fn steps_are_in_turn(before: State, after: State) -> Bool {

@@ -93,6 +93,12 @@ pub State is saved_state.Stored {
     )
     proved require kept_deliveries
 
+    kept_last = tx.keeps_rule(
+      "a project is delivered only after its requests have closed",
+      rules.deliveries_come_last(before, after),
+    )
+    proved require kept_last
+
     kept_projects =
       tx.keeps_rule("a project that has requests isn't deleted", rules.projects_stay(before, after))
     proved require kept_projects
@@ -106,6 +112,10 @@ pub State is saved_state.Stored {
       rules.steps_are_stamped(before, after, tx),
     )
     proved require kept_stamps
+
+    kept_order =
+      tx.keeps_rule("steps come in order of time", rules.steps_are_in_order(before, after))
+    proved require kept_order
 
     kept_turns = tx.keeps_rule(
       "steps come in turn, and reopening takes a reason",

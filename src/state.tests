@@ -28,10 +28,15 @@ fn put_request(edit db: State, number: Int, request: Request) {
 
 // Returns the name of the rule that `user_id` would break by this edit. Sam works at the studio,
 // Cleo is the project's client, and anyone else is a stranger.
-fn broken_by(user_id: Str, project: Project = logo(), make_edit: fn(edit State)) -> Text? {
+fn broken_by(
+  user_id: Str,
+  project: Project = logo(),
+  request: Request = answered(),
+  make_edit: fn(edit State),
+) -> Text? {
   var before = State {}
   put_project(edit before, project)
-  put_request(edit before, 1, answered())
+  put_request(edit before, 1, request)
   before.contacts.put(("logo", "cleo"), Contact {})
   role = if user_id == "sam" { Role.staff } else { Role.client }
   var after = copy before, tx = saved_state.fake_tx(user_id, now, role.rank())
@@ -91,6 +96,19 @@ test "no step is backdated, or in another's name" {
   expect broken_by("sam", db => put_request(edit db, 1, forged)) == rule
 }
 
+test "steps come in order of time" {
+  posted_at = each(now, now + 1ms)
+  first = played(posted_at, false, [])
+  (user_id, number, request) = each(
+    ("sam", 1, played(posted_at, false, [(:stop_work, now)])),
+    ("cleo", 1, played(posted_at, false, [(:answer, now)])),
+    ("sam", 2, played(now, true, [])),
+  )
+
+  broken = broken_by(user_id, request: first, db => put_request(edit db, number, request))
+  expect if posted_at > now { broken == "steps come in order of time" } else { broken is none }
+}
+
 test "steps come in turn, and reopening takes a reason" {
   var reopened = answered_then(:reopen)
   expect broken_by("sam", db => put_request(edit db, 1, reopened)) is none
@@ -125,13 +143,21 @@ test "a project that has requests has someone from the client" {
 }
 
 fn delivered(at: Moment) -> Project { Project { ..logo(), delivered_at: at } }
+fn withdrawn(at: Moment) -> Request { played(now - 48h, true, [(:withdraw, at)]) }
 
 test "a delivery isn't backdated or undone" {
   rule = "a delivery isn't backdated or undone"
-  expect broken_by("sam", db => put_project(edit db, delivered(now))) is none
+  expect broken_by("sam", request: withdrawn(now), db => put_project(edit db, delivered(now)))
+    is none
   expect broken_by("sam", db => put_project(edit db, delivered(now - 1h))) == rule
   changed = each(logo(), delivered(now))
   expect broken_by("sam", project: delivered(now - 1h), db => put_project(edit db, changed)) == rule
+}
+
+test "a project is delivered only after its requests have closed" {
+  request = each(played(now, false, []), answered(), withdrawn(now + 1ms))
+  expect broken_by("sam", request: request, db => put_project(edit db, delivered(now)))
+    == "a project is delivered only after its requests have closed"
 }
 
 test "a project that has requests isn't deleted" {
