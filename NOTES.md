@@ -8,7 +8,7 @@ The brief leaves these open. Each says what the app does today.
 - **When has an answer been read?** When the studio accepts it or reopens the request. Just looking at it doesn't stop the studio's clock.
 - **Does an unread answer count if work hadn't stopped for it?** Yes. The brief makes no exception.
 - **Can a promise be renegotiated?** No. More work is a new project.
-- **What if the studio disables a client's only account while it's their turn?** Their clock runs on, since shutting out a stolen account can't wait. No new request can be posted until someone can answer it.
+- **What if the studio disables a client's only account while it's their turn?** Their clock runs on, since shutting out a stolen account can't wait. Until someone can answer, the studio can't post or reopen a request, or stop work for one.
 - **What if the server's clock is wrong?** While it's behind a project's latest step, the studio's steps and delivery are refused, so a step that was dated by a fast clock holds the studio up until that time comes. An answer is refused only while the clock is behind its own request. A clock that's wrong, but later than the project's latest step, can't be told from a right one, so whoever runs the server is trusted that far.
 
 ## Rules that always hold
@@ -17,6 +17,8 @@ The brief leaves these open. Each says what the app does today.
 - A client sees only the projects that they've been added to, and can't tell that any other exists.
 - Only a client on the project can answer its requests. The studio can't answer for them.
 - The studio's staff see every project. Only they start and deliver projects, choose who is on them, post, accept, reopen and withdraw requests, say whether work has stopped, and list days off.
+- Only clients are on a project. Someone who is made staff is taken off all of theirs, and isn't put back if they're made a client again.
+- Nobody is taken off a project, or made staff, if that would leave an open request with no enabled client to answer it.
 - An admin is staff who also gives out roles.
 
 ### The record

@@ -105,3 +105,7 @@ pub spec fn are_saved_requests(db: State, project_id: Str, found: Map<Int, Reque
       if key.0 == project_id and db.requests.row(key) is not none { found.has(key.1) }
     }
 }
+
+pub spec fn has_no_open_request(db: State, project_id: Str) -> Bool {
+  every number: Int { saved_request(db, project_id, number)?.is_open() != true }
+}

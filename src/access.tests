@@ -81,6 +81,10 @@ fn set_up_users(name: Str) -> Customer {
     id
   }) else never
 
+  // The user is their project's only client, so it takes someone else to be given a role.
+  (_, hired_id) = invited("hired-{name}")
+  for role in [Role.staff, :admin] { admin.send(Server.people.set_role(hired_id, role)) }
+
   admin.send(Server.projects.deliver(finished))
   ask(admin, current, "Photos of {name}")
   files = Files {

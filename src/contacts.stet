@@ -1,7 +1,7 @@
 // The client's people on a project. They're the only clients who can see it.
 import calls
 import server/backend { After, Staff, Tx, User }
-import server/members
+import server/members { Members }
 import server/password_reset
 import ./access
 import ./account_mail
@@ -46,15 +46,49 @@ fn check_is_active_client(member: members.Member) {
   }
 }
 
-export mutation remove(_: Staff, edit db: State, project_id: Text, user_id: Text) {
-  take_off(edit db, project_id, user_id)
+export mutation remove(staff: Staff, edit db: State, edit tx: Tx, project_id: Text, user_id: Text) {
+  db.contacts.remove((project_id, user_id))
+  check_client_remains(staff, db, tx.members, project_id)
 }
 
-pub fn take_off(edit db: State, project_id: Str, user_id: Str) {
-  db.contacts.remove((project_id, user_id))
-  if db.contacts.count_under(project_id) == 0 and db.requests.count_under(project_id) > 0 {
+// For someone who is no longer a client.
+pub fn take_off_every_project(staff: Staff, edit db: State, accounts: Members, user_id: Str) {
+  claim identical(db, State { ..old db, contacts: db.contacts })
+  claim if succeeds {
+    every key: (Text, Text) {
+      db.contacts.row(key) == (old db).contacts.row(key) or client_remains(db, accounts, key.0)
+    }
+  }
+
+  project_ids = db.projects_of(user_id)
+  for project_id in project_ids {
+    invariant every key: (Text, Text) {
+      db.contacts.row(key) == (old db).contacts.row(key) or project_ids.has(key.0)
+    }
+
+    db.contacts.remove((project_id, user_id))
+  }
+
+  for done, project_id in project_ids {
+    invariant every i in 0..done { client_remains(db, accounts, project_ids[i]) }
+
+    check_client_remains(staff, db, accounts, project_id)
+  }
+}
+
+fn check_client_remains(staff: Staff, db: State, accounts: Members, project_id: Str) {
+  claim if succeeds { client_remains(db, accounts, project_id) }
+
+  if db.requests.count_under(project_id) == 0 or db.can_be_answered(accounts, project_id) { return }
+  requests = access.requests(db, access.viewer(db, User.of_staff(staff), project_id))
+  if not db.has_client(accounts, project_id) or requests.any((_, request) => request.is_open()) {
     fail calls.invalid(
       "That would leave a project's requests with nobody from the client. Add someone else to it first."
     )
   }
+}
+
+spec fn client_remains(db: State, accounts: Members, project_id: Str) -> Bool {
+  (db.requests.count_under(project_id) == 0 or db.has_client(accounts, project_id))
+    and (access.has_no_open_request(db, project_id) or db.can_be_answered(accounts, project_id))
 }

@@ -1,10 +1,14 @@
+import tasks
 import server/scenarios { TestClient, anonymous, checkpoint }
+import ../share/turns { Action }
 import ./account { mailed_code, signed_in }
 import ./main { play }
 import ./overviews
 import ./people { id_of, invited }
 import ./projects { two_weeks }
+import ./requests { act, ask, reply }
 import ./reset
+import ./roles { Role }
 
 // Adds a newcomer to a project, and signs them in by their invitation.
 pub fn added(studio: TestClient, project_id: Str, name: Name) -> TestClient {
@@ -61,5 +65,98 @@ test "neither the studio's staff nor a disabled account can stand for the client
     sam.send(Server.people.set_disabled(invited("otto").1, true))
     expect sam.send(Server.contacts.add(id, "Otto", "otto@example.com")) fails e
       and e.message.contains("Their account is disabled")
+  })
+}
+
+test "a project's only client can't be made staff until someone else can answer" with scenarios {
+  play(() => {
+    ((sam, _, id), admin) = (sam_and_cleo(), signed_in("admin"))
+    ask(sam, id, "Logo files")
+    hiring = Server.people.set_role(id_of(sam, "cleo"), each(Role.staff, Role.admin))
+    expect admin.send(hiring) fails e and e.message.contains("Add someone else")
+    expect contact_names(sam, id) == ["cleo"]
+
+    otto = added(sam, id, "otto")
+    admin.send(hiring)
+    expect contact_names(sam, id) == ["otto"]
+    reply(otto, id, 1)
+  })
+}
+
+test "inviting a project's only client again can't make them staff either" with scenarios {
+  play(() => {
+    admin = signed_in("admin")
+    id = admin.send(Server.projects.create(two_weeks()))
+    admin.send(Server.contacts.add(id, "cleo", "cleo@example.com"))
+    ask(admin, id, "Logo files")
+    expect admin.send(Server.people.invite("cleo", "cleo@example.com", :staff)) fails e
+      and e.message.contains("Add someone else")
+
+    admin.send(Server.people.invite("cleo", "cleo@example.com", :client))
+    expect contact_names(admin, id) == ["cleo"]
+  })
+}
+
+test "an open request isn't left with only a disabled account to answer it" with scenarios {
+  play(() => {
+    (sam, _, id) = sam_and_cleo()
+    _ = added(sam, id, "otto")
+    ask(sam, id, "Logo files")
+    sam.send(Server.people.set_disabled(id_of(sam, "otto"), true))
+    removing = Server.contacts.remove(id, id_of(sam, "cleo"))
+    expect sam.send(removing) fails e and e.message.contains("Add someone else")
+
+    act(sam, id, 1, :withdraw)
+    sam.send(removing)
+    expect contact_names(sam, id) == ["otto"]
+    expect sam.send(Server.contacts.remove(id, id_of(sam, "otto"))) fails e
+      and e.message.contains("Add someone else")
+  })
+}
+
+test "the studio can't start the client's clock while nobody could stop it" with scenarios {
+  play(() => {
+    (sam, cleo, id) = sam_and_cleo()
+    ask(sam, id, "Logo files")
+    ask(sam, id, "Photos", is_blocking: false)
+    ask(sam, id, "Prices")
+    reply(cleo, id, 1)
+    sam.send(Server.people.set_disabled(id_of(sam, "cleo"), true))
+    for (number, action) in [(1, Action.reopen), (2, :stop_work)] {
+      expect act(sam, id, number, action, message: "Why") fails e
+        and e.message.contains("Nobody could answer")
+    }
+
+    // They can still stop a clock.
+    for (number, action) in [(1, Action.accept), (2, :withdraw), (3, :resume_work)] {
+      act(sam, id, number, action)
+    }
+  })
+}
+
+fn contact_names(studio: TestClient, project_id: Str) -> List<Text> {
+  studio.send(Server.overviews.one(project_id)).contacts.map(it => it.name)
+}
+
+test "if one client is made staff while the other is taken off, one of them stays" with scenarios {
+  play(() => {
+    ((sam, _, id), admin) = (sam_and_cleo(), signed_in("admin"))
+    _ = added(sam, id, "otto")
+    ask(sam, id, "Logo files")
+    (cleo_id, otto_id) = (id_of(sam, "cleo"), id_of(sam, "otto"))
+    simulate(only: [], () => {
+      replies = tasks.map_index(2, i => {
+        if i == 0 {
+          return admin.post_call(Server.people.set_role(cleo_id, :staff))
+        }
+
+        sam.post_call(Server.contacts.remove(id, otto_id))
+      })
+
+      expect replies.count(it => it.status() < 300) == 1
+      expect replies.count(it => it.contains("Add someone else")) == 1
+    })
+
+    expect contact_names(sam, id).size == 1
   })
 }

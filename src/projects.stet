@@ -66,7 +66,7 @@ export mutation delete(staff: Staff, edit db: State, id: Text) {
     fail calls.invalid("This project has requests, so it stays on the record.")
   }
 
-  for user_id in db.contacts_on(id) { db.contacts.remove((id, user_id)) }
+  _ = db.contacts.remove_range(:under(id))
   db.projects.remove(id)
 }
 

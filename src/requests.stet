@@ -10,7 +10,6 @@ import ../share/turns { Action, Stage, Standing }
 import ./access { Viewer }
 import ./projects
 import ./request { Message, Move, Request, Title }
-import ./roles
 import ./state { State }
 import ./threads { Revision }
 import ./turn_mail
@@ -50,11 +49,7 @@ Posting is backend_uploads.Change {
 
 // It wouldn't be fair to start a clock that nobody can stop.
 fn check_someone_can_answer(db: State, tx: Tx, project_id: Str) {
-  for user_id in db.contacts_on(project_id) {
-    member = tx.members.get(user_id) else continue
-    if not member.disabled and not roles.is_studio(member.role) { return }
-  }
-
+  if db.can_be_answered(tx.members, project_id) { return }
   fail calls.invalid(
     "Nobody could answer this yet. Add someone from the client to the project first."
   )
@@ -120,6 +115,7 @@ fn add_move(
   if tx.now < request.latest().at { fail projects.clock_is_behind() }
   current = request.standing()
   standing = current.after(action) else fail calls.invalid(why_not(action, current.stage))
+  if action is :reopen | :stop_work { check_someone_can_answer(db, tx, viewer.project_id()) }
   request.later.push(Move { action, standing, author_id: tx.user_id, at: tx.now, message, files })
   turn_mail.queue(db, edit tx, viewer.project_id(), number, request)
   db.requests.put((viewer.project_id(), number), Private(viewer.project_id(), request))

@@ -59,16 +59,39 @@ pub fn projects_stay(before: State, after: State) -> Bool {
   })
 }
 
-pub fn clients_stay(before: State, after: State) -> Bool {
-  after.contacts.all_changes(before.contacts, (key, _, _) => has_client_if_needed(after, key.0))
-    and after.requests.all_changes(
-      before.requests,
-      (key, _, _) => has_client_if_needed(after, key.0),
-    )
+pub fn clients_stay(before: State, after: State, tx: Tx) -> Bool {
+  after.contacts.all_changes(before.contacts, (key, _, now) => {
+    now is not none or after.requests.count_under(key.0) == 0 or after.has_client(tx.members, key.0)
+  })
+    and after.requests.all_changes(before.requests, (key, was, _) => {
+      was is not none or after.has_client(tx.members, key.0)
+    })
 }
 
-fn has_client_if_needed(db: State, project_id: Str) -> Bool {
-  db.requests.count_under(project_id) == 0 or db.contacts.count_under(project_id) > 0
+// Disabling an account is left out on purpose, since shutting out a stolen one can't wait.
+pub fn someone_can_answer(before: State, after: State, tx: Tx) -> Bool {
+  after.contacts.all_changes(before.contacts, (key, _, now) => {
+    now is not none or after.can_be_answered(tx.members, key.0) or are_all_closed(after, key.0)
+  })
+    and after.requests.all_changes(before.requests, (key, _, now) => {
+      step = opened(now, key.0)?.latest() else return false
+      step.action is not :post | :reopen | :stop_work or after.can_be_answered(tx.members, key.0)
+    })
+}
+
+fn are_all_closed(db: State, project_id: Str) -> Bool {
+  claim if access.has_no_open_request(db, project_id) { result }
+
+  all_requests(db, project_id, request => not request.is_open())
+}
+
+pub fn only_clients_are_on_projects(before: State, after: State, tx: Tx) -> Bool {
+  after.contacts.all_changes(before.contacts, (key, _, now) => {
+    now is none or (tx.members.get(key.1) is some(member) and member.role < Role.staff.rank())
+  })
+    and tx.members.new_roles().all(given => {
+      given.role < Role.staff.rank() or after.projects_of(given.id).is_empty()
+    })
 }
 
 // ## Requests

@@ -1,7 +1,7 @@
 // What the server saves, and the rules that it follows. Rows are held in memory, and each change is
 // synced to a log on disk before the reply is sent.
 import time { Date }
-import server/members
+import server/members { Members }
 import server/private_rows { Private }
 import server/saved_state
 import server/store
@@ -47,6 +47,20 @@ pub fn State.projects_of(self, user_id: Str) -> List<Text> {
 
 pub fn State.contacts_on(self, project_id: Str) -> List<Text> {
   @contacts.all().under(project_id).keys().map(key => key.1)
+}
+
+pub fn State.has_client(self, accounts: Members, project_id: Str) -> Bool {
+  @contacts_on(project_id)
+    .any(id => accounts.get(id) is some(member) and not roles.is_studio(member.role))
+}
+
+// Whether the project has a client whose account isn't disabled.
+pub fn State.can_be_answered(self, accounts: Members, project_id: Str) -> Bool {
+  claim if result { @has_client(accounts, project_id) }
+
+  @contacts_on(project_id).any(id => {
+    accounts.get(id) is some(member) and not roles.is_studio(member.role) and not member.disabled
+  })
 }
 
 pub const database = saved_state.Database<State>.new()
@@ -133,9 +147,22 @@ pub State is saved_state.Stored {
       tx.keeps_rule("nothing is added after delivery", rules.steps_precede_delivery(before, after))
     proved require kept_closed
 
-    tx.guard_rule(
+    kept_clients = tx.keeps_rule(
       "a project that has requests has someone from the client",
-      rules.clients_stay(before, after),
+      rules.clients_stay(before, after, tx),
+    )
+    proved require kept_clients
+
+    kept_answerable = tx.keeps_rule(
+      "the client's turn isn't left to nobody",
+      rules.someone_can_answer(before, after, tx),
+    )
+    proved require kept_answerable
+
+    // A proof can't follow what server/members does to a role, so this one is only checked.
+    tx.guard_rule(
+      "only clients are on a project",
+      rules.only_clients_are_on_projects(before, after, tx),
     )
   }
 }

@@ -26,23 +26,33 @@ fn put_request(edit db: State, number: Int, request: Request) {
   db.requests.put(("logo", number), Private("logo", request))
 }
 
+// Returns the id of a new client's account.
+fn add_account(edit tx: saved_state.Tx, name: Str) -> Text {
+  members.add_account(edit tx, "{name}@example.com", members.no_password(), database).to_member().id
+}
+
+fn rule_broken(before: State, after: State, edit tx: saved_state.Tx) -> Text? {
+  saved_state.run_rules(before, after, edit tx)
+  tx.broken_rule.map(rule => "{rule.text()}")
+}
+
 // Returns the name of the rule that `user_id` would break by this edit. Sam works at the studio,
-// Cleo is the project's client, and anyone else is a stranger.
+// Cleo and Otto are the project's clients, and anyone else is a stranger.
 fn broken_by(
   user_id: Str,
   project: Project = logo(),
   request: Request = answered(),
   make_edit: fn(edit State),
 ) -> Text? {
-  var before = State {}
+  role = if user_id == "sam" { Role.staff } else { Role.client }
+  var before = State {}, tx = saved_state.fake_tx(user_id, now, role.rank())
   put_project(edit before, project)
   put_request(edit before, 1, request)
   before.contacts.put(("logo", "cleo"), Contact {})
-  role = if user_id == "sam" { Role.staff } else { Role.client }
-  var after = copy before, tx = saved_state.fake_tx(user_id, now, role.rank())
+  before.contacts.put(("logo", add_account(edit tx, "otto")), Contact {})
+  var after = copy before
   make_edit(edit after)
-  saved_state.run_rules(before, after, edit tx)
-  tx.broken_rule.map(rule => "{rule.text()}")
+  rule_broken(before, after, edit tx)
 }
 
 test "only staff can set someone else's name" {
@@ -137,11 +147,6 @@ test "only the client answers, and only the studio decides" {
   expect broken_by(impostor, db => put_request(edit db, 1, by_impostor)) == rule
 }
 
-test "a project that has requests has someone from the client" {
-  expect broken_by("sam", db => db.contacts.remove(("logo", "cleo")))
-    == "a project that has requests has someone from the client"
-}
-
 fn delivered(at: Moment) -> Project { Project { ..logo(), delivered_at: at } }
 fn withdrawn(at: Moment) -> Request { played(now - 48h, true, [(:withdraw, at)]) }
 
@@ -171,4 +176,71 @@ test "nothing is added after delivery" {
     project: delivered(now - 1h),
     db => put_request(edit db, 2, played(now, true, [])),
   ) == "nothing is added after delivery"
+}
+
+// ## Who is left to answer
+
+type Account = active | disabled | staff | removed
+
+// The rule that Sam breaks by taking Cleo off the project, or else by taking `action`, when the
+// only other person on it has such an account.
+fn broken_with_only(account: Account, request: Request, action: Action? = none) -> Text? {
+  var before = State {}, tx = saved_state.fake_tx("sam", now, Role.staff.rank())
+  (otto, permission) = (add_account(edit tx, "otto"), members.allowed_by_app())
+  match account {
+    :active => {}
+    :disabled => members.disable(edit tx, otto, permission, database)
+    :staff => members.set_role(edit tx, otto, Role.staff.rank(), permission, database)
+    :removed => members.remove_account(edit tx, otto, permission, database)
+  }
+
+  put_project(edit before, logo())
+  put_request(edit before, 1, request)
+  before.contacts.put(("logo", "cleo"), Contact {})
+  if account != :removed { before.contacts.put(("logo", otto), Contact {}) }
+  var after = copy before
+  match action {
+    none => after.contacts.remove(("logo", "cleo"))
+    some(:post) => put_request(edit after, 2, played(now, false, []))
+    some(:reopen) => put_request(edit after, 1, answered_then(:reopen))
+    some(other) => put_request(edit after, 1, played(now, false, [(other, now)]))
+  }
+
+  rule_broken(before, after, edit tx)
+}
+
+test "a project that has requests has someone from the client" {
+  expect broken_with_only(each(Account.active, :disabled), withdrawn(now)) is none
+  expect broken_with_only(
+    each(Account.staff, :removed),
+    withdrawn(now),
+    action: each(none, some(Action.post)),
+  ) == "a project that has requests has someone from the client"
+}
+
+test "the client's turn isn't left to nobody" {
+  asked = played(now, false, [])
+  (request, action) = each<(Request, Action?)>(
+    (asked, :post),
+    (asked, :stop_work),
+    (answered(), :reopen),
+    (asked, none),
+  )
+  expect broken_with_only(:active, request, action: action) is none
+  expect broken_with_only(:disabled, request, action: action)
+    == "the client's turn isn't left to nobody"
+}
+
+test "only clients are on a project" {
+  var after = State {}, tx = saved_state.fake_tx("sam", now, Role.admin.rank())
+  otto = add_account(edit tx, "otto")
+  put_project(edit after, logo())
+  without_otto = copy after
+  after.contacts.put(("logo", otto), Contact {})
+  expect rule_broken(without_otto, after, edit tx) is none
+
+  members.set_role(edit tx, otto, Role.staff.rank(), members.allowed_by_app(), database)
+  expect rule_broken(after, after, edit tx) == "only clients are on a project"
+  expect broken_by("sam", db => db.contacts.put(("logo", "sam"), Contact {}))
+    == "only clients are on a project"
 }
