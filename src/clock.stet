@@ -8,7 +8,12 @@ pub const minutes_in_day = 8 * 60
 // A minute's number, counted from 1970.
 pub type Minute = Int
 
-pub fn minute_of(at: Moment) -> Minute { at.seconds().floor_div(60) }
+pub fn minute_of(at: Moment) -> Minute {
+  claim result * 60 <= at.seconds() < (result + 1) * 60
+
+  at.seconds().floor_div(60)
+}
+
 pub fn start_of(minute: Minute) -> Moment { Moment.from_seconds(minute * 60) }
 
 // A time for which `side` held things up. It doesn't include the minute `until`.
@@ -53,7 +58,7 @@ pub fn tipping_minute(waits: [Wait], side: Side, opens: Minute) -> Minute? {
 
 // ## Proofs
 
-spec fn is_covered(waits: [Wait], side: Side, minute: Int) -> Bool {
+pub spec fn is_covered(waits: [Wait], side: Side, minute: Int) -> Bool {
   any wait in waits {
     wait.side == side and wait.from <= minute and minute < wait.until
   }

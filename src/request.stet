@@ -1,7 +1,7 @@
 // A request, and the history of who did what to it.
 import server/backend_uploads { SavedFile }
-import ../share/turns { Action, Standing }
-import ./clock { Minute, Wait, minute_of }
+import ../share/turns { Action, Side, Standing }
+import ./clock { Minute, Wait, is_covered, minute_of }
 
 pub type Title = Text
   where not it.is_blank() and it.char_count() <= 120, "Say what you need, in up to 120 characters."
@@ -34,26 +34,83 @@ pub fn Request.turn_began(self) -> Moment {
 }
 
 pub fn Request.was_open_during(self, from: Minute, until: Minute) -> Bool {
-  minute_of(@posted.at) < until and (@is_open() or minute_of(@latest().at) > from)
+  claim every side: Side {
+    every minute in from..until {
+      if @holds_up(side, minute) { result }
+    }
+  }
+
+  minute_of(@posted.at) < until and (@is_open() or @later.any(move => minute_of(move.at) > from))
 }
 
-// The times for which this request held things up, if nobody touches it before `until`.
+// The times before `until` for which this request held things up, if nobody touches it again.
 pub fn Request.waits(self, until: Minute) -> List<Wait> {
-  // The client's clock only starts at a step that left work stopped for them.
-  claim every wait in result {
-    wait.side == :studio or any move in @moves() {
-      wait.from == minute_of(move.at)
-        and move.standing == Standing { stage: :asked, is_blocking: true }
+  claim every side: Side {
+    every minute: Minute {
+      is_covered(result, side, minute) == (minute < until and @holds_up(side, minute))
     }
   }
 
   moves = @moves()
-  var waits = List<Wait>()
+  var waits = List<Wait>(), from = minute_of(@posted.at)
   for index, move in moves {
+    invariant every i in 0..index { minute_of(@step(i).at) <= from }
+    invariant any i in 0..max(index, 1) { minute_of(@step(i).at) == from }
+    invariant every side: Side {
+      every minute: Minute {
+        is_covered(waits, side, minute)
+          == (minute < until and any i in 0..index { @holds_up_at(i, side, minute) })
+      }
+    }
+
+    from = max(from, minute_of(move.at))
     side = move.standing.held_up_by() else continue
     ended = if moves.get(index + 1) is some(next) { minute_of(next.at) } else { until }
-    waits.push(Wait { side, from: minute_of(move.at), until: ended })
+    waits.push(Wait { side, from, until: min(ended, until) })
   }
 
   waits
+}
+
+// ## What it means to hold things up
+
+// Whether this request runs `side`'s clock in that minute.
+pub spec fn Request.holds_up(self, side: Side, minute: Int) -> Bool {
+  any index in 0..=@later.size { @holds_up_at(index, side, minute) }
+}
+
+spec fn Request.holds_up_at(self, index: Int, side: Side, minute: Int) -> Bool {
+  standing = @step(index).standing
+  @is_latest_step(index, minute) and match side {
+    :client => standing.stage == :asked and standing.is_blocking
+    :studio => standing.stage == :answered
+  }
+}
+
+// Steps that were saved before there was a rule about their order may be out of it. One of those
+// takes effect only once all the earlier ones have.
+spec fn Request.is_latest_step(self, index: Int, minute: Int) -> Bool {
+  (every earlier in 0..=index { minute_of(@step(earlier).at) <= minute })
+    and (index == @later.size or minute < minute_of(@step(index + 1).at))
+}
+
+spec fn Request.step(self, index: Int) -> Move {
+  if 1 <= index <= @later.size { @later[index - 1] } else { @posted }
+}
+
+// Nobody is charged for a time before the request was posted. Once it has been answered the client
+// is charged no more and the studio is, and once it's closed neither is.
+pub proof fn nobody_is_charged_unfairly(request: Request, side: Side, minute: Minute) {
+  spec is_after_every_step = every index in 0..=request.later.size {
+    minute_of(request.step(index).at) <= minute
+  }
+
+  claim if minute < minute_of(request.posted.at) { not request.holds_up(side, minute) }
+  claim if is_after_every_step and request.standing().stage == :answered {
+    request.holds_up(side, minute) == (side == :studio)
+  }
+
+  claim if is_after_every_step and request.standing().stage is :accepted | :withdrawn {
+    not request.holds_up(side, minute)
+  }
 }

@@ -39,3 +39,12 @@ test "a turn begins when the request changes hands" {
   expect played(clock.start_of(0), false, steps[..1]).turn_began() == clock.start_of(0)
   expect played(clock.start_of(0), false, steps).turn_began() == clock.start_of(2)
 }
+
+test "a step that was saved with too early a time counts only from the step before it" {
+  expect waits_of(false, [(:stop_work, -50)]) == ["client 0-99"]
+}
+
+test "no clock runs ahead of the time, even towards a step that was dated by a fast clock" {
+  request = played(clock.start_of(0), true, [(:answer, clock.start_of(300))])
+  expect Side.all.map(side => clock.minutes_held(request.waits(99), side, 0)) == [99, 0]
+}
