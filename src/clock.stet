@@ -65,7 +65,7 @@ pub spec fn is_covered(waits: [Wait], side: Side, minute: Int) -> Bool {
 }
 
 // How many of the `length` minutes from `first` on are covered by a wait for `side`.
-spec fn counted_one_by_one(waits: [Wait], side: Side, first: Int, length: Size) -> Int {
+pub spec fn counted_one_by_one(waits: [Wait], side: Side, first: Int, length: Size) -> Int {
   claim 0 <= result <= length
   claim if every minute in first..first + length { not is_covered(waits, side, minute) } {
     result == 0

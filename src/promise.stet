@@ -8,6 +8,8 @@ pub type DayCount = Int where 1 <= it <= 1_000, "Promise from 1 to 1,000 working
 pub data Promise { start: Date, working_days: DayCount, zone: Text, days_off: List<Date> = [] }
 
 pub fn Promise.is_working_day(self, date: Date) -> Bool {
+  claim result == (date.weekday() is not 6 | 7 and every day_off in @days_off { day_off != date })
+
   date.weekday() <= 5 and not @days_off.has(date)
 }
 

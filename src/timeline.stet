@@ -4,7 +4,7 @@ import time { Date, TimeOfDay }
 import tzdata
 import zone { LocalTime, Zone }
 import ../share/turns { Side }
-import ./clock { Minute, Wait, is_most_of_day, minute_of, minutes_held }
+import ./clock { Minute, Wait, is_covered, is_most_of_day, minute_of, minutes_held }
 import ./promise { Promise }
 import ./request { Request }
 
@@ -39,6 +39,22 @@ pub data Timeline {
 
 // How things stand at `now`. The requests are by number.
 pub fn reckon(promise: Promise, requests: Map<Int, Request>, now: Moment) -> Timeline {
+  // The strip has each weekday once, in order, from the start until it's due or until today.
+  spec last = max(result.today.day_number(), result.due.day_number())
+  claim result.today == zone_of(promise).to_local(now).date
+  claim has_each_weekday(result.days, promise.start.day_number(), last)
+
+  // Each day on it goes to whoever the requests' histories say held it up.
+  claim every day in result.days {
+    if not promise.is_working_day(day.date) {
+      day == Day { date: day.date, kind: :off }
+    } else if day.date.day_number() > result.today.day_number() {
+      day == Day { date: day.date, kind: :ahead }
+    } else {
+      is_judged_fairly(day, requests, opening(zone_of(promise), day.date), minute_of(now))
+    }
+  }
+
   // Each clock shows just the days that the strip gives to its side.
   claim result.client_days == result.days.count(is_clients)
   claim result.studio_days == result.days.count(is_studios)
@@ -47,25 +63,18 @@ pub fn reckon(promise: Promise, requests: Map<Int, Request>, now: Moment) -> Tim
   claim promise.is_working_day(result.due)
   claim promise.working_days_before(result.due.day_number() + 1)
     == promise.working_days + result.client_days
+  claim promise.is_working_day(result.promised)
+  claim promise.working_days_before(result.promised.day_number() + 1) == promise.working_days
 
   zone = zone_of(promise)
   today = zone.to_local(now).date
-  waits = requests.values().flat_map(request => request.waits(minute_of(now)))
-  is_running = requests.any((_, request) => request.standing().held_up_by() is not none)
-  so_far = weekdays(promise.start, today).map(date => {
-    if not promise.is_working_day(date) { return Day { date, kind: :off } }
-    opens = opening(zone, date)
-    var day = judge(date, opens, waits)
-    day.causes = causes(requests, opens, minute_of(now))
-    has_closed = minute_of(now) >= opens + clock.minutes_in_day
-    if day.kind == :worked and is_running and not has_closed { day.kind = :unsettled }
-    day
-  })
-
+  so_far = days_so_far(promise, zone, requests, today, minute_of(now))
   client_days = so_far.count(is_clients)
   due = promise.due_date(client_days)
+  ahead = days_ahead(promise, today, due)
+  proof strips_join(so_far, ahead, promise.start.day_number(), today.day_number(), due.day_number())
   Timeline {
-    days: so_far + days_ahead(promise, today, due),
+    days: so_far + ahead,
     today,
     promised: promise.due_date(0),
     due,
@@ -79,6 +88,70 @@ pub fn reckon(promise: Promise, requests: Map<Int, Request>, now: Moment) -> Tim
 
 fn is_clients(day: Day) -> Bool { day.kind is :client | :both }
 fn is_studios(day: Day) -> Bool { day.kind is :studio | :both }
+
+fn days_so_far(
+  promise: Promise,
+  zone: Zone,
+  requests: Map<Int, Request>,
+  today: Date,
+  now: Minute,
+) -> List<Day> {
+  claim has_each_weekday(result, promise.start.day_number(), today.day_number())
+  claim every day in result {
+    if promise.is_working_day(day.date) {
+      is_judged_fairly(day, requests, opening(zone, day.date), now)
+    } else {
+      day == Day { date: day.date, kind: :off }
+    }
+  }
+
+  waits = all_waits(requests, now)
+  is_running = requests.any((_, request) => request.standing().held_up_by() is not none)
+  weekdays(promise.start, today).map(date => {
+    if not promise.is_working_day(date) { return Day { date, kind: :off } }
+    working_day(date, opening(zone, date), requests, waits, is_running, now)
+  })
+}
+
+fn all_waits(requests: Map<Int, Request>, until: Minute) -> List<Wait> {
+  claim are_waits_of(result, requests, until)
+
+  var waits = List<Wait>()
+  for _, request in requests {
+    invariant every side: Side {
+      every minute: Minute {
+        is_covered(waits, side, minute)
+          == (minute < until and any number, done in requests {
+            not _rest.has(number) and done.holds_up(side, minute)
+          })
+      }
+    }
+
+    waits.append(request.waits(until))
+  }
+
+  waits
+}
+
+fn working_day(
+  date: Date,
+  opens: Minute,
+  requests: Map<Int, Request>,
+  waits: [Wait],
+  is_running: Bool,
+  now: Minute,
+) -> Day {
+  proved require are_waits_of(waits, requests, now)
+  claim result.date == date and is_judged_fairly(result, requests, opens, now)
+
+  has_closed = now >= opens + clock.minutes_in_day
+  proof counts_agree(waits, requests, :client, opens, 480, now)
+  proof counts_agree(waits, requests, :studio, opens, 480, now)
+  var day = judge(date, opens, waits)
+  day.causes = causes(requests, opens, now)
+  if day.kind == :worked and is_running and not has_closed { day.kind = :unsettled }
+  day
+}
 
 fn judge(date: Date, opens: Minute, waits: [Wait]) -> Day {
   claim is_clients(result) == (minutes_held(waits, :client, opens) > 4 * 60)
@@ -112,8 +185,18 @@ fn causes(requests: Map<Int, Request>, opens: Minute, now: Minute) -> List<Cause
 }
 
 fn days_ahead(promise: Promise, today: Date, due: Date) -> List<Day> {
-  weekdays(promise.start, due)
-    .filter(date => date > today)
+  claim has_each_weekday(
+    result,
+    max(promise.start.day_number(), today.day_number() + 1),
+    due.day_number(),
+  )
+  claim every day in result {
+    day
+      == Day { date: day.date, kind: if promise.is_working_day(day.date) { :ahead } else { :off } }
+  }
+
+  tomorrow = today.plus_days(1) else return []
+  weekdays(max(promise.start, tomorrow), due)
     .map(date => Day { date, kind: if promise.is_working_day(date) { :ahead } else { :off } })
 }
 
@@ -121,7 +204,7 @@ fn days_ahead(promise: Promise, today: Date, due: Date) -> List<Day> {
 fn deadline(promise: Promise, zone: Zone, requests: Map<Int, Request>, now: Moment) -> Moment? {
   if not requests.any((_, request) => request.standing().held_up_by() == :client) { return none }
 
-  if_ignored = requests.values().flat_map(request => request.waits(Int.max_value()))
+  if_ignored = all_waits(requests, Int.max_value())
   var date = max(promise.start, zone.to_local(now).date)
   loop {
     if promise.is_working_day(date)
@@ -135,6 +218,14 @@ fn deadline(promise: Promise, zone: Zone, requests: Map<Int, Request>, now: Mome
 }
 
 fn weekdays(first: Date, last: Date) -> List<Date> {
+  claim every date: Date {
+    result.has(date) == is_weekday_in(date, first.day_number(), last.day_number())
+  }
+
+  claim every j in 0..result.size {
+    every i in 0..j { result[i].day_number() < result[j].day_number() }
+  }
+
   first.through(last).filter(date => date.weekday() <= 5)
 }
 
@@ -143,8 +234,92 @@ fn zone_of(promise: Promise) -> Zone {
 }
 
 fn opening(zone: Zone, date: Date) -> Minute {
+  spec nine = LocalTime { date, time: TimeOfDay { hour: 9, minute: 0, second: 0, ms: 0 } }
+  claim if 0 < date.year < 9999 and any at: Moment { zone.shows(at, nine) } {
+    any at: Moment { zone.shows(at, nine) and result == minute_of(at) }
+  }
+
   morning = TimeOfDay { hour: clock.opening_hour, minute: 0, second: 0, ms: 0 }
   match zone.to_moment(LocalTime { date, time: morning }) {
     :unique(at) | :ambiguous(at, _) | :skipped(_, at) => minute_of(at)
   }
+}
+
+// ## What the claims mean
+
+// Whether these are just the weekdays between two day numbers, in order.
+spec fn has_each_weekday(days: [Day], first: Int, last: Int) -> Bool {
+  (every day in days { is_weekday_in(day.date, first, last) })
+    and (every date: Date {
+      if is_weekday_in(date, first, last) {
+        any day in days { day.date == date }
+      }
+    })
+    and every j in 0..days.size {
+      every i in 0..j { days[i].date.day_number() < days[j].date.day_number() }
+    }
+}
+
+spec fn is_weekday_in(date: Date, first: Int, last: Int) -> Bool {
+  first <= date.day_number() <= last and date.weekday() <= 5
+}
+
+// A side has a working day just when it held things up for over four hours of it.
+spec fn is_judged_fairly(day: Day, requests: Map<Int, Request>, opens: Int, now: Int) -> Bool {
+  day.client_minutes == minutes_lost(requests, :client, opens, 480, now)
+    and day.studio_minutes == minutes_lost(requests, :studio, opens, 480, now)
+    and match (day.client_minutes > 240, day.studio_minutes > 240) {
+      (true, true) => day.kind == :both
+      (true, false) => day.kind == :client
+      (false, true) => day.kind == :studio
+      (false, false) => day.kind is :worked | :unsettled
+    }
+}
+
+// A minute that has passed counts once, however many requests held it up.
+spec fn minutes_lost(
+  requests: Map<Int, Request>,
+  side: Side,
+  first: Int,
+  length: Int,
+  now: Int,
+) -> Int {
+  range_list(first, first + length)
+    .count(minute => minute < now and is_held_up(requests, side, minute))
+}
+
+spec fn is_held_up(requests: Map<Int, Request>, side: Side, minute: Int) -> Bool {
+  any _, request in requests { request.holds_up(side, minute) }
+}
+
+// ## Proofs
+
+spec fn are_waits_of(waits: [Wait], requests: Map<Int, Request>, until: Int) -> Bool {
+  every side: Side {
+    every minute: Minute {
+      is_covered(waits, side, minute) == (minute < until and is_held_up(requests, side, minute))
+    }
+  }
+}
+
+proof fn counts_agree(
+  waits: [Wait],
+  requests: Map<Int, Request>,
+  side: Side,
+  first: Minute,
+  length: Size,
+  now: Minute,
+) {
+  require are_waits_of(waits, requests, now)
+  require Int.min_value() <= first and first + length <= Int.max_value()
+  claim clock.counted_one_by_one(waits, side, first, length)
+    == minutes_lost(requests, side, first, length, now)
+
+  if length > 0 { counts_agree(waits, requests, side, first, length - 1, now) }
+}
+
+proof fn strips_join(so_far: [Day], ahead: [Day], start: Int, today: Int, due: Int) {
+  require has_each_weekday(so_far, start, today)
+  require has_each_weekday(ahead, max(start, today + 1), due)
+  claim has_each_weekday(so_far + ahead, start, max(today, due))
 }
