@@ -13,9 +13,7 @@ import ./state { Project, State }
 pub check Viewer { reader: Reader, pub readonly side: Side }
 
 pub fn viewer(db: State, user: User, project_id: Str) -> Viewer {
-  claim succeeds
-    == (db.projects.has(project_id)
-      and (user.role >= Role.staff.rank() or db.contacts.has((project_id, user.id))))
+  claim succeeds == may_see(db, user, project_id)
   claim if succeeds { result.reader.owner == project_id }
 
   admit(db, user.id, user.role, project_id) else fail no_such_project()
@@ -58,12 +56,20 @@ fn no_such_project() -> calls.CallError {
 }
 
 pub fn project_ids(db: State, user: User) -> List<Text> {
+  claim every id: Text {
+    if may_see(db, user, id) { result.has(id) }
+  }
+
   if roles.is_studio(user.role) { db.projects.all().keys() } else { db.projects_of(user.id) }
 }
 
 pub fn Viewer.project_id(self) -> Str { @reader.owner }
 
 pub fn project(db: State, viewer: Viewer) -> Project {
+  claim if succeeds {
+    saved_project(db, viewer.project_id()) is some(saved) and identical(saved, result)
+  }
+
   stored = db.projects.get(viewer.project_id()) else fail no_such_project()
   stored.read(viewer.reader) else fail no_such_project()
 }
@@ -94,6 +100,15 @@ pub fn requests(db: State, viewer: Viewer) -> Map<Int, Request> {
 }
 
 // ## What's saved, for claims to compare with
+
+pub spec fn may_see(db: State, user: User, project_id: Str) -> Bool {
+  db.projects.has(project_id)
+    and (user.role >= Role.staff.rank() or db.contacts.has((project_id, user.id)))
+}
+
+pub spec fn saved_project(db: State, id: Str) -> Project? {
+  db.projects.row(id)?.read(private_rows.read_as(id))
+}
 
 pub spec fn saved_request(db: State, project_id: Str, number: Int) -> Request? {
   db.requests.row((project_id, number))?.read(private_rows.read_as(project_id))

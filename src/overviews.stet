@@ -3,10 +3,11 @@ import fields
 import time { Date }
 import server/backend { Now, User }
 import ../share/turns { Standing }
-import ./access { Viewer }
+import ./access { Viewer, may_see, saved_project }
 import ./account
 import ./projects { Names }
 import ./promise { Promise }
+import ./request { Request }
 import ./state { State }
 import ./timeline { Timeline }
 
@@ -24,13 +25,42 @@ pub data Overview {
 }
 
 export query one(user: User, db: State, now: Now, id: Text) -> Overview {
+  claim if succeeds {
+    result.id == id and may_see(db, user, id) and is_true_overview(result, db, now)
+  }
+
   overview(db, access.viewer(db, user, id), now)
 }
 
 // The one that's due soonest comes first.
 export query under_way(user: User, db: State, now: Now) -> List<Overview> {
+  claim if succeeds {
+    every it in result {
+      may_see(db, user, it.id) and not it.is_delivered and is_true_overview(it, db, now)
+    }
+  }
+
+  claim if succeeds {
+    every id: Text {
+      if may_see(db, user, id) and saved_project(db, id)?.delivered_at is none {
+        any it in result { it.id == id }
+      }
+    }
+  }
+
   var found = List<Overview>()
-  for id in access.project_ids(db, user) {
+  ids = access.project_ids(db, user)
+  for done, id in ids {
+    invariant every it in found {
+      may_see(db, user, it.id) and not it.is_delivered and is_true_overview(it, db, now)
+    }
+
+    invariant every i in 0..done {
+      if saved_project(db, ids[i])?.delivered_at is none {
+        any it in found { it.id == ids[i] }
+      }
+    }
+
     viewer = access.viewer(db, user, id)
     if access.project(db, viewer).delivered_at is none { found.push(overview(db, viewer, now)) }
   }
@@ -52,6 +82,10 @@ pub data Delivery {
 pub Delivery is fields.Fields
 
 export query deliveries(user: User, db: State) -> List<Delivery> {
+  claim if succeeds {
+    every it in result { may_see(db, user, it.id) and is_true_delivery(it, db) }
+  }
+
   access.project_ids(db, user).filter_map(id => {
     viewer = access.viewer(db, user, id)
     Overview { names, timeline, .. } =
@@ -71,6 +105,10 @@ export query deliveries(user: User, db: State) -> List<Delivery> {
 }
 
 fn overview(db: State, viewer: Viewer, now: Moment) -> Overview {
+  claim if succeeds {
+    result.id == viewer.project_id() and is_true_overview(result, db, now)
+  }
+
   (id, project, requests) =
     (viewer.project_id(), access.project(db, viewer), access.requests(db, viewer))
   var open_requests = List<OpenRequest>()
@@ -93,5 +131,34 @@ fn overview(db: State, viewer: Viewer, now: Moment) -> Overview {
     open_requests,
     contacts: db.contacts_on(id)
       .map(user_id => NamedContact { id: user_id, name: account.name_of(db, user_id) }),
+  }
+}
+
+// ## What the claims mean
+
+// Whether this is what `reckon` makes of the saved promise and all of the saved requests, at
+// delivery or else at `now`. So its claims hold of what's sent.
+spec fn is_true_timeline(sent: Timeline, db: State, id: Str, now: Moment) -> Bool {
+  project = saved_project(db, id) else return false
+  at = project.delivered_at else now
+  any requests: Map<Int, Request> {
+    access.are_saved_requests(db, id, requests)
+      and timeline.reckon(project.promise, requests, at) returns _
+      and identical(sent, timeline.reckon(project.promise, requests, at))
+  }
+}
+
+spec fn is_true_overview(sent: Overview, db: State, now: Moment) -> Bool {
+  saved_project(db, sent.id) is some(project)
+    and sent.promise == project.promise
+    and sent.is_delivered == (project.delivered_at is not none)
+    and is_true_timeline(sent.timeline, db, sent.id, now)
+}
+
+spec fn is_true_delivery(sent: Delivery, db: State) -> Bool {
+  saved_project(db, sent.id)?.delivered_at is some(at) and any it: Timeline {
+    is_true_timeline(it, db, sent.id, at)
+      and (sent.promised, sent.due, sent.delivered) == (it.promised, it.due, it.today)
+      and (sent.client_days, sent.studio_days) == (it.client_days, it.studio_days)
   }
 }
