@@ -1,4 +1,5 @@
 import ../share/turns { Action }
+import ./plain_model { History, Model, Terms }
 import ./promise { march }
 import ./request { played }
 
@@ -150,4 +151,88 @@ test "nothing that happens after a day has closed changes it" (scripts: [Script;
   }) else never
 
   expect on_wednesday.days[..3] == later.days[..3]
+}
+
+// ## Generated projects, in any zone and to the second
+
+type Pause = seconds(u8) | minutes(u8) | quarters(QuarterHours) | half_a_day
+
+fn Pause.length(self) -> Duration {
+  match self {
+    :seconds(count) => 1s * Int(count)
+    :minutes(count) => 1m * Int(count)
+    :quarters(count) => 15m * count
+    :half_a_day => 4h
+  }
+}
+
+// `request` and `action` each pick one of those that are possible then.
+data Happening { pause: Pause, request: u8, action: u8 }
+data Story { terms: Terms, happenings: [Happening; 16], end: [Pause; 3] }
+
+// Returns the project, and a time after its last step. The story begins the night before the start.
+fn Story.told(self) -> (Model, Moment) {
+  var model = @terms.model()
+  var now = model.start.start_of_day() - 8h
+  for Happening { pause, request, action } in @happenings {
+    now += pause.length()
+    if edit model.requests.get(Int(request) % 4) is some(history) {
+      if history.choices().get([0, 0, 1, 0, 2][action % 5]) is some(chosen) {
+        history.steps.push((chosen, now))
+      }
+    } else {
+      model.requests.push(History { is_blocking: action % 3 != 1, steps: [(:post, now)] })
+    }
+  }
+
+  for pause in @end { now += pause.length() }
+  (model, now)
+}
+
+fn reckoned_as(model: Model, now: Moment) -> Timeline {
+  var requests = List<Request>()
+  for index, history in model.requests {
+    steps = history.steps.filter(step => step.1 <= now)
+    (_, posted_at) = steps.first() else break
+    requests.push(Request {
+      ..played(posted_at, history.is_blocking, steps[1..]),
+      title: "Request {index + 1}",
+    })
+  }
+
+  Model { start, working_days, days_off, .. } = model
+  reckoned(requests, now, promise: Promise {
+    start,
+    working_days,
+    zone: model.place.zone,
+    days_off,
+  })
+}
+
+test "the whole timeline matches the plain model" (story: Story) {
+  set_time_limit(120s)
+  (model, now) = story.told()
+  expect reckoned_as(model, now) == model.timeline(now)
+}
+
+test "a warning comes true at its deadline, and not before" (story: Story) {
+  (model, now) = story.told()
+  current = reckoned_as(model, now)
+  if current.next_slip is some(slip) {
+    expect slip.deadline + 1m > now
+    expect reckoned_as(model, slip.deadline + 59s).due == current.due
+    expect reckoned_as(model, slip.deadline + 1m).due == slip.due
+  } else {
+    expect reckoned_as(model, now + 500h).due == current.due
+  }
+}
+
+test "no step changes an earlier day, or brings delivery forward" (story: Story) {
+  (model, now) = story.told()
+  at_end = reckoned_as(model, now)
+  for (_, taken) in model.requests.flat_map(history => history.steps) {
+    earlier = reckoned_as(model, taken - 1s)
+    past = earlier.days.filter(day => day.date < earlier.today)
+    expect past == at_end.days[..past.size] and earlier.due <= at_end.due
+  }
 }
