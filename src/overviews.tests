@@ -1,0 +1,143 @@
+import time
+import server/scenarios { TestClient, kill, move_clock, start }
+import ./account { signed_in }
+import ./contacts { added }
+import ./days_off
+import ./main { play }
+import ./people { invited }
+import ./plain_model { History, Model, Terms }
+import ./projects { NewProject, two_weeks }
+import ./promise { march }
+import ./requests { act, ask, reply }
+
+type Minutes = Int where 0 <= it <= 2_000
+
+// A step's numbers pick a request, and one of the actions that are possible in it.
+type Event =
+  | post(is_blocking: Bool)
+  | step(request: u8, action: u8)
+  | close_tomorrow
+  | crash
+  | deliver
+
+// The server and the model, side by side.
+type Trial {
+  sam: TestClient,
+  cleo: TestClient,
+  id: Text,
+  model: Model,
+  delivered_at: Moment? = none,
+}
+
+fn Trial.new(take model: Model) -> Trial {
+  (sam, _) = invited("sam", :staff)
+  for date in model.days_off {
+    if date.weekday() <= 5 { sam.send(Server.days_off.add(date, "Closed")) }
+  }
+
+  wanted = NewProject {
+    ..two_weeks(),
+    start: model.start,
+    working_days: model.working_days,
+    zone: model.place.zone,
+  }
+
+  id = sam.send(Server.projects.create(wanted))
+  cleo = added(sam, id, "cleo")
+  Trial { sam, cleo, id, model }
+}
+
+// This lands at the start of a minute, so that the next calls all fall within it.
+fn pass(length: Duration) {
+  move_clock((Clock.now() + length).round_up(1m) - Clock.now())
+}
+
+fn Trial.post(edit self, is_blocking: Bool) {
+  title: Text = "Request {@model.requests.size + 1}"
+  if @delivered_at is not none {
+    expect ask(@sam, @id, title) fails e and e.message.contains("has been delivered")
+    return
+  }
+
+  ask(@sam, @id, title, is_blocking: is_blocking)
+  @model.requests.push(History { is_blocking, steps: [(:post, Clock.now())] })
+}
+
+fn Trial.step(edit self, index: Int, choice: Int) {
+  action = @model.requests.get(index)?.choices().get(choice) else return
+  if action == :answer {
+    reply(@cleo, @id, index + 1)
+  } else {
+    act(@sam, @id, index + 1, action, message: "Why")
+  }
+
+  @model.requests[index].steps.push((action, Clock.now()))
+}
+
+fn Trial.deliver(edit self) {
+  if @delivered_at is none and @model.requests.all(it => it.choices().is_empty()) {
+    @sam.send(Server.projects.deliver(@id))
+    @delivered_at = Clock.now()
+  } else {
+    expect @sam.send(Server.projects.deliver(@id)) fails e and e.kind is :invalid
+  }
+}
+
+fn Trial.compare(self) {
+  expected = @model.timeline(@delivered_at else Clock.now())
+  for person in [copy @sam, copy @cleo] {
+    expect person.send(Server.overviews.one(@id)).timeline == expected
+    current = person.send(Server.overviews.under_way()).map(it => it.timeline)
+    finished = person.send(Server.overviews.deliveries())
+      .map(it => (it.promised, it.due, it.delivered, it.client_days, it.studio_days))
+    if @delivered_at is none {
+      expect current == [expected] and finished.is_empty()
+    } else {
+      Timeline { promised, due, today, client_days, studio_days, .. } = expected
+      expect current.is_empty() and finished == [(promised, due, today, client_days, studio_days)]
+    }
+  }
+}
+
+test "from its start until after delivery, both sides are sent what the plain model says" (
+  terms: Terms,
+  events: [(Minutes, Event); 14],
+) with scenarios {
+  set_time_limit(5m)
+  play(() => {
+    var trial = Trial(terms.model())
+    pass(max(0s, march(terms.start).start_of_day() - Clock.now()))
+
+    // A session lasts 30 days, which is long enough only from here.
+    trial.sam = signed_in("sam")
+    trial.cleo = signed_in("cleo")
+    trial.post(true)
+    for (pause, event) in events {
+      pass(1m * pause)
+      match event {
+        :post(is_blocking) => trial.post(is_blocking)
+        :step(request, action) =>
+          trial.step(Int(request) % trial.model.requests.size, Int(action) % 3)
+        :close_tomorrow => {
+          // The promise has been made, so the model takes no notice.
+          date = time.date(Clock.now() + 24h)
+          if date.weekday() <= 5 { trial.sam.send(Server.days_off.add(date, "Closed")) }
+        }
+        :crash => {
+          kill()
+          start([])
+        }
+        :deliver => trial.deliver()
+      }
+
+      trial.compare()
+    }
+
+    // The last choice always closes a request.
+    for index in 0..trial.model.requests.size { trial.step(index, 2) }
+    trial.deliver()
+    pass(100h)
+    expect trial.delivered_at is not none
+    trial.compare()
+  })
+}
