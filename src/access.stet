@@ -60,18 +60,17 @@ pub fn project_ids(db: State, user: User) -> List<Text> {
     if may_see(db, user, id) { result.has(id) }
   }
 
-  if roles.is_studio(user.role) { db.projects.all().keys() } else { db.projects_of(user.id) }
+  claim result.strictly_sorted((a, b) => a < b)
+
+  if roles.is_studio(user.role) { db.projects.keys_in(:all) } else { db.projects_of(user.id) }
 }
 
 pub fn Viewer.project_id(self) -> Str { @reader.owner }
 
 pub fn project(db: State, viewer: Viewer) -> Project {
-  claim if succeeds {
-    saved_project(db, viewer.project_id()) is some(saved) and identical(saved, result)
-  }
+  claim saved_project(db, viewer.project_id()) is some(saved) and identical(saved, result)
 
-  stored = db.projects.get(viewer.project_id()) else fail no_such_project()
-  stored.read(viewer.reader) else fail no_such_project()
+  db.projects.get(viewer.project_id())?.read(viewer.reader) else panic("a Viewer's project exists")
 }
 
 pub fn request(db: State, viewer: Viewer, number: Int) -> Request {
@@ -82,18 +81,15 @@ pub fn request(db: State, viewer: Viewer, number: Int) -> Request {
 
 // The project's requests by number, oldest first.
 pub fn requests(db: State, viewer: Viewer) -> Map<Int, Request> {
-  claim if succeeds { are_saved_requests(db, viewer.project_id(), result) }
+  claim are_saved_requests(db, viewer.project_id(), result)
 
   var found = Map<Int, Request>()
-  keys = db.requests.all().under(viewer.project_id()).keys()
-  for done, key in keys {
-    invariant every number, request in found {
-      saved_request(db, viewer.project_id(), number) == request
-    }
+  numbers = db.request_numbers(viewer.project_id())
+  for done, number in numbers {
+    invariant found.keys() == numbers[..done]
+    invariant every key, value in found { saved_request(db, viewer.project_id(), key) == value }
 
-    invariant every i in 0..done { found.has(keys[i].1) }
-
-    found[key.1] = request(db, viewer, key.1)
+    found[number] = request(db, viewer, number) catch _ { panic("a project owns its requests") }
   }
 
   found
@@ -115,7 +111,8 @@ pub spec fn saved_request(db: State, project_id: Str, number: Int) -> Request? {
 }
 
 pub spec fn are_saved_requests(db: State, project_id: Str, found: Map<Int, Request>) -> Bool {
-  (every number, request in found { saved_request(db, project_id, number) == request })
+  found.keys().strictly_sorted((a, b) => a < b)
+    and (every number, request in found { saved_request(db, project_id, number) == request })
     and every key: (Text, Int) {
       if key.0 == project_id and db.requests.row(key) is not none { found.has(key.1) }
     }

@@ -6,9 +6,9 @@ import ../share/turns { Side }
 import ./access
 import ./account_mail
 import ./roles { Role }
-import ./state { database, Name, State }
+import ./state { database, Name, NameTable, State }
 
-pub fn name_of(db: State, user_id: Str) -> Text { db.names.get(user_id) else "" }
+pub fn name_of(names: NameTable, user_id: Str) -> Text { names.get(user_id) else "" }
 
 export query my_name(user: User, db: State) -> Name { saved_name(db, user) }
 

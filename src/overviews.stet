@@ -8,7 +8,7 @@ import ./account
 import ./projects { Names }
 import ./promise { Promise }
 import ./request { Request }
-import ./state { State }
+import ./state { NameTable, State }
 import ./timeline { Timeline }
 
 pub data OpenRequest { key number: Int, title: Text, standing: Standing, since: Moment }
@@ -32,40 +32,21 @@ export query one(user: User, db: State, now: Now, id: Text) -> Overview {
   overview(db, access.viewer(db, user, id), now)
 }
 
-// The one that's due soonest comes first.
 export query under_way(user: User, db: State, now: Now) -> List<Overview> {
   claim if succeeds {
-    every it in result {
-      may_see(db, user, it.id) and not it.is_delivered and is_true_overview(it, db, now)
+    any listed: List<Overview> {
+      is_true_list(listed, db, user, now, false) and result == soonest_first(listed)
     }
   }
 
-  claim if succeeds {
-    every id: Text {
-      if may_see(db, user, id) and saved_project(db, id)?.delivered_at is none {
-        any it in result { it.id == id }
-      }
-    }
-  }
+  soonest_first(visible(db, user, now, false))
+}
 
-  var found = List<Overview>()
-  ids = access.project_ids(db, user)
-  for done, id in ids {
-    invariant every it in found {
-      may_see(db, user, it.id) and not it.is_delivered and is_true_overview(it, db, now)
-    }
+fn soonest_first(projects: [Overview]) -> List<Overview> {
+  claim is_permutation(result, projects)
+  claim every i in 1..result.size { result[i - 1].timeline.due <= result[i].timeline.due }
 
-    invariant every i in 0..done {
-      if saved_project(db, ids[i])?.delivered_at is none {
-        any it in found { it.id == ids[i] }
-      }
-    }
-
-    viewer = access.viewer(db, user, id)
-    if access.project(db, viewer).delivered_at is none { found.push(overview(db, viewer, now)) }
-  }
-
-  found.sorted_by(it => it.timeline.due)
+  projects.sorted_by(it => it.timeline.due)
 }
 
 pub data Delivery {
@@ -81,40 +62,87 @@ pub data Delivery {
 
 pub Delivery is fields.Fields
 
-export query deliveries(user: User, db: State) -> List<Delivery> {
+export query deliveries(user: User, db: State, now: Now) -> List<Delivery> {
   claim if succeeds {
-    every it in result { may_see(db, user, it.id) and is_true_delivery(it, db) }
+    any listed: List<Overview> {
+      is_true_list(listed, db, user, now, true) and result == listed.map(delivery)
+    }
   }
 
-  access.project_ids(db, user).filter_map(id => {
-    viewer = access.viewer(db, user, id)
-    Overview { names, timeline, .. } =
-      overview(db, viewer, try access.project(db, viewer).delivered_at)
-    Timeline { promised, due, today, client_days, studio_days, .. } = timeline
-    Delivery {
-      id,
-      name: names.name,
-      client: names.client,
-      promised,
-      due,
-      delivered: today,
-      client_days,
-      studio_days,
+  visible(db, user, now, true).map(delivery)
+}
+
+fn delivery(project: Overview) -> Delivery {
+  spec it = project.timeline
+  claim (result.promised, result.due, result.delivered) == (it.promised, it.due, it.today)
+  claim (result.client_days, result.studio_days) == (it.client_days, it.studio_days)
+
+  Overview { id, names, timeline, .. } = project
+  Timeline { promised, due, today, client_days, studio_days, .. } = timeline
+  Delivery {
+    id,
+    name: names.name,
+    client: names.client,
+    promised,
+    due,
+    delivered: today,
+    client_days,
+    studio_days,
+  }
+}
+
+// The projects that the user may see, and that have or haven't been delivered.
+pub fn visible(db: State, user: User, now: Moment, is_delivered: Bool) -> List<Overview> {
+  claim is_true_list(result, db, user, now, is_delivered)
+
+  var found = List<Overview>()
+  ids = access.project_ids(db, user)
+  for done, id in ids {
+    invariant every it in found {
+      is_listed(db, user, it.id, is_delivered) and is_true_overview(it, db, now)
     }
-  })
+
+    invariant every i in 0..done {
+      if is_listed(db, user, ids[i], is_delivered) {
+        any it in found { it.id == ids[i] }
+      }
+    }
+
+    invariant found.strictly_sorted((a, b) => a.id < b.id)
+    invariant every it in found {
+      any i in 0..done { it.id == ids[i] }
+    }
+
+    viewer = access.viewer(db, user, id) catch _ { panic("a deleted project has no contacts") }
+    if (access.project(db, viewer).delivered_at is not none) == is_delivered {
+      found.push(overview(db, viewer, now))
+    }
+  }
+
+  found
 }
 
 fn overview(db: State, viewer: Viewer, now: Moment) -> Overview {
-  claim if succeeds {
-    result.id == viewer.project_id() and is_true_overview(result, db, now)
-  }
+  claim result.id == viewer.project_id() and is_true_overview(result, db, now)
 
   (id, project, requests) =
     (viewer.project_id(), access.project(db, viewer), access.requests(db, viewer))
-  var open_requests = List<OpenRequest>()
+  Overview {
+    id,
+    names: Names { name: project.name, client: project.client },
+    promise: project.promise,
+    is_delivered: project.delivered_at is not none,
+    timeline: timeline.reckon(project.promise, requests, project.delivered_at else now),
+    open_requests: still_open(requests),
+    contacts: named(db.contacts_on(id), db.names),
+  }
+}
+
+fn still_open(requests: Map<Int, Request>) -> List<OpenRequest> {
+  var found = List<OpenRequest>()
   for number, request in requests {
     if not request.is_open() { continue }
-    open_requests.push(OpenRequest {
+    found.push(OpenRequest {
       number,
       title: request.title,
       standing: request.standing(),
@@ -122,43 +150,54 @@ fn overview(db: State, viewer: Viewer, now: Moment) -> Overview {
     })
   }
 
-  Overview {
-    id,
-    names: Names { name: project.name, client: project.client },
-    promise: project.promise,
-    is_delivered: project.delivered_at is not none,
-    timeline: timeline.reckon(project.promise, requests, project.delivered_at else now),
-    open_requests,
-    contacts: db.contacts_on(id)
-      .map(user_id => NamedContact { id: user_id, name: account.name_of(db, user_id) }),
-  }
+  found
+}
+
+fn named(user_ids: [Text], names: NameTable) -> List<NamedContact> {
+  user_ids.map(id => NamedContact { id, name: account.name_of(names, id) })
 }
 
 // ## What the claims mean
 
-// Whether this is what `reckon` makes of the saved promise and all of the saved requests, at
+// The timeline is what `reckon` makes of the saved promise and all of the saved requests, at
 // delivery or else at `now`. So its claims hold of what's sent.
-spec fn is_true_timeline(sent: Timeline, db: State, id: Str, now: Moment) -> Bool {
-  project = saved_project(db, id) else return false
+pub spec fn is_true_overview(sent: Overview, db: State, now: Moment) -> Bool {
+  project = saved_project(db, sent.id) else return false
   at = project.delivered_at else now
-  any requests: Map<Int, Request> {
-    access.are_saved_requests(db, id, requests)
-      and timeline.reckon(project.promise, requests, at) returns _
-      and identical(sent, timeline.reckon(project.promise, requests, at))
-  }
-}
-
-spec fn is_true_overview(sent: Overview, db: State, now: Moment) -> Bool {
-  saved_project(db, sent.id) is some(project)
+  sent.names == Names { name: project.name, client: project.client }
     and sent.promise == project.promise
     and sent.is_delivered == (project.delivered_at is not none)
-    and is_true_timeline(sent.timeline, db, sent.id, now)
+    and db.contacts_on(sent.id) returns _
+    and named(db.contacts_on(sent.id), db.names) returns _
+    and sent.contacts == named(db.contacts_on(sent.id), db.names)
+    and any requests: Map<Int, Request> {
+      access.are_saved_requests(db, sent.id, requests)
+        and timeline.reckon(project.promise, requests, at) returns _
+        and identical(sent.timeline, timeline.reckon(project.promise, requests, at))
+        and still_open(requests) returns _
+        and sent.open_requests == still_open(requests)
+    }
 }
 
-spec fn is_true_delivery(sent: Delivery, db: State) -> Bool {
-  saved_project(db, sent.id)?.delivered_at is some(at) and any it: Timeline {
-    is_true_timeline(it, db, sent.id, at)
-      and (sent.promised, sent.due, sent.delivered) == (it.promised, it.due, it.today)
-      and (sent.client_days, sent.studio_days) == (it.client_days, it.studio_days)
-  }
+// It has each project that belongs on it, once, and no other.
+pub spec fn is_true_list(
+  sent: [Overview],
+  db: State,
+  user: User,
+  now: Moment,
+  is_delivered: Bool,
+) -> Bool {
+  sent.strictly_sorted((a, b) => a.id < b.id)
+    and (every it in sent {
+      is_listed(db, user, it.id, is_delivered) and is_true_overview(it, db, now)
+    })
+    and every id: Text {
+      if is_listed(db, user, id, is_delivered) {
+        any it in sent { it.id == id }
+      }
+    }
+}
+
+spec fn is_listed(db: State, user: User, id: Str, is_delivered: Bool) -> Bool {
+  may_see(db, user, id) and (saved_project(db, id)?.delivered_at is not none) == is_delivered
 }

@@ -66,9 +66,9 @@ export mutation answer(
   After(Answer { project_id, number, message, files })
 }
 
-data Answer { project_id: Text, number: Int, message: Message, files: Files }
+pub data Answer { project_id: Text, number: Int, message: Message, files: Files }
 
-Answer is backend_uploads.Change {
+pub Answer is backend_uploads.Change {
   fn save(self, user: User, edit db: State, edit tx: Tx, files: [SavedFile]) {
     viewer = access.viewer_for(:answer, db, user, @project_id)
     if says_nothing(@message) and files.is_empty() {

@@ -25,6 +25,8 @@ pub ContactIndexes is store.Indexes<(Text, Text), Contact> {
   fn add_keys(edit self, key: (Text, Text), _contact: Contact) { @user.add(key.1) }
 }
 
+pub type NameTable = store.Table<Text, Name>
+
 // The owner of each private row is its project's id.
 pub type State {
   // By user id. Show these to others, and not email addresses.
@@ -42,11 +44,24 @@ pub type State {
 pub State is store.Tables
 
 pub fn State.projects_of(self, user_id: Str) -> List<Text> {
+  claim every id: Text { result.has(id) == @contacts.has((id, user_id)) }
+  claim result.strictly_sorted((a, b) => a < b)
+
   @contacts.all_with_key(it => it.user, user_id).keys().map(key => key.0)
 }
 
 pub fn State.contacts_on(self, project_id: Str) -> List<Text> {
-  @contacts.all().under(project_id).keys().map(key => key.1)
+  claim every id: Text { result.has(id) == @contacts.has((project_id, id)) }
+  claim result.strictly_sorted((a, b) => a < b)
+
+  @contacts.keys_in(:under(project_id)).map(key => key.1)
+}
+
+pub fn State.request_numbers(self, project_id: Str) -> List<Int> {
+  claim every number: Int { result.has(number) == @requests.has((project_id, number)) }
+  claim result.strictly_sorted((a, b) => a < b)
+
+  @requests.keys_in(:under(project_id)).map(key => key.1)
 }
 
 pub fn State.has_client(self, accounts: Members, project_id: Str) -> Bool {

@@ -4,7 +4,7 @@ import ../share/turns { Action, Standing }
 import ./access { Viewer }
 import ./account
 import ./request { Request }
-import ./state { State }
+import ./state { NameTable, State }
 
 // A request as someone saw it. Its history only grows, so the length tells whether it has changed.
 pub data Revision { project_id: Text, number: Int, length: Int }
@@ -28,14 +28,18 @@ pub fn revision(viewer: Viewer, number: Int, request: Request) -> Revision {
 
 export query list(user: User, db: State, project_id: Text) -> List<Thread> {
   viewer = access.viewer(db, user, project_id)
-  access.requests(db, viewer).map((number, request) => Thread {
+  threads_of(viewer, access.requests(db, viewer), db.names)
+}
+
+fn threads_of(viewer: Viewer, requests: Map<Int, Request>, names: NameTable) -> List<Thread> {
+  requests.map((number, request) => Thread {
     revision: revision(viewer, number, request),
     title: request.title,
     standing: request.standing(),
     entries: request.moves().map(move => Entry {
       action: move.action,
       is_blocking: move.standing.is_blocking,
-      author: account.name_of(db, move.author_id),
+      author: account.name_of(names, move.author_id),
       at: move.at,
       message: move.message,
       files: move.files.map(file => Attachment { name: file.name, is_picture: file.is_picture() }),

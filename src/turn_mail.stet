@@ -89,7 +89,7 @@ fn compose(db: State, viewer: access.Viewer, notice: Notice, link: Href) -> (Tex
   step = request.moves()[notice.step]
   what = news(step.action, step.standing.is_blocking) else panic("only news is queued")
   paragraphs: List<Text> = [
-    "{account.name_of(db, step.author_id)} {what}.",
+    "{account.name_of(db.names, step.author_id)} {what}.",
     request.title,
     step.message,
     "{link}",
