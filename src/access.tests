@@ -1,4 +1,5 @@
 import calls
+import json
 import server/access_test { Customer }
 import server/scenarios { anonymous }
 import server/two_worlds
@@ -33,15 +34,27 @@ test "only staff can tell what a member's email address is" with scenarios {
       () => admin.post_call(Server.people.invite("Ann", "ann@example.com", :client)),
       () => admin.post_call(Server.people.invite("Ann", "amy@example.com", :client)),
     )
+
+    for outsider in [bo, anonymous()] {
+      expect outsider.send(Server.projects.create(two_weeks(name: "ann@example.com"))) fails _
+    }
   })
 }
 
 test "a client can't tell that another client's project exists" with scenarios {
   set_time_limit(5m)
   two_worlds.run(play, worlds => {
-    (sam, cleo, _) = sam_and_cleo()
+    (sam, cleo, own_id) = sam_and_cleo()
+    ask(sam, own_id, "Logo files")
     starting = Server.projects.create(two_weeks(name: "Merger"))
-    _ = worlds.secretly(owner: sam, outsiders: [cleo, anonymous()], () => sam.post_call(starting))
+    started =
+      worlds.secretly(owner: sam, outsiders: [cleo, anonymous()], () => sam.post_call(starting))
+    hidden_id = json.decode<Text>(started.body)
+    reply(cleo, own_id, 1)
+    for message in ["", "Here you are."] {
+      expect reply(cleo, hidden_id, 1, message: message) fails e and e.kind is :not_found
+      expect reply(anonymous(), hidden_id, 1, message: message) fails e and e.kind is :signed_out
+    }
   })
 }
 
@@ -59,6 +72,19 @@ test "a client can't tell what's been asked on another client's project" with sc
 
     _ = worlds.secretly(owner: sam, outsiders: [cleo, anonymous()], () => sam.post_call(posting))
     expect reply(cleo, menu, 1) fails e and e.kind is :not_found
+  })
+}
+
+// The proofs in privacy.stet leave out people's names.
+test "a client can't tell who is on another client's project" with scenarios {
+  set_time_limit(5m)
+  two_worlds.run(play, worlds => {
+    (sam, cleo, own_id) = sam_and_cleo()
+    ask(sam, own_id, "Logo files")
+    menu = sam.send(Server.projects.create(two_weeks(name: "Menu")))
+    adding = Server.contacts.add(menu, "Otto", "otto@example.com")
+    _ = worlds.secretly(owner: sam, outsiders: [cleo, anonymous()], () => sam.post_call(adding))
+    reply(cleo, own_id, 1)
   })
 }
 
