@@ -41,6 +41,19 @@ pub fn Standing.after(self, action: Action) -> Standing? {
     action is :accept | :reopen
   }
 
+  // Only an answer can be accepted or reopened, and only answering makes one.
+  claim if action is :accept | :reopen { (result is not none) == (@stage == :answered) }
+  claim if result is some(next) { (next.stage == :answered) == (action == :answer) }
+
+  // Work stops and resumes just when the studio says so.
+  claim if result is some(next) {
+    next.is_blocking == match action {
+      :stop_work => true
+      :resume_work => false
+      else => @is_blocking
+    }
+  }
+
   Standing {
     stage: try next_stage(action, @stage, @is_blocking),
     is_blocking: action == :stop_work or (@is_blocking and action != :resume_work),

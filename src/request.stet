@@ -21,9 +21,20 @@ pub data Move {
 pub data Request { title: Title, posted: Move, later: List<Move> = [] }
 
 pub fn Request.moves(self) -> List<Move> { [@posted] + @later }
-pub fn Request.latest(self) -> Move { @later.last() else @posted }
+
+pub fn Request.latest(self) -> Move {
+  claim result == @step(@later.size)
+
+  @later.last() else @posted
+}
+
 pub fn Request.standing(self) -> Standing { @latest().standing }
-pub fn Request.is_open(self) -> Bool { @standing().stage.turn() is not none }
+
+pub fn Request.is_open(self) -> Bool {
+  claim result == (@step(@later.size).standing.stage is :asked | :answered)
+
+  @standing().stage.turn() is not none
+}
 
 // Adding to an answer, or stopping work, doesn't begin a new turn.
 pub fn Request.turn_began(self) -> Moment {
@@ -113,4 +124,16 @@ pub proof fn nobody_is_charged_unfairly(request: Request, side: Side, minute: Mi
   claim if is_after_every_step and request.standing().stage is :accepted | :withdrawn {
     not request.holds_up(side, minute)
   }
+}
+
+pub proof fn a_step_changes_no_earlier_minute(
+  before: Request,
+  after: Request,
+  step: Move,
+  side: Side,
+  minute: Minute,
+) {
+  require after.posted == before.posted and after.later == before.later + [step]
+  require minute < minute_of(step.at)
+  claim after.holds_up(side, minute) == before.holds_up(side, minute)
 }

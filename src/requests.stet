@@ -70,6 +70,25 @@ pub data Answer { project_id: Text, number: Int, message: Message, files: Files 
 
 pub Answer is backend_uploads.Change {
   fn save(self, user: User, edit db: State, edit tx: Tx, files: [SavedFile]) {
+    // A client can always stop their clock, and what they sent is what's saved.
+    spec was = access.saved_request(old db, @project_id, @number)
+    claim if user.role == 0
+        and access.may_see(old db, user, @project_id)
+        and access.saved_project(old db, @project_id)?.delivered_at is none
+        and was is some(request)
+        and request.is_open()
+        and request.latest().at <= (old tx).now
+        and not (says_nothing(@message) and files.is_empty()) {
+      succeeds
+    }
+
+    claim if succeeds {
+      access.saved_request(db, @project_id, @number)?.latest() is some(step)
+        and step.standing.stage == :answered
+        and step.message == @message
+        and step.files == files
+    }
+
     viewer = access.viewer_for(:answer, db, user, @project_id)
     if says_nothing(@message) and files.is_empty() {
       fail calls.invalid("Write your answer, or attach a file.", field: "message")

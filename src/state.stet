@@ -65,13 +65,22 @@ pub fn State.request_numbers(self, project_id: Str) -> List<Int> {
 }
 
 pub fn State.has_client(self, accounts: Members, project_id: Str) -> Bool {
+  claim result == any id: Text {
+    @contacts.has((project_id, id)) and accounts.get(id) is some(member) and member.role < 1
+  }
+
   @contacts_on(project_id)
     .any(id => accounts.get(id) is some(member) and not roles.is_studio(member.role))
 }
 
 // Whether the project has a client whose account isn't disabled.
 pub fn State.can_be_answered(self, accounts: Members, project_id: Str) -> Bool {
-  claim if result { @has_client(accounts, project_id) }
+  claim result == any id: Text {
+    @contacts.has((project_id, id))
+      and accounts.get(id) is some(member)
+      and member.role < 1
+      and not member.disabled
+  }
 
   @contacts_on(project_id).any(id => {
     accounts.get(id) is some(member) and not roles.is_studio(member.role) and not member.disabled

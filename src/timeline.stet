@@ -3,7 +3,7 @@
 import time { Date, TimeOfDay }
 import tzdata
 import zone { LocalTime, Zone }
-import ../share/turns { Side }
+import ../share/turns { Side, Standing }
 import ./clock { Minute, Wait, is_covered, is_most_of_day, minute_of, minutes_held }
 import ./promise { Promise }
 import ./request { Request }
@@ -56,8 +56,8 @@ pub fn reckon(promise: Promise, requests: Map<Int, Request>, now: Moment) -> Tim
   }
 
   // Each clock shows just the days that the strip gives to its side.
-  claim result.client_days == result.days.count(is_clients)
-  claim result.studio_days == result.days.count(is_studios)
+  claim result.client_days == result.days.count(day => day.client_minutes > 240)
+  claim result.studio_days == result.days.count(day => day.studio_minutes > 240)
 
   // The studio gets the days that it promised, and exactly one more for each of the client's.
   claim promise.is_working_day(result.due)
@@ -66,6 +66,20 @@ pub fn reckon(promise: Promise, requests: Map<Int, Request>, now: Moment) -> Tim
   claim promise.is_working_day(result.promised)
   claim promise.working_days_before(result.promised.day_number() + 1) == promise.working_days
 
+  // Every working day so far that isn't the client's uses up one that was promised.
+  claim result.days_used
+    == result.days.count(day => day.kind is not :client | :both | :off | :ahead)
+
+  // There's a warning only while work has stopped, and it's of one more working day.
+  claim if result.next_slip is some(slip) {
+    (any _, request in requests {
+      request.standing() == Standing { stage: :asked, is_blocking: true }
+    })
+      and promise.is_working_day(slip.due)
+      and promise.working_days_before(slip.due.day_number() + 1)
+        == promise.working_days + result.client_days + 1
+  }
+
   zone = zone_of(promise)
   today = zone.to_local(now).date
   so_far = days_so_far(promise, zone, requests, today, minute_of(now))
@@ -73,6 +87,10 @@ pub fn reckon(promise: Promise, requests: Map<Int, Request>, now: Moment) -> Tim
   due = promise.due_date(client_days)
   ahead = days_ahead(promise, today, due)
   proof strips_join(so_far, ahead, promise.start.day_number(), today.day_number(), due.day_number())
+
+  // The totals count days by their kind, and the claims count them by their minutes.
+  proof count_same(so_far + ahead, is_clients, day => day.client_minutes > 240)
+  proof count_same(so_far + ahead, is_studios, day => day.studio_minutes > 240)
   Timeline {
     days: so_far + ahead,
     today,
@@ -80,7 +98,7 @@ pub fn reckon(promise: Promise, requests: Map<Int, Request>, now: Moment) -> Tim
     due,
     client_days,
     studio_days: so_far.count(is_studios),
-    days_used: so_far.count(day => day.kind is :worked | :studio | :unsettled),
+    days_used: so_far.count(is_used),
     next_slip: deadline(promise, zone, requests, now)
       .map(at => Slip { deadline: at, due: promise.due_date(client_days + 1) }),
   }
@@ -88,6 +106,7 @@ pub fn reckon(promise: Promise, requests: Map<Int, Request>, now: Moment) -> Tim
 
 fn is_clients(day: Day) -> Bool { day.kind is :client | :both }
 fn is_studios(day: Day) -> Bool { day.kind is :studio | :both }
+fn is_used(day: Day) -> Bool { day.kind is :worked | :studio | :unsettled }
 
 fn days_so_far(
   promise: Promise,
@@ -202,6 +221,10 @@ fn days_ahead(promise: Promise, today: Date, due: Date) -> List<Day> {
 
 // The last minute in which the client can answer without losing another day, if work has stopped.
 fn deadline(promise: Promise, zone: Zone, requests: Map<Int, Request>, now: Moment) -> Moment? {
+  claim if result is not none {
+    any _, request in requests { request.standing().held_up_by() == :client }
+  }
+
   if not requests.any((_, request) => request.standing().held_up_by() == :client) { return none }
 
   if_ignored = all_waits(requests, Int.max_value())
