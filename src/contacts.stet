@@ -54,6 +54,10 @@ export mutation remove(staff: Staff, edit db: State, edit tx: Tx, project_id: Te
 // For someone who is no longer a client.
 pub fn take_off_every_project(staff: Staff, edit db: State, accounts: Members, user_id: Str) {
   claim identical(db, State { ..old db, contacts: db.contacts })
+  claim every key: (Text, Text) {
+    if db.contacts.has(key) { (old db).contacts.has(key) }
+  }
+
   claim if succeeds {
     every key: (Text, Text) {
       db.contacts.row(key) == (old db).contacts.row(key) or client_remains(db, accounts, key.0)
@@ -63,7 +67,8 @@ pub fn take_off_every_project(staff: Staff, edit db: State, accounts: Members, u
   project_ids = db.projects_of(user_id)
   for project_id in project_ids {
     invariant every key: (Text, Text) {
-      db.contacts.row(key) == (old db).contacts.row(key) or project_ids.has(key.0)
+      db.contacts.row(key) == (old db).contacts.row(key)
+        or (project_ids.has(key.0) and not db.contacts.has(key))
     }
 
     db.contacts.remove((project_id, user_id))

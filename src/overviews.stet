@@ -25,14 +25,14 @@ pub data Overview {
 }
 
 export query one(user: User, db: State, now: Now, id: Text) -> Overview {
-  claim if succeeds {
-    result.id == id and may_see(db, user, id) and is_true_overview(result, db, now)
-  }
+  claim succeeds == may_see(db, user, id)
+  claim if succeeds { result.id == id and is_true_overview(result, db, now) }
 
   overview(db, access.viewer(db, user, id), now)
 }
 
 export query under_way(user: User, db: State, now: Now) -> List<Overview> {
+  claim never fails
   claim if succeeds {
     any listed: List<Overview> {
       is_true_list(listed, db, user, now, false) and result == soonest_first(listed)
@@ -63,6 +63,7 @@ pub data Delivery {
 pub Delivery is fields.Fields
 
 export query deliveries(user: User, db: State, now: Now) -> List<Delivery> {
+  claim never fails
   claim if succeeds {
     any listed: List<Overview> {
       is_true_list(listed, db, user, now, true) and result == listed.map(delivery)

@@ -59,6 +59,17 @@ pub fn projects_stay(before: State, after: State) -> Bool {
   })
 }
 
+pub fn contacts_have_projects(before: State, after: State) -> Bool {
+  after.contacts.all_changes(
+    before.contacts,
+    (key, _, now) => now is none or after.projects.has(key.0),
+  )
+    and after.projects.all_changes(
+      before.projects,
+      (id, _, now) => now is not none or after.contacts.count_under(id) == 0,
+    )
+}
+
 pub fn clients_stay(before: State, after: State, tx: Tx) -> Bool {
   after.contacts.all_changes(before.contacts, (key, _, now) => {
     now is not none or after.requests.count_under(key.0) == 0 or after.has_client(tx.members, key.0)

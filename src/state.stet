@@ -171,6 +171,12 @@ pub State is saved_state.Stored {
       tx.keeps_rule("nothing is added after delivery", rules.steps_precede_delivery(before, after))
     proved require kept_closed
 
+    kept_contacts = tx.keeps_rule(
+      "nobody is on a project that doesn't exist",
+      rules.contacts_have_projects(before, after),
+    )
+    proved require kept_contacts
+
     kept_clients = tx.keeps_rule(
       "a project that has requests has someone from the client",
       rules.clients_stay(before, after, tx),
@@ -183,7 +189,7 @@ pub State is saved_state.Stored {
     )
     proved require kept_answerable
 
-    // A proof can't follow what server/members does to a role, so this one is only checked.
+    // No proof was found for this one, which depends on what server/members does to a role.
     tx.guard_rule(
       "only clients are on a project",
       rules.only_clients_are_on_projects(before, after, tx),

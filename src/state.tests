@@ -244,3 +244,12 @@ test "only clients are on a project" {
   expect broken_by("sam", db => db.contacts.put(("logo", "sam"), Contact {}))
     == "only clients are on a project"
 }
+
+test "nobody is on a project that doesn't exist" {
+  var dangling = State {}, tx = saved_state.fake_tx("sam", now, Role.staff.rank())
+  dangling.contacts.put(("logo", add_account(edit tx, "otto")), Contact {})
+  var whole = copy dangling
+  put_project(edit whole, logo())
+  before = if each(true, false) { whole } else { State {} }
+  expect rule_broken(before, dangling, edit tx) == "nobody is on a project that doesn't exist"
+}
