@@ -13,29 +13,43 @@ Sign in at http://127.0.0.1:8081 with those details, start a project, and add yo
 
 ## What's proved, and what's tested
 Proved for every mutation, and also checked on every write:
-- A step in a request has the server's time and the caller's account, so nothing is backdated or forged. No step is edited or removed.
-- Only a client on the project answers, and only the studio takes the other steps. A closed request stays closed, and reopening takes a reason.
+- A step in a request has the server's time and the caller's account. No step is edited or removed.
+- No step is dated before the one that it follows, even if the server's clock is set back. The studio's steps and a delivery aren't dated before the latest step in any of the project's requests.
+- Only a client on the project answers, and only the studio takes the other steps. Only an answer is accepted or reopened, reopening takes a reason, and a closed request stays closed.
 - Only the studio changes a project, its people or the days off.
-- A project's promise never changes. A delivery isn't backdated or undone, no step follows it, and a project that has requests isn't deleted.
+- A project's promise never changes. A delivery has the server's time, waits for every request to close, and is never undone or followed by a step. A project that has requests isn't deleted.
+- Nobody is taken off a project if that would leave its requests with no client, or an open one with no enabled client. Without an enabled client, no request is posted or reopened, and work isn't stopped.
 
-Proved of single functions:
-- A project's saved details and requests are opened only for the studio and for the clients on it. That other clients learn nothing in any other way, as from a list or a refusal, is only tested.
-- A minute counts once for a side, however many waits cover it, and a day is theirs just when over four hours of it count.
-- The client's clock only starts at a step that left work stopped for them.
-- Each side's total is the number of its days on the strip. The due date gives the studio its promised working days, and exactly one more for each of the client's.
+Proved of the figures that are sent, for one project and in both lists:
+- They come from the saved promise and all of the project's saved requests, as of now or else as of delivery. Each list has every project that the caller may see and that belongs on it, once.
+- The strip has each weekday once, in order, from the start to the due date or today, whichever is later.
+- Once it has passed, a minute counts against the client just if some request was waiting for them with work stopped, and against the studio just if some answer was unread. It counts once, however many requests there are. A step changes no minute before its own.
+- A working day is a side's just when over four hours of it count against them. Days off and days to come count against nobody, and the totals and the days used agree with the strip.
+- The due date gives the studio its promised working days, and exactly one more for each of the client's. So several blocking requests cost one day, and an unread answer costs none.
+
+Also proved:
+- No overview, list, history or download that a client gets depends on a project that they aren't on, and nor does any refusal of those or of an answer.
+- A project's saved details and requests are opened only for the studio and for the clients on it.
+- A client's answer to an open request is saved as it was sent, unless it's empty or the server's clock is behind that request.
+
+Where the proofs stop:
+- They trust the server's clock while it's later than a project's latest step. NOTES.md says more.
+- They trust Stet's store, its sign-in and its time zones. The rules cover changes, and not rows that an older release saved.
+- The proof of privacy covers just the calls in src/privacy.stet. It leaves out people's names, mail, timing and panics.
+
+Checked on every write, and tested, but not proved:
+- Only clients are on a project. So nobody is made staff without being taken off theirs, by the rule above.
 
 Only tested:
-- How those functions are put together, when each wait ends, which dates are on the strip, and when each day opens in the project's time zone. Generated histories are compared with a plain model, and check that nothing changes a day after it has closed.
-- The warning of when delivery will next move, and how late the studio is.
-- That a project with requests keeps someone from the client, which is also checked on every write.
-- That a fair call succeeds and saves what was sent, and what happens after a race, a lost reply or a crash.
+- A day's causes, when today is unsettled, and whether and when the next slip is due. Generated histories in five time zones, with days off, restarts and delivery, are compared with src/plain_model.tests.
+- Which requests an overview lists as open, the names in it, and what a history shows.
+- That no route tells a client who is on another project, or anyone's address, and that the studio's routes refuse them.
+- That the studio's fair calls succeed, and what happens after a race, a lost reply or a crash.
 - Mail, files and all that the page shows. A page test can't load an attached picture, so only its download is tested, and not its preview.
-
-The proofs take the word of Stet's store for what it saves.
 
 ## Finding your way
 - share/turns.stet says how a request passes between the sides. src/request, clock, promise and timeline.stet turn those steps into days and a date.
-- src/state.stet and rules.stet have the saved data and its rules, and src/access.stet says who may see what. Most other files in src/ are what the page calls.
+- src/state.stet and rules.stet have the saved data and its rules, and src/access.stet says who may see what. src/privacy.stet has only proofs. Most other files in src/ are what the page calls.
 - site/src/app.stet starts the page. Its tests are src/*_page.tests.
 
 The page uses Stet's look, data_table, dialog, menus, tabs, toasts, tooltips, combobox and icons. Of uploads it uses the drop zone and the button, but not the queue, since files have to be saved in the same step as their answer. A client's people aren't a MultiSelect, since a newcomer needs both a name and an address.
