@@ -1,12 +1,12 @@
 import tasks
-import server/scenarios { TestClient, anonymous, checkpoint }
+import server/scenarios { TestClient, anonymous, checkpoint, day, move_clock }
 import ../share/turns { Action }
 import ./account { mailed_code, signed_in }
 import ./main { play }
 import ./overviews
 import ./people { id_of, invited }
 import ./projects { two_weeks }
-import ./requests { act, ask, reply }
+import ./requests { act, ask, reply, thread }
 import ./reset
 import ./roles { Role }
 
@@ -131,6 +131,22 @@ test "the studio can't start the client's clock while nobody could stop it" with
     for (number, action) in [(1, Action.accept), (2, :withdraw), (3, :resume_work)] {
       act(sam, id, number, action)
     }
+  })
+}
+
+test "a client isn't charged for the days that the studio had shut them out" with scenarios {
+  play(() => {
+    (sam, _, id) = sam_and_cleo()
+    ask(sam, id, "Logo files")
+    move_clock(day)
+    sam.send(Server.people.set_disabled(id_of(sam, "cleo"), true))
+    move_clock(day * 7)
+    sam.send(Server.people.set_disabled(id_of(sam, "cleo"), false))
+
+    cleo = signed_in("cleo")
+    expect cleo.send(Server.overviews.one(id)).timeline.client_days == 1
+    expect thread(cleo, id, 1).entries.map(it => "{it.author} {it.action.name}")
+      == ["sam post", "sam resume_work"]
   })
 }
 
