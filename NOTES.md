@@ -8,7 +8,7 @@ The brief leaves these open. Each says what the app does today.
 - **When has an answer been read?** When the studio accepts it or reopens the request. Just looking at it doesn't stop the studio's clock.
 - **Does an unread answer count if work hadn't stopped for it?** Yes. The brief makes no exception.
 - **Can a promise be renegotiated?** No. More work is a new project.
-- **What if the studio disables a client's only account while it's their turn?** Their clock runs on, since shutting out a stolen account can't wait. Until someone can answer, the studio can't post or reopen a request, or stop work for one.
+- **What if the studio disables a client's only account while it's their turn?** It's allowed, since shutting out a stolen account can't wait, and their clock stops: each blocking request gets a step that resumes work and says why. Until someone can answer, the studio can't post or reopen a request, or stop work for one. Enabling them doesn't restart the clock.
 - **What if the server's clock is wrong?** While it's behind a project's latest step, the studio's steps and delivery are refused, so a step that was dated by a fast clock holds the studio up until that time comes. An answer is refused only while the clock is behind its own request. A clock that's wrong, but later than the project's latest step, can't be told from a right one, so whoever runs the server is trusted that far.
 
 ## Rules that always hold

@@ -127,8 +127,9 @@ test "the studio can't start the client's clock while nobody could stop it" with
         and e.message.contains("Nobody could answer")
     }
 
-    // They can still stop a clock.
-    for (number, action) in [(1, Action.accept), (2, :withdraw), (3, :resume_work)] {
+    // They can still close a request.
+    expect thread(sam, id, 3).entries.map(it => it.action) == [:post, :resume_work]
+    for (number, action) in [(1, Action.accept), (2, :withdraw), (3, :withdraw)] {
       act(sam, id, number, action)
     }
   })

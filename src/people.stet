@@ -13,6 +13,7 @@ import ./account_mail
 import ./contacts
 import ./roles
 import ./roles { Role }
+import ./shut_out
 import ./state { database, Name, State }
 
 // If the role went to whoever joined first, a stranger could take over a new server. If no admin
@@ -94,13 +95,14 @@ fn give_role(staff: Staff, edit db: State, edit tx: Tx, id: Str, role: Role) {
 // For someone who has left. They're signed out and can't sign in, and their rows stay.
 export mutation set_disabled(
   staff: Staff,
-  edit _db: State,
+  edit db: State,
   edit tx: Tx,
   id: Text,
   is_disabled: Bool,
 ) {
   if is_disabled {
     members.disable(edit tx, id, members.as_staff(staff), database)
+    shut_out.stop_clocks(staff, edit db, tx, id)
   } else {
     members.enable(edit tx, id, members.as_staff(staff), database)
   }

@@ -227,3 +227,18 @@ test "a step that was dated by a fast clock doesn't keep the client from stoppin
     expect cleo.send(Server.overviews.one(id)).timeline.client_days == 0
   })
 }
+
+test "a client can be shut out even while the server's clock is behind" with scenarios {
+  play(() => {
+    (sam, cleo, id) = sam_and_cleo()
+    move_clock(day * 3)
+    ask(sam, id, "Logo files")
+    move_clock(day * -2)
+    sam.send(Server.people.set_disabled(id_of(sam, "cleo"), true))
+    expect thread(cleo, id, 1) fails e and e.kind is :signed_out
+
+    // No step was backdated, so it's left to the studio to stop her clock.
+    move_clock(day * 2)
+    act(sam, id, 1, :resume_work)
+  })
+}

@@ -79,7 +79,7 @@ pub fn clients_stay(before: State, after: State, tx: Tx) -> Bool {
     })
 }
 
-// Disabling an account is left out on purpose, since shutting out a stolen one can't wait.
+// A rule can't see that an account was disabled, so shut_out.stet stops the client's clock then.
 pub fn someone_can_answer(before: State, after: State, tx: Tx) -> Bool {
   after.contacts.all_changes(before.contacts, (key, _, now) => {
     now is not none or after.can_be_answered(tx.members, key.0) or are_all_closed(after, key.0)
