@@ -1,7 +1,8 @@
 import server/scenarios { checkpoint, wait }
+import ./account { signed_in }
 import ./contacts { added, sam_and_cleo }
 import ./main { play }
-import ./people { id_of }
+import ./people { id_of, invited }
 import ./projects { two_weeks }
 import ./requests { act, ask, reply }
 
@@ -37,5 +38,38 @@ test "no mail goes to another client, or to someone who has been disabled" with 
     _ = added(sam, id, "lee")
     sam.send(Server.people.set_disabled(id_of(sam, "lee"), true))
     expect mail_to(each("otto", "lee"), () => ask(sam, id, "Logo")).is_empty()
+  })
+}
+
+test "a client who takes over a project is told what's waiting for them" with scenarios {
+  play(() => {
+    ((sam, cleo, id), _) = (sam_and_cleo(), invited("otto"))
+    for title in ["Logo", "Photos", "Prices", "Hours"] { ask(sam, id, title) }
+    act(sam, id, 2, :resume_work)
+    act(sam, id, 3, :withdraw)
+    reply(cleo, id, 4)
+
+    adding = Server.contacts.add(id, "otto", "otto@example.com")
+    link = "https://app.example/projects/{id}#request"
+    expect mail_to("otto", () => sam.send(adding)).sorted() == [
+      "sam needs something from you, and is working on meanwhile.\n\nPhotos\n\n{link}-2",
+      "sam needs something from you, and work has stopped until you answer.\n\nLogo\n\n{link}-1",
+    ]
+
+    expect mail_to("otto", () => sam.send(adding)).is_empty()
+  })
+}
+
+test "the studio hears of an answer even if whoever asked has left" with scenarios {
+  play(() => {
+    ((sam, cleo, id), admin) = (sam_and_cleo(), signed_in("admin"))
+    ask(sam, id, "Logo")
+    ask(sam, id, "Photos")
+    expect mail_to("admin", () => reply(cleo, id, 1)).is_empty()
+
+    admin.send(Server.people.set_disabled(id_of(admin, "sam"), true))
+    admin.send(Server.people.invite("newcomer", "newcomer@example.com", :staff))
+    (name, mails) = each(("admin", 1), ("newcomer", 0), ("cleo", 0))
+    expect mail_to(name, () => reply(cleo, id, 2)).size == mails
   })
 }
