@@ -1,5 +1,5 @@
 // People come and go at random, on two projects, while requests pass back and forth.
-import server/scenarios { TestClient }
+import server/scenarios { Checkpoint, TestClient, checkpoint, wait }
 import ../share/turns { Action }
 import ./account { signed_in }
 import ./contacts
@@ -107,6 +107,71 @@ test "the client's clock runs only while one of them can answer, and doesn't sto
           expect office.stoppages(project) == before[project]
         }
       }
+    }
+  })
+}
+
+// ## Mail
+
+// The links to the requests on which it's this person's turn.
+fn Office.turns(self, who: Who) -> List<Text> {
+  person = @person(who)
+  var links = List<Text>()
+  for project, id in @project_ids {
+    for request in @overview(project).open_requests {
+      is_theirs = if request.standing.stage == :asked {
+        @can_answer(who, project)
+      } else {
+        person.role == :staff and not person.is_disabled
+      }
+
+      if is_theirs { links.push(link(id, request.number)) }
+    }
+  }
+
+  links
+}
+
+fn Office.answers(self) -> List<Text> {
+  @admin.send(Server.overviews.under_way()).flat_map(project => {
+    project.open_requests
+      .filter(it => it.standing.stage == :answered)
+      .map(it => link(project.id, it.number))
+  })
+}
+
+fn link(project_id: Str, number: Int) -> Text {
+  "https://app.example/projects/{project_id}#request-{number}"
+}
+
+fn links_mailed(name: Str, since: Checkpoint) -> List<Text> {
+  since.outgoing_calls("MAIL {name}@example.com")
+    .map(mail => Text(mail.body.trim().lines().last() else ""))
+}
+
+test "whoever gets a turn is mailed, however they came by it, and nobody else is" (
+  events: [Event; 12],
+) with scenarios {
+  set_time_limit(5m)
+  play(() => {
+    office = Office()
+    wait(30s)
+    for event in events {
+      (turns, answers, since) =
+        (Who.all.map(who => office.turns(who)), office.answers(), checkpoint())
+      office.attempt(event)
+      wait(30s)
+      for index, who in Who.all {
+        (theirs, mailed) = (office.turns(who), links_mailed(who.name, since))
+        expect mailed.all(it => theirs.has(it))
+        if office.person(who).role == :client {
+          expect theirs.all(it => turns[index].has(it) or mailed.has(it))
+        }
+      }
+
+      // It's enough that one of the studio hears of an answer.
+      mailed = links_mailed("admin", since) + Who.all.flat_map(who => links_mailed(who.name, since))
+      expect office.answers().all(it => answers.has(it) or mailed.has(it))
     }
   })
 }
