@@ -7,6 +7,7 @@ import ./access
 import ./account_mail
 import ./roles
 import ./state { Contact, database, Name, State }
+import ./turn_mail
 
 // Adds someone by their address, and invites them if they can't sign in yet.
 export mutation add(_: Staff, project_id: Text, name: Name, email: Text) -> After<NewContact, ()> {
@@ -18,7 +19,7 @@ data NewContact { project_id: Text, name: Name, email: Text }
 
 NewContact is backend.Change {
   fn save(self, staff: Staff, edit db: State, edit tx: Tx) {
-    _ = access.viewer(db, User.of_staff(staff), @project_id)
+    viewer = access.viewer(db, User.of_staff(staff), @project_id)
     user_id = if tx.members.by_name(@email) is some(member) and not member.invited {
       check_is_active_client(member)
       member.id
@@ -29,7 +30,9 @@ NewContact is backend.Change {
       invitee.id
     }
 
+    if db.contacts.has((@project_id, user_id)) { return }
     db.contacts.put((@project_id, user_id), Contact {})
+    turn_mail.catch_up(db, edit tx, viewer, user_id)
   }
 }
 

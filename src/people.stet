@@ -5,9 +5,10 @@
 // Nothing here sets a password or an address, since whoever can do that can sign in as anyone, and
 // read what's private to them. People choose their own passwords, by a link that's mailed to them.
 import fields
-import server/backend { After, Staff, Tx }
+import server/backend { After, Staff, Tx, User }
 import server/members
 import server/password_reset
+import ./access
 import ./account
 import ./account_mail
 import ./contacts
@@ -15,6 +16,7 @@ import ./roles
 import ./roles { Role }
 import ./shut_out
 import ./state { database, Name, State }
+import ./turn_mail
 
 // If the role went to whoever joined first, a stranger could take over a new server. If no admin
 // can sign in, a new ADMIN_EMAIL adds another, who can then disable the old ones.
@@ -104,6 +106,11 @@ export mutation set_disabled(
     members.disable(edit tx, id, members.as_staff(staff), database)
     shut_out.stop_clocks(staff, edit db, tx, id)
   } else {
+    was_disabled = tx.members.get(id)?.disabled == true
     members.enable(edit tx, id, members.as_staff(staff), database)
+    if not was_disabled { return }
+    for project_id in db.projects_of(id) {
+      turn_mail.catch_up(db, edit tx, access.viewer(db, User.of_staff(staff), project_id), id)
+    }
   }
 }
