@@ -146,6 +146,18 @@ test "an answer isn't accepted if the client has added to it since" with scenari
   })
 }
 
+test "a client can add only so much in one turn, and can always answer the next" with scenarios {
+  play(() => {
+    (sam, cleo, id) = sam_and_cleo()
+    ask(sam, id, "Photos")
+    for _ in 0..2 {
+      for _ in 0..50 { reply(cleo, id, 1) }
+      expect reply(cleo, id, 1) fails e and e.message.contains("can't add any more")
+      act(sam, id, 1, :reopen, message: "Send the rest.")
+    }
+  })
+}
+
 test "if one person accepts while another reopens, just one of them succeeds" with scenarios {
   play(() => {
     ((sam, cleo, id), admin) = (sam_and_cleo(), signed_in("admin"))
