@@ -8,6 +8,10 @@ pub type Title = Text
 
 pub type Message = Text where it.char_count() <= 5_000, "Keep it to 5,000 characters."
 
+// Each step rewrites its request, so a client can't be left to add to one without end. This is
+// enough for 250 files.
+pub const max_answers_in_turn = 50
+
 // One step in a request's history. `standing` is where it left the request.
 pub data Move {
   action: Action,
@@ -42,6 +46,16 @@ pub fn Request.turn_began(self) -> Moment {
   other_turn =
     moves.find_last_where(move => move.standing.stage != @standing().stage) else return @posted.at
   moves[other_turn + 1].at
+}
+
+// How many times the client has answered since the studio's last step.
+pub fn Request.unread_answers(self) -> Int {
+  claim 0 <= result <= @later.size
+  claim every index in @later.size - result..@later.size { @later[index].standing.stage == :answered }
+  claim result == @later.size or @later[@later.size - result - 1].standing.stage != :answered
+
+  studios = @later.find_last_where(move => move.standing.stage != :answered) else return @later.size
+  @later.size - studios - 1
 }
 
 pub fn Request.was_open_during(self, from: Minute, until: Minute) -> Bool {

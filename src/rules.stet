@@ -3,7 +3,7 @@
 import server/private_rows { Private }
 import server/saved_state { Tx }
 import ./access { saved_request }
-import ./request { Request }
+import ./request { Request, max_answers_in_turn }
 import ./roles { Role }
 import ./state { State }
 
@@ -121,6 +121,12 @@ fn has_one_more_step(request: Request, previous: Request) -> Bool {
     and request.posted == previous.posted
     and request.later.size == previous.later.size + 1
     and request.later[..previous.later.size] == previous.later
+}
+
+pub fn turns_are_bounded(before: State, after: State) -> Bool {
+  after.requests.all_changes(before.requests, (key, _, now) => {
+    opened(now, key.0) is some(request) and request.unread_answers() <= max_answers_in_turn
+  })
 }
 
 pub fn steps_are_stamped(before: State, after: State, tx: Tx) -> Bool {

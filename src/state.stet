@@ -145,6 +145,12 @@ pub State is saved_state.Stored {
       tx.keeps_rule("what's been said stays said", rules.histories_only_grow(before, after))
     proved require kept_histories
 
+    kept_bounds = tx.keeps_rule(
+      "a client adds only so much in one turn",
+      rules.turns_are_bounded(before, after),
+    )
+    proved require kept_bounds
+
     kept_stamps = tx.keeps_rule(
       "no step is backdated, or in another's name",
       rules.steps_are_stamped(before, after, tx),

@@ -96,6 +96,28 @@ test "what's been said stays said" {
   expect broken_by("sam", db => db.requests.remove(("logo", 1))) == "what's been said stays said"
 }
 
+test "a client adds only so much in one turn" {
+  [full, overfull] = [50, 51].map(count => List.filled(count, (Action.answer, now))) else never
+  expect broken_by(
+    "cleo",
+    request: played(now, true, full[1..]),
+    db => put_request(edit db, 1, played(now, true, full)),
+  ) is none
+  expect broken_by(
+    "cleo",
+    request: played(now, true, full),
+    db => put_request(edit db, 1, played(now, true, overfull)),
+  ) == "a client adds only so much in one turn"
+
+  // The studio can still close one that grew before there was a limit.
+  accepted = played(now, true, overfull + [(:accept, now)])
+  expect broken_by(
+    "sam",
+    request: played(now, true, overfull),
+    db => put_request(edit db, 1, accepted),
+  ) is none
+}
+
 test "no step is backdated, or in another's name" {
   rule = "no step is backdated, or in another's name"
   expect broken_by("sam", db => put_request(edit db, 2, played(now, true, []))) is none
