@@ -44,7 +44,7 @@ The brief leaves these open. Each says what the app does today.
 - A project takes a copy of the studio's days off when it's created.
 - Today counts against a side from the minute that they pass half of it.
 - The client's days move delivery even once it's overdue, so waiting neither adds to the studio's lateness nor takes from it.
-- The client can add to an answer until it's accepted. The studio can't accept or reopen without having been shown the addition.
+- The client can add to an answer until it's accepted, up to 50 messages in one turn. The studio can't accept or reopen without having been shown the addition.
 - The studio can withdraw a request, stop work for it or resume only while it's the client's turn. A reopened request is blocking if it was before.
 - A project can be deleted only while it has no requests and hasn't been delivered.
 - A request or an answer can have up to five files of 10 MB each. An answer needs words or a file.

@@ -30,7 +30,7 @@ Proved of the figures that are sent, for one project and in both lists:
 Also proved:
 - No overview, list, history or download that a client gets depends on a project that they aren't on, and nor does any refusal of those or of an answer.
 - A project's saved details and requests are opened only for the studio and for the clients on it.
-- A client's answer to an open request is saved as it was sent, unless it's empty or the server's clock is behind that request.
+- A client's answer to an open request is saved as it was sent, unless it's empty, they've already sent 50 in that turn, or the server's clock is behind that request.
 
 Where the proofs stop:
 - They trust the server's clock while it's later than a project's latest step. NOTES.md says more.

@@ -9,7 +9,7 @@ import ../share/file_limits { max_file_bytes, max_files }
 import ../share/turns { Action, Stage, Standing }
 import ./access { Viewer }
 import ./projects
-import ./request { Message, Move, Request, Title }
+import ./request { Message, Move, Request, Title, max_answers_in_turn }
 import ./state { State }
 import ./threads { Revision }
 import ./turn_mail
@@ -77,6 +77,7 @@ pub Answer is backend_uploads.Change {
         and access.saved_project(old db, @project_id)?.delivered_at is none
         and was is some(request)
         and request.is_open()
+        and (request.standing().stage == :asked or request.unread_answers() < 50)
         and request.latest().at <= (old tx).now
         and not (says_nothing(@message) and files.is_empty()) {
       succeeds
@@ -136,6 +137,12 @@ fn add_move(
   standing = current.after(action) else fail calls.invalid(why_not(action, current.stage))
   if action is :reopen | :stop_work { check_someone_can_answer(db, tx, viewer.project_id()) }
   request.later.push(Move { action, standing, author_id: tx.user_id, at: tx.now, message, files })
+  if request.unread_answers() > max_answers_in_turn {
+    fail calls.invalid(
+      "You can't add any more to this answer. The studio can reopen the request if it needs more."
+    )
+  }
+
   turn_mail.queue(db, edit tx, viewer.project_id(), number, request)
   db.requests.put((viewer.project_id(), number), Private(viewer.project_id(), request))
 }
