@@ -1,9 +1,9 @@
 // What someone has typed or attached stays until they send it or give it up.
 import test_tabs { BrowserTab, css }
-import server/scenarios { wait }
+import server/scenarios { day, move_clock, wait }
 import ./contacts { sam_and_cleo }
 import ./main { play }
-import ./requests { ask, thread }
+import ./requests { act, ask, reply, thread }
 
 with scenarios, test_tabs
 
@@ -61,5 +61,57 @@ test "a stray click or key doesn't throw away a new request" {
     tab.press("escape")
     tab.click("Discard it")
     expect not tab.is_visible("Details")
+  })
+}
+
+table Form | field: Str {
+  answer   | "Your answer to Logo"
+  reason   | "What's still missing?"
+  request  | "Details"
+}
+
+type Distraction = looks_around | asked | answered | withdrawn | next_day | outage
+
+test "each form keeps what's in it, whatever happens around it" {
+  set_time_limit(2m)
+  play(() => {
+    (sam, cleo, id) = sam_and_cleo()
+    for title in ["Prices", "Logo", "Photos"] { ask(sam, id, title) }
+    reply(cleo, id, 3)
+
+    form = Form.all[each(0..Form.all.size)]
+    tab = (if form == :answer { copy cleo } else { copy sam }).open_tab("/projects/{id}")
+    match form {
+      :answer => {}
+      :reason => tab.click("Reopen Photos")
+      :request => tab.click("New request")
+    }
+
+    tab.type(form.field, "Half a thought")
+    if form != :reason { attach(tab, form.field, "a.txt") }
+    for distraction in Distraction.all {
+      match distraction {
+        :looks_around if form == :request => {
+          click_beside_dialog(tab)
+          tab.click("Keep writing")
+        }
+        :looks_around => for target in [css("#day-3"), "Closed (0)", "Open (3)"] {
+          tab.click(target)
+        }
+        :asked => ask(sam, id, "Hours")
+        :answered => reply(cleo, id, 1)
+        :withdrawn => act(sam, id, 4, :withdraw)
+        :next_day => move_clock(day)
+        :outage => {
+          tab.set_network(:offline)
+          wait(2m)
+          tab.set_network(:ok)
+        }
+      }
+
+      wait(10s)
+      expect tab.value(form.field) == "Half a thought"
+      expect form == :reason or tab.is_visible("Remove a.txt")
+    }
   })
 }
