@@ -50,4 +50,5 @@ The brief leaves these open. Each says what the app does today.
 - A request or an answer can have up to five files of 10 MB each. An answer needs words or a file.
 - The client's people are mailed when a request is posted or reopened, or work stops for it. One who is added or enabled later is mailed each request that's waiting for them. An answer is mailed to the staff who have taken a step in that request, or to all of the staff if none of those is left.
 - A client who has been invited counts as able to answer. Adding them again before they've accepted sends a new invitation.
+- Escape, or a click beside the New request dialog, asks before it discards anything. Files that haven't been sent are dropped on leaving the project's page.
 - Times are shown in the reader's time zone, and dates on the strip are the project's. A history shows each person's current name.

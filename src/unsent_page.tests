@@ -18,7 +18,12 @@ test "an answer is still there after a look at the closed requests" {
     ask(sam, id, "Logo")
     tab = cleo.open_tab("/projects/{id}")
     tab.type("Your answer to Logo", "As I said last time")
-    for label in ["Closed (0)", "Open (1)"] { tab.click(label) }
+    attach(tab, "Your answer to Logo", "a.txt")
+    tab.click("Closed (0)")
+    expect not tab.is_visible("Logo") and tab.has_text(css(".empty"), "No request has been")
+
+    tab.click("Open (1)")
+    expect tab.is_visible("Remove a.txt")
     expect tab.value("Your answer to Logo") == "As I said last time"
   })
 }

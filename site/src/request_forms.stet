@@ -1,5 +1,6 @@
 // The forms and buttons by which each side takes its turn.
 import calls
+import form_state
 import widgets/dialog
 import widgets/toasts
 import ../../src/requests
@@ -10,8 +11,17 @@ import ./layout { Field }
 pub view NewRequestDialog(project_id: Text, on.close) {
   var picked: List<Picked> = []
 
-  <dialog.Dialog aria-label="Ask the client" on.close={on.close()}>
+  // Escape or a click beside the dialog may be a slip.
+  fn dismiss() {
+    is_blank = @picked.is_empty() and not form_state.is_dirty("new-request")
+    if is_blank or await dialog.confirm("Discard this request?", accept: "Discard it", decline: "Keep writing", is_destructive: true) {
+      await on.close()
+    }
+  }
+
+  <dialog.Dialog aria-label="Ask the client" on.close={await dismiss()}>
     <form
+      id="new-request"
       on.submit={
         number = await Server.requests.post(project_id, files_of(@picked), form)
         toasts.show("Request #{number} is with the client.", kind: :success)
@@ -44,9 +54,10 @@ pub view AnswerForm(thread: Thread) {
 
   <form
     on.submit={
-      await Server.requests.answer(@revision.project_id, @revision.number, files_of(@picked), form)
+      sent = files_of(@picked)
+      await Server.requests.answer(@revision.project_id, @revision.number, sent, form)
       form.reset()
-      @picked = []
+      @picked.retain(it => not sent.has(it.file))  // More may have been attached meanwhile.
       toasts.show("Sent. It's the studio's turn.", kind: :success)
     }
   >

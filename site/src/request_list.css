@@ -2,6 +2,7 @@
 #requests h2 { font-size: 1.3rem }
 
 .request { display: flex; flex-wrap: wrap; gap: 1rem 2rem; border-color: var(--side, var(--border)); border-radius: 1.25rem; scroll-margin-top: 5rem }
+.request[hidden] { display: none }
 .about { display: grid; flex: 1 1 14rem; align-content: start; gap: .25rem; overflow-wrap: anywhere }
 .about h3 { font-size: 1.1rem }
 .about .row { --gap: .35rem; margin-top: .35rem }

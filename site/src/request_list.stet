@@ -19,8 +19,10 @@ fn pile_of(thread: Thread) -> Pile {
 
 pub view RequestList(threads: [Thread], reader: Side, is_delivered: Bool) {
   var pile: Pile = if is_delivered { :closed } else { :open }
-  live shown = threads
-    .filter(thread => pile_of(thread) == @pile)
+
+  // An open request is only hidden while the other pile is shown, so that its form keeps its text.
+  live drawn = threads
+    .filter(thread => pile_of(thread) == @pile or pile_of(thread) == :open)
     .sorted_by(thread => thread.standing.stage.turn() != reader)
 
   <div id="requests" class="stack">
@@ -37,15 +39,15 @@ pub view RequestList(threads: [Thread], reader: Side, is_delivered: Bool) {
       }
     </tabs.Tabs>
     <tabs.Panel id="piles" class="stack">
-      if @shown.is_empty() { <p class="empty">{@pile.if_empty}</p> }
-      for thread in @shown key thread.revision.number {
-        <RequestCard thread={thread} reader={reader}/>
+      if @drawn.all(thread => pile_of(thread) != @pile) { <p class="empty">{@pile.if_empty}</p> }
+      for thread in @drawn key thread.revision.number {
+        <RequestCard thread={thread} reader={reader} is_hidden={pile_of(thread) != @pile}/>
       }
     </tabs.Panel>
   </div>
 }
 
-view RequestCard(thread: Thread, reader: Side) {
+view RequestCard(thread: Thread, reader: Side, is_hidden: Bool) {
   live holder = thread.standing.held_up_by()
 
   <article
@@ -53,6 +55,7 @@ view RequestCard(thread: Thread, reader: Side) {
     class.side-client={@holder == :client}
     class.side-studio={@holder == :studio}
     id="request-{thread.revision.number}"
+    hidden={is_hidden}
   >
     <div class="about">
       <h3>{thread.title}</h3>
