@@ -1,6 +1,6 @@
 // These read a project's page, and compare it with figures that were worked out by hand.
 import test_tabs { BrowserTab, css }
-import server/scenarios { TestClient, becomes_true, day, move_clock }
+import server/scenarios { TestClient, becomes_true, day, move_clock, wait }
 import ./account { joined }
 import ./contacts { sam_and_cleo }
 import ./main { play }
@@ -132,6 +132,20 @@ test "choosing a day, by a click or by the arrows, says which requests held it u
     for _ in 0..3 { tab.press("arrowright") }
     expect tab.texts(css(".cause"))
       == ["8h with the client: #3 Menu copy", "8h with the studio: #1 Logo files"]
+  })
+}
+
+test "the keys that move along the strip don't scroll it out of sight" {
+  play(() => {
+    (_, cleo, id) = eventful_week()
+    tab = cleo.open_tab("/projects/{id}")
+    tab.click(css("#day-3"))
+    place = tab.bounding_box(css(".strip"))
+    for (key, index) in [("end", 12), ("arrowleft", 11), ("home", 0), ("arrowright", 1)] {
+      tab.press(key)
+      wait(1s)
+      expect tab.is_focused(css("#day-{index}")) and tab.bounding_box(css(".strip")) == place
+    }
   })
 }
 
