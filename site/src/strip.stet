@@ -25,8 +25,7 @@ pub view Strip(project: Overview) {
   live shown = @chosen else @days.find_last_where(day => day.date <= project.timeline.today) else 0
 
   // The strip is one stop for the Tab key, and the arrows move along it.
-  fn press(key: Str) {
-    move = list_keys.move_for(key, :row) else return
+  fn step(move: list_keys.Move) {
     next = list_keys.item_after(move, @shown, @days.size, :stop, _ => true) else return
     @chosen = next
     Window.focus("day-{next}")
@@ -45,7 +44,16 @@ pub view Strip(project: Overview) {
         }
       </ul>
     </div>
-    <div class="strip" role="group" aria-label="Working days" on.keydown={press(event.key)}>
+    <div
+      class="strip"
+      role="group"
+      aria-label="Working days"
+      on.keydown={
+        if event.alt or event.ctrl or event.meta { return }  // Those are the browser's, as for Back.
+        step(list_keys.move_for(event.key, :row) else return)
+        event.prevent_default()
+      }
+    >
       for week in weeks(@days) key week[0] {
         <div class="week" style.--days={week.size}>
           <small>{locale.date(@days[week[0]].date, :month_and_day)}</small>
