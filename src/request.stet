@@ -51,7 +51,10 @@ pub fn Request.turn_began(self) -> Moment {
 // How many times the client has answered since the studio's last step.
 pub fn Request.unread_answers(self) -> Int {
   claim 0 <= result <= @later.size
-  claim every index in @later.size - result..@later.size { @later[index].standing.stage == :answered }
+  claim every index in @later.size - result..@later.size {
+    @later[index].standing.stage == :answered
+  }
+
   claim result == @later.size or @later[@later.size - result - 1].standing.stage != :answered
 
   studios = @later.find_last_where(move => move.standing.stage != :answered) else return @later.size

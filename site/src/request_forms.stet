@@ -14,7 +14,13 @@ pub view NewRequestDialog(project_id: Text, on.close) {
   // Escape or a click beside the dialog may be a slip.
   fn dismiss() {
     is_blank = @picked.is_empty() and not form_state.is_dirty("new-request")
-    if is_blank or await dialog.confirm("Discard this request?", accept: "Discard it", decline: "Keep writing", is_destructive: true) {
+    if is_blank
+        or await dialog.confirm(
+          "Discard this request?",
+          accept: "Discard it",
+          decline: "Keep writing",
+          is_destructive: true,
+        ) {
       await on.close()
     }
   }

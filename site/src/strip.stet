@@ -49,7 +49,8 @@ pub view Strip(project: Overview) {
       role="group"
       aria-label="Working days"
       on.keydown={
-        if event.alt or event.ctrl or event.meta { return }  // Those are the browser's, as for Back.
+        // Those are the browser's, as for Back.
+        if event.alt or event.ctrl or event.meta { return }
         step(list_keys.move_for(event.key, :row) else return)
         event.prevent_default()
       }
