@@ -62,13 +62,18 @@ pub fn take_off_every_project(staff: Staff, edit db: State, accounts: Members, u
   }
 
   claim if succeeds {
+    every id: Text { not db.contacts.has((id, user_id)) }
+  }
+
+  claim if succeeds {
     every key: (Text, Text) {
       db.contacts.row(key) == (old db).contacts.row(key) or client_remains(db, accounts, key.0)
     }
   }
 
   project_ids = db.projects_of(user_id)
-  for project_id in project_ids {
+  for done, project_id in project_ids {
+    invariant every i in 0..done { not db.contacts.has((project_ids[i], user_id)) }
     invariant every key: (Text, Text) {
       db.contacts.row(key) == (old db).contacts.row(key)
         or (project_ids.has(key.0) and not db.contacts.has(key))

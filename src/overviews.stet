@@ -75,6 +75,9 @@ export query deliveries(user: User, db: State, now: Now) -> List<Delivery> {
 
 fn delivery(project: Overview) -> Delivery {
   spec it = project.timeline
+  claim result.id == project.id
+    and result.name == project.names.name
+    and result.client == project.names.client
   claim (result.promised, result.due, result.delivered) == (it.promised, it.due, it.today)
   claim (result.client_days, result.studio_days) == (it.client_days, it.studio_days)
 

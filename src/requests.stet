@@ -1,7 +1,6 @@
 // Posting a request, answering it, and deciding on the answer. None of these takes a time: each
 // step gets the server's.
 import calls { Seen }
-import unicode
 import server/backend { After, Staff, Tx, User }
 import server/backend_uploads { SavedFile }
 import server/private_rows { Private }
@@ -32,6 +31,15 @@ data Posting { project_id: Text, wanted: NewRequest, files: Files }
 
 Posting is backend_uploads.Change {
   fn save(self, staff: Staff, edit db: State, edit tx: Tx, files: [SavedFile]) -> Int {
+    // What's saved is what was sent, so work has stopped only if the studio said so.
+    claim if succeeds {
+      access.saved_request(db, @project_id, result) is some(saved)
+        and saved.standing() == Standing { stage: :asked, is_blocking: @wanted.is_blocking }
+        and saved.title == @wanted.title
+        and saved.posted.message == @wanted.message
+        and saved.posted.files == files
+    }
+
     viewer = access.viewer_for(:post, db, User.of_staff(staff), @project_id)
     projects.check_under_way(access.project(db, viewer))
     projects.check_clock(access.requests(db, viewer), tx.now)
@@ -79,7 +87,7 @@ pub Answer is backend_uploads.Change {
         and request.is_open()
         and (request.standing().stage == :asked or request.unread_answers() < 50)
         and request.latest().at <= (old tx).now
-        and not (says_nothing(@message) and files.is_empty()) {
+        and not (@message.is_blank() and files.is_empty()) {
       succeeds
     }
 
@@ -91,7 +99,7 @@ pub Answer is backend_uploads.Change {
     }
 
     viewer = access.viewer_for(:answer, db, user, @project_id)
-    if says_nothing(@message) and files.is_empty() {
+    if @message.is_blank() and files.is_empty() {
       fail calls.invalid("Write your answer, or attach a file.", field: "message")
     }
 
@@ -108,18 +116,22 @@ export mutation decide(
   action: Action,
   message: Message,
 ) {
+  claim if succeeds {
+    access.saved_request(db, seen.value.project_id, seen.value.number)?.latest() is some(step)
+      and step.action == action
+      and step.message == message
+  }
+
   Revision { project_id, number, .. } = seen.value
   viewer = access.viewer_for(action, db, User.of_staff(staff), project_id)
   seen.check_unchanged(threads.revision(viewer, number, access.request(db, viewer, number)))
-  if action == :reopen and says_nothing(message) {
+  if action == :reopen and message.is_blank() {
     fail calls.invalid("Tell the client what's still missing.", field: "message")
   }
 
   projects.check_clock(access.requests(db, viewer), tx.now)
   add_move(edit db, edit tx, viewer, number, action, message, [])
 }
-
-fn says_nothing(message: Str) -> Bool { message.is_blank() or unicode.trim(message).is_empty() }
 
 fn add_move(
   edit db: State,

@@ -253,6 +253,8 @@ fn weekdays(first: Date, last: Date) -> List<Date> {
 }
 
 fn zone_of(promise: Promise) -> Zone {
+  claim tzdata.load(promise.zone) is some(named) and identical(named, result)
+
   tzdata.load(promise.zone) else panic("a project is only started in a zone that exists")
 }
 
