@@ -16,6 +16,7 @@ Proved for every mutation, and also checked on every write:
 - A step in a request has the server's time and the caller's account. No step is edited or removed.
 - No step is dated before the one that it follows, even if the server's clock is set back. The studio's steps and a delivery aren't dated before the latest step in any of the project's requests.
 - Only a client on the project answers, and only the studio takes the other steps. Only an answer is accepted or reopened, reopening takes a reason, and a closed request stays closed.
+- A client sends at most 50 messages in one turn of a request.
 - Only the studio changes a project, its people or the days off.
 - A project's promise never changes. A delivery has the server's time, waits for every request to close, and is never undone or followed by a step. A project that has requests isn't deleted.
 - Nobody is taken off a project if that would leave its requests with no client, or an open one with no enabled client. Without an enabled client, no request is posted or reopened, and work isn't stopped.
@@ -31,9 +32,12 @@ Also proved:
 - No overview, list, history or download that a client gets depends on a project that they aren't on, and nor does any refusal of those or of an answer.
 - A project's saved details and requests are opened only for the studio and for the clients on it.
 - A client's answer to an open request is saved as it was sent, unless it's empty, they've already sent 50 in that turn, or the server's clock is behind that request.
+- A request is saved as it was sent, with work stopped only if the studio said so. Each of the studio's decisions is saved as the step that they chose.
+- The part of disabling that stops the client's clock resumes work for just the blocking requests that nobody is left to answer, on that person's projects, unless the server's clock is behind the project.
 
 Where the proofs stop:
 - They trust the server's clock while it's later than a project's latest step. NOTES.md says more.
+- An enabled client may be one who hasn't accepted their invitation, and no longer can.
 - They trust Stet's store, its sign-in and its time zones. The rules cover changes, and not rows that an older release saved.
 - The proof of privacy covers just the calls in src/privacy.stet. It leaves out people's names, mail, timing and panics.
 
@@ -45,6 +49,7 @@ Only tested:
 - Which requests an overview lists as open, the names in it, and what a history shows.
 - That no route tells a client who is on another project, or anyone's address, and that the studio's routes refuse them.
 - That the studio's fair calls succeed, and what happens after a race, a lost reply or a crash.
+- That disabling a client is never refused and goes on to stop their clock, and that whoever gets a turn is mailed. src/turnover.tests has people come and go at random.
 - Mail, files and all that the page shows. A page test can't load an attached picture, so only its download is tested, and not its preview.
 
 ## Finding your way
@@ -60,6 +65,6 @@ Stet's pages are experimental, and `stet doc KNOWN.pages` lists their known bugs
 For a hosting service, run `stet release --verify --target x86_64-linux-gnu` and then `stet deploy docker`, which adds a Dockerfile and out/backup. Ship everything in out/, and give it these settings. `stet doc DEPLOY BACKUPS` has the rest.
 - HOST=0.0.0.0 serves other machines, and PORT is 8080 by default. HOSTS lists the names that people call it by, separated by commas, such as notes.example.com or a router's nas.lan or nas.fritz.box. The server refuses any other, apart from an address or a local name such as localhost.
 - STET_BEHIND_PROXY=https says that a proxy in front of it handles TLS. With no proxy, as on a local network, set it to `none`. Passwords and cookies then travel unencrypted.
-- DATA is the folder that it saves in, which has to be on a disk that lasts. After the first start, set DATA_THERE=1, so that it won't start empty if that disk is missing. Back it up with `out/backup --from FOLDER --to NEW_FOLDER`, and never with cp. Attached files are kept there too, with no quota.
+- DATA is the folder that it saves in, which has to be on a disk that lasts. After the first start, set DATA_THERE=1, so that it won't start empty if that disk is missing. Back it up with `out/backup --from FOLDER --to NEW_FOLDER`, and never with cp. Attached files are kept there too, with no quota, and a client can send 2.5 GB of them in each turn of a request.
 - ADMIN_EMAIL and ADMIN_PASSWORD add an admin. Use an address that's yours, since its mail can reset the password. If no admin can sign in, a new address adds another.
 - SMTP is the mail relay's HOST:PORT, and SMTP_LOGIN is user:password@HOST if it needs a login. MAIL_FROM is the sender's address, and SITE_URL is where a mail's links lead.
