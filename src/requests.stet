@@ -43,6 +43,14 @@ Posting is backend_uploads.Change {
     viewer = access.viewer_for(:post, db, User.of_staff(staff), @project_id)
     projects.check_under_way(access.project(db, viewer))
     projects.check_clock(access.requests(db, viewer), tx.now)
+
+    // The rule that steps come in order rests on this, and its proof is unsteady without it.
+    prove every earlier: Int {
+      if access.saved_request(db, @project_id, earlier) is some(other) {
+        other.latest().at <= tx.now
+      }
+    }
+
     check_someone_can_answer(db, tx, @project_id)
 
     NewRequest { title, message, is_blocking } = @wanted
