@@ -106,6 +106,7 @@ pub fn visible(db: State, user: User, now: Moment, is_delivered: Bool) -> List<O
       is_listed(db, user, it.id, is_delivered) and is_true_overview(it, db, now)
     }
 
+    // No project that belongs on the list has been passed over.
     invariant every i in 0..done {
       if is_listed(db, user, ids[i], is_delivered) {
         any it in found { it.id == ids[i] }
