@@ -1,0 +1,36 @@
+// old_data/ is a store that the first release saved on Monday, March 1. Sam is staff, Cleo has
+// accepted her invitation, and Ivy and Una haven't. Its projects are:
+// - Brand refresh, with Cleo, who has answered a blocking request.
+// - Mistyped, with Ivy, and work has stopped for her.
+// - Shared, with Cleo, and Offered, with Una. Neither has a request.
+// - Unshared, with nobody.
+import server/scenarios { TestClient, move_clock }
+import ./account { signed_in }
+import ./main { play }
+import ./overviews
+import ./requests { thread }
+
+const saved_files = embed "old_data/"
+
+// The scene begins an hour after the store was saved, and is given Sam.
+fn play_on_old_data(scene: fn(TestClient)) {
+  paths = saved_files.map(file => "data/{file.0}")
+  play(files: List.filled_by(paths.size, i => (paths[i][..], saved_files[i].1)), () => {
+    move_clock(1h)
+    scene(signed_in("sam"))
+  })
+}
+
+fn project_id(sam: TestClient, name: Str) -> Text {
+  projects = sam.send(Server.overviews.under_way())
+  copy (projects.first_where(it => it.names.name == name) else panic("not listed")).id
+}
+
+test "what the first release saved still opens" with scenarios {
+  play_on_old_data(sam => {
+    expect sam.send(Server.overviews.under_way()).size == 5
+    expect thread(signed_in("cleo"), project_id(sam, "Brand refresh"), 1).entries
+        .map(it => "{it.author} {it.action.name}")
+      == ["sam post", "cleo answer"]
+  })
+}

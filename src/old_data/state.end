@@ -1,0 +1,2 @@
+
+2297508687 20595 35 2 5188
