@@ -3,14 +3,8 @@
 ## Open questions
 The brief leaves these open. Each says what the app does today.
 
-- **How much of a day makes it someone's?** More than half of its working hours, which are 9:00 to 17:00 in the project's time zone. A single cut-off time would let either side pass a whole day to the other with a minute to spare. But a stop of just over four hours gains the studio a whole day, which can make a delivery that's a day late "On time", and one from 13:00 to 13:00 gains it nothing. The alternative is to add up the hours.
 - **Should the clock run on a client who hasn't accepted their invitation?** It does, or they could avoid it by never accepting. So it also runs if the address is wrong, or if the link has expired after its week and only the studio can send another. The studio can even replace a client with such an invitee. The alternative is to let work stop only once someone has accepted. Nothing can keep staff from inviting an address of their own.
-- **What if the client owes one answer while another sits unread?** The day counts on both clocks. Delivery still moves, since work had stopped for the client either way.
-- **When has an answer been read?** When the studio accepts it or reopens the request. Just looking at it doesn't stop the studio's clock.
-- **Does an unread answer count if work hadn't stopped for it?** Yes. The brief makes no exception.
-- **Can a promise be renegotiated?** No. More work is a new project. But one that has no requests can be deleted, even when it's overdue, and started again with more days. The alternative is to refuse that once a client has been on it.
-- **What if the studio disables a client's only account while it's their turn?** It's allowed, since shutting out a stolen account can't wait, and their clock stops: each blocking request gets a step that resumes work and says why. Until someone can answer, the studio can't post or reopen a request, or stop work for one. Enabling them doesn't restart the clock.
-- **What if the server's clock is wrong?** While it's behind a project's latest step, the studio's steps and delivery are refused, so a step that was dated by a fast clock holds the studio up until that time comes. An answer is refused only while the clock is behind its own request, and the client can be charged meanwhile. Disabling them then adds no step, so their clock runs until the studio resumes work. Whoever runs the server can backdate a request as far as its project's latest step, by setting the clock back. Comparing with every project's steps would narrow that, but one fast step would then hold up the whole studio.
+- **Can an overdue project be deleted?** One that has no requests can be deleted, even when it's overdue, and started again with more days. The alternative is to refuse that once a client has been on it.
 - **Whose name does a history show?** Each person's current one. Anyone can change theirs, even to someone else's. The alternative is to save the name with each step.
 
 ## Rules that always hold
@@ -29,15 +23,18 @@ The brief leaves these open. Each says what the app does today.
 - Each step is saved under the account that took it.
 - What's been said stays said: a request and its history are never edited or removed.
 - Only an answer can be accepted or reopened, and reopening takes a reason. An accepted or withdrawn request is closed for good.
-- The promise never changes: not its start, its number of days, its time zone or its days off.
+- The promise never changes: not its start, its number of days, its time zone or its days off. It can't be renegotiated, so more work is a new project.
 - A project that has requests is never deleted, and always has someone from the client on it.
 - Delivery comes after every request has closed. It's final, and stops both clocks.
 
 ### The clock
+- A day goes to a side that held more than half of 9:00 to 17:00, in the project's time zone. Hours aren't added up across days.
 - A day is the client's if work had stopped for them for more than half of it.
 - Delivery moves by one working day for each of the client's days, however many blocking requests were open.
 - A request that work hasn't stopped for never moves delivery.
 - A day is the studio's if an answer sat unread for more than half of it. An unread answer never moves delivery.
+- An answer is unread until it's accepted or reopened, and counts even if work hadn't stopped for it.
+- A day can be on both clocks, and it then still moves delivery.
 - Nothing that anyone does today changes an earlier day. Reopening a request, or saying that work has now stopped, counts from that minute on.
 
 ## Other rules
@@ -48,8 +45,11 @@ The brief leaves these open. Each says what the app does today.
 - The client's days move delivery even once it's overdue, so they don't count toward the studio's lateness.
 - The client can add to an answer until it's accepted, up to 50 messages in one turn. The studio can't accept or reopen without having been shown the addition.
 - The studio can withdraw a request, stop work for it or resume only while it's the client's turn. A reopened request is blocking if it was before.
+- Disabling a client is never refused. If that leaves nobody to answer, each blocking request gets a step that resumes work and says why. Enabling a client restarts no clock.
+- Without an enabled client, the studio can't post or reopen a request, or stop work for one.
+- The server's clock is trusted. While it's behind a project's latest step, the studio's steps and delivery are refused, and disabling a client adds no step, so their clock runs until the studio resumes work. An answer is refused only while the clock is behind its own request, and the client can be charged meanwhile.
 - A project can be deleted only while it has no requests and hasn't been delivered.
-- A request or an answer can have up to five files of 10 MB each. An answer needs words or a file.
+- A request or an answer can have up to five files of 10 MB each, and there's no quota. An answer needs words or a file.
 - The client's people are mailed when a request is posted or reopened, or work stops for it. One who is added or enabled later is mailed each request that's waiting for them. An answer is mailed to the staff who have taken a step in that request, or to all of the staff if none of those is left.
 - Adding a client again before they've accepted sends a new invitation, and ends the old link.
 - Escape, or a click beside the New request dialog, asks before it discards anything. Files that haven't been sent are dropped on leaving the project's page.

@@ -4,6 +4,12 @@ A design studio's project page, with a two-sided clock. The studio promises a pr
 
 A day goes to a side that held things up for more than half of it. Each of the client's days moves delivery by one working day, and the studio's move nothing. NOTES.md has the rest of the rules.
 
+## Its limits
+- Hours aren't added up across days. A stop of just over four hours gains the studio a whole day, which can make a delivery that's a day late "On time", and one from 13:00 to 13:00 gains it nothing.
+- The server's clock is trusted. Whoever runs the server can set it back, and so backdate a request as far as its project's latest step. A step that was dated by a fast clock holds up the studio, and any answer to that request, until that time comes, and the client can be charged meanwhile.
+- A turn has at most 50 messages, but there's no file quota, so a client can send 2.5 GB in each.
+- A promise can't be renegotiated.
+
 ## Starting it
     ADMIN_EMAIL=you@example.com ADMIN_PASSWORD=… stet run --watch
 
@@ -36,7 +42,7 @@ Also proved:
 - The part of disabling that stops the client's clock resumes work for just the blocking requests that nobody is left to answer, on that person's projects, unless the server's clock is behind the project.
 
 Where the proofs stop:
-- They trust the server's clock while it's later than a project's latest step. NOTES.md says more.
+- They trust the server's clock while it's later than a project's latest step.
 - An enabled client may be one who hasn't accepted their invitation, and no longer can.
 - They trust Stet's store, its sign-in and its time zones. The rules cover changes, and not rows that an older release saved.
 - The proof of privacy covers just the calls in src/privacy.stet. It leaves out people's names, mail, timing and panics.
