@@ -7,7 +7,7 @@ import ./projects { two_weeks }
 import ./requests { act, ask, reply }
 
 // The texts of the mails that `name` gets because of `steps`.
-fn mail_to(name: Str, steps: fn()) -> List<Text> {
+pub fn mail_to(name: Str, steps: fn()) -> List<Text> {
   wait(30s)
   since = checkpoint()
   steps()
