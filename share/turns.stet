@@ -28,6 +28,16 @@ pub fn Standing.held_up_by(self) -> Side? {
   if @stage == :asked and not @is_blocking { none } else { @stage.turn() }
 }
 
+// Whether the request keeps a client on its project, when none of the others can sign in.
+pub fn Standing.needs_client(self, can_sign_in: Bool) -> Bool {
+  claim if can_sign_in { result == (@is_blocking and @stage is :asked | :answered) }
+
+  // Someone who can't sign in isn't missed, but nobody leaves while the client's clock is running.
+  claim if not can_sign_in { result == (@is_blocking and @stage == :asked) }
+
+  @held_up_by() == :client or (can_sign_in and @is_blocking and @stage.turn() is not none)
+}
+
 // Where the request stands after `action`, or none if that can't be done now.
 pub fn Standing.after(self, action: Action) -> Standing? {
   // A closed request stays closed.

@@ -121,3 +121,9 @@ pub spec fn are_saved_requests(db: State, project_id: Str, found: Map<Int, Reque
 pub spec fn has_no_open_request(db: State, project_id: Str) -> Bool {
   every number: Int { saved_request(db, project_id, number)?.is_open() != true }
 }
+
+pub spec fn no_request_needs(db: State, project_id: Str, can_sign_in: Bool) -> Bool {
+  every number: Int {
+    saved_request(db, project_id, number)?.standing().needs_client(can_sign_in) != true
+  }
+}

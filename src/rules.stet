@@ -5,7 +5,7 @@ import server/saved_state { Tx }
 import ./access { saved_request }
 import ./request { Request, max_answers_in_turn }
 import ./roles { Role }
-import ./state { State }
+import ./state { State, can_sign_in }
 
 // A row is none before it's added, and after it's removed.
 fn opened<T: Copy + Owned>(row: Private<T>?, project_id: Str) -> T? {
@@ -79,7 +79,6 @@ pub fn clients_stay(before: State, after: State, tx: Tx) -> Bool {
     })
 }
 
-// A rule can't see that an account was disabled, so shut_out.stet stops the client's clock then.
 pub fn someone_can_answer(before: State, after: State, tx: Tx) -> Bool {
   after.contacts.all_changes(before.contacts, (key, _, now) => {
     now is not none or after.can_be_answered(tx.members, key.0) or are_all_closed(after, key.0)
@@ -94,6 +93,25 @@ fn are_all_closed(db: State, project_id: Str) -> Bool {
   claim if access.has_no_open_request(db, project_id) { result }
 
   all_requests(db, project_id, request => not request.is_open())
+}
+
+// A rule can't see that an account was disabled, so shut_out.stet stops the client's clock then.
+pub fn someone_can_stop_the_clock(before: State, after: State, tx: Tx) -> Bool {
+  after.contacts.all_changes(before.contacts, (key, _, now) => {
+    now is not none
+      or after.client_can_sign_in(tx.members, key.0)
+      or can_spare(after, key.0, tx.members.get(key.1) is some(left) and can_sign_in(left))
+  })
+    and after.requests.all_changes(before.requests, (key, _, now) => {
+      standing = opened(now, key.0)?.standing() else return false
+      standing.held_up_by() != :client or after.client_can_sign_in(tx.members, key.0)
+    })
+}
+
+fn can_spare(db: State, project_id: Str, could_sign_in: Bool) -> Bool {
+  claim if access.no_request_needs(db, project_id, could_sign_in) { result }
+
+  all_requests(db, project_id, request => not request.standing().needs_client(could_sign_in))
 }
 
 pub fn only_clients_are_on_projects(before: State, after: State, tx: Tx) -> Bool {

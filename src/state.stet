@@ -1,7 +1,7 @@
 // What the server saves, and the rules that it follows. Rows are held in memory, and each change is
 // synced to a log on disk before the reply is sent.
 import time { Date }
-import server/members { Members }
+import server/members { Member, Members }
 import server/private_rows { Private }
 import server/saved_state
 import server/store
@@ -73,7 +73,7 @@ pub fn State.has_client(self, accounts: Members, project_id: Str) -> Bool {
     .any(id => accounts.get(id) is some(member) and not roles.is_studio(member.role))
 }
 
-// Whether the project has a client whose account isn't disabled.
+// Whether the project has a client whose account isn't disabled. They may only have been invited.
 pub fn State.can_be_answered(self, accounts: Members, project_id: Str) -> Bool {
   claim result == any id: Text {
     @contacts.has((project_id, id))
@@ -86,6 +86,23 @@ pub fn State.can_be_answered(self, accounts: Members, project_id: Str) -> Bool {
     accounts.get(id) is some(member) and not roles.is_studio(member.role) and not member.disabled
   })
 }
+
+// Whether the project has a client who has accepted their invitation, and isn't disabled.
+pub fn State.client_can_sign_in(self, accounts: Members, project_id: Str) -> Bool {
+  claim result == any id: Text {
+    @contacts.has((project_id, id))
+      and accounts.get(id) is some(member)
+      and member.role < 1
+      and not member.disabled
+      and not member.invited
+  }
+
+  @contacts_on(project_id).any(id => {
+    accounts.get(id) is some(member) and not roles.is_studio(member.role) and can_sign_in(member)
+  })
+}
+
+pub fn can_sign_in(member: Member) -> Bool { not member.disabled and not member.invited }
 
 pub const database = saved_state.Database<State>.new()
 
@@ -194,6 +211,12 @@ pub State is saved_state.Stored {
       rules.someone_can_answer(before, after, tx),
     )
     proved require kept_answerable
+
+    kept_stoppable = tx.keeps_rule(
+      "a blocking request has a client who can sign in",
+      rules.someone_can_stop_the_clock(before, after, tx),
+    )
+    proved require kept_stoppable
 
     // No proof was found for this one, which depends on what server/members does to a role.
     tx.guard_rule(

@@ -1,5 +1,6 @@
 // These tests break each rule in `State.rules` on purpose. The mutations never do, so nothing else
 // would notice if a rule were weakened or removed.
+import system
 import time
 import ../share/turns { Action, Standing }
 import ./request { Move, played }
@@ -27,8 +28,18 @@ fn put_request(edit db: State, number: Int, request: Request) {
 }
 
 // Returns the id of a new client's account.
-fn add_account(edit tx: saved_state.Tx, name: Str) -> Text {
-  members.add_account(edit tx, "{name}@example.com", members.no_password(), database).to_member().id
+fn add_account(edit tx: saved_state.Tx, name: Str, has_accepted: Bool = true) -> Text {
+  password = if has_accepted { chosen_password() } else { members.no_password() }
+  members.add_account(edit tx, "{name}@example.com", password, database).to_member().id
+}
+
+// Hashing a password takes an open store.
+fn chosen_password() -> members.PasswordHash {
+  with Fs, Disk, FileInfo, FileControl = system.FakeDisk() {
+    with saved_state.Store = database.open_in("data", store_options) {
+      members.hash_password("a-password", database)
+    }
+  }
 }
 
 fn rule_broken(before: State, after: State, edit tx: saved_state.Tx) -> Text? {
@@ -251,6 +262,47 @@ test "the client's turn isn't left to nobody" {
   expect broken_with_only(:active, request, action: action) is none
   expect broken_with_only(:disabled, request, action: action)
     == "the client's turn isn't left to nobody"
+}
+
+// The rule that Sam breaks by turning `request` into `next`, or else by taking Cleo off, on a
+// project whose clients are Cleo and Otto. Those in `accepted` have accepted their invitations.
+fn broken_with_invitees(accepted: [Str], request: Request, next: Request? = none) -> Text? {
+  var before = State {}, tx = saved_state.fake_tx("sam", now, Role.staff.rank())
+  cleo = add_account(edit tx, "cleo", has_accepted: accepted.has("cleo"))
+  otto = add_account(edit tx, "otto", has_accepted: accepted.has("otto"))
+  put_project(edit before, logo())
+  put_request(edit before, 1, request)
+  for id in [cleo, otto] { before.contacts.put(("logo", id), Contact {}) }
+  var after = copy before
+  match next {
+    none => after.contacts.remove(("logo", cleo))
+    some(changed) => put_request(edit after, if changed.later.is_empty() { 2 } else { 1 }, changed)
+  }
+
+  rule_broken(before, after, edit tx)
+}
+
+test "a blocking request has a client who can sign in" {
+  rule = "a blocking request has a client who can sign in"
+  (asked, stopped) = (played(now, false, []), played(now, true, []))
+  for (request, next) in [
+    (asked, stopped),
+    (asked, played(now, false, [(:stop_work, now)])),
+    (answered(), answered_then(:reopen)),
+  ] {
+    expect broken_with_invitees(["otto"], request, next: next) is none
+    expect broken_with_invitees([], request, next: next) == rule
+  }
+
+  expect broken_with_invitees([], asked, next: asked) is none
+
+  // Cleo is taken off.
+  expect broken_with_invitees(["cleo", "otto"], stopped) is none
+  expect broken_with_invitees(["cleo"], asked) is none
+  expect broken_with_invitees(["cleo"], stopped) == rule
+  expect broken_with_invitees(["cleo"], answered()) == rule
+  expect broken_with_invitees([], stopped) == rule
+  expect broken_with_invitees([], answered()) is none
 }
 
 test "only clients are on a project" {

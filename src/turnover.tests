@@ -1,16 +1,17 @@
 // People come and go at random, on two projects, while requests pass back and forth.
-import server/scenarios { Checkpoint, TestClient, checkpoint, wait }
+import server/scenarios { Checkpoint, TestClient, anonymous, checkpoint, wait }
 import ../share/turns { Action }
-import ./account { signed_in }
+import ./account { mailed_code, signed_in }
 import ./contacts
 import ./main { play }
 import ./overviews { Overview }
 import ./people { Person, id_of, invited }
 import ./projects { two_weeks }
 import ./requests { act, ask, reply }
+import ./reset
 import ./roles { Role }
 
-type Who = cleo | otto | sam
+type Who = cleo | otto | ivy | sam
 type Index = Int where 0 <= it <= 1
 type Number = Int where 1 <= it <= 2
 
@@ -20,18 +21,21 @@ type Event =
   | disable(Who)
   | enable(Who)
   | change_sides(Who)
+  | ivy_accepts
   | answer(Who, project: Index, number: Number)
   | hand_back(project: Index, number: Number)
 
 type Office { admin: TestClient, project_ids: List<Text> }
 
-// Cleo is on both projects and Otto is on the second. Sam has stopped work twice on each.
+// Cleo is on both projects, and so is Ivy, who hasn't accepted her invitation. Otto is on the
+// second. Sam has stopped work twice on each.
 fn Office.new() -> Office {
   ((sam, _), _, _) = (invited("sam", :staff), invited("cleo"), invited("otto"))
   project_ids = List.filled_by(2, _ => sam.send(Server.projects.create(two_weeks())))
   office = Office { admin: signed_in("admin"), project_ids }
   for event in [Event.add(:cleo, 0), :add(:cleo, 1), :add(:otto, 1)] { office.apply(event) }
   for id in project_ids {
+    sam.send(Server.contacts.add(id, "ivy", "ivy@example.com"))
     ask(sam, id, "Logo files")
     ask(sam, id, "Photos")
   }
@@ -55,7 +59,13 @@ fn Office.apply(self, event: Event) {
       role: Role = if @person(who).role == :client { :staff } else { :client }
       @admin.send(Server.people.set_role(@person(who).id, role))
     }
-    :answer(who, project, number) => if not @person(who).is_disabled {
+    :ivy_accepts => if @person(:ivy).is_invited and not @person(:ivy).is_disabled {
+      wait(30s)
+      since = checkpoint()
+      @admin.send(Server.people.invite("ivy", "ivy@example.com", @person(:ivy).role))
+      anonymous().send(Server.reset.set_password(mailed_code("ivy", since), "a-password"))
+    }
+    :answer(who, project, number) => if @can_sign_in(who) {
       reply(signed_in(who.name), @project_ids[project], number)
     }
     :hand_back(project, number) => {
@@ -82,9 +92,18 @@ fn Office.overview(self, project: Index) -> Overview {
   @admin.send(Server.overviews.one(@project_ids[project]))
 }
 
-fn Office.can_answer(self, who: Who, project: Index) -> Bool {
+fn Office.can_sign_in(self, who: Who) -> Bool {
+  person = @person(who)
+  not person.is_disabled and not person.is_invited
+}
+
+fn Office.is_enabled_on(self, who: Who, project: Index) -> Bool {
   person = @person(who)
   not person.is_disabled and @overview(project).contacts.any(it => it.id == person.id)
+}
+
+fn Office.can_answer(self, who: Who, project: Index) -> Bool {
+  @can_sign_in(who) and @is_enabled_on(who, project)
 }
 
 fn Office.stoppages(self, project: Index) -> Int {
@@ -120,7 +139,7 @@ fn Office.turns(self, who: Who) -> List<Text> {
   for project, id in @project_ids {
     for request in @overview(project).open_requests {
       is_theirs = if request.standing.stage == :asked {
-        @can_answer(who, project)
+        @is_enabled_on(who, project)
       } else {
         person.role == :staff and not person.is_disabled
       }
@@ -146,6 +165,7 @@ fn link(project_id: Str, number: Int) -> Text {
 
 fn links_mailed(name: Str, since: Checkpoint) -> List<Text> {
   since.outgoing_calls("MAIL {name}@example.com")
+    .filter(mail => not mail.body.starts_with("https://app.example/reset#"))  // An invitation.
     .map(mail => Text(mail.body.trim().lines().last() else ""))
 }
 
