@@ -3,7 +3,7 @@
 ## Open questions
 The brief leaves these open. Each says what the app does today.
 
-- **Should the clock run on a client who hasn't accepted their invitation?** It does, or they could avoid it by never accepting. So it also runs if the address is wrong, or if the link has expired after its week and only the studio can send another. The studio can even replace a client with such an invitee. The alternative is to let work stop only once someone has accepted. Nothing can keep staff from inviting an address of their own.
+- **Should a clock that an older release left running on an invitee be stopped?** It isn't, since saved steps stay as they are. It runs until the studio resumes work or withdraws the request, or someone accepts and answers. Meanwhile nobody can be taken off that project unless a client who can sign in is left. The alternative is to add the step that resumes work when the server starts.
 - **Can an overdue project be deleted?** One that has no requests can be deleted, even when it's overdue, and started again with more days. The alternative is to refuse that once a client has been on it.
 - **Whose name does a history show?** Each person's current one. Anyone can change theirs, even to someone else's. The alternative is to save the name with each step.
 
@@ -15,6 +15,7 @@ The brief leaves these open. Each says what the app does today.
 - The studio's staff see every project. Only they start and deliver projects, choose who is on them, post, accept, reopen and withdraw requests, say whether work has stopped, and list days off.
 - Only clients are on a project. Someone who is made staff is taken off all of theirs, and isn't put back if they're made a client again.
 - Nobody is taken off a project, or made staff, if that would leave an open request with no enabled client to answer it.
+- A client *can sign in* if they've accepted their invitation and aren't disabled. While an open request is blocking, even one that's been answered, the last who can isn't taken off the project or made staff.
 - An admin is staff who also gives out roles.
 
 ### The record
@@ -28,6 +29,7 @@ The brief leaves these open. Each says what the app does today.
 - Delivery comes after every request has closed. It's final, and stops both clocks.
 
 ### The clock
+- Work never stops for a client when none of their people can sign in: no blocking request is posted or reopened, and work isn't stopped for another. Taking people off never leaves their clock running with nobody to stop it.
 - A day goes to a side that held more than half of 9:00 to 17:00, in the project's time zone. Hours aren't added up across days.
 - A day is the client's if work had stopped for them for more than half of it.
 - Delivery moves by one working day for each of the client's days, however many blocking requests were open.
@@ -45,8 +47,8 @@ The brief leaves these open. Each says what the app does today.
 - The client's days move delivery even once it's overdue, so they don't count toward the studio's lateness.
 - The client can add to an answer until it's accepted, up to 50 messages in one turn. The studio can't accept or reopen without having been shown the addition.
 - The studio can withdraw a request, stop work for it or resume only while it's the client's turn. A reopened request is blocking if it was before.
-- Disabling a client is never refused. If that leaves nobody to answer, each blocking request gets a step that resumes work and says why. Enabling a client restarts no clock.
-- Without an enabled client, the studio can't post or reopen a request, or stop work for one.
+- Disabling a client is never refused. If that leaves nobody on a project who can sign in, each request that's running their clock gets a step that resumes work and says why. Enabling a client restarts no clock, and accepting an invitation starts none.
+- A request that isn't blocking can be posted or reopened while the project has an enabled client, even one who has only been invited.
 - The server's clock is trusted. While it's behind a project's latest step, the studio's steps and delivery are refused, and disabling a client adds no step, so their clock runs until the studio resumes work. An answer is refused only while the clock is behind its own request, and the client can be charged meanwhile.
 - A project can be deleted only while it has no requests and hasn't been delivered.
 - A request or an answer can have up to five files of 10 MB each, and there's no quota. An answer needs words or a file.

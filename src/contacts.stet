@@ -6,7 +6,7 @@ import server/password_reset
 import ./access
 import ./account_mail
 import ./roles
-import ./state { Contact, database, Name, State }
+import ./state { Contact, can_sign_in, database, Name, State }
 import ./turn_mail
 
 // Adds someone by their address, and invites them if they can't sign in yet.
@@ -51,7 +51,7 @@ fn check_is_active_client(member: members.Member) {
 
 export mutation remove(staff: Staff, edit db: State, edit tx: Tx, project_id: Text, user_id: Text) {
   db.contacts.remove((project_id, user_id))
-  check_client_remains(staff, db, tx.members, project_id)
+  check_client_remains(staff, db, tx.members, project_id, user_id)
 }
 
 // For someone who is no longer a client.
@@ -67,7 +67,8 @@ pub fn take_off_every_project(staff: Staff, edit db: State, accounts: Members, u
 
   claim if succeeds {
     every key: (Text, Text) {
-      db.contacts.row(key) == (old db).contacts.row(key) or client_remains(db, accounts, key.0)
+      db.contacts.row(key) == (old db).contacts.row(key)
+        or (key.1 == user_id and client_remains(db, accounts, key.0, user_id))
     }
   }
 
@@ -76,32 +77,48 @@ pub fn take_off_every_project(staff: Staff, edit db: State, accounts: Members, u
     invariant every i in 0..done { not db.contacts.has((project_ids[i], user_id)) }
     invariant every key: (Text, Text) {
       db.contacts.row(key) == (old db).contacts.row(key)
-        or (project_ids.has(key.0) and not db.contacts.has(key))
+        or (project_ids.has(key.0) and key.1 == user_id and not db.contacts.has(key))
     }
 
     db.contacts.remove((project_id, user_id))
   }
 
   for done, project_id in project_ids {
-    invariant every i in 0..done { client_remains(db, accounts, project_ids[i]) }
+    invariant every i in 0..done { client_remains(db, accounts, project_ids[i], user_id) }
 
-    check_client_remains(staff, db, accounts, project_id)
+    check_client_remains(staff, db, accounts, project_id, user_id)
   }
 }
 
-fn check_client_remains(staff: Staff, db: State, accounts: Members, project_id: Str) {
-  claim if succeeds { client_remains(db, accounts, project_id) }
+// Call this once `user_id` has been taken off the project.
+fn check_client_remains(staff: Staff, db: State, accounts: Members, project_id: Str, user_id: Str) {
+  claim if succeeds { client_remains(db, accounts, project_id, user_id) }
 
-  if db.requests.count_under(project_id) == 0 or db.can_be_answered(accounts, project_id) { return }
+  if db.requests.count_under(project_id) == 0 or db.client_can_sign_in(accounts, project_id) {
+    return
+  }
+
   requests = access.requests(db, access.viewer(db, User.of_staff(staff), project_id))
-  if not db.has_client(accounts, project_id) or requests.any((_, request) => request.is_open()) {
+  is_unanswerable =
+    not db.can_be_answered(accounts, project_id) and requests.any((_, request) => request.is_open())
+  if not db.has_client(accounts, project_id) or is_unanswerable {
     fail calls.invalid(
       "That would leave a project's requests with nobody from the client. Add someone else to it first."
     )
   }
+
+  could_sign_in = accounts.get(user_id) is some(left) and can_sign_in(left)
+  if requests.any((_, request) => request.standing().needs_client(could_sign_in)) {
+    fail calls.invalid(
+      "That would leave a blocking request with nobody from the client who can sign in. Resume work, or close the request, first."
+    )
+  }
 }
 
-spec fn client_remains(db: State, accounts: Members, project_id: Str) -> Bool {
+spec fn client_remains(db: State, accounts: Members, project_id: Str, user_id: Str) -> Bool {
+  could_sign_in = accounts.get(user_id) is some(left) and can_sign_in(left)
   (db.requests.count_under(project_id) == 0 or db.has_client(accounts, project_id))
     and (access.has_no_open_request(db, project_id) or db.can_be_answered(accounts, project_id))
+    and (access.no_request_needs(db, project_id, could_sign_in)
+      or db.client_can_sign_in(accounts, project_id))
 }

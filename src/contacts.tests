@@ -88,7 +88,7 @@ test "inviting a project's only client again can't make them staff either" with 
     admin = signed_in("admin")
     id = admin.send(Server.projects.create(two_weeks()))
     admin.send(Server.contacts.add(id, "cleo", "cleo@example.com"))
-    ask(admin, id, "Logo files")
+    ask(admin, id, "Logo files", is_blocking: false)
     expect admin.send(Server.people.invite("cleo", "cleo@example.com", :staff)) fails e
       and e.message.contains("Add someone else")
 

@@ -1,5 +1,7 @@
 // A client's clock runs only while one of their people can sign in. Ivy has been invited, and
 // hasn't accepted.
+import calls { Seen }
+import tasks
 import server/scenarios { TestClient, anonymous, checkpoint, day, move_clock, stored_rows }
 import ./account { mailed_code, signed_in }
 import ./contacts { sam_and_cleo }
@@ -128,5 +130,29 @@ test "people who can't sign in can still be taken off, while no clock runs on th
     sam.send(Server.people.withdraw(id_of(sam, "una")))
     sam.send(Server.contacts.remove(id, id_of(sam, "cleo")))
     expect sam.send(Server.overviews.one(id)).contacts.map(it => it.name) == ["ivy"]
+  })
+}
+
+test "if work stops just as the last client who can sign in leaves, their clock doesn't run" {
+  play(() => {
+    ((sam, _, id), admin) = (sam_and_cleo(), signed_in("admin"))
+    _ = invite(sam, id, "ivy")
+    ask(sam, id, "Logo", is_blocking: false)
+    (cleo_id, seen) = (id_of(sam, "cleo"), Seen.of(thread(sam, id, 1).revision))
+    is_disabling = each(true, false)
+    simulate(only: [], () => {
+      were_saved = tasks.map_index(2, i => {
+        response = match i {
+          0 => sam.post_call(Server.requests.decide(seen, :stop_work, ""))
+          _ if is_disabling => admin.post_call(Server.people.set_disabled(cleo_id, true))
+          _ => admin.post_call(Server.contacts.remove(id, cleo_id))
+        }
+
+        response.status() < 300
+      })
+
+      expect if is_disabling { were_saved[1] } else { were_saved[0] != were_saved[1] }
+      expect thread(sam, id, 1).standing.is_blocking != were_saved[1]
+    })
   })
 }

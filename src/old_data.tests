@@ -4,11 +4,13 @@
 // - Mistyped, with Ivy, and work has stopped for her.
 // - Shared, with Cleo, and Offered, with Una. Neither has a request.
 // - Unshared, with nobody.
-import server/scenarios { TestClient, move_clock }
+import server/scenarios { TestClient, day, move_clock }
 import ./account { signed_in }
+import ./contacts
 import ./main { play }
 import ./overviews
-import ./requests { thread }
+import ./people { id_of }
+import ./requests { act, thread }
 
 const saved_files = embed "old_data/"
 
@@ -32,5 +34,21 @@ test "what the first release saved still opens" with scenarios {
     expect thread(signed_in("cleo"), project_id(sam, "Brand refresh"), 1).entries
         .map(it => "{it.author} {it.action.name}")
       == ["sam post", "cleo answer"]
+  })
+}
+
+test "days that were charged to an invitee stay, and nobody is taken off until work resumes"
+    with scenarios {
+  play_on_old_data(sam => {
+    id = project_id(sam, "Mistyped")
+    move_clock(day * 2)
+    sam.send(Server.contacts.add(id, "una", "una@example.com"))
+    removing = Server.contacts.remove(id, id_of(sam, "ivy"))
+    expect sam.send(removing) fails e and e.message.contains("Resume work")
+
+    act(sam, id, 1, :resume_work)
+    sam.send(removing)
+    move_clock(day * 2)
+    expect sam.send(Server.overviews.one(id)).timeline.client_days == 2
   })
 }

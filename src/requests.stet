@@ -51,9 +51,9 @@ Posting is backend_uploads.Change {
       }
     }
 
-    check_someone_can_answer(db, tx, @project_id)
-
     NewRequest { title, message, is_blocking } = @wanted
+    check_someone_can_answer(db, tx, @project_id, is_blocking)
+
     standing = Standing { stage: :asked, is_blocking }
     posted = Move { action: :post, standing, author_id: tx.user_id, at: tx.now, message, files }
     (number, request) = (db.requests.count_under(@project_id) + 1, Request { title, posted })
@@ -63,12 +63,26 @@ Posting is backend_uploads.Change {
   }
 }
 
-// It wouldn't be fair to start a clock that nobody can stop.
-fn check_someone_can_answer(db: State, tx: Tx, project_id: Str) {
-  if db.can_be_answered(tx.members, project_id) { return }
-  fail calls.invalid(
-    "Nobody could answer this yet. Add someone from the client to the project first."
-  )
+// An invitee can be asked, but it wouldn't be fair to start a clock that nobody can stop.
+fn check_someone_can_answer(db: State, tx: Tx, project_id: Str, is_blocking: Bool) {
+  claim succeeds
+    == if is_blocking {
+      db.client_can_sign_in(tx.members, project_id)
+    } else {
+      db.can_be_answered(tx.members, project_id)
+    }
+
+  if not db.can_be_answered(tx.members, project_id) {
+    fail calls.invalid(
+      "Nobody could answer this yet. Add someone from the client to the project first."
+    )
+  }
+
+  if is_blocking and not db.client_can_sign_in(tx.members, project_id) {
+    fail calls.invalid(
+      "Work can't stop while none of the client's people can sign in. One of them has to accept their invitation first."
+    )
+  }
 }
 
 // This takes no `Seen`, since a screen that's out of date mustn't keep the client's clock running.
@@ -155,7 +169,10 @@ fn add_move(
   if tx.now < request.latest().at { fail projects.clock_is_behind() }
   current = request.standing()
   standing = current.after(action) else fail calls.invalid(why_not(action, current.stage))
-  if action is :reopen | :stop_work { check_someone_can_answer(db, tx, viewer.project_id()) }
+  if action is :reopen | :stop_work {
+    check_someone_can_answer(db, tx, viewer.project_id(), standing.is_blocking)
+  }
+
   request.later.push(Move { action, standing, author_id: tx.user_id, at: tx.now, message, files })
   if request.unread_answers() > max_answers_in_turn {
     fail calls.invalid(

@@ -120,7 +120,7 @@ test "a request needs someone who can answer it" with scenarios {
     expect ask(studio, id, "Logo files") fails e and e.message.contains("Nobody could answer")
 
     studio.send(Server.contacts.add(id, "Cleo", "cleo@example.com"))
-    ask(studio, id, "Logo files")
+    ask(studio, id, "Logo files", is_blocking: false)
     cleo_id = id_of(studio, "cleo")
     expect studio.send(Server.contacts.remove(id, cleo_id)) fails e
       and e.message.contains("Add someone else")

@@ -1,8 +1,9 @@
 // What someone has typed or attached stays until they send it or give it up.
 import test_tabs { BrowserTab, css }
-import server/scenarios { day, move_clock, wait }
+import server/scenarios { becomes_true, day, move_clock, wait }
 import ./contacts { sam_and_cleo }
 import ./main { play }
+import ./people { id_of }
 import ./requests { act, ask, reply, thread }
 
 with scenarios, test_tabs
@@ -66,6 +67,39 @@ test "a stray click or key doesn't throw away a new request" {
     tab.press("escape")
     tab.click("Discard it")
     expect not tab.is_visible("Details")
+  })
+}
+
+test "a request or a reason that's refused for want of a client says why, and is still there" {
+  play(() => {
+    (sam, cleo, id) = sam_and_cleo()
+    sam.send(Server.contacts.add(id, "ivy", "ivy@example.com"))
+    ask(sam, id, "Logo")
+    reply(cleo, id, 1)
+    sam.send(Server.people.set_disabled(id_of(sam, "cleo"), true))
+    why = "Work can't stop while none of the client's people can sign in."
+
+    tab = sam.open_tab("/projects/{id}")
+    tab.click("Reopen Logo")
+    tab.type("What's still missing?", "Too small")
+    tab.click("Reopen request")
+    expect tab.has_text(css(".request form"), why)
+    expect tab.value("What's still missing?") == "Too small"
+
+    tab.click("New request")
+    tab.type("What do you need?", "Photos")
+    tab.type("Details", "Of the shop")
+    attach(tab, "Details", "a.txt")
+    tab.click("Work has stopped for this")
+    tab.click("Post request")
+    expect becomes_true(10s, () => tab.has_text(css("#new-request"), why))
+
+    tab.click("Work has stopped for this")
+    tab.click("Post request")
+    wait(10s)
+    posted = thread(sam, id, 2)
+    expect posted.title == "Photos" and posted.entries[0].message == "Of the shop"
+    expect posted.entries[0].files.map(it => it.name) == ["a.txt"]
   })
 }
 

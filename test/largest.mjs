@@ -8,10 +8,22 @@ const { PROGRAM, URL: site } = process.env;
 const admin = { email: "admin@example.com", password: "a-long-password" };
 const server = spawn(PROGRAM, {
   env: { ...process.env, SMTP: "log", ADMIN_EMAIL: admin.email, ADMIN_PASSWORD: admin.password },
-  stdio: "ignore",
   timeout: 120_000,
 });
 let cookie = "";
+let log = "";
+for (const stream of [server.stdout, server.stderr]) stream.on("data", text => (log += text));
+
+// The mail is printed in the log.
+async function invitationCode() {
+  for (let tries = 0; tries < 300; tries++) {
+    const link = log.match(/\/reset#(\w+)"/);
+    if (link) return link[1];
+    await sleep(100);
+  }
+
+  assert.fail(`no invitation was sent:\n${log}`);
+}
 
 async function call(name, args, files) {
   const headers = { cookie, origin: site, "idempotency-key": crypto.randomUUID() };
@@ -43,6 +55,7 @@ try {
   });
 
   await call("contacts/add", { project_id: id, name: "Cleo", email: "cleo@example.com" });
+  await call("reset/set_password", { code: await invitationCode(), password: admin.password });
   const request = { project_id: id, wanted: { title: "Proofs", message: "é".repeat(5000), is_blocking: true } };
   const picture = Buffer.alloc(10_000_000);
   picture.write("89504e470d0a1a0a0000000d49484452", "hex");
