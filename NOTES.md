@@ -53,6 +53,7 @@ The brief leaves these open. Each says what the app does today.
 - A project can be deleted only while it has no requests and hasn't been delivered.
 - A request or an answer can have up to five files of 10 MB each, and there's no quota. An answer needs words or a file.
 - The client's people are mailed when a request is posted or reopened, or work stops for it. One who is added or enabled later is mailed each request that's waiting for them. An answer is mailed to the staff who have taken a step in that request, or to all of the staff if none of those is left.
+- "Client's people" marks who is "Invited" and who is "Disabled". Only the studio is sent that.
 - Adding a client again before they've accepted sends a new invitation, and ends the old link.
 - Escape, or a click beside the New request dialog, asks before it discards anything. Files that haven't been sent are dropped on leaving the project's page.
 - Times are shown in the reader's time zone, and dates on the strip are the project's.

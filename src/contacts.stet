@@ -9,6 +9,15 @@ import ./roles
 import ./state { Contact, can_sign_in, database, Name, State }
 import ./turn_mail
 
+pub data Account { id: Text, is_invited: Bool, is_disabled: Bool }
+
+// Which of a project's people can't sign in. It isn't in the overview, since clients get that too.
+export query accounts(_: Staff, project_id: Text) -> List<Account> {
+  database.state().contacts_on(project_id)
+    .filter_map(id => database.members().get(id))
+    .map(member => Account { id: member.id, is_invited: member.invited, is_disabled: member.disabled })
+}
+
 // Adds someone by their address, and invites them if they can't sign in yet.
 export mutation add(_: Staff, project_id: Text, name: Name, email: Text) -> After<NewContact, ()> {
   account_mail.check_can_send()

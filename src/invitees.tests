@@ -17,13 +17,13 @@ import ./state { Name }
 with scenarios
 
 // Returns the code in their invitation.
-fn invite(sam: TestClient, id: Str, name: Name) -> Text {
+pub fn invite(sam: TestClient, id: Str, name: Name) -> Text {
   since = checkpoint()
   sam.send(Server.contacts.add(id, name, "{name}@example.com"))
   mailed_code(name, since)
 }
 
-fn accept(code: Str) {
+pub fn accept(code: Str) {
   anonymous().send(Server.reset.set_password(code, "a-password"))
 }
 

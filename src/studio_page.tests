@@ -1,9 +1,11 @@
 // The studio looks after a project through the page.
-import test_tabs { css }
-import server/scenarios
+import test_tabs { BrowserTab, css }
+import server/scenarios { becomes_true }
 import ./account { signed_in }
 import ./contacts { sam_and_cleo }
+import ./invitees { accept, invite }
 import ./main { play }
+import ./people { id_of }
 import ./projects { two_weeks }
 import ./requests { act, ask }
 
@@ -25,6 +27,28 @@ test "the studio adds the client's people before it can ask them anything" {
     expect tab.texts(css(".contact")) == ["Otto"]
     tab.click("Close")
     expect tab.is_visible("New request") and tab.is_visible("For Fern Coffee · Shared with Otto")
+  })
+}
+
+fn comes_to_list(tab: BrowserTab, expected: Str) -> Bool {
+  becomes_true(10s, () => tab.texts(css("dialog :is(.contact, .badge)")).join(" ") == expected)
+}
+
+test "the studio sees which of the client's people are invited or disabled, and clients don't" {
+  play(() => {
+    (sam, cleo, id) = sam_and_cleo()
+    _ = invite(sam, id, "ivy")
+    expect cleo.send(Server.contacts.accounts(id)) fails e and e.kind is :forbidden
+    tab = sam.open_tab("/projects/{id}")
+    for label in ["Manage", "Client's people"] { tab.click(label) }
+    expect comes_to_list(tab, "cleo ivy Invited")
+
+    for name in ["cleo", "ivy"] { sam.send(Server.people.set_disabled(id_of(sam, name), true)) }
+    expect comes_to_list(tab, "cleo Disabled ivy Invited Disabled")
+
+    sam.send(Server.people.set_disabled(id_of(sam, "ivy"), false))
+    accept(invite(sam, id, "ivy"))
+    expect comes_to_list(tab, "cleo Disabled ivy")
   })
 }
 

@@ -6,6 +6,8 @@ import ../../src/overviews { Overview }
 import ./layout { Field }
 
 pub view ContactsDialog(project: Overview, on.close) {
+  live accounts = Server.contacts.accounts(project.id)
+
   <dialog.Dialog aria-label="The client's people" on.close={on.close()}>
     <form
       on.submit={
@@ -20,6 +22,10 @@ pub view ContactsDialog(project: Overview, on.close) {
             <li>
               <Avatar name={contact.name}/>
               <div class="contact">{contact.name}</div>
+              if @accounts?.first_where(it => it.id == contact.id) is some(account) {
+                if account.is_invited { <span class="badge">"Invited"</span> }
+                if account.is_disabled { <span class="badge danger">"Disabled"</span> }
+              }
               <button
                 type="button"
                 class="ghost small"
