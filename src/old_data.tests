@@ -6,10 +6,11 @@
 // - Unshared, with nobody.
 import server/scenarios { TestClient, day, move_clock }
 import ./account { signed_in }
-import ./contacts
+import ./contacts { added }
 import ./main { play }
 import ./overviews
 import ./people { id_of }
+import ./projects { shared_too_long }
 import ./requests { act, thread }
 
 const saved_files = embed "old_data/"
@@ -50,5 +51,46 @@ test "days that were charged to an invitee stay, and nobody is taken off until w
     sam.send(removing)
     move_clock(day * 2)
     expect sam.send(Server.overviews.one(id)).timeline.client_days == 2
+  })
+}
+
+type Turnover = nobody | added | removed | made_staff | invited_as_staff | withdrawn
+
+test "an older project that has a client can't be deleted, whoever then comes or goes"
+    with scenarios {
+  play_on_old_data(sam => {
+    turnover = Turnover.all[each(0..Turnover.all.size)]
+    id = project_id(
+      sam,
+      if turnover is :invited_as_staff | :withdrawn { "Offered" } else { "Shared" },
+    )
+    (admin, cleo_id) = (signed_in("admin"), id_of(sam, "cleo"))
+    match turnover {
+      :nobody => {}
+      :added => sam.send(Server.contacts.add(id, "otto", "otto@example.com"))
+      :removed => sam.send(Server.contacts.remove(id, cleo_id))
+      :made_staff => {
+        _ = added(sam, project_id(sam, "Brand refresh"), "otto")
+        admin.send(Server.people.set_role(cleo_id, :staff))
+      }
+      :invited_as_staff => admin.send(Server.people.invite("una", "una@example.com", :staff))
+      :withdrawn => sam.send(Server.people.withdraw(id_of(sam, "una")))
+    }
+
+    expect sam.send(Server.projects.delete(id)) fails e and e.message.contains(shared_too_long)
+  })
+}
+
+test "an older project that has no client gets its 24 hours when one is added" with scenarios {
+  play_on_old_data(sam => {
+    id = project_id(sam, "Unshared")
+    move_clock(day * 2)
+    sam.send(Server.contacts.add(id, "cleo", "cleo@example.com"))
+    if each(true, false) {
+      sam.send(Server.projects.delete(id))
+    } else {
+      move_clock(day)
+      expect sam.send(Server.projects.delete(id)) fails e and e.message.contains(shared_too_long)
+    }
   })
 }

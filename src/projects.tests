@@ -3,6 +3,7 @@ import ./account { joined, signed_in }
 import ./contacts { sam_and_cleo }
 import ./main { play }
 import ./overviews
+import ./people { invited }
 import ./promise { march }
 import ./requests { act, ask, reply }
 
@@ -87,6 +88,37 @@ test "a project can be deleted only until it has a request" with scenarios {
       sam.send(Server.projects.delete(id))
       expect cleo.send(Server.overviews.under_way()).is_empty()
     }
+  })
+}
+
+pub const shared_too_long = "24 hours"
+
+test "a project can't be deleted from 24 hours after its first client was added" with scenarios {
+  play(() => {
+    ((sam, _), (_, cleo_id)) = (invited("sam", :staff), invited("cleo"))
+    [first, second, third] =
+      List.filled_by(3, _ => sam.send(Server.projects.create(two_weeks()))) else never
+    for id in [first, second] {
+      sam.send(Server.contacts.add(id, "cleo", "cleo@example.com"))
+    }
+
+    move_clock(day - 1m)
+    sam.send(Server.projects.delete(first))
+
+    move_clock(1m)
+    deleting = Server.projects.delete(second)
+    expect sam.send(deleting) fails e and e.message.contains(shared_too_long)
+    sam.send(Server.contacts.remove(second, cleo_id))
+    expect sam.send(deleting) fails e and e.message.contains(shared_too_long)
+    sam.send(Server.contacts.add(second, "ivy", "ivy@example.com"))
+    expect sam.send(deleting) fails e and e.message.contains(shared_too_long)
+    kill()
+    start([])
+    expect sam.send(deleting) fails e and e.message.contains(shared_too_long)
+
+    move_clock(day * 14)
+    sam.send(Server.projects.delete(third))
+    expect sam.send(Server.overviews.under_way()).map(it => it.id) == [second]
   })
 }
 

@@ -1,6 +1,6 @@
 // The studio looks after a project through the page.
 import test_tabs { BrowserTab, css }
-import server/scenarios { becomes_true }
+import server/scenarios { becomes_true, day, move_clock }
 import ./account { signed_in }
 import ./contacts { sam_and_cleo }
 import ./invitees { accept, invite }
@@ -64,6 +64,24 @@ test "the studio renames a project, and deletes it" {
 
     for label in ["Manage", "Delete", "Delete it"] { tab.click(label) }
     expect tab.address() == "/" and tab.has_text(css(".empty"), "No project is under way.")
+  })
+}
+
+test "Delete is offered only while the project can be deleted" {
+  play(() => {
+    (sam, _, id) = sam_and_cleo()
+    move_clock(day - 5m)
+    tab = sam.open_tab("/projects/{id}")
+    tab.click("Manage")
+    expect tab.is_visible("Delete")
+
+    match each(0..3) {
+      0 => move_clock(5m)
+      1 => ask(sam, id, "Logo")
+      else => sam.send(Server.projects.deliver(id))
+    }
+
+    expect becomes_true(10s, () => not tab.is_visible("Delete")) and tab.is_visible("Rename")
   })
 }
 
