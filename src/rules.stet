@@ -28,6 +28,7 @@ pub fn may_set_names(before: State, after: State, tx: Tx) -> Bool {
 pub fn may_set_up(before: State, after: State, tx: Tx) -> Bool {
   is_unchanged = after.projects.all_changes(before.projects, (_, _, _) => false)
     and after.contacts.all_changes(before.contacts, (_, _, _) => false)
+    and after.shared_at.all_changes(before.shared_at, (_, _, _) => false)
     and after.days_off.all_changes(before.days_off, (_, _, _) => false)
   is_by_studio(tx) or is_unchanged
 }
@@ -57,6 +58,24 @@ pub fn projects_stay(before: State, after: State) -> Bool {
   after.projects.all_changes(before.projects, (id, _, now) => {
     now is not none or after.requests.count_under(id) == 0
   })
+}
+
+pub fn shared_projects_stay(before: State, after: State, tx: Tx) -> Bool {
+  after.projects.all_changes(before.projects, (id, _, now) => {
+    shared_at = before.first_shared(id) else return true
+    now is not none or tx.now < shared_at + 24h
+  })
+}
+
+pub fn first_clients_are_dated(before: State, after: State, tx: Tx) -> Bool {
+  after.contacts.all_changes(before.contacts, (key, _, _) => is_dated(before, after, tx, key.0))
+    and after.shared_at.all_changes(before.shared_at, (id, _, _) => is_dated(before, after, tx, id))
+}
+
+fn is_dated(before: State, after: State, tx: Tx, project_id: Str) -> Bool {
+  if not after.projects.has(project_id) { return true }
+  (was, now) = (before.first_shared(project_id), after.first_shared(project_id))
+  if was is none and after.contacts.count_under(project_id) > 0 { now == tx.now } else { now == was }
 }
 
 pub fn contacts_have_projects(before: State, after: State) -> Bool {

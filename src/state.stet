@@ -39,6 +39,9 @@ pub type State {
 
   // By project id and user id.
   pub contacts: store.Table<(Text, Text), Contact, store.InMemory, ContactIndexes> = store.Table(),
+
+  // By project id. Read it with `first_shared`.
+  pub shared_at: store.Table<Text, Moment> = store.Table(),
 }
 
 pub State is store.Tables
@@ -55,6 +58,13 @@ pub fn State.contacts_on(self, project_id: Str) -> List<Text> {
   claim result.strictly_sorted((a, b) => a < b)
 
   @contacts.keys_in(:under(project_id)).map(key => key.1)
+}
+
+// When the project's first client was added, or none if it has never had one. An older release
+// didn't save that, so a client whom it added counts as having come long ago.
+pub fn State.first_shared(self, project_id: Str) -> Moment? {
+  if @shared_at.get(project_id) is some(at) { return at }
+  if @contacts.count_under(project_id) > 0 { Moment.epoch() } else { none }
 }
 
 pub fn State.request_numbers(self, project_id: Str) -> List<Int> {
@@ -127,7 +137,7 @@ pub State is saved_state.Stored {
   // that no mutation can break one that has a `proved require`.
   fn rules(before: State, after: State, edit tx: saved_state.Tx) {
     // A new table won't compile until it's listed here, as a reminder to give it a rule.
-    State { names: _, projects: _, days_off: _, requests: _, contacts: _ } = after
+    State { names: _, projects: _, days_off: _, requests: _, contacts: _, shared_at: _ } = after
 
     kept_names = tx.keeps_rule(
       "only staff can set someone else's name",
@@ -217,6 +227,18 @@ pub State is saved_state.Stored {
       rules.someone_can_stop_the_clock(before, after, tx),
     )
     proved require kept_stoppable
+
+    kept_sharing = tx.keeps_rule(
+      "a project's first client is dated for good",
+      rules.first_clients_are_dated(before, after, tx),
+    )
+    proved require kept_sharing
+
+    kept_shared = tx.keeps_rule(
+      "a project isn't deleted from 24 hours after its first client was added",
+      rules.shared_projects_stay(before, after, tx),
+    )
+    proved require kept_shared
 
     // No proof was found for this one, which depends on what server/members does to a role.
     tx.guard_rule(

@@ -78,6 +78,8 @@ test "only the studio sets up projects" {
     == "only the studio sets up projects"
   expect broken_by("mal", db => db.contacts.put(("logo", "mal"), Contact {}))
     == "only the studio sets up projects"
+  expect broken_by("cleo", db => db.shared_at.put("logo", now))
+    == "only the studio sets up projects"
   expect broken_by("cleo", db => db.days_off.put(time.date(now), "Nap"))
     == "only the studio sets up projects"
 }
@@ -203,6 +205,61 @@ test "a project that has requests isn't deleted" {
     == "a project that has requests isn't deleted"
 }
 
+// The rule that Sam breaks by this edit, on a project that has no requests. Cleo is on it if
+// `has_client`, and `shared_at` is its saved row.
+fn broken_in_sharing(
+  has_client: Bool,
+  shared_at: Moment?,
+  make_edit: fn(edit State, Text),
+) -> Text? {
+  var before = State {}, tx = saved_state.fake_tx("sam", now, Role.staff.rank())
+  cleo = add_account(edit tx, "cleo")
+  put_project(edit before, logo())
+  if has_client { before.contacts.put(("logo", cleo), Contact {}) }
+  if shared_at is some(at) { before.shared_at.put("logo", at) }
+  var after = copy before
+  make_edit(edit after, cleo)
+  rule_broken(before, after, edit tx)
+}
+
+test "a project isn't deleted from 24 hours after its first client was added" {
+  (has_client, shared_at, stays) = each<(Bool, Moment?, Bool)>(
+    (false, none, false),
+    (true, now - 24h + 1ms, false),
+    (true, now - 24h, true),
+    (false, now - 24h, true),
+    (true, none, true),
+  )
+  broken = broken_in_sharing(has_client, shared_at, (db, cleo) => {
+    db.contacts.remove(("logo", cleo))
+    db.shared_at.remove("logo")
+    db.projects.remove("logo")
+  })
+
+  rule = "a project isn't deleted from 24 hours after its first client was added"
+  expect if stays { broken == rule } else { broken is none }
+}
+
+test "a project's first client is dated for good" {
+  rule = "a project's first client is dated for good"
+  for at in [now, now + 1ms] {
+    broken = broken_in_sharing(false, none, (db, cleo) => {
+      db.contacts.put(("logo", cleo), Contact {})
+      db.shared_at.put("logo", at)
+    })
+
+    expect if at == now { broken is none } else { broken == rule }
+  }
+
+  expect broken_in_sharing(false, now - 1h, (db, _) => db.shared_at.remove("logo")) == rule
+  for saved in [some(now - 1h), none] {
+    expect broken_in_sharing(true, saved, (db, _) => db.shared_at.put("logo", now)) == rule
+  }
+
+  // An older project's only client is all that says that it has had one.
+  expect broken_in_sharing(true, none, (db, cleo) => db.contacts.remove(("logo", cleo))) == rule
+}
+
 test "nothing is added after delivery" {
   expect broken_by(
     "sam",
@@ -311,6 +368,7 @@ test "only clients are on a project" {
   put_project(edit after, logo())
   without_otto = copy after
   after.contacts.put(("logo", otto), Contact {})
+  after.shared_at.put("logo", now)
   expect rule_broken(without_otto, after, edit tx) is none
 
   members.set_role(edit tx, otto, Role.staff.rank(), members.allowed_by_app(), database)
