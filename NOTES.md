@@ -4,7 +4,6 @@
 The brief leaves these open. Each says what the app does today.
 
 - **Should a clock that an older release left running on an invitee be stopped?** It isn't, since saved steps stay as they are. It runs until the studio resumes work or withdraws the request, or someone accepts and answers. Meanwhile nobody can be taken off that project unless a client who can sign in is left. The alternative is to add the step that resumes work when the server starts.
-- **Can an overdue project be deleted?** One that has no requests can be deleted, even when it's overdue, and started again with more days. The alternative is to refuse that once a client has been on it.
 - **Whose name does a history show?** Each person's current one. Anyone can change theirs, even to someone else's. The alternative is to save the name with each step.
 
 ## Rules that always hold
@@ -26,6 +25,7 @@ The brief leaves these open. Each says what the app does today.
 - Only an answer can be accepted or reopened, and reopening takes a reason. An accepted or withdrawn request is closed for good.
 - The promise never changes: not its start, its number of days, its time zone or its days off. It can't be renegotiated, so more work is a new project.
 - A project that has requests is never deleted, and always has someone from the client on it.
+- A project whose first client was added 24 hours ago or more is never deleted, even if they had only been invited, or have since been taken off. One that an older release saved with a client on it counts as past that time.
 - Delivery comes after every request has closed. It's final, and stops both clocks.
 
 ### The clock
@@ -50,7 +50,7 @@ The brief leaves these open. Each says what the app does today.
 - Disabling a client is never refused. If that leaves nobody on a project who can sign in, each request that's running their clock gets a step that resumes work and says why. Enabling a client restarts no clock, and accepting an invitation starts none.
 - A request that isn't blocking can be posted or reopened while the project has an enabled client, even one who has only been invited.
 - The server's clock is trusted. While it's behind a project's latest step, the studio's steps and delivery are refused, and disabling a client adds no step, so their clock runs until the studio resumes work. An answer is refused only while the clock is behind its own request, and the client can be charged meanwhile.
-- A project can be deleted only while it has no requests and hasn't been delivered.
+- A project can be deleted only while it has no requests, hasn't been delivered, and didn't get its first client 24 hours ago or more. Delete is offered only then.
 - A request or an answer can have up to five files of 10 MB each, and there's no quota. An answer needs words or a file.
 - The client's people are mailed when a request is posted or reopened, or work stops for it. One who is added or enabled later is mailed each request that's waiting for them. An answer is mailed to the staff who have taken a step in that request, or to all of the staff if none of those is left.
 - "Client's people" marks who is "Invited" and who is "Disabled". Only the studio is sent that.

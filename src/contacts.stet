@@ -6,16 +6,21 @@ import server/password_reset
 import ./access
 import ./account_mail
 import ./roles
-import ./state { Contact, can_sign_in, database, Name, State }
+import ./state { can_sign_in, database, Name, State }
 import ./turn_mail
 
 pub data Account { id: Text, is_invited: Bool, is_disabled: Bool }
 
 // Which of a project's people can't sign in. It isn't in the overview, since clients get that too.
 export query accounts(_: Staff, project_id: Text) -> List<Account> {
-  database.state().contacts_on(project_id)
+  database.state()
+    .contacts_on(project_id)
     .filter_map(id => database.members().get(id))
-    .map(member => Account { id: member.id, is_invited: member.invited, is_disabled: member.disabled })
+    .map(member => Account {
+      id: member.id,
+      is_invited: member.invited,
+      is_disabled: member.disabled,
+    })
 }
 
 // Adds someone by their address, and invites them if they can't sign in yet.
@@ -40,7 +45,7 @@ NewContact is backend.Change {
     }
 
     if db.contacts.has((@project_id, user_id)) { return }
-    db.contacts.put((@project_id, user_id), Contact {})
+    db.add_contact(@project_id, user_id, tx.now)
     turn_mail.catch_up(db, edit tx, viewer, user_id)
   }
 }
@@ -59,13 +64,14 @@ fn check_is_active_client(member: members.Member) {
 }
 
 export mutation remove(staff: Staff, edit db: State, edit tx: Tx, project_id: Text, user_id: Text) {
-  db.contacts.remove((project_id, user_id))
+  db.remove_contact(project_id, user_id)
   check_client_remains(staff, db, tx.members, project_id, user_id)
 }
 
 // For someone who is no longer a client.
 pub fn take_off_every_project(staff: Staff, edit db: State, accounts: Members, user_id: Str) {
-  claim identical(db, State { ..old db, contacts: db.contacts })
+  claim identical(db, State { ..old db, contacts: db.contacts, shared_at: db.shared_at })
+  claim every id: Text { db.first_shared(id) == (old db).first_shared(id) }
   claim every key: (Text, Text) {
     if db.contacts.has(key) { (old db).contacts.has(key) }
   }
@@ -83,13 +89,14 @@ pub fn take_off_every_project(staff: Staff, edit db: State, accounts: Members, u
 
   project_ids = db.projects_of(user_id)
   for done, project_id in project_ids {
+    invariant every id: Text { db.first_shared(id) == (old db).first_shared(id) }
     invariant every i in 0..done { not db.contacts.has((project_ids[i], user_id)) }
     invariant every key: (Text, Text) {
       db.contacts.row(key) == (old db).contacts.row(key)
         or (project_ids.has(key.0) and key.1 == user_id and not db.contacts.has(key))
     }
 
-    db.contacts.remove((project_id, user_id))
+    db.remove_contact(project_id, user_id)
   }
 
   for done, project_id in project_ids {

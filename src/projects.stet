@@ -3,7 +3,7 @@ import calls { Edit }
 import text_search
 import time { Date }
 import tzdata
-import server/backend { Staff, Tx, User }
+import server/backend { Now, Staff, Tx, User }
 import server/private_rows { Private }
 import ./access
 import ./promise { DayCount, Promise }
@@ -60,14 +60,29 @@ export mutation deliver(staff: Staff, edit db: State, edit tx: Tx, id: Text) {
 }
 
 // For a project that was started by mistake, since its promise can't be edited.
-export mutation delete(staff: Staff, edit db: State, id: Text) {
+export mutation delete(staff: Staff, edit db: State, edit tx: Tx, id: Text) {
+  check_may_delete(staff, db, id, tx.now)
+  _ = db.contacts.remove_range(:under(id))
+  db.shared_at.remove(id)
+  db.projects.remove(id)
+}
+
+export query may_delete(staff: Staff, db: State, now: Now, id: Text) -> Bool {
+  check_may_delete(staff, db, id, now) catch _ { return false }
+  true
+}
+
+fn check_may_delete(staff: Staff, db: State, id: Str, now: Moment) {
   check_under_way(access.project(db, access.viewer(db, User.of_staff(staff), id)))
   if db.requests.count_under(id) > 0 {
     fail calls.invalid("This project has requests, so it stays on the record.")
   }
 
-  _ = db.contacts.remove_range(:under(id))
-  db.projects.remove(id)
+  if db.first_shared(id) is some(at) and now >= at + 24h {
+    fail calls.invalid(
+      "This project was shared with the client 24 hours ago or more, so it stays on the record."
+    )
+  }
 }
 
 pub fn check_under_way(project: Project) {

@@ -75,7 +75,11 @@ pub fn first_clients_are_dated(before: State, after: State, tx: Tx) -> Bool {
 fn is_dated(before: State, after: State, tx: Tx, project_id: Str) -> Bool {
   if not after.projects.has(project_id) { return true }
   (was, now) = (before.first_shared(project_id), after.first_shared(project_id))
-  if was is none and after.contacts.count_under(project_id) > 0 { now == tx.now } else { now == was }
+  if was is none and after.contacts.count_under(project_id) > 0 {
+    now == tx.now
+  } else {
+    now == was
+  }
 }
 
 pub fn contacts_have_projects(before: State, after: State) -> Bool {

@@ -67,6 +67,17 @@ pub fn State.first_shared(self, project_id: Str) -> Moment? {
   if @contacts.count_under(project_id) > 0 { Moment.epoch() } else { none }
 }
 
+pub fn State.add_contact(edit self, project_id: Str, user_id: Str, now: Moment) {
+  @shared_at.put(project_id, @first_shared(project_id) else now)
+  @contacts.put((project_id, user_id), Contact {})
+}
+
+pub fn State.remove_contact(edit self, project_id: Str, user_id: Str) {
+  // An older project may have only this person to show that it was ever shared.
+  if @first_shared(project_id) is some(at) { @shared_at.put(project_id, at) }
+  @contacts.remove((project_id, user_id))
+}
+
 pub fn State.request_numbers(self, project_id: Str) -> List<Int> {
   claim every number: Int { result.has(number) == @requests.has((project_id, number)) }
   claim result.strictly_sorted((a, b) => a < b)

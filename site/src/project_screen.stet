@@ -32,9 +32,7 @@ view ProjectScreen(id: Text) at "/projects/{id}" in Shell {
         <Icon name={icons.receipt_text}/>
         <span class.wide-only={@reader == :studio}>"Statement"</span>
       </a>
-      if @reader == :studio {
-        <StudioTools project={@project} has_requests={not @requests.is_empty()}/>
-      }
+      if @reader == :studio { <StudioTools project={@project}/> }
     </div>
   </header>
   <div>

@@ -12,7 +12,8 @@ import ./request_forms { NewRequestDialog }
 
 type Tool = request | contacts | rename
 
-pub view StudioTools(project: Overview, has_requests: Bool) {
+pub view StudioTools(project: Overview) {
+  live may_delete = Server.projects.may_delete(project.id)
   var tool: Tool? = none
 
   fn deliver() {
@@ -43,7 +44,7 @@ pub view StudioTools(project: Overview, has_requests: Bool) {
     <MenuItem on.click={@tool = :rename}>"Rename"</MenuItem>
     if not project.is_delivered {
       <MenuItem on.click={await deliver()}>"Mark as delivered"</MenuItem>
-      if not has_requests { <MenuItem on.click={await delete()}>"Delete"</MenuItem> }
+      if @may_delete == true { <MenuItem on.click={await delete()}>"Delete"</MenuItem> }
     }
   </Menu>
   if not project.is_delivered {
