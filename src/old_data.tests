@@ -11,7 +11,8 @@ import ./main { play }
 import ./overviews
 import ./people { id_of }
 import ./projects { shared_too_long }
-import ./requests { act, thread }
+import ./requests { act, reply, thread }
+import ./threads { authors, rename }
 
 const saved_files = embed "old_data/"
 
@@ -92,5 +93,15 @@ test "an older project that has no client gets its 24 hours when one is added" w
       move_clock(day)
       expect sam.send(Server.projects.delete(id)) fails e and e.message.contains(shared_too_long)
     }
+  })
+}
+
+test "older steps show their authors' current names, and later ones keep theirs" with scenarios {
+  play_on_old_data(sam => {
+    (cleo, id) = (signed_in("cleo"), project_id(sam, "Brand refresh"))
+    reply(cleo, id, 1)
+    rename(cleo, "Cleo Marsh")
+    rename(sam, "Sam Holt")
+    expect authors(sam, id) == ["Sam Holt", "Cleo Marsh", "cleo"]
   })
 }
