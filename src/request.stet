@@ -17,6 +17,7 @@ pub data Move {
   action: Action,
   standing: Standing,
   author_id: Text,
+  author_name: Text? = none,  // As it was then. An older release didn't save it.
   at: Moment,
   message: Message,
   files: List<SavedFile> = [],
@@ -122,7 +123,7 @@ spec fn Request.is_latest_step(self, index: Int, minute: Int) -> Bool {
     and (index == @later.size or minute < minute_of(@step(index + 1).at))
 }
 
-spec fn Request.step(self, index: Int) -> Move {
+pub spec fn Request.step(self, index: Int) -> Move {
   if 1 <= index <= @later.size { @later[index - 1] } else { @posted }
 }
 

@@ -1,12 +1,27 @@
 // Posts a request, and then takes each of the `steps` that's allowed.
 pub fn played(posted_at: Moment, is_blocking: Bool, steps: [(Action, Moment)]) -> Request {
   standing = Standing { stage: :asked, is_blocking }
-  posted = Move { action: :post, standing, author_id: "sam", at: posted_at, message: "" }
+  posted = Move {
+    action: :post,
+    standing,
+    author_id: "sam",
+    author_name: "Sam",
+    at: posted_at,
+    message: "",
+  }
+
   var request = Request { title: "Logo files", posted }
   for (action, at) in steps {
     next = request.standing().after(action) else continue
-    author_id = if action == :answer { "cleo" } else { "sam" }
-    request.later.push(Move { action, standing: next, author_id, at, message: "Some words" })
+    (author_id, name) = if action == :answer { ("cleo", "Cleo") } else { ("sam", "Sam") }
+    request.later.push(Move {
+      action,
+      standing: next,
+      author_id,
+      author_name: name,
+      at,
+      message: "Some words",
+    })
   }
 
   request

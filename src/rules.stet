@@ -173,7 +173,9 @@ pub fn turns_are_bounded(before: State, after: State) -> Bool {
 pub fn steps_are_stamped(before: State, after: State, tx: Tx) -> Bool {
   after.requests.all_changes(before.requests, (key, _, now) => {
     step = opened(now, key.0)?.latest() else return false
-    step.at == tx.now and step.author_id == tx.user_id
+    step.at == tx.now
+      and step.author_id == tx.user_id
+      and step.author_name == some(before.names.get(tx.user_id) else "")
   })
 }
 

@@ -16,6 +16,14 @@ fn put_project(edit db: State, project: Project) {
   db.projects.put("logo", Private("logo", project))
 }
 
+// `played` gives its steps these names.
+fn with_names() -> State {
+  var db = State {}
+  db.names.put("sam", "Sam")
+  db.names.put("cleo", "Cleo")
+  db
+}
+
 fn answered() -> Request { played(now - 48h, true, [(:answer, now - 24h)]) }
 
 // The answered request, with one more step that's taken now.
@@ -56,7 +64,7 @@ fn broken_by(
   make_edit: fn(edit State),
 ) -> Text? {
   role = if user_id == "sam" { Role.staff } else { Role.client }
-  var before = State {}, tx = saved_state.fake_tx(user_id, now, role.rank())
+  var before = with_names(), tx = saved_state.fake_tx(user_id, now, role.rank())
   put_project(edit before, project)
   put_request(edit before, 1, request)
   before.contacts.put(("logo", "cleo"), Contact {})
@@ -67,8 +75,8 @@ fn broken_by(
 }
 
 test "only staff can set someone else's name" {
-  expect broken_by(each("cleo", "sam"), db => db.names.put("cleo", "Cleo")) is none
-  expect broken_by("mal", db => db.names.put("cleo", "Cleo")) is not none
+  expect broken_by(each("cleo", "sam"), db => db.names.put("cleo", "Cleo Marsh")) is none
+  expect broken_by("mal", db => db.names.put("cleo", "Cleo Marsh")) is not none
 }
 
 test "only the studio sets up projects" {
@@ -99,9 +107,10 @@ test "the promise never changes" {
 test "what's been said stays said" {
   var reworded = answered_then(:accept)
   expect broken_by("sam", db => put_request(edit db, 1, reworded)) is none
-  match each(0..3) {
+  match each(0..4) {
     0 => reworded.title = "Something else"
     1 => reworded.posted.at = now - 96h
+    2 => reworded.later[0].author_name = "Sam"
     else => reworded.later[0].at = now
   }
 
@@ -137,7 +146,13 @@ test "no step is backdated, or in another's name" {
   expect broken_by("sam", db => put_request(edit db, 2, played(now - 1s, true, []))) == rule
 
   var forged = answered_then(:accept)
-  if each(true, false) { forged.later[1].at = now - 1h } else { forged.later[1].author_id = "sue" }
+  match each(0..4) {
+    0 => forged.later[1].at = now - 1h
+    1 => forged.later[1].author_id = "sue"
+    2 => forged.later[1].author_name = "Sue"
+    else => forged.later[1].author_name = none
+  }
+
   expect broken_by("sam", db => put_request(edit db, 1, forged)) == rule
 }
 
@@ -173,12 +188,14 @@ test "only the client answers, and only the studio decides" {
   expect broken_by("cleo", db => {
     var accepted = answered_then(:accept)
     accepted.later[1].author_id = "cleo"
+    accepted.later[1].author_name = "Cleo"
     put_request(edit db, 1, accepted)
   }) == rule
 
-  impostor = each("sam", "mal")
+  (impostor, name) = each(("sam", "Sam"), ("mal", ""))
   var by_impostor = answered_then(:answer)
   by_impostor.later[1].author_id = impostor
+  by_impostor.later[1].author_name = name
   expect broken_by(impostor, db => put_request(edit db, 1, by_impostor)) == rule
 }
 
@@ -212,7 +229,7 @@ fn broken_in_sharing(
   shared_at: Moment?,
   make_edit: fn(edit State, Text),
 ) -> Text? {
-  var before = State {}, tx = saved_state.fake_tx("sam", now, Role.staff.rank())
+  var before = with_names(), tx = saved_state.fake_tx("sam", now, Role.staff.rank())
   cleo = add_account(edit tx, "cleo")
   put_project(edit before, logo())
   if has_client { before.contacts.put(("logo", cleo), Contact {}) }
@@ -275,7 +292,7 @@ type Account = active | disabled | staff | removed
 // The rule that Sam breaks by taking Cleo off the project, or else by taking `action`, when the
 // only other person on it has such an account.
 fn broken_with_only(account: Account, request: Request, action: Action? = none) -> Text? {
-  var before = State {}, tx = saved_state.fake_tx("sam", now, Role.staff.rank())
+  var before = with_names(), tx = saved_state.fake_tx("sam", now, Role.staff.rank())
   (otto, permission) = (add_account(edit tx, "otto"), members.allowed_by_app())
   match account {
     :active => {}
@@ -324,7 +341,7 @@ test "the client's turn isn't left to nobody" {
 // The rule that Sam breaks by turning `request` into `next`, or else by taking Cleo off, on a
 // project whose clients are Cleo and Otto. Those in `accepted` have accepted their invitations.
 fn broken_with_invitees(accepted: [Str], request: Request, next: Request? = none) -> Text? {
-  var before = State {}, tx = saved_state.fake_tx("sam", now, Role.staff.rank())
+  var before = with_names(), tx = saved_state.fake_tx("sam", now, Role.staff.rank())
   cleo = add_account(edit tx, "cleo", has_accepted: accepted.has("cleo"))
   otto = add_account(edit tx, "otto", has_accepted: accepted.has("otto"))
   put_project(edit before, logo())

@@ -27,6 +27,13 @@ pub fn revision(viewer: Viewer, number: Int, request: Request) -> Revision {
 }
 
 export query list(user: User, db: State, project_id: Text) -> List<Thread> {
+  claim if succeeds {
+    every thread in result {
+      access.saved_request(db, project_id, thread.revision.number) is some(request)
+        and has_saved_names(thread, request)
+    }
+  }
+
   viewer = access.viewer(db, user, project_id)
   threads_of(viewer, access.requests(db, viewer), db.names)
 }
@@ -45,4 +52,11 @@ fn threads_of(viewer: Viewer, requests: Map<Int, Request>, names: NameTable) -> 
       files: move.files.map(file => Attachment { name: file.name, is_picture: file.is_picture() }),
     }),
   })
+}
+
+// Each step that was saved with a name shows that name, whatever anyone is called now.
+spec fn has_saved_names(thread: Thread, request: Request) -> Bool {
+  thread.entries.size == request.later.size + 1 and every index in 0..thread.entries.size {
+    if request.step(index).author_name is some(name) { thread.entries[index].author == name }
+  }
 }

@@ -1,11 +1,13 @@
 // A step keeps the name that its author had on taking it.
 import calls { Edit }
 import server/scenarios { TestClient, kill, set_peer, start, wait }
-import ./account
+import ../share/turns { Action }
+import ./account { signed_in }
 import ./contacts { sam_and_cleo }
 import ./main { play }
 import ./overviews
-import ./requests { ask, reply, thread }
+import ./people { id_of }
+import ./requests { act, ask, reply, thread }
 import ./state { Name }
 import ./turn_mail { mail_to }
 
@@ -54,5 +56,57 @@ test "mail that goes out late has the name that the step's author had" {
     })
 
     expect mails.size == 1 and mails[0].starts_with("cleo has answered")
+  })
+}
+
+type Event = step | shut_out | restart
+
+test "whoever is renamed and whatever is done next, no step's name changes" (
+  events: [(Event, Bool); 8],
+) {
+  set_time_limit(5m)
+  play(() => {
+    var (sam, cleo, id) = sam_and_cleo()
+    var expected: List<Text> = ["sam"], sams_name: Text = "sam", cleos_name: Text = "cleo"
+    ask(sam, id, "Logo")
+    for index, (event, is_sams_move) in events {
+      if is_sams_move { sams_name = "Name {index}" } else { cleos_name = "Name {index}" }
+      rename(sam, sams_name)
+      rename(cleo, cleos_name)
+      standing = thread(sam, id, 1).standing
+      match event {
+        :step if is_sams_move => {
+          action: Action = match standing.held_up_by() {
+            some(:studio) => :reopen
+            some(:client) => :resume_work
+            none => :stop_work
+          }
+
+          act(sam, id, 1, action, message: "Why")
+          expected.push(sams_name)
+        }
+        :step => {
+          reply(cleo, id, 1)
+          expected.push(cleos_name)
+        }
+        :shut_out => {
+          sam.send(Server.people.set_disabled(id_of(sam, "cleo"), true))
+          if standing.held_up_by() == :client { expected.push(sams_name) }
+
+          // Enabling her mails her the latest step again, however old it is.
+          mails =
+            mail_to("cleo", () => sam.send(Server.people.set_disabled(id_of(sam, "cleo"), false)))
+          expect mails.size == if standing.stage == :asked { 1 } else { 0 }
+          expect mails.all(it => it.starts_with("{expected[expected.size - 1]} "))
+          cleo = signed_in("cleo")
+        }
+        :restart => {
+          kill()
+          start([])
+        }
+      }
+
+      expect authors(sam, id) == expected and authors(cleo, id) == expected
+    }
   })
 }
