@@ -4,7 +4,6 @@
 The brief leaves these open. Each says what the app does today.
 
 - **Should a clock that an older release left running on an invitee be stopped?** It isn't, since saved steps stay as they are. It runs until the studio resumes work or withdraws the request, or someone accepts and answers. Meanwhile nobody can be taken off that project unless a client who can sign in is left. The alternative is to add the step that resumes work when the server starts.
-- **Whose name does a history show?** Each person's current one. Anyone can change theirs, even to someone else's. The alternative is to save the name with each step.
 
 ## Rules that always hold
 ### Who may see and do what
@@ -20,7 +19,7 @@ The brief leaves these open. Each says what the app does today.
 ### The record
 - Nobody can backdate anything. A request, each step in it and a delivery carry the server's time.
 - A request's steps are in order of time. The studio's steps and a delivery are also never dated before any step that's already on the project.
-- Each step is saved under the account that took it.
+- Each step is saved under the account that took it, and with the name that its author had then. Nothing that anyone does later changes that name, in the history or in mail.
 - What's been said stays said: a request and its history are never edited or removed.
 - Only an answer can be accepted or reopened, and reopening takes a reason. An accepted or withdrawn request is closed for good.
 - The promise never changes: not its start, its number of days, its time zone or its days off. It can't be renegotiated, so more work is a new project.
@@ -54,6 +53,7 @@ The brief leaves these open. Each says what the app does today.
 - A request or an answer can have up to five files of 10 MB each, and there's no quota. An answer needs words or a file.
 - The client's people are mailed when a request is posted or reopened, or work stops for it. One who is added or enabled later is mailed each request that's waiting for them. An answer is mailed to the staff who have taken a step in that request, or to all of the staff if none of those is left.
 - "Client's people" marks who is "Invited" and who is "Disabled". Only the studio is sent that.
+- A step that an older release saved shows its author's current name. So does every list of people, and names needn't be unique.
 - Adding a client again before they've accepted sends a new invitation, and ends the old link.
 - Escape, or a click beside the New request dialog, asks before it discards anything. Files that haven't been sent are dropped on leaving the project's page.
 - Times are shown in the reader's time zone, and dates on the strip are the project's.

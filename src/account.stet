@@ -5,10 +5,16 @@ import ../share/joining { anyone_may_join }
 import ../share/turns { Side }
 import ./access
 import ./account_mail
+import ./request { Move }
 import ./roles { Role }
 import ./state { database, Name, NameTable, State }
 
 pub fn name_of(names: NameTable, user_id: Str) -> Text { names.get(user_id) else "" }
+
+// A step that an older release saved has no name of its own, so it shows the current one.
+pub fn author_of(names: NameTable, step: Move) -> Text {
+  step.author_name else name_of(names, step.author_id)
+}
 
 export query my_name(user: User, db: State) -> Name { saved_name(db, user) }
 

@@ -7,6 +7,7 @@ import server/private_rows { Private }
 import ../share/file_limits { max_file_bytes, max_files }
 import ../share/turns { Action, Stage, Standing }
 import ./access { Viewer }
+import ./account
 import ./projects
 import ./request { Message, Move, Request, Title, max_answers_in_turn }
 import ./state { State }
@@ -55,7 +56,16 @@ Posting is backend_uploads.Change {
     check_someone_can_answer(db, tx, @project_id, is_blocking)
 
     standing = Standing { stage: :asked, is_blocking }
-    posted = Move { action: :post, standing, author_id: tx.user_id, at: tx.now, message, files }
+    posted = Move {
+      action: :post,
+      standing,
+      author_id: tx.user_id,
+      author_name: account.name_of(db.names, tx.user_id),
+      at: tx.now,
+      message,
+      files,
+    }
+
     (number, request) = (db.requests.count_under(@project_id) + 1, Request { title, posted })
     turn_mail.queue(db, edit tx, @project_id, number, request)
     db.requests.insert((@project_id, number), Private(@project_id, request))
@@ -173,7 +183,16 @@ fn add_move(
     check_someone_can_answer(db, tx, viewer.project_id(), standing.is_blocking)
   }
 
-  request.later.push(Move { action, standing, author_id: tx.user_id, at: tx.now, message, files })
+  request.later.push(Move {
+    action,
+    standing,
+    author_id: tx.user_id,
+    author_name: account.name_of(db.names, tx.user_id),
+    at: tx.now,
+    message,
+    files,
+  })
+
   if request.unread_answers() > max_answers_in_turn {
     fail calls.invalid(
       "You can't add any more to this answer. The studio can reopen the request if it needs more."

@@ -4,9 +4,10 @@ import server/backend { Staff, Tx, User }
 import server/private_rows { Private }
 import ../share/turns { Standing }
 import ./access { saved_project, saved_request }
+import ./account
 import ./projects
 import ./request { Move, Request }
-import ./state { State }
+import ./state { NameTable, State }
 
 type Key = (Text, Int)  // A request's project id and number.
 
@@ -25,16 +26,17 @@ pub fn stop_clocks(staff: Staff, edit db: State, tx: Tx, user_id: Str) {
     invariant only_resumes(old db, db, tx, user_id)
     invariant every done, _ in stranded { _rest.has(done) or has_resumed(old db, db, tx, done) }
 
-    db.requests.put(key, Private(key.0, resumed(request, tx)))
+    db.requests.put(key, Private(key.0, resumed(request, tx, db.names)))
   }
 }
 
 // It's a step like any other, so that both sides can see what happened.
-fn resumed(request: Request, tx: Tx) -> Request {
+fn resumed(request: Request, tx: Tx, names: NameTable) -> Request {
   step = Move {
     action: :resume_work,
     standing: Standing { stage: :asked, is_blocking: false },
     author_id: tx.user_id,
+    author_name: account.name_of(names, tx.user_id),
     at: tx.now,
     message: "The client's clock was stopped, since none of them could sign in to answer.",
   }
@@ -103,8 +105,8 @@ spec fn are_saved(db: State, requests: Map<Key, Request>) -> Bool {
 spec fn has_resumed(before: State, after: State, tx: Tx, key: Key) -> Bool {
   saved_request(before, key.0, key.1) is some(was)
     and saved_request(after, key.0, key.1) is some(now)
-    and resumed(was, tx) returns _
-    and identical(now, resumed(was, tx))
+    and resumed(was, tx, before.names) returns _
+    and identical(now, resumed(was, tx, before.names))
     and not now.standing().is_blocking
 }
 

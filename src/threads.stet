@@ -46,7 +46,7 @@ fn threads_of(viewer: Viewer, requests: Map<Int, Request>, names: NameTable) -> 
     entries: request.moves().map(move => Entry {
       action: move.action,
       is_blocking: move.standing.is_blocking,
-      author: account.name_of(names, move.author_id),
+      author: account.author_of(names, move),
       at: move.at,
       message: move.message,
       files: move.files.map(file => Attachment { name: file.name, is_picture: file.is_picture() }),

@@ -107,7 +107,7 @@ fn compose(db: State, viewer: access.Viewer, notice: Notice, link: Href) -> (Tex
   step = request.moves()[notice.step]
   what = news(step.action, step.standing.is_blocking) else panic("only news is queued")
   paragraphs: List<Text> = [
-    "{account.name_of(db.names, step.author_id)} {what}.",
+    "{account.author_of(db.names, step)} {what}.",
     request.title,
     step.message,
     "{link}",
