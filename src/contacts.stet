@@ -71,7 +71,10 @@ export mutation remove(staff: Staff, edit db: State, edit tx: Tx, project_id: Te
 // For someone who is no longer a client.
 pub fn take_off_every_project(staff: Staff, edit db: State, accounts: Members, user_id: Str) {
   claim identical(db, State { ..old db, contacts: db.contacts, shared_at: db.shared_at })
-  claim every id: Text { db.first_shared(id) == (old db).first_shared(id) }
+  claim every id: Text {
+    keeps_first_client(old db, db, id, (old db).contacts.has((id, user_id)))
+  }
+
   claim every key: (Text, Text) {
     if db.contacts.has(key) { (old db).contacts.has(key) }
   }
@@ -89,11 +92,14 @@ pub fn take_off_every_project(staff: Staff, edit db: State, accounts: Members, u
 
   project_ids = db.projects_of(user_id)
   for done, project_id in project_ids {
-    invariant every id: Text { db.first_shared(id) == (old db).first_shared(id) }
+    invariant every id: Text {
+      keeps_first_client(old db, db, id, project_ids[..done].has(id))
+    }
+
     invariant every i in 0..done { not db.contacts.has((project_ids[i], user_id)) }
     invariant every key: (Text, Text) {
       db.contacts.row(key) == (old db).contacts.row(key)
-        or (project_ids.has(key.0) and key.1 == user_id and not db.contacts.has(key))
+        or (project_ids[..done].has(key.0) and key.1 == user_id and not db.contacts.has(key))
     }
 
     db.remove_contact(project_id, user_id)
@@ -137,4 +143,9 @@ spec fn client_remains(db: State, accounts: Members, project_id: Str, user_id: S
     and (access.has_no_open_request(db, project_id) or db.can_be_answered(accounts, project_id))
     and (access.no_request_needs(db, project_id, could_sign_in)
       or db.client_can_sign_in(accounts, project_id))
+}
+
+spec fn keeps_first_client(before: State, after: State, id: Str, has_lost_one: Bool) -> Bool {
+  saved = before.shared_at.row(id)
+  after.shared_at.row(id) == if has_lost_one { some(saved else Moment.epoch()) } else { saved }
 }

@@ -63,6 +63,10 @@ pub fn State.contacts_on(self, project_id: Str) -> List<Text> {
 // When the project's first client was added, or none if it has never had one. An older release
 // didn't save that, so a client whom it added counts as having come long ago.
 pub fn State.first_shared(self, project_id: Str) -> Moment? {
+  spec has_contacts = any id: Text { @contacts.has((project_id, id)) }
+  claim (result is none) == (not has_contacts and not @shared_at.has(project_id))
+  claim if result is some(at) { at == (@shared_at.row(project_id) else Moment.epoch()) }
+
   if @shared_at.get(project_id) is some(at) { return at }
   if @contacts.count_under(project_id) > 0 { Moment.epoch() } else { none }
 }
