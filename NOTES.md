@@ -56,4 +56,5 @@ The brief leaves these open. Each says what the app does today.
 - A step that an older release saved shows its author's current name. So does every list of people, and names needn't be unique.
 - Adding a client again before they've accepted sends a new invitation, and ends the old link.
 - Escape, or a click beside the New request dialog, asks before it discards anything. Files that haven't been sent are dropped on leaving the project's page.
+- Each row of the statement gives its day's year.
 - Times are shown in the reader's time zone, and dates on the strip are the project's.

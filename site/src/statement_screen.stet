@@ -11,7 +11,6 @@ import ./chess_clock { ChessClock }
 import ./delivery { DeliveryCard }
 import ./layout { Shell }
 import ./strip { CountingRule, causes_text, kind_label }
-import ./words { short_date }
 
 data HeldDay { date: Date, kind: DayKind, with_client: Text, with_studio: Text, effect: Text }
 
@@ -30,7 +29,7 @@ fn held_days(timeline: Timeline) -> List<HeldDay> {
 view StatementScreen(id: Text) at "/projects/{id}/statement" in Shell {
   live project = await Server.overviews.one(id)
   live columns = [
-    column("date", "Day", width: 130),
+    column("date", "Day", width: 170),
     column("kind", "Held up", width: 200),
     column("with_client", "With the client", sortable: false, cell_class: "wrap"),
     column("with_studio", "With the studio", sortable: false, cell_class: "wrap"),
@@ -64,7 +63,7 @@ view StatementScreen(id: Text) at "/projects/{id}/statement" in Shell {
   <data_table.Table table={@table} label="Days held up" empty="No day has been held up.">
     view cell(day, field) {
       match field {
-        "date" => "{short_date(day.date)}"
+        "date" => "{locale.date(day.date, :short_weekday)}, {locale.date(day.date)}"
         "kind" => <span>
           <span class="swatch kind-{day.kind.name}"></span>" {kind_label(day.kind)}"
         </span>
