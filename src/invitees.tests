@@ -133,6 +133,20 @@ test "people who can't sign in can still be taken off, while no clock runs on th
   })
 }
 
+test "adding a disabled invitee says that they're disabled, and sends no invitation" {
+  play(() => {
+    (sam, _, id) = sam_and_cleo()
+    _ = invite(sam, id, "ivy")
+    sam.send(Server.people.set_disabled(id_of(sam, "ivy"), true))
+    mails = mail_to("ivy", () => {
+      expect sam.send(Server.contacts.add(id, "ivy", "ivy@example.com")) fails e
+        and e.message == "Their account is disabled. Enable it under People first."
+    })
+
+    expect mails.is_empty()
+  })
+}
+
 test "if work stops just as the last client who can sign in leaves, their clock doesn't run" {
   play(() => {
     ((sam, _, id), admin) = (sam_and_cleo(), signed_in("admin"))
