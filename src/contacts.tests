@@ -68,6 +68,34 @@ test "neither the studio's staff nor a disabled account can stand for the client
   })
 }
 
+test "why someone can't be added doesn't depend on whether they've accepted" with scenarios {
+  play(() => {
+    ((sam, _, id), admin) = (sam_and_cleo(), signed_in("admin"))
+    at_studio = "They work at the studio, so they can't answer for the client."
+    (role, is_disabled, why) = each(
+      (Role.client, true, "Their account is disabled. Enable it under People first."),
+      (Role.staff, false, at_studio),
+      (Role.staff, true, at_studio),
+      (Role.admin, false, at_studio),
+    )
+    _ = invited("otto", role)
+    admin.send(Server.people.invite("ivy", "ivy@example.com", role))
+    for name in ["otto", "ivy"] {
+      admin.send(Server.people.set_disabled(id_of(admin, name), is_disabled))
+      for adder in [copy sam, copy admin] {
+        for email in [
+          "{name}@example.com",
+          "{name.upper_ascii()}@Example.com",
+          " {name}@example.com ",
+        ] {
+          expect adder.send(Server.contacts.add(id, "Someone", email)) fails e
+            and (e.message, e.field) == (why, "email")
+        }
+      }
+    }
+  })
+}
+
 test "a project's only client can't be made staff until someone else can answer" with scenarios {
   play(() => {
     ((sam, _, id), admin) = (sam_and_cleo(), signed_in("admin"))
