@@ -34,12 +34,12 @@ data NewContact { project_id: Text, name: Name, email: Text }
 NewContact is backend.Change {
   fn save(self, staff: Staff, edit db: State, edit tx: Tx) {
     viewer = access.viewer(db, User.of_staff(staff), @project_id)
-    user_id = if tx.members.by_name(@email) is some(member) and not member.invited {
-      check_is_active_client(member)
+    known = tx.members.by_name(@email)
+    if known is some(member) { check_is_active_client(member) }
+    user_id = if known is some(member) and not member.invited {
       member.id
     } else {
       invitee = password_reset.invite(edit tx, @email, members.as_staff(staff), database)
-      check_is_active_client(invitee)
       db.names.put(invitee.id, @name)
       invitee.id
     }
