@@ -21,11 +21,15 @@ pub view ContactsDialog(project: Overview, on.close) {
           for contact in project.contacts {
             <li>
               <Avatar name={contact.name}/>
-              <div class="contact">{contact.name}</div>
-              if @accounts?.first_where(it => it.id == contact.id) is some(account) {
-                if account.is_invited { <span class="badge">"Invited"</span> }
-                if account.is_disabled { <span class="badge danger">"Disabled"</span> }
-              }
+              <div>
+                <span class="row" style.flex-wrap="wrap">
+                  <span class="contact">{contact.name}</span>
+                  if @accounts?.first_where(it => it.id == contact.id) is some(account) {
+                    if account.is_invited { <span class="badge">"Invited"</span> }
+                    if account.is_disabled { <span class="badge danger">"Disabled"</span> }
+                  }
+                </span>
+              </div>
               <button
                 type="button"
                 class="ghost small"
