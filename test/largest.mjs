@@ -1,5 +1,5 @@
 #!/usr/bin/env node
-// Gives the built server the longest project, hundreds of requests, and the largest attachments.
+// Gives the built server the longest project, hundreds of requests and people, and the largest attachments.
 import assert from "node:assert/strict";
 import { spawn } from "node:child_process";
 import { setTimeout as sleep } from "node:timers/promises";
@@ -75,6 +75,21 @@ try {
 
   // The project began a year ago, but its requests didn't.
   assert.equal(overview.timeline.client_days, 0);
+
+  // With only invitees beside her, Cleo can't be taken off, and disabling her resumes all the work.
+  for (let count = 1; count <= 200; count++) {
+    await call("contacts/add", { project_id: id, name: "é".repeat(100), email: `guest${count}@example.com` });
+  }
+
+  const accounts = await call("contacts/accounts", { project_id: id });
+  assert.equal(accounts.filter(account => account.is_invited).length, 200);
+  const cleo = accounts.find(account => !account.is_invited);
+  await assert.rejects(call("contacts/remove", { project_id: id, user_id: cleo.id }), /who can sign in/);
+  console.time("disabling the last client");
+  await call("people/set_disabled", { id: cleo.id, is_disabled: true });
+  console.timeEnd("disabling the last client");
+  assert((await call("threads/list", { project_id: id })).every(thread => !thread.standing.is_blocking));
+  assert.equal(await call("projects/may_delete", { id }), false);
 } finally {
   server.kill();
 }
