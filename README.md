@@ -6,9 +6,10 @@ A day goes to a side that held things up for more than half of it. Each of the c
 
 ## Its limits
 - Hours aren't added up across days. A stop of just over four hours gains the studio a whole day, which can make a delivery that's a day late "On time", and one from 13:00 to 13:00 gains it nothing.
-- The server's clock is trusted. Whoever runs the server can set it back, and so backdate a request as far as its project's latest step. A step that was dated by a fast clock holds up the studio, and any answer to that request, until that time comes, and the client can be charged meanwhile.
+- The server's clock is trusted. Whoever runs the server can set it back, and so backdate a request as far as its project's latest step, or get back within the 24 hours for deleting a project. A step that was dated by a fast clock holds up the studio, and any answer to that request, until that time comes, and the client can be charged meanwhile.
 - A turn has at most 50 messages, but there's no file quota, so a client can send 2.5 GB in each.
 - A promise can't be renegotiated.
+- A clock that an older release started on an invitee runs until the studio resumes work, and the days that it has charged stay.
 
 ## Starting it
     ADMIN_EMAIL=you@example.com ADMIN_PASSWORD=… stet run --watch
@@ -19,13 +20,15 @@ Sign in at http://127.0.0.1:8081 with those details, start a project, and add yo
 
 ## What's proved, and what's tested
 Proved for every mutation, and also checked on every write:
-- A step in a request has the server's time and the caller's account. No step is edited or removed.
+- A step in a request has the server's time, the caller's account and the name that they had then. No step is edited or removed.
 - No step is dated before the one that it follows, even if the server's clock is set back. The studio's steps and a delivery aren't dated before the latest step in any of the project's requests.
 - Only a client on the project answers, and only the studio takes the other steps. Only an answer is accepted or reopened, reopening takes a reason, and a closed request stays closed.
 - A client sends at most 50 messages in one turn of a request.
 - Only the studio changes a project, its people or the days off.
 - A project's promise never changes. A delivery has the server's time, waits for every request to close, and is never undone or followed by a step. A project that has requests isn't deleted.
-- Nobody is taken off a project if that would leave its requests with no client, or an open one with no enabled client. Without an enabled client, no request is posted or reopened, and work isn't stopped.
+- A project isn't deleted from 24 hours after its first client was added. That time is the server's, and stays the same whoever comes or goes. An older release's project that has a client counts as past it.
+- Nobody is taken off a project if that would leave its requests with no client, or an open one with no enabled client. Without an enabled client, no request is posted or reopened.
+- No step leaves the client's clock running unless one of their people can sign in, which means that they've accepted their invitation and aren't disabled. Nor does taking someone off, and the last who can sign in stays while an open request is blocking.
 
 Proved of the figures that are sent, for one project and in both lists:
 - They come from the saved promise and all of the project's saved requests, as of now or else as of delivery. Each list has every project that the caller may see and that belongs on it, once.
@@ -39,11 +42,12 @@ Also proved:
 - A project's saved details and requests are opened only for the studio and for the clients on it.
 - A client's answer to an open request is saved as it was sent, unless it's empty, they've already sent 50 in that turn, or the server's clock is behind that request.
 - A request is saved as it was sent, with work stopped only if the studio said so. Each of the studio's decisions is saved as the step that they chose.
-- The part of disabling that stops the client's clock resumes work for just the blocking requests that nobody is left to answer, on that person's projects, unless the server's clock is behind the project.
+- A history is sent with the name that was saved with each step, whatever its author is called now.
+- The part of disabling that stops the client's clock resumes work for just the requests that are running it, on those of that person's projects where no client can sign in, unless the server's clock is behind the project.
 
 Where the proofs stop:
 - They trust the server's clock while it's later than a project's latest step.
-- An enabled client may be one who hasn't accepted their invitation, and no longer can.
+- Nothing shows that whoever accepted an invitation is really the client. Staff can invite an address of their own.
 - They trust Stet's store, its sign-in and its time zones. The rules cover changes, and not rows that an older release saved.
 - The proof of privacy covers just the calls in src/privacy.stet. It leaves out people's names, mail, timing and panics.
 
@@ -52,8 +56,10 @@ Checked on every write, and tested, but not proved:
 
 Only tested:
 - A day's causes, when today is unsettled, and whether and when the next slip is due. Generated histories in five time zones, with days off, restarts and delivery, are compared with src/plain_model.tests.
-- Which requests an overview lists as open, the names in it, and what a history shows.
+- Which requests an overview lists as open, the names in it, and the rest of what a history shows.
 - That no route tells a client who is on another project, or anyone's address, and that the studio's routes refuse them.
+- Who is marked as invited or disabled, when Delete is offered, and the names in mail.
+- How an older release's projects and steps behave, on the store in src/old_data/.
 - That the studio's fair calls succeed, and what happens after a race, a lost reply or a crash.
 - That disabling a client is never refused and goes on to stop their clock, and that whoever gets a turn is mailed. src/turnover.tests has people come and go at random.
 - Mail, files and all that the page shows. A page test can't load an attached picture, so only its download is tested, and not its preview.
