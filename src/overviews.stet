@@ -137,7 +137,7 @@ fn overview(db: State, viewer: Viewer, now: Moment) -> Overview {
     names: Names { name: project.name, client: project.client },
     promise: project.promise,
     is_delivered: project.delivered_at is not none,
-    timeline: timeline.reckon(project.promise, requests, project.delivered_at else now),
+    timeline: timeline.reckon(project.promise, project.promise, requests, project.delivered_at else now),
     open_requests: still_open(requests),
     contacts: named(db.contacts_on(id), db.names),
   }
@@ -177,8 +177,8 @@ pub spec fn is_true_overview(sent: Overview, db: State, now: Moment) -> Bool {
     and sent.contacts == named(db.contacts_on(sent.id), db.names)
     and any requests: Map<Int, Request> {
       access.are_saved_requests(db, sent.id, requests)
-        and timeline.reckon(project.promise, requests, at) returns _
-        and identical(sent.timeline, timeline.reckon(project.promise, requests, at))
+        and timeline.reckon(project.promise, project.promise, requests, at) returns _
+        and identical(sent.timeline, timeline.reckon(project.promise, project.promise, requests, at))
         and still_open(requests) returns _
         and sent.open_requests == still_open(requests)
     }

@@ -70,12 +70,16 @@ pub data Model {
   working_days: Int,
   days_off: List<Date>,
   requests: List<History> = [],
+
+  // What's been agreed since.
+  more_days: Int = 0,
+  new_days_off: List<Date> = [],
 }
 
 fn next(date: Date) -> Date { date.plus_days(1) else panic("the tests stay in 2027") }
 
-fn Model.works_on(self, date: Date) -> Bool {
-  date >= @start and date.weekday() < 6 and not @days_off.has(date)
+pub fn Model.works_on(self, date: Date) -> Bool {
+  date >= @start and date.weekday() < 6 and not @days_off.has(date) and not @new_days_off.has(date)
 }
 
 fn Model.working_day(self, number: Int) -> Date {
@@ -134,11 +138,13 @@ fn Model.deadline(self, today: Date, now: Moment) -> Moment? {
   }
 }
 
+pub fn Model.today(self, now: Moment) -> Date { time.date(now + @place.offset(now)) }
+
 // No step may be later than `now`.
 pub fn Model.timeline(self, now: Moment) -> Timeline {
-  today = time.date(now + @place.offset(now))
+  (today, allowed) = (@today(now), @working_days + @more_days)
   var days = List<Day>(), date = @start, client_days = 0, studio_days = 0, days_used = 0
-  while date <= today or date <= @working_day(@working_days + client_days) {
+  while date <= today or date <= @working_day(allowed + client_days) {
     if not @works_on(date) {
       if date.weekday() < 6 { days.push(Day { date, kind: :off }) }
     } else if date > today {
@@ -156,13 +162,14 @@ pub fn Model.timeline(self, now: Moment) -> Timeline {
   Timeline {
     days,
     today,
-    promised: @working_day(@working_days),
-    due: @working_day(@working_days + client_days),
+    promised: Model { ..self, new_days_off: [] }.working_day(@working_days),
+    agreed_due: @working_day(allowed),
+    due: @working_day(allowed + client_days),
     client_days,
     studio_days,
     days_used,
     next_slip: @deadline(today, now)
-      .map(deadline => Slip { deadline, due: @working_day(@working_days + client_days + 1) }),
+      .map(deadline => Slip { deadline, due: @working_day(allowed + client_days + 1) }),
   }
 }
 

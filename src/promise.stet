@@ -7,6 +7,21 @@ pub type DayCount = Int where 1 <= it <= 1_000, "Promise from 1 to 1,000 working
 // `zone` is the name of a time zone, such as Europe/Berlin.
 pub data Promise { start: Date, working_days: DayCount, zone: Text, days_off: List<Date> = [] }
 
+// More working days, and new days off.
+pub data Change { more_days: Size = 0, days_off: List<Date> = [] }
+
+pub fn Promise.changed_by(self, change: Change) -> Promise {
+  claim result.start == @start and result.zone == @zone
+  claim result.working_days == @working_days + change.more_days
+  claim result.days_off == @days_off + change.days_off
+
+  Promise {
+    ..self,
+    working_days: DayCount.of(@working_days + change.more_days) else panic("it's never proposed"),
+    days_off: @days_off + change.days_off,
+  }
+}
+
 pub fn Promise.is_working_day(self, date: Date) -> Bool {
   claim result == (date.weekday() is not 6 | 7 and every day_off in @days_off { day_off != date })
 

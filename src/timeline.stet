@@ -1,5 +1,5 @@
 // A project's strip of days, and the delivery date that follows from it. None of this is saved:
-// it's worked out from the promise and the requests' histories.
+// it's worked out from the promise, the changes that were agreed and the requests' histories.
 import time { Date, TimeOfDay }
 import tzdata
 import zone { LocalTime, Zone }
@@ -29,16 +29,23 @@ pub data Slip { deadline: Moment, due: Date }
 pub data Timeline {
   days: List<Day>,  // Every weekday from the start to `due` or `today`, whichever is later.
   today: Date,
-  promised: Date,
+  promised: Date,    // By the original promise.
+  agreed_due: Date,  // With the agreed changes, but without the client's days.
   due: Date,
   client_days: Int,
   studio_days: Int,
-  days_used: Int,  // Of those that were promised, counting today. It's more if the studio is late.
+  days_used: Int,  // Of those promised or agreed, counting today. It's more if the studio is late.
   next_slip: Slip?,
 }
 
-// How things stand at `now`. The requests are by number.
-pub fn reckon(promise: Promise, requests: Map<Int, Request>, now: Moment) -> Timeline {
+// How things stand at `now`. `promise` is `original` with the changes that have been agreed, and
+// the requests are by number.
+pub fn reckon(
+  original: Promise,
+  promise: Promise,
+  requests: Map<Int, Request>,
+  now: Moment,
+) -> Timeline {
   // The strip has each weekday once, in order, from the start until it's due or until today.
   spec last = max(result.today.day_number(), result.due.day_number())
   claim result.today == zone_of(promise).to_local(now).date
@@ -63,8 +70,12 @@ pub fn reckon(promise: Promise, requests: Map<Int, Request>, now: Moment) -> Tim
   claim promise.is_working_day(result.due)
   claim promise.working_days_before(result.due.day_number() + 1)
     == promise.working_days + result.client_days
-  claim promise.is_working_day(result.promised)
-  claim promise.working_days_before(result.promised.day_number() + 1) == promise.working_days
+  claim promise.is_working_day(result.agreed_due)
+  claim promise.working_days_before(result.agreed_due.day_number() + 1) == promise.working_days
+
+  // No change moves the date that was first promised.
+  claim original.is_working_day(result.promised)
+  claim original.working_days_before(result.promised.day_number() + 1) == original.working_days
 
   // Every working day so far that isn't the client's uses up one that was promised.
   claim result.days_used
@@ -94,7 +105,8 @@ pub fn reckon(promise: Promise, requests: Map<Int, Request>, now: Moment) -> Tim
   Timeline {
     days: so_far + ahead,
     today,
-    promised: promise.due_date(0),
+    promised: original.due_date(0),
+    agreed_due: promise.due_date(0),
     due,
     client_days,
     studio_days: so_far.count(is_studios),

@@ -1,6 +1,6 @@
 import ../share/turns { Action }
 import ./plain_model { History, Model, Terms }
-import ./promise { march }
+import ./promise { Change, march }
 import ./request { played }
 
 fn at(day: Int, hour: Int, minute: Int = 0) -> Moment {
@@ -9,10 +9,15 @@ fn at(day: Int, hour: Int, minute: Int = 0) -> Moment {
 
 fn ten_days(zone: Str = "UTC") -> Promise { Promise { start: march(1), working_days: 10, zone } }
 
-fn reckoned(requests: [Request], now: Moment, promise: Promise = ten_days()) -> Timeline {
+fn reckoned(
+  requests: [Request],
+  now: Moment,
+  promise: Promise = ten_days(),
+  agreed: Change = Change {},
+) -> Timeline {
   var numbered = Map<Int, Request>()
   for index, request in requests { numbered[index + 1] = request }
-  reckon(promise, numbered, now)
+  reckon(promise, promise.changed_by(agreed), numbered, now)
 }
 
 table letter(kind: DayKind) -> Str {
@@ -101,6 +106,18 @@ test "a late studio can't catch up by stopping work" {
   expect reckoned([], at(16, 18)).days_used == 12
   timeline = reckoned([played(at(16, 18), true, [])], at(31, 18))
   expect timeline.days_used == 12 and timeline.due == march(29)
+}
+
+test "agreed days count on from the due date, even if that has passed" {
+  timeline = reckoned([], at(each(3, 16, 31), 9), agreed: Change { more_days: 3 })
+  expect (timeline.promised, timeline.agreed_due, timeline.due) == (march(12), march(17), march(17))
+}
+
+test "an agreed day off counts against nobody, and doesn't move the date that was promised" {
+  agreed = Change { days_off: [march(5), march(4), march(31)] }
+  timeline = reckoned([played(at(1, 9), true, [])], at(8, 17), agreed: agreed)
+  expect timeline.strip() == "CCC--C.........."
+  expect (timeline.promised, timeline.agreed_due, timeline.due) == (march(12), march(16), march(22))
 }
 
 // ## Generated histories
@@ -201,12 +218,9 @@ fn reckoned_as(model: Model, now: Moment) -> Timeline {
   }
 
   Model { start, working_days, days_off, .. } = model
-  reckoned(requests, now, promise: Promise {
-    start,
-    working_days,
-    zone: model.place.zone,
-    days_off,
-  })
+  promise = Promise { start, working_days, zone: model.place.zone, days_off }
+  agreed = Change { more_days: model.more_days, days_off: model.new_days_off }
+  reckoned(requests, now, promise: promise, agreed: agreed)
 }
 
 test "the whole timeline matches the plain model" (story: Story) {
@@ -235,4 +249,23 @@ test "no step changes an earlier day, or brings delivery forward" (story: Story)
     past = earlier.days.filter(day => day.date < earlier.today)
     expect past == at_end.days[..past.size] and earlier.due <= at_end.due
   }
+}
+
+type Few = Int where 0 <= it <= 9
+
+test "a change that's agreed today alters no day so far, and never brings delivery earlier" (
+  story: Story,
+  more_days: Few,
+  days_after_tomorrow: [Few; 2],
+) {
+  set_time_limit(120s)
+  (model, now) = story.told()
+  new_days_off = days_after_tomorrow.filter_map(count => model.today(now).plus_days(count + 1))
+  changed = Model { ..model, more_days, new_days_off }
+  (before, after) = (reckoned_as(model, now), reckoned_as(changed, now))
+  expect after == changed.timeline(now)
+
+  so_far = before.days.filter(day => day.date <= before.today)
+  expect so_far == after.days[..so_far.size] and before.due <= after.due
+  expect (before.promised, before.days_used) == (after.promised, after.days_used)
 }
