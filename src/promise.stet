@@ -1,5 +1,7 @@
 // What the studio promises, and the calendar that it's counted on.
 import time { Date, DayNumber }
+import tzdata
+import zone { Zone }
 
 // The limit is about four years, which keeps a slip of the finger from drawing an endless strip.
 pub type DayCount = Int where 1 <= it <= 1_000, "Promise from 1 to 1,000 working days."
@@ -21,6 +23,14 @@ pub fn Promise.changed_by(self, change: Change) -> Promise {
     days_off: @days_off + change.days_off,
   }
 }
+
+pub fn zone_of(promise: Promise) -> Zone {
+  claim tzdata.load(promise.zone) is some(named) and identical(named, result)
+
+  tzdata.load(promise.zone) else panic("a project is only started in a zone that exists")
+}
+
+pub fn Promise.date_at(self, at: Moment) -> Date { zone_of(self).to_local(at).date }
 
 pub fn Promise.is_working_day(self, date: Date) -> Bool {
   claim result == (date.weekday() is not 6 | 7 and every day_off in @days_off { day_off != date })

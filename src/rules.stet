@@ -1,8 +1,10 @@
 // What `State.rules` asks of each change, given the State before it and after. The mutations never
 // call these, and can't, since only the rules may open every project's rows.
+import time { Date }
 import server/private_rows { Private }
 import server/saved_state { Tx }
 import ./access { saved_request }
+import ./proposal { Proposal }
 import ./request { Request, max_answers_in_turn }
 import ./roles { Role }
 import ./state { State, can_sign_in }
@@ -15,6 +17,11 @@ fn opened<T: Copy + Owned>(row: Private<T>?, project_id: Str) -> T? {
 fn all_requests(db: State, project_id: Str, passes: fn(Request) -> Bool) -> Bool {
   keys = db.requests.all().under(project_id).keys()
   keys.all(key => passes(opened(db.requests.get(key), project_id) else return true))
+}
+
+fn all_proposals(db: State, project_id: Str, passes: fn(Proposal) -> Bool) -> Bool {
+  keys = db.proposals.all().under(project_id).keys()
+  keys.all(key => passes(opened(db.proposals.get(key), project_id) else return true))
 }
 
 fn is_by_studio(tx: Tx) -> Bool { tx.role >= Role.staff.rank() }
@@ -218,5 +225,73 @@ pub fn steps_are_by_their_side(before: State, after: State, tx: Tx) -> Bool {
 pub fn steps_precede_delivery(before: State, after: State) -> Bool {
   after.requests.all_changes(before.requests, (key, _, _) => {
     opened(before.projects.get(key.0), key.0) is some(project) and project.delivered_at is none
+  })
+}
+
+// ## Proposals
+
+// A change adds a proposal or ends one, so the other rules need only look at its latest step.
+pub fn proposals_stay(before: State, after: State) -> Bool {
+  after.proposals.all_changes(before.proposals, (key, was, now) => {
+    proposal = opened(now, key.0) else return false
+    previous = opened(was, key.0) else return proposal.ending is none
+    proposal.ending is not none and previous == Proposal { ..proposal, ending: none }
+  })
+}
+
+pub fn proposals_are_stamped(before: State, after: State, tx: Tx) -> Bool {
+  after.proposals.all_changes(before.proposals, (key, _, now) => {
+    step = opened(now, key.0)?.latest() else return false
+    step.at == tx.now
+      and step.author_id == tx.user_id
+      and step.author_name == (before.names.get(tx.user_id) else "")
+      and follows_every_step(before, key.0, tx.now)
+      and follows_every_proposal(before, key.0, tx.now)
+  })
+}
+
+fn follows_every_proposal(db: State, project_id: Str, at: Moment) -> Bool {
+  all_proposals(db, project_id, proposal => proposal.latest().at <= at)
+}
+
+pub fn proposals_are_by_their_side(before: State, after: State, tx: Tx) -> Bool {
+  after.proposals.all_changes(before.proposals, (key, _, now) => {
+    if opened(now, key.0)?.ending?.decision is not some(:agree | :decline) {
+      return is_by_studio(tx)
+    }
+
+    not is_by_studio(tx) and before.contacts.has((key.0, tx.user_id))
+  })
+}
+
+pub fn proposals_are_in_turn(before: State, after: State, tx: Tx) -> Bool {
+  after.proposals.all_changes(before.proposals, (key, was, _) => {
+    project = opened(before.projects.get(key.0), key.0) else return false
+    today = project.promise.date_at(tx.now)
+    if project.delivered_at is not none { return false }
+    if opened(was, key.0) is some(previous) { return previous.is_waiting(today) }
+    none_is_waiting(before, key.0, today)
+  })
+}
+
+fn none_is_waiting(db: State, project_id: Str, today: Date) -> Bool {
+  all_proposals(db, project_id, proposal => not proposal.is_waiting(today))
+}
+
+pub fn steps_follow_proposals(before: State, after: State, tx: Tx) -> Bool {
+  after.requests.all_changes(before.requests, (key, _, now) => {
+    opened(now, key.0)?.latest().action == :answer or follows_every_proposal(before, key.0, tx.now)
+  })
+    and after.projects.all_changes(before.projects, (id, was, now) => {
+      opened(now, id)?.delivered_at == opened(was, id)?.delivered_at
+        or follows_every_proposal(before, id, tx.now)
+    })
+}
+
+pub fn projects_wait_for_proposals(before: State, after: State, tx: Tx) -> Bool {
+  after.projects.all_changes(before.projects, (id, was, now) => {
+    project = opened(now, id) else return after.proposals.count_under(id) == 0
+    project.delivered_at == opened(was, id)?.delivered_at
+      or none_is_waiting(after, id, project.promise.date_at(tx.now))
   })
 }

@@ -6,6 +6,7 @@ import server/private_rows { Private }
 import server/saved_state
 import server/store
 import ./promise { Promise }
+import ./proposal { Proposal }
 import ./request { Request }
 import ./roles { Role }
 import ./rules
@@ -14,7 +15,7 @@ import ./rules
 pub type Name = Text
   where not it.is_blank() and it.char_count() <= 100, "Enter a name of up to 100 characters."
 
-// `client` is the name of the client's company.
+// `client` is the name of the client's company. `promise` is the original one.
 pub data Project { name: Name, client: Name, promise: Promise, delivered_at: Moment? = none }
 
 // Someone from the client who is on a project. The row's key says who, and which.
@@ -42,6 +43,9 @@ pub type State {
 
   // By project id. Read it with `first_shared`.
   pub shared_at: store.Table<Text, Moment> = store.Table(),
+
+  // By project id and number, like the requests.
+  pub proposals: store.Table<(Text, Int), Private<Proposal>> = store.Table(),
 }
 
 pub State is store.Tables
@@ -152,7 +156,15 @@ pub State is saved_state.Stored {
   // that no mutation can break one that has a `proved require`.
   fn rules(before: State, after: State, edit tx: saved_state.Tx) {
     // A new table won't compile until it's listed here, as a reminder to give it a rule.
-    State { names: _, projects: _, days_off: _, requests: _, contacts: _, shared_at: _ } = after
+    State {
+      names: _,
+      projects: _,
+      days_off: _,
+      requests: _,
+      contacts: _,
+      shared_at: _,
+      proposals: _,
+    } = after
 
     kept_names = tx.keeps_rule(
       "only staff can set someone else's name",
@@ -164,7 +176,8 @@ pub State is saved_state.Stored {
       tx.keeps_rule("only the studio sets up projects", rules.may_set_up(before, after, tx))
     proved require kept_set_up
 
-    kept_promises = tx.keeps_rule("the promise never changes", rules.promises_stand(before, after))
+    kept_promises =
+      tx.keeps_rule("the original promise never changes", rules.promises_stand(before, after))
     proved require kept_promises
 
     kept_deliveries = tx.keeps_rule(
@@ -254,6 +267,42 @@ pub State is saved_state.Stored {
       rules.shared_projects_stay(before, after, tx),
     )
     proved require kept_shared
+
+    kept_proposals = tx.keeps_rule(
+      "a proposal stays on the record, and ends just once",
+      rules.proposals_stay(before, after),
+    )
+    proved require kept_proposals
+
+    kept_proposal_stamps = tx.keeps_rule(
+      "no step in a proposal is backdated, or in another's name",
+      rules.proposals_are_stamped(before, after, tx),
+    )
+    proved require kept_proposal_stamps
+
+    kept_proposal_sides = tx.keeps_rule(
+      "only the studio proposes or withdraws, and only the client agrees or declines",
+      rules.proposals_are_by_their_side(before, after, tx),
+    )
+    proved require kept_proposal_sides
+
+    kept_waiting = tx.keeps_rule(
+      "one proposal waits at a time, and only that one can be ended",
+      rules.proposals_are_in_turn(before, after, tx),
+    )
+    proved require kept_waiting
+
+    kept_after_proposals = tx.keeps_rule(
+      "the studio's steps and a delivery come after those in the proposals",
+      rules.steps_follow_proposals(before, after, tx),
+    )
+    proved require kept_after_proposals
+
+    kept_proposed = tx.keeps_rule(
+      "a project isn't delivered while a proposal waits, or deleted once it has had one",
+      rules.projects_wait_for_proposals(before, after, tx),
+    )
+    proved require kept_proposed
 
     // No proof was found for this one, which depends on what server/members does to a role.
     tx.guard_rule(

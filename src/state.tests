@@ -3,6 +3,8 @@
 import system
 import time
 import ../share/turns { Action, Standing }
+import ./promise { Change }
+import ./proposal { Decision, Ending, Stamp }
 import ./request { Move, played }
 
 const now = Moment.from_seconds(1_800_000_000)
@@ -92,7 +94,7 @@ test "only the studio sets up projects" {
     == "only the studio sets up projects"
 }
 
-test "the promise never changes" {
+test "the original promise never changes" {
   was = logo().promise
   promise = each(
     Promise { ..was, working_days: 11 },
@@ -101,7 +103,7 @@ test "the promise never changes" {
     Promise { ..was, days_off: [was.start] },
   )
   expect broken_by("sam", db => put_project(edit db, Project { ..logo(), promise }))
-    == "the promise never changes"
+    == "the original promise never changes"
 }
 
 test "what's been said stays said" {
@@ -401,4 +403,137 @@ test "nobody is on a project that doesn't exist" {
   put_project(edit whole, logo())
   before = if each(true, false) { whole } else { State {} }
   expect rule_broken(before, dangling, edit tx) == "nobody is on a project that doesn't exist"
+}
+
+// ## Proposals
+
+fn by_sam(at: Moment) -> Stamp { Stamp { author_id: "sam", author_name: "Sam", at } }
+fn by_cleo(at: Moment) -> Stamp { Stamp { author_id: "cleo", author_name: "Cleo", at } }
+
+fn proposed(at: Moment = now - 1h, days_off: List<Date> = []) -> Proposal {
+  Proposal { terms: Change { more_days: 3, days_off }, reason: "Packaging", proposed: by_sam(at) }
+}
+
+fn ended(decision: Decision, stamp: Stamp, proposal: Proposal = proposed()) -> Proposal {
+  Proposal { ..proposal, ending: Ending { decision, note: "", stamp } }
+}
+
+fn put_proposal(edit db: State, number: Int, proposal: Proposal) {
+  db.proposals.put(("logo", number), Private("logo", proposal))
+}
+
+// Like `broken_by`, on a project that has one proposal, and no request unless one is given.
+fn broken_after(
+  proposal: Proposal,
+  user_id: Str,
+  project: Project = logo(),
+  request: Request? = none,
+  make_edit: fn(edit State),
+) -> Text? {
+  role = if user_id == "sam" { Role.staff } else { Role.client }
+  var before = with_names(), tx = saved_state.fake_tx(user_id, now, role.rank())
+  put_project(edit before, project)
+  put_proposal(edit before, 1, proposal)
+  if request is some(first) { put_request(edit before, 1, first) }
+  if user_id != "sam" { before.contacts.put(("logo", "cleo"), Contact {}) }
+  var after = copy before
+  make_edit(edit after)
+  rule_broken(before, after, edit tx)
+}
+
+test "a proposal stays on the record, and ends just once" {
+  rule = "a proposal stays on the record, and ends just once"
+  agreed = ended(:agree, by_cleo(now))
+  expect broken_after(proposed(), "cleo", db => put_proposal(edit db, 1, agreed)) is none
+  for reworded in [
+    Proposal { ..agreed, terms: Change { more_days: 2 } },
+    Proposal { ..agreed, reason: "Something else" },
+    Proposal { ..agreed, proposed: by_sam(now) },
+  ] {
+    expect broken_after(proposed(), "cleo", db => put_proposal(edit db, 1, reworded)) == rule
+  }
+
+  declined = ended(:decline, by_cleo(now))
+  expect broken_after(declined, "cleo", db => put_proposal(edit db, 1, agreed)) == rule
+  expect broken_after(declined, "cleo", db => put_proposal(edit db, 2, agreed)) == rule
+  expect broken_after(agreed, "sam", db => put_proposal(edit db, 1, proposed())) == rule
+  expect broken_after(declined, "sam", db => db.proposals.remove(("logo", 1))) == rule
+}
+
+test "no step in a proposal is backdated, or in another's name" {
+  rule = "no step in a proposal is backdated, or in another's name"
+  for stamp in [by_sam(now - 1s), by_cleo(now), Stamp { ..by_sam(now), author_name: "Sue" }] {
+    expect broken_after(proposed(), "sam", db => put_proposal(edit db, 1, ended(:withdraw, stamp)))
+      == rule
+  }
+
+  (first, request) = each((proposed(at: now + 1ms), answered()), (proposed(), withdrawn(now + 1ms)))
+  agreed = ended(:agree, by_cleo(now), proposal: first)
+  expect broken_after(first, "cleo", request: request, db => put_proposal(edit db, 1, agreed))
+    == rule
+}
+
+test "only the studio proposes or withdraws, and only the client agrees or declines" {
+  rule = "only the studio proposes or withdraws, and only the client agrees or declines"
+  for stamp in [by_sam(now), by_cleo(now), Stamp { author_id: "mal", author_name: "", at: now }] {
+    who = copy stamp.author_id
+    for (decision, whose) in [(Decision.agree, "cleo"), (:decline, "cleo"), (:withdraw, "sam")] {
+      broken = broken_after(proposed(), who, db => put_proposal(edit db, 1, ended(decision, stamp)))
+      expect if who == whose { broken is none } else { broken == rule }
+    }
+
+    second = Proposal { ..proposed(), proposed: stamp }
+    broken =
+      broken_after(ended(:decline, by_cleo(now)), who, db => put_proposal(edit db, 2, second))
+    expect if who == "sam" { broken is none } else { broken == rule }
+  }
+}
+
+fn lapsed() -> Proposal { proposed(days_off: [time.date(now + 24h), time.date(now)]) }
+
+test "one proposal waits at a time, and only that one can be ended" {
+  rule = "one proposal waits at a time, and only that one can be ended"
+  second = proposed(at: now)
+  expect broken_after(lapsed(), "sam", db => put_proposal(edit db, 2, second)) is none
+  expect broken_after(proposed(), "sam", db => put_proposal(edit db, 2, second)) == rule
+  expect broken_after(
+    lapsed(),
+    "sam",
+    project: delivered(now),
+    db => put_proposal(edit db, 2, second),
+  ) == rule
+
+  too_late = ended(:agree, by_cleo(now), proposal: lapsed())
+  expect broken_after(lapsed(), "cleo", db => put_proposal(edit db, 1, too_late)) == rule
+}
+
+test "the studio's steps and a delivery come after those in the proposals" {
+  at = each(now, now + 1ms)
+  declined = ended(:decline, by_cleo(at))
+  for broken in [
+    broken_after(declined, "sam", db => put_project(edit db, delivered(now))),
+    broken_after(
+      declined,
+      "sam",
+      request: answered(),
+      db => put_request(edit db, 1, answered_then(:accept)),
+    ),
+  ] {
+    rule = "the studio's steps and a delivery come after those in the proposals"
+    expect if at > now { broken == rule } else { broken is none }
+  }
+
+  expect broken_after(
+    declined,
+    "cleo",
+    request: answered(),
+    db => put_request(edit db, 1, answered_then(:answer)),
+  ) is none
+}
+
+test "a project isn't delivered while a proposal waits, or deleted once it has had one" {
+  rule = "a project isn't delivered while a proposal waits, or deleted once it has had one"
+  expect broken_after(lapsed(), "sam", db => put_project(edit db, delivered(now))) is none
+  expect broken_after(proposed(), "sam", db => put_project(edit db, delivered(now))) == rule
+  expect broken_after(lapsed(), "sam", db => db.projects.remove("logo")) == rule
 }

@@ -1,11 +1,10 @@
 // A project's strip of days, and the delivery date that follows from it. None of this is saved:
 // it's worked out from the promise, the changes that were agreed and the requests' histories.
 import time { Date, TimeOfDay }
-import tzdata
 import zone { LocalTime, Zone }
 import ../share/turns { Side, Standing }
 import ./clock { Minute, Wait, is_covered, is_most_of_day, minute_of, minutes_held }
-import ./promise { Promise }
+import ./promise { Promise, zone_of }
 import ./request { Request }
 
 // `client`, `studio` and `both` say who held the day up. Today is `unsettled` while a clock is
@@ -262,12 +261,6 @@ fn weekdays(first: Date, last: Date) -> List<Date> {
   }
 
   first.through(last).filter(date => date.weekday() <= 5)
-}
-
-fn zone_of(promise: Promise) -> Zone {
-  claim tzdata.load(promise.zone) is some(named) and identical(named, result)
-
-  tzdata.load(promise.zone) else panic("a project is only started in a zone that exists")
 }
 
 fn opening(zone: Zone, date: Date) -> Minute {

@@ -1,0 +1,31 @@
+// A proposal to change a promise, and how it ended.
+import time { Date }
+import ../share/turns { Side }
+import ./promise { Change }
+import ./request { Message }
+
+pub type Decision = agree | decline | withdraw
+
+pub table Decision.side(self) -> Side {
+  :agree or :decline => :client
+  :withdraw          => :studio
+}
+
+// Who took a step, what they were called then, and when.
+pub data Stamp { author_id: Text, author_name: Text, at: Moment }
+
+pub data Ending { decision: Decision, note: Message, stamp: Stamp }
+
+// Lapsing is nobody's step, so one that has lapsed has no `ending`.
+pub data Proposal { terms: Change, reason: Message, proposed: Stamp, ending: Ending? = none }
+
+pub fn Proposal.latest(self) -> Stamp {
+  if @ending is some(ending) { ending.stamp } else { @proposed }
+}
+
+// `today` is the date in the project's time zone.
+pub fn Proposal.is_waiting(self, today: Date) -> Bool {
+  claim result == (@ending is none and every day_off in @terms.days_off { today < day_off })
+
+  @ending is none and @terms.days_off.all(day_off => today < day_off)
+}
