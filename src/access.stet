@@ -5,6 +5,7 @@ import server/backend { User }
 import server/members { Member }
 import server/private_rows { Reader }
 import ../share/turns { Action, Side }
+import ./proposal { Proposal }
 import ./request { Request }
 import ./roles { Role }
 import ./state { Project, State }
@@ -90,6 +91,23 @@ pub fn requests(db: State, viewer: Viewer) -> Map<Int, Request> {
     invariant every key, value in found { saved_request(db, viewer.project_id(), key) == value }
 
     found[number] = request(db, viewer, number) catch _ { panic("a project owns its requests") }
+  }
+
+  found
+}
+
+pub fn proposal(db: State, viewer: Viewer, number: Int) -> Proposal {
+  stored = db.proposals.get((viewer.project_id(), number))
+    else fail calls.not_found("There's no such proposal.")
+  stored.read(viewer.reader) else fail no_such_project()
+}
+
+// The project's proposals by number, oldest first.
+pub fn proposals(db: State, viewer: Viewer) -> Map<Int, Proposal> {
+  var found = Map<Int, Proposal>()
+  numbers = db.proposal_numbers(viewer.project_id())
+  for number in numbers {
+    found[number] = proposal(db, viewer, number) catch _ { panic("a project owns its proposals") }
   }
 
   found

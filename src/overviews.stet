@@ -7,6 +7,7 @@ import ./access { Viewer, may_see, saved_project }
 import ./account
 import ./projects { Names }
 import ./promise { Promise }
+import ./proposal_record { ShownProposal }
 import ./request { Request }
 import ./state { NameTable, State }
 import ./timeline { Timeline }
@@ -21,6 +22,7 @@ pub data Overview {
   is_delivered: Bool,
   timeline: Timeline,  // As it was at delivery, if that has happened.
   open_requests: List<OpenRequest>,
+  proposals: List<ShownProposal>,
   contacts: List<NamedContact>,
 }
 
@@ -132,13 +134,16 @@ fn overview(db: State, viewer: Viewer, now: Moment) -> Overview {
 
   (id, project, requests) =
     (viewer.project_id(), access.project(db, viewer), access.requests(db, viewer))
+  (proposals, at) = (access.proposals(db, viewer), project.delivered_at else now)
+  figures = timeline.reckon(project.promise, project.promise, requests, at)
   Overview {
     id,
     names: Names { name: project.name, client: project.client },
     promise: project.promise,
     is_delivered: project.delivered_at is not none,
-    timeline: timeline.reckon(project.promise, project.promise, requests, project.delivered_at else now),
+    timeline: figures,
     open_requests: still_open(requests),
+    proposals: proposal_record.shown(proposals, requests, project.promise, figures.client_days, at),
     contacts: named(db.contacts_on(id), db.names),
   }
 }
@@ -178,7 +183,10 @@ pub spec fn is_true_overview(sent: Overview, db: State, now: Moment) -> Bool {
     and any requests: Map<Int, Request> {
       access.are_saved_requests(db, sent.id, requests)
         and timeline.reckon(project.promise, project.promise, requests, at) returns _
-        and identical(sent.timeline, timeline.reckon(project.promise, project.promise, requests, at))
+        and identical(
+          sent.timeline,
+          timeline.reckon(project.promise, project.promise, requests, at),
+        )
         and still_open(requests) returns _
         and sent.open_requests == still_open(requests)
     }

@@ -7,6 +7,7 @@ import server/backend { Now, Staff, Tx, User }
 import server/private_rows { Private }
 import ./access
 import ./promise { DayCount, Promise }
+import ./proposal { Proposal }
 import ./request { Request }
 import ./state { Name, Project, State }
 
@@ -50,10 +51,17 @@ export mutation deliver(staff: Staff, edit db: State, edit tx: Tx, id: Text) {
   viewer = access.viewer(db, User.of_staff(staff), id)
   project = access.project(db, viewer)
   check_under_way(project)
-  requests = access.requests(db, viewer)
-  check_clock(requests, tx.now)
+  (requests, proposals) = (access.requests(db, viewer), access.proposals(db, viewer))
+  check_clock(requests, proposals, tx.now)
   if requests.any((_, request) => request.is_open()) {
     fail calls.invalid("Some requests are still open. Accept or withdraw them before you deliver.")
+  }
+
+  today = project.promise.date_at(tx.now)
+  if proposals.any((_, proposal) => proposal.is_waiting(today)) {
+    fail calls.invalid(
+      "A proposal is still waiting. Withdraw it, or let the client decide, before you deliver."
+    )
   }
 
   db.projects.put(id, Private(id, Project { ..project, delivered_at: tx.now }))
@@ -78,6 +86,10 @@ fn check_may_delete(staff: Staff, db: State, id: Str, now: Moment) {
     fail calls.invalid("This project has requests, so it stays on the record.")
   }
 
+  if db.proposals.count_under(id) > 0 {
+    fail calls.invalid("This project has had a proposal, so it stays on the record.")
+  }
+
   if db.first_shared(id) is some(at) and now >= at + 24h {
     fail calls.invalid(
       "This project was shared with the client 24 hours ago or more, so it stays on the record."
@@ -90,10 +102,11 @@ pub fn check_under_way(project: Project) {
 }
 
 // The server's clock can be set back, so the studio can't act before anything that's on a project's
-// record. An answer has to follow only its own request, or a step that was dated by a fast clock
-// would keep the client from stopping theirs.
-pub fn check_clock(requests: Map<Int, Request>, now: Moment) {
+// record, and nor can a proposal be decided. An answer has to follow only its own request, or a
+// step that was dated by a fast clock would keep the client from stopping theirs.
+pub fn check_clock(requests: Map<Int, Request>, proposals: Map<Int, Proposal>, now: Moment) {
   if requests.any((_, request) => now < request.latest().at) { fail clock_is_behind() }
+  if proposals.any((_, proposal) => now < proposal.latest().at) { fail clock_is_behind() }
 }
 
 pub fn clock_is_behind() -> calls.CallError {

@@ -1,5 +1,6 @@
 // A proposal to change a promise, and how it ended.
 import time { Date }
+import zone
 import ../share/turns { Side }
 import ./promise { Change }
 import ./request { Message }
@@ -29,3 +30,6 @@ pub fn Proposal.is_waiting(self, today: Date) -> Bool {
 
   @ending is none and @terms.days_off.all(day_off => today < day_off)
 }
+
+// As in "Thu, Mar 4, 2027", for a refusal or a mail.
+pub fn written(date: Date) -> Text { zone.format("%a, %b %-d, %Y", date.start_of_day()) }

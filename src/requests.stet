@@ -43,7 +43,7 @@ Posting is backend_uploads.Change {
 
     viewer = access.viewer_for(:post, db, User.of_staff(staff), @project_id)
     projects.check_under_way(access.project(db, viewer))
-    projects.check_clock(access.requests(db, viewer), tx.now)
+    projects.check_clock(access.requests(db, viewer), access.proposals(db, viewer), tx.now)
 
     // The rule that steps come in order rests on this, and its proof is unsteady without it.
     prove every earlier: Int {
@@ -161,7 +161,7 @@ export mutation decide(
     fail calls.invalid("Tell the client what's still missing.", field: "message")
   }
 
-  projects.check_clock(access.requests(db, viewer), tx.now)
+  projects.check_clock(access.requests(db, viewer), access.proposals(db, viewer), tx.now)
   add_move(edit db, edit tx, viewer, number, action, message, [])
 }
 

@@ -10,6 +10,7 @@ import ./downloads
 import ./overviews
 import ./people
 import ./projects
+import ./proposals
 import ./requests
 import ./reset
 import ./state { database }
@@ -31,6 +32,7 @@ pub fn add(edit router: backend.Router) {
   overviews.add_routes(edit router)
   people.add_routes(edit router)
   projects.add_routes(edit router)
+  proposals.add_routes(edit router)
   requests.add_routes(edit router)
   reset.add_routes(edit router)
   threads.add_routes(edit router)

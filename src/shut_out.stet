@@ -64,7 +64,7 @@ fn stranded_requests(staff: Staff, db: State, tx: Tx, user_id: Str) -> Map<Key, 
 
     // These steps can't be backdated either, so then it's left to the studio to resume work.
     requests = access.requests(db, viewer)
-    projects.check_clock(requests, tx.now) catch _ { continue }
+    projects.check_clock(requests, access.proposals(db, viewer), tx.now) catch _ { continue }
     for number, request in requests {
       invariant are_saved(db, found)
       invariant every key: Key {

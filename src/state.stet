@@ -93,6 +93,13 @@ pub fn State.request_numbers(self, project_id: Str) -> List<Int> {
   @requests.keys_in(:under(project_id)).map(key => key.1)
 }
 
+pub fn State.proposal_numbers(self, project_id: Str) -> List<Int> {
+  claim every number: Int { result.has(number) == @proposals.has((project_id, number)) }
+  claim result.strictly_sorted((a, b) => a < b)
+
+  @proposals.keys_in(:under(project_id)).map(key => key.1)
+}
+
 pub fn State.has_client(self, accounts: Members, project_id: Str) -> Bool {
   claim result == any id: Text {
     @contacts.has((project_id, id)) and accounts.get(id) is some(member) and member.role < 1

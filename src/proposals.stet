@@ -1,0 +1,131 @@
+// Proposing a change to a promise, and ending the proposal. Each step gets the server's time.
+import calls
+import time { Date }
+import server/backend { Now, Staff, Tx, User }
+import server/private_rows { Private }
+import ./access { Viewer }
+import ./account
+import ./projects
+import ./promise { Change, DayCount, Promise }
+import ./proposal { Decision, Ending, Proposal, Stamp, written }
+import ./request { Message }
+import ./state { State }
+
+const max_days_off = 30
+const max_days_ahead = 366
+
+// `more_days` is none if its field was left blank.
+pub data NewProposal { reason: Message, more_days: Int? = none, days_off: List<Date> = [] }
+
+// Returns the proposal's number.
+export mutation propose(
+  staff: Staff,
+  edit db: State,
+  edit tx: Tx,
+  project_id: Text,
+  wanted: NewProposal,
+) -> Int {
+  viewer = access.viewer(db, User.of_staff(staff), project_id)
+  (project, earlier) = (access.project(db, viewer), access.proposals(db, viewer))
+  projects.check_under_way(project)
+  projects.check_clock(access.requests(db, viewer), earlier, tx.now)
+  if not db.client_can_sign_in(tx.members, project_id) {
+    fail calls.invalid("Nobody could agree to this, since none of the client's people can sign in.")
+  }
+
+  today = project.promise.date_at(tx.now)
+  if earlier.any((_, other) => other.is_waiting(today)) {
+    fail calls.invalid("Another proposal is still waiting. Withdraw it first.")
+  }
+
+  terms = checked_terms(wanted, project.promise, today)
+  proposal = Proposal { terms, reason: wanted.reason, proposed: stamp(db, tx) }
+  number = db.proposals.count_under(project_id) + 1
+  db.proposals.insert((project_id, number), Private(project_id, proposal))
+  number
+}
+
+// `promise` has all that's been agreed so far.
+fn checked_terms(wanted: NewProposal, promise: Promise, today: Date) -> Change {
+  if wanted.reason.is_blank() { fail calls.invalid("Tell the client why.", field: "reason") }
+
+  (more_days, days_off) = (wanted.more_days else 0, wanted.days_off)
+  if more_days < 0 {
+    fail calls.invalid("A change can't take working days away.", field: "more_days")
+  }
+
+  if more_days.checked_add(promise.working_days) is not some(total) or DayCount.of(total) is none {
+    fail calls.invalid(
+      "A promise can total 1,000 working days at most, and this one has {promise.working_days.with_commas()}.",
+      field: "more_days",
+    )
+  }
+
+  if more_days == 0 and days_off.is_empty() {
+    fail calls.invalid("Propose more working days, new days off, or both.")
+  }
+
+  if days_off.size > max_days_off {
+    fail calls.invalid("Propose up to {max_days_off} days off at a time.", field: "days_off")
+  }
+
+  for index, date in days_off {
+    problem = if days_off[..index].has(date) {
+      some("is listed twice")
+    } else {
+      why_not_off(date, promise, today)
+    }
+
+    if problem is some(why) {
+      fail calls.invalid("{written(date)} {why}.", field: "days_off")
+    }
+  }
+
+  Change { more_days, days_off: days_off.sorted() }
+}
+
+// None if `date` can be proposed as a day off.
+fn why_not_off(date: Date, promise: Promise, today: Date) -> Str? {
+  if date <= today { return "has already begun in the project's time zone" }
+  if time.days_between(today, date) > max_days_ahead { return "is more than 366 days ahead" }
+  if date < promise.start { return "is before the project starts" }
+  if not promise.is_working_day(date) { return "isn't one of the project's working days" }
+  none
+}
+
+export mutation withdraw(staff: Staff, edit db: State, edit tx: Tx, project_id: Text, number: Int) {
+  end(edit db, edit tx, access.viewer(db, User.of_staff(staff), project_id), number, :withdraw, "")
+}
+
+fn end(
+  edit db: State,
+  edit tx: Tx,
+  viewer: Viewer,
+  number: Int,
+  decision: Decision,
+  note: Message,
+) {
+  project = access.project(db, viewer)
+  projects.check_under_way(project)
+  projects.check_clock(access.requests(db, viewer), access.proposals(db, viewer), tx.now)
+  var proposal = access.proposal(db, viewer, number)
+  if not proposal.is_waiting(project.promise.date_at(tx.now)) {
+    fail calls.invalid(why_not(proposal.ending?.decision))
+  }
+
+  proposal.ending = Ending { decision, note, stamp: stamp(db, tx) }
+  db.proposals.put((viewer.project_id(), number), Private(viewer.project_id(), proposal))
+}
+
+fn why_not(decided: Decision?) -> Str {
+  match decided {
+    some(:agree) => "The client has already agreed to that proposal."
+    some(:decline) => "The client has already declined that proposal."
+    some(:withdraw) => "The studio has withdrawn that proposal."
+    none => "That proposal lapsed when its first day off began."
+  }
+}
+
+fn stamp(db: State, tx: Tx) -> Stamp {
+  Stamp { author_id: tx.user_id, author_name: account.name_of(db.names, tx.user_id), at: tx.now }
+}

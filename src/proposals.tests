@@ -1,0 +1,164 @@
+// These call the server directly, as anyone could.
+import server/scenarios { TestClient, day, move_clock }
+import ./contacts { added, sam_and_cleo }
+import ./main { play }
+import ./overviews { Overview }
+import ./people { id_of, invited }
+import ./projects { NewProject, two_weeks }
+import ./promise { march }
+import ./requests { act, ask, reply, thread }
+import ./days_off
+
+with scenarios
+
+pub fn offer(
+  studio: TestClient,
+  project_id: Str,
+  more_days: Int = 0,
+  days_off: List<Date> = [],
+  reason: Message = "Packaging added",
+) {
+  _ = studio.send(Server.proposals.propose(project_id, NewProposal { reason, more_days, days_off }))
+}
+
+pub fn overview_of(reader: TestClient, project_id: Str) -> Overview {
+  reader.send(Server.overviews.one(project_id))
+}
+
+// How each of the project's proposals stands.
+pub fn outcomes(reader: TestClient, project_id: Str) -> List<Text> {
+  overview_of(reader, project_id).proposals.map(it => match it.outcome {
+    :waiting(due, _) => "would give {due}"
+    :decided(decision, note, by) => "{by.author} {decision.name} {note}".trim()
+    :lapsed(at) => "lapsed {at}"
+  })
+}
+
+fn date(text: Str) -> Date { Date.parse(text) else panic("it's a date") }
+
+// So many weekdays, from March 2.
+fn weekdays(count: Int) -> List<Date> {
+  march(2).through(date("2027-12-31")).filter(it => it.weekday() <= 5)[..count]
+}
+
+test "a proposal changes no figure, and holds up delivery until it's withdrawn" {
+  play(() => {
+    (sam, cleo, id) = sam_and_cleo()
+    before = overview_of(cleo, id)
+    offer(sam, id, more_days: 2, days_off: [march(10)])
+    expect Overview { ..overview_of(cleo, id), proposals: [] } == before
+    expect outcomes(cleo, id) == ["would give 2027-03-17"]
+    expect sam.send(Server.projects.deliver(id)) fails e and e.message.contains("still waiting")
+
+    withdrawing = Server.proposals.withdraw(id, 1)
+    sam.send(withdrawing)
+    expect outcomes(cleo, id) == ["sam withdraw"]
+    expect sam.send(withdrawing) fails e and e.message.contains("has withdrawn")
+    expect sam.send(Server.proposals.withdraw(id, 2)) fails e and e.kind is :not_found
+    expect sam.send(Server.projects.delete(id)) fails e and e.message.contains("had a proposal")
+    expect not sam.send(Server.projects.may_delete(id))
+
+    sam.send(Server.projects.deliver(id))
+    expect offer(sam, id, more_days: 1) fails e and e.message.contains("has been delivered")
+  })
+}
+
+test "a proposal that's out of bounds is refused with the reason, and isn't saved" {
+  play(() => {
+    (sam, cleo, id) = sam_and_cleo()
+    for reason in ["", " \n", "\u{a0}"] {
+      expect offer(sam, id, more_days: 1, reason: Message(reason)) fails e and e.field == "reason"
+    }
+
+    refusals: List<(Int, List<Date>, Text)> = [
+      (0, [], "Propose more working days, new days off, or both."),
+      (-1, [], "can't take working days away"),
+      (-1, [march(4)], "can't take working days away"),
+      (991, [], "1,000 working days at most, and this one has 10."),
+      (1 << 52, [], "1,000 working days at most"),
+      (0, [march(6)], "Sat, Mar 6, 2027 isn't one of the project's working days."),
+      (0, [march(4), march(5), march(4)], "Thu, Mar 4, 2027 is listed twice."),
+      (0, weekdays(31), "up to 30 days off"),
+      (0, [date("2028-03-02")], "more than 366 days ahead"),
+      (0, [date("9999-12-31")], "more than 366 days ahead"),
+      (1, [march(1)], "has already begun"),
+      (1, [date("0001-01-01")], "has already begun"),
+    ]
+    for (more_days, days_off, why) in refusals {
+      expect offer(sam, id, more_days: more_days, days_off: days_off) fails e
+        and e.message.contains(why)
+    }
+
+    expect outcomes(cleo, id).is_empty()
+    offer(sam, id, more_days: 990, days_off: weekdays(29) + [date("2028-03-01")])
+    expect offer(sam, id, days_off: [march(5)]) fails e and e.message.contains("still waiting")
+  })
+}
+
+test "a day before the start, or one that's already off, can't be proposed" {
+  play(() => {
+    (sam, _) = invited("sam", :staff)
+    sam.send(Server.days_off.add(march(10), "Closed"))
+    id = sam.send(Server.projects.create(NewProject { ..two_weeks(), start: march(8) }))
+    _ = added(sam, id, "cleo")
+    expect offer(sam, id, days_off: [march(5)]) fails e and e.message.contains("before the project")
+    expect offer(sam, id, days_off: [march(10)]) fails e and e.message.contains("isn't one of")
+    offer(sam, id, days_off: [march(8)])
+    expect outcomes(sam, id) == ["would give 2027-03-23"]
+  })
+}
+
+test "a proposal needs a client who can sign in" {
+  play(() => {
+    (sam, _) = invited("sam", :staff)
+    id = sam.send(Server.projects.create(two_weeks()))
+    match each(0..3) {
+      0 => {}
+      1 => sam.send(Server.contacts.add(id, "ivy", "ivy@example.com"))
+      else => {
+        _ = added(sam, id, "cleo")
+        sam.send(Server.people.set_disabled(id_of(sam, "cleo"), true))
+      }
+    }
+
+    expect offer(sam, id, more_days: 1) fails e and e.message.contains("can sign in")
+    expect offer(sam, id, days_off: [march(4)]) fails e and e.message.contains("can sign in")
+  })
+}
+
+test "while the server's clock is behind a proposal, the studio takes no step, but the client answers" {
+  play(() => {
+    (sam, cleo, id) = sam_and_cleo()
+    for title in ["Logo", "Photos"] { ask(sam, id, title) }
+    move_clock(day * 3)
+    offer(sam, id, more_days: 1)
+    move_clock(day * -2)
+    expect ask(sam, id, "Prices") fails e and e.message.contains("clock is behind")
+    expect act(sam, id, 1, :withdraw) fails e and e.message.contains("clock is behind")
+    expect sam.send(Server.proposals.withdraw(id, 1)) fails e
+      and e.message.contains("clock is behind")
+    expect sam.send(Server.projects.deliver(id)) fails e and e.message.contains("clock is behind")
+    reply(cleo, id, 1)
+
+    sam.send(Server.people.set_disabled(id_of(sam, "cleo"), true))
+    expect thread(sam, id, 2).entries.size == 1
+  })
+}
+
+test "setting the clock back doesn't revive a proposal that had lapsed by a later step" {
+  play(() => {
+    (sam, cleo, id) = sam_and_cleo()
+    offer(sam, id, more_days: 990, days_off: [march(9), march(3)])
+    move_clock(day * 3)
+    match each(0..3) {
+      0 => offer(sam, id, more_days: 990)
+      1 => ask(sam, id, "Logo")
+      else => sam.send(Server.projects.deliver(id))
+    }
+
+    move_clock(day * -2)
+    expect outcomes(cleo, id)[0] == "lapsed 2027-03-03T00:00:00.000Z"
+    expect sam.send(Server.proposals.withdraw(id, 1)) fails e and e.kind is :invalid
+    expect offer(sam, id, more_days: 1) fails e and e.kind is :invalid
+  })
+}
