@@ -47,6 +47,13 @@ pub fn viewer_for(action: Action, db: State, user: User, project_id: Str) -> Vie
   }
 }
 
+// A Viewer for someone who wants to agree to one of the project's proposals, or decline it.
+pub fn client_viewer(db: State, user: User, project_id: Str) -> Viewer {
+  found = viewer(db, user, project_id)
+  if found.side == :client { return found }
+  fail calls.forbidden("Only the client can agree to a proposal, or decline it.")
+}
+
 pub fn side_of(rank: Int) -> Side {
   if roles.is_studio(rank) { :studio } else { :client }
 }

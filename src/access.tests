@@ -1,13 +1,14 @@
 import calls
 import json
 import server/access_test { Customer }
-import server/scenarios { anonymous }
+import server/scenarios { TestClient, anonymous }
 import server/two_worlds
 import ./account { joined, signed_in }
 import ./contacts { added, sam_and_cleo }
 import ./main { play }
 import ./people { invited }
 import ./projects { two_weeks }
+import ./proposals { NewProposal, agree_to, offer }
 import ./requests { Files, NewRequest, ask, no_files, reply }
 
 // This fails if a user can see or change what's another's, or use what's only for staff. It finds
@@ -41,6 +42,14 @@ test "only staff can tell what a member's email address is" with scenarios {
   })
 }
 
+// `two_worlds` tries a route only once it has seen arguments that work.
+fn decide_two_proposals(sam: TestClient, cleo: TestClient, project_id: Str) {
+  offer(sam, project_id, more_days: 1)
+  agree_to(cleo, project_id, 1)
+  offer(sam, project_id, more_days: 1)
+  cleo.send(Server.proposals.decline(project_id, 2, ""))
+}
+
 test "a client can't tell that another client's project exists" with scenarios {
   set_time_limit(5m)
   two_worlds.run(play, worlds => {
@@ -51,6 +60,7 @@ test "a client can't tell that another client's project exists" with scenarios {
       worlds.secretly(owner: sam, outsiders: [cleo, anonymous()], () => sam.post_call(starting))
     hidden_id = json.decode<Text>(started.body)
     reply(cleo, own_id, 1)
+    decide_two_proposals(sam, cleo, own_id)
     for message in ["", "Here you are."] {
       expect reply(cleo, hidden_id, 1, message: message) fails e and e.kind is :not_found
       expect reply(anonymous(), hidden_id, 1, message: message) fails e and e.kind is :signed_out
@@ -61,7 +71,7 @@ test "a client can't tell that another client's project exists" with scenarios {
 test "a client can't tell what's been asked on another client's project" with scenarios {
   set_time_limit(5m)
   two_worlds.run(play, worlds => {
-    (sam, cleo, _) = sam_and_cleo()
+    (sam, cleo, own_id) = sam_and_cleo()
     menu = sam.send(Server.projects.create(two_weeks(name: "Menu")))
     _ = added(sam, menu, "otto")
     posting = Server.requests.post(menu, no_files(), NewRequest {
@@ -72,6 +82,22 @@ test "a client can't tell what's been asked on another client's project" with sc
 
     _ = worlds.secretly(owner: sam, outsiders: [cleo, anonymous()], () => sam.post_call(posting))
     expect reply(cleo, menu, 1) fails e and e.kind is :not_found
+    decide_two_proposals(sam, cleo, own_id)
+  })
+}
+
+test "a client can't tell what's been proposed on another client's project" with scenarios {
+  set_time_limit(5m)
+  two_worlds.run(play, worlds => {
+    (sam, cleo, own_id) = sam_and_cleo()
+    menu = sam.send(Server.projects.create(two_weeks(name: "Menu")))
+    _ = added(sam, menu, "otto")
+    proposing = Server.proposals.propose(menu, NewProposal { reason: "Desserts", more_days: 2 })
+    _ = worlds.secretly(owner: sam, outsiders: [cleo, anonymous()], () => sam.post_call(proposing))
+    expect agree_to(cleo, menu, 1) fails e and e.kind is :not_found
+    expect cleo.send(Server.proposals.decline(menu, 1, "")) fails e and e.kind is :not_found
+    expect reply(cleo, menu, 1) fails e and e.kind is :not_found
+    decide_two_proposals(sam, cleo, own_id)
   })
 }
 
@@ -85,6 +111,7 @@ test "a client can't tell who is on another client's project" with scenarios {
     adding = Server.contacts.add(menu, "Otto", "otto@example.com")
     _ = worlds.secretly(owner: sam, outsiders: [cleo, anonymous()], () => sam.post_call(adding))
     reply(cleo, own_id, 1)
+    decide_two_proposals(sam, cleo, own_id)
   })
 }
 
@@ -113,6 +140,7 @@ fn set_up_users(name: Str) -> Customer {
 
   admin.send(Server.projects.deliver(finished))
   ask(admin, current, "Photos of {name}")
+  offer(admin, current, more_days: 2, reason: "More for {name}")
   files = Files {
     files: [
       calls.Upload {

@@ -11,6 +11,8 @@ import ./main { play }
 import ./overviews
 import ./people { id_of }
 import ./projects { shared_too_long }
+import ./promise { march }
+import ./proposals { agree_to, due_of, offer }
 import ./requests { act, reply, thread }
 import ./threads { authors, rename }
 
@@ -103,5 +105,17 @@ test "older steps show their authors' current names, and later ones keep theirs"
     rename(cleo, "Cleo Marsh")
     rename(sam, "Sam Holt")
     expect authors(sam, id) == ["Sam Holt", "Cleo Marsh", "cleo"]
+  })
+}
+
+test "an older project keeps its figures, and can take a proposal" with scenarios {
+  play_on_old_data(sam => {
+    (cleo, id) = (signed_in("cleo"), project_id(sam, "Brand refresh"))
+    move_clock(day)
+    before = cleo.send(Server.overviews.one(id)).timeline
+    expect (before.client_days, before.studio_days, before.due) == (0, 1, march(12))
+    offer(sam, id, more_days: 2, days_off: [march(4)])
+    agree_to(cleo, id, 1)
+    expect due_of(cleo, id) == march(17)
   })
 }

@@ -6,7 +6,8 @@ import ../share/turns { Standing }
 import ./access { Viewer, may_see, saved_project }
 import ./account
 import ./projects { Names }
-import ./promise { Promise }
+import ./promise { Change, Promise }
+import ./proposal { agreed_change }
 import ./proposal_record { ShownProposal }
 import ./request { Request }
 import ./state { NameTable, State }
@@ -18,7 +19,8 @@ pub data NamedContact { key id: Text, name: Text }
 pub data Overview {
   key id: Text,
   names: Names,
-  promise: Promise,
+  promise: Promise,  // The original one.
+  agreed: Change,  // All that's been agreed since.
   is_delivered: Bool,
   timeline: Timeline,  // As it was at delivery, if that has happened.
   open_requests: List<OpenRequest>,
@@ -58,6 +60,8 @@ pub data Delivery {
   promised: Date,
   due: Date,
   delivered: Date,
+  extra_days: Int,
+  days_off: Int,  // Only those that were agreed.
   client_days: Int,
   studio_days: Int,
 }
@@ -82,8 +86,10 @@ fn delivery(project: Overview) -> Delivery {
     and result.client == project.names.client
   claim (result.promised, result.due, result.delivered) == (it.promised, it.due, it.today)
   claim (result.client_days, result.studio_days) == (it.client_days, it.studio_days)
+  claim result.extra_days == project.agreed.more_days
+  claim result.days_off == project.agreed.days_off.size
 
-  Overview { id, names, timeline, .. } = project
+  Overview { id, names, agreed, timeline, .. } = project
   Timeline { promised, due, today, client_days, studio_days, .. } = timeline
   Delivery {
     id,
@@ -92,6 +98,8 @@ fn delivery(project: Overview) -> Delivery {
     promised,
     due,
     delivered: today,
+    extra_days: agreed.more_days,
+    days_off: agreed.days_off.size,
     client_days,
     studio_days,
   }
@@ -135,15 +143,18 @@ fn overview(db: State, viewer: Viewer, now: Moment) -> Overview {
   (id, project, requests) =
     (viewer.project_id(), access.project(db, viewer), access.requests(db, viewer))
   (proposals, at) = (access.proposals(db, viewer), project.delivered_at else now)
-  figures = timeline.reckon(project.promise, project.promise, requests, at)
+  agreed = agreed_change(proposals)
+  promise = project.promise.changed_by(agreed)
+  figures = timeline.reckon(project.promise, promise, requests, at)
   Overview {
     id,
     names: Names { name: project.name, client: project.client },
     promise: project.promise,
+    agreed,
     is_delivered: project.delivered_at is not none,
     timeline: figures,
     open_requests: still_open(requests),
-    proposals: proposal_record.shown(proposals, requests, project.promise, figures.client_days, at),
+    proposals: proposal_record.shown(proposals, requests, promise, figures.client_days, at),
     contacts: named(db.contacts_on(id), db.names),
   }
 }

@@ -1,16 +1,10 @@
 // A proposal to change a promise, and how it ended.
 import time { Date }
 import zone
-import ../share/turns { Side }
 import ./promise { Change }
 import ./request { Message }
 
 pub type Decision = agree | decline | withdraw
-
-pub table Decision.side(self) -> Side {
-  :agree or :decline => :client
-  :withdraw          => :studio
-}
 
 // Who took a step, what they were called then, and when.
 pub data Stamp { author_id: Text, author_name: Text, at: Moment }
@@ -29,6 +23,17 @@ pub fn Proposal.is_waiting(self, today: Date) -> Bool {
   claim result == (@ending is none and every day_off in @terms.days_off { today < day_off })
 
   @ending is none and @terms.days_off.all(day_off => today < day_off)
+}
+
+pub fn Proposal.is_agreed(self) -> Bool { @ending is some(ending) and ending.decision == :agree }
+
+// All that these proposals add to the original promise. It isn't saved anywhere else.
+pub fn agreed_change(proposals: Map<Int, Proposal>) -> Change {
+  agreed = proposals.values().filter(it => it.is_agreed())
+  Change {
+    more_days: agreed.sum(it => it.terms.more_days),
+    days_off: agreed.flat_map(it => it.terms.days_off),
+  }
 }
 
 // As in "Thu, Mar 4, 2027", for a refusal or a mail.

@@ -7,7 +7,7 @@ import ./access { Viewer }
 import ./account
 import ./projects
 import ./promise { Change, DayCount, Promise }
-import ./proposal { Decision, Ending, Proposal, Stamp, written }
+import ./proposal { Decision, Ending, Proposal, Stamp, agreed_change, written }
 import ./request { Message }
 import ./state { State }
 
@@ -38,7 +38,7 @@ export mutation propose(
     fail calls.invalid("Another proposal is still waiting. Withdraw it first.")
   }
 
-  terms = checked_terms(wanted, project.promise, today)
+  terms = checked_terms(wanted, project.promise.changed_by(agreed_change(earlier)), today)
   proposal = Proposal { terms, reason: wanted.reason, proposed: stamp(db, tx) }
   number = db.proposals.count_under(project_id) + 1
   db.proposals.insert((project_id, number), Private(project_id, proposal))
@@ -91,6 +91,29 @@ fn why_not_off(date: Date, promise: Promise, today: Date) -> Str? {
   if date < promise.start { return "is before the project starts" }
   if not promise.is_working_day(date) { return "isn't one of the project's working days" }
   none
+}
+
+// These take no `Seen`. A proposal's terms never change, so its number says what was shown.
+export mutation agree(
+  user: User,
+  edit db: State,
+  edit tx: Tx,
+  project_id: Text,
+  number: Int,
+  note: Message,
+) {
+  end(edit db, edit tx, access.client_viewer(db, user, project_id), number, :agree, note)
+}
+
+export mutation decline(
+  user: User,
+  edit db: State,
+  edit tx: Tx,
+  project_id: Text,
+  number: Int,
+  note: Message,
+) {
+  end(edit db, edit tx, access.client_viewer(db, user, project_id), number, :decline, note)
 }
 
 export mutation withdraw(staff: Staff, edit db: State, edit tx: Tx, project_id: Text, number: Int) {

@@ -1,5 +1,7 @@
 // These call the server directly, as anyone could.
-import server/scenarios { TestClient, day, move_clock }
+import tasks
+import server/scenarios { TestClient, day, kill, move_clock, start }
+import ./account { signed_in }
 import ./contacts { added, sam_and_cleo }
 import ./main { play }
 import ./overviews { Overview }
@@ -7,6 +9,7 @@ import ./people { id_of, invited }
 import ./projects { NewProject, two_weeks }
 import ./promise { march }
 import ./requests { act, ask, reply, thread }
+import ./threads { rename }
 import ./days_off
 
 with scenarios
@@ -19,6 +22,14 @@ pub fn offer(
   reason: Message = "Packaging added",
 ) {
   _ = studio.send(Server.proposals.propose(project_id, NewProposal { reason, more_days, days_off }))
+}
+
+pub fn agree_to(client: TestClient, project_id: Str, number: Int) {
+  client.send(Server.proposals.agree(project_id, number, ""))
+}
+
+pub fn due_of(reader: TestClient, project_id: Str) -> Date {
+  overview_of(reader, project_id).timeline.due
 }
 
 pub fn overview_of(reader: TestClient, project_id: Str) -> Overview {
@@ -160,5 +171,175 @@ test "setting the clock back doesn't revive a proposal that had lapsed by a late
     expect outcomes(cleo, id)[0] == "lapsed 2027-03-03T00:00:00.000Z"
     expect sam.send(Server.proposals.withdraw(id, 1)) fails e and e.kind is :invalid
     expect offer(sam, id, more_days: 1) fails e and e.kind is :invalid
+  })
+}
+
+// ## Agreeing and declining
+
+test "agreed days move delivery once, and stay under the name that agreed to them" {
+  play(() => {
+    (sam, cleo, id) = sam_and_cleo()
+    rename(cleo, "Cleo")
+    offer(sam, id, more_days: 3)
+    move_clock(day * 2)
+    waiting = overview_of(cleo, id).timeline
+    expect (waiting.client_days, waiting.studio_days, waiting.due) == (0, 0, march(12))
+
+    agree_to(cleo, id, 1)
+    agreed = overview_of(cleo, id)
+    expect (agreed.timeline.promised, agreed.timeline.due) == (march(12), march(17))
+    expect (agreed.promise.working_days, agreed.agreed.more_days) == (10, 3)
+    expect agree_to(cleo, id, 1) fails e and e.message.contains("already agreed")
+    expect cleo.send(Server.proposals.decline(id, 1, "")) fails e
+      and e.message.contains("already agreed")
+    expect sam.send(Server.proposals.withdraw(id, 1)) fails e
+      and e.message.contains("already agreed")
+
+    rename(cleo, "Sam")
+    kill()
+    start([])
+    expect Overview { ..overview_of(sam, id), contacts: agreed.contacts } == agreed
+    expect outcomes(sam, id) == ["Cleo agree"]
+  })
+}
+
+test "a proposal lapses at midnight in the project's time zone" {
+  play(() => {
+    (sam, _) = invited("sam", :staff)
+    id = sam.send(Server.projects.create(NewProject { ..two_weeks(), zone: "Pacific/Auckland" }))
+    cleo = added(sam, id, "cleo")
+    expect offer(sam, id, days_off: [march(1)]) fails e and e.message.contains("already begun")
+    offer(sam, id, more_days: 1, days_off: [march(2)])
+
+    midnight = march(1).start_of_day() + 11h
+    if each(true, false) {
+      move_clock(midnight - 1m - Clock.now())
+      agree_to(cleo, id, 1)
+      move_clock(day)
+      expect due_of(cleo, id) == march(16) and outcomes(cleo, id) == ["cleo agree"]
+      return
+    }
+
+    move_clock(midnight - Clock.now())
+    expect agree_to(cleo, id, 1) fails e and e.message.contains("lapsed")
+    expect cleo.send(Server.proposals.decline(id, 1, "")) fails e and e.message.contains("lapsed")
+    expect sam.send(Server.proposals.withdraw(id, 1)) fails e and e.message.contains("lapsed")
+    for reader in [copy sam, copy cleo] {
+      expect outcomes(reader, id) == ["lapsed {midnight}"] and due_of(reader, id) == march(12)
+    }
+
+    expect offer(sam, id, days_off: [march(2)]) fails e and e.message.contains("already begun")
+    offer(sam, id, days_off: [march(3)])
+  })
+}
+
+test "what's been agreed counts toward the limits, and what was declined doesn't" {
+  play(() => {
+    (sam, cleo, id) = sam_and_cleo()
+    offer(sam, id, more_days: 990, days_off: [march(4)])
+    cleo.send(Server.proposals.decline(id, 1, ""))
+    offer(sam, id, more_days: 990, days_off: [march(4)])
+    expect offer(sam, id, days_off: [march(5)]) fails e and e.message.contains("still waiting")
+    agree_to(cleo, id, 2)
+    expect offer(sam, id, more_days: 1) fails e and e.message.contains("this one has 1,000.")
+    expect offer(sam, id, days_off: [march(4)]) fails e and e.message.contains("isn't one of")
+    offer(sam, id, days_off: [date("2028-03-01")])
+  })
+}
+
+test "only a client on the project decides, and only on the proposal that they name" {
+  play(() => {
+    (sam, cleo, id) = sam_and_cleo()
+    otto = added(sam, sam.send(Server.projects.create(two_weeks(name: "Menu"))), "otto")
+    offer(sam, id, more_days: 2)
+    sam.send(Server.proposals.withdraw(id, 1))
+    offer(sam, id, more_days: 20)
+    expect agree_to(cleo, id, 1) fails e and e.message == "The studio has withdrawn that proposal."
+
+    for staff in [copy sam, signed_in("admin")] {
+      expect agree_to(staff, id, 2) fails e and e.kind is :forbidden
+      expect staff.send(Server.proposals.decline(id, 2, "")) fails e and e.kind is :forbidden
+    }
+
+    expect offer(cleo, id, more_days: 1) fails e and e.kind is :forbidden
+    expect cleo.send(Server.proposals.withdraw(id, 2)) fails e and e.kind is :forbidden
+    expect refusals_of(otto, id) == refusals_of(otto, "no-such-project")
+    expect outcomes(cleo, id) == ["sam withdraw", "would give 2027-04-09"]
+
+    cleo.send(Server.proposals.decline(id, 2, "Too long"))
+    expect agree_to(cleo, id, 2) fails e and e.message.contains("already declined")
+    for reader in [copy sam, copy cleo] {
+      expect outcomes(reader, id) == ["sam withdraw", "cleo decline Too long"]
+      expect due_of(reader, id) == march(12)
+    }
+
+    expect sam.send(Server.projects.delete(id)) fails e and e.message.contains("on the record")
+  })
+}
+
+fn refusals_of(stranger: TestClient, project_id: Str) -> List<Text> {
+  wanted = NewProposal { reason: "Why", more_days: 1 }
+  [
+    stranger.post_call(Server.overviews.one(project_id)),
+    stranger.post_call(Server.proposals.propose(project_id, wanted)),
+    stranger.post_call(Server.proposals.agree(project_id, 2, "")),
+    stranger.post_call(Server.proposals.decline(project_id, 2, "")),
+    stranger.post_call(Server.proposals.withdraw(project_id, 2)),
+  ].map(it => "{it.status()} {it.body.utf8_lossy()}")
+}
+
+test "the client can't agree or decline while the server's clock is behind the project" {
+  play(() => {
+    (sam, cleo, id) = sam_and_cleo()
+    offer(sam, id, more_days: 1)
+    move_clock(day * 3)
+    ask(sam, id, "Logo", is_blocking: false)
+    move_clock(day * -2)
+    expect agree_to(cleo, id, 1) fails e and e.message.contains("clock is behind")
+    expect cleo.send(Server.proposals.decline(id, 1, "")) fails e
+      and e.message.contains("clock is behind")
+    move_clock(day * 2)
+    agree_to(cleo, id, 1)
+  })
+}
+
+test "if several people end a proposal at once, just one of them does" {
+  play(() => {
+    (sam, cleo, id) = sam_and_cleo()
+    otto = added(sam, id, "otto")
+    offer(sam, id, more_days: 3)
+    simulate(only: [], () => {
+      replies = tasks.map_index(4, i => match i {
+        0 => cleo.post_call(Server.proposals.agree(id, 1, ""))
+        1 => otto.post_call(Server.proposals.agree(id, 1, ""))
+        2 => otto.post_call(Server.proposals.decline(id, 1, ""))
+        else => sam.post_call(Server.proposals.withdraw(id, 1))
+      })
+
+      expect replies.count(it => it.status() < 300) == 1
+      winner = replies.find_where(it => it.status() < 300) else never
+      expect outcomes(sam, id)
+        == [["cleo agree", "otto agree", "otto decline", "sam withdraw"][winner]]
+      expect due_of(sam, id) == march(if winner < 2 { 17 } else { 12 })
+    })
+  })
+}
+
+test "if two of the staff propose while a third delivers, just one of them does" {
+  play(() => {
+    ((sam, _, id), admin) = (sam_and_cleo(), signed_in("admin"))
+    proposing = Server.proposals.propose(id, NewProposal { reason: "Why", more_days: 990 })
+    simulate(only: [], () => {
+      replies = tasks.map_index(3, i => match i {
+        0 => sam.post_call(proposing)
+        1 => admin.post_call(proposing)
+        else => admin.post_call(Server.projects.deliver(id))
+      })
+
+      expect replies.count(it => it.status() < 300) == 1
+    })
+
+    project = overview_of(sam, id)
+    expect project.proposals.size + Int(project.is_delivered) == 1
   })
 }
