@@ -20,7 +20,7 @@ pub data Overview {
   key id: Text,
   names: Names,
   promise: Promise,  // The original one.
-  agreed: Change,  // All that's been agreed since.
+  agreed: Change,    // All that's been agreed since.
   is_delivered: Bool,
   timeline: Timeline,  // As it was at delivery, if that has happened.
   open_requests: List<OpenRequest>,

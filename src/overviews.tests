@@ -5,9 +5,11 @@ import ./contacts { added }
 import ./days_off
 import ./main { play }
 import ./people { invited }
-import ./plain_model { History, Model, Terms }
+import ./plain_model { History, Model, Offer, Terms }
 import ./projects { NewProject, two_weeks }
 import ./promise { march }
+import ./proposal { Decision }
+import ./proposals { offer, outcomes }
 import ./requests { act, ask, reply }
 
 type Minutes = Int where 0 <= it <= 2_000
@@ -27,6 +29,8 @@ type Trial {
   id: Text,
   model: Model,
   delivered_at: Moment? = none,
+  proposals: Int = 0,
+  undecided: Offer? = none,  // The latest proposal, unless someone has ended it.
 }
 
 fn Trial.new(take model: Model) -> Trial {
@@ -74,8 +78,39 @@ fn Trial.step(edit self, index: Int, choice: Int) {
   @model.requests[index].steps.push((action, Clock.now()))
 }
 
+fn Trial.waiting(self) -> Offer? {
+  latest = try @undecided
+  if @model.has_lapsed(latest, Clock.now()) { none } else { latest }
+}
+
+fn Trial.propose(edit self, more_days: Int, days_ahead: [Int]) {
+  days_off = days_ahead.filter_map(count => @model.today(Clock.now()).plus_days(count))
+  wanted = Offer { more_days, days_off }
+  if @delivered_at is none and @waiting() is none and @model.allows(wanted, Clock.now()) {
+    offer(@sam, @id, more_days: more_days, days_off: days_off)
+    @proposals += 1
+    @undecided = wanted
+  } else {
+    expect offer(@sam, @id, more_days: more_days, days_off: days_off) fails e and e.kind is :invalid
+  }
+}
+
+fn Trial.decide(edit self, decision: Decision) {
+  reply = match decision {
+    :agree => @cleo.post_call(Server.proposals.agree(@id, @proposals, ""))
+    :decline => @cleo.post_call(Server.proposals.decline(@id, @proposals, ""))
+    :withdraw => @sam.post_call(Server.proposals.withdraw(@id, @proposals))
+  }
+
+  expect reply.status() < 500 and (reply.status() < 300) == (@waiting() is not none)
+  if decision == :agree and @waiting() is some(agreed) { @model = @model.agreeing_to(agreed) }
+  @undecided = none
+}
+
 fn Trial.deliver(edit self) {
-  if @delivered_at is none and @model.requests.all(it => it.choices().is_empty()) {
+  if @delivered_at is none
+      and @waiting() is none
+      and @model.requests.all(it => it.choices().is_empty()) {
     @sam.send(Server.projects.deliver(@id))
     @delivered_at = Clock.now()
   } else {
@@ -87,6 +122,9 @@ fn Trial.compare(self) {
   expected = @model.timeline(@delivered_at else Clock.now())
   for person in [copy @sam, copy @cleo] {
     expect person.send(Server.overviews.one(@id)).timeline == expected
+    offered = @waiting().map(it => "would give {@model.agreeing_to(it).timeline(Clock.now()).due}")
+    expect outcomes(person, @id).size == @proposals
+    expect outcomes(person, @id).first_where(it => it.starts_with("would give")) == offered
     current = person.send(Server.overviews.under_way()).map(it => it.timeline)
     finished = person.send(Server.overviews.deliveries())
       .map(it => (it.promised, it.due, it.delivered, it.client_days, it.studio_days))
@@ -95,6 +133,8 @@ fn Trial.compare(self) {
     } else {
       Timeline { promised, due, today, client_days, studio_days, .. } = expected
       expect current.is_empty() and finished == [(promised, due, today, client_days, studio_days)]
+      expect person.send(Server.overviews.deliveries()).map(it => (it.extra_days, it.days_off))
+        == [(@model.more_days, @model.new_days_off.size)]
     }
   }
 }
@@ -135,6 +175,54 @@ test "from its start until after delivery, both sides are sent what the plain mo
 
     // The last choice always closes a request.
     for index in 0..trial.model.requests.size { trial.step(index, 2) }
+    trial.deliver()
+    pass(100h)
+    expect trial.delivered_at is not none
+    trial.compare()
+  })
+}
+
+type Few = Int where -1 <= it <= 4
+
+// Each round has a proposal, and then a step in a request, and then perhaps a decision.
+data Round { more_days: Few, days_off: (Few?, Few?), pause: Minutes, action: u8, ending: Ending }
+
+type Ending = agree | crash_and_agree | decline | withdraw | ignore | deliver
+
+test "whatever is proposed and decided, both sides are sent what the plain model says" (
+  terms: Terms,
+  rounds: [Round; 7],
+) with scenarios {
+  set_time_limit(5m)
+  play(() => {
+    var trial = Trial(terms.model())
+    pass(max(0s, march(terms.start).start_of_day() - 48h - Clock.now()))
+    trial.sam = signed_in("sam")
+    trial.cleo = signed_in("cleo")
+    trial.post(true)
+    for Round { more_days, days_off, pause, action, ending } in rounds {
+      trial.propose(more_days, [days_off.0, days_off.1].filter_map(it => it.map(n => Int(n) + 1)))
+      pass(1m * pause)
+      trial.step(0, Int(action) % 3)
+      trial.compare()
+      match ending {
+        :agree => trial.decide(:agree)
+        :crash_and_agree => {
+          kill()
+          start([])
+          trial.decide(:agree)
+        }
+        :decline => trial.decide(:decline)
+        :withdraw => trial.decide(:withdraw)
+        :ignore => {}
+        :deliver => trial.deliver()
+      }
+
+      trial.compare()
+    }
+
+    trial.step(0, 2)
+    trial.decide(:agree)
     trial.deliver()
     pass(100h)
     expect trial.delivered_at is not none

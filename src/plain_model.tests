@@ -173,6 +173,33 @@ pub fn Model.timeline(self, now: Moment) -> Timeline {
   }
 }
 
+// ## Proposals
+
+pub data Offer { more_days: Int, days_off: List<Date> }
+
+pub fn Model.allows(self, offer: Offer, now: Moment) -> Bool {
+  (offer.more_days > 0 or not offer.days_off.is_empty())
+    and offer.more_days >= 0
+    and @working_days + @more_days + offer.more_days <= 1_000
+    and offer.days_off.size <= 30
+    and Set.of(offer.days_off).size == offer.days_off.size
+    and offer.days_off.all(date => {
+      @works_on(date) and 1 <= date.day_number() - @today(now).day_number() <= 366
+    })
+}
+
+pub fn Model.has_lapsed(self, offer: Offer, now: Moment) -> Bool {
+  offer.days_off.any(date => now + @place.offset(now) >= date.start_of_day())
+}
+
+pub fn Model.agreeing_to(self, offer: Offer) -> Model {
+  Model {
+    ..self,
+    more_days: @more_days + offer.more_days,
+    new_days_off: @new_days_off + offer.days_off,
+  }
+}
+
 // ## Generated promises
 
 type MarchDay = Int where 1 <= it <= 19
