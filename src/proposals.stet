@@ -10,6 +10,7 @@ import ./promise { Change, DayCount, Promise }
 import ./proposal { Decision, Ending, Proposal, Stamp, agreed_change, written }
 import ./request { Message }
 import ./state { State }
+import ./turn_mail
 
 const max_days_off = 30
 const max_days_ahead = 366
@@ -41,6 +42,7 @@ export mutation propose(
   terms = checked_terms(wanted, project.promise.changed_by(agreed_change(earlier)), today)
   proposal = Proposal { terms, reason: wanted.reason, proposed: stamp(db, tx) }
   number = db.proposals.count_under(project_id) + 1
+  turn_mail.queue_proposal(db, edit tx, project_id, number, proposal)
   db.proposals.insert((project_id, number), Private(project_id, proposal))
   number
 }
@@ -137,6 +139,7 @@ fn end(
   }
 
   proposal.ending = Ending { decision, note, stamp: stamp(db, tx) }
+  turn_mail.queue_proposal(db, edit tx, viewer.project_id(), number, proposal)
   db.proposals.put((viewer.project_id(), number), Private(viewer.project_id(), proposal))
 }
 

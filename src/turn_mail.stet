@@ -10,12 +10,16 @@ import ../share/turns { Action, Side }
 import ./access
 import ./account
 import ./mail_settings
+import ./promise { Change }
+import ./proposal { Proposal, written }
 import ./request { Request }
 import ./roles
 import ./state { database, State }
 
 // This holds only ids. The words are read when it's sent, and only if they may still see them.
-data Notice { user_id: Text, project_id: Text, number: Int, step: Int }
+data Notice { user_id: Text, project_id: Text, number: Int, step: Int, topic: Topic = :request }
+
+type Topic = request | proposal
 
 Notice is Json { is_saved = true }
 
@@ -41,18 +45,32 @@ table news(action: Action, is_blocking: Bool) -> Str? {
 pub fn queue(db: State, edit tx: Tx, project_id: Str, number: Int, request: Request) {
   recipients = match request.latest().action {
     :post | :reopen | :stop_work => db.contacts_on(project_id)
-    :answer => staff_to_tell(tx.members, request)
+    :answer => {
+      studios = request.moves().filter(move => move.action.side() == :studio)
+      staff_to_tell(tx.members, studios.map(move => move.author_id))
+    }
     :accept | :withdraw | :resume_work => return
   }
 
   for user_id in Set.of(recipients) { add_notice(edit tx, user_id, project_id, number, request) }
 }
 
-// Those who have taken a step in the request, or everyone at the studio if they've all left it.
-fn staff_to_tell(accounts: Members, request: Request) -> List<Text> {
-  involved = request.moves()
-    .filter(move => move.action.side() == :studio)
-    .filter_map(move => accounts.get(move.author_id))
+// Call this in the change that makes or ends `proposal`.
+pub fn queue_proposal(db: State, edit tx: Tx, project_id: Str, number: Int, proposal: Proposal) {
+  recipients = match proposal.ending?.decision {
+    none => db.contacts_on(project_id)
+    some(:agree | :decline) => staff_to_tell(tx.members, [proposal.proposed.author_id])
+    some(:withdraw) => return
+  }
+
+  for user_id in recipients {
+    add_proposal_notice(edit tx, user_id, project_id, number, proposal)
+  }
+}
+
+// Those who have taken a step, or everyone at the studio if they've all left it.
+fn staff_to_tell(accounts: Members, author_ids: [Text]) -> List<Text> {
+  involved = author_ids.filter_map(id => accounts.get(id))
   candidates = if involved.any(is_at_studio) { involved } else { accounts.list().items }
   candidates.filter(is_at_studio).map(member => member.id)
 }
@@ -68,10 +86,29 @@ pub fn catch_up(db: State, edit tx: Tx, viewer: access.Viewer, user_id: Str) {
       add_notice(edit tx, user_id, viewer.project_id(), number, request)
     }
   }
+
+  today = access.project(db, viewer).promise.date_at(tx.now)
+  for number, proposal in access.proposals(db, viewer) {
+    if proposal.is_waiting(today) {
+      add_proposal_notice(edit tx, user_id, viewer.project_id(), number, proposal)
+    }
+  }
 }
 
 fn add_notice(edit tx: Tx, user_id: Str, project_id: Str, number: Int, request: Request) {
   Notices {}.add(edit tx, user_id, Notice { user_id, project_id, number, step: request.later.size })
+}
+
+// Step 0 makes a proposal, and step 1 ends it.
+fn add_proposal_notice(
+  edit tx: Tx,
+  user_id: Str,
+  project_id: Str,
+  number: Int,
+  proposal: Proposal,
+) {
+  step = Int(proposal.ending is not none)
+  Notices {}.add(edit tx, user_id, Notice { user_id, project_id, number, step, topic: :proposal })
 }
 
 // Runs until the server stops.
@@ -83,9 +120,10 @@ fn send(notice: Notice) {
   member = database.members().get(notice.user_id) else return
   db = database.state()
   viewer = access.recipient(db, member, notice.project_id) else return
-  link: Href = "{mail_settings.site_url()}/projects/{notice.project_id}#request-{notice.number}"
+  link: Href =
+    "{mail_settings.site_url()}/projects/{notice.project_id}#{notice.topic.name}-{notice.number}"
   (subject, text) = compose(db, viewer, notice, link) catch e {
-    fail jobs.give_up(error.other("the request can't be read: {e}"))
+    fail jobs.give_up(error.other("the {notice.topic.name} can't be read: {e}"))
   }
 
   mailer = mail_settings.mailer()
@@ -103,17 +141,46 @@ fn send(notice: Notice) {
 
 // Returns the subject and the text.
 fn compose(db: State, viewer: access.Viewer, notice: Notice, link: Href) -> (Text, Text) {
-  (project, request) = (access.project(db, viewer), access.request(db, viewer, notice.number))
-  step = request.moves()[notice.step]
-  what = news(step.action, step.standing.is_blocking) else panic("only news is queued")
-  paragraphs: List<Text> = [
-    "{account.author_of(db.names, step)} {what}.",
-    request.title,
-    step.message,
-    "{link}",
-  ]
+  paragraphs = match notice.topic {
+    :request => about_request(db, access.request(db, viewer, notice.number), notice.step)
+    :proposal => about_proposal(access.proposal(db, viewer, notice.number), notice.step)
+  }
+
+  heading = if notice.topic == :proposal and notice.step > 0 { "A decision" } else { "Your turn" }
   (
-    "Your turn on {project.name.lines().join(" ")}",
-    paragraphs.filter(it => not it.is_blank()).join("\n\n"),
+    "{heading} on {access.project(db, viewer).name.lines().join(" ")}",
+    (paragraphs + ["{link}"]).filter(it => not it.is_blank()).join("\n\n"),
   )
+}
+
+fn about_request(db: State, request: Request, index: Int) -> List<Text> {
+  step = request.moves()[index]
+  what = news(step.action, step.standing.is_blocking) else panic("only news is queued")
+  ["{account.author_of(db.names, step)} {what}.", request.title, step.message]
+}
+
+fn about_proposal(proposal: Proposal, step: Int) -> List<Text> {
+  terms = terms_text(proposal.terms)
+  if step == 0 {
+    name = proposal.proposed.author_name
+    return [
+      "{name} proposes a change to the promise, for you to agree to or decline.",
+      terms,
+      proposal.reason,
+    ]
+  }
+
+  ending = proposal.ending else panic("a proposal stays ended")
+  deed = if proposal.is_agreed() { "agreed to" } else { "declined" }
+  ["{ending.stamp.author_name} has {deed} a change to the promise.", terms, ending.note]
+}
+
+fn terms_text(terms: Change) -> Text {
+  var lines = List<Text>()
+  if terms.more_days > 0 {
+    lines.push(terms.more_days.with_noun("more working day", "more working days"))
+  }
+
+  for date in terms.days_off { lines.push("A day off on {written(date)}") }
+  lines.join("\n")
 }
