@@ -80,8 +80,17 @@ test "a delivered project moves to a table of how each one went" {
     sam.send(Server.projects.deliver(id))
     tab = cleo.open_tab("/")
     expect tab.count(css(".project")) == 0
-    expect tab.texts(css("tbody :is(th, td)"))
-      == ["Brand refresh", "Fern Coffee", "Mar 12, 2027", "4", "3", "Mar 18, 2027", delivered]
+    expect tab.texts(css("tbody :is(th, td)")) == [
+      "Brand refresh",
+      "Fern Coffee",
+      "Mar 12, 2027",
+      "0",
+      "0",
+      "4",
+      "3",
+      "Mar 18, 2027",
+      delivered,
+    ]
   })
 }
 

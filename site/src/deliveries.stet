@@ -8,6 +8,8 @@ pub view Deliveries(deliveries: List<Delivery>) {
     column("name", "Project"),
     column("client", "Client"),
     column("promised", "Promised"),
+    column("extra_days", "Extra days"),
+    column("days_off", "Days off"),
     column("client_days", "Client's days"),
     column("studio_days", "Studio's days"),
     column("due", "Due"),

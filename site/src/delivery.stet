@@ -1,9 +1,10 @@
 // The delivery date, and the sum that leads to it.
 import locale
+import time { Date }
 import ../../src/overviews { Overview }
-import ./words { short_date, working_days }
+import ./words { days, full_date, short_date, working_days }
 
-pub view DeliveryCard(project: Overview) {
+pub view DeliveryCard(project: Overview, has_years: Bool = false) {
   live timeline = project.timeline
   live date = if project.is_delivered { @timeline.today } else { @timeline.due }
 
@@ -12,33 +13,47 @@ pub view DeliveryCard(project: Overview) {
       <h2>
         if project.is_delivered { "Delivered" } else { "Delivery" }
       </h2>
-      <span class="badge end" class.danger={is_late(project)}>{progress(project)}</span>
+      <span class="badge end" class.danger={is_late(project)}>
+        {progress(project, has_years: has_years)}
+      </span>
     </div>
     <p class="date">"{locale.date(@date, :weekday)}, {locale.date(@date)}"</p>
     <dl>
       <div>
         <dt>"Promised in {working_days(project.promise.working_days)}"</dt>
-        <dd>{short_date(@timeline.promised)}</dd>
+        <dd>{written(@timeline.promised, has_years)}</dd>
       </div>
+      if project.agreed.more_days > 0 {
+        <div><dt>"Agreed extra days"</dt><dd>"+ {working_days(project.agreed.more_days)}"</dd></div>
+      }
+      // One that falls after the due date moves nothing, so these have no plus sign.
+      if not project.agreed.days_off.is_empty() {
+        <div><dt>"Agreed days off"</dt><dd>{days(project.agreed.days_off.size)}</dd></div>
+      }
       <div class.moved={@timeline.client_days > 0}>
         <dt>"Waiting on the client"</dt>
         <dd>"+ {working_days(@timeline.client_days)}"</dd>
       </div>
-      <div class="total"><dt>"Due"</dt><dd>{short_date(@timeline.due)}</dd></div>
+      <div class="total"><dt>"Due"</dt><dd>{written(@timeline.due, has_years)}</dd></div>
     </dl>
   </div>
 }
 
+fn written(date: Date, has_year: Bool) -> Text {
+  if has_year { full_date(date) } else { short_date(date) }
+}
+
 pub fn is_late(project: Overview) -> Bool { project.timeline.today > project.timeline.due }
 
-pub fn progress(project: Overview) -> Text {
-  Overview { promise, timeline, .. } = project
-  overrun = timeline.days_used - promise.working_days
+pub fn progress(project: Overview, has_years: Bool = false) -> Text {
+  Overview { promise, agreed, timeline, .. } = project
+  allowed = promise.working_days + agreed.more_days
+  overrun = timeline.days_used - allowed
   if overrun > 0 { return "{working_days(overrun)} late" }
 
   // This is the weekend after it was due.
   if is_late(project) { return "Late" }
   if project.is_delivered { return "On time" }
-  if timeline.today < promise.start { return "Starts {short_date(promise.start)}" }
-  "Day {timeline.days_used} of {promise.working_days}"
+  if timeline.today < promise.start { return "Starts {written(promise.start, has_years)}" }
+  "Day {timeline.days_used} of {allowed}"
 }

@@ -1,5 +1,5 @@
-// Every day that was held up, and by what. It's made to be printed, for someone who has no account
-// and wants to know why the date has moved.
+// Every day that was held up, and by what, and every change that was agreed. It's made to be
+// printed, for someone who has no account and wants to know why the date has moved.
 import fields
 import icons { Icon }
 import locale
@@ -7,10 +7,12 @@ import time { Date }
 import extra/data_table { column }
 import ../../src/overviews
 import ../../src/timeline { DayKind, Timeline }
+import ./agreed_changes { AgreedChanges }
 import ./chess_clock { ChessClock }
 import ./delivery { DeliveryCard }
 import ./layout { Shell }
 import ./strip { CountingRule, causes_text, kind_label }
+import ./words { full_date }
 
 data HeldDay { date: Date, kind: DayKind, with_client: Text, with_studio: Text, effect: Text }
 
@@ -58,12 +60,12 @@ view StatementScreen(id: Text) at "/projects/{id}/statement" in Shell {
   </header>
   <div class="halves">
     <ChessClock project={@project}/>
-    <DeliveryCard project={@project}/>
+    <DeliveryCard project={@project} has_years={true}/>
   </div>
   <data_table.Table table={@table} label="Days held up" empty="No day has been held up.">
     view cell(day, field) {
       match field {
-        "date" => "{locale.date(day.date, :short_weekday)}, {locale.date(day.date)}"
+        "date" => "{full_date(day.date)}"
         "kind" => <span>
           <span class="swatch kind-{day.kind.name}"></span>" {kind_label(day.kind)}"
         </span>
@@ -72,4 +74,5 @@ view StatementScreen(id: Text) at "/projects/{id}/statement" in Shell {
     }
   </data_table.Table>
   <CountingRule zone={@project.promise.zone}/>
+  <AgreedChanges proposals={@project.proposals}/>
 }

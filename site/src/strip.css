@@ -16,6 +16,7 @@ h2 { margin-inline-end: auto }
 
 .cell { width: 100%; height: 3.25rem; margin-bottom: .35rem; padding: 0; border-radius: 6px; background: var(--fill); color: var(--on-fill); font-size: .8rem; font-weight: 600; text-align: center }
 .cell.kind-both { text-shadow: 0 0 3px #000, 0 0 3px #000 }
+.agreed { border: 2px dashed var(--muted-foreground) }
 .added { border: 2px dashed var(--client) }
 .overdue { border: 2px solid var(--destructive) }
 .cell[aria-pressed=true] { z-index: 1; box-shadow: 0 0 0 1px var(--card), 0 0 0 3px var(--foreground) }

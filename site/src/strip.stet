@@ -38,6 +38,9 @@ pub view Strip(project: Overview) {
         for kind in @legend key kind {
           <li><span class="swatch kind-{kind.name}"></span>{kind_label(kind)}</li>
         }
+        if project.timeline.agreed_due > project.timeline.promised {
+          <li><span class="swatch agreed"></span>"Agreed"</li>
+        }
         if project.timeline.client_days > 0 { <li><span class="swatch added"></span>"Added"</li> }
         if project.timeline.today > project.timeline.due {
           <li><span class="swatch overdue"></span>"Past due"</li>
@@ -110,7 +113,8 @@ view DayButton(project: Overview, day: Day, is_shown: Bool, ...button) {
   <div class="day">
     <button
       class="plain cell kind-{day.kind.name}"
-      class.added={project.timeline.promised < day.date <= project.timeline.due}
+      class.agreed={project.timeline.promised < day.date <= project.timeline.agreed_due}
+      class.added={project.timeline.agreed_due < day.date <= project.timeline.due}
       class.overdue={day.date > project.timeline.due}
       aria-label={@label}
       data-tip={@label}

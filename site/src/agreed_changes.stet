@@ -1,0 +1,38 @@
+// The statement's list of the changes that the client has agreed to.
+import fields
+import extra/data_table { column }
+import ../../src/proposal_record { ShownProposal }
+import ./words { change_in_full, full_moment }
+
+data AgreedChange { number: Int, terms: Text, reason: Text, proposed: Text, agreed: Text }
+
+AgreedChange is fields.Fields
+
+fn agreed_change(proposal: ShownProposal) -> AgreedChange? {
+  :decided(:agree, _, by) = proposal.outcome else return none
+  AgreedChange {
+    number: proposal.number,
+    terms: change_in_full(proposal.terms),
+    reason: proposal.reason,
+    proposed: "{proposal.proposed.author}, {full_moment(proposal.proposed.at)}",
+    agreed: "{by.author}, {full_moment(by.at)}",
+  }
+}
+
+pub view AgreedChanges(proposals: [ShownProposal]) {
+  live changes = proposals.filter_map(agreed_change)
+  live columns = [
+    column("terms", "Change", sortable: false, cell_class: "wrap"),
+    column("reason", "Reason", sortable: false, cell_class: "wrap"),
+    column("proposed", "Proposed by", sortable: false, cell_class: "wrap"),
+    column("agreed", "Agreed by", sortable: false, cell_class: "wrap"),
+  ]
+  live table = data_table.table(@changes, it => "{it.number}", @columns, is_paged: false)
+
+  if not @changes.is_empty() {
+    <div id="changes" class="stack" style.margin-top="2.5rem">
+      <h2>"Agreed changes"</h2>
+      <data_table.Table table={@table} label="Agreed changes"/>
+    </div>
+  }
+}

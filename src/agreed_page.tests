@@ -1,0 +1,106 @@
+// What the page shows once a change has been agreed.
+import test_tabs { css }
+import server/scenarios { day, move_clock }
+import ./contacts { added, sam_and_cleo }
+import ./main { play }
+import ./people { invited }
+import ./projects { NewProject, two_weeks }
+import ./promise { march }
+import ./proposals { agree_to, offer }
+import ./requests { ask }
+import ./threads { rename }
+
+with scenarios, test_tabs
+
+test "agreed days are shown beside the original promise, and not as the client's" {
+  play(() => {
+    (sam, cleo, id) = sam_and_cleo()
+    offer(sam, id, more_days: 3)
+    move_clock(day * 2)
+    agree_to(cleo, id, 1)
+    tab = sam.open_tab("/projects/{id}")
+    expect tab.texts(css(".delivery :is(.badge, .date, dt, dd)")) == [
+      "Day 3 of 13", "Wednesday, Mar 17, 2027", "Promised in 10 working days", "Fri, Mar 12",
+      "Agreed extra days", "+ 3 working days", "Waiting on the client", "+ 0 working days", "Due",
+      "Wed, Mar 17",
+    ]
+    expect tab.texts(css(".cell.agreed")) == ["15", "16", "17"] and tab.count(css(".added")) == 0
+    expect cleo.open_tab("/").texts(css(".due :is(strong, p)"))
+      == ["Due Wed, Mar 17", "Day 3 of 13"]
+  })
+}
+
+test "the client isn't charged for agreed days off, and the warning skips them" {
+  play(() => {
+    (sam, cleo, id) = sam_and_cleo()
+    ask(sam, id, "Logo files")
+    offer(sam, id, days_off: [march(4), march(5)])
+    move_clock(day)
+    agree_to(cleo, id, 1)
+    move_clock(day + 8h)
+    tab = cleo.open_tab("/projects/{id}")
+    expect tab.texts(css(".delivery dd"))
+      == ["Fri, Mar 12", "2 days", "+ 3 working days", "Fri, Mar 19"]
+    expect tab.has_text(css(".notice"), "after Mon, Mar 8, 1:00 PM, delivery moves to Mon, Mar 22.")
+
+    move_clock(day * 5)
+    tab.reload()
+    expect tab.texts(css(".face .count")) == ["4", "0"] and tab.is_visible("Monday, Mar 22, 2027")
+    expect tab.texts(css(".cell.kind-off")) == ["4", "5"]
+    expect tab.texts(css(".cell.agreed")) == ["15", "16"]
+    expect tab.texts(css(".cell.added")) == ["17", "18", "19", "22"]
+  })
+}
+
+test "a late project is delivered on time by agreement, and its record says how" {
+  play(() => {
+    (sam, cleo, id) = sam_and_cleo()
+    move_clock(day * 15)
+    verdict = css(".delivery :is(.badge, .total dd)")
+    tab = cleo.open_tab("/projects/{id}")
+    expect tab.texts(verdict) == ["2 working days late", "Fri, Mar 12"]
+
+    offer(sam, id, more_days: 1, days_off: [march(18)])
+    expect sam.send(Server.projects.deliver(id)) fails e and e.message.contains("still waiting")
+    agree_to(cleo, id, 1)
+    tab.reload()
+    expect tab.texts(verdict) == ["1 working day late", "Mon, Mar 15"]
+
+    offer(sam, id, more_days: 1, reason: "Second proof")
+    move_clock(1h)
+    agree_to(cleo, id, 2)
+    sam.send(Server.projects.deliver(id))
+    rename(cleo, "Sam")
+    tab.reload()
+    expect tab.texts(verdict) == ["On time", "Tue, Mar 16"]
+    expect offer(sam, id, more_days: 1) fails e and e.message.contains("has been delivered")
+
+    tab.click("Statement")
+    expect tab.texts(css(".delivery dd"))
+      == ["Fri, Mar 12, 2027", "+ 2 working days", "1 day", "+ 0 working days", "Tue, Mar 16, 2027"]
+    expect tab.texts(css("#changes tbody :is(th, td)")).chunks(4).map(row => row.join(" | ")) == [
+      "1 more working day and 1 day off: Thu, Mar 18, 2027 | Packaging added | sam, Tue, Mar 16, 2027, 9:00 AM | cleo, Tue, Mar 16, 2027, 9:00 AM",
+      "1 more working day | Second proof | sam, Tue, Mar 16, 2027, 9:00 AM | cleo, Tue, Mar 16, 2027, 10:00 AM",
+    ]
+
+    expect cleo.open_tab("/").texts(css("tbody :is(th, td)")).join(" | ")
+      == "Brand refresh | Fern Coffee | Mar 12, 2027 | 2 | 1 | 0 | 0 | Mar 16, 2027 | Mar 16, 2027"
+  })
+}
+
+test "the statement lists no proposal that wasn't agreed, and gives a start its year too" {
+  play(() => {
+    (sam, _) = invited("sam", :staff)
+    id = sam.send(Server.projects.create(NewProject { ..two_weeks(), start: march(8) }))
+    cleo = added(sam, id, "cleo")
+    offer(sam, id, more_days: 2)
+    sam.send(Server.proposals.withdraw(id, 1))
+    offer(sam, id, more_days: 20)
+    cleo.send(Server.proposals.decline(id, 2, "Too long"))
+    offer(sam, id, more_days: 5)
+    tab = cleo.open_tab("/projects/{id}/statement")
+    expect tab.count(css("#changes")) == 0 and not tab.screen().contains("Packaging added")
+    expect tab.texts(css(".delivery :is(.badge, dd)"))
+      == ["Starts Mon, Mar 8, 2027", "Fri, Mar 19, 2027", "+ 0 working days", "Fri, Mar 19, 2027"]
+  })
+}
