@@ -7,6 +7,7 @@ import ../../src/threads
 import ./chess_clock { ChessClock }
 import ./delivery { DeliveryCard }
 import ./layout { Shell }
+import ./proposal_list { PastProposals, WaitingProposal }
 import ./request_list { RequestList }
 import ./strip { Strip }
 import ./studio_tools { StudioTools }
@@ -37,6 +38,7 @@ view ProjectScreen(id: Text) at "/projects/{id}" in Shell {
   </header>
   <div>
     if not @project.is_delivered { <TurnNotices project={@project} reader={@reader}/> }
+    <WaitingProposal project={@project} reader={@reader}/>
     <div class="halves">
       <ChessClock project={@project}/>
       <DeliveryCard project={@project}/>
@@ -44,4 +46,5 @@ view ProjectScreen(id: Text) at "/projects/{id}" in Shell {
   </div>
   <Strip project={@project}/>
   <RequestList threads={@requests} reader={@reader} is_delivered={@project.is_delivered}/>
+  <PastProposals proposals={@project.proposals}/>
 }

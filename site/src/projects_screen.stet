@@ -4,10 +4,12 @@ import widgets/relative_time { RelativeTime }
 import ../../share/turns { Side }
 import ../../src/account
 import ../../src/overviews { OpenRequest, Overview }
+import ../../src/proposal_record { ShownProposal }
 import ./deliveries { Deliveries }
 import ./layout { Shell }
 import ./new_project { NewProjectDialog }
 import ./project_card { ProjectCard }
+import ./words { change_summary }
 
 view ProjectsScreen() at "/" in Shell {
   live projects = await Server.overviews.under_way()
@@ -55,12 +57,32 @@ fn chores(projects: [Overview], reader: Side) -> List<Chore> {
   found.sorted_by(it => (it.request.standing.held_up_by() is none, it.request.since))
 }
 
+data Offer { project_id: Text, project_name: Text, proposal: ShownProposal }
+
+// The proposals that are waiting for the reader.
+fn offers(projects: [Overview], reader: Side) -> List<Offer> {
+  if reader == :studio { return [] }
+  projects.filter_map(project => Offer {
+    project_id: project.id,
+    project_name: project.names.name,
+    proposal: try project.proposals.first_where(it => it.outcome is :waiting(_, _)),
+  })
+}
+
+fn tally(requests: Int, proposals: Int) -> Text {
+  var parts = List<Text>()
+  if requests > 0 { parts.push(requests.with_noun("request", "requests")) }
+  if proposals > 0 { parts.push(proposals.with_noun("proposal", "proposals")) }
+  parts.join(" and ")
+}
+
 view YourTurn(projects: [Overview], reader: Side) {
   live waiting = chores(projects, reader)
+  live offered = offers(projects, reader)
 
-  if not @waiting.is_empty() {
+  if not (@waiting.is_empty() and @offered.is_empty()) {
     <div class="your-turn side-{reader.name}">
-      <h2>"It's your turn on {@waiting.size.with_noun("request", "requests")}"</h2>
+      <h2>"It's your turn on {tally(@waiting.size, @offered.size)}"</h2>
       for chore in @waiting key "{chore.project_id}/{chore.request.number}" {
         request = chore.request
         <a class="chore" href="/projects/{chore.project_id}#request-{request.number}">
@@ -72,6 +94,15 @@ view YourTurn(projects: [Overview], reader: Side) {
           <small class="muted">
             if reader == :client { "Asked " } else { "Answered " }
             <RelativeTime at={request.since} is_past={true}/>
+          </small>
+        </a>
+      }
+      for offer in @offered key offer.project_id {
+        <a class="chore" href="/projects/{offer.project_id}#proposal-{offer.proposal.number}">
+          <strong>"Agree to {change_summary(offer.proposal.terms)}?"</strong>
+          <span class="muted">{offer.project_name}</span>
+          <small class="muted">
+            "Proposed " <RelativeTime at={offer.proposal.proposed.at} is_past={true}/>
           </small>
         </a>
       }
