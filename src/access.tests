@@ -158,7 +158,7 @@ fn set_up_users(name: Str) -> Customer {
     staff_only: [
       "/_calls/people/*", "/_calls/contacts/*", "/_calls/projects/*", "/_calls/days_off/*",
       "/_calls/requests/post", "/_calls/requests/decide", "/_calls/proposals/propose",
-      "/_calls/proposals/withdraw",
+      "/_calls/proposals/withdraw", "/_calls/proposals/days_to_offer",
     ],
     refused: [(signed_out, "/_calls/account/my_name"), (clerk, only_for_admins)],
     leavers: [(leaver, admin.new_call(Server.people.set_disabled(leaver_id, true)))],

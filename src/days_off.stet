@@ -1,5 +1,5 @@
 // The weekdays on which the studio is closed. A project takes a copy when it starts, so that adding
-// one later can't stretch a promise.
+// one later can't stretch a promise unless the client agrees.
 import calls
 import time { Date }
 import server/backend { Staff }

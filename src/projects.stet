@@ -67,7 +67,7 @@ export mutation deliver(staff: Staff, edit db: State, edit tx: Tx, id: Text) {
   db.projects.put(id, Private(id, Project { ..project, delivered_at: tx.now }))
 }
 
-// For a project that was started by mistake, since its promise can't be edited.
+// For a project that was started by mistake, since its original promise can't be edited.
 export mutation delete(staff: Staff, edit db: State, edit tx: Tx, id: Text) {
   check_may_delete(staff, db, id, tx.now)
   _ = db.contacts.remove_range(:under(id))

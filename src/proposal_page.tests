@@ -2,9 +2,11 @@
 import test_tabs { BrowserTab, css }
 import server/scenarios { becomes_true, day, move_clock, wait }
 import ./contacts { sam_and_cleo }
+import ./days_off
 import ./main { play }
+import ./projects { two_weeks }
 import ./promise { march }
-import ./proposals { due_of, offer, outcomes }
+import ./proposals { agree_to, due_of, offer, outcomes }
 import ./requests { ask }
 
 with scenarios, test_tabs
@@ -128,5 +130,89 @@ test "an open page says when a proposal will lapse, and shows when it has" {
     )
     expect tab.is_visible("Lapsed on Mon, Mar 22, 12:00 AM, as its first day off began.")
     expect not tab.is_visible("Agree")
+  })
+}
+
+// ## The form
+
+fn start_proposal(tab: BrowserTab, reason: Str) {
+  for label in ["Manage", "Propose a change"] { tab.click(label) }
+  tab.type("Reason", reason)
+}
+
+fn days_offered(tab: BrowserTab) -> List<Text> { tab.texts(css("dialog fieldset label")) }
+
+test "a day that's added to the studio's list changes only the project that agrees to it" {
+  play(() => {
+    (sam, cleo, first) = sam_and_cleo()
+    second = sam.send(Server.projects.create(two_weeks(name: "Menu")))
+    too_far = march(1).plus_days(367) else never
+    for date in [march(1), march(10), too_far] { sam.send(Server.days_off.add(date, "Closed")) }
+    expect (due_of(sam, first), due_of(sam, second)) == (march(12), march(12))
+
+    tab = sam.open_tab("/projects/{first}")
+    start_proposal(tab, "We're moving")
+    expect days_offered(tab) == ["Wed, Mar 10, 2027 Closed"]
+    tab.click("Wed, Mar 10, 2027 Closed")
+    tab.type("More working days", "2")
+    tab.click("Send proposal")
+    expect tab.texts(css(".terms")) == ["2 more working days and 1 day off: Wed, Mar 10, 2027"]
+    agree_to(cleo, first, 1)
+    expect (due_of(sam, first), due_of(sam, second)) == (march(17), march(12))
+    expect sam.send(Server.proposals.days_to_offer(first)).is_empty()
+
+    sam.send(Server.days_off.remove(march(10)))
+    expect (due_of(sam, first), due_of(sam, second)) == (march(17), march(12))
+  })
+}
+
+test "a refusal says why and keeps what was typed, and so does a stray key" {
+  play(() => {
+    (sam, _, id) = sam_and_cleo()
+    tab = sam.open_tab("/projects/{id}")
+    start_proposal(tab, "We're moving")
+    tab.click("Send proposal")
+    expect tab.is_visible("Propose more working days, new days off, or both.")
+
+    tab.type("More working days", "991")
+    for index, date in ["2027-03-06", "2027-03-04"] {
+      tab.click("Add a date")
+      tab.type("Day off {index + 1}", date)
+    }
+
+    tab.click("Send proposal")
+    expect tab.is_visible("A promise can total 1,000 working days at most, and this one has 10.")
+    tab.press("escape")
+    tab.click("Keep writing")
+    expect ["Reason", "More working days", "Day off 1"].map(it => tab.value(it))
+      == ["We're moving", "991", "2027-03-06"]
+
+    tab.type("More working days", "")
+    tab.click("Send proposal")
+    expect tab.is_visible("Sat, Mar 6, 2027 isn't one of the project's working days.")
+    tab.click("Remove day off 1")
+    tab.click("Send proposal")
+    expect tab.texts(css(".waiting :is(.terms, .words)"))
+      == ["1 day off: Thu, Mar 4, 2027", "We're moving"]
+  })
+}
+
+test "a ticked day that begins while the form is open is refused, and not dropped" {
+  play(() => {
+    (sam, _, id) = sam_and_cleo()
+    for date in [march(2), march(3)] { sam.send(Server.days_off.add(date, "Closed")) }
+    tab = sam.open_tab("/projects/{id}")
+    start_proposal(tab, "We're moving")
+    tab.type("More working days", "1")
+    tab.click("Tue, Mar 2, 2027 Closed")
+    move_clock(day * 2)
+    expect becomes_true(10s, () => days_offered(tab) == ["Tue, Mar 2, 2027 Closed"])
+    tab.click("Send proposal")
+    expect tab.is_visible("Tue, Mar 2, 2027 has already begun in the project's time zone.")
+    expect outcomes(sam, id).is_empty()
+
+    tab.click("Tue, Mar 2, 2027 Closed")
+    tab.click("Send proposal")
+    expect tab.texts(css(".terms")) == ["1 more working day"]
   })
 }

@@ -5,6 +5,7 @@ import server/backend { Now, Staff, Tx, User }
 import server/private_rows { Private }
 import ./access { Viewer }
 import ./account
+import ./days_off { DayOff }
 import ./projects
 import ./promise { Change, DayCount, Promise }
 import ./proposal { Decision, Ending, Proposal, Stamp, agreed_change, written }
@@ -93,6 +94,15 @@ fn why_not_off(date: Date, promise: Promise, today: Date) -> Str? {
   if date < promise.start { return "is before the project starts" }
   if not promise.is_working_day(date) { return "isn't one of the project's working days" }
   none
+}
+
+// The studio's listed days off that could be proposed for this project.
+export query days_to_offer(staff: Staff, db: State, now: Now, project_id: Text) -> List<DayOff> {
+  viewer = access.viewer(db, User.of_staff(staff), project_id)
+  promise =
+    access.project(db, viewer).promise.changed_by(agreed_change(access.proposals(db, viewer)))
+  today = promise.date_at(now)
+  days_off.list(staff, db).filter(day => why_not_off(day.date, promise, today) is none)
 }
 
 // These take no `Seen`. A proposal's terms never change, so its number says what was shown.

@@ -11,7 +11,7 @@ view DaysOffScreen() at "/days-off" in Shell {
     <hgroup>
       <h1>"Days off"</h1>
       <p>
-        "A new project leaves these out of its working days. One that has started keeps the calendar that it was promised on."
+        "A new project leaves these out of its working days. One that has started keeps the calendar that it was promised on, unless its client agrees to a change."
       </p>
     </hgroup>
   </header>

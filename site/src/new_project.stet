@@ -28,7 +28,7 @@ pub view NewProjectDialog(on.close) {
       </div>
       <ZoneField/>
       <small class="muted">
-        "The start, the days and the time zone can't be changed later. Weekends and the days off that are listed now aren't counted."
+        "The start and the time zone can't be changed later, and more days need the client's agreement. Weekends and the days off that are listed now aren't counted."
       </small>
       <footer>
         <button type="button" on.click={on.close()}>"Cancel"</button>

@@ -8,9 +8,10 @@ import ../../src/overviews { Overview }
 import ../../src/projects
 import ./contacts_dialog { ContactsDialog }
 import ./layout { Field }
+import ./new_proposal { NewProposalDialog }
 import ./request_forms { NewRequestDialog }
 
-type Tool = request | contacts | rename
+type Tool = request | proposal | contacts | rename
 
 pub view StudioTools(project: Overview) {
   live may_delete = Server.projects.may_delete(project.id)
@@ -43,6 +44,7 @@ pub view StudioTools(project: Overview) {
     <MenuItem on.click={@tool = :contacts}>"Client's people"</MenuItem>
     <MenuItem on.click={@tool = :rename}>"Rename"</MenuItem>
     if not project.is_delivered {
+      <MenuItem on.click={@tool = :proposal}>"Propose a change"</MenuItem>
       <MenuItem on.click={await deliver()}>"Mark as delivered"</MenuItem>
       if @may_delete == true { <MenuItem on.click={await delete()}>"Delete"</MenuItem> }
     }
@@ -61,6 +63,7 @@ pub view StudioTools(project: Overview) {
 
   match @tool {
     some(:request) => <NewRequestDialog project_id={project.id} on.close={@tool = none}/>
+    some(:proposal) => <NewProposalDialog project_id={project.id} on.close={@tool = none}/>
     some(:contacts) => <ContactsDialog project={project} on.close={@tool = none}/>
     some(:rename) => <RenameDialog project={project} on.close={@tool = none}/>
     none => {}
