@@ -27,7 +27,7 @@ test "a proposal is on the client's first screen, and she agrees to it" {
         "3 more working days",
         "Proposed by sam on Mon, Mar 1, 9:00 AM",
         "Packaging added",
-        "If it's agreed now, delivery would move to Wed, Mar 17, 2027. No clock runs while this waits.",
+        "If it's agreed now, delivery would move to Wed, Mar 17, 2027. This proposal runs no clock.",
       ]
       expect tab.is_visible("Friday, Mar 12, 2027") and tab.is_visible("Day 1 of 10")
     }
@@ -118,9 +118,11 @@ test "an open page says when a proposal will lapse, and shows when it has" {
     offer(sam, id, days_off: [march(23), march(22)])
     (home, tab) = (cleo.open_tab("/"), cleo.open_tab("/projects/{id}"))
     expect home.is_visible("It's your turn on 1 request and 1 proposal")
-    expect tab.texts(css(".terms, .effect")) == [
-      "2 days off: Mon, Mar 22, 2027; Tue, Mar 23, 2027",
-      "If it's agreed now, delivery would stay on Fri, Mar 12, 2027. No clock runs while this waits. It lapses on Mon, Mar 22, 12:00 AM.",
+    expect tab.texts(css(".terms, .days-off li, .effect")) == [
+      "2 days off",
+      "Mon, Mar 22, 2027",
+      "Tue, Mar 23, 2027",
+      "If it's agreed now, delivery would stay on Fri, Mar 12, 2027. This proposal runs no clock. It lapses on Mon, Mar 22, 2027, 12:00 AM.",
     ]
 
     move_clock(day * 20 + 15h)
@@ -156,7 +158,8 @@ test "a day that's added to the studio's list changes only the project that agre
     tab.click("Wed, Mar 10, 2027 Closed")
     tab.type("More working days", "2")
     tab.click("Send proposal")
-    expect tab.texts(css(".terms")) == ["2 more working days and 1 day off: Wed, Mar 10, 2027"]
+    expect tab.texts(css(".terms, .days-off li"))
+      == ["2 more working days and 1 day off", "Wed, Mar 10, 2027"]
     agree_to(cleo, first, 1)
     expect (due_of(sam, first), due_of(sam, second)) == (march(17), march(12))
     expect sam.send(Server.proposals.days_to_offer(first)).is_empty()
@@ -192,8 +195,8 @@ test "a refusal says why and keeps what was typed, and so does a stray key" {
     expect tab.is_visible("Sat, Mar 6, 2027 isn't one of the project's working days.")
     tab.click("Remove day off 1")
     tab.click("Send proposal")
-    expect tab.texts(css(".waiting :is(.terms, .words)"))
-      == ["1 day off: Thu, Mar 4, 2027", "We're moving"]
+    expect tab.texts(css(".waiting :is(.terms, li, .words)"))
+      == ["1 day off", "Thu, Mar 4, 2027", "We're moving"]
   })
 }
 

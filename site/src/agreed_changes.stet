@@ -2,9 +2,16 @@
 import fields
 import extra/data_table { column }
 import ../../src/proposal_record { ShownProposal }
-import ./words { change_in_full, full_moment }
+import ./words { change_summary, full_date, full_moment }
 
-data AgreedChange { number: Int, terms: Text, reason: Text, proposed: Text, agreed: Text }
+data AgreedChange {
+  number: Int,
+  terms: Text,
+  days_off: Text,
+  reason: Text,
+  proposed: Text,
+  agreed: Text,
+}
 
 AgreedChange is fields.Fields
 
@@ -12,10 +19,11 @@ fn agreed_change(proposal: ShownProposal) -> AgreedChange? {
   :decided(:agree, _, by) = proposal.outcome else return none
   AgreedChange {
     number: proposal.number,
-    terms: change_in_full(proposal.terms),
+    terms: change_summary(proposal.terms),
+    days_off: proposal.terms.days_off.map(full_date).join("; "),
     reason: proposal.reason,
-    proposed: "{proposal.proposed.author}, {full_moment(proposal.proposed.at)}",
-    agreed: "{by.author}, {full_moment(by.at)}",
+    proposed: "{proposal.proposed.author} on {full_moment(proposal.proposed.at)}",
+    agreed: "{by.author} on {full_moment(by.at)}",
   }
 }
 
@@ -23,6 +31,7 @@ pub view AgreedChanges(proposals: [ShownProposal]) {
   live changes = proposals.filter_map(agreed_change)
   live columns = [
     column("terms", "Change", sortable: false, cell_class: "wrap"),
+    column("days_off", "Days off", sortable: false, cell_class: "wrap"),
     column("reason", "Reason", sortable: false, cell_class: "wrap"),
     column("proposed", "Proposed by", sortable: false, cell_class: "wrap"),
     column("agreed", "Agreed by", sortable: false, cell_class: "wrap"),

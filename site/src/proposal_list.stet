@@ -9,7 +9,7 @@ import ../../src/proposal_record { Byline, ShownProposal }
 import ../../src/proposals
 import ../../src/request { Message }
 import ./turn { turn_label }
-import ./words { change_in_full, change_summary, full_date, short_moment }
+import ./words { change_summary, full_date, full_moment, short_moment }
 
 pub view WaitingProposal(project: Overview, reader: Side) {
   for proposal in project.proposals {
@@ -22,8 +22,8 @@ pub view WaitingProposal(project: Overview, reader: Side) {
         <Terms proposal={proposal}/>
         <p class="effect">
           <strong>{effect(project, due)}</strong>
-          " No clock runs while this waits."
-          if lapses_at is some(at) { " It lapses on {short_moment(at)}." }
+          " This proposal runs no clock."
+          if lapses_at is some(at) { " It lapses on {full_moment(at)}." }
         </p>
         match reader {
           :client => <DecisionForm project={project} proposal={proposal} due={due}/>
@@ -117,7 +117,12 @@ pub view PastProposals(proposals: [ShownProposal]) {
 }
 
 view Terms(proposal: ShownProposal) {
-  <p class="terms">{change_in_full(proposal.terms)}</p>
+  <p class="terms">{change_summary(proposal.terms)}</p>
+  if not proposal.terms.days_off.is_empty() {
+    <ul class="days-off" aria-label="Days off">
+      for date in proposal.terms.days_off key date { <li>{full_date(date)}</li> }
+    </ul>
+  }
   <Step deed="Proposed" side={:studio} by={proposal.proposed} words={proposal.reason}/>
 }
 

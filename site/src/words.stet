@@ -35,12 +35,6 @@ pub fn change_summary(change: Change) -> Text {
   }
 }
 
-// The same, followed by the dates of the days off.
-pub fn change_in_full(change: Change) -> Text {
-  if change.days_off.is_empty() { return change_summary(change) }
-  "{change_summary(change)}: {change.days_off.map(full_date).join("; ")}"
-}
-
 pub fn days(count: Int) -> Text { count.with_noun("day", "days") }
 pub fn working_days(count: Int) -> Text { count.with_noun("working day", "working days") }
 
