@@ -1,5 +1,5 @@
 #!/usr/bin/env node
-// Gives the built server the longest project, hundreds of requests and people, and the largest attachments.
+// Gives the built server the longest project, hundreds of requests, proposals and people, and the largest attachments.
 import assert from "node:assert/strict";
 import { spawn } from "node:child_process";
 import { setTimeout as sleep } from "node:timers/promises";
@@ -80,6 +80,43 @@ try {
   for (let count = 1; count <= 200; count++) {
     await call("contacts/add", { project_id: id, name: "é".repeat(100), email: `guest${count}@example.com` });
   }
+
+  // Cleo agrees to 30 days off at a time, for most of the coming year.
+  const studio = cookie;
+  cookie = "";
+  await call("account/sign_in", { ...admin, email: "cleo@example.com" });
+  const client = cookie;
+  const words = "é".repeat(5000);
+  async function agreeOn(project_id, terms) {
+    cookie = studio;
+    const number = await call("proposals/propose", { project_id, wanted: { reason: words, ...terms } });
+    cookie = client;
+    await call("proposals/agree", { project_id, number, note: words });
+    cookie = studio;
+  }
+
+  const weekdays = Array.from({ length: 360 }, (_, count) => new Date(Date.now() + (count + 3) * 86_400_000))
+    .filter(date => date.getUTCDay() % 6 !== 0)
+    .map(date => date.toISOString().slice(0, 10));
+  console.time("agreeing to 240 days off");
+  for (let from = 0; from < 240; from += 30) await agreeOn(id, { days_off: weekdays.slice(from, from + 30) });
+  console.timeEnd("agreeing to 240 days off");
+  assert.equal((await call("overviews/one", { id })).timeline.days.length, 1240);
+
+  // Another project grows to the longest in 333 changes, and is delivered.
+  const grown = await call("projects/create", {
+    wanted: { name: "Menu", client: "Fern", start, working_days: 1, zone: "Pacific/Auckland" },
+  });
+  await call("contacts/add", { project_id: grown, name: "Cleo", email: "cleo@example.com" });
+  console.time("333 changes");
+  for (let count = 1; count <= 333; count++) await agreeOn(grown, { more_days: 3 });
+  console.timeEnd("333 changes");
+  await assert.rejects(agreeOn(grown, { more_days: 1 }), /1,000 working days at most/);
+  console.time("the list of projects");
+  assert.deepEqual((await call("overviews/under_way", {})).map(it => it.proposals.length), [333, 8]);
+  console.timeEnd("the list of projects");
+  await call("projects/deliver", { id: grown });
+  assert.equal((await call("overviews/deliveries", {}))[0].extra_days, 999);
 
   const accounts = await call("contacts/accounts", { project_id: id });
   assert.equal(accounts.filter(account => account.is_invited).length, 200);
