@@ -1,6 +1,7 @@
 // Who may see and do what. Queries and mutations get their rows from these functions, and don't
 // test the user themselves.
 import calls
+import time { Date }
 import server/backend { User }
 import server/members { Member }
 import server/private_rows { Reader }
@@ -111,9 +112,14 @@ pub fn proposal(db: State, viewer: Viewer, number: Int) -> Proposal {
 
 // The project's proposals by number, oldest first.
 pub fn proposals(db: State, viewer: Viewer) -> Map<Int, Proposal> {
+  claim are_saved_proposals(db, viewer.project_id(), result)
+
   var found = Map<Int, Proposal>()
   numbers = db.proposal_numbers(viewer.project_id())
-  for number in numbers {
+  for done, number in numbers {
+    invariant found.keys() == numbers[..done]
+    invariant every key, value in found { saved_proposal(db, viewer.project_id(), key) == value }
+
     found[number] = proposal(db, viewer, number) catch _ { panic("a project owns its proposals") }
   }
 
@@ -150,5 +156,29 @@ pub spec fn has_no_open_request(db: State, project_id: Str) -> Bool {
 pub spec fn no_request_needs(db: State, project_id: Str, can_sign_in: Bool) -> Bool {
   every number: Int {
     saved_request(db, project_id, number)?.standing().needs_client(can_sign_in) != true
+  }
+}
+
+pub spec fn saved_proposal(db: State, project_id: Str, number: Int) -> Proposal? {
+  db.proposals.row((project_id, number))?.read(private_rows.read_as(project_id))
+}
+
+pub spec fn are_saved_proposals(db: State, project_id: Str, found: Map<Int, Proposal>) -> Bool {
+  found.keys().strictly_sorted((a, b) => a < b)
+    and (every number, proposal in found { saved_proposal(db, project_id, number) == proposal })
+    and every key: (Text, Int) {
+      if key.0 == project_id and db.proposals.row(key) is not none { found.has(key.1) }
+    }
+}
+
+pub spec fn no_proposal_is_later(db: State, project_id: Str, at: Moment) -> Bool {
+  every number: Int {
+    if saved_proposal(db, project_id, number) is some(proposal) { proposal.latest().at <= at }
+  }
+}
+
+pub spec fn no_proposal_waits(db: State, project_id: Str, today: Date) -> Bool {
+  every number: Int {
+    saved_proposal(db, project_id, number)?.is_waiting(today) != true
   }
 }

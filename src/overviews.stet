@@ -7,8 +7,8 @@ import ./access { Viewer, may_see, saved_project }
 import ./account
 import ./projects { Names }
 import ./promise { Change, Promise }
-import ./proposal { agreed_change }
-import ./proposal_record { ShownProposal }
+import ./proposal { Proposal, agreed_change }
+import ./proposal_record { ShownProposal, shown }
 import ./request { Request }
 import ./state { NameTable, State }
 import ./timeline { Timeline }
@@ -154,7 +154,7 @@ fn overview(db: State, viewer: Viewer, now: Moment) -> Overview {
     is_delivered: project.delivered_at is not none,
     timeline: figures,
     open_requests: still_open(requests),
-    proposals: proposal_record.shown(proposals, requests, promise, figures.client_days, at),
+    proposals: shown(proposals, requests, promise, figures.client_days, at),
     contacts: named(db.contacts_on(id), db.names),
   }
 }
@@ -180,8 +180,8 @@ fn named(user_ids: [Text], names: NameTable) -> List<NamedContact> {
 
 // ## What the claims mean
 
-// The timeline is what `reckon` makes of the saved promise and all of the saved requests, at
-// delivery or else at `now`. So its claims hold of what's sent.
+// The timeline is what `reckon` makes of the saved promise, the agreed proposals and all of the
+// saved requests, at delivery or else at `now`. So its claims hold of what's sent.
 pub spec fn is_true_overview(sent: Overview, db: State, now: Moment) -> Bool {
   project = saved_project(db, sent.id) else return false
   at = project.delivered_at else now
@@ -192,15 +192,40 @@ pub spec fn is_true_overview(sent: Overview, db: State, now: Moment) -> Bool {
     and named(db.contacts_on(sent.id), db.names) returns _
     and sent.contacts == named(db.contacts_on(sent.id), db.names)
     and any requests: Map<Int, Request> {
-      access.are_saved_requests(db, sent.id, requests)
-        and timeline.reckon(project.promise, project.promise, requests, at) returns _
-        and identical(
-          sent.timeline,
-          timeline.reckon(project.promise, project.promise, requests, at),
-        )
-        and still_open(requests) returns _
-        and sent.open_requests == still_open(requests)
+      any proposals: Map<Int, Proposal> {
+        access.are_saved_requests(db, sent.id, requests)
+          and access.are_saved_proposals(db, sent.id, proposals)
+          and has_true_figures(sent, project.promise, requests, proposals, at)
+      }
     }
+}
+
+pub spec fn has_true_figures(
+  sent: Overview,
+  original: Promise,
+  requests: Map<Int, Request>,
+  proposals: Map<Int, Proposal>,
+  at: Moment,
+) -> Bool {
+  agreed_change(proposals) returns _
+    and sent.agreed == agreed_change(proposals)
+    and original.changed_by(sent.agreed) returns _
+    and timeline.reckon(original, original.changed_by(sent.agreed), requests, at) returns _
+    and identical(
+      sent.timeline,
+      timeline.reckon(original, original.changed_by(sent.agreed), requests, at),
+    )
+    and still_open(requests) returns _
+    and sent.open_requests == still_open(requests)
+    and shown(
+      proposals,
+      requests,
+      original.changed_by(sent.agreed),
+      sent.timeline.client_days,
+      at,
+    ) returns _
+    and sent.proposals
+      == shown(proposals, requests, original.changed_by(sent.agreed), sent.timeline.client_days, at)
 }
 
 // It has each project that belongs on it, once, and no other.

@@ -1,20 +1,22 @@
 // Proves that nothing a client is sent, whether it's a reply or a refusal, depends on a project
 // that they aren't on. Nothing calls this code. Add a proof here for each new export that a client
-// may call, if it reads projects, requests or contacts.
+// may call, if it reads projects, requests, proposals or contacts.
 import calls { CallError }
 import error { Error }
 import server/backend { Now, Tx, User }
 import server/backend_uploads { SavedFile }
-import ./access { are_saved_requests }
+import ./access { are_saved_proposals, are_saved_requests }
 import ./downloads
 import ./overviews { Overview, is_true_list, is_true_overview, visible }
-import ./request { Request }
+import ./proposal { Proposal }
+import ./proposals
+import ./request { Message, Request }
 import ./requests { Answer }
 import ./state { State }
 import ./threads
 
 // The two may differ in any way in other projects: which exist, who is on them and what has been
-// asked. So may the studio's days off.
+// asked or proposed. So may the studio's days off.
 spec fn look_alike(a: State, b: State, client: User) -> Bool {
   client.role == 0 and identical(a.names, b.names) and every id: Text {
     if a.contacts.has((id, client.id)) or b.contacts.has((id, client.id)) { agree_on(a, b, id) }
@@ -25,6 +27,9 @@ spec fn agree_on(a: State, b: State, id: Str) -> Bool {
   identical(a.projects.row(id), b.projects.row(id))
     and (every number: Int {
       identical(a.requests.row((id, number)), b.requests.row((id, number)))
+    })
+    and (every number: Int {
+      identical(a.proposals.row((id, number)), b.proposals.row((id, number)))
     })
     and every user_id: Text {
       a.contacts.has((id, user_id)) == b.contacts.has((id, user_id))
@@ -126,10 +131,54 @@ pub fn answering_tells_nothing(
   proof_only(identical(first, second))
 }
 
+pub fn deciding_tells_nothing(
+  edit a: State,
+  edit b: State,
+  edit tx_a: Tx,
+  edit tx_b: Tx,
+  client: User,
+  id: Text,
+  number: Int,
+  is_agreed: Bool,
+  note: Message,
+) -> ProofOnly<Bool> fails nothing {
+  proved require look_alike(a, b, client) and tx_a.now == tx_b.now
+  claim result
+
+  if outcome(() => access.viewer(a, client, id)) is :replied(viewer) {
+    proof requests_agree(a, b, id, access.requests(a, viewer), access.requests(b, viewer))
+    proof proposals_agree(a, b, id, access.proposals(a, viewer), access.proposals(b, viewer))
+  }
+
+  if is_agreed {
+    first = outcome(() => proposals.agree(client, edit a, edit tx_a, id, number, note))
+    second = outcome(() => proposals.agree(client, edit b, edit tx_b, id, number, note))
+    return proof_only(identical(first, second))
+  }
+
+  first = outcome(() => proposals.decline(client, edit a, edit tx_a, id, number, note))
+  second = outcome(() => proposals.decline(client, edit b, edit tx_b, id, number, note))
+  proof_only(identical(first, second))
+}
+
 // ## Lemmas
 
 proof fn requests_agree(a: State, b: State, id: Text, x: Map<Int, Request>, y: Map<Int, Request>) {
   require agree_on(a, b, id) and are_saved_requests(a, id, x) and are_saved_requests(b, id, y)
+  claim identical(x, y)
+
+  maps_go_by_entries()
+  same_members_sorted(x.keys(), y.keys(), (m, n) => m < n)
+}
+
+proof fn proposals_agree(
+  a: State,
+  b: State,
+  id: Text,
+  x: Map<Int, Proposal>,
+  y: Map<Int, Proposal>,
+) {
+  require agree_on(a, b, id) and are_saved_proposals(a, id, x) and are_saved_proposals(b, id, y)
   claim identical(x, y)
 
   maps_go_by_entries()
@@ -150,6 +199,16 @@ proof fn overviews_agree(a: State, b: State, now: Moment, x: Overview, y: Overvi
     }
   } by {
     requests_agree(a, b, x.id, in_a, in_b)
+  }
+
+  prove every in_a: Map<Int, Proposal> {
+    every in_b: Map<Int, Proposal> {
+      if are_saved_proposals(a, x.id, in_a) and are_saved_proposals(b, x.id, in_b) {
+        identical(in_a, in_b)
+      }
+    }
+  } by {
+    proposals_agree(a, b, x.id, in_a, in_b)
   }
 }
 

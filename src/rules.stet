@@ -251,6 +251,8 @@ pub fn proposals_are_stamped(before: State, after: State, tx: Tx) -> Bool {
 }
 
 fn follows_every_proposal(db: State, project_id: Str, at: Moment) -> Bool {
+  claim if access.no_proposal_is_later(db, project_id, at) { result }
+
   all_proposals(db, project_id, proposal => proposal.latest().at <= at)
 }
 
@@ -275,6 +277,8 @@ pub fn proposals_are_in_turn(before: State, after: State, tx: Tx) -> Bool {
 }
 
 fn none_is_waiting(db: State, project_id: Str, today: Date) -> Bool {
+  claim if access.no_proposal_waits(db, project_id, today) { result }
+
   all_proposals(db, project_id, proposal => not proposal.is_waiting(today))
 }
 

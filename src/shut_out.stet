@@ -93,6 +93,7 @@ spec fn is_stranded(db: State, tx: Tx, user_id: Str, key: Key) -> Bool {
 spec fn may_take_step(db: State, project_id: Str, now: Moment) -> Bool {
   saved_project(db, project_id) is some(project)
     and project.delivered_at is none
+    and access.no_proposal_is_later(db, project_id, now)
     and every number: Int {
       if saved_request(db, project_id, number) is some(request) { request.latest().at <= now }
     }

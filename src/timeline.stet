@@ -101,6 +101,7 @@ pub fn reckon(
   // The totals count days by their kind, and the claims count them by their minutes.
   proof count_same(so_far + ahead, is_clients, day => day.client_minutes > 240)
   proof count_same(so_far + ahead, is_studios, day => day.studio_minutes > 240)
+  proof count_same(so_far + ahead, is_used, day => day.kind is not :client | :both | :off | :ahead)
   Timeline {
     days: so_far + ahead,
     today,
