@@ -62,3 +62,32 @@ pub spec fn Promise.working_days_before(self, day: Int) -> Int {
   previous = DayNumber.of(day - 1) else return 0
   @working_days_before(day - 1) + Int(@is_working_day(Date.from_day_number(previous)))
 }
+
+// With no fewer days off, it takes at least as long to work at least as many days.
+pub proof fn Promise.is_due_no_sooner(self, changed: Promise, due: Date, new_due: Date) {
+  require changed.start == @start and every day_off in @days_off { changed.days_off.has(day_off) }
+  require @is_working_day(due)
+  require 1
+    <= @working_days_before(due.day_number() + 1)
+    <= changed.working_days_before(new_due.day_number() + 1)
+  claim due <= new_due
+
+  @fewer_working_days(changed, new_due.day_number() + 1)
+  if new_due < due { @counts_up(new_due.day_number() + 1, due.day_number()) }
+}
+
+proof fn Promise.counts_up(self, first: Int, last: DayNumber) {
+  require @start.day_number() <= first <= last
+  claim @working_days_before(first) <= @working_days_before(last)
+  decreases last - first
+
+  if first < last { @counts_up(first, last - 1) }
+}
+
+proof fn Promise.fewer_working_days(self, changed: Promise, day: Int) {
+  require changed.start == @start and every day_off in @days_off { changed.days_off.has(day_off) }
+  claim changed.working_days_before(day) <= @working_days_before(day)
+  decreases max(0, day - @start.day_number())
+
+  if day > @start.day_number() { @fewer_working_days(changed, day - 1) }
+}

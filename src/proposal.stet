@@ -29,6 +29,16 @@ pub fn Proposal.is_agreed(self) -> Bool { @ending is some(ending) and ending.dec
 
 // All that these proposals add to the original promise. It isn't saved anywhere else.
 pub fn agreed_change(proposals: Map<Int, Proposal>) -> Change {
+  claim result.more_days == proposals.values().sum(it => {
+    if it.ending?.decision == :agree { it.terms.more_days } else { 0 }
+  })
+
+  claim every date: Date {
+    result.days_off.has(date) == any _, it in proposals {
+      it.ending?.decision == :agree and it.terms.days_off.has(date)
+    }
+  }
+
   agreed = proposals.values().filter(it => it.is_agreed())
   Change {
     more_days: agreed.sum(it => it.terms.more_days),

@@ -50,6 +50,19 @@ export mutation propose(
 
 // `promise` has all that's been agreed so far.
 fn checked_terms(wanted: NewProposal, promise: Promise, today: Date) -> Change {
+  spec more = wanted.more_days else 0
+  spec off = wanted.days_off
+  claim succeeds
+    == (not wanted.reason.is_blank()
+      and 0 <= more <= 1_000 - promise.working_days
+      and more + off.size > 0
+      and off.size <= 30
+      and every j in 0..off.size {
+        may_be_off(off[j], promise, today) and every i in 0..j { off[i] != off[j] }
+      })
+
+  claim if succeeds { is_as_sent(result, wanted) }
+
   if wanted.reason.is_blank() { fail calls.invalid("Tell the client why.", field: "reason") }
 
   (more_days, days_off) = (wanted.more_days else 0, wanted.days_off)
@@ -89,6 +102,8 @@ fn checked_terms(wanted: NewProposal, promise: Promise, today: Date) -> Change {
 
 // None if `date` can be proposed as a day off.
 fn why_not_off(date: Date, promise: Promise, today: Date) -> Str? {
+  claim (result is none) == may_be_off(date, promise, today)
+
   if date <= today { return "has already begun in the project's time zone" }
   if time.days_between(today, date) > max_days_ahead { return "is more than 366 days ahead" }
   if date < promise.start { return "is before the project starts" }
@@ -114,6 +129,8 @@ export mutation agree(
   number: Int,
   note: Message,
 ) {
+  claim if succeeds { has_only_ended(old db, db, project_id, number, :agree) }
+
   end(edit db, edit tx, access.client_viewer(db, user, project_id), number, :agree, note)
 }
 
@@ -125,10 +142,14 @@ export mutation decline(
   number: Int,
   note: Message,
 ) {
+  claim if succeeds { has_only_ended(old db, db, project_id, number, :decline) }
+
   end(edit db, edit tx, access.client_viewer(db, user, project_id), number, :decline, note)
 }
 
 export mutation withdraw(staff: Staff, edit db: State, edit tx: Tx, project_id: Text, number: Int) {
+  claim if succeeds { has_only_ended(old db, db, project_id, number, :withdraw) }
+
   end(edit db, edit tx, access.viewer(db, User.of_staff(staff), project_id), number, :withdraw, "")
 }
 
@@ -164,4 +185,32 @@ fn why_not(decided: Decision?) -> Str {
 
 fn stamp(db: State, tx: Tx) -> Stamp {
   Stamp { author_id: tx.user_id, author_name: account.name_of(db.names, tx.user_id), at: tx.now }
+}
+
+// ## What the claims mean
+
+spec fn is_as_sent(terms: Change, wanted: NewProposal) -> Bool {
+  terms.more_days == (wanted.more_days else 0) and is_permutation(terms.days_off, wanted.days_off)
+}
+
+spec fn may_be_off(date: Date, promise: Promise, today: Date) -> Bool {
+  1 <= date.day_number() - today.day_number() <= 366
+    and date >= promise.start
+    and promise.is_working_day(date)
+}
+
+// The proposal that was named has ended in this way, and nothing else has changed.
+spec fn has_only_ended(
+  before: State,
+  after: State,
+  project_id: Str,
+  number: Int,
+  decision: Decision,
+) -> Bool {
+  access.saved_proposal(after, project_id, number)?.ending?.decision == decision
+    and identical(after, State { ..before, proposals: after.proposals })
+    and every key: (Text, Int) {
+      (key.0 == project_id and key.1 == number)
+        or identical(after.proposals.row(key), before.proposals.row(key))
+    }
 }

@@ -4,7 +4,7 @@ import time { Date, TimeOfDay }
 import zone { LocalTime, Zone }
 import ../share/turns { Side, Standing }
 import ./clock { Minute, Wait, is_covered, is_most_of_day, minute_of, minutes_held }
-import ./promise { Promise, zone_of }
+import ./promise { Change, Promise, zone_of }
 import ./request { Request }
 
 // `client`, `studio` and `both` say who held the day up. Today is `unsettled` while a clock is
@@ -89,6 +89,13 @@ pub fn reckon(
       and promise.working_days_before(slip.due.day_number() + 1)
         == promise.working_days + result.client_days + 1
   }
+
+  // This is for `agreeing_does_no_harm`.
+  claim days_so_far(promise, zone_of(promise), requests, result.today, minute_of(now)) returns _
+    and is_made_of(
+      result,
+      days_so_far(promise, zone_of(promise), requests, result.today, minute_of(now)),
+    )
 
   zone = zone_of(promise)
   today = zone.to_local(now).date
@@ -324,6 +331,73 @@ spec fn is_held_up(requests: Map<Int, Request>, side: Side, minute: Int) -> Bool
 }
 
 // ## Proofs
+
+spec fn is_made_of(timeline: Timeline, so_far: [Day]) -> Bool {
+  (every day in so_far { timeline.days.has(day) })
+    and (every day in timeline.days { day.date > timeline.today or so_far.has(day) })
+    and timeline.client_days == so_far.count(is_clients)
+    and timeline.studio_days == so_far.count(is_studios)
+    and timeline.days_used == so_far.count(is_used)
+}
+
+// A proposal can only be agreed before its days off, and then it changes no day so far, and never
+// brings delivery earlier. Nothing calls this code.
+pub fn agreeing_does_no_harm(
+  original: Promise,
+  promise: Promise,
+  terms: Change,
+  requests: Map<Int, Request>,
+  now: Moment,
+) -> ProofOnly<Bool> {
+  proved require every day_off in terms.days_off { promise.date_at(now) < day_off }
+  claim result
+
+  changed = promise.changed_by(terms)
+  (was, will_be) =
+    (reckon(original, promise, requests, now), reckon(original, changed, requests, now))
+  (zone, same_zone) = (zone_of(promise), zone_of(changed))
+  prove identical(zone, same_zone) and was.today == will_be.today
+  so_far = days_so_far(promise, zone, requests, was.today, minute_of(now))
+  so_far_after = days_so_far(changed, same_zone, requests, will_be.today, minute_of(now))
+  proof has_same_days(promise, changed, zone, requests, was.today, minute_of(now))
+  prove so_far == so_far_after
+  prove is_made_of(was, so_far)
+  prove is_made_of(will_be, so_far_after)
+  prove was.client_days == will_be.client_days
+  proof promise.is_due_no_sooner(changed, was.due, will_be.due)
+  proof_only(
+    was.days.all(day => day.date > was.today or will_be.days.has(day))
+      and (was.client_days, was.studio_days, was.days_used)
+        == (will_be.client_days, will_be.studio_days, will_be.days_used)
+      and was.due <= will_be.due
+  )
+}
+
+proof fn has_same_days(
+  promise: Promise,
+  changed: Promise,
+  zone: Zone,
+  requests: Map<Int, Request>,
+  today: Date,
+  now: Minute,
+) {
+  require changed.start == promise.start and every date: Date {
+    if date <= today { promise.is_working_day(date) == changed.is_working_day(date) }
+  }
+
+  require days_so_far(promise, zone, requests, today, now) returns _
+  require days_so_far(changed, zone, requests, today, now) returns _
+  claim days_so_far(promise, zone, requests, today, now)
+    == days_so_far(changed, zone, requests, today, now)
+
+  (a, b) = (
+    days_so_far(promise, zone, requests, today, now),
+    days_so_far(changed, zone, requests, today, now),
+  )
+  prove a.size == b.size
+  prove every i in 0..a.size { a[i].date == b[i].date and a[i].date <= today }
+  prove every i in 0..a.size { a[i] == b[i] }
+}
 
 spec fn are_waits_of(waits: [Wait], requests: Map<Int, Request>, until: Int) -> Bool {
   every side: Side {
