@@ -2,13 +2,15 @@
 
 A design studio's project page, with a two-sided clock. The studio promises a project in a number of working days, and posts a request whenever it needs something. Both sides see the same strip of days, colored by who was holding things up, and the delivery date that follows from it. They're mailed when it's their turn, can attach files, and can print a statement of every day that was held up.
 
-A day goes to a side that held things up for more than half of it. Each of the client's days moves delivery by one working day, and the studio's move nothing. NOTES.md has the rest of the rules.
+A day goes to a side that held things up for more than half of it. Each of the client's days moves delivery by one working day, and the studio's move nothing. The studio can propose more working days or new days off, under Manage, and the promise changes if the client agrees. NOTES.md has the rest of the rules.
 
 ## Its limits
 - Hours aren't added up across days. A stop of just over four hours gains the studio a whole day, which can make a delivery that's a day late "On time", and one from 13:00 to 13:00 gains it nothing.
 - The server's clock is trusted. Whoever runs the server can set it back, and so backdate a request as far as its project's latest step, or get back within the 24 hours for deleting a project. A step that was dated by a fast clock holds up the studio, and any answer to that request, until that time comes, and the client can be charged meanwhile.
 - A turn has at most 50 messages, but there's no file quota, so a client can send 2.5 GB in each.
-- A promise can't be renegotiated.
+- A promise can only grow, to 1,000 working days, and an agreed change can't be undone. A day that has begun can't be made a day off.
+- Lapsing isn't saved. If the server's clock is set back before anyone has taken a later step, a lapsed proposal waits again.
+- Each overview carries all of its project's proposals, so hundreds of long ones slow the first screen.
 - A clock that an older release started on an invitee runs until the studio resumes work, and the days that it has charged stay.
 
 ## Starting it
@@ -20,29 +22,33 @@ Sign in at http://127.0.0.1:8081 with those details, start a project, and add yo
 
 ## What's proved, and what's tested
 Proved for every mutation, and also checked on every write:
-- A step in a request has the server's time, the caller's account and the name that they had then. No step is edited or removed.
-- No step is dated before the one that it follows, even if the server's clock is set back. The studio's steps and a delivery aren't dated before the latest step in any of the project's requests.
-- Only a client on the project answers, and only the studio takes the other steps. Only an answer is accepted or reopened, reopening takes a reason, and a closed request stays closed.
+- A step in a request or a proposal has the server's time, the caller's account and the name that they had then. No step is edited or removed.
+- No step is dated before the one that it follows, even if the server's clock is set back. The studio's steps, a proposal's steps and a delivery aren't dated before the latest step in any of the project's requests or proposals.
+- Only a client on the project answers, agrees or declines, and only the studio takes the other steps. Only an answer is accepted or reopened, reopening takes a reason, and a closed request stays closed.
 - A client sends at most 50 messages in one turn of a request.
-- Only the studio changes a project, its people or the days off.
-- A project's promise never changes. A delivery has the server's time, waits for every request to close, and is never undone or followed by a step. A project that has requests isn't deleted.
+- Only the studio changes a project's saved details, its people or the studio's days off.
+- A project's original promise never changes. A delivery has the server's time, waits for every request to close and every proposal to end, and is never undone or followed by a step. A project that has requests or proposals isn't deleted.
+- A proposal's terms and reason never change, and it's never removed. It's agreed, declined or withdrawn at most once, and only before its first day off begins. None is made while another waits.
 - A project isn't deleted from 24 hours after its first client was added. That time is the server's, and stays the same whoever comes or goes. An older release's project that has a client counts as past it.
 - Nobody is taken off a project if that would leave its requests with no client, or an open one with no enabled client. Without an enabled client, no request is posted or reopened.
 - No step leaves the client's clock running unless one of their people can sign in, which means that they've accepted their invitation and aren't disabled. Nor does taking someone off, and the last who can sign in stays while an open request is blocking.
 
 Proved of the figures that are sent, for one project and in both lists:
-- They come from the saved promise and all of the project's saved requests, as of now or else as of delivery. Each list has every project that the caller may see and that belongs on it, once.
+- They come from the original promise, the proposals that were agreed and all of the project's saved requests, as of now or else as of delivery. Each agreed proposal adds exactly its days, once, and no other adds any. Each list has every project that the caller may see and that belongs on it, once.
 - The strip has each weekday once, in order, from the start to the due date or today, whichever is later.
 - Once it has passed, a minute counts against the client just if some request was waiting for them with work stopped, and against the studio just if some answer was unread. It counts once, however many requests there are. A step changes no minute before its own.
 - A working day is a side's just when over four hours of it count against them. Days off and days to come count against nobody, and the totals and the days used agree with the strip.
-- The due date gives the studio its promised working days, and exactly one more for each of the client's. So several blocking requests cost one day, and an unread answer costs none.
+- The due date gives the studio its promised and agreed working days, and exactly one more for each of the client's. So several blocking requests cost one day, and an unread answer costs none. The promised date goes by the original promise alone.
+- A change whose days off are all still to come leaves today, every earlier day and the totals as they were, and doesn't bring the due date earlier.
 
 Also proved:
-- No overview, list, history or download that a client gets depends on a project that they aren't on, and nor does any refusal of those or of an answer.
-- A project's saved details and requests are opened only for the studio and for the clients on it.
+- No overview, list, history or download that a client gets depends on a project that they aren't on, and nor does any refusal of those, or of answering, agreeing or declining.
+- A project's saved details, requests and proposals are opened only for the studio and for the clients on it.
 - A client's answer to an open request is saved as it was sent, unless it's empty, they've already sent 50 in that turn, or the server's clock is behind that request.
 - A request is saved as it was sent, with work stopped only if the studio said so. Each of the studio's decisions is saved as the step that they chose.
-- A history is sent with the name that was saved with each step, whatever its author is called now.
+- Agreeing, declining and withdrawing end just the proposal that was named, in that way, and change nothing else about any project.
+- The check on a proposal's terms passes just those that have a reason and are within the limits in NOTES.md. That it's given the current promise and date, and that what it passes is saved, are only tested.
+- A request's history is sent with the name that was saved with each step, whatever its author is called now.
 - The part of disabling that stops the client's clock resumes work for just the requests that are running it, on those of that person's projects where no client can sign in, unless the server's clock is behind the project.
 
 Where the proofs stop:
@@ -55,7 +61,8 @@ Checked on every write, and tested, but not proved:
 - Only clients are on a project. So nobody is made staff without being taken off theirs, by the rule above.
 
 Only tested:
-- A day's causes, when today is unsettled, and whether and when the next slip is due. Generated histories in five time zones, with days off, restarts and delivery, are compared with src/plain_model.tests.
+- A day's causes, when today is unsettled, and whether and when the next slip is due. Generated histories in five time zones, with days off, proposals, restarts and delivery, are compared with src/plain_model.tests.
+- How each proposal is shown, with its names, its lapse and the date that agreeing would give. Also that proposing needs a client who can sign in, that a client's fair decision succeeds, and which days off the form offers.
 - Which requests an overview lists as open, the names in it, and the rest of what a history shows.
 - That no route tells a client who is on another project, or anyone's address, and that the studio's routes refuse them.
 - Who is marked as invited or disabled, when Delete is offered, and the names in mail.
@@ -66,10 +73,11 @@ Only tested:
 
 ## Finding your way
 - share/turns.stet says how a request passes between the sides. src/request, clock, promise and timeline.stet turn those steps into days and a date.
+- src/proposal.stet is a saved proposal, src/proposals.stet makes and ends one, and src/proposal_record.stet is what both sides are sent.
 - src/state.stet and rules.stet have the saved data and its rules, and src/access.stet says who may see what. src/privacy.stet has only proofs. Most other files in src/ are what the page calls.
 - site/src/app.stet starts the page. Its tests are src/*_page.tests.
 
-The page uses Stet's look, data_table, dialog, menus, tabs, toasts, tooltips, combobox and icons. Of uploads it uses the drop zone and the button, but not the queue, since files have to be saved in the same step as their answer. A client's people aren't a MultiSelect, since a newcomer needs both a name and an address.
+The page uses Stet's look, data_table, dialog, menus, tabs, toasts, tooltips, combobox and icons. Of uploads it uses the drop zone and the button, but not the queue, since files have to be saved in the same step as their answer. A client's people aren't a MultiSelect, since a newcomer needs both a name and an address. Nor are a proposal's days off, since any date can be chosen, and a phone's own date picker does that better than typing.
 
 ## Putting it online
 Stet's pages are experimental, and `stet doc KNOWN.pages` lists their known bugs.
