@@ -104,3 +104,15 @@ test "the statement lists no proposal that wasn't agreed, and gives a start its 
       == ["Starts Mon, Mar 8, 2027", "Fri, Mar 19, 2027", "+ 0 working days", "Fri, Mar 19, 2027"]
   })
 }
+
+test "the statement has every agreed change, however many there are" {
+  play(() => {
+    (sam, cleo, id) = sam_and_cleo()
+    for number in 1..=60 {
+      offer(sam, id, more_days: 1)
+      agree_to(cleo, id, number)
+    }
+
+    expect cleo.open_tab("/projects/{id}/statement").count(css("#changes tbody tr")) == 60
+  })
+}

@@ -41,7 +41,14 @@ pub view AgreedChanges(proposals: [ShownProposal]) {
   if not @changes.is_empty() {
     <div id="changes" class="stack" style.margin-top="2.5rem">
       <h2>"Agreed changes"</h2>
-      <data_table.Table table={@table} label="Agreed changes"/>
+      <data_table.Table table={@table} label="Agreed changes">
+        // Every row is drawn, and not just those in view, since their heights vary so much.
+        view body() {
+          for index, row in @table.page key row.id {
+            <data_table.TableRow table={@table} index={index} row={row}/>
+          }
+        }
+      </data_table.Table>
     </div>
   }
 }
