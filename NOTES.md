@@ -1,14 +1,16 @@
 # Notes
 
 ## Open questions
-None.
+"Say when work will stop" has work stop at 9:00 on a request's date. In two cases that would break a rule that always holds, so the rule is kept. Is that what you want?
+- **None of the client's people can sign in at 9:00.** Work doesn't stop, the history says why, and the date is spent. The studio isn't mailed about it, and has to press "Stop work" once someone can.
+- **The server is down at 9:00.** Work stops when it's back, and counts from then, since nothing is backdated. The studio loses the time in between.
 
 ## Rules that always hold
 ### Who may see and do what
 - A visitor sees only the sign-in form. People join by invitation.
 - A client sees only the projects that they've been added to, and can't tell that any other exists.
 - Only a client on the project can answer its requests, and agree to or decline its proposals. The studio can't do that for them.
-- The studio's staff see every project. Only they start and deliver projects, choose who is on them, post, accept, reopen and withdraw requests, say whether work has stopped, make and withdraw proposals, and list days off.
+- The studio's staff see every project. Only they start and deliver projects, choose who is on them, post, accept, reopen and withdraw requests, say whether work has stopped or on what date it will, make and withdraw proposals, and list days off.
 - Only clients are on a project. Someone who is made staff is taken off all of theirs, and isn't put back if they're made a client again.
 - Nobody is taken off a project, or made staff, if that would leave an open request with no enabled client to answer it.
 - A client *can sign in* if they've accepted their invitation and aren't disabled. While an open request is blocking, even one that's been answered, the last who can isn't taken off the project or made staff.
@@ -18,7 +20,7 @@ None.
 - Proposing, agreeing, declining and withdrawing a proposal are steps on the project, like those in a request.
 - Nobody can backdate anything. Each step and a delivery carry the server's time.
 - A request's steps are in order of time. The studio's steps, a proposal's steps and a delivery are also never dated before any step that's already on the project.
-- Each step is saved under the account that took it, and with the name that its author had then. Nothing that anyone does later changes that name, in the history or in mail.
+- Each step is saved under the account that took it, and with the name that its author had then. Nothing that anyone does later changes that name, in the history or in mail. The step that a request's date takes is under nobody's account or name, and is otherwise one of the studio's steps.
 - What's been said stays said: a request, a proposal and their steps are never edited or removed.
 - Only an answer can be accepted or reopened, and reopening takes a reason. An accepted or withdrawn request is closed for good.
 - A project that has requests is never deleted, and always has someone from the client on it.
@@ -45,6 +47,12 @@ None.
 - A day can be on both clocks, and it then still moves delivery.
 - Nothing that anyone does today changes an earlier day. Reopening a request, or saying that work has now stopped, counts from that minute on.
 
+### A request's date
+- A date never stops work early, and stops it once at most.
+- A client who answers before the date comes is never charged because of it.
+- A date is given only with a new request that work hasn't stopped for, and never changes. It changes no figure until it stops work.
+- It's spent for good once it has come, the client has answered, or the studio has stopped work by hand or withdrawn the request. Reopening or resuming doesn't bring it back.
+
 ## Other rules
 - Working days are Monday to Friday, apart from the project's days off. The first one on or after the start date is day 1.
 - A promise is for 1 to 1,000 working days, and starts within a year of the day that it's made. Days before the start count against nobody.
@@ -55,11 +63,15 @@ None.
 - An agreed day off may fall after delivery is due. It then moves nothing, but is still counted among the agreed days off.
 - Both sides see every proposal and how it ended. While one waits, they see the delivery date that agreeing now would give, and it's on the client's first screen as their turn.
 - Agreeing and declining take an optional note, and agreeing asks first. A reason or a note has up to 5,000 characters, like any message.
-- The Delivery card and the list of delivered projects show the agreed extra days and days off apart from the client's days. The strip marks the days that agreement added in neither side's color.
+- The Delivery card and the list of delivered projects show the agreed extra days and days off apart from the client's days. The strip marks the days that agreement added in neither side's color, and its key has "Added by agreement" and "Added for the client's days".
 - Today counts against a side from the minute that they pass half of it.
 - The client's days move delivery even once it's overdue, so they don't count toward the studio's lateness.
 - The client can add to an answer until it's accepted, up to 50 messages in one turn. The studio can't accept or reopen without having been shown the addition.
 - The studio can withdraw a request, stop work for it or resume only while it's the client's turn. A reopened request is blocking if it was before.
+- "Work stops on" is one of the project's working days, so not before its start or an agreed day off, and is from tomorrow to 366 days ahead in its time zone. A refusal says why, and keeps what was typed.
+- Until a date is spent, it's shown on the request, on the client's first screen and in mail about that request. Mail gives it in the project's time zone.
+- At 9:00 on its date, in the project's time zone, work stops as it does by hand, and the history says that it stopped by its date. That's so even if the day has since become a day off, or whoever asked has left.
+- If the server is down when a date comes, or its clock is behind the project's latest step, work stops as soon as it can, and counts from then. If no client can sign in then, it doesn't stop, the history says so, and nobody is mailed.
 - Disabling a client is never refused. If that leaves nobody on a project who can sign in, each request that's running their clock gets a step that resumes work and says why. Enabling a client restarts no clock, and accepting an invitation starts none.
 - A clock that an older release left running on an invitee runs until the studio resumes work or withdraws the request, or someone accepts and answers. Meanwhile nobody can be taken off that project unless a client who can sign in is left.
 - A request that isn't blocking can be posted or reopened while the project has an enabled client, even one who has only been invited.
