@@ -49,6 +49,8 @@ test "the client isn't charged for agreed days off, and the warning skips them" 
     expect tab.texts(css(".cell.kind-off")) == ["4", "5"]
     expect tab.texts(css(".cell.agreed")) == ["15", "16"]
     expect tab.texts(css(".cell.added")) == ["17", "18", "19", "22"]
+    expect tab.texts(css(".legend li:has(.agreed)")) == ["Added by agreement"]
+    expect tab.texts(css(".legend li:has(.added)")) == ["Added for the client's days"]
   })
 }
 

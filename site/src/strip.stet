@@ -39,9 +39,11 @@ pub view Strip(project: Overview) {
           <li><span class="swatch kind-{kind.name}"></span>{kind_label(kind)}</li>
         }
         if project.timeline.agreed_due > project.timeline.promised {
-          <li><span class="swatch agreed"></span>"Agreed"</li>
+          <li><span class="swatch agreed"></span>"Added by agreement"</li>
         }
-        if project.timeline.client_days > 0 { <li><span class="swatch added"></span>"Added"</li> }
+        if project.timeline.client_days > 0 {
+          <li><span class="swatch added"></span>"Added for the client's days"</li>
+        }
         if project.timeline.today > project.timeline.due {
           <li><span class="swatch overdue"></span>"Past due"</li>
         }
