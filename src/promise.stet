@@ -3,6 +3,8 @@ import time { Date, DayNumber }
 import tzdata
 import zone { Zone }
 
+const max_days_ahead = 366
+
 // The limit is about four years, which keeps a slip of the finger from drawing an endless strip.
 pub type DayCount = Int where 1 <= it <= 1_000, "Promise from 1 to 1,000 working days."
 
@@ -36,6 +38,21 @@ pub fn Promise.is_working_day(self, date: Date) -> Bool {
   claim result == (date.weekday() is not 6 | 7 and every day_off in @days_off { day_off != date })
 
   date.weekday() <= 5 and not @days_off.has(date)
+}
+
+// None if `date` is a working day that's still to come, and near enough to make plans for.
+pub fn Promise.why_not_upcoming(self, date: Date, today: Date) -> Str? {
+  claim (result is none) == @is_upcoming(date, today)
+
+  if date <= today { return "has already begun in the project's time zone" }
+  if time.days_between(today, date) > max_days_ahead { return "is more than 366 days ahead" }
+  if date < @start { return "is before the project starts" }
+  if not @is_working_day(date) { return "isn't one of the project's working days" }
+  none
+}
+
+pub spec fn Promise.is_upcoming(self, date: Date, today: Date) -> Bool {
+  1 <= date.day_number() - today.day_number() <= 366 and date >= @start and @is_working_day(date)
 }
 
 // The day that delivery is due, once it has moved by `delay` working days.

@@ -14,7 +14,6 @@ import ./state { State }
 import ./turn_mail
 
 const max_days_off = 30
-const max_days_ahead = 366
 
 // `more_days` is none if its field was left blank.
 pub data NewProposal { reason: Message, more_days: Int? = none, days_off: List<Date> = [] }
@@ -58,7 +57,7 @@ fn checked_terms(wanted: NewProposal, promise: Promise, today: Date) -> Change {
       and more + off.size > 0
       and off.size <= 30
       and every j in 0..off.size {
-        may_be_off(off[j], promise, today) and every i in 0..j { off[i] != off[j] }
+        promise.is_upcoming(off[j], today) and every i in 0..j { off[i] != off[j] }
       })
 
   claim if succeeds { is_as_sent(result, wanted) }
@@ -89,7 +88,7 @@ fn checked_terms(wanted: NewProposal, promise: Promise, today: Date) -> Change {
     problem = if days_off[..index].has(date) {
       some("is listed twice")
     } else {
-      why_not_off(date, promise, today)
+      promise.why_not_upcoming(date, today)
     }
 
     if problem is some(why) {
@@ -100,24 +99,13 @@ fn checked_terms(wanted: NewProposal, promise: Promise, today: Date) -> Change {
   Change { more_days, days_off: days_off.sorted() }
 }
 
-// None if `date` can be proposed as a day off.
-fn why_not_off(date: Date, promise: Promise, today: Date) -> Str? {
-  claim (result is none) == may_be_off(date, promise, today)
-
-  if date <= today { return "has already begun in the project's time zone" }
-  if time.days_between(today, date) > max_days_ahead { return "is more than 366 days ahead" }
-  if date < promise.start { return "is before the project starts" }
-  if not promise.is_working_day(date) { return "isn't one of the project's working days" }
-  none
-}
-
 // The studio's listed days off that could be proposed for this project.
 export query days_to_offer(staff: Staff, db: State, now: Now, project_id: Text) -> List<DayOff> {
   viewer = access.viewer(db, User.of_staff(staff), project_id)
   promise =
     access.project(db, viewer).promise.changed_by(agreed_change(access.proposals(db, viewer)))
   today = promise.date_at(now)
-  days_off.list(staff, db).filter(day => why_not_off(day.date, promise, today) is none)
+  days_off.list(staff, db).filter(day => promise.why_not_upcoming(day.date, today) is none)
 }
 
 // These take no `Seen`. A proposal's terms never change, so its number says what was shown.
@@ -191,12 +179,6 @@ fn stamp(db: State, tx: Tx) -> Stamp {
 
 spec fn is_as_sent(terms: Change, wanted: NewProposal) -> Bool {
   terms.more_days == (wanted.more_days else 0) and is_permutation(terms.days_off, wanted.days_off)
-}
-
-spec fn may_be_off(date: Date, promise: Promise, today: Date) -> Bool {
-  1 <= date.day_number() - today.day_number() <= 366
-    and date >= promise.start
-    and promise.is_working_day(date)
 }
 
 // The proposal that was named has ended in this way, and nothing else has changed.
