@@ -13,7 +13,14 @@ import ./request { Request }
 import ./state { NameTable, State }
 import ./timeline { Timeline }
 
-pub data OpenRequest { key number: Int, title: Text, standing: Standing, since: Moment }
+pub data OpenRequest {
+  key number: Int,
+  title: Text,
+  standing: Standing,
+  since: Moment,
+  coming_stop: Moment?,
+}
+
 pub data NamedContact { key id: Text, name: Text }
 
 pub data Overview {
@@ -168,6 +175,7 @@ fn still_open(requests: Map<Int, Request>) -> List<OpenRequest> {
       title: request.title,
       standing: request.standing(),
       since: request.turn_began(),
+      coming_stop: request.coming_stop(),
     })
   }
 

@@ -23,7 +23,8 @@ pub data Move {
   files: List<SavedFile> = [],
 }
 
-pub data Request { title: Title, posted: Move, later: List<Move> = [] }
+// `stops_at` is 9:00 on the date that it was posted with. It stays on the record once it's spent.
+pub data Request { title: Title, posted: Move, later: List<Move> = [], stops_at: Moment? = none }
 
 pub fn Request.moves(self) -> List<Move> { [@posted] + @later }
 
@@ -39,6 +40,12 @@ pub fn Request.is_open(self) -> Bool {
   claim result == (@step(@later.size).standing.stage is :asked | :answered)
 
   @standing().stage.turn() is not none
+}
+
+// When work will stop, or none if there's no date or it's spent. Every step that can follow the
+// posting spends it, and steps are never removed, so nothing brings it back.
+pub fn Request.coming_stop(self) -> Moment? {
+  if @later.is_empty() { @stops_at } else { none }
 }
 
 // Adding to an answer, or stopping work, doesn't begin a new turn.

@@ -1,6 +1,7 @@
 // Posting a request, answering it, and deciding on the answer. None of these takes a time: each
 // step gets the server's.
 import calls { Seen }
+import time { Date }
 import server/backend { After, Staff, Tx, User }
 import server/backend_uploads { SavedFile }
 import server/private_rows { Private }
@@ -8,13 +9,17 @@ import ../share/file_limits { max_file_bytes, max_files }
 import ../share/turns { Action, Stage, Standing }
 import ./access { Viewer }
 import ./account
+import ./clock
 import ./projects
+import ./promise { Promise, zone_of }
+import ./proposal { agreed_change, written }
 import ./request { Message, Move, Request, Title, max_answers_in_turn }
 import ./state { State }
 import ./threads { Revision }
+import ./timeline
 import ./turn_mail
 
-pub data NewRequest { title: Title, message: Message, is_blocking: Bool }
+pub data NewRequest { title: Title, message: Message, is_blocking: Bool, stops_on: Date? = none }
 
 pub type Files = calls.Uploads<max_files, max_file_bytes>
 
@@ -42,8 +47,9 @@ Posting is backend_uploads.Change {
     }
 
     viewer = access.viewer_for(:post, db, User.of_staff(staff), @project_id)
-    projects.check_under_way(access.project(db, viewer))
-    projects.check_clock(access.requests(db, viewer), access.proposals(db, viewer), tx.now)
+    (project, proposals) = (access.project(db, viewer), access.proposals(db, viewer))
+    projects.check_under_way(project)
+    projects.check_clock(access.requests(db, viewer), proposals, tx.now)
 
     // The rule that steps come in order rests on this, and its proof is unsteady without it.
     prove every earlier: Int {
@@ -52,8 +58,9 @@ Posting is backend_uploads.Change {
       }
     }
 
-    NewRequest { title, message, is_blocking } = @wanted
+    NewRequest { title, message, is_blocking, .. } = @wanted
     check_someone_can_answer(db, tx, @project_id, is_blocking)
+    stops_at = checked_stop(@wanted, project.promise.changed_by(agreed_change(proposals)), tx.now)
 
     standing = Standing { stage: :asked, is_blocking }
     posted = Move {
@@ -66,11 +73,29 @@ Posting is backend_uploads.Change {
       files,
     }
 
-    (number, request) = (db.requests.count_under(@project_id) + 1, Request { title, posted })
+    number = db.requests.count_under(@project_id) + 1
+    request = Request { title, posted, stops_at }
     turn_mail.queue(db, edit tx, @project_id, number, request)
     db.requests.insert((@project_id, number), Private(@project_id, request))
     number
   }
+}
+
+// When work is to stop, or none if no date was given. `promise` has all that's been agreed so far.
+fn checked_stop(wanted: NewRequest, promise: Promise, now: Moment) -> Moment? {
+  date = wanted.stops_on else return none
+  if wanted.is_blocking {
+    fail calls.invalid(
+      "Work has already stopped for this request, so it can't also have a date to stop on.",
+      field: "stops_on",
+    )
+  }
+
+  if promise.why_not_upcoming(date, promise.date_at(now)) is some(why) {
+    fail calls.invalid("{written(date)} {why}.", field: "stops_on")
+  }
+
+  clock.start_of(timeline.opening(zone_of(promise), date))
 }
 
 // An invitee can be asked, but it wouldn't be fair to start a clock that nobody can stop.

@@ -20,6 +20,12 @@ pub fn ask(studio: TestClient, project_id: Str, title: Title, is_blocking: Bool 
   }))
 }
 
+// Posts a request with work going on, and to stop on `date`.
+pub fn ask_by(studio: TestClient, project_id: Str, date: Date, title: Title = "Menu copy") {
+  wanted = NewRequest { title, message: "", is_blocking: false, stops_on: date }
+  _ = studio.send(Server.requests.post(project_id, no_files(), wanted))
+}
+
 pub fn reply(client: TestClient, project_id: Str, number: Int, message: Message = "Here you are.") {
   client.send(Server.requests.answer(project_id, number, no_files(), message))
 }

@@ -167,6 +167,7 @@ pub fn histories_only_grow(before: State, after: State) -> Bool {
 fn has_one_more_step(request: Request, previous: Request) -> Bool {
   request.title == previous.title
     and request.posted == previous.posted
+    and request.stops_at == previous.stops_at
     and request.later.size == previous.later.size + 1
     and request.later[..previous.later.size] == previous.later
 }

@@ -109,10 +109,11 @@ test "the original promise never changes" {
 test "what's been said stays said" {
   var reworded = answered_then(:accept)
   expect broken_by("sam", db => put_request(edit db, 1, reworded)) is none
-  match each(0..4) {
+  match each(0..5) {
     0 => reworded.title = "Something else"
     1 => reworded.posted.at = now - 96h
     2 => reworded.later[0].author_name = "Sam"
+    3 => reworded.stops_at = now + 24h
     else => reworded.later[0].at = now
   }
 

@@ -20,7 +20,13 @@ pub data Entry {
   files: List<Attachment>,
 }
 
-pub data Thread { revision: Revision, title: Text, standing: Standing, entries: List<Entry> }
+pub data Thread {
+  revision: Revision,
+  title: Text,
+  standing: Standing,
+  coming_stop: Moment?,
+  entries: List<Entry>,
+}
 
 pub fn revision(viewer: Viewer, number: Int, request: Request) -> Revision {
   Revision { project_id: viewer.project_id(), number, length: request.later.size + 1 }
@@ -43,6 +49,7 @@ fn threads_of(viewer: Viewer, requests: Map<Int, Request>, names: NameTable) -> 
     revision: revision(viewer, number, request),
     title: request.title,
     standing: request.standing(),
+    coming_stop: request.coming_stop(),
     entries: request.moves().map(move => Entry {
       action: move.action,
       is_blocking: move.standing.is_blocking,

@@ -271,7 +271,7 @@ fn weekdays(first: Date, last: Date) -> List<Date> {
   first.through(last).filter(date => date.weekday() <= 5)
 }
 
-fn opening(zone: Zone, date: Date) -> Minute {
+pub fn opening(zone: Zone, date: Date) -> Minute {
   spec nine = LocalTime { date, time: TimeOfDay { hour: 9, minute: 0, second: 0, ms: 0 } }
   claim if 0 < date.year < 9999 and any at: Moment { zone.shows(at, nine) } {
     any at: Moment { zone.shows(at, nine) and result == minute_of(at) }
