@@ -6,7 +6,19 @@ pub type Stage = asked | answered | accepted | withdrawn
 // `is_blocking` says that work has stopped for the request.
 pub data Standing { stage: Stage, is_blocking: Bool }
 
-pub type Action = post | answer | accept | reopen | withdraw | stop_work | resume_work
+pub type Action =
+  | post
+  | answer
+  | accept
+  | reopen
+  | withdraw
+  | stop_work
+  | resume_work
+  | stop_by_date
+  | miss_date  // The date came when no client could sign in, so work went on.
+
+// Whether it's a step that the server takes for the studio, when a request's date comes.
+pub fn Action.is_by_date(self) -> Bool { self is :stop_by_date | :miss_date }
 
 pub table Action.side(self) -> Side {
   :answer => :client
@@ -55,10 +67,10 @@ pub fn Standing.after(self, action: Action) -> Standing? {
   claim if action is :accept | :reopen { (result is not none) == (@stage == :answered) }
   claim if result is some(next) { (next.stage == :answered) == (action == :answer) }
 
-  // Work stops and resumes just when the studio says so.
+  // Work stops and resumes just when the studio says so, by hand or by a date.
   claim if result is some(next) {
     next.is_blocking == match action {
-      :stop_work => true
+      :stop_work | :stop_by_date => true
       :resume_work => false
       else => @is_blocking
     }
@@ -66,16 +78,18 @@ pub fn Standing.after(self, action: Action) -> Standing? {
 
   Standing {
     stage: try next_stage(action, @stage, @is_blocking),
-    is_blocking: action == :stop_work or (@is_blocking and action != :resume_work),
+    is_blocking: action is :stop_work | :stop_by_date or (@is_blocking and action != :resume_work),
   }
 }
 
 table next_stage(action: Action, stage: Stage, is_blocking: Bool) -> Stage? {
-  :answer      | :asked or :answered | _     => :answered
-  :accept      | :answered           | _     => :accepted
-  :reopen      | :answered           | _     => :asked
-  :withdraw    | :asked              | _     => :withdrawn
-  :stop_work   | :asked              | false => :asked
-  :resume_work | :asked              | true  => :asked
-  _            | _                   | _     => none
+  :answer       | :asked or :answered | _     => :answered
+  :accept       | :answered           | _     => :accepted
+  :reopen       | :answered           | _     => :asked
+  :withdraw     | :asked              | _     => :withdrawn
+  :stop_work    | :asked              | false => :asked
+  :resume_work  | :asked              | true  => :asked
+  :stop_by_date | :asked              | false => :asked
+  :miss_date    | :asked              | false => :asked
+  _             | _                   | _     => none
 }

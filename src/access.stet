@@ -2,7 +2,7 @@
 // test the user themselves.
 import calls
 import time { Date }
-import server/backend { User }
+import server/backend { Tx, User }
 import server/members { Member }
 import server/private_rows { Reader }
 import ../share/turns { Action, Side }
@@ -11,7 +11,7 @@ import ./request { Request }
 import ./roles { Role }
 import ./state { Project, State }
 
-// Someone who may see one project. Only `admit` makes one, and nothing else can open its rows.
+// Someone who may see one project. Only this file makes one, and nothing else can open its rows.
 pub check Viewer { reader: Reader, pub readonly side: Side }
 
 pub fn viewer(db: State, user: User, project_id: Str) -> Viewer {
@@ -36,6 +36,20 @@ fn admit(db: State, user_id: Str, rank: Int, project_id: Str) -> Viewer? {
   may_see = side == :studio or db.contacts.has((project_id, user_id))
   if not (may_see and db.projects.has(project_id)) { return none }
   Viewer { reader: private_rows.read_as(project_id), side }
+}
+
+// The server acts for the studio when a request's date has come, in a change that has no caller.
+pub fn timekeeper(db: State, tx: Tx, project_id: Str, number: Int) -> Viewer? {
+  claim (result is not none)
+    == (tx.user_id == ""
+      and db.projects.has(project_id)
+      and date_has_come(db, project_id, number, tx.now))
+  claim if result is some(found) { found.reader.owner == project_id }
+
+  if tx.user_id != "" or not db.projects.has(project_id) { return none }
+  reader = private_rows.read_as(project_id)
+  stops_at = try db.requests.get((project_id, number))?.read(reader)?.coming_stop()
+  if tx.now < stops_at { none } else { Viewer { reader, side: :studio } }
 }
 
 // A Viewer for someone who wants to take a step in one of the project's requests.
@@ -147,6 +161,13 @@ pub spec fn are_saved_requests(db: State, project_id: Str, found: Map<Int, Reque
     and every key: (Text, Int) {
       if key.0 == project_id and db.requests.row(key) is not none { found.has(key.1) }
     }
+}
+
+pub spec fn date_has_come(db: State, project_id: Str, number: Int, now: Moment) -> Bool {
+  saved_request(db, project_id, number) is some(request)
+    and request.later.is_empty()
+    and request.stops_at is some(at)
+    and at <= now
 }
 
 pub spec fn has_no_open_request(db: State, project_id: Str) -> Bool {

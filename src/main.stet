@@ -17,9 +17,18 @@ import ./people
 import ./privacy
 import ./routes
 import ./state { database }
+import ./stop_dates
 
-// A project's rows can only be opened for someone who may see it, or to check the rules.
-claim never uses private_rows.read_as except [access.viewer, access.recipient, state.State.rules]
+// A project's rows can only be opened for someone who may see it, to check the rules, or to act on
+// a request's date.
+claim never uses private_rows.read_as except [
+  access.viewer,
+  access.recipient,
+  access.timekeeper,
+  state.State.rules,
+]
+
+claim never uses access.timekeeper except [stop_dates.keep_date]
 
 fn main() {
   system.private_file_modes()  // so that this machine's other users can't read what it saves

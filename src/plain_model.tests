@@ -39,7 +39,8 @@ fn History.state(self, at: Moment) -> (Side?, Bool) {
       :post | :reopen => turn = :client
       :answer => turn = :studio
       :accept | :withdraw => turn = none
-      :stop_work => has_stopped = true
+      :stop_work | :stop_by_date => has_stopped = true
+      :miss_date => {}
       :resume_work => has_stopped = false
     }
   }

@@ -13,7 +13,12 @@ pub fn played(posted_at: Moment, is_blocking: Bool, steps: [(Action, Moment)]) -
   var request = Request { title: "Logo files", posted }
   for (action, at) in steps {
     next = request.standing().after(action) else continue
-    (author_id, name) = if action == :answer { ("cleo", "Cleo") } else { ("sam", "Sam") }
+    (author_id, name) = match action {
+      :answer => ("cleo", "Cleo")
+      :stop_by_date | :miss_date => ("", "")
+      else => ("sam", "Sam")
+    }
+
     request.later.push(Move {
       action,
       standing: next,

@@ -181,6 +181,10 @@ export mutation decide(
 
   Revision { project_id, number, .. } = seen.value
   viewer = access.viewer_for(action, db, User.of_staff(staff), project_id)
+  if action.is_by_date() {
+    fail calls.forbidden("Only a request's date can take that step.")
+  }
+
   seen.check_unchanged(threads.revision(viewer, number, access.request(db, viewer, number)))
   if action == :reopen and message.is_blank() {
     fail calls.invalid("Tell the client what's still missing.", field: "message")
@@ -190,7 +194,7 @@ export mutation decide(
   add_move(edit db, edit tx, viewer, number, action, message, [])
 }
 
-fn add_move(
+pub fn add_move(
   edit db: State,
   edit tx: Tx,
   viewer: Viewer,

@@ -14,6 +14,7 @@ import ./proposals
 import ./requests
 import ./reset
 import ./state { database }
+import ./stop_dates
 import ./threads
 import ./turn_mail
 
@@ -40,6 +41,7 @@ pub fn add(edit router: backend.Router) {
   backend.add_sign_out(edit router, database)
   router.background(() => account_mail.send_codes(database))
   router.background(() => account_mail.send_links(database))
+  router.background(() => stop_dates.keep_dates())
   router.background(() => turn_mail.send_queued())
 }
 

@@ -115,7 +115,8 @@ pub fn someone_can_answer(before: State, after: State, tx: Tx) -> Bool {
   })
     and after.requests.all_changes(before.requests, (key, _, now) => {
       step = opened(now, key.0)?.latest() else return false
-      step.action is not :post | :reopen | :stop_work or after.can_be_answered(tx.members, key.0)
+      step.action is not :post | :reopen | :stop_work | :stop_by_date
+        or after.can_be_answered(tx.members, key.0)
     })
 }
 
@@ -218,8 +219,21 @@ pub fn steps_are_in_turn(before: State, after: State) -> Bool {
 pub fn steps_are_by_their_side(before: State, after: State, tx: Tx) -> Bool {
   after.requests.all_changes(before.requests, (key, _, now) => {
     step = opened(now, key.0)?.latest() else return false
+    if step.action.is_by_date() { return tx.user_id == "" }  // `dates_are_kept` says when.
     if step.action != :answer { return is_by_studio(tx) }
     not is_by_studio(tx) and before.contacts.has((key.0, tx.user_id))
+  })
+}
+
+// A date's step can only be the first after the posting. So it's taken once at most, and never for
+// a client who has answered.
+pub fn dates_are_kept(before: State, after: State, tx: Tx) -> Bool {
+  after.requests.all_changes(before.requests, (key, was, now) => {
+    request = opened(now, key.0) else return false
+    previous =
+      opened(was, key.0) else return request.stops_at is none or not request.standing().is_blocking
+    not request.latest().action.is_by_date()
+      or (previous.later.is_empty() and previous.stops_at is some(at) and at <= tx.now)
   })
 }
 

@@ -26,6 +26,14 @@ pub ContactIndexes is store.Indexes<(Text, Text), Contact> {
   fn add_keys(edit self, key: (Text, Text), _contact: Contact) { @user.add(key.1) }
 }
 
+pub data RequestIndexes { stops: store.Due }
+
+pub RequestIndexes is store.Indexes<(Text, Int), Private<Request>> {
+  fn add_keys(edit self, _key: (Text, Int), stored: Private<Request>) {
+    @stops.add(stored.read_for_index(@stops).coming_stop())
+  }
+}
+
 pub type NameTable = store.Table<Text, Name>
 
 // The owner of each private row is its project's id.
@@ -36,7 +44,8 @@ pub type State {
   pub days_off: store.Table<Date, Name> = store.Table(),
 
   // By project id and number. Each project counts its own, so a number says nothing about others.
-  pub requests: store.Table<(Text, Int), Private<Request>> = store.Table(),
+  pub requests: store.Table<(Text, Int), Private<Request>, store.InMemory, RequestIndexes> =
+    store.Table(),
 
   // By project id and user id.
   pub contacts: store.Table<(Text, Text), Contact, store.InMemory, ContactIndexes> = store.Table(),
@@ -234,6 +243,12 @@ pub State is saved_state.Stored {
       rules.steps_are_by_their_side(before, after, tx),
     )
     proved require kept_sides
+
+    kept_dates = tx.keeps_rule(
+      "a date stops work only once it has come, and never after another step",
+      rules.dates_are_kept(before, after, tx),
+    )
+    proved require kept_dates
 
     kept_closed =
       tx.keeps_rule("nothing is added after delivery", rules.steps_precede_delivery(before, after))

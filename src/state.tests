@@ -202,6 +202,44 @@ test "only the client answers, and only the studio decides" {
   expect broken_by(impostor, db => put_request(edit db, 1, by_impostor)) == rule
 }
 
+fn dated(stops_at: Moment?, steps: [(Action, Moment)]) -> Request {
+  Request { ..played(now - 48h, false, steps), stops_at }
+}
+
+// The rule that's broken by taking `action` now, after the `earlier` steps. "" is no caller.
+fn broken_by_date(
+  action: Action,
+  stops_at: Moment?,
+  earlier: List<Action> = [],
+  user_id: Str = "",
+) -> Text? {
+  steps = earlier.map(it => (it, now - 1h))
+  var next = dated(stops_at, steps + [(action, now)])
+  next.later[steps.size].author_id = user_id
+  next.later[steps.size].author_name = with_names().names.get(user_id) else ""
+  broken_by(user_id, request: dated(stops_at, steps), db => put_request(edit db, 1, next))
+}
+
+test "a date stops work only once it has come, and never after another step" {
+  rule = "a date stops work only once it has come, and never after another step"
+  action = each(Action.stop_by_date, :miss_date)
+  expect broken_by_date(action, now) is none and broken_by_date(action, now - 24h) is none
+  expect broken_by_date(action, now + 1ms) == rule and broken_by_date(action, none) == rule
+  expect broken_by_date(action, now, earlier: [:answer, :reopen]) == rule
+  expect broken_by_date(action, now, earlier: [:stop_work, :resume_work]) == rule
+  expect broken_by_date(action, now, earlier: [:stop_by_date, :resume_work]) == rule
+  expect broken_by_date(action, now, earlier: [:miss_date]) == rule
+
+  blocking = Request { ..played(now, true, []), stops_at: now + 24h }
+  expect broken_by("sam", db => put_request(edit db, 2, blocking)) == rule
+}
+
+test "nobody takes a date's step, and a change that has no caller takes no other" {
+  rule = "only the client answers, and only the studio decides"
+  expect broken_by_date(:stop_by_date, now, user_id: each("sam", "cleo")) == rule
+  expect broken_by_date(each(Action.stop_work, :withdraw, :answer), now) == rule
+}
+
 fn delivered(at: Moment) -> Project { Project { ..logo(), delivered_at: at } }
 fn withdrawn(at: Moment) -> Request { played(now - 48h, true, [(:withdraw, at)]) }
 

@@ -1,7 +1,6 @@
 // Requests that have a date on which work stops. These call the server directly.
 import time { Date }
-import server/scenarios { TestClient, day, move_clock }
-import ../share/turns { Action }
+import server/scenarios { TestClient, day, kill, move_clock, start, wait }
 import ./contacts { added, sam_and_cleo }
 import ./main { play }
 import ./people { invited }
@@ -10,6 +9,7 @@ import ./promise { march }
 import ./proposals { agree_to, offer, overview_of }
 import ./requests { NewRequest, act, ask, ask_by, no_files, reply, thread }
 import ./threads
+import ./timeline { Slip }
 import ./turn_mail { mail_to }
 
 with scenarios
@@ -20,6 +20,28 @@ pub fn at(date: Int, hour: Int, minute: Int = 0) -> Moment {
 }
 
 fn next_march(date: Int) -> Date { Date.of(2028, 3, date) else panic("March has that day") }
+
+// Moves the clock to just before `moment`, and lets the rest of the time pass.
+pub fn pass_to(moment: Moment) {
+  move_clock(max(0s, moment - 1m - Clock.now()))
+  wait(moment - Clock.now())
+}
+
+pub fn pass_nine(date: Int) {
+  pass_to(at(date, 9))
+  wait(5s)
+}
+
+// The first request's steps after its posting.
+fn history(reader: TestClient, project_id: Str) -> List<(Action, Moment)> {
+  thread(reader, project_id, 1).entries[1..].map(it => (it.action, it.at.round_down(1m)))
+}
+
+// The client's days, and the delivery date.
+fn figures(reader: TestClient, project_id: Str) -> (Int, Date) {
+  timeline = overview_of(reader, project_id).timeline
+  (timeline.client_days, timeline.due)
+}
 
 // When the first request says that work will stop. The overview has to say the same.
 fn coming_stop(reader: TestClient, project_id: Str) -> Moment? {
@@ -94,5 +116,103 @@ test "an answer, a stop by hand or a withdrawal spends the date for good" {
       if action == :answer { reply(cleo, id, 1) } else { act(sam, id, 1, action, message: "Why") }
       expect coming_stop(cleo, id) is none
     }
+
+    before = history(cleo, id)
+    pass_nine(4)
+    expect history(cleo, id) == before
+  })
+}
+
+// ## When the date comes
+
+test "work stops at 9:00 on the date, and the client is mailed and charged from then" {
+  play(() => {
+    (sam, cleo, id) = sam_and_cleo()
+    ask_by(sam, id, march(4))
+    pass_to(at(4, 8, minute: 59))
+    expect history(cleo, id).is_empty() and figures(cleo, id) == (0, march(12))
+    expect mail_to("cleo", () => pass_nine(4)) == [
+      "The studio has stopped work until you answer, since this request's date has come.\n\nMenu copy\n\nhttps://app.example/projects/{id}#request-1",
+    ]
+
+    expect history(cleo, id) == [(:stop_by_date, at(4, 9))] and coming_stop(cleo, id) is none
+    expect overview_of(cleo, id).timeline.next_slip == Slip { deadline: at(4, 13), due: march(15) }
+    pass_to(at(5, 17))
+    expect figures(cleo, id) == (2, march(16))
+  })
+}
+
+test "a date lasts through a restart, and stops work just once" {
+  play(() => {
+    (sam, cleo, id) = sam_and_cleo()
+    ask_by(sam, id, march(4))
+    pass_to(at(2, 12))
+    kill()
+    start([])
+    pass_nine(4)
+    pass_to(at(4, 11))
+    act(sam, id, 1, :resume_work)
+    pass_to(at(4, 12))
+    kill()
+    start([])
+    pass_to(at(8, 17))
+    expect history(cleo, id) == [(:stop_by_date, at(4, 9)), (:resume_work, at(4, 11))]
+    expect figures(cleo, id) == (0, march(12))
+  })
+}
+
+test "nothing stops, and nobody is mailed, after a stop by hand or a withdrawal" {
+  play(() => {
+    (sam, cleo, id) = sam_and_cleo()
+    for title in ["Menu copy", "Photos"] { ask_by(sam, id, march(4), title: title) }
+    pass_to(at(2, 9))
+    act(sam, id, 1, :stop_work)
+    pass_to(at(3, 9))
+    act(sam, id, 1, :resume_work)
+    act(sam, id, 2, :withdraw)
+    expect mail_to(each("cleo", "sam"), () => pass_nine(4)).is_empty()
+    pass_to(at(5, 17))
+    expect figures(cleo, id) == (1, march(15))
+  })
+}
+
+test "two requests that stop work on the same date cost one day" {
+  play(() => {
+    (sam, cleo, id) = sam_and_cleo()
+    for title in ["Menu copy", "Photos"] { ask_by(sam, id, march(4), title: title) }
+    pass_nine(4)
+    expect overview_of(cleo, id).open_requests.map(it => it.standing.is_blocking) == [true, true]
+    pass_to(at(4, 15))
+    for number in [1, 2] {
+      reply(cleo, id, number)
+      act(sam, id, number, :accept)
+    }
+
+    expect figures(cleo, id) == (1, march(15))
+  })
+}
+
+test "tomorrow and 9:00 are those of the project's time zone" {
+  play(() => {
+    (sam, _) = invited("sam", :staff)
+    id = sam.send(Server.projects.create(NewProject { ..two_weeks(), zone: "Pacific/Auckland" }))
+    cleo = added(sam, id, "cleo")
+    expect ask_by(sam, id, march(1)) fails e and e.message.contains("has already begun")
+    ask_by(sam, id, march(2))
+    pass_to(at(1, 19, minute: 59))
+    expect history(cleo, id).is_empty()
+    expect ask_by(sam, id, march(2)) fails e and e.message.contains("has already begun")
+    pass_to(at(1, 20, minute: 1))
+    expect history(cleo, id) == [(:stop_by_date, at(1, 20))]
+    pass_to(at(2, 4))
+    expect figures(cleo, id) == (1, march(15))
+  })
+}
+
+test "nobody can take a date's step by hand" {
+  play(() => {
+    (sam, _, id) = sam_and_cleo()
+    ask_by(sam, id, march(4))
+    expect act(sam, id, 1, each(Action.stop_by_date, :miss_date)) fails e and e.kind is :forbidden
   })
 }

@@ -32,24 +32,25 @@ Notices is jobs.Queue {
 
 // What the other side is told of a step that leaves it their turn.
 table news(action: Action, is_blocking: Bool) -> Str? {
-  :post                 | true  => "needs something from you, and work has stopped until you answer"
-  :post or :resume_work | false => "needs something from you, and is working on meanwhile"
-  :reopen               | true  => "has reopened a request, and work has stopped until you answer"
-  :reopen               | false => "has reopened a request"
-  :stop_work            | _     => "has stopped work until you answer"
-  :answer               | _     => "has answered, so the studio's clock is running"
-  _                     | _     => none
+  :post                               | true  => "needs something from you, and work has stopped until you answer"
+  :post or :resume_work or :miss_date | false => "needs something from you, and is working on meanwhile"
+  :reopen                             | true  => "has reopened a request, and work has stopped until you answer"
+  :reopen                             | false => "has reopened a request"
+  :stop_work                          | _     => "has stopped work until you answer"
+  :stop_by_date                       | _     => "has stopped work until you answer, since this request's date has come"
+  :answer                             | _     => "has answered, so the studio's clock is running"
+  _                                   | _     => none
 }
 
 // Call this in the change that adds a step to `request`.
 pub fn queue(db: State, edit tx: Tx, project_id: Str, number: Int, request: Request) {
   recipients = match request.latest().action {
-    :post | :reopen | :stop_work => db.contacts_on(project_id)
+    :post | :reopen | :stop_work | :stop_by_date => db.contacts_on(project_id)
     :answer => {
       studios = request.moves().filter(move => move.action.side() == :studio)
       staff_to_tell(tx.members, studios.map(move => move.author_id))
     }
-    :accept | :withdraw | :resume_work => return
+    :accept | :withdraw | :resume_work | :miss_date => return
   }
 
   for user_id in Set.of(recipients) { add_notice(edit tx, user_id, project_id, number, request) }
@@ -156,7 +157,8 @@ fn compose(db: State, viewer: access.Viewer, notice: Notice, link: Href) -> (Tex
 fn about_request(db: State, request: Request, index: Int) -> List<Text> {
   step = request.moves()[index]
   what = news(step.action, step.standing.is_blocking) else panic("only news is queued")
-  ["{account.author_of(db.names, step)} {what}.", request.title, step.message]
+  who = if step.action.is_by_date() { "The studio" } else { account.author_of(db.names, step) }
+  ["{who} {what}.", request.title, step.message]
 }
 
 fn about_proposal(proposal: Proposal, step: Int) -> List<Text> {

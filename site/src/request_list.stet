@@ -97,11 +97,18 @@ view StandingBadges(standing: Standing, reader: Side) {
 
 view EntryRow(entry: Entry, request: Revision, step: Int) {
   <li class="side-{entry.action.side().name}">
-    <Avatar name={entry.author}/>
+    if entry.action.is_by_date() {
+      <span class="by-date"><Icon name={icons.calendar_clock}/></span>
+    } else {
+      <Avatar name={entry.author}/>
+    }
     <div>
       <p class="byline">
         <span class="deed">
-          <strong>{entry.author}</strong> " {deed(entry.action, entry.is_blocking)}"
+          <strong>
+            if entry.action.is_by_date() { "Work" } else { "{entry.author}" }
+          </strong>
+          " {deed(entry.action, entry.is_blocking)}"
         </span>
         <small class="muted">{short_moment(entry.at)}</small>
       </p>
@@ -118,12 +125,14 @@ view EntryRow(entry: Entry, request: Revision, step: Int) {
 }
 
 table deed(action: Action, is_blocking: Bool) -> Str {
-  :post        | true  => "asked, and stopped work"
-  :post        | false => "asked"
-  :answer      | _     => "answered"
-  :accept      | _     => "accepted the answer"
-  :reopen      | _     => "reopened the request"
-  :withdraw    | _     => "withdrew the request"
-  :stop_work   | _     => "stopped work for this"
-  :resume_work | _     => "resumed work"
+  :post         | true  => "asked, and stopped work"
+  :post         | false => "asked"
+  :answer       | _     => "answered"
+  :accept       | _     => "accepted the answer"
+  :reopen       | _     => "reopened the request"
+  :withdraw     | _     => "withdrew the request"
+  :stop_work    | _     => "stopped work for this"
+  :resume_work  | _     => "resumed work"
+  :stop_by_date | _     => "stopped by its date"
+  :miss_date    | _     => "didn't stop on its date, since none of the client's people could sign in"
 }

@@ -1,0 +1,38 @@
+// Stops work for a request when its date comes, though nobody has the page open.
+import error
+import server/backend { Tx }
+import server/jobs
+import ../share/turns { Action }
+import ./access
+import ./projects
+import ./requests
+import ./state { database, State }
+
+// Runs until the server stops.
+pub fn keep_dates() {
+  jobs.when_due(
+    database,
+    db => db.requests.times(it => it.stops),
+    (db, tx, key) => {
+      keep_date(edit db, edit tx, key.0, key.1) catch e {
+        fail error.other("work can't stop yet: {e}")
+      }
+    },
+  )
+}
+
+// This is a step like any other, so one that runs late isn't backdated, and one that's refused
+// because the server's clock is behind is tried again.
+pub fn keep_date(edit db: State, edit tx: Tx, project_id: Str, number: Int) {
+  viewer = access.timekeeper(db, tx, project_id, number) else return
+  projects.check_clock(access.requests(db, viewer), access.proposals(db, viewer), tx.now)
+
+  // It wouldn't be fair to start a clock that nobody can stop.
+  action: Action = if db.client_can_sign_in(tx.members, project_id) {
+    :stop_by_date
+  } else {
+    :miss_date
+  }
+
+  requests.add_move(edit db, edit tx, viewer, number, action, "", [])
+}
