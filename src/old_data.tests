@@ -13,7 +13,8 @@ import ./people { id_of }
 import ./projects { shared_too_long }
 import ./promise { march }
 import ./proposals { agree_to, due_of, offer }
-import ./requests { act, reply, thread }
+import ./requests { act, ask_by, reply, thread }
+import ./stop_dates { pass_nine }
 import ./threads { authors, rename }
 
 const saved_files = embed "old_data/"
@@ -117,5 +118,17 @@ test "an older project keeps its figures, and can take a proposal" with scenario
     offer(sam, id, more_days: 2, days_off: [march(4)])
     agree_to(cleo, id, 1)
     expect due_of(cleo, id) == march(17)
+  })
+}
+
+test "an older request has no date, and a new one beside it can stop work by its own"
+    with scenarios {
+  play_on_old_data(sam => {
+    id = project_id(sam, "Brand refresh")
+    ask_by(sam, id, march(4))
+    expect thread(sam, id, 1).coming_stop is none
+    pass_nine(4)
+    expect [1, 2].map(number => thread(sam, id, number).entries.map(it => it.action))
+      == [[:post, :answer], [:post, :stop_by_date]]
   })
 }

@@ -1,15 +1,18 @@
 // Requests that have a date on which work stops. These call the server directly.
+import calls { Seen }
+import tasks
 import time { Date }
-import server/scenarios { TestClient, day, kill, move_clock, start, wait }
+import server/scenarios { TestClient, checkpoint, day, kill, move_clock, start, wait }
+import ./account { signed_in }
 import ./contacts { added, sam_and_cleo }
 import ./main { play }
-import ./people { invited }
+import ./people { id_of, invited }
 import ./projects { NewProject, two_weeks }
 import ./promise { march }
 import ./proposals { agree_to, offer, overview_of }
 import ./requests { NewRequest, act, ask, ask_by, no_files, reply, thread }
 import ./threads
-import ./timeline { Slip }
+import ./timeline { Day, Slip }
 import ./turn_mail { mail_to }
 
 with scenarios
@@ -214,5 +217,157 @@ test "nobody can take a date's step by hand" {
     (sam, _, id) = sam_and_cleo()
     ask_by(sam, id, march(4))
     expect act(sam, id, 1, each(Action.stop_by_date, :miss_date)) fails e and e.kind is :forbidden
+  })
+}
+
+// ## When things have changed meanwhile
+
+test "work still stops on what has become a day off, which counts against nobody" {
+  play(() => {
+    (sam, cleo, id) = sam_and_cleo()
+    ask_by(sam, id, march(4))
+    offer(sam, id, days_off: [march(4)])
+    pass_to(at(2, 9))
+    agree_to(cleo, id, 1)
+    pass_nine(4)
+    expect history(cleo, id) == [(:stop_by_date, at(4, 9))]
+    pass_to(at(5, 17))
+    expect figures(cleo, id) == (1, march(16))
+    expect overview_of(cleo, id).timeline.days[3] == Day { date: march(4), kind: :off }
+  })
+}
+
+test "work still stops if whoever asked has left, and the studio hears of the answer" {
+  play(() => {
+    ((sam, cleo, id), admin) = (sam_and_cleo(), signed_in("admin"))
+    ask_by(sam, id, march(4))
+    if each(true, false) {
+      admin.send(Server.people.set_disabled(id_of(admin, "sam"), true))
+    } else {
+      admin.send(Server.people.set_role(id_of(admin, "sam"), :client))
+    }
+
+    pass_nine(4)
+    expect history(cleo, id) == [(:stop_by_date, at(4, 9))]
+    expect thread(cleo, id, 1).entries.map(it => it.author) == ["sam", ""]
+    expect mail_to("admin", () => reply(cleo, id, 1)).size == 1
+  })
+}
+
+test "a date that comes when no client can sign in stops nothing, then or later" {
+  play(() => {
+    (sam, cleo, id) = sam_and_cleo()
+    ask_by(sam, id, march(4))
+    if each(true, false) { sam.send(Server.contacts.add(id, "ivy", "ivy@example.com")) }
+    sam.send(Server.people.set_disabled(id_of(sam, "cleo"), true))
+    expect mail_to("ivy", () => pass_nine(4)).is_empty()
+    expect coming_stop(sam, id) is none
+
+    enabling = Server.people.set_disabled(id_of(sam, "cleo"), false)
+    expect mail_to("cleo", () => sam.send(enabling)) == [
+      "The studio needs something from you, and is working on meanwhile.\n\nMenu copy\n\nhttps://app.example/projects/{id}#request-1",
+    ]
+
+    pass_nine(5)
+    pass_to(at(5, 17))
+    expect history(sam, id) == [(:miss_date, at(4, 9))] and figures(sam, id) == (0, march(12))
+    act(sam, id, 1, :stop_work)
+  })
+}
+
+test "an invitee can be given a date, which stops work if they've accepted by then" {
+  play(() => {
+    (sam, _) = invited("sam", :staff)
+    id = sam.send(Server.projects.create(two_weeks()))
+    sam.send(Server.contacts.add(id, "ivy", "ivy@example.com"))
+    ask_by(sam, id, march(4))
+    pass_to(at(3, 9))
+    ivy = added(sam, id, "ivy")
+    pass_nine(4)
+    expect history(ivy, id) == [(:stop_by_date, at(4, 9))]
+  })
+}
+
+// ## Outages, races and a wrong clock
+
+test "if the server is down when the date comes, work stops once it's back, and isn't backdated" {
+  play(() => {
+    (sam, cleo, id) = sam_and_cleo()
+    ask_by(sam, id, march(4))
+    wait(30s)  // So that the mail about the posting has gone.
+    kill()
+    move_clock(at(5, 10) - Clock.now())
+    expect mail_to("cleo", () => start([])).size == 1
+    pass_to(at(5, 17))
+    expect history(cleo, id) == [(:stop_by_date, at(5, 10))] and figures(cleo, id) == (1, march(15))
+  })
+}
+
+test "work stops once, and the client is mailed, even if the server crashes or its disk fails" {
+  set_time_limit(5m)
+  play(() => {
+    (sam, cleo, id) = sam_and_cleo()
+    ask_by(sam, id, march(4))
+    pass_to(at(4, 9) - 1s)
+    since = checkpoint()
+    _ = simulate(() => wait(5s))
+    wait(15m)
+    expect history(cleo, id).map(it => it.0) == [:stop_by_date]
+    expect not since.outgoing_calls("MAIL cleo@example.com").is_empty()
+  })
+}
+
+test "if an answer or a stop by hand crosses with the date, the date acts first or not at all" {
+  set_time_limit(2m)
+  play(() => {
+    (sam, cleo, id) = sam_and_cleo()
+    ask_by(sam, id, march(4))
+    stopping = Server.requests.decide(Seen.of(thread(sam, id, 1).revision), :stop_work, "")
+    pass_to(at(4, 9) - 1s)
+    pause = each(900ms, 1s, 1100ms, 3s)
+    simulate(only: [], () => {
+      wait(pause)
+      replies = tasks.map_index(2, i => {
+        if i == 0 { return sam.post_call(stopping) }
+        cleo.post_call(Server.requests.answer(id, 1, no_files(), "Here you are."))
+      })
+
+      expect replies[0].status() < 500 and replies[1].status() < 300
+    })
+
+    wait(1m)
+    expect history(cleo, id).map(it => it.0) is [:answer] | [:stop_work | :stop_by_date, :answer]
+  })
+}
+
+test "setting the server's clock back doesn't make a date stop work again" {
+  play(() => {
+    (sam, cleo, id) = sam_and_cleo()
+    ask_by(sam, id, march(4))
+    pass_nine(4)
+    act(sam, id, 1, :resume_work)
+    move_clock(day * -1)
+    expect coming_stop(cleo, id) is none
+    pass_nine(4)
+    wait(5m)
+    expect history(cleo, id).map(it => it.0) == [:stop_by_date, :resume_work]
+  })
+}
+
+test "a date waits while the server's clock is behind the project's latest step" {
+  play(() => {
+    (sam, cleo, id) = sam_and_cleo()
+    ask_by(sam, id, march(4))
+    pass_to(at(2, 9))
+
+    // The clock is fast for too short a time for the date to be noticed.
+    move_clock(at(4, 12) - Clock.now())
+    offer(sam, id, more_days: 1)
+    move_clock(-2h)
+    wait(5m)
+    expect history(cleo, id).is_empty()
+    pass_to(at(4, 12, minute: 2))
+    [(:stop_by_date, stopped_at)] = history(cleo, id) else never
+    expect stopped_at >= at(4, 12)
   })
 }
