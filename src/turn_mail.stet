@@ -10,7 +10,7 @@ import ../share/turns { Action, Side }
 import ./access
 import ./account
 import ./mail_settings
-import ./promise { Change }
+import ./promise { Change, Promise, zone_of }
 import ./proposal { Proposal, written }
 import ./request { Request }
 import ./roles
@@ -142,23 +142,33 @@ fn send(notice: Notice) {
 
 // Returns the subject and the text.
 fn compose(db: State, viewer: access.Viewer, notice: Notice, link: Href) -> (Text, Text) {
+  project = access.project(db, viewer)
   paragraphs = match notice.topic {
-    :request => about_request(db, access.request(db, viewer, notice.number), notice.step)
+    :request =>
+      about_request(db, project.promise, access.request(db, viewer, notice.number), notice.step)
     :proposal => about_proposal(access.proposal(db, viewer, notice.number), notice.step)
   }
 
   heading = if notice.topic == :proposal and notice.step > 0 { "A decision" } else { "Your turn" }
   (
-    "{heading} on {access.project(db, viewer).name.lines().join(" ")}",
+    "{heading} on {project.name.lines().join(" ")}",
     (paragraphs + ["{link}"]).filter(it => not it.is_blank()).join("\n\n"),
   )
 }
 
-fn about_request(db: State, request: Request, index: Int) -> List<Text> {
+fn about_request(db: State, promise: Promise, request: Request, index: Int) -> List<Text> {
   step = request.moves()[index]
   what = news(step.action, step.standing.is_blocking) else panic("only news is queued")
   who = if step.action.is_by_date() { "The studio" } else { account.author_of(db.names, step) }
-  ["{who} {what}.", request.title, step.message]
+  ["{who} {what}.", request.title, step.message, stop_warning(promise, request)]
+}
+
+// It's blank if the date is spent, as it may be by the time that a mail is sent.
+fn stop_warning(promise: Promise, request: Request) -> Text {
+  at = request.coming_stop() else return ""
+  if at <= Clock.now() { return "" }
+  day_and_time = zone_of(promise).format("%a, %b %-d, %Y at %-H:%M", at)
+  "Work stops on {day_and_time}, {promise.zone.replace("_", " ")} time, unless you've answered by then."
 }
 
 fn about_proposal(proposal: Proposal, step: Int) -> List<Text> {

@@ -1,12 +1,12 @@
-import server/scenarios { checkpoint, day, move_clock, wait }
+import server/scenarios { checkpoint, day, kill, move_clock, start, wait }
 import ./account { signed_in }
 import ./contacts { added, sam_and_cleo }
 import ./main { play }
 import ./people { id_of, invited }
-import ./projects { two_weeks }
+import ./projects { NewProject, two_weeks }
 import ./promise { march }
 import ./proposals { agree_to, due_of, offer }
-import ./requests { act, ask, reply }
+import ./requests { act, ask, ask_by, reply }
 
 // The texts of the mails that `name` gets because of `steps`.
 pub fn mail_to(name: Str, steps: fn()) -> List<Text> {
@@ -73,6 +73,48 @@ test "the studio hears of an answer even if whoever asked has left" with scenari
     admin.send(Server.people.invite("newcomer", "newcomer@example.com", :staff))
     (name, mails) = each(("admin", 1), ("newcomer", 0), ("cleo", 0))
     expect mail_to(name, () => reply(cleo, id, 2)).size == mails
+  })
+}
+
+// ## A request's date
+
+test "mail says when work stops, in the project's time zone" with scenarios {
+  play(() => {
+    (sam, _) = invited("sam", :staff)
+    (zone, place) = each(("UTC", "UTC"), ("America/New_York", "America/New York"))
+    id = sam.send(Server.projects.create(NewProject { ..two_weeks(), zone }))
+    (_, _) = (added(sam, id, "cleo"), invited("otto"))
+    expected = [
+      "sam needs something from you, and is working on meanwhile.\n\nMenu copy\n\nWork stops on Thu, Mar 4, 2027 at 9:00, {place} time, unless you've answered by then.\n\nhttps://app.example/projects/{id}#request-1",
+    ]
+
+    expect mail_to("cleo", () => ask_by(sam, id, march(4))) == expected
+    expect mail_to("otto", () => sam.send(Server.contacts.add(id, "otto", "otto@example.com")))
+      == expected
+  })
+}
+
+test "no mail gives a date that's spent" with scenarios {
+  play(() => {
+    ((sam, cleo, id), _) = (sam_and_cleo(), invited("otto"))
+    for title in ["Logo", "Photos"] { ask_by(sam, id, march(4), title: title) }
+    mails = mail_to("sam", () => reply(cleo, id, 1))
+      + mail_to("cleo", () => act(sam, id, 1, :reopen, message: "Too small."))
+      + mail_to("cleo", () => act(sam, id, 2, :stop_work))
+    act(sam, id, 2, :resume_work)
+    caught_up = mail_to("otto", () => sam.send(Server.contacts.add(id, "otto", "otto@example.com")))
+    expect (mails + caught_up).map(it => it.contains("Work stops")) == List.filled(5, false)
+  })
+}
+
+test "a mail that's held up until after the date doesn't say that it's still to come"
+    with scenarios {
+  play(() => {
+    (sam, _, id) = sam_and_cleo()
+    ask_by(sam, id, march(4))
+    kill()
+    move_clock(day * 4)
+    expect mail_to("cleo", () => start([])).map(it => it.contains("Work stops")) == [false, false]
   })
 }
 
