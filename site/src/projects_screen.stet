@@ -9,6 +9,7 @@ import ./deliveries { Deliveries }
 import ./layout { Shell }
 import ./new_project { NewProjectDialog }
 import ./project_card { ProjectCard }
+import ./turn { ComingStop }
 import ./words { change_summary }
 
 view ProjectsScreen() at "/" in Shell {
@@ -91,6 +92,7 @@ view YourTurn(projects: [Overview], reader: Side) {
           if request.standing.held_up_by() == :client {
             <span class="badge danger">"Work stopped"</span>
           }
+          if request.coming_stop is some(at) { <ComingStop at={at}/> }
           <small class="muted">
             if reader == :client { "Asked " } else { "Answered " }
             <RelativeTime at={request.since} is_past={true}/>

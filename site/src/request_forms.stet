@@ -7,8 +7,9 @@ import ../../src/requests
 import ../../src/threads { Thread }
 import ./file_picker { FilePicker, Picked, files_of }
 import ./layout { Field }
+import ./words { zone_label }
 
-pub view NewRequestDialog(project_id: Text, on.close) {
+pub view NewRequestDialog(project_id: Text, zone: Str, on.close) {
   var picked: List<Picked> = []
 
   // Escape or a click beside the dialog may be a slip.
@@ -44,6 +45,10 @@ pub view NewRequestDialog(project_id: Text, on.close) {
       </label>
       <small class="muted">
         "If it has, the client's clock starts now. A request can't be backdated or edited."
+      </small>
+      <Field label="Work stops on" name="stops_on" type="date" aria-describedby="stops-on-hint"/>
+      <small class="muted" id="stops-on-hint">
+        "Optional, if work goes on for now. Unless the client has answered, it stops at 9:00 that day, {zone_label(zone)} time."
       </small>
       <footer>
         <button type="button" on.click={on.close()}>"Cancel"</button>

@@ -13,7 +13,7 @@
 
 ol { display: grid; max-width: none; gap: 1rem; margin: 0; padding: 0; list-style: none }
 li { display: grid; max-width: none; grid-template-columns: auto minmax(0, 1fr); align-items: start; gap: .65rem; margin: 0; overflow-wrap: anywhere }
-.by-date { display: grid; width: 2rem; height: 2rem; place-items: center; border-radius: 50%; background: var(--side-soft); color: var(--side-text) }
+.by-date { display: grid; width: 2.25rem; height: 2.25rem; place-items: center; border-radius: 50%; background: var(--side-soft); color: var(--side-text) }
 .byline { display: flex; flex-wrap: wrap; align-items: baseline; justify-content: space-between; column-gap: 1rem }
 .message { width: fit-content; margin-top: .35rem; padding: .55rem .8rem; border-radius: 2px var(--radius) var(--radius); background: var(--side-soft); white-space: pre-wrap }
 

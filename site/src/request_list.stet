@@ -5,7 +5,7 @@ import widgets/tabs
 import ../../share/turns { Action, Side, Standing }
 import ../../src/threads { Entry, Revision, Thread }
 import ./request_forms { AnswerForm, Review, WaitingButtons }
-import ./turn { turn_label }
+import ./turn { ComingStop, turn_label }
 import ./words { short_moment }
 
 table Pile | label: Str | if_empty: Str {
@@ -61,6 +61,7 @@ view RequestCard(thread: Thread, reader: Side, is_hidden: Bool) {
       <h3>{thread.title}</h3>
       <small class="muted">"Request #{thread.revision.number}"</small>
       <div class="row"><StandingBadges standing={thread.standing} reader={reader}/></div>
+      if thread.coming_stop is some(at) { <ComingStop at={at}/> }
     </div>
     <div class="stack conversation">
       <ol>

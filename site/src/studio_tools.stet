@@ -62,7 +62,11 @@ pub view StudioTools(project: Overview) {
   }
 
   match @tool {
-    some(:request) => <NewRequestDialog project_id={project.id} on.close={@tool = none}/>
+    some(:request) => <NewRequestDialog
+      project_id={project.id}
+      zone={project.promise.zone}
+      on.close={@tool = none}
+    />
     some(:proposal) => <NewProposalDialog project_id={project.id} on.close={@tool = none}/>
     some(:contacts) => <ContactsDialog project={project} on.close={@tool = none}/>
     some(:rename) => <RenameDialog project={project} on.close={@tool = none}/>

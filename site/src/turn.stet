@@ -3,7 +3,7 @@ import icons { Icon }
 import ../../share/turns { Side }
 import ../../src/overviews { Overview }
 import ./delivery { is_late }
-import ./words { short_date, short_moment }
+import ./words { full_moment, short_date, short_moment }
 
 // How many requests are running `side`'s clock.
 pub fn held_by(project: Overview, side: Side) -> Int {
@@ -14,6 +14,14 @@ pub table turn_label(turn: Side, reader: Side) -> Str {
   :client | :studio => "Client's turn"
   :studio | :client => "Studio's turn"
   _       | _       => "Your turn"
+}
+
+// It has the year, since the date may be as much as a year away.
+pub view ComingStop(at: Moment) {
+  <p class="coming-stop side-client">
+    <Icon name={icons.calendar_clock}/>
+    <span>"Work stops on " <span class="when">{full_moment(at)}</span></span>
+  </p>
 }
 
 pub view TurnNotices(project: Overview, reader: Side) {
