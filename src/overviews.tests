@@ -1,5 +1,6 @@
 import time
-import server/scenarios { TestClient, kill, move_clock, start }
+import server/scenarios { TestClient, kill, move_clock, start, wait }
+import ../share/turns { Action }
 import ./account { signed_in }
 import ./contacts { added }
 import ./days_off
@@ -10,7 +11,9 @@ import ./projects { NewProject, two_weeks }
 import ./promise { march }
 import ./proposal { Decision }
 import ./proposals { offer, outcomes }
-import ./requests { act, ask, reply }
+import ./requests { act, ask, ask_by, reply }
+import ./stop_dates { pass_to }
+import ./threads
 
 type Minutes = Int where 0 <= it <= 2_000
 
@@ -68,7 +71,7 @@ fn Trial.post(edit self, is_blocking: Bool) {
 }
 
 fn Trial.step(edit self, index: Int, choice: Int) {
-  action = @model.requests.get(index)?.choices().get(choice) else return
+  action = @model.requests.get(index)?.choices(Clock.now()).get(choice) else return
   if action == :answer {
     reply(@cleo, @id, index + 1)
   } else {
@@ -110,7 +113,7 @@ fn Trial.decide(edit self, decision: Decision) {
 fn Trial.deliver(edit self) {
   if @delivered_at is none
       and @waiting() is none
-      and @model.requests.all(it => it.choices().is_empty()) {
+      and @model.requests.all(it => it.choices(Clock.now()).is_empty()) {
     @sam.send(Server.projects.deliver(@id))
     @delivered_at = Clock.now()
   } else {
@@ -227,5 +230,83 @@ test "whatever is proposed and decided, both sides are sent what the plain model
     pass(100h)
     expect trial.delivered_at is not none
     trial.compare()
+  })
+}
+
+// ## Dates on which work stops
+
+fn Trial.post_by(edit self, days_ahead: Int) {
+  title: Text = "Request {@model.requests.size + 1}"
+  date = @model.today(Clock.now()).plus_days(days_ahead) else panic("the tests stay in 2027")
+  if not @model.may_stop_on(date, Clock.now()) {
+    expect ask_by(@sam, @id, date, title: title) fails e and e.kind is :invalid
+    return
+  }
+
+  ask_by(@sam, @id, date, title: title)
+  steps: List<(Action, Moment)> = [(:post, Clock.now())]
+  @model.requests.push(History { is_blocking: false, steps, stops_at: @model.nine_on(date) })
+}
+
+// Unlike `pass`, this doesn't jump over any request's date, even one that's spent.
+fn Trial.run_for(self, length: Duration) {
+  end = (Clock.now() + length).round_up(1m)
+  for stop in @model.requests.filter_map(it => it.stops_at).sorted() {
+    if Clock.now() < stop <= end {
+      pass_to(stop)
+      wait(3s)
+    }
+  }
+
+  move_clock(max(0s, end - Clock.now()))
+}
+
+fn Trial.compare_dates(self) {
+  sent = @cleo.send(Server.threads.list(@id))
+  expect sent.map(it => it.coming_stop) == @model.requests.map(it => it.coming_stop(Clock.now()))
+  expect sent.map(it => it.entries.count(entry => entry.action == :stop_by_date))
+    == @model.requests.map(it => Int(it.has_stopped_by_date(Clock.now())))
+}
+
+type DateEvent =
+  | post(days_ahead: Few)
+  | step(request: u8, action: u8)
+  | day_off(days_ahead: Few)
+  | crash
+
+test "whatever dates are given, work stops just when the plain model says" (
+  terms: Terms,
+  events: [(Minutes, DateEvent); 12],
+) with scenarios {
+  set_time_limit(5m)
+  play(() => {
+    var trial = Trial(terms.model())
+    pass(max(0s, march(terms.start).start_of_day() - 24h - Clock.now()))
+    trial.sam = signed_in("sam")
+    trial.cleo = signed_in("cleo")
+    for days_ahead in 1..=4 { trial.post_by(days_ahead) }
+    for (pause, event) in events {
+      trial.run_for(1m * pause)
+      match event {
+        :post(days_ahead) => trial.post_by(days_ahead)
+        :step(request, action) =>
+          trial.step(Int(request) % max(1, trial.model.requests.size), Int(action) % 3)
+        :day_off(days_ahead) => {
+          trial.propose(1, [days_ahead])
+          if trial.waiting() is not none { trial.decide(:agree) }
+        }
+        :crash => {
+          kill()
+          start([])
+        }
+      }
+
+      trial.compare()
+      trial.compare_dates()
+    }
+
+    trial.run_for(120h)
+    trial.compare()
+    trial.compare_dates()
   })
 }

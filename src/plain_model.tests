@@ -27,31 +27,43 @@ fn Place.offset(self, at: Moment) -> Duration {
   }
 }
 
-pub data History { is_blocking: Bool, steps: List<(Action, Moment)> }  // The first step is :post.
+// The first step is :post. The steps are only those that people took, and not the date's.
+pub data History { is_blocking: Bool, steps: List<(Action, Moment)>, stops_at: Moment? = none }
+
+fn History.is_spent_before(self, at: Moment) -> Bool {
+  @steps.any(((action, taken)) => action is :answer | :stop_work | :withdraw and taken < at)
+}
+
+pub fn History.coming_stop(self, now: Moment) -> Moment? {
+  stop = try @stops_at
+  if stop <= now or @is_spent_before(stop) { none } else { stop }
+}
+
+pub fn History.has_stopped_by_date(self, at: Moment) -> Bool {
+  @stops_at is some(stop) and stop <= at and not @is_spent_before(stop)
+}
 
 // Whose turn it is after the steps up to `at`, and whether work has stopped.
 fn History.state(self, at: Moment) -> (Side?, Bool) {
   var turn: Side? = none
-  var has_stopped = @is_blocking
+  var has_stopped = @is_blocking or @has_stopped_by_date(at)
   for (action, taken) in @steps {
     if taken > at { break }
     match action {
       :post | :reopen => turn = :client
       :answer => turn = :studio
       :accept | :withdraw => turn = none
-      :stop_work | :stop_by_date => has_stopped = true
-      :miss_date => {}
+      :stop_work => has_stopped = true
       :resume_work => has_stopped = false
+      :stop_by_date | :miss_date => panic("nobody takes those")
     }
   }
 
   (turn, has_stopped)
 }
 
-pub fn History.last_time(self) -> Moment { @steps[@steps.size - 1].1 }
-
-pub fn History.choices(self) -> List<Action> {
-  match @state(@last_time()) {
+pub fn History.choices(self, now: Moment) -> List<Action> {
+  match @state(now) {
     (some(:client), true) => [:answer, :resume_work, :withdraw]
     (some(:client), false) => [:stop_work, :answer, :withdraw]
     (some(:studio), _) => [:reopen, :answer, :accept]
@@ -92,8 +104,16 @@ fn Model.working_day(self, number: Int) -> Date {
   }
 }
 
+pub fn Model.nine_on(self, date: Date) -> Moment {
+  date.start_of_day() + 9h - @place.offset(date.start_of_day() + 12h)
+}
+
+pub fn Model.may_stop_on(self, date: Date, now: Moment) -> Bool {
+  @works_on(date) and 1 <= date.day_number() - @today(now).day_number() <= 366
+}
+
 fn Model.minutes_of(self, date: Date) -> List<Moment> {
-  nine = date.start_of_day() + 9h - @place.offset(date.start_of_day() + 12h)
+  nine = @nine_on(date)
   List.filled_by(480, i => nine + 1m * i)
 }
 

@@ -194,7 +194,7 @@ fn Story.told(self) -> (Model, Moment) {
   for Happening { pause, request, action } in @happenings {
     now += pause.length()
     if edit model.requests.get(Int(request) % 4) is some(history) {
-      if history.choices().get([0, 0, 1, 0, 2][action % 5]) is some(chosen) {
+      if history.choices(now).get([0, 0, 1, 0, 2][action % 5]) is some(chosen) {
         history.steps.push((chosen, now))
       }
     } else {
