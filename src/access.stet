@@ -203,3 +203,12 @@ pub spec fn no_proposal_waits(db: State, project_id: Str, today: Date) -> Bool {
     saved_proposal(db, project_id, number)?.is_waiting(today) != true
   }
 }
+
+pub spec fn may_take_step(db: State, project_id: Str, now: Moment) -> Bool {
+  saved_project(db, project_id) is some(project)
+    and project.delivered_at is none
+    and no_proposal_is_later(db, project_id, now)
+    and every number: Int {
+      if saved_request(db, project_id, number) is some(request) { request.latest().at <= now }
+    }
+}

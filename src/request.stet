@@ -162,3 +162,48 @@ pub proof fn a_step_changes_no_earlier_minute(
   require minute < minute_of(step.at)
   claim after.holds_up(side, minute) == before.holds_up(side, minute)
 }
+
+// Unless the studio stops work by hand, the client isn't charged before the date, and isn't charged
+// at all if they answered before it, whatever is reopened or resumed afterward.
+pub proof fn a_date_charges_nobody_unfairly(request: Request, stops_at: Moment, minute: Minute) {
+  require request.stops_at == stops_at and follows_the_rules(request)
+  require every index in 1..=request.later.size { request.step(index).action != :stop_work }
+  claim if request.holds_up(:client, minute) { minute_of(stops_at) <= minute }
+  claim if any index in 1..=request.later.size {
+    request.step(index).action == :answer and request.step(index).at < stops_at
+  } {
+    not request.holds_up(:client, minute)
+  }
+
+  prove every index in 0..=request.later.size {
+    (if request.step(index).standing.is_blocking {
+      index >= 1 and request.step(1).action == :stop_by_date
+    }) and (index == 0 or request.step(1).at <= request.step(index).at)
+  } by {
+    only_its_date_stopped_it(request, index)
+  }
+}
+
+// What `State.rules` asks of each step, in a request that has a date.
+spec fn follows_the_rules(request: Request) -> Bool {
+  not request.posted.standing.is_blocking and every index in 1..=request.later.size {
+    request.step(index - 1).standing.after(request.step(index).action)
+        == request.step(index).standing
+      and request.step(index - 1).at <= request.step(index).at
+      and if request.step(index).action == :stop_by_date {
+        index == 1 and request.stops_at is some(at) and at <= request.step(index).at
+      }
+  }
+}
+
+proof fn only_its_date_stopped_it(request: Request, index: Size) {
+  require index <= request.later.size and follows_the_rules(request)
+  require every other in 1..=request.later.size { request.step(other).action != :stop_work }
+  claim if request.step(index).standing.is_blocking {
+    index >= 1 and request.step(1).action == :stop_by_date
+  }
+
+  claim index == 0 or request.step(1).at <= request.step(index).at
+
+  if index > 0 { only_its_date_stopped_it(request, index - 1) }
+}

@@ -44,6 +44,8 @@ Posting is backend_uploads.Change {
         and saved.title == @wanted.title
         and saved.posted.message == @wanted.message
         and saved.posted.files == files
+        and access.saved_project(old db, @project_id) is some(asked_in)
+        and is_opening_of(saved.coming_stop(), @wanted.stops_on, asked_in.promise)
     }
 
     viewer = access.viewer_for(:post, db, User.of_staff(staff), @project_id)
@@ -83,6 +85,13 @@ Posting is backend_uploads.Change {
 
 // When work is to stop, or none if no date was given. `promise` has all that's been agreed so far.
 fn checked_stop(wanted: NewRequest, promise: Promise, now: Moment) -> Moment? {
+  claim succeeds == match wanted.stops_on {
+    none => true
+    some(given) => not wanted.is_blocking and promise.is_upcoming(given, promise.date_at(now))
+  }
+
+  claim if succeeds { is_opening_of(result, wanted.stops_on, promise) }
+
   date = wanted.stops_on else return none
   if wanted.is_blocking {
     fail calls.invalid(
@@ -96,6 +105,11 @@ fn checked_stop(wanted: NewRequest, promise: Promise, now: Moment) -> Moment? {
   }
 
   clock.start_of(timeline.opening(zone_of(promise), date))
+}
+
+spec fn is_opening_of(at: Moment?, date: Date?, promise: Promise) -> Bool {
+  day = date else return at is none
+  at == clock.start_of(timeline.opening(zone_of(promise), day))
 }
 
 // An invitee can be asked, but it wouldn't be fair to start a clock that nobody can stop.

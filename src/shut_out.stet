@@ -3,7 +3,7 @@
 import server/backend { Staff, Tx, User }
 import server/private_rows { Private }
 import ../share/turns { Standing }
-import ./access { saved_project, saved_request }
+import ./access { saved_request }
 import ./account
 import ./projects
 import ./request { Move, Request }
@@ -87,16 +87,7 @@ spec fn is_stranded(db: State, tx: Tx, user_id: Str, key: Key) -> Bool {
   saved_request(db, key.0, key.1)?.standing() == Standing { stage: :asked, is_blocking: true }
     and db.contacts.has((key.0, user_id))
     and not db.client_can_sign_in(tx.members, key.0)
-    and may_take_step(db, key.0, tx.now)
-}
-
-spec fn may_take_step(db: State, project_id: Str, now: Moment) -> Bool {
-  saved_project(db, project_id) is some(project)
-    and project.delivered_at is none
-    and access.no_proposal_is_later(db, project_id, now)
-    and every number: Int {
-      if saved_request(db, project_id, number) is some(request) { request.latest().at <= now }
-    }
+    and access.may_take_step(db, key.0, tx.now)
 }
 
 spec fn are_saved(db: State, requests: Map<Key, Request>) -> Bool {

@@ -2,7 +2,7 @@
 import error
 import server/backend { Tx }
 import server/jobs
-import ../share/turns { Action }
+import ../share/turns { Action, Standing }
 import ./access
 import ./projects
 import ./requests
@@ -24,6 +24,21 @@ pub fn keep_dates() {
 // This is a step like any other, so one that runs late isn't backdated, and one that's refused
 // because the server's clock is behind is tried again.
 pub fn keep_date(edit db: State, edit tx: Tx, project_id: Str, number: Int) {
+  spec is_due =
+    (old tx).user_id == "" and access.date_has_come(old db, project_id, number, (old tx).now)
+
+  // A date that has come is acted on, unless that step would be backdated.
+  claim if is_due
+      and access.may_take_step(old db, project_id, (old tx).now)
+      and access.saved_request(old db, project_id, number)?.standing()
+        == Standing { stage: :asked, is_blocking: false } {
+    succeeds
+      and access.saved_request(db, project_id, number) is some(request)
+      and request.coming_stop() is none
+      and request.standing().is_blocking
+        == (old db).client_can_sign_in((old tx).members, project_id)
+  }
+
   viewer = access.timekeeper(db, tx, project_id, number) else return
   projects.check_clock(access.requests(db, viewer), access.proposals(db, viewer), tx.now)
 
