@@ -195,6 +195,17 @@ test "two requests that stop work on the same date cost one day" {
   })
 }
 
+test "hundreds of requests that have the same date all stop work in its first minute" {
+  set_time_limit(2m)
+  play(() => {
+    (sam, cleo, id) = sam_and_cleo()
+    for _ in 0..200 { ask_by(sam, id, march(4)) }
+    pass_to(at(4, 9, minute: 1))
+    expect cleo.send(Server.threads.list(id)).map(it => it.entries[1].at.round_down(1m))
+      == List.filled(200, at(4, 9))
+  })
+}
+
 test "tomorrow and 9:00 are those of the project's time zone" {
   play(() => {
     (sam, _) = invited("sam", :staff)

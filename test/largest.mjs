@@ -76,6 +76,19 @@ try {
   // The project began a year ago, but its requests didn't.
   assert.equal(overview.timeline.client_days, 0);
 
+  // As many again have a date, from a few days ahead to nearly a year.
+  const weekdays = Array.from({ length: 360 }, (_, count) => new Date(Date.now() + (count + 3) * 86_400_000))
+    .filter(date => date.getUTCDay() % 6 !== 0)
+    .map(date => date.toISOString().slice(0, 10));
+  console.time("300 requests with dates");
+  for (let count = 0; count < 300; count++) {
+    const wanted = { ...request.wanted, is_blocking: false, stops_on: weekdays[count % weekdays.length] };
+    await call("requests/post", { project_id: id, wanted }, []);
+  }
+
+  console.timeEnd("300 requests with dates");
+  assert.equal((await call("overviews/one", { id })).open_requests.filter(it => it.coming_stop).length, 300);
+
   // With only invitees beside her, Cleo can't be taken off, and disabling her resumes all the work.
   for (let count = 1; count <= 200; count++) {
     await call("contacts/add", { project_id: id, name: "é".repeat(100), email: `guest${count}@example.com` });
@@ -95,9 +108,6 @@ try {
     cookie = studio;
   }
 
-  const weekdays = Array.from({ length: 360 }, (_, count) => new Date(Date.now() + (count + 3) * 86_400_000))
-    .filter(date => date.getUTCDay() % 6 !== 0)
-    .map(date => date.toISOString().slice(0, 10));
   console.time("agreeing to 240 days off");
   for (let from = 0; from < 240; from += 30) await agreeOn(id, { days_off: weekdays.slice(from, from + 30) });
   console.timeEnd("agreeing to 240 days off");
