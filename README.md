@@ -2,11 +2,12 @@
 
 A design studio's project page, with a two-sided clock. The studio promises a project in a number of working days, and posts a request whenever it needs something. Both sides see the same strip of days, colored by who was holding things up, and the delivery date that follows from it. They're mailed when it's their turn, can attach files, and can print a statement of every day that was held up.
 
-A day goes to a side that held things up for more than half of it. Each of the client's days moves delivery by one working day, and the studio's move nothing. The studio can propose more working days or new days off, under Manage, and the promise changes if the client agrees. NOTES.md has the rest of the rules.
+A day goes to a side that held things up for more than half of it. Each of the client's days moves delivery by one working day, and the studio's move nothing. The studio can propose more working days or new days off, under Manage, and the promise changes if the client agrees. A request that work goes on for can have a date, and work stops by itself at 9:00 that day unless the client has answered. NOTES.md has the rest of the rules.
 
 ## Its limits
 - Hours aren't added up across days. A stop of just over four hours gains the studio a whole day, which can make a delivery that's a day late "On time", and one from 13:00 to 13:00 gains it nothing.
 - The server's clock is trusted. Whoever runs the server can set it back, and so backdate a request as far as its project's latest step, or get back within the 24 hours for deleting a project. A step that was dated by a fast clock holds up the studio, and any answer to that request, until that time comes, and the client can be charged meanwhile.
+- A date stops work only while the server is running. After an outage it counts from when the server is back, and if no client can sign in when it comes, it's spent without stopping work. The history says so, but the studio isn't mailed.
 - A turn has at most 50 messages, but there's no file quota, so a client can send 2.5 GB in each.
 - A promise can only grow, to 1,000 working days, and an agreed change can't be undone. A day that has begun can't be made a day off.
 - Lapsing isn't saved. If the server's clock is set back before anyone has taken a later step, a lapsed proposal waits again.
@@ -21,10 +22,11 @@ Sign in at http://127.0.0.1:8081 with those details, start a project, and add yo
 `stet prove --thorough` and `stet test --thorough --scripts` check it. The tests need Node 22.15 or later, and Chromium.
 
 ## What's proved, and what's tested
-Proved for every mutation, and also checked on every write:
-- A step in a request or a proposal has the server's time, the caller's account and the name that they had then. No step is edited or removed.
+Proved for every mutation and for the step that a date takes, and also checked on every write:
+- A step in a request or a proposal has the server's time, the caller's account and the name that they had then. A date's step has no caller, and so no account. No step is edited or removed.
 - No step is dated before the one that it follows, even if the server's clock is set back. The studio's steps, a proposal's steps and a delivery aren't dated before the latest step in any of the project's requests or proposals.
-- Only a client on the project answers, agrees or declines, and only the studio takes the other steps. Only an answer is accepted or reopened, reopening takes a reason, and a closed request stays closed.
+- Only a client on the project answers, agrees or declines, and only the studio, or a date that it gave, takes the other steps. Only an answer is accepted or reopened, reopening takes a reason, and a closed request stays closed.
+- A request's date never changes, and isn't given to one that's blocking. It acts only once its time has come, and only as the first step after the posting. So it stops work once at most, and never after an answer, a stop by hand or a withdrawal.
 - A client sends at most 50 messages in one turn of a request.
 - Only the studio changes a project's saved details, its people or the studio's days off.
 - A project's original promise never changes. A delivery has the server's time, waits for every request to close and every proposal to end, and is never undone or followed by a step. A project that has requests or proposals isn't deleted.
@@ -43,9 +45,12 @@ Proved of the figures that are sent, for one project and in both lists:
 
 Also proved:
 - No overview, list, history or download that a client gets depends on a project that they aren't on, and nor does any refusal of those, or of answering, agreeing or declining.
-- A project's saved details, requests and proposals are opened only for the studio and for the clients on it.
+- A project's saved details, requests and proposals are opened only for the studio, for the clients on it, and by the server to act on a date that has come.
 - A client's answer to an open request is saved as it was sent, unless it's empty, they've already sent 50 in that turn, or the server's clock is behind that request.
 - A request is saved as it was sent, with work stopped only if the studio said so. Each of the studio's decisions is saved as the step that they chose.
+- A request's date is saved as 9:00 on the day that was sent, in the project's time zone. The check on it passes just those within the limits in NOTES.md. That it's given the agreed days off is only tested.
+- When the server acts on a date that has come, the date is spent, and work stops just if a client can sign in. That succeeds unless its clock is behind the project. That the server does act at 9:00 is only tested.
+- In a history that follows the rules above, and in which the studio never stopped work by hand, a request with a date counts against the client in no minute before its date's, and in none at all if they answered before it.
 - Agreeing, declining and withdrawing end just the proposal that was named, in that way, and change nothing else about any project.
 - The check on a proposal's terms passes just those that have a reason and are within the limits in NOTES.md. That it's given the current promise and date, and that what it passes is saved, are only tested.
 - A request's history is sent with the name that was saved with each step, whatever its author is called now.
@@ -61,8 +66,9 @@ Checked on every write, and tested, but not proved:
 - Only clients are on a project. So nobody is made staff without being taken off theirs, by the rule above.
 
 Only tested:
-- A day's causes, when today is unsettled, and whether and when the next slip is due. Generated histories in five time zones, with days off, proposals, restarts and delivery, are compared with src/plain_model.tests.
+- A day's causes, when today is unsettled, and whether and when the next slip is due. Generated histories in five time zones, with days off, proposals, dates, restarts and delivery, are compared with src/plain_model.tests.
 - How each proposal is shown, with its names, its lapse and the date that agreeing would give. Also that proposing needs a client who can sign in, that a client's fair decision succeeds, and which days off the form offers.
+- That a date is acted on in its first minute, or else after an outage or once the clock has caught up, and that it's shown and mailed just until it's spent.
 - Which requests an overview lists as open, the names in it, and the rest of what a history shows.
 - That no route tells a client who is on another project, or anyone's address, and that the studio's routes refuse them.
 - Who is marked as invited or disabled, when Delete is offered, and the names in mail.
@@ -73,6 +79,7 @@ Only tested:
 
 ## Finding your way
 - share/turns.stet says how a request passes between the sides. src/request, clock, promise and timeline.stet turn those steps into days and a date.
+- src/stop_dates.stet stops work when a request's date comes.
 - src/proposal.stet is a saved proposal, src/proposals.stet makes and ends one, and src/proposal_record.stet is what both sides are sent.
 - src/state.stet and rules.stet have the saved data and its rules, and src/access.stet says who may see what. src/privacy.stet has only proofs. Most other files in src/ are what the page calls.
 - site/src/app.stet starts the page. Its tests are src/*_page.tests.
