@@ -8,8 +8,9 @@ import ./contacts { added, sam_and_cleo }
 import ./main { play }
 import ./people { invited }
 import ./projects { two_weeks }
+import ./promise { march }
 import ./proposals { NewProposal, agree_to, offer }
-import ./requests { Files, NewRequest, ask, no_files, reply }
+import ./requests { Files, NewRequest, ask, ask_by, no_files, reply }
 
 // This fails if a user can see or change what's another's, or use what's only for staff. It finds
 // each export by itself, so keep it when you replace the example. If the app is meant to share
@@ -140,6 +141,7 @@ fn set_up_users(name: Str) -> Customer {
 
   admin.send(Server.projects.deliver(finished))
   ask(admin, current, "Photos of {name}")
+  ask_by(admin, current, march(31), title: "Menu copy for {name}")
   offer(admin, current, more_days: 2, reason: "More for {name}")
   files = Files {
     files: [
