@@ -6,7 +6,7 @@ A day goes to a side that held things up for more than half of it. Each of the c
 
 ## Its limits
 - Hours aren't added up across days. A stop of just over four hours gains the studio a whole day, which can make a delivery that's a day late "On time", and one from 13:00 to 13:00 gains it nothing.
-- The server's clock is trusted. Whoever runs the server can set it back, and so backdate a request as far as its project's latest step, or get back within the 24 hours for deleting a project. A step that was dated by a fast clock holds up the studio, and any answer to that request, until that time comes, and the client can be charged meanwhile.
+- The server's clock is trusted. Whoever runs the server can set it back, and so backdate a request as far as its project's latest step, or get back within the 24 hours for deleting a project. A fast clock makes a request's date come early. A step that was dated by a fast clock holds up the studio, and any answer to that request, until that time comes, and the client can be charged meanwhile.
 - A date stops work only while the server is running. After an outage it counts from when the server is back, and if no client can sign in when it comes, it's spent without stopping work. The history says so, but the studio isn't mailed.
 - A turn has at most 50 messages, but there's no file quota, so a client can send 2.5 GB in each.
 - A promise can only grow, to 1,000 working days, and an agreed change can't be undone. A day that has begun can't be made a day off.
@@ -22,60 +22,66 @@ Sign in at http://127.0.0.1:8081 with those details, start a project, and add yo
 `stet prove --thorough` and `stet test --thorough --scripts` check it. The tests need Node 22.15 or later, and Chromium.
 
 ## What's proved, and what's tested
-Proved for every mutation and for the step that a date takes, and also checked on every write:
-- A step in a request or a proposal has the server's time, the caller's account and the name that they had then. A date's step has no caller, and so no account. No step is edited or removed.
-- No step is dated before the one that it follows, even if the server's clock is set back. The studio's steps, a proposal's steps and a delivery aren't dated before the latest step in any of the project's requests or proposals.
-- Only a client on the project answers, agrees or declines, and only the studio, or a date that it gave, takes the other steps. Only an answer is accepted or reopened, reopening takes a reason, and a closed request stays closed.
-- A request's date never changes, and isn't given to one that's blocking. It acts only once its time has come, and only as the first step after the posting. So it stops work once at most, and never after an answer, a stop by hand or a withdrawal.
+A *step* is an entry in the history of a request or a proposal, such as posting, answering or agreeing. A request's *date* is the day on which work stops for it. A client *can sign in* once they've accepted their invitation, unless they're disabled.
+
+Proved of every change to the saved data, and also checked as each is saved:
+- A step has the server's time, its author's account and the name that they had then. The step that a date takes has no author. No step is edited or removed.
+- No step is dated before the one that it follows, even if the server's clock is set back. Apart from an answer, no step or delivery is dated before one that's already on its project.
+- Only a client's account that's on the project answers, agrees or declines. Only the studio, or a date that it gave, takes the other steps.
+- Only an answer is accepted or reopened, reopening takes a reason, and a closed request stays closed.
+- A request's date never changes, and isn't given to one that's blocking. It stops work once at most, never before the server's clock reaches it, and never after an answer, a stop by hand or a withdrawal.
 - A client sends at most 50 messages in one turn of a request.
-- Only the studio changes a project's saved details, its people or the studio's days off.
-- A project's original promise never changes. A delivery has the server's time, waits for every request to close and every proposal to end, and is never undone or followed by a step. A project that has requests or proposals isn't deleted.
+- Only the studio changes a project's details, its people or the studio's days off. A project's original promise never changes.
+- A delivery has the server's time, waits for every request to close and every proposal to end, and is never undone or followed by a step.
 - A proposal's terms and reason never change, and it's never removed. It's agreed, declined or withdrawn at most once, and only before its first day off begins. None is made while another waits.
-- A project isn't deleted from 24 hours after its first client was added. That time is the server's, and stays the same whoever comes or goes. An older release's project that has a client counts as past it.
+- A project isn't deleted once it has a request or a proposal, or from 24 hours after its first client was added, whoever has come or gone since. An older release's project that has a client counts as past that time.
 - Nobody is taken off a project if that would leave its requests with no client, or an open one with no enabled client. Without an enabled client, no request is posted or reopened.
-- No step leaves the client's clock running unless one of their people can sign in, which means that they've accepted their invitation and aren't disabled. Nor does taking someone off, and the last who can sign in stays while an open request is blocking.
+- No step leaves the client's clock running unless one of their people can sign in. Nor does taking someone off, and the last who can sign in isn't taken off while an open request is blocking.
 
-Proved of the figures that are sent, for one project and in both lists:
-- They come from the original promise, the proposals that were agreed and all of the project's saved requests, as of now or else as of delivery. Each agreed proposal adds exactly its days, once, and no other adds any. Each list has every project that the caller may see and that belongs on it, once.
+Proved of the figures that the server sends, for one project and in the lists of projects. How the page draws them is only tested:
+- They come from the saved promise, the agreed proposals and all of the project's requests, as of now or else as of delivery. Each agreed proposal adds exactly its days, once, and no other adds any.
+- The lists of projects under way and delivered each have just the ones that belong there and that the reader may see, once.
 - The strip has each weekday once, in order, from the start to the due date or today, whichever is later.
-- Once it has passed, a minute counts against the client just if some request was waiting for them with work stopped, and against the studio just if some answer was unread. It counts once, however many requests there are. A step changes no minute before its own.
-- A working day is a side's just when over four hours of it count against them. Days off and days to come count against nobody, and the totals and the days used agree with the strip.
+- A minute that has passed counts against the client exactly when a request was waiting for them with work stopped, and against the studio exactly when an answer was unread. It counts once, however many requests there are. A step changes no minute before its own.
+- A working day is a side's exactly when over four hours of it count against them. Days off and days to come count against nobody, and the totals and the days used agree with the strip.
 - The due date gives the studio its promised and agreed working days, and exactly one more for each of the client's. So several blocking requests cost one day, and an unread answer costs none. The promised date goes by the original promise alone.
-- A change whose days off are all still to come leaves today, every earlier day and the totals as they were, and doesn't bring the due date earlier.
+- Agreeing to a change leaves today, every earlier day and the totals as they were, and doesn't bring the due date earlier.
 
-Also proved:
-- No overview, list, history or download that a client gets depends on a project that they aren't on, and nor does any refusal of those, or of answering, agreeing or declining.
-- A project's saved details, requests and proposals are opened only for the studio, for the clients on it, and by the server to act on a date that has come.
-- A client's answer to an open request is saved as it was sent, unless it's empty, they've already sent 50 in that turn, or the server's clock is behind that request.
-- A request is saved as it was sent, with work stopped only if the studio said so. Each of the studio's decisions is saved as the step that they chose.
-- A request's date is saved as 9:00 on the day that was sent, in the project's time zone. The check on it passes just those within the limits in NOTES.md. That it's given the agreed days off is only tested.
-- When the server acts on a date that has come, the date is spent, and work stops just if a client can sign in. That succeeds unless its clock is behind the project. That the server does act at 9:00 is only tested.
-- In a history that follows the rules above, and in which the studio never stopped work by hand, a request with a date counts against the client in no minute before its date's, and in none at all if they answered before it.
+Proved about privacy:
+- No overview, list, history or download that a client gets depends on a project that they aren't on. Nor does the reason for refusing them one of those, or for refusing an answer or a decision.
+- A project's details, requests and proposals are opened only for the studio and the clients on it, or by the server to check its rules and act on a date.
+
+Proved of what each action does:
+- A client's answer to an open request is saved as it was sent, unless it's empty or too large, they've already sent 50 in that turn, or the server's clock is behind that request.
+- A request is saved as it was sent, with work stopped only if the studio said so. Its date is saved as 9:00 that day, in the project's time zone. Each of the studio's decisions is saved as the step that they chose.
+- When the server acts on a date, work stops if a client can sign in, and otherwise goes on. Either way the date is used up. It can act unless its clock is behind the project's latest step. That it does act at 9:00 is only tested.
+- Unless the studio stops work by hand, a request with a date costs the client no time before that date, and none at all if they answered before it.
 - Agreeing, declining and withdrawing end just the proposal that was named, in that way, and change nothing else about any project.
-- The check on a proposal's terms passes just those that have a reason and are within the limits in NOTES.md. That it's given the current promise and date, and that what it passes is saved, are only tested.
-- A request's history is sent with the name that was saved with each step, whatever its author is called now.
-- The part of disabling that stops the client's clock resumes work for just the requests that are running it, on those of that person's projects where no client can sign in, unless the server's clock is behind the project.
+- The checks on a request's date and on a proposal's terms pass exactly those within the limits in NOTES.md. It's only tested that posting and proposing use these checks, with today's date and all that's been agreed, and that a proposal is then saved as it was sent.
+- A request's history has the name that was saved with each step, whatever its author is called now.
+- Disabling a project's last client who can sign in resumes work for just the requests that are running their clock, unless the server's clock is behind the project. What's proved is the code that finds and resumes them. That disabling runs it is only tested.
 
 Where the proofs stop:
-- They trust the server's clock while it's later than a project's latest step.
-- Nothing shows that whoever accepted an invitation is really the client. Staff can invite an address of their own.
+- They trust the server's clock, unless it's behind a project's latest step. So a fast clock can stop work early, and get an answer refused that was in time.
+- They're about accounts, and not people. Staff can invite an address of their own, under the client's name, and answer or agree from it.
 - They trust Stet's store, its sign-in and its time zones. The rules cover changes, and not rows that an older release saved.
 - The proof of privacy covers just the calls in src/privacy.stet. It leaves out people's names, mail, timing and panics.
 
-Checked on every write, and tested, but not proved:
-- Only clients are on a project. So nobody is made staff without being taken off theirs, by the rule above.
+Checked as each change is saved, and tested, but not proved:
+- Only clients are on a project, so someone who is made staff has to come off all of theirs.
 
 Only tested:
-- A day's causes, when today is unsettled, and whether and when the next slip is due. Generated histories in five time zones, with days off, proposals, dates, restarts and delivery, are compared with src/plain_model.tests.
-- How each proposal is shown, with its names, its lapse and the date that agreeing would give. Also that proposing needs a client who can sign in, that a client's fair decision succeeds, and which days off the form offers.
-- That a date is acted on in its first minute, or else after an outage or once the clock has caught up, and that it's shown and mailed just until it's spent.
-- Which requests an overview lists as open, the names in it, and the rest of what a history shows.
+- That a new project is saved with the promise that was typed, and a copy of the studio's days off.
+- Which requests held a day up, when today is "Not settled yet", and whether and when delivery will next move. Generated histories in five time zones, with days off, proposals, dates, restarts and delivery, are compared with src/plain_model.tests.
+- How each proposal is shown, with its names, its lapse and the date that agreeing would give. Also that proposing needs a client who can sign in, and which days off the form offers.
+- That a date is acted on in its first minute, or else after an outage or once the clock has caught up, and that it's shown and mailed only until it's used up.
+- Which requests are listed as open, the names of a project's people, and the rest of what a history shows.
 - That no route tells a client who is on another project, or anyone's address, and that the studio's routes refuse them.
 - Who is marked as invited or disabled, when Delete is offered, and the names in mail.
 - How an older release's projects and steps behave, on the store in src/old_data/.
-- That the studio's fair calls succeed, and what happens after a race, a lost reply or a crash.
-- That disabling a client is never refused and goes on to stop their clock, and that whoever gets a turn is mailed. src/turnover.tests has people come and go at random.
-- Mail, files and all that the page shows. A page test can't load an attached picture, so only its download is tested, and not its preview.
+- That whatever the rules allow goes through, apart from the answers and dates above, and what happens after a race, a lost reply or a crash.
+- That disabling a client is never refused, and that whoever gets a turn is mailed. src/turnover.tests has people come and go at random.
+- Mail, files and all that the page shows, including "On time" or "late", and which of the strip's days are marked as added, and for whom. A page test can't load an attached picture, so only its download is tested, and not its preview.
 
 ## Finding your way
 - share/turns.stet says how a request passes between the sides. src/request, clock, promise and timeline.stet turn those steps into days and a date.
