@@ -1,11 +1,15 @@
 // Names needn't be unique, so both screens give the address of the account that agreed.
 import test_tabs { BrowserTab, css }
 import server/scenarios { TestClient, kill, start }
+import ./account { signed_in }
 import ./contacts { added, sam_and_cleo }
 import ./main { play }
 import ./people { id_of }
+import ./projects { two_weeks }
 import ./promise { march }
+import ./proposal { Decision }
 import ./proposals { agree_to, due_of, offer }
+import ./state { Name }
 import ./threads { rename }
 
 with scenarios, test_tabs
@@ -44,5 +48,65 @@ test "staff who agree under the client's name leave their own address on the rec
     kill()
     start([])
     for reader in [sam, cleo] { check_who_agreed(reader, id, ["Cleo (other@example.com)"]) }
+  })
+}
+
+// ## Generated agreements
+
+type Who = cleo | dana | otto
+
+// What becomes of the client who was asked to decide.
+type Fate = stays | renamed | taken_off | disabled | hired
+
+fn addresses_sent(tab: BrowserTab) -> List<Text> {
+  ["admin", "cleo", "dana", "ivy", "mal", "otto", "sam"]
+    .map(name => Text("{name}@example.com"))
+    .filter(address => tab.received_text().contains(address))
+}
+
+// Ivy stays on the project and decides nothing, and Mal is a client of another.
+test "each agreement has the address of whoever made it, and a client is sent no other" (
+  rounds: [(Who, Decision, Fate); 4],
+) {
+  set_time_limit(5m)
+  play(() => {
+    ((sam, _, id), admin) = (sam_and_cleo(), signed_in("admin"))
+    for name in ["dana", "otto"] { _ = added(sam, id, Name(name)) }
+    ivy = added(sam, id, "ivy")
+    mal = added(sam, sam.send(Server.projects.create(two_weeks(name: "Menu"))), "mal")
+    var addresses = List<Text>()
+    for index, (who, decision, fate) in rounds {
+      (user_id, address) = (id_of(admin, who.name), "{who.name}@example.com")
+      admin.send(Server.people.set_disabled(user_id, false))
+      admin.send(Server.people.set_role(user_id, :client))
+      sam.send(Server.contacts.add(id, "Cleo", address))
+      client = signed_in(who.name)
+      rename(client, "Cleo")
+      offer(sam, id, more_days: 1)
+      match decision {
+        :agree => agree_to(client, id, index + 1)
+        :decline => client.send(Server.proposals.decline(id, index + 1, ""))
+        :withdraw => sam.send(Server.proposals.withdraw(id, index + 1))
+      }
+
+      if decision == :agree { addresses.push(address) }
+      match fate {
+        :stays => {}
+        :renamed => rename(client, "Ivy")
+        :taken_off => sam.send(Server.contacts.remove(id, user_id))
+        :disabled => admin.send(Server.people.set_disabled(user_id, true))
+        :hired => admin.send(Server.people.set_role(user_id, :staff))
+      }
+    }
+
+    expected = addresses.map(address => Text("Cleo ({address})"))
+    check_who_agreed(sam, id, expected)
+    hers = ivy.open_tab("/")
+    expect who_agreed(hers, id) == (expected, expected)
+    expect Set.of(addresses_sent(hers)) == Set.of(addresses)
+
+    his = mal.open_tab("/projects/{id}")
+    his.visit("/projects/{id}/statement")
+    expect addresses_sent(his).is_empty()
   })
 }
