@@ -15,6 +15,7 @@
 - Nobody is taken off a project, or made staff, if that would leave an open request with no enabled client to answer it.
 - A client *can sign in* if they've accepted their invitation and aren't disabled. While an open request is blocking, even one that's been answered, the last who can isn't taken off the project or made staff.
 - An admin is staff who also gives out roles.
+- The address shown with an agreement is that of the account that agreed, and only the studio and that project's clients see it. A client is shown no other address.
 
 ### The record
 - Proposing, agreeing, declining and withdrawing a proposal are steps on the project, like those in a request.
@@ -62,6 +63,7 @@
 - A proposal has up to 30 days off, each different. Each is one of the project's working days, so not before its start, and is from tomorrow to 366 days ahead in its time zone. The form offers the studio's listed days off that qualify.
 - An agreed day off may fall after delivery is due. It then moves nothing, but is still counted among the agreed days off.
 - Both sides see every proposal and how it ended. While one waits, they see the delivery date that agreeing now would give, and it's on the client's first screen as their turn.
+- Wherever the page or the statement says who agreed, it gives that account's email address beside the name, to both sides. That's so for every agreement, however old, and whether or not they've since left.
 - Agreeing and declining take an optional note, and agreeing asks first. A reason or a note has up to 5,000 characters, like any message.
 - The Delivery card and the list of delivered projects show the agreed extra days and days off apart from the client's days. The strip marks the days that agreement added in neither side's color, and its key has "Added by agreement" and "Added for the client's days".
 - Today counts against a side from the minute that they pass half of it.

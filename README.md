@@ -8,6 +8,7 @@ A day goes to a side that held things up for more than half of it. Each of the c
 - Hours aren't added up across days. A stop of just over four hours gains the studio a whole day, which can make a delivery that's a day late "On time", and one from 13:00 to 13:00 gains it nothing.
 - The server's clock is trusted. Whoever runs the server can set it back, and so backdate a request as far as its project's latest step, or get back within the 24 hours for deleting a project. A fast clock makes a request's date come early. A step that was dated by a fast clock holds up the studio, and any answer to that request, until that time comes, and the client can be charged meanwhile.
 - A date stops work only while the server is running. After an outage it counts from when the server is back, and if no client can sign in when it comes, it's spent without stopping work. The history says so, but the studio isn't mailed.
+- An agreement is shown with the email address of the account that made it, but an address doesn't prove who used it. Staff can invite one of their own, under the client's name, and answer or agree from it. An answer shows only the name.
 - A turn has at most 50 messages, but there's no file quota, so a client can send 2.5 GB in each.
 - A promise can only grow, to 1,000 working days, and an agreed change can't be undone. A day that has begun can't be made a day off.
 - Lapsing isn't saved. If the server's clock is set back before anyone has taken a later step, a lapsed proposal waits again.
@@ -63,7 +64,7 @@ Proved of what each action does:
 
 Where the proofs stop:
 - They trust the server's clock, unless it's behind a project's latest step. So a fast clock can stop work early, and get an answer refused that was in time.
-- They're about accounts, and not people. Staff can invite an address of their own, under the client's name, and answer or agree from it.
+- They're about accounts, and not people.
 - They trust Stet's store, its sign-in and its time zones. The rules cover changes, and not rows that an older release saved.
 - The proof of privacy covers just the calls in src/privacy.stet. It leaves out people's names, mail, timing and panics.
 
@@ -76,7 +77,7 @@ Only tested:
 - How each proposal is shown, with its names, its lapse and the date that agreeing would give. Also that proposing needs a client who can sign in, and which days off the form offers.
 - That a date is acted on in its first minute, or else after an outage or once the clock has caught up, and that it's shown and mailed only until it's used up.
 - Which requests are listed as open, the names of a project's people, and the rest of what a history shows.
-- That no route tells a client who is on another project, or anyone's address, and that the studio's routes refuse them.
+- That no route tells a client who is on another project, or any address but those that agreed on their own, and that the studio's routes refuse them.
 - Who is marked as invited or disabled, when Delete is offered, and the names in mail.
 - How an older release's projects and steps behave, on the store in src/old_data/.
 - That whatever the rules allow goes through, apart from the answers and dates above, and what happens after a race, a lost reply or a crash.
@@ -86,7 +87,7 @@ Only tested:
 ## Finding your way
 - share/turns.stet says how a request passes between the sides. src/request, clock, promise and timeline.stet turn those steps into days and a date.
 - src/stop_dates.stet stops work when a request's date comes.
-- src/proposal.stet is a saved proposal, src/proposals.stet makes and ends one, and src/proposal_record.stet is what both sides are sent.
+- src/proposal.stet is a saved proposal, src/proposals.stet makes and ends one, and src/proposal_record.stet is what both sides are sent. src/agreements.stet adds the addresses that agreed.
 - src/state.stet and rules.stet have the saved data and its rules, and src/access.stet says who may see what. src/privacy.stet has only proofs. Most other files in src/ are what the page calls.
 - site/src/app.stet starts the page. Its tests are src/*_page.tests.
 

@@ -81,8 +81,8 @@ test "a late project is delivered on time by agreement, and its record says how"
     expect tab.texts(css(".delivery dd"))
       == ["Fri, Mar 12, 2027", "+ 2 working days", "1 day", "+ 0 working days", "Tue, Mar 16, 2027"]
     expect tab.texts(css("#changes tbody :is(th, td)")).chunks(5).map(row => row.join(" | ")) == [
-      "1 more working day and 1 day off | Thu, Mar 18, 2027 | Packaging added | sam on Tue, Mar 16, 2027, 9:00 AM | cleo on Tue, Mar 16, 2027, 9:00 AM",
-      "1 more working day |  | Second proof | sam on Tue, Mar 16, 2027, 9:00 AM | cleo on Tue, Mar 16, 2027, 10:00 AM",
+      "1 more working day and 1 day off | Thu, Mar 18, 2027 | Packaging added | sam on Tue, Mar 16, 2027, 9:00 AM | cleo (cleo@example.com) on Tue, Mar 16, 2027, 9:00 AM",
+      "1 more working day |  | Second proof | sam on Tue, Mar 16, 2027, 9:00 AM | cleo (cleo@example.com) on Tue, Mar 16, 2027, 10:00 AM",
     ]
 
     expect cleo.open_tab("/").texts(css("tbody :is(th, td)")).join(" | ")

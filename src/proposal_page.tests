@@ -42,8 +42,13 @@ test "a proposal is on the client's first screen, and she agrees to it" {
     expect becomes_true(10s, () => his.is_visible("Day 1 of 13"))
     expect his.count(css(".waiting")) == 0
       and past_proposals(his) == [
-        "Proposal #1", "Agreed", "3 more working days", "Proposed by sam on Mon, Mar 1, 9:00 AM",
-        "Packaging added", "Agreed by cleo on Mon, Mar 1, 9:00 AM", "Fair enough",
+        "Proposal #1",
+        "Agreed",
+        "3 more working days",
+        "Proposed by sam on Mon, Mar 1, 9:00 AM",
+        "Packaging added",
+        "Agreed by cleo (cleo@example.com) on Mon, Mar 1, 9:00 AM",
+        "Fair enough",
       ]
     expect cleo.open_tab("/").count(css(".your-turn")) == 0
   })

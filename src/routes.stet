@@ -4,6 +4,7 @@ import server/http
 import server/verbs { Verbs }
 import ./account
 import ./account_mail
+import ./agreements
 import ./contacts
 import ./days_off
 import ./downloads
@@ -28,6 +29,7 @@ pub fn config() -> http.Config {
 // A file's add_routes serves its queries and mutations.
 pub fn add(edit router: backend.Router) {
   account.add_routes(edit router)
+  agreements.add_routes(edit router)
   contacts.add_routes(edit router)
   days_off.add_routes(edit router)
   overviews.add_routes(edit router)

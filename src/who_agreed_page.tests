@@ -2,6 +2,7 @@
 import test_tabs { BrowserTab, css }
 import server/scenarios { TestClient, kill, start }
 import ./account { signed_in }
+import ./agreements
 import ./contacts { added, sam_and_cleo }
 import ./main { play }
 import ./people { id_of }
@@ -48,6 +49,39 @@ test "staff who agree under the client's name leave their own address on the rec
     kill()
     start([])
     for reader in [sam, cleo] { check_who_agreed(reader, id, ["Cleo (other@example.com)"]) }
+  })
+}
+
+test "a client is sent no address of someone who only proposed or declined" {
+  play(() => {
+    (sam, cleo, id) = sam_and_cleo()
+    dana = added(sam, id, "dana")
+    mal = added(sam, sam.send(Server.projects.create(two_weeks(name: "Menu"))), "mal")
+    offer(sam, id, more_days: 20)
+    dana.send(Server.proposals.decline(id, 1, ""))
+    offer(sam, id, more_days: 2)
+    agree_to(cleo, id, 2)
+    for reader in [dana, cleo] {
+      tab = reader.open_tab("/")
+      expect who_agreed(tab, id) == (["cleo (cleo@example.com)"], ["cleo (cleo@example.com)"])
+      expect addresses_sent(tab) == ["cleo@example.com"]
+    }
+
+    expect mal.send(Server.agreements.addresses(id)) fails e and e.kind is :not_found
+    expect addresses_sent(mal.open_tab("/projects/{id}")).is_empty()
+  })
+}
+
+// An address is read from the account, so the account has to stay.
+test "staff can't remove an account that has agreed, even by inviting it again" {
+  play(() => {
+    ((sam, cleo, id), admin) = (sam_and_cleo(), signed_in("admin"))
+    offer(sam, id, more_days: 2)
+    agree_to(cleo, id, 1)
+    admin.send(Server.people.set_disabled(id_of(sam, "cleo"), each(true, false)))
+    expect admin.send(Server.people.invite("Cleo", "cleo@example.com", :client)) fails _
+    expect admin.send(Server.people.withdraw(id_of(sam, "cleo"))) fails _
+    expect sam.send(Server.agreements.addresses(id)).values() == ["cleo@example.com"]
   })
 }
 

@@ -2,6 +2,7 @@
 import fields
 import extra/data_table { column }
 import ../../src/proposal_record { ShownProposal }
+import ./proposal_list { Author }
 import ./words { change_summary, full_date, full_moment }
 
 data AgreedChange {
@@ -10,7 +11,8 @@ data AgreedChange {
   days_off: Text,
   reason: Text,
   proposed: Text,
-  agreed: Text,
+  agreed_by: Text,
+  agreed_on: Text,
 }
 
 AgreedChange is fields.Fields
@@ -23,18 +25,20 @@ fn agreed_change(proposal: ShownProposal) -> AgreedChange? {
     days_off: proposal.terms.days_off.map(full_date).join("; "),
     reason: proposal.reason,
     proposed: "{proposal.proposed.author} on {full_moment(proposal.proposed.at)}",
-    agreed: "{by.author} on {full_moment(by.at)}",
+    agreed_by: by.author,
+    agreed_on: full_moment(by.at),
   }
 }
 
-pub view AgreedChanges(proposals: [ShownProposal]) {
+// `addresses` are those of whoever agreed, by the proposal's number.
+pub view AgreedChanges(proposals: [ShownProposal], addresses: Map<Int, Text>) {
   live changes = proposals.filter_map(agreed_change)
   live columns = [
     column("terms", "Change", sortable: false, cell_class: "wrap"),
     column("days_off", "Days off", sortable: false, cell_class: "wrap"),
     column("reason", "Reason", sortable: false, cell_class: "wrap"),
     column("proposed", "Proposed by", sortable: false, cell_class: "wrap"),
-    column("agreed", "Agreed by", sortable: false, cell_class: "wrap"),
+    column("agreed_by", "Agreed by", sortable: false, cell_class: "wrap"),
   ]
   live table = data_table.table(@changes, it => "{it.number}", @columns, is_paged: false)
 
@@ -45,7 +49,16 @@ pub view AgreedChanges(proposals: [ShownProposal]) {
         // Every row is drawn, and not just those in view, since their heights vary so much.
         view body() {
           for index, row in @table.page key row.id {
-            <data_table.TableRow table={@table} index={index} row={row}/>
+            <data_table.TableRow table={@table} index={index} row={row}>
+              view cell(change, field) {
+                if field == "agreed_by" {
+                  <Author name={change.agreed_by} address={addresses.get(change.number)}/>
+                  " on {change.agreed_on}"
+                } else {
+                  "{@table.cell_text(change, field)}"
+                }
+              }
+            </data_table.TableRow>
           }
         }
       </data_table.Table>

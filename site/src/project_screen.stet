@@ -2,6 +2,7 @@
 import icons { Icon }
 import locale
 import ../../src/account
+import ../../src/agreements
 import ../../src/overviews
 import ../../src/threads
 import ./chess_clock { ChessClock }
@@ -17,6 +18,7 @@ view ProjectScreen(id: Text) at "/projects/{id}" in Shell {
   live project = await Server.overviews.one(id)
   live reader = await Server.account.my_side()
   live requests = await Server.threads.list(id)
+  live addresses = await Server.agreements.addresses(id)
   live contacts = @project.contacts.map(contact => contact.name)
 
   <title>{@project.names.name}</title>
@@ -46,5 +48,5 @@ view ProjectScreen(id: Text) at "/projects/{id}" in Shell {
   </div>
   <Strip project={@project}/>
   <RequestList threads={@requests} reader={@reader} is_delivered={@project.is_delivered}/>
-  <PastProposals proposals={@project.proposals}/>
+  <PastProposals proposals={@project.proposals} addresses={@addresses}/>
 }

@@ -82,8 +82,8 @@ table label_of(decision: Decision) -> Str {
   :withdraw => "Withdrawn"
 }
 
-// The newest comes first.
-pub view PastProposals(proposals: [ShownProposal]) {
+// The newest comes first. `addresses` are those of whoever agreed, by the proposal's number.
+pub view PastProposals(proposals: [ShownProposal], addresses: Map<Int, Text>) {
   live past = proposals.filter(it => it.outcome is not :waiting(_, _)).reversed()
 
   if not @past.is_empty() {
@@ -103,7 +103,8 @@ pub view PastProposals(proposals: [ShownProposal]) {
           match proposal.outcome {
             :decided(decision, note, by) => {
               side: Side = if decision == :withdraw { :studio } else { :client }
-              <Step deed={label_of(decision)} side={side} by={by} words={note}/>
+              address = addresses.get(proposal.number)
+              <Step deed={label_of(decision)} side={side} by={by} address={address} words={note}/>
             }
             :lapsed(at) => <p class="step muted">
               "Lapsed on {short_moment(at)}, as its first day off began."
@@ -126,9 +127,15 @@ view Terms(proposal: ShownProposal) {
   <Step deed="Proposed" side={:studio} by={proposal.proposed} words={proposal.reason}/>
 }
 
-view Step(deed: Str, side: Side, by: Byline, words: Str) {
+view Step(deed: Str, side: Side, by: Byline, address: Text? = none, words: Str) {
   <div class="side-{side.name}">
-    <p class="step muted">"{deed} by {by.author} on {short_moment(by.at)}"</p>
+    <p class="step muted">"{deed} by " <Author name={by.author} address={address}/> " on {short_moment(by.at)}"</p>
     if not words.is_blank() { <p class="words">{words}</p> }
   </div>
+}
+
+// Each is isolated, so that a name can't turn the address backward with a right-to-left mark.
+pub view Author(name: Str, address: Text?) {
+  <bdi>{name}</bdi>
+  if address is some(given) { " (" <bdi>{given}</bdi> ")" }
 }

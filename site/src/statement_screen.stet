@@ -5,6 +5,7 @@ import icons { Icon }
 import locale
 import time { Date }
 import extra/data_table { column }
+import ../../src/agreements
 import ../../src/overviews
 import ../../src/timeline { DayKind, Timeline }
 import ./agreed_changes { AgreedChanges }
@@ -30,6 +31,7 @@ fn held_days(timeline: Timeline) -> List<HeldDay> {
 
 view StatementScreen(id: Text) at "/projects/{id}/statement" in Shell {
   live project = await Server.overviews.one(id)
+  live addresses = await Server.agreements.addresses(id)
   live columns = [
     column("date", "Day", width: 170),
     column("kind", "Held up", width: 200),
@@ -74,5 +76,5 @@ view StatementScreen(id: Text) at "/projects/{id}/statement" in Shell {
     }
   </data_table.Table>
   <CountingRule zone={@project.promise.zone}/>
-  <AgreedChanges proposals={@project.proposals}/>
+  <AgreedChanges proposals={@project.proposals} addresses={@addresses}/>
 }
