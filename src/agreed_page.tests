@@ -1,13 +1,16 @@
 // What the page shows once a change has been agreed.
-import test_tabs { css }
-import server/scenarios { day, move_clock }
+import test_tabs { BrowserTab, css }
+import server/scenarios { TestClient, day, move_clock }
+import ./account { signed_in }
 import ./contacts { added, sam_and_cleo }
+import ./days_off
 import ./main { play }
 import ./people { invited }
 import ./projects { NewProject, two_weeks }
 import ./promise { march }
 import ./proposals { agree_to, offer }
-import ./requests { ask }
+import ./request { Title }
+import ./requests { act, ask, reply }
 import ./threads { rename }
 
 with scenarios, test_tabs
@@ -116,5 +119,65 @@ test "the statement has every agreed change, however many there are" {
     }
 
     expect cleo.open_tab("/projects/{id}/statement").count(css("#changes tbody tr")) == 60
+  })
+}
+
+// ## The strip's marks
+
+// The days marked as added for the client, those added by agreement, and the key's entries for
+// them.
+fn marks(tab: BrowserTab) -> (List<Text>, List<Text>, List<Text>) {
+  (
+    tab.texts(css(".cell.added")),
+    tab.texts(css(".cell.agreed")),
+    tab.texts(css(".legend li:has(.added, .agreed)")),
+  )
+}
+
+const by_agreement = "Added by agreement"
+const for_client = "Added for the client's days"
+
+pub fn hold_up_a_day(
+  sam: TestClient,
+  cleo: TestClient,
+  project_id: Str,
+  title: Title = "Logo files",
+) {
+  ask(sam, project_id, title)
+  move_clock(8h)
+  reply(cleo, project_id, 1)
+  act(sam, project_id, 1, :accept)
+}
+
+test "agreed days off aren't marked as added for the client" {
+  play(() => {
+    (sam, cleo, id) = sam_and_cleo()
+    hold_up_a_day(sam, cleo, id)
+    offer(sam, id, days_off: march(15).through(march(19)))
+    agree_to(cleo, id, 1)
+    tab = cleo.open_tab("/projects/{id}")
+    expect tab.is_visible("Monday, Mar 22, 2027") and tab.texts(css(".face .count")) == ["1", "0"]
+    week: List<Text> = ["15", "16", "17", "18", "19"]
+    expect tab.texts(css(".cell.kind-off")) == week
+    expect marks(tab) == (["22"], week, [by_agreement, for_client])
+  })
+}
+
+test "a day off that the project started with has neither mark" {
+  play(() => {
+    signed_in("admin").send(Server.days_off.add(march(15), "Closed"))
+    (sam, cleo, id) = sam_and_cleo()
+    tab = cleo.open_tab("/projects/{id}")
+    expect marks(tab) == ([], [], [])
+
+    hold_up_a_day(sam, cleo, id)
+    tab.reload()
+    expect tab.is_visible("Tuesday, Mar 16, 2027") and marks(tab) == (["16"], [], [for_client])
+
+    offer(sam, id, more_days: 2, days_off: [march(17)])
+    agree_to(cleo, id, 1)
+    tab.reload()
+    expect tab.is_visible("Friday, Mar 19, 2027")
+    expect marks(tab) == (["19"], ["16", "17", "18"], [by_agreement, for_client])
   })
 }
