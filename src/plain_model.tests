@@ -180,12 +180,25 @@ pub fn Model.timeline(self, now: Moment) -> Timeline {
     date = next(date)
   }
 
+  promised = Model { ..self, new_days_off: [] }.working_day(@working_days)
+  due = @working_day(allowed + client_days)
+  var added_for_client = List<Date>(), added_by_agreement = List<Date>()
+  for day in days.filter(it => it.date <= due).reversed() {
+    if day.kind != :off and added_for_client.size < client_days {
+      added_for_client.insert(0, day.date)
+    } else if day.date > promised and not @days_off.has(day.date) {
+      added_by_agreement.insert(0, day.date)
+    }
+  }
+
   Timeline {
     days,
     today,
-    promised: Model { ..self, new_days_off: [] }.working_day(@working_days),
+    promised,
     agreed_due: @working_day(allowed),
-    due: @working_day(allowed + client_days),
+    due,
+    added_for_client,
+    added_by_agreement,
     client_days,
     studio_days,
     days_used,

@@ -31,6 +31,8 @@ pub data Timeline {
   promised: Date,    // By the original promise.
   agreed_due: Date,  // With the agreed changes, but without the client's days.
   due: Date,
+  added_for_client: List<Date>,
+  added_by_agreement: List<Date>,
   client_days: Int,
   studio_days: Int,
   days_used: Int,  // Of those promised or agreed, counting today. It's more if the studio is late.
@@ -76,6 +78,21 @@ pub fn reckon(
   claim original.is_working_day(result.promised)
   claim original.working_days_before(result.promised.day_number() + 1) == original.working_days
 
+  // As many days are added for the client as they have: the last working days up to the due date.
+  claim result.added_for_client.size == result.client_days
+  claim every index, date in result.added_for_client {
+    promise.is_working_day(date)
+      and promise.working_days_before(date.day_number() + 1) == promise.working_days + index + 1
+  }
+
+  // The rest since the promised date are added by agreement, unless they were off from the start.
+  claim every date: Date {
+    result.added_by_agreement.has(date)
+      == (result.promised < date <= result.due
+        and original.is_working_day(date)
+        and not result.added_for_client.has(date))
+  }
+
   // Every working day so far that isn't the client's uses up one that was promised.
   claim result.days_used
     == result.days.count(day => day.kind is not :client | :both | :off | :ahead)
@@ -103,6 +120,7 @@ pub fn reckon(
   client_days = so_far.count(is_clients)
   due = promise.due_date(client_days)
   ahead = days_ahead(promise, today, due)
+  (promised, agreed_due) = (original.due_date(0), promise.due_date(0))
   proof strips_join(so_far, ahead, promise.start.day_number(), today.day_number(), due.day_number())
 
   // The totals count days by their kind, and the claims count them by their minutes.
@@ -112,9 +130,11 @@ pub fn reckon(
   Timeline {
     days: so_far + ahead,
     today,
-    promised: original.due_date(0),
-    agreed_due: promise.due_date(0),
+    promised,
+    agreed_due,
     due,
+    added_for_client: weekdays(agreed_due, due).filter(date => date > agreed_due),
+    added_by_agreement: weekdays(promised, agreed_due).filter(date => date > promised),
     client_days,
     studio_days: so_far.count(is_studios),
     days_used: so_far.count(is_used),

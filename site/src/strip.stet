@@ -38,10 +38,10 @@ pub view Strip(project: Overview) {
         for kind in @legend key kind {
           <li><span class="swatch kind-{kind.name}"></span>{kind_label(kind)}</li>
         }
-        if project.timeline.agreed_due > project.timeline.promised {
+        if not project.timeline.added_by_agreement.is_empty() {
           <li><span class="swatch agreed"></span>"Added by agreement"</li>
         }
-        if project.timeline.client_days > 0 {
+        if not project.timeline.added_for_client.is_empty() {
           <li><span class="swatch added"></span>"Added for the client's days"</li>
         }
         if project.timeline.today > project.timeline.due {
@@ -115,8 +115,8 @@ view DayButton(project: Overview, day: Day, is_shown: Bool, ...button) {
   <div class="day">
     <button
       class="plain cell kind-{day.kind.name}"
-      class.agreed={project.timeline.promised < day.date <= project.timeline.agreed_due}
-      class.added={project.timeline.agreed_due < day.date <= project.timeline.due}
+      class.agreed={project.timeline.added_by_agreement.has(day.date)}
+      class.added={project.timeline.added_for_client.has(day.date)}
       class.overdue={day.date > project.timeline.due}
       aria-label={@label}
       data-tip={@label}
