@@ -46,6 +46,7 @@
 - A day is the studio's if an answer sat unread for more than half of it. An unread answer never moves delivery.
 - An answer is unread until it's accepted or reopened, and counts even if work hadn't stopped for it.
 - A day can be on both clocks, and it then still moves delivery.
+- The strip marks exactly as many days as added for the client as the client has, and never a day off.
 - Nothing that anyone does today changes an earlier day. Reopening a request, or saying that work has now stopped, counts from that minute on.
 
 ### A request's date
@@ -65,7 +66,8 @@
 - Both sides see every proposal and how it ended. While one waits, they see the delivery date that agreeing now would give, and it's on the client's first screen as their turn.
 - Wherever the page or the statement says who agreed, it gives that account's email address beside the name, to both sides. That's so for every agreement, however old, and whether or not they've since left.
 - Agreeing and declining take an optional note, and agreeing asks first. A reason or a note has up to 5,000 characters, like any message.
-- The Delivery card and the list of delivered projects show the agreed extra days and days off apart from the client's days. The strip marks the days that agreement added in neither side's color, and its key has "Added by agreement" and "Added for the client's days".
+- The Delivery card and the list of delivered projects show the agreed extra days and days off apart from the client's days.
+- On the strip, the last working days up to the due date are "Added for the client's days". Every other day after the promised date, up to the due date, is "Added by agreement", in neither side's color, except that a day off which the project started with has neither mark. The key has each of these two entries only while some day has that mark.
 - Today counts against a side from the minute that they pass half of it.
 - The client's days move delivery even once it's overdue, so they don't count toward the studio's lateness.
 - The client can add to an answer until it's accepted, up to 50 messages in one turn. The studio can't accept or reopen without having been shown the addition.

@@ -46,7 +46,8 @@ Proved of the figures that the server sends, for one project and in the lists of
 - A minute that has passed counts against the client exactly when a request was waiting for them with work stopped, and against the studio exactly when an answer was unread. It counts once, however many requests there are. A step changes no minute before its own.
 - A working day is a side's exactly when over four hours of it count against them. Days off and days to come count against nobody, and the totals and the days used agree with the strip.
 - The due date gives the studio its promised and agreed working days, and exactly one more for each of the client's. So several blocking requests cost one day, and an unread answer costs none. The promised date goes by the original promise alone.
-- Agreeing to a change leaves today, every earlier day and the totals as they were, and doesn't bring the due date earlier.
+- The days that are added for the client are the last working days up to the due date, exactly as many as they have, so none is a day off. Every other weekday after the promised date, up to the due date, is added by agreement, unless the project started with it off.
+- Agreeing to a change leaves who held up today and every earlier day, and the totals, as they were, and doesn't bring the due date earlier.
 
 Proved about privacy:
 - No overview, list, history or download that a client gets depends on a project that they aren't on. Nor does the reason for refusing them one of those, or for refusing an answer or a decision.
@@ -82,7 +83,7 @@ Only tested:
 - How an older release's projects and steps behave, on the store in src/old_data/.
 - That whatever the rules allow goes through, apart from the answers and dates above, and what happens after a race, a lost reply or a crash.
 - That disabling a client is never refused, and that whoever gets a turn is mailed. src/turnover.tests has people come and go at random.
-- Mail, files and all that the page shows, including "On time" or "late", and which of the strip's days are marked as added, and for whom. A page test can't load an attached picture, so only its download is tested, and not its preview.
+- Mail, files and all that the page shows, including "On time" or "late", and the strip's marks and key. A page test can't load an attached picture, so only its download is tested, and not its preview.
 
 ## Finding your way
 - share/turns.stet says how a request passes between the sides. src/request, clock, promise and timeline.stet turn those steps into days and a date.

@@ -195,7 +195,6 @@ pub fn Model.timeline(self, now: Moment) -> Timeline {
     days,
     today,
     promised,
-    agreed_due: @working_day(allowed),
     due,
     added_for_client,
     added_by_agreement,

@@ -71,6 +71,30 @@ pub fn Promise.due_date(self, delay: Size) -> Date {
   }
 }
 
+// The working days by which `delay` moves delivery, in order.
+pub fn Promise.days_added(self, delay: Size) -> List<Date> {
+  claim result.size == delay and @are_days_added(result)
+
+  var added = List<Date>(), day = @due_date(0).day_number() + 1
+  while added.size < delay {
+    invariant added.size <= delay and @are_days_added(added)
+    invariant @working_days_before(day) == @working_days + added.size
+
+    date = Date.from_day_number(day)
+    if @is_working_day(date) { added.push(date) }
+    day += 1
+  }
+
+  added
+}
+
+// Whether these are the first working days after all that were promised.
+pub spec fn Promise.are_days_added(self, dates: [Date]) -> Bool {
+  every index, date in dates {
+    @is_working_day(date) and @working_days_before(date.day_number() + 1) == @working_days + index + 1
+  }
+}
+
 // How many working days there are from the start up to the day with this number.
 pub spec fn Promise.working_days_before(self, day: Int) -> Int {
   decreases max(0, day - @start.day_number())

@@ -28,8 +28,7 @@ pub data Slip { deadline: Moment, due: Date }
 pub data Timeline {
   days: List<Day>,  // Every weekday from the start to `due` or `today`, whichever is later.
   today: Date,
-  promised: Date,    // By the original promise.
-  agreed_due: Date,  // With the agreed changes, but without the client's days.
+  promised: Date,  // By the original promise.
   due: Date,
   added_for_client: List<Date>,
   added_by_agreement: List<Date>,
@@ -71,8 +70,6 @@ pub fn reckon(
   claim promise.is_working_day(result.due)
   claim promise.working_days_before(result.due.day_number() + 1)
     == promise.working_days + result.client_days
-  claim promise.is_working_day(result.agreed_due)
-  claim promise.working_days_before(result.agreed_due.day_number() + 1) == promise.working_days
 
   // No change moves the date that was first promised.
   claim original.is_working_day(result.promised)
@@ -80,10 +77,7 @@ pub fn reckon(
 
   // As many days are added for the client as they have: the last working days up to the due date.
   claim result.added_for_client.size == result.client_days
-  claim every index, date in result.added_for_client {
-    promise.is_working_day(date)
-      and promise.working_days_before(date.day_number() + 1) == promise.working_days + index + 1
-  }
+  claim promise.are_days_added(result.added_for_client)
 
   // The rest since the promised date are added by agreement, unless they were off from the start.
   claim every date: Date {
@@ -120,7 +114,7 @@ pub fn reckon(
   client_days = so_far.count(is_clients)
   due = promise.due_date(client_days)
   ahead = days_ahead(promise, today, due)
-  (promised, agreed_due) = (original.due_date(0), promise.due_date(0))
+  (promised, added_for_client) = (original.due_date(0), promise.days_added(client_days))
   proof strips_join(so_far, ahead, promise.start.day_number(), today.day_number(), due.day_number())
 
   // The totals count days by their kind, and the claims count them by their minutes.
@@ -131,10 +125,9 @@ pub fn reckon(
     days: so_far + ahead,
     today,
     promised,
-    agreed_due,
     due,
-    added_for_client: weekdays(agreed_due, due).filter(date => date > agreed_due),
-    added_by_agreement: weekdays(promised, agreed_due).filter(date => date > promised),
+    added_for_client,
+    added_by_agreement: other_days_added(original, promised, due, added_for_client),
     client_days,
     studio_days: so_far.count(is_studios),
     days_used: so_far.count(is_used),
@@ -256,6 +249,21 @@ fn days_ahead(promise: Promise, today: Date, due: Date) -> List<Day> {
   tomorrow = today.plus_days(1) else return []
   weekdays(max(promise.start, tomorrow), due)
     .map(date => Day { date, kind: if promise.is_working_day(date) { :ahead } else { :off } })
+}
+
+fn other_days_added(
+  original: Promise,
+  promised: Date,
+  due: Date,
+  for_client: [Date],
+) -> List<Date> {
+  claim every date: Date {
+    result.has(date)
+      == (promised < date <= due and original.is_working_day(date) and not for_client.has(date))
+  }
+
+  promised.through(due)
+    .filter(date => date > promised and original.is_working_day(date) and not for_client.has(date))
 }
 
 // The last minute in which the client can answer without losing another day, if work has stopped.

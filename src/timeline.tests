@@ -110,14 +110,17 @@ test "a late studio can't catch up by stopping work" {
 
 test "agreed days count on from the due date, even if that has passed" {
   timeline = reckoned([], at(each(3, 16, 31), 9), agreed: Change { more_days: 3 })
-  expect (timeline.promised, timeline.agreed_due, timeline.due) == (march(12), march(17), march(17))
+  expect (timeline.promised, timeline.due) == (march(12), march(17))
+  expect timeline.added_by_agreement == [15, 16, 17].map(march) and timeline.added_for_client == []
 }
 
 test "an agreed day off counts against nobody, and doesn't move the date that was promised" {
   agreed = Change { days_off: [march(5), march(4), march(31)] }
   timeline = reckoned([played(at(1, 9), true, [])], at(8, 17), agreed: agreed)
   expect timeline.strip() == "CCC--C.........."
-  expect (timeline.promised, timeline.agreed_due, timeline.due) == (march(12), march(16), march(22))
+  expect (timeline.promised, timeline.due) == (march(12), march(22))
+  expect timeline.added_by_agreement == [15, 16].map(march)
+  expect timeline.added_for_client == [17, 18, 19, 22].map(march)
 }
 
 // ## Generated histories
@@ -264,6 +267,8 @@ test "a change that's agreed today alters no day so far, and never brings delive
   changed = Model { ..model, more_days, new_days_off }
   (before, after) = (reckoned_as(model, now), reckoned_as(changed, now))
   expect after == changed.timeline(now)
+  expect after.days.count(day => day.kind != :off and after.added_for_client.has(day.date))
+    == after.client_days
 
   so_far = before.days.filter(day => day.date <= before.today)
   expect so_far == after.days[..so_far.size] and before.due <= after.due
