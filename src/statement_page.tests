@@ -1,0 +1,49 @@
+// The statement's tables hide nothing, on a desktop's screen or on upright paper.
+import test_tabs { BrowserTab, css }
+import server/scenarios
+import ./agreed_page { hold_up_a_day }
+import ./contacts { sam_and_cleo }
+import ./main { play }
+import ./proposals { agree_to, offer }
+import ./request { Message, Title }
+
+with scenarios, test_tabs
+
+// A sheet's width is what Chromium's margins leave of it, in pixels.
+table Medium | width: Int {
+  screen     | 1280
+  a4         | 717
+  letter     | 739
+}
+
+fn check_nothing_is_cut(tab: BrowserTab) {
+  for medium in Medium.all {
+    tab.set_printing(medium != :screen)
+    tab.resize(medium.width, 1000)
+    expect tab.texts(css("thead th")) == [
+      "Day", "Held up", "With the client", "With the studio", "Delivery", "Change", "Days off",
+      "Reason", "Proposed by", "Agreed by",
+    ]
+    expect not tab.overflows_horizontally(css("html, :has(> table), th, td"))
+    expect tab.bounding_boxes(css("th, td"))
+      .all(it => it.x >= 0.0 and it.x + it.width <= F64(medium.width))
+  }
+}
+
+const with_link = "Packaging added, see https://docs.example.com/document/d/1BxiMVs0XRA5nFMdKvBdBZjgmUUqptlbs74OgvE2upms/edit"
+
+test "a long link or title pushes nothing off the statement" {
+  play(() => {
+    (sam, cleo, id) = sam_and_cleo()
+    (reason, title) = (Message(each<Text>(with_link, "m".repeat(5_000))), Title("m".repeat(120)))
+    offer(sam, id, more_days: 3, reason: reason)
+    agree_to(cleo, id, 1)
+    hold_up_a_day(sam, cleo, id, title: title)
+    tab = cleo.open_tab("/projects/{id}/statement")
+    check_nothing_is_cut(tab)
+    expect tab.texts(css("tbody :is(th, td)")).chunks(5).map(row => row.join(" | ")) == [
+      "Mon, Mar 1, 2027 | Waiting on the client | #1 {title} |  | + 1 day",
+      "3 more working days |  | {reason} | sam on Mon, Mar 1, 2027, 9:00 AM | cleo (cleo@example.com) on Mon, Mar 1, 2027, 9:00 AM",
+    ]
+  })
+}
