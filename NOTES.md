@@ -88,5 +88,5 @@
 - A step that an older release saved shows its author's current name. So does every list of people, and names needn't be unique.
 - Adding a client again before they've accepted sends a new invitation, and ends the old link.
 - Escape, or a click beside the dialog for a new request or proposal, asks before it discards anything. Files that haven't been sent are dropped on leaving the project's page.
-- The statement lists each agreed change with its terms, its reason, who proposed it, who agreed, and when. Every date on it has its year.
+- The statement lists each agreed change with its terms, its reason, who proposed it, who agreed, and when. Every date on it has its year. Both of its tables show every column and all of their text, on a desktop's screen and printed upright on A4 or Letter, however long a reason, title, name or address is.
 - Times are shown in the reader's time zone, and dates on the strip are the project's.

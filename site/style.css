@@ -50,13 +50,22 @@
 
 .shell h1 { font-size: 1.9rem; letter-spacing: -.02em; overflow-wrap: anywhere }
 :where(.shell) p { max-width: none; margin: 0 }
-.shell hgroup p { margin-top: .25rem }
+.shell hgroup p { margin-top: .25rem; overflow-wrap: anywhere }
 form.card { align-self: start }
 dialog [role=combobox] { width: 100% }
 .halves { display: grid; grid-template-columns: repeat(auto-fit, minmax(min(22rem, 100%), 1fr)); column-gap: 1.25rem; margin-top: .75rem }
 @media print { .screen-only { display: none } }
 
+/* Paper can't be scrolled, so the statement's columns share its width, and break a word that's too long. */
+.statement table { table-layout: fixed; width: 100%; min-width: 0 }
+.statement :is(th, td) { white-space: normal; overflow-wrap: anywhere }
+#changes th:nth-child(3) { width: 30% }
+#changes th:nth-child(5) { width: 24% }
+@media print, (min-width: 48rem) { .statement tbody :is(th, td) { padding-block: .6rem; vertical-align: baseline } }
+@media print { .statement th { width: auto } }
+
 .brand { display: flex; align-items: center; gap: .6rem; color: inherit; font-weight: 650; text-decoration: none }
+.my-name { max-width: 14rem; overflow: hidden; text-overflow: ellipsis }
 .logo { flex: none; width: 1.4rem; height: 1.4rem; border-radius: 50%; background: linear-gradient(90deg, var(--client) 47%, transparent 0 53%, var(--studio) 0) }
 
 .lobby { --gap: 1.5rem; max-width: 26rem; margin-inline: auto; padding: 12vh 1rem 2rem }

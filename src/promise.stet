@@ -91,7 +91,8 @@ pub fn Promise.days_added(self, delay: Size) -> List<Date> {
 // Whether these are the first working days after all that were promised.
 pub spec fn Promise.are_days_added(self, dates: [Date]) -> Bool {
   every index, date in dates {
-    @is_working_day(date) and @working_days_before(date.day_number() + 1) == @working_days + index + 1
+    @is_working_day(date)
+      and @working_days_before(date.day_number() + 1) == @working_days + index + 1
   }
 }
 

@@ -45,7 +45,7 @@ pub view AgreedChanges(proposals: [ShownProposal], addresses: Map<Int, Text>) {
   if not @changes.is_empty() {
     <div id="changes" class="stack" style.margin-top="2.5rem">
       <h2>"Agreed changes"</h2>
-      <data_table.Table table={@table} label="Agreed changes">
+      <data_table.Table table={@table} class="statement" label="Agreed changes">
         // Every row is drawn, and not just those in view, since their heights vary so much.
         view body() {
           for index, row in @table.page key row.id {

@@ -129,7 +129,9 @@ view Terms(proposal: ShownProposal) {
 
 view Step(deed: Str, side: Side, by: Byline, address: Text? = none, words: Str) {
   <div class="side-{side.name}">
-    <p class="step muted">"{deed} by " <Author name={by.author} address={address}/> " on {short_moment(by.at)}"</p>
+    <p class="step muted">
+      "{deed} by " <Author name={by.author} address={address}/> " on {short_moment(by.at)}"
+    </p>
     if not words.is_blank() { <p class="words">{words}</p> }
   </div>
 }

@@ -64,7 +64,12 @@ view StatementScreen(id: Text) at "/projects/{id}/statement" in Shell {
     <ChessClock project={@project}/>
     <DeliveryCard project={@project} has_years={true}/>
   </div>
-  <data_table.Table table={@table} label="Days held up" empty="No day has been held up.">
+  <data_table.Table
+    table={@table}
+    class="statement"
+    label="Days held up"
+    empty="No day has been held up."
+  >
     view cell(day, field) {
       match field {
         "date" => "{full_date(day.date)}"
