@@ -41,7 +41,7 @@ fn history(reader: TestClient, project_id: Str) -> List<(Action, Moment)> {
 }
 
 // The client's days, and the delivery date.
-fn figures(reader: TestClient, project_id: Str) -> (Int, Date) {
+pub fn figures(reader: TestClient, project_id: Str) -> (Int, Date) {
   timeline = overview_of(reader, project_id).timeline
   (timeline.client_days, timeline.due)
 }
