@@ -15,7 +15,7 @@ with scenarios
 
 pub const not_running = "The client's clock isn't running"
 
-fn warnings_to(name: Str, since: Checkpoint) -> List<Text> {
+pub fn warnings_to(name: Str, since: Checkpoint) -> List<Text> {
   since.outgoing_calls("MAIL {name}@example.com")
     .filter(mail => mail.body.contains(not_running))
     .map(mail => Text(mail.body.replace("\r", "").trim()))

@@ -7,9 +7,12 @@ import ./main { play }
 import ./overviews { Overview }
 import ./people { Person, id_of, invited }
 import ./projects { two_weeks }
-import ./requests { act, ask, reply }
+import ./promise { march }
+import ./requests { act, ask, ask_by, reply, thread }
 import ./reset
 import ./roles { Role }
+import ./stalled_clock { warnings_to }
+import ./stop_dates { pass_nine }
 
 type Who = cleo | otto | ivy | sam
 type Index = Int where 0 <= it <= 1
@@ -192,6 +195,60 @@ test "whoever gets a turn is mailed, however they came by it, and nobody else is
       // It's enough that one of the studio hears of an answer.
       mailed = links_mailed("admin", since) + Who.all.flat_map(who => links_mailed(who.name, since))
       expect office.answers().all(it => answers.has(it) or mailed.has(it))
+    }
+  })
+}
+
+// ## A clock that stops unnoticed
+
+// The requests that run the client's clock, or will if they haven't been answered by their date.
+fn Office.counted_on(self) -> List<(Index, Int)> {
+  [Index(0), 1].flat_map(project => {
+    @overview(project).open_requests
+      .filter(it => it.standing.held_up_by() == :client or it.coming_stop is not none)
+      .map(it => (project, it.number))
+  })
+}
+
+// The staff who have taken a step for the studio in this request, or else all of them.
+fn Office.staff_on(self, project: Index, number: Int) -> List<Text> {
+  steps = thread(@admin, @project_ids[project], number).entries.filter(it => it.action != :answer)
+  staff = @admin.send(Server.people.list())
+    .filter(it => it.role != :client and not it.is_disabled and not it.is_invited)
+    .map(it => it.name)
+  involved = staff.filter(name => steps.any(step => step.author == name))
+  if involved.is_empty() { staff } else { involved }
+}
+
+// After `steps`, exactly the staff on each request that has lost its clock are warned, once.
+fn Office.check_warnings(self, is_by_hand: Bool, steps: fn()) {
+  (before, since) = (@counted_on(), checkpoint())
+  steps()
+  wait(30s)
+  after = @counted_on()
+  lost = before.filter(it => not is_by_hand and not after.has(it))
+  for person in @admin.send(Server.people.list()) {
+    expected = lost
+      .filter(((project, number)) => @staff_on(project, number).has(person.name))
+      .map(((project, number)) => link(@project_ids[project], number))
+    mailed =
+      warnings_to(person.name.lower_ascii(), since).map(it => Text(it.lines().last() else ""))
+    expect mailed.sorted() == expected.sorted()
+  }
+}
+
+test "the studio is warned of each clock that it loses, unless that's by an answer or by hand" (
+  before_date: [Event; 6],
+  after_date: [Event; 3],
+) with scenarios {
+  set_time_limit(5m)
+  play(() => {
+    office = Office()
+    for id in office.project_ids { ask_by(signed_in("sam"), id, march(2)) }
+    for index, event in before_date[..] + after_date {
+      if index == before_date.size { office.check_warnings(false, () => pass_nine(2)) }
+      is_by_hand = event is :answer(_, _, _) | :hand_back(_, _)
+      office.check_warnings(is_by_hand, () => office.attempt(event))
     }
   })
 }
