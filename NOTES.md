@@ -1,10 +1,5 @@
 # Notes
 
-## Open questions
-"Say when work will stop" has work stop at 9:00 on a request's date. In two cases that would break a rule that always holds, so the rule is kept. Is that what you want?
-- **None of the client's people can sign in at 9:00.** Work doesn't stop, the history says why, and the date is spent. The studio isn't mailed about it, and has to press "Stop work" once someone can.
-- **The server is down at 9:00.** Work stops when it's back, and counts from then, since nothing is backdated. The studio loses the time in between.
-
 ## Rules that always hold
 ### Who may see and do what
 - A visitor sees only the sign-in form. People join by invitation.
@@ -75,8 +70,9 @@
 - "Work stops on" is one of the project's working days, so not before its start or an agreed day off, and is from tomorrow to 366 days ahead in its time zone. A refusal says why, and keeps what was typed.
 - Until a date is spent, it's shown on the request, on the client's first screen and in mail about that request. Mail gives it in the project's time zone.
 - At 9:00 on its date, in the project's time zone, work stops as it does by hand, and the history says that it stopped by its date. That's so even if the day has since become a day off, or whoever asked has left.
-- If the server is down when a date comes, or its clock is behind the project's latest step, work stops as soon as it can, and counts from then. If no client can sign in then, it doesn't stop, the history says so, and nobody is mailed.
+- If the server is down when a date comes, or its clock is behind the project's latest step, work stops as soon as it can, and counts from then. If no client can sign in then, it doesn't stop, and the history says so.
 - Disabling a client is never refused. If that leaves nobody on a project who can sign in, each request that's running their clock gets a step that resumes work and says why. Enabling a client restarts no clock, and accepting an invitation starts none.
+- When disabling resumes work, or a date finds no client who can sign in, the staff whom an answer to that request would then be mailed to get one mail for it. That includes whoever did the disabling, since the step is theirs. It names the project and the request, links to it, and says that the client's clock isn't running, why, and that "Stop work" starts it once one of them can sign in. "Resume work" by hand mails nobody.
 - A clock that an older release left running on an invitee runs until the studio resumes work or withdraws the request, or someone accepts and answers. Meanwhile nobody can be taken off that project unless a client who can sign in is left.
 - A request that isn't blocking can be posted or reopened while the project has an enabled client, even one who has only been invited.
 - The server's clock is trusted. While it's behind a project's latest step, the studio's steps, agreeing, declining and delivery are refused, and disabling a client adds no step, so their clock runs until the studio resumes work. An answer is refused only while the clock is behind its own request, and the client can be charged meanwhile. A proposal that had lapsed by the project's latest step or its delivery stays lapsed.

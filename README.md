@@ -7,7 +7,9 @@ A day goes to a side that held things up for more than half of it. Each of the c
 ## Its limits
 - Hours aren't added up across days. A stop of just over four hours gains the studio a whole day, which can make a delivery that's a day late "On time", and one from 13:00 to 13:00 gains it nothing.
 - The server's clock is trusted. Whoever runs the server can set it back, and so backdate a request as far as its project's latest step, or get back within the 24 hours for deleting a project. A fast clock makes a request's date come early. A step that was dated by a fast clock holds up the studio, and any answer to that request, until that time comes, and the client can be charged meanwhile.
-- A date stops work only while the server is running. After an outage it counts from when the server is back, and if no client can sign in when it comes, it's spent without stopping work. The history says so, but the studio isn't mailed.
+- A date stops work only while the server is running. After an outage it counts from when the server is back, and if no client can sign in when it comes, it's spent without stopping work. The history says so, and the studio is mailed.
+- A clock that's running goes on through an outage, though the client can't answer then.
+- It also goes on if the client's mail is refused or given up, which only the server's log shows.
 - An agreement is shown with the email address of the account that made it, but an address doesn't prove who used it. Staff can invite one of their own, under the client's name, and answer or agree from it. An answer shows only the name.
 - A turn has at most 50 messages, but there's no file quota, so a client can send 2.5 GB in each.
 - A promise can only grow, to 1,000 working days, and an agreed change can't be undone. A day that has begun can't be made a day off.
@@ -82,7 +84,7 @@ Only tested:
 - Who is marked as invited or disabled, when Delete is offered, and the names in mail.
 - How an older release's projects and steps behave, on the store in src/old_data/.
 - That whatever the rules allow goes through, apart from the answers and dates above, and what happens after a race, a lost reply or a crash.
-- That disabling a client is never refused, and that whoever gets a turn is mailed. src/turnover.tests has people come and go at random.
+- That disabling a client is never refused, that whoever gets a turn is mailed, and that the studio is mailed when disabling or a missed date leaves the client's clock stopped. src/turnover.tests has people come and go at random.
 - Mail, files and all that the page shows, including "On time" or "late", and the strip's marks and key. A page test can't load an attached picture, so only its download is tested, and not its preview.
 
 ## Finding your way

@@ -104,7 +104,7 @@ export mutation set_disabled(
 ) {
   if is_disabled {
     members.disable(edit tx, id, members.as_staff(staff), database)
-    shut_out.stop_clocks(staff, edit db, tx, id)
+    shut_out.stop_clocks(staff, edit db, edit tx, id)
   } else {
     was_disabled = tx.members.get(id)?.disabled == true
     members.enable(edit tx, id, members.as_staff(staff), database)

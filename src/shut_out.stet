@@ -1,5 +1,5 @@
 // Disabling an account is never refused, since shutting out a stolen one can't wait. So if that
-// leaves nobody who could stop the client's clock, it's stopped for them.
+// leaves nobody who could stop the client's clock, it's stopped for them, and the studio is mailed.
 import server/backend { Staff, Tx, User }
 import server/private_rows { Private }
 import ../share/turns { Standing }
@@ -8,25 +8,28 @@ import ./account
 import ./projects
 import ./request { Move, Request }
 import ./state { NameTable, State }
+import ./turn_mail
 
 type Key = (Text, Int)  // A request's project id and number.
 
 // Call this in the change that disables `user_id`.
-pub fn stop_clocks(staff: Staff, edit db: State, tx: Tx, user_id: Str) {
+pub fn stop_clocks(staff: Staff, edit db: State, edit tx: Tx, user_id: Str) {
   claim identical(db, State { ..old db, requests: db.requests })
-  claim only_resumes(old db, db, tx, user_id)
+  claim only_resumes(old db, db, old tx, user_id)
   claim if succeeds {
     every key: Key {
-      if is_stranded(old db, tx, user_id, key) { has_resumed(old db, db, tx, key) }
+      if is_stranded(old db, old tx, user_id, key) { has_resumed(old db, db, old tx, key) }
     }
   }
 
   stranded = stranded_requests(staff, db, tx, user_id)
   for key, request in stranded {
-    invariant only_resumes(old db, db, tx, user_id)
-    invariant every done, _ in stranded { _rest.has(done) or has_resumed(old db, db, tx, done) }
+    invariant only_resumes(old db, db, old tx, user_id)
+    invariant every done, _ in stranded { _rest.has(done) or has_resumed(old db, db, old tx, done) }
 
-    db.requests.put(key, Private(key.0, resumed(request, tx, db.names)))
+    stalled = resumed(request, tx, db.names)
+    turn_mail.queue_stalled_clock(edit tx, key.0, key.1, stalled)
+    db.requests.put(key, Private(key.0, stalled))
   }
 }
 

@@ -1,4 +1,5 @@
 // Tells people by email when it becomes their turn, so that no clock runs without their knowing.
+// The studio is also told when the client's clock stalls, since none of them can sign in.
 import error
 import json { Json }
 import smtp
@@ -19,7 +20,7 @@ import ./state { database, State }
 // This holds only ids. The words are read when it's sent, and only if they may still see them.
 data Notice { user_id: Text, project_id: Text, number: Int, step: Int, topic: Topic = :request }
 
-type Topic = request | proposal
+type Topic = request | proposal | stalled_clock
 
 Notice is Json { is_saved = true }
 
@@ -46,14 +47,21 @@ table news(action: Action, is_blocking: Bool) -> Str? {
 pub fn queue(db: State, edit tx: Tx, project_id: Str, number: Int, request: Request) {
   recipients = match request.latest().action {
     :post | :reopen | :stop_work | :stop_by_date => db.contacts_on(project_id)
-    :answer => {
-      studios = request.moves().filter(move => move.action.side() == :studio)
-      staff_to_tell(tx.members, studios.map(move => move.author_id))
-    }
-    :accept | :withdraw | :resume_work | :miss_date => return
+    :answer => staff_on(tx.members, request)
+    :miss_date => return queue_stalled_clock(edit tx, project_id, number, request)
+    :accept | :withdraw | :resume_work => return
   }
 
   for user_id in Set.of(recipients) { add_notice(edit tx, user_id, project_id, number, request) }
+}
+
+// Call this in the change that resumes work, or spends a date, because no client can sign in.
+pub fn queue_stalled_clock(edit tx: Tx, project_id: Str, number: Int, request: Request) {
+  step = request.later.size
+  for user_id in Set.of(staff_on(tx.members, request)) {
+    notice = Notice { user_id, project_id, number, step, topic: :stalled_clock }
+    Notices {}.add(edit tx, user_id, notice)
+  }
 }
 
 // Call this in the change that makes or ends `proposal`.
@@ -67,6 +75,11 @@ pub fn queue_proposal(db: State, edit tx: Tx, project_id: Str, number: Int, prop
   for user_id in recipients {
     add_proposal_notice(edit tx, user_id, project_id, number, proposal)
   }
+}
+
+fn staff_on(accounts: Members, request: Request) -> List<Text> {
+  studios = request.moves().filter(move => move.action.side() == :studio)
+  staff_to_tell(accounts, studios.map(move => move.author_id))
 }
 
 // Those who have taken a step, or everyone at the studio if they've all left it.
@@ -121,10 +134,10 @@ fn send(notice: Notice) {
   member = database.members().get(notice.user_id) else return
   db = database.state()
   viewer = access.recipient(db, member, notice.project_id) else return
-  link: Href =
-    "{mail_settings.site_url()}/projects/{notice.project_id}#{notice.topic.name}-{notice.number}"
+  card = if notice.topic == :proposal { "proposal" } else { "request" }
+  link: Href = "{mail_settings.site_url()}/projects/{notice.project_id}#{card}-{notice.number}"
   (subject, text) = compose(db, viewer, notice, link) catch e {
-    fail jobs.give_up(error.other("the {notice.topic.name} can't be read: {e}"))
+    fail jobs.give_up(error.other("the {card} can't be read: {e}"))
   }
 
   mailer = mail_settings.mailer()
@@ -143,17 +156,22 @@ fn send(notice: Notice) {
 // Returns the subject and the text.
 fn compose(db: State, viewer: access.Viewer, notice: Notice, link: Href) -> (Text, Text) {
   project = access.project(db, viewer)
+  name = project.name.lines().join(" ")
   paragraphs = match notice.topic {
     :request =>
       about_request(db, project.promise, access.request(db, viewer, notice.number), notice.step)
     :proposal => about_proposal(access.proposal(db, viewer, notice.number), notice.step)
+    :stalled_clock =>
+      about_stalled_clock(name, access.request(db, viewer, notice.number), notice.step)
   }
 
-  heading = if notice.topic == :proposal and notice.step > 0 { "A decision" } else { "Your turn" }
-  (
-    "{heading} on {project.name.lines().join(" ")}",
-    (paragraphs + ["{link}"]).filter(it => not it.is_blank()).join("\n\n"),
-  )
+  heading = match notice.topic {
+    :stalled_clock => "The client's clock isn't running"
+    :proposal if notice.step > 0 => "A decision"
+    :request | :proposal => "Your turn"
+  }
+
+  ("{heading} on {name}", (paragraphs + ["{link}"]).filter(it => not it.is_blank()).join("\n\n"))
 }
 
 fn about_request(db: State, promise: Promise, request: Request, index: Int) -> List<Text> {
@@ -169,6 +187,20 @@ fn stop_warning(promise: Promise, request: Request) -> Text {
   if at <= Clock.now() { return "" }
   day_and_time = zone_of(promise).format("%a, %b %-d, %Y at %-H:%M", at)
   "Work stops on {day_and_time}, {promise.zone.replace("_", " ")} time, unless you've answered by then."
+}
+
+fn about_stalled_clock(project_name: Str, request: Request, index: Int) -> List<Text> {
+  why = if request.moves()[index].action == :miss_date {
+    "Work didn't stop on its date, since none of their people could sign in."
+  } else {
+    "Work resumed when the last of their people who could sign in was disabled."
+  }
+
+  [
+    "The client's clock isn't running for a request on {project_name}. {why}",
+    request.title,
+    "\"Stop work\" starts the clock once one of the client's people can sign in.",
+  ]
 }
 
 fn about_proposal(proposal: Proposal, step: Int) -> List<Text> {

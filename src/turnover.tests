@@ -11,7 +11,7 @@ import ./promise { march }
 import ./requests { act, ask, ask_by, reply, thread }
 import ./reset
 import ./roles { Role }
-import ./stalled_clock { warnings_to }
+import ./stalled_clock { not_running, warnings_to }
 import ./stop_dates { pass_nine }
 
 type Who = cleo | otto | ivy | sam
@@ -169,6 +169,7 @@ fn link(project_id: Str, number: Int) -> Text {
 fn links_mailed(name: Str, since: Checkpoint) -> List<Text> {
   since.outgoing_calls("MAIL {name}@example.com")
     .filter(mail => not mail.body.starts_with("https://app.example/reset#"))  // An invitation.
+    .filter(mail => not mail.body.starts_with(not_running))  // The last test here checks these.
     .map(mail => Text(mail.body.trim().lines().last() else ""))
 }
 
