@@ -29,6 +29,26 @@ test "the studio starts a project, after being told of a mistake" {
   })
 }
 
+test "a time zone is found with underscores or with spaces" {
+  play(() => {
+    (typed, place) = each(
+      ("America/New_York", "America/New York"),
+      ("America/New York", "America/New York"),
+      ("los_angeles", "America/Los Angeles"),
+      ("America/Port_of_Spain", "America/Port of Spain"),
+      ("Europe/Berlin", "Europe/Berlin"),
+    )
+    tab = signed_in("admin").open_tab("/")
+    tab.click("New project")
+    for label in ["Project", "Client", "Working days"] { tab.type(label, "10") }
+    tab.type("The studio's time zone", typed)
+    expect tab.texts(css("[role=option]")) == [place]
+    tab.click(css("[role=option]"))
+    tab.click("Start project")
+    expect tab.has_text(css("main"), "{place} time")
+  })
+}
+
 test "each project's card has its date, its clocks and its strip, and the soonest comes first" {
   play(() => {
     (sam, cleo, _) = eventful_week()
