@@ -134,3 +134,21 @@ test "the clock runs on while the server is down, and both sides get the same fi
     expect cleo.send(Server.overviews.one(id)) == sam.send(Server.overviews.one(id))
   })
 }
+
+test "every time zone is offered for its own name, and an underscore finds what a space does"
+    with scenarios {
+  set_time_limit(2m)
+  play(() => {
+    studio = signed_in("admin")
+    var missing = List<Text>()
+    for zone in tzdata.names() {
+      offered = studio.send(Server.projects.zones(zone))
+      if not offered.has(zone) { missing.push(zone) }
+      if zone.has('_') and studio.send(Server.projects.zones(zone.replace("_", " "))) != offered {
+        missing.push(zone)
+      }
+    }
+
+    expect missing == []
+  })
+}
