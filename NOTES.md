@@ -53,6 +53,7 @@
 ## Other rules
 - Working days are Monday to Friday, apart from the project's days off. The first one on or after the start date is day 1.
 - A promise is for 1 to 1,000 working days, and starts within a year of the day that it's made. Days before the start count against nobody.
+- A time zone is found by any part of its name, and an underscore and a space find the same zones.
 - A project takes a copy of the studio's days off when it's created, and gets more only by agreement.
 - A proposal has a reason, and more working days, new days off or both. The project has to be undelivered, and have a client who can sign in. A refusal says why, and keeps what was typed.
 - The promised days, with all that's agreed and proposed, total 1,000 at most. More days count on from the due date, even if that has passed.

@@ -31,9 +31,13 @@ export mutation create(_: Staff, edit db: State, edit tx: Tx, wanted: NewProject
   id
 }
 
-// The first few time zones whose names have what's been typed.
+// The first few time zones whose names have what's been typed. An underscore counts as a space.
 export query zones(_: Staff, typed: Text) -> List<Text> {
-  var found = tzdata.names().filter(name => text_search.contains(name.replace("_", " "), typed))
+  wanted = typed.replace("_", " ")
+  var found = tzdata.names().filter(name => text_search.contains(name.replace("_", " "), wanted))
+
+  // A whole name comes first, or GMT would be lost among Etc/GMT+1 and the like.
+  found.sort_by(name => not name.replace("_", " ").equals_no_case_ascii(wanted))
   found.truncate(20)
   found
 }
