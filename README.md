@@ -52,7 +52,8 @@ Proved of the figures that the server sends, for one project and in the lists of
 - Agreeing to a change leaves who held up today and every earlier day, and the totals, as they were, and doesn't bring the due date earlier.
 
 Proved about privacy:
-- No overview, list, history or download that a client gets depends on a project that they aren't on. Nor does the reason for refusing them one of those, or for refusing an answer or a decision.
+- No overview, list, history, address or download that a client gets depends on a project that they aren't on. Nor does the reason for refusing them one of those, or for refusing an answer or a decision.
+- A project's addresses are given to just the studio and the clients on it. Each agreement has that of the account that agreed, and no other proposal has any. What's proved is the code that looks them up. That it's given the saved data and accounts, and that an account which has agreed is never removed, are only tested.
 - A project's details, requests and proposals are opened only for the studio and the clients on it, or by the server to check its rules and act on a date.
 
 Proved of what each action does:
@@ -69,7 +70,7 @@ Where the proofs stop:
 - They trust the server's clock, unless it's behind a project's latest step. So a fast clock can stop work early, and get an answer refused that was in time.
 - They're about accounts, and not people.
 - They trust Stet's store, its sign-in and its time zones. The rules cover changes, and not rows that an older release saved.
-- The proof of privacy covers just the calls in src/privacy.stet. It leaves out people's names, mail, timing and panics.
+- The proof of privacy covers just the calls in src/privacy.stet. It leaves out people's names and accounts, mail, timing and panics.
 
 Checked as each change is saved, and tested, but not proved:
 - Only clients are on a project, so someone who is made staff has to come off all of theirs.
@@ -85,7 +86,7 @@ Only tested:
 - How an older release's projects and steps behave, on the store in src/old_data/.
 - That whatever the rules allow goes through, apart from the answers and dates above, and what happens after a race, a lost reply or a crash.
 - That disabling a client is never refused, that whoever gets a turn is mailed, and that the studio is mailed when disabling or a missed date leaves the client's clock stopped. src/turnover.tests has people come and go at random.
-- Mail, files and all that the page shows, including "On time" or "late", and the strip's marks and key. A page test can't load an attached picture, so only its download is tested, and not its preview.
+- Mail, files and all that the page shows, including "On time" or "late", and the strip's marks and key. The statement is tested in its print layout at the widths of A4 and Letter, but not split into sheets. A page test can't load an attached picture, so only its download is tested, and not its preview.
 
 ## Finding your way
 - share/turns.stet says how a request passes between the sides. src/request, clock, promise and timeline.stet turn those steps into days and a date.

@@ -5,7 +5,9 @@ import calls { CallError }
 import error { Error }
 import server/backend { Now, Tx, User }
 import server/backend_uploads { SavedFile }
+import server/members { Members }
 import ./access { are_saved_proposals, are_saved_requests }
+import ./agreements
 import ./downloads
 import ./overviews { Overview, is_true_list, is_true_overview, visible }
 import ./proposal { Proposal }
@@ -97,6 +99,25 @@ pub fn threads_tell_nothing(a: State, b: State, client: User, id: Text) -> Proof
   proof_only(identical(first, second))
 }
 
+pub fn addresses_tell_nothing(
+  a: State,
+  b: State,
+  accounts: Members,
+  client: User,
+  id: Text,
+) -> ProofOnly<Bool> fails nothing {
+  proved require look_alike(a, b, client)
+  claim result
+
+  first = outcome(() => agreements.addresses_in(a, accounts, client, id))
+  second = outcome(() => agreements.addresses_in(b, accounts, client, id))
+  if first is :replied(x) and second is :replied(y) {
+    proof addresses_agree(x, y)
+  }
+
+  proof_only(identical(first, second))
+}
+
 pub fn a_download_tells_nothing(
   a: State,
   b: State,
@@ -179,6 +200,15 @@ proof fn proposals_agree(
   y: Map<Int, Proposal>,
 ) {
   require agree_on(a, b, id) and are_saved_proposals(a, id, x) and are_saved_proposals(b, id, y)
+  claim identical(x, y)
+
+  maps_go_by_entries()
+  same_members_sorted(x.keys(), y.keys(), (m, n) => m < n)
+}
+
+proof fn addresses_agree(x: Map<Int, Text>, y: Map<Int, Text>) {
+  require x.keys().strictly_sorted((m, n) => m < n) and y.keys().strictly_sorted((m, n) => m < n)
+  require every number: Int { x.get(number) == y.get(number) }
   claim identical(x, y)
 
   maps_go_by_entries()
