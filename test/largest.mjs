@@ -125,6 +125,10 @@ try {
   console.time("the list of projects");
   assert.deepEqual((await call("overviews/under_way", {})).map(it => it.proposals.length), [333, 8]);
   console.timeEnd("the list of projects");
+  console.time("the addresses that agreed");
+  const addresses = JSON.stringify(await call("agreements/addresses", { project_id: grown }));
+  console.timeEnd("the addresses that agreed");
+  assert.equal(addresses.match(/cleo@example\.com/g).length, 333);
   await call("projects/deliver", { id: grown });
   assert.equal((await call("overviews/deliveries", {}))[0].extra_days, 999);
 
@@ -137,6 +141,12 @@ try {
   console.timeEnd("disabling the last client");
   assert((await call("threads/list", { project_id: id })).every(thread => !thread.standing.is_blocking));
   assert.equal(await call("projects/may_delete", { id }), false);
+
+  const warnings = () => log.match(/clock isn't running for a request/g)?.length ?? 0;
+  console.time("warning the studio of 300 requests");
+  for (let tries = 0; tries < 600 && warnings() < 300; tries++) await sleep(100);
+  console.timeEnd("warning the studio of 300 requests");
+  assert.equal(warnings(), 300);
 } finally {
   server.kill();
 }
