@@ -7,6 +7,7 @@ import ./access
 import ./projects
 import ./requests
 import ./state { database, State }
+import ./turn_mail
 
 // Runs until the server stops.
 pub fn keep_dates() {
@@ -50,4 +51,7 @@ pub fn keep_date(edit db: State, edit tx: Tx, project_id: Str, number: Int) {
   }
 
   requests.add_move(edit db, edit tx, viewer, number, action, "", [])
+  if action == :miss_date {
+    turn_mail.queue_stalled_clock(edit tx, project_id, number, access.request(db, viewer, number))
+  }
 }

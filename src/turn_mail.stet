@@ -48,8 +48,7 @@ pub fn queue(db: State, edit tx: Tx, project_id: Str, number: Int, request: Requ
   recipients = match request.latest().action {
     :post | :reopen | :stop_work | :stop_by_date => db.contacts_on(project_id)
     :answer => staff_on(tx.members, request)
-    :miss_date => return queue_stalled_clock(edit tx, project_id, number, request)
-    :accept | :withdraw | :resume_work => return
+    :accept | :withdraw | :resume_work | :miss_date => return
   }
 
   for user_id in Set.of(recipients) { add_notice(edit tx, user_id, project_id, number, request) }
