@@ -15,12 +15,19 @@ import ./threads { rename }
 
 with scenarios, test_tabs
 
-// Who agreed to each change, oldest first, as the project's page and then its statement give it.
-fn who_agreed(tab: BrowserTab, project_id: Str) -> (List<Text>, List<Text>) {
+// Who agreed to each change, oldest first.
+fn on_page(tab: BrowserTab, project_id: Str) -> List<Text> {
   tab.visit("/projects/{project_id}")
-  on_page = tab.texts(css(".step")).filter_map(it => it.strip_prefix("Agreed by ").map(undated))
-  tab.click("Statement")
-  (on_page.reversed(), tab.texts(css("#changes tbody td:last-child")).map(undated))
+  tab.texts(css(".step")).filter_map(it => it.strip_prefix("Agreed by ").map(undated)).reversed()
+}
+
+fn on_statement(tab: BrowserTab, project_id: Str) -> List<Text> {
+  tab.visit("/projects/{project_id}/statement")
+  tab.texts(css("#changes tbody td:last-child")).map(undated)
+}
+
+fn who_agreed(tab: BrowserTab, project_id: Str) -> (List<Text>, List<Text>) {
+  (on_page(tab, project_id), on_statement(tab, project_id))
 }
 
 fn undated(byline: Str) -> Text { byline.cut_text(" on Mon, Mar 1, ").0 }
@@ -98,49 +105,64 @@ fn addresses_sent(tab: BrowserTab) -> List<Text> {
     .filter(address => tab.received_text().contains(address))
 }
 
-// Ivy stays on the project and decides nothing, and Mal is a client of another.
+// Ivy stays on the project and decides nothing, and Mal is a client of another. `read_names` gives
+// who agreed to each change, as one of the project's screens has it.
+fn check_rounds(rounds: [(Who, Decision, Fate)], read_names: fn(BrowserTab, Str) -> List<Text>) {
+  ((sam, _, id), admin) = (sam_and_cleo(), signed_in("admin"))
+  for name in ["dana", "otto"] { _ = added(sam, id, Name(name)) }
+  ivy = added(sam, id, "ivy")
+  mal = added(sam, sam.send(Server.projects.create(two_weeks(name: "Menu"))), "mal")
+  var addresses = List<Text>()
+  for index, (who, decision, fate) in rounds {
+    (user_id, address) = (id_of(admin, who.name), "{who.name}@example.com")
+    admin.send(Server.people.set_disabled(user_id, false))
+    admin.send(Server.people.set_role(user_id, :client))
+    sam.send(Server.contacts.add(id, "Cleo", address))
+    client = signed_in(who.name)
+    rename(client, "Cleo")
+    offer(sam, id, more_days: 1)
+    match decision {
+      :agree => agree_to(client, id, index + 1)
+      :decline => client.send(Server.proposals.decline(id, index + 1, ""))
+      :withdraw => sam.send(Server.proposals.withdraw(id, index + 1))
+    }
+
+    if decision == :agree { addresses.push(address) }
+    match fate {
+      :stays => {}
+      :renamed => rename(client, "Ivy")
+      :taken_off => sam.send(Server.contacts.remove(id, user_id))
+      :disabled => admin.send(Server.people.set_disabled(user_id, true))
+      :hired => admin.send(Server.people.set_role(user_id, :staff))
+    }
+  }
+
+  (his, hers) = (sam.open_tab("/"), ivy.open_tab("/"))
+  expected = addresses.map(address => Text("Cleo ({address})"))
+  expect read_names(his, id) == expected and read_names(hers, id) == expected
+  expect Set.of(addresses_sent(hers)) == Set.of(addresses)
+
+  strangers = mal.open_tab("/")
+  expect read_names(strangers, id).is_empty() and addresses_sent(strangers).is_empty()
+}
+
 test "each agreement has the address of whoever made it, and a client is sent no other" (
   rounds: [(Who, Decision, Fate); 4],
 ) {
   set_time_limit(5m)
+  play(() => check_rounds(rounds, on_page))
+}
+
+// The statement needs Chromium, which is too slow for hundreds of runs.
+test "the statement has the same addresses, whatever has become of whoever agreed" {
+  set_time_limit(2m)
   play(() => {
-    ((sam, _, id), admin) = (sam_and_cleo(), signed_in("admin"))
-    for name in ["dana", "otto"] { _ = added(sam, id, Name(name)) }
-    ivy = added(sam, id, "ivy")
-    mal = added(sam, sam.send(Server.projects.create(two_weeks(name: "Menu"))), "mal")
-    var addresses = List<Text>()
-    for index, (who, decision, fate) in rounds {
-      (user_id, address) = (id_of(admin, who.name), "{who.name}@example.com")
-      admin.send(Server.people.set_disabled(user_id, false))
-      admin.send(Server.people.set_role(user_id, :client))
-      sam.send(Server.contacts.add(id, "Cleo", address))
-      client = signed_in(who.name)
-      rename(client, "Cleo")
-      offer(sam, id, more_days: 1)
-      match decision {
-        :agree => agree_to(client, id, index + 1)
-        :decline => client.send(Server.proposals.decline(id, index + 1, ""))
-        :withdraw => sam.send(Server.proposals.withdraw(id, index + 1))
-      }
-
-      if decision == :agree { addresses.push(address) }
-      match fate {
-        :stays => {}
-        :renamed => rename(client, "Ivy")
-        :taken_off => sam.send(Server.contacts.remove(id, user_id))
-        :disabled => admin.send(Server.people.set_disabled(user_id, true))
-        :hired => admin.send(Server.people.set_role(user_id, :staff))
-      }
-    }
-
-    expected = addresses.map(address => Text("Cleo ({address})"))
-    check_who_agreed(sam, id, expected)
-    hers = ivy.open_tab("/")
-    expect who_agreed(hers, id) == (expected, expected)
-    expect Set.of(addresses_sent(hers)) == Set.of(addresses)
-
-    his = mal.open_tab("/projects/{id}")
-    his.visit("/projects/{id}/statement")
-    expect addresses_sent(his).is_empty()
+    rounds = Fate.all.flat_map(fate => [
+      (Who.cleo, Decision.agree, fate),
+      (Who.dana, Decision.decline, fate),
+      (Who.otto, Decision.agree, fate),
+      (Who.dana, Decision.withdraw, fate),
+    ])
+    check_rounds(rounds, on_statement)
   })
 }
