@@ -38,7 +38,7 @@ pub type NameTable = store.Table<Text, Name>
 
 // The owner of each private row is its project's id.
 pub type State {
-  // By user id. Show these to others, and not email addresses.
+  // By user id. Show these to others, and an email address only as agreements.stet does.
   pub names: store.Table<Text, Name> = store.Table(),
   pub projects: store.Table<Text, Private<Project>> = store.Table(),  // by id
   pub days_off: store.Table<Date, Name> = store.Table(),
