@@ -53,7 +53,7 @@ Proved of the figures that the server sends, for one project and in the lists of
 
 Proved about privacy:
 - No overview, list, history, address or download that a client gets depends on a project that they aren't on. Nor does the reason for refusing them one of those, or for refusing an answer or a decision.
-- A project's addresses are given to just the studio and the clients on it. Each agreement has that of the account that agreed, and no other proposal has any. What's proved is the code that looks them up. That it's given the saved data and accounts, and that an account which has agreed is never removed, are only tested.
+- Each agreement comes with the address of the account that agreed, and no other proposal has one. They're given to just the studio and that project's clients. What's proved is the code that looks them up. That it's given the saved data and accounts, and that an account which has agreed is never removed, are only tested.
 - A project's details, requests and proposals are opened only for the studio and the clients on it, or by the server to check its rules and act on a date.
 
 Proved of what each action does:
@@ -81,7 +81,7 @@ Only tested:
 - How each proposal is shown, with its names, its lapse and the date that agreeing would give. Also that proposing needs a client who can sign in, and which days off the form offers.
 - That a date is acted on in its first minute, or else after an outage or once the clock has caught up, and that it's shown and mailed only until it's used up.
 - Which requests are listed as open, the names of a project's people, and the rest of what a history shows.
-- That no route tells a client who is on another project, or any address but those that agreed on their own, and that the studio's routes refuse them.
+- That no route tells a client who is on another project, or any address other than those on their own projects' agreements, and that the studio's routes refuse them.
 - Who is marked as invited or disabled, when Delete is offered, and the names in mail.
 - How an older release's projects and steps behave, on the store in src/old_data/.
 - That whatever the rules allow goes through, apart from the answers and dates above, and what happens after a race, a lost reply or a crash.
