@@ -56,6 +56,22 @@ try {
 
   await call("contacts/add", { project_id: id, name: "Cleo", email: "cleo@example.com" });
   await call("reset/set_password", { code: await invitationCode(), password: admin.password });
+
+  // This comes first, since the guests who are added below get 120,000 mails.
+  const stalled = await call("projects/create", {
+    wanted: { name: "Signs", client: "Fern", start, working_days: 1, zone: "Pacific/Auckland" },
+  });
+  await call("contacts/add", { project_id: stalled, name: "Cleo", email: "cleo@example.com" });
+  const blocking = { project_id: stalled, wanted: { title: "é".repeat(120), message: "", is_blocking: true } };
+  for (let count = 0; count < 300; count++) await call("requests/post", blocking, []);
+  const [only] = await call("contacts/accounts", { project_id: stalled });
+  for (const is_disabled of [true, false]) await call("people/set_disabled", { id: only.id, is_disabled });
+  const warnings = () => log.match(/clock isn't running for a request/g)?.length ?? 0;
+  console.time("warning the studio of 300 requests");
+  for (let tries = 0; tries < 600 && warnings() < 300; tries++) await sleep(100);
+  console.timeEnd("warning the studio of 300 requests");
+  assert.equal(warnings(), 300);
+
   const request = { project_id: id, wanted: { title: "Proofs", message: "é".repeat(5000), is_blocking: true } };
   const picture = Buffer.alloc(10_000_000);
   picture.write("89504e470d0a1a0a0000000d49484452", "hex");
@@ -123,7 +139,7 @@ try {
   console.timeEnd("333 changes");
   await assert.rejects(agreeOn(grown, { more_days: 1 }), /1,000 working days at most/);
   console.time("the list of projects");
-  assert.deepEqual((await call("overviews/under_way", {})).map(it => it.proposals.length), [333, 8]);
+  assert.deepEqual((await call("overviews/under_way", {})).map(it => it.proposals.length), [0, 333, 8]);
   console.timeEnd("the list of projects");
   console.time("the addresses that agreed");
   const addresses = JSON.stringify(await call("agreements/addresses", { project_id: grown }));
@@ -141,12 +157,6 @@ try {
   console.timeEnd("disabling the last client");
   assert((await call("threads/list", { project_id: id })).every(thread => !thread.standing.is_blocking));
   assert.equal(await call("projects/may_delete", { id }), false);
-
-  const warnings = () => log.match(/clock isn't running for a request/g)?.length ?? 0;
-  console.time("warning the studio of 300 requests");
-  for (let tries = 0; tries < 600 && warnings() < 300; tries++) await sleep(100);
-  console.timeEnd("warning the studio of 300 requests");
-  assert.equal(warnings(), 300);
 } finally {
   server.kill();
 }
