@@ -3,12 +3,12 @@ import json
 import server/access_test { Customer }
 import server/scenarios { TestClient, anonymous }
 import server/two_worlds
-import ./account { joined, signed_in }
 import ./contacts { added, sam_and_cleo }
+import ./helpers/accounts { id_of, invited, signed_in }
+import ./helpers/calendar { march }
 import ./main { play }
-import ./people { invited }
+import ./people
 import ./projects { two_weeks }
-import ./promise { march }
 import ./proposals { NewProposal, agree_to, offer }
 import ./requests { Files, NewRequest, ask, ask_by, no_files, reply }
 
@@ -29,7 +29,7 @@ test "each route keeps users apart" with scenarios {
 test "only staff can tell what a member's email address is" with scenarios {
   set_time_limit(5m)
   two_worlds.run(play, worlds => {
-    (admin, (bo, _)) = (signed_in("admin"), invited("bo"))
+    (admin, bo) = (signed_in("admin"), invited("bo"))
     _ = worlds.secretly_either(
       owner: admin,
       outsiders: [bo, anonymous()],
@@ -125,10 +125,9 @@ const only_for_admins = """
 // This is called for each of two users, on one server. If the test can't make an export work, it
 // prints a line to add here, and a release waits for that.
 fn set_up_users(name: Str) -> Customer {
-  (user, signed_out, admin) = (joined(name), joined("old-{name}"), signed_in("admin"))
+  (user, signed_out, admin) = (invited(name), invited("old-{name}"), signed_in("admin"))
   expect signed_out.post("/_calls/sign_out", "").status() == 204
-  ((clerk, _), (leaver, leaver_id)) =
-    (invited("clerk-{name}", :staff), invited("left-{name}", :staff))
+  (clerk, leaver) = (invited("clerk-{name}", :staff), invited("left-{name}", :staff))
   [current, finished] = ["Logo for {name}", "Menu for {name}"].map(title => {
     id = admin.send(Server.projects.create(two_weeks(name: title)))
     admin.send(Server.contacts.add(id, name, "{name}@example.com"))
@@ -136,7 +135,8 @@ fn set_up_users(name: Str) -> Customer {
   }) else never
 
   // The user is their project's only client, so it takes someone else to be given a role.
-  (_, hired_id) = invited("hired-{name}")
+  _ = invited("hired-{name}")
+  (hired_id, leaver_id) = (id_of(admin, "hired-{name}"), id_of(admin, "left-{name}"))
   for role in [Role.staff, :admin] { admin.send(Server.people.set_role(hired_id, role)) }
 
   admin.send(Server.projects.deliver(finished))

@@ -1,17 +1,15 @@
 // What the page shows once a change has been agreed.
 import test_tabs { BrowserTab, css }
 import server/scenarios { TestClient, day, move_clock }
-import ./account { signed_in }
 import ./contacts { added, sam_and_cleo }
 import ./days_off
+import ./helpers/accounts { invited, rename, signed_in }
+import ./helpers/calendar { march }
 import ./main { play }
-import ./people { invited }
 import ./projects { NewProject, two_weeks }
-import ./promise { march }
 import ./proposals { agree_to, offer }
 import ./request { Title }
 import ./requests { act, ask, reply }
-import ./threads { rename }
 
 with scenarios, test_tabs
 
@@ -95,7 +93,7 @@ test "a late project is delivered on time by agreement, and its record says how"
 
 test "the statement lists no proposal that wasn't agreed, and gives a start its year too" {
   play(() => {
-    (sam, _) = invited("sam", :staff)
+    sam = invited("sam", :staff)
     id = sam.send(Server.projects.create(NewProject { ..two_weeks(), start: march(8) }))
     cleo = added(sam, id, "cleo")
     offer(sam, id, more_days: 2)

@@ -1,10 +1,12 @@
 import tasks
 import server/scenarios { TestClient, anonymous, checkpoint, day, move_clock }
 import ../share/turns { Action }
-import ./account { mailed_code, signed_in }
+import ./account
+import ./helpers/accounts { id_of, invited, signed_in }
+import ./helpers/mailbox { mailed_code }
 import ./main { play }
 import ./overviews
-import ./people { id_of, invited }
+import ./people
 import ./projects { two_weeks }
 import ./requests { act, ask, reply, thread }
 import ./reset
@@ -20,7 +22,7 @@ pub fn added(studio: TestClient, project_id: Str, name: Name) -> TestClient {
 
 // Returns Sam from the studio, Cleo from the client, and the id of their two-week project.
 pub fn sam_and_cleo() -> (TestClient, TestClient, Text) {
-  (sam, _) = invited("sam", :staff)
+  sam = invited("sam", :staff)
   id = sam.send(Server.projects.create(two_weeks()))
   cleo = added(sam, id, "cleo")
   (sam, cleo, id)
@@ -62,7 +64,8 @@ test "neither the studio's staff nor a disabled account can stand for the client
     (sam, _, id) = sam_and_cleo()
     expect sam.send(Server.contacts.add(id, "Sam", "sam@example.com")) fails e
       and e.message.contains("They work at the studio")
-    sam.send(Server.people.set_disabled(invited("otto").1, true))
+    _ = invited("otto")
+    sam.send(Server.people.set_disabled(id_of(sam, "otto"), true))
     expect sam.send(Server.contacts.add(id, "Otto", "otto@example.com")) fails e
       and e.message.contains("Their account is disabled")
   })

@@ -1,9 +1,9 @@
 import server/scenarios
-import ./account { joined, signed_in }
+import ./helpers/accounts { invited, signed_in }
+import ./helpers/calendar { march }
 import ./main { play }
 import ./overviews
 import ./projects { two_weeks }
-import ./promise { march }
 
 test "a project keeps the days off that were listed when it started" with scenarios {
   play(() => {
@@ -29,7 +29,7 @@ test "a day off on a project's first day is left out too" with scenarios {
 
 test "a client can't change the days off" with scenarios {
   play(() => {
-    cleo = joined("cleo")
+    cleo = invited("cleo")
     expect cleo.send(Server.days_off.add(march(8), "Nap")) fails e and e.kind is :forbidden
     expect cleo.send(Server.days_off.remove(march(8))) fails e and e.kind is :forbidden
   })

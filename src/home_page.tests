@@ -1,6 +1,6 @@
 import test_tabs { css }
 import server/scenarios { day, move_clock }
-import ./account { joined, signed_in }
+import ./helpers/accounts { invited, signed_in }
 import ./main { play }
 import ./project_page { eventful_week }
 import ./projects { two_weeks }
@@ -83,7 +83,7 @@ test "each side is shown the requests that are waiting for it" {
 
 test "a client who has no project is told what to expect" {
   play(() => {
-    expect joined("cleo").open_tab("/").has_text(css(".empty"), "When the studio adds you to one")
+    expect invited("cleo").open_tab("/").has_text(css(".empty"), "When the studio adds you to one")
   })
 }
 

@@ -3,15 +3,14 @@
 import calls { Seen }
 import tasks
 import server/scenarios { TestClient, anonymous, checkpoint, day, move_clock, stored_rows }
-import ./account { mailed_code, signed_in }
 import ./contacts { sam_and_cleo }
+import ./helpers/accounts { accept, id_of, invited, signed_in }
+import ./helpers/mailbox { mail_to, mailed_code }
 import ./main { play }
 import ./overviews
-import ./people { id_of, invited }
+import ./people
 import ./projects { two_weeks }
 import ./requests { act, ask, reply, thread }
-import ./reset
-import ./turn_mail { mail_to }
 import ./state { Name }
 
 with scenarios
@@ -23,10 +22,6 @@ pub fn invite(sam: TestClient, id: Str, name: Name) -> Text {
   mailed_code(name, since)
 }
 
-pub fn accept(code: Str) {
-  anonymous().send(Server.reset.set_password(code, "a-password"))
-}
-
 fn client_days_and_due(sam: TestClient, id: Str) -> (Int, Text) {
   timeline = sam.send(Server.overviews.one(id)).timeline
   (timeline.client_days, "{timeline.due}")
@@ -36,7 +31,7 @@ const nobody_can_sign_in = "none of the client's people can sign in"
 
 test "an invitee can be asked, but work can't stop for them until they've accepted" {
   play(() => {
-    (sam, _) = invited("sam", :staff)
+    sam = invited("sam", :staff)
     id = sam.send(Server.projects.create(two_weeks()))
     code = invite(sam, id, "ivy")
     mails = mail_to("ivy", () => {

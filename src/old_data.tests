@@ -5,17 +5,16 @@
 // - Shared, with Cleo, and Offered, with Una. Neither has a request.
 // - Unshared, with nobody.
 import server/scenarios { TestClient, day, move_clock }
-import ./account { signed_in }
 import ./contacts { added }
+import ./helpers/accounts { id_of, rename, signed_in }
+import ./helpers/calendar { march, pass_nine }
 import ./main { play }
 import ./overviews
-import ./people { id_of }
+import ./people
 import ./projects { shared_too_long }
-import ./promise { march }
 import ./proposals { agree_to, due_of, offer }
 import ./requests { act, ask_by, reply, thread }
-import ./stop_dates { pass_nine }
-import ./threads { authors, rename }
+import ./threads { authors }
 
 const saved_files = embed "old_data/"
 

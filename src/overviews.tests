@@ -1,18 +1,16 @@
 import time
 import server/scenarios { TestClient, kill, move_clock, start, wait }
 import ../share/turns { Action }
-import ./account { signed_in }
 import ./contacts { added }
 import ./days_off
+import ./helpers/accounts { invited, signed_in }
+import ./helpers/calendar { march, pass_to }
 import ./main { play }
-import ./people { invited }
 import ./plain_model { History, Model, Offer, Terms }
 import ./projects { NewProject, two_weeks }
-import ./promise { march }
 import ./proposal { Decision }
 import ./proposals { offer, outcomes }
 import ./requests { act, ask, ask_by, reply }
-import ./stop_dates { pass_to }
 import ./threads
 
 type Minutes = Int where 0 <= it <= 2_000
@@ -37,7 +35,7 @@ type Trial {
 }
 
 fn Trial.new(take model: Model) -> Trial {
-  (sam, _) = invited("sam", :staff)
+  sam = invited("sam", :staff)
   for date in model.days_off {
     if date.weekday() <= 5 { sam.send(Server.days_off.add(date, "Closed")) }
   }

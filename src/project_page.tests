@@ -1,8 +1,8 @@
 // These read a project's page, and compare it with figures that were worked out by hand.
 import test_tabs { BrowserTab, css }
 import server/scenarios { TestClient, becomes_true, day, move_clock, wait }
-import ./account { joined, signed_in }
 import ./contacts { sam_and_cleo }
+import ./helpers/accounts { invited, signed_in }
 import ./main { play }
 import ./projects
 import ./requests { act, ask, reply }
@@ -93,7 +93,7 @@ test "a delivery is on time up to the day that it's due" {
 test "a stranger who has a project's address sees nothing of it" {
   play(() => {
     (_, _, id) = sam_and_cleo()
-    tab = joined("mal").open_tab("/projects/{id}")
+    tab = invited("mal").open_tab("/projects/{id}")
     expect tab.is_visible("That project doesn't exist, or hasn't been shared with you.")
     expect not tab.received_text().contains("Fern Coffee")
   })

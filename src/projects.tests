@@ -1,10 +1,9 @@
 import server/scenarios { day, kill, move_clock, start }
-import ./account { joined, signed_in }
 import ./contacts { sam_and_cleo }
+import ./helpers/accounts { id_of, invited, signed_in }
+import ./helpers/calendar { march }
 import ./main { play }
 import ./overviews
-import ./people { invited }
-import ./promise { march }
 import ./requests { act, ask, reply }
 
 // Ten working days, which end on Friday, March 12.
@@ -26,7 +25,8 @@ test "a project is started once, even if it's sent again after a crash" with sce
 
 test "a client can't start a project" with scenarios {
   play(() => {
-    expect joined("cleo").send(Server.projects.create(two_weeks())) fails e and e.kind is :forbidden
+    expect invited("cleo").send(Server.projects.create(two_weeks())) fails e
+      and e.kind is :forbidden
   })
 }
 
@@ -95,7 +95,7 @@ pub const shared_too_long = "24 hours"
 
 test "a project can't be deleted from 24 hours after its first client was added" with scenarios {
   play(() => {
-    ((sam, _), (_, cleo_id)) = (invited("sam", :staff), invited("cleo"))
+    (sam, _) = (invited("sam", :staff), invited("cleo"))
     [first, second, third] =
       List.filled_by(3, _ => sam.send(Server.projects.create(two_weeks()))) else never
     for id in [first, second] {
@@ -108,7 +108,7 @@ test "a project can't be deleted from 24 hours after its first client was added"
     move_clock(1m)
     deleting = Server.projects.delete(second)
     expect sam.send(deleting) fails e and e.message.contains(shared_too_long)
-    sam.send(Server.contacts.remove(second, cleo_id))
+    sam.send(Server.contacts.remove(second, id_of(sam, "cleo")))
     expect sam.send(deleting) fails e and e.message.contains(shared_too_long)
     sam.send(Server.contacts.add(second, "ivy", "ivy@example.com"))
     expect sam.send(deleting) fails e and e.message.contains(shared_too_long)

@@ -1,5 +1,4 @@
-// March 1, 2027 is a Monday, and the day on which each scene starts.
-pub fn march(day: Int) -> Date { Date.of(2027, 3, day) else panic("March has no such day") }
+import ./helpers/calendar { march }
 
 fn from_march(day: Int, working_days: DayCount, days_off: List<Date> = []) -> Promise {
   Promise { start: march(day), working_days, zone: "UTC", days_off }

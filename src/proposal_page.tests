@@ -3,9 +3,9 @@ import test_tabs { BrowserTab, css }
 import server/scenarios { becomes_true, day, move_clock, wait }
 import ./contacts { sam_and_cleo }
 import ./days_off
+import ./helpers/calendar { march }
 import ./main { play }
 import ./projects { two_weeks }
-import ./promise { march }
 import ./proposals { agree_to, due_of, offer, outcomes }
 import ./requests { ask }
 

@@ -1,16 +1,15 @@
 // These call the server directly, as anyone could.
 import tasks
 import server/scenarios { TestClient, day, kill, move_clock, start }
-import ./account { signed_in }
 import ./contacts { added, sam_and_cleo }
+import ./days_off
+import ./helpers/accounts { id_of, invited, rename, signed_in }
+import ./helpers/calendar { march }
 import ./main { play }
 import ./overviews { Overview }
-import ./people { id_of, invited }
+import ./people
 import ./projects { NewProject, two_weeks }
-import ./promise { march }
 import ./requests { act, ask, reply, thread }
-import ./threads { rename }
-import ./days_off
 
 with scenarios
 
@@ -108,7 +107,7 @@ test "a proposal that's out of bounds is refused with the reason, and isn't save
 
 test "a day before the start, or one that's already off, can't be proposed" {
   play(() => {
-    (sam, _) = invited("sam", :staff)
+    sam = invited("sam", :staff)
     sam.send(Server.days_off.add(march(10), "Closed"))
     id = sam.send(Server.projects.create(NewProject { ..two_weeks(), start: march(8) }))
     _ = added(sam, id, "cleo")
@@ -121,7 +120,7 @@ test "a day before the start, or one that's already off, can't be proposed" {
 
 test "a proposal needs a client who can sign in" {
   play(() => {
-    (sam, _) = invited("sam", :staff)
+    sam = invited("sam", :staff)
     id = sam.send(Server.projects.create(two_weeks()))
     match each(0..3) {
       0 => {}
@@ -205,7 +204,7 @@ test "agreed days move delivery once, and stay under the name that agreed to the
 
 test "a proposal lapses at midnight in the project's time zone" {
   play(() => {
-    (sam, _) = invited("sam", :staff)
+    sam = invited("sam", :staff)
     id = sam.send(Server.projects.create(NewProject { ..two_weeks(), zone: "Pacific/Auckland" }))
     cleo = added(sam, id, "cleo")
     expect offer(sam, id, days_off: [march(1)]) fails e and e.message.contains("already begun")

@@ -1,8 +1,8 @@
 // The two sides take their turns through the page.
 import test_tabs { BrowserTab, css, open_blank_tab }
 import server/scenarios { anonymous, becomes_true, move_clock, wait }
-import ./account { joined, sign_in_by_form }
 import ./contacts { sam_and_cleo }
+import ./helpers/accounts { invited, sign_in_by_form }
 import ./main { play }
 import ./requests { act, ask, reply, thread }
 
@@ -132,7 +132,7 @@ test "an answer can be just files, which only the project's people can fetch" {
     expect studio.texts(css(".file")) == ["b.txt", "c.txt", "d.txt", "e.txt"]
     address = studio.attribute("d.txt", "href") else never
     expect sam.get(address).body == "Words of d.txt"
-    expect joined("mal").get(address).status() == 404 and anonymous().get(address).status() == 401
+    expect invited("mal").get(address).status() == 404 and anonymous().get(address).status() == 401
   })
 }
 

@@ -2,13 +2,13 @@
 import tasks
 import time
 import server/scenarios { TestClient, anonymous, day, move_clock }
-import ./account { joined, signed_in }
 import ./contacts { added, sam_and_cleo }
+import ./helpers/accounts { id_of, invited, signed_in }
+import ./helpers/calendar { march }
 import ./main { play }
 import ./overviews
-import ./people { id_of }
+import ./people
 import ./projects { two_weeks }
-import ./promise { march }
 
 pub fn no_files() -> Files { Files { files: [] } }
 
@@ -111,7 +111,7 @@ test "neither side can take the other's turn" with scenarios {
 
 test "a stranger can't read or answer a request" with scenarios {
   play(() => {
-    ((sam, _, id), mal) = (sam_and_cleo(), joined("mal"))
+    ((sam, _, id), mal) = (sam_and_cleo(), invited("mal"))
     ask(sam, id, "Logo files")
     expect thread(mal, id, 1) fails e and e.kind is :not_found
     expect reply(mal, id, 1) fails e and e.kind is :not_found

@@ -1,34 +1,26 @@
 // The studio is mailed when the client's clock doesn't run because none of them can sign in.
 import server/scenarios { Checkpoint, checkpoint, kill, start, wait }
-import ./account { signed_in }
 import ./contacts { added, sam_and_cleo }
-import ./invitees { accept, invite }
+import ./helpers/accounts { accept, id_of, invited, signed_in }
+import ./helpers/calendar { at, march, pass_to }
+import ./helpers/mailbox { Mail, inbox, mail_to, not_running, warnings_to }
+import ./invitees { invite }
 import ./main { play }
-import ./people { id_of, invited }
+import ./people
 import ./projects { two_weeks }
-import ./promise { march }
 import ./requests { act, ask, ask_by, thread }
-import ./stop_dates { at, figures, pass_to }
-import ./turn_mail { mail_to }
+import ./stop_dates { figures }
 
 with scenarios
 
-pub const not_running = "The client's clock isn't running"
-
-pub fn warnings_to(name: Str, since: Checkpoint) -> List<Text> {
-  since.outgoing_calls("MAIL {name}@example.com")
-    .filter(mail => mail.body.contains(not_running))
-    .map(mail => Text(mail.body.replace("\r", "").trim()))
-    .sorted()
-}
-
-fn warning(why: Str, title: Str, project_id: Str, number: Int) -> Text {
-  [
+fn warning(why: Str, title: Str, project_id: Str, number: Int) -> Mail {
+  text = [
     "{not_running} for a request on Brand refresh. {why}",
     title,
     "\"Stop work\" starts the clock once one of the client's people can sign in.",
     "https://app.example/projects/{project_id}#request-{number}",
   ].join("\n\n")
+  Mail { subject: "{not_running} on Brand refresh", text }
 }
 
 const was_disabled = "Work resumed when the last of their people who could sign in was disabled."
@@ -52,8 +44,7 @@ test "disabling the only client for a moment tells the studio of each clock that
     // Resuming work was the admin's step, so an answer would now be mailed to them too.
     expected = [warning(was_disabled, "Logo", id, 1), warning(was_disabled, "Photos", id, 2)]
     expect warnings_to("sam", since) == expected and warnings_to("admin", since) == expected
-    expect since.outgoing_calls("MAIL sam@example.com").map(mail => mail.header("subject"))
-      == List.filled(2, Text("{not_running} on Brand refresh"))
+    expect inbox("sam", since).size == 2
     expect warnings_to("cleo", since).is_empty() and warnings_to("sue", since).is_empty()
   })
 }
@@ -74,7 +65,7 @@ test "nobody is mailed if another client can sign in, or if work is resumed by h
 
 test "a date that finds nobody who can sign in is mailed to the studio, just once" {
   play(() => {
-    (sam, _) = invited("sam", :staff)
+    sam = invited("sam", :staff)
     id = sam.send(Server.projects.create(two_weeks()))
     code = invite(sam, id, "ivy")
     ask_by(sam, id, march(4))

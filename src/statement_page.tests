@@ -3,15 +3,14 @@ import test_tabs { BrowserTab, css }
 import server/scenarios { day, move_clock }
 import ./agreed_page { hold_up_a_day }
 import ./contacts { added, sam_and_cleo }
+import ./helpers/accounts { invited, rename }
+import ./helpers/calendar { march }
 import ./main { play }
-import ./people { invited }
 import ./projects { NewProject, two_weeks }
-import ./promise { march }
 import ./proposals { agree_to, offer }
 import ./request { Message, Title }
 import ./requests { ask, reply }
 import ./state { Name }
-import ./threads { rename }
 
 with scenarios, test_tabs
 
@@ -86,7 +85,7 @@ test "whatever is typed in any field, the statement has all of each column" (
   set_time_limit(5m)
   play(() => {
     Fillings { project, names, titles, reason } = fillings
-    (sam, _) = invited("sam", :staff)
+    sam = invited("sam", :staff)
     name = Name(project.text(100))
     id = sam.send(Server.projects.create(NewProject { ..two_weeks(name: name), client: name }))
     cleo = added(sam, id, if has_long_address { Name("w".repeat(64)) } else { "cleo" })

@@ -3,37 +3,21 @@ import calls { Seen }
 import tasks
 import time { Date }
 import server/scenarios { TestClient, checkpoint, day, kill, move_clock, start, wait }
-import ./account { signed_in }
 import ./contacts { added, sam_and_cleo }
+import ./helpers/accounts { id_of, invited, signed_in }
+import ./helpers/calendar { at, march, pass_nine, pass_to }
+import ./helpers/mailbox { inbox, mail_to }
 import ./main { play }
-import ./people { id_of, invited }
+import ./people
 import ./projects { NewProject, two_weeks }
-import ./promise { march }
 import ./proposals { agree_to, offer, overview_of }
 import ./requests { NewRequest, act, ask, ask_by, no_files, reply, thread }
 import ./threads
 import ./timeline { Day, Slip }
-import ./turn_mail { mail_to }
 
 with scenarios
 
-// A time in March, in UTC.
-pub fn at(date: Int, hour: Int, minute: Int = 0) -> Moment {
-  march(date).start_of_day() + 1h * hour + 1m * minute
-}
-
 fn next_march(date: Int) -> Date { Date.of(2028, 3, date) else panic("March has that day") }
-
-// Moves the clock to just before `moment`, and lets the rest of the time pass.
-pub fn pass_to(moment: Moment) {
-  move_clock(max(0s, moment - 1m - Clock.now()))
-  wait(moment - Clock.now())
-}
-
-pub fn pass_nine(date: Int) {
-  pass_to(at(date, 9))
-  wait(5s)
-}
 
 // The first request's steps after its posting.
 fn history(reader: TestClient, project_id: Str) -> List<(Action, Moment)> {
@@ -88,7 +72,7 @@ test "a date that won't do is refused with the reason, and nothing is saved or m
 
 test "a date is the project's own, from its start and with its change of clocks" {
   play(() => {
-    (sam, _) = invited("sam", :staff)
+    sam = invited("sam", :staff)
     wanted = NewProject { ..two_weeks(), start: march(8), zone: "America/New_York" }
     id = sam.send(Server.projects.create(wanted))
     cleo = added(sam, id, "cleo")
@@ -208,7 +192,7 @@ test "hundreds of requests that have the same date all stop work in its first mi
 
 test "tomorrow and 9:00 are those of the project's time zone" {
   play(() => {
-    (sam, _) = invited("sam", :staff)
+    sam = invited("sam", :staff)
     id = sam.send(Server.projects.create(NewProject { ..two_weeks(), zone: "Pacific/Auckland" }))
     cleo = added(sam, id, "cleo")
     expect ask_by(sam, id, march(1)) fails e and e.message.contains("has already begun")
@@ -288,7 +272,7 @@ test "a date that comes when no client can sign in stops nothing, then or later"
 
 test "an invitee can be given a date, which stops work if they've accepted by then" {
   play(() => {
-    (sam, _) = invited("sam", :staff)
+    sam = invited("sam", :staff)
     id = sam.send(Server.projects.create(two_weeks()))
     sam.send(Server.contacts.add(id, "ivy", "ivy@example.com"))
     ask_by(sam, id, march(4))
@@ -324,7 +308,7 @@ test "work stops once, and the client is mailed, even if the server crashes or i
     _ = simulate(() => wait(5s))
     wait(15m)
     expect history(cleo, id).map(it => it.0) == [:stop_by_date]
-    expect not since.outgoing_calls("MAIL cleo@example.com").is_empty()
+    expect not inbox("cleo", since).is_empty()
   })
 }
 

@@ -1,11 +1,11 @@
 // The studio looks after a project through the page.
 import test_tabs { BrowserTab, css }
 import server/scenarios { becomes_true, day, move_clock }
-import ./account { signed_in }
 import ./contacts { sam_and_cleo }
-import ./invitees { accept, invite }
+import ./helpers/accounts { accept, id_of, signed_in }
+import ./invitees { invite }
 import ./main { play }
-import ./people { id_of }
+import ./people
 import ./projects { two_weeks }
 import ./requests { act, ask }
 

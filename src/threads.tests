@@ -2,20 +2,15 @@
 import calls { Edit }
 import server/scenarios { TestClient, kill, set_peer, start, wait }
 import ../share/turns { Action }
-import ./account { signed_in }
 import ./contacts { sam_and_cleo }
+import ./helpers/accounts { id_of, rename, signed_in }
+import ./helpers/mailbox { mail_to }
 import ./main { play }
 import ./overviews
-import ./people { id_of }
+import ./people
 import ./requests { act, ask, reply, thread }
-import ./state { Name }
-import ./turn_mail { mail_to }
 
 with scenarios
-
-pub fn rename(person: TestClient, name: Name) {
-  _ = person.send(Server.account.rename(Edit.of(person.send(Server.account.my_name()), name)))
-}
 
 pub fn authors(reader: TestClient, project_id: Str) -> List<Text> {
   thread(reader, project_id, 1).entries.map(it => it.author)

@@ -1,11 +1,8 @@
 import ../share/turns { Action }
+import ./helpers/calendar { at, march }
 import ./plain_model { History, Model, Terms }
-import ./promise { Change, march }
+import ./promise { Change }
 import ./request { played }
-
-fn at(day: Int, hour: Int, minute: Int = 0) -> Moment {
-  march(day).start_of_day() + 1h * hour + 1m * minute
-}
 
 fn ten_days(zone: Str = "UTC") -> Promise { Promise { start: march(1), working_days: 10, zone } }
 

@@ -1,22 +1,13 @@
 import server/scenarios { checkpoint, day, kill, move_clock, start, wait }
-import ./account { signed_in }
 import ./contacts { added, sam_and_cleo }
+import ./helpers/accounts { id_of, invited, signed_in }
+import ./helpers/calendar { march }
+import ./helpers/mailbox { mail_to }
 import ./main { play }
-import ./people { id_of, invited }
+import ./people
 import ./projects { NewProject, two_weeks }
-import ./promise { march }
 import ./proposals { agree_to, due_of, offer }
 import ./requests { act, ask, ask_by, reply }
-
-// The texts of the mails that `name` gets because of `steps`.
-pub fn mail_to(name: Str, steps: fn()) -> List<Text> {
-  wait(30s)
-  since = checkpoint()
-  steps()
-  wait(30s)
-  since.outgoing_calls("MAIL {name}@example.com")
-    .map(call => Text(call.body.replace("\r", "").trim()))
-}
 
 test "each side is mailed when it becomes their turn, and not otherwise" with scenarios {
   play(() => {
@@ -80,7 +71,7 @@ test "the studio hears of an answer even if whoever asked has left" with scenari
 
 test "mail says when work stops, in the project's time zone" with scenarios {
   play(() => {
-    (sam, _) = invited("sam", :staff)
+    sam = invited("sam", :staff)
     (zone, place) = each(("UTC", "UTC"), ("America/New_York", "America/New York"))
     id = sam.send(Server.projects.create(NewProject { ..two_weeks(), zone }))
     (_, _) = (added(sam, id, "cleo"), invited("otto"))
@@ -173,7 +164,7 @@ test "all of the staff hear of a decision if the proposer has left" with scenari
 
 test "a proposal keeps nobody on a project, and whoever is added is mailed it" with scenarios {
   play(() => {
-    ((sam, cleo, id), (otto, _)) = (sam_and_cleo(), invited("otto"))
+    ((sam, cleo, id), otto) = (sam_and_cleo(), invited("otto"))
     offer(sam, id, more_days: 1)
     sam.send(Server.contacts.remove(id, id_of(sam, "cleo")))
     expect agree_to(cleo, id, 1) fails e and e.kind is :not_found

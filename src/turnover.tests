@@ -1,18 +1,16 @@
 // People come and go at random, on two projects, while requests pass back and forth.
 import server/scenarios { Checkpoint, TestClient, anonymous, checkpoint, wait }
 import ../share/turns { Action }
-import ./account { mailed_code, signed_in }
 import ./contacts
+import ./helpers/accounts { accept, invited, signed_in }
+import ./helpers/calendar { march, pass_nine }
+import ./helpers/mailbox { inbox, mailed_code, not_running, warnings_to }
 import ./main { play }
 import ./overviews { Overview }
-import ./people { Person, id_of, invited }
+import ./people { Person }
 import ./projects { two_weeks }
-import ./promise { march }
 import ./requests { act, ask, ask_by, reply, thread }
-import ./reset
 import ./roles { Role }
-import ./stalled_clock { not_running, warnings_to }
-import ./stop_dates { pass_nine }
 
 type Who = cleo | otto | ivy | sam
 type Index = Int where 0 <= it <= 1
@@ -33,7 +31,7 @@ type Office { admin: TestClient, project_ids: List<Text> }
 // Cleo is on both projects, and so is Ivy, who hasn't accepted her invitation. Otto is on the
 // second. Sam has stopped work twice on each.
 fn Office.new() -> Office {
-  ((sam, _), _, _) = (invited("sam", :staff), invited("cleo"), invited("otto"))
+  (sam, _, _) = (invited("sam", :staff), invited("cleo"), invited("otto"))
   project_ids = List.filled_by(2, _ => sam.send(Server.projects.create(two_weeks())))
   office = Office { admin: signed_in("admin"), project_ids }
   for event in [Event.add(:cleo, 0), :add(:cleo, 1), :add(:otto, 1)] { office.apply(event) }
@@ -66,7 +64,7 @@ fn Office.apply(self, event: Event) {
       wait(30s)
       since = checkpoint()
       @admin.send(Server.people.invite("ivy", "ivy@example.com", @person(:ivy).role))
-      anonymous().send(Server.reset.set_password(mailed_code("ivy", since), "a-password"))
+      accept(mailed_code("ivy", since))
     }
     :answer(who, project, number) => if @can_sign_in(who) {
       reply(signed_in(who.name), @project_ids[project], number)
@@ -167,10 +165,10 @@ fn link(project_id: Str, number: Int) -> Text {
 }
 
 fn links_mailed(name: Str, since: Checkpoint) -> List<Text> {
-  since.outgoing_calls("MAIL {name}@example.com")
-    .filter(mail => not mail.body.starts_with("https://app.example/reset#"))  // An invitation.
-    .filter(mail => not mail.body.starts_with(not_running))  // The last test here checks these.
-    .map(mail => Text(mail.body.trim().lines().last() else ""))
+  inbox(name, since)
+    .filter(mail => mail.code() is none)
+    .filter(mail => not mail.text.starts_with(not_running))  // The last test here checks these.
+    .map(mail => mail.link())
 }
 
 test "whoever gets a turn is mailed, however they came by it, and nobody else is" (
@@ -232,8 +230,7 @@ fn Office.check_warnings(self, is_by_hand: Bool, steps: fn()) {
     expected = lost
       .filter(((project, number)) => @staff_on(project, number).has(person.name))
       .map(((project, number)) => link(@project_ids[project], number))
-    mailed =
-      warnings_to(person.name.lower_ascii(), since).map(it => Text(it.lines().last() else ""))
+    mailed = warnings_to(person.name, since).map(mail => mail.link())
     expect mailed.sorted() == expected.sorted()
   }
 }

@@ -2,8 +2,9 @@
 import test_tabs { BrowserTab, css }
 import server/scenarios { becomes_true, day, move_clock, wait }
 import ./contacts { sam_and_cleo }
+import ./helpers/accounts { id_of }
 import ./main { play }
-import ./people { id_of }
+import ./people
 import ./requests { act, ask, reply, thread }
 
 with scenarios, test_tabs

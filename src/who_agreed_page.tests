@@ -1,17 +1,16 @@
 // Names needn't be unique, so both screens give the address of the account that agreed.
 import test_tabs { BrowserTab, css }
 import server/scenarios { TestClient, kill, start }
-import ./account { signed_in }
 import ./agreements
 import ./contacts { added, sam_and_cleo }
+import ./helpers/accounts { id_of, rename, signed_in }
+import ./helpers/calendar { march }
 import ./main { play }
-import ./people { id_of }
+import ./people
 import ./projects { two_weeks }
-import ./promise { march }
 import ./proposal { Decision }
 import ./proposals { agree_to, due_of, offer }
 import ./state { Name }
-import ./threads { rename }
 
 with scenarios, test_tabs
 
