@@ -3,14 +3,17 @@ import json
 import server/access_test { Customer }
 import server/scenarios { TestClient, anonymous }
 import server/two_worlds
-import ./contacts { added, sam_and_cleo }
+import ./contacts
 import ./helpers/accounts { id_of, invited, signed_in }
+import ./helpers/asking { ask, ask_by, no_files, reply }
 import ./helpers/calendar { march }
+import ./helpers/proposing { agree_to, offer }
+import ./helpers/set_up { added, sam_and_cleo, two_weeks }
 import ./main { play }
 import ./people
-import ./projects { two_weeks }
-import ./proposals { NewProposal, agree_to, offer }
-import ./requests { Files, NewRequest, ask, ask_by, no_files, reply }
+import ./projects
+import ./proposals { NewProposal }
+import ./requests { Files, NewRequest }
 
 // This fails if a user can see or change what's another's, or use what's only for staff. It finds
 // each export by itself, so keep it when you replace the example. If the app is meant to share

@@ -1,15 +1,16 @@
 // What the page shows once a change has been agreed.
 import test_tabs { BrowserTab, css }
 import server/scenarios { TestClient, day, move_clock }
-import ./contacts { added, sam_and_cleo }
 import ./days_off
 import ./helpers/accounts { invited, rename, signed_in }
+import ./helpers/asking { ask }
 import ./helpers/calendar { march }
+import ./helpers/proposing { agree_to, offer }
+import ./helpers/set_up { added, sam_and_cleo, two_weeks }
+import ./helpers/stories { hold_up_a_day }
 import ./main { play }
-import ./projects { NewProject, two_weeks }
-import ./proposals { agree_to, offer }
-import ./request { Title }
-import ./requests { act, ask, reply }
+import ./projects { NewProject }
+import ./proposals
 
 with scenarios, test_tabs
 
@@ -134,18 +135,6 @@ fn marks(tab: BrowserTab) -> (List<Text>, List<Text>, List<Text>) {
 
 const by_agreement = "Added by agreement"
 const for_client = "Added for the client's days"
-
-pub fn hold_up_a_day(
-  sam: TestClient,
-  cleo: TestClient,
-  project_id: Str,
-  title: Title = "Logo files",
-) {
-  ask(sam, project_id, title)
-  move_clock(8h)
-  reply(cleo, project_id, 1)
-  act(sam, project_id, 1, :accept)
-}
 
 test "agreed days off aren't marked as added for the client" {
   play(() => {

@@ -3,30 +3,13 @@ import server/scenarios { TestClient, anonymous, checkpoint, day, move_clock }
 import ../share/turns { Action }
 import ./account
 import ./helpers/accounts { id_of, invited, signed_in }
-import ./helpers/mailbox { mailed_code }
+import ./helpers/asking { act, ask, reply, thread }
+import ./helpers/set_up { added, overview_of, sam_and_cleo, two_weeks }
 import ./main { play }
 import ./overviews
 import ./people
-import ./projects { two_weeks }
-import ./requests { act, ask, reply, thread }
-import ./reset
+import ./projects
 import ./roles { Role }
-
-// Adds a newcomer to a project, and signs them in by their invitation.
-pub fn added(studio: TestClient, project_id: Str, name: Name) -> TestClient {
-  since = checkpoint()
-  studio.send(Server.contacts.add(project_id, name, "{name}@example.com"))
-  anonymous().send(Server.reset.set_password(mailed_code(name, since), "a-password"))
-  signed_in(name)
-}
-
-// Returns Sam from the studio, Cleo from the client, and the id of their two-week project.
-pub fn sam_and_cleo() -> (TestClient, TestClient, Text) {
-  sam = invited("sam", :staff)
-  id = sam.send(Server.projects.create(two_weeks()))
-  cleo = added(sam, id, "cleo")
-  (sam, cleo, id)
-}
 
 fn project_names(person: TestClient) -> List<Text> {
   person.send(Server.overviews.under_way()).map(it => Text(it.names.name))
@@ -176,14 +159,14 @@ test "a client isn't charged for the days that the studio had shut them out" wit
     sam.send(Server.people.set_disabled(id_of(sam, "cleo"), false))
 
     cleo = signed_in("cleo")
-    expect cleo.send(Server.overviews.one(id)).timeline.client_days == 1
+    expect overview_of(cleo, id).timeline.client_days == 1
     expect thread(cleo, id, 1).entries.map(it => "{it.author} {it.action.name}")
       == ["sam post", "sam resume_work"]
   })
 }
 
 fn contact_names(studio: TestClient, project_id: Str) -> List<Text> {
-  studio.send(Server.overviews.one(project_id)).contacts.map(it => it.name)
+  overview_of(studio, project_id).contacts.map(it => it.name)
 }
 
 test "if one client is made staff while the other is taken off, one of them stays" with scenarios {

@@ -1,9 +1,9 @@
 import server/scenarios
 import ./helpers/accounts { invited, signed_in }
 import ./helpers/calendar { march }
+import ./helpers/set_up { overview_of, two_weeks }
 import ./main { play }
-import ./overviews
-import ./projects { two_weeks }
+import ./projects
 
 test "a project keeps the days off that were listed when it started" with scenarios {
   play(() => {
@@ -11,10 +11,10 @@ test "a project keeps the days off that were listed when it started" with scenar
     earlier = studio.send(Server.projects.create(two_weeks()))
     studio.send(Server.days_off.add(march(8), "Studio outing"))
     later = studio.send(Server.projects.create(two_weeks()))
-    expect studio.send(Server.overviews.one(earlier)).timeline.due == march(12)
+    expect overview_of(studio, earlier).timeline.due == march(12)
 
     studio.send(Server.days_off.remove(march(8)))
-    expect studio.send(Server.overviews.one(later)).timeline.due == march(15)
+    expect overview_of(studio, later).timeline.due == march(15)
   })
 }
 
@@ -23,7 +23,7 @@ test "a day off on a project's first day is left out too" with scenarios {
     studio = signed_in("admin")
     studio.send(Server.days_off.add(march(1), "Moving day"))
     id = studio.send(Server.projects.create(two_weeks()))
-    expect studio.send(Server.overviews.one(id)).timeline.due == march(15)
+    expect overview_of(studio, id).timeline.due == march(15)
   })
 }
 

@@ -1,10 +1,11 @@
 import test_tabs { css }
 import server/scenarios { day, move_clock }
 import ./helpers/accounts { invited, signed_in }
+import ./helpers/asking { act, reply }
+import ./helpers/set_up { two_weeks }
+import ./helpers/stories { eventful_week }
 import ./main { play }
-import ./project_page { eventful_week }
-import ./projects { two_weeks }
-import ./requests { act, reply }
+import ./projects
 
 with scenarios, test_tabs
 

@@ -3,29 +3,18 @@
 import calls { Seen }
 import tasks
 import server/scenarios { TestClient, anonymous, checkpoint, day, move_clock, stored_rows }
-import ./contacts { sam_and_cleo }
+import ./contacts
 import ./helpers/accounts { accept, id_of, invited, signed_in }
-import ./helpers/mailbox { mail_to, mailed_code }
+import ./helpers/asking { act, ask, reply, thread }
+import ./helpers/calendar { march }
+import ./helpers/mailbox { mail_to }
+import ./helpers/set_up { figures, invite, overview_of, sam_and_cleo, two_weeks }
 import ./main { play }
-import ./overviews
 import ./people
-import ./projects { two_weeks }
-import ./requests { act, ask, reply, thread }
-import ./state { Name }
+import ./projects
+import ./requests
 
 with scenarios
-
-// Returns the code in their invitation.
-pub fn invite(sam: TestClient, id: Str, name: Name) -> Text {
-  since = checkpoint()
-  sam.send(Server.contacts.add(id, name, "{name}@example.com"))
-  mailed_code(name, since)
-}
-
-fn client_days_and_due(sam: TestClient, id: Str) -> (Int, Text) {
-  timeline = sam.send(Server.overviews.one(id)).timeline
-  (timeline.client_days, "{timeline.due}")
-}
 
 const nobody_can_sign_in = "none of the client's people can sign in"
 
@@ -48,7 +37,7 @@ test "an invitee can be asked, but work can't stop for them until they've accept
     move_clock(day)
     act(sam, id, 1, :stop_work)
     move_clock(day * 2 + 8h)
-    expect client_days_and_due(sam, id) == (3, "2027-03-17")
+    expect figures(sam, id) == (3, march(17))
   })
 }
 
@@ -94,7 +83,7 @@ test "disabling the last client who can sign in resumes work, and accepting does
     move_clock(day)
     accept(code)
     move_clock(day * 2 + 8h)
-    expect client_days_and_due(sam, id) == (1, "2027-03-15")
+    expect figures(sam, id) == (1, march(15))
   })
 }
 
@@ -124,7 +113,7 @@ test "people who can't sign in can still be taken off, while no clock runs on th
 
     sam.send(Server.people.withdraw(id_of(sam, "una")))
     sam.send(Server.contacts.remove(id, id_of(sam, "cleo")))
-    expect sam.send(Server.overviews.one(id)).contacts.map(it => it.name) == ["ivy"]
+    expect overview_of(sam, id).contacts.map(it => it.name) == ["ivy"]
   })
 }
 

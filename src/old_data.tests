@@ -5,16 +5,16 @@
 // - Shared, with Cleo, and Offered, with Una. Neither has a request.
 // - Unshared, with nobody.
 import server/scenarios { TestClient, day, move_clock }
-import ./contacts { added }
+import ./contacts
 import ./helpers/accounts { id_of, rename, signed_in }
+import ./helpers/asking { act, ask_by, authors, reply, thread }
 import ./helpers/calendar { march, pass_nine }
+import ./helpers/proposing { agree_to, offer }
+import ./helpers/set_up { added, figures, overview_of, shared_too_long }
 import ./main { play }
 import ./overviews
 import ./people
-import ./projects { shared_too_long }
-import ./proposals { agree_to, due_of, offer }
-import ./requests { act, ask_by, reply, thread }
-import ./threads { authors }
+import ./projects
 
 const saved_files = embed "old_data/"
 
@@ -53,7 +53,7 @@ test "days that were charged to an invitee stay, and nobody is taken off until w
     act(sam, id, 1, :resume_work)
     sam.send(removing)
     move_clock(day * 2)
-    expect sam.send(Server.overviews.one(id)).timeline.client_days == 2
+    expect overview_of(sam, id).timeline.client_days == 2
   })
 }
 
@@ -112,11 +112,11 @@ test "an older project keeps its figures, and can take a proposal" with scenario
   play_on_old_data(sam => {
     (cleo, id) = (signed_in("cleo"), project_id(sam, "Brand refresh"))
     move_clock(day)
-    before = cleo.send(Server.overviews.one(id)).timeline
+    before = overview_of(cleo, id).timeline
     expect (before.client_days, before.studio_days, before.due) == (0, 1, march(12))
     offer(sam, id, more_days: 2, days_off: [march(4)])
     agree_to(cleo, id, 1)
-    expect due_of(cleo, id) == march(17)
+    expect figures(cleo, id) == (0, march(17))
   })
 }
 

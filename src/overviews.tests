@@ -1,16 +1,17 @@
 import time
 import server/scenarios { TestClient, kill, move_clock, start, wait }
 import ../share/turns { Action }
-import ./contacts { added }
 import ./days_off
 import ./helpers/accounts { invited, signed_in }
+import ./helpers/asking { act, ask, ask_by, reply }
 import ./helpers/calendar { march, pass_to }
+import ./helpers/proposing { offer, outcomes }
+import ./helpers/set_up { added, two_weeks }
 import ./main { play }
 import ./plain_model { History, Model, Offer, Terms }
-import ./projects { NewProject, two_weeks }
+import ./projects { NewProject }
 import ./proposal { Decision }
-import ./proposals { offer, outcomes }
-import ./requests { act, ask, ask_by, reply }
+import ./proposals
 import ./threads
 
 type Minutes = Int where 0 <= it <= 2_000

@@ -1,31 +1,14 @@
 // These read a project's page, and compare it with figures that were worked out by hand.
 import test_tabs { BrowserTab, css }
 import server/scenarios { TestClient, becomes_true, day, move_clock, wait }
-import ./contacts { sam_and_cleo }
 import ./helpers/accounts { invited, signed_in }
+import ./helpers/asking { act, ask, reply }
+import ./helpers/set_up { sam_and_cleo }
+import ./helpers/stories { eventful_week }
 import ./main { play }
 import ./projects
-import ./requests { act, ask, reply }
 
 with scenarios, test_tabs
-
-// Plays the two-week project up to 9:00 on Tuesday, March 9. The studio worked on the 1st, and
-// waited on the 2nd and 3rd. It has left an answer unread since the 4th, and has been waiting again
-// since the 8th.
-pub fn eventful_week() -> (TestClient, TestClient, Text) {
-  (sam, cleo, id) = sam_and_cleo()
-  move_clock(day)
-  ask(sam, id, "Logo files")
-  ask(sam, id, "Photos")
-  move_clock(day * 2)
-  reply(cleo, id, 1)
-  act(sam, id, 2, :withdraw)
-  move_clock(day * 4)
-  ask(sam, id, "Menu copy")
-  ask(sam, id, "Opening hours", is_blocking: false)
-  move_clock(day)
-  (sam, cleo, id)
-}
 
 test "both sides see the same clock and the same delivery date" {
   play(() => {

@@ -1,15 +1,11 @@
 import server/scenarios { day, kill, move_clock, start }
-import ./contacts { sam_and_cleo }
+import ./contacts
 import ./helpers/accounts { id_of, invited, signed_in }
+import ./helpers/asking { act, ask, reply }
 import ./helpers/calendar { march }
+import ./helpers/set_up { overview_of, sam_and_cleo, shared_too_long, two_weeks }
 import ./main { play }
 import ./overviews
-import ./requests { act, ask, reply }
-
-// Ten working days, which end on Friday, March 12.
-pub fn two_weeks(name: Name = "Brand refresh") -> NewProject {
-  NewProject { name, client: "Fern Coffee", start: march(1), working_days: 10, zone: "UTC" }
-}
 
 test "a project is started once, even if it's sent again after a crash" with scenarios {
   play(() => {
@@ -48,7 +44,7 @@ test "a project needs a real time zone, and a start within a year" with scenario
 test "a client can't rename, deliver or delete their project" with scenarios {
   play(() => {
     (_, cleo, id) = sam_and_cleo()
-    names = cleo.send(Server.overviews.one(id)).names
+    names = overview_of(cleo, id).names
     renaming = Server.projects.rename(id, Edit.of(names, Names { ..names, name: "Mine" }))
     expect cleo.send(renaming) fails e and e.kind is :forbidden
     expect cleo.send(Server.projects.deliver(id)) fails e and e.kind is :forbidden
@@ -66,10 +62,10 @@ test "delivery waits for open requests, and then freezes the project" with scena
     act(sam, id, 1, :accept)
     sam.send(Server.projects.deliver(id))
 
-    at_delivery = cleo.send(Server.overviews.one(id))
+    at_delivery = overview_of(cleo, id)
     expect at_delivery.timeline.today == march(3) and at_delivery.timeline.due == march(16)
     move_clock(day * 20)
-    expect cleo.send(Server.overviews.one(id)) == at_delivery
+    expect overview_of(cleo, id) == at_delivery
 
     refusal = "This project has been delivered."
     expect ask(sam, id, "One more thing") fails e and e.message == refusal
@@ -90,8 +86,6 @@ test "a project can be deleted only until it has a request" with scenarios {
     }
   })
 }
-
-pub const shared_too_long = "24 hours"
 
 test "a project can't be deleted from 24 hours after its first client was added" with scenarios {
   play(() => {
@@ -130,8 +124,8 @@ test "the clock runs on while the server is down, and both sides get the same fi
     kill()
     move_clock(day * 3)
     start([])
-    expect cleo.send(Server.overviews.one(id)).timeline.due == march(17)
-    expect cleo.send(Server.overviews.one(id)) == sam.send(Server.overviews.one(id))
+    expect overview_of(cleo, id).timeline.due == march(17)
+    expect overview_of(cleo, id) == overview_of(sam, id)
   })
 }
 

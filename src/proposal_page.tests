@@ -1,13 +1,14 @@
 // A proposal is made, read and decided through the page.
 import test_tabs { BrowserTab, css }
 import server/scenarios { becomes_true, day, move_clock, wait }
-import ./contacts { sam_and_cleo }
 import ./days_off
+import ./helpers/asking { ask }
 import ./helpers/calendar { march }
+import ./helpers/proposing { agree_to, offer, outcomes }
+import ./helpers/set_up { figures, sam_and_cleo, two_weeks }
 import ./main { play }
-import ./projects { two_weeks }
-import ./proposals { agree_to, due_of, offer, outcomes }
-import ./requests { ask }
+import ./projects
+import ./proposals
 
 with scenarios, test_tabs
 
@@ -36,7 +37,7 @@ test "a proposal is on the client's first screen, and she agrees to it" {
     expect hers.texts(css(".waiting :is(.badge, button)")) == ["Your turn", "Agree", "Decline"]
     hers.type("A note, if you like", "Fair enough")
     for label in ["Agree", "Cancel"] { hers.click(label) }
-    expect due_of(sam, id) == march(12)
+    expect figures(sam, id) == (0, march(12))
 
     for label in ["Agree", "I agree"] { hers.click(label) }
     expect becomes_true(10s, () => his.is_visible("Day 1 of 13"))
@@ -155,7 +156,7 @@ test "a day that's added to the studio's list changes only the project that agre
     second = sam.send(Server.projects.create(two_weeks(name: "Menu")))
     too_far = march(1).plus_days(367) else never
     for date in [march(1), march(10), too_far] { sam.send(Server.days_off.add(date, "Closed")) }
-    expect (due_of(sam, first), due_of(sam, second)) == (march(12), march(12))
+    expect figures(sam, first) == (0, march(12)) and figures(sam, second) == (0, march(12))
 
     tab = sam.open_tab("/projects/{first}")
     start_proposal(tab, "We're moving")
@@ -166,11 +167,11 @@ test "a day that's added to the studio's list changes only the project that agre
     expect tab.texts(css(".terms, .days-off li"))
       == ["2 more working days and 1 day off", "Wed, Mar 10, 2027"]
     agree_to(cleo, first, 1)
-    expect (due_of(sam, first), due_of(sam, second)) == (march(17), march(12))
+    expect figures(sam, first) == (0, march(17)) and figures(sam, second) == (0, march(12))
     expect sam.send(Server.proposals.days_to_offer(first)).is_empty()
 
     sam.send(Server.days_off.remove(march(10)))
-    expect (due_of(sam, first), due_of(sam, second)) == (march(17), march(12))
+    expect figures(sam, first) == (0, march(17)) and figures(sam, second) == (0, march(12))
   })
 }
 

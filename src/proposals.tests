@@ -1,48 +1,19 @@
 // These call the server directly, as anyone could.
 import tasks
 import server/scenarios { TestClient, day, kill, move_clock, start }
-import ./contacts { added, sam_and_cleo }
+import ./contacts
 import ./days_off
 import ./helpers/accounts { id_of, invited, rename, signed_in }
+import ./helpers/asking { act, ask, reply, thread }
 import ./helpers/calendar { march }
+import ./helpers/proposing { agree_to, offer, outcomes }
+import ./helpers/set_up { added, figures, overview_of, sam_and_cleo, two_weeks }
 import ./main { play }
 import ./overviews { Overview }
 import ./people
-import ./projects { NewProject, two_weeks }
-import ./requests { act, ask, reply, thread }
+import ./projects { NewProject }
 
 with scenarios
-
-pub fn offer(
-  studio: TestClient,
-  project_id: Str,
-  more_days: Int = 0,
-  days_off: List<Date> = [],
-  reason: Message = "Packaging added",
-) {
-  _ = studio.send(Server.proposals.propose(project_id, NewProposal { reason, more_days, days_off }))
-}
-
-pub fn agree_to(client: TestClient, project_id: Str, number: Int) {
-  client.send(Server.proposals.agree(project_id, number, ""))
-}
-
-pub fn due_of(reader: TestClient, project_id: Str) -> Date {
-  overview_of(reader, project_id).timeline.due
-}
-
-pub fn overview_of(reader: TestClient, project_id: Str) -> Overview {
-  reader.send(Server.overviews.one(project_id))
-}
-
-// How each of the project's proposals stands.
-pub fn outcomes(reader: TestClient, project_id: Str) -> List<Text> {
-  overview_of(reader, project_id).proposals.map(it => match it.outcome {
-    :waiting(due, _) => "would give {due}"
-    :decided(decision, note, by) => "{by.author} {decision.name} {note}".trim()
-    :lapsed(at) => "lapsed {at}"
-  })
-}
 
 fn date(text: Str) -> Date { Date.parse(text) else panic("it's a date") }
 
@@ -215,7 +186,7 @@ test "a proposal lapses at midnight in the project's time zone" {
       move_clock(midnight - 1m - Clock.now())
       agree_to(cleo, id, 1)
       move_clock(day)
-      expect due_of(cleo, id) == march(16) and outcomes(cleo, id) == ["cleo agree"]
+      expect figures(cleo, id) == (0, march(16)) and outcomes(cleo, id) == ["cleo agree"]
       return
     }
 
@@ -224,7 +195,7 @@ test "a proposal lapses at midnight in the project's time zone" {
     expect cleo.send(Server.proposals.decline(id, 1, "")) fails e and e.message.contains("lapsed")
     expect sam.send(Server.proposals.withdraw(id, 1)) fails e and e.message.contains("lapsed")
     for reader in [copy sam, copy cleo] {
-      expect outcomes(reader, id) == ["lapsed {midnight}"] and due_of(reader, id) == march(12)
+      expect outcomes(reader, id) == ["lapsed {midnight}"] and figures(reader, id) == (0, march(12))
     }
 
     expect offer(sam, id, days_off: [march(2)]) fails e and e.message.contains("already begun")
@@ -269,7 +240,7 @@ test "only a client on the project decides, and only on the proposal that they n
     expect agree_to(cleo, id, 2) fails e and e.message.contains("already declined")
     for reader in [copy sam, copy cleo] {
       expect outcomes(reader, id) == ["sam withdraw", "cleo decline Too long"]
-      expect due_of(reader, id) == march(12)
+      expect figures(reader, id) == (0, march(12))
     }
 
     expect sam.send(Server.projects.delete(id)) fails e and e.message.contains("on the record")
@@ -319,7 +290,7 @@ test "if several people end a proposal at once, just one of them does" {
       winner = replies.find_where(it => it.status() < 300) else never
       expect outcomes(sam, id)
         == [["cleo agree", "otto agree", "otto decline", "sam withdraw"][winner]]
-      expect due_of(sam, id) == march(if winner < 2 { 17 } else { 12 })
+      expect figures(sam, id) == (0, march(if winner < 2 { 17 } else { 12 }))
     })
   })
 }

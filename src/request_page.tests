@@ -1,10 +1,10 @@
 // The two sides take their turns through the page.
 import test_tabs { BrowserTab, css, open_blank_tab }
 import server/scenarios { anonymous, becomes_true, move_clock, wait }
-import ./contacts { sam_and_cleo }
 import ./helpers/accounts { invited, sign_in_by_form }
+import ./helpers/asking { act, ask, reply, thread }
+import ./helpers/set_up { sam_and_cleo }
 import ./main { play }
-import ./requests { act, ask, reply, thread }
 
 with scenarios, test_tabs
 

@@ -2,48 +2,13 @@
 import tasks
 import time
 import server/scenarios { TestClient, anonymous, day, move_clock }
-import ./contacts { added, sam_and_cleo }
+import ./contacts
 import ./helpers/accounts { id_of, invited, signed_in }
+import ./helpers/asking { act, ask, reply, thread }
 import ./helpers/calendar { march }
+import ./helpers/set_up { added, overview_of, sam_and_cleo, two_weeks }
 import ./main { play }
-import ./overviews
 import ./people
-import ./projects { two_weeks }
-
-pub fn no_files() -> Files { Files { files: [] } }
-
-pub fn ask(studio: TestClient, project_id: Str, title: Title, is_blocking: Bool = true) {
-  _ = studio.send(Server.requests.post(project_id, no_files(), NewRequest {
-    title,
-    message: "",
-    is_blocking,
-  }))
-}
-
-// Posts a request with work going on, and to stop on `date`.
-pub fn ask_by(studio: TestClient, project_id: Str, date: Date, title: Title = "Menu copy") {
-  wanted = NewRequest { title, message: "", is_blocking: false, stops_on: date }
-  _ = studio.send(Server.requests.post(project_id, no_files(), wanted))
-}
-
-pub fn reply(client: TestClient, project_id: Str, number: Int, message: Message = "Here you are.") {
-  client.send(Server.requests.answer(project_id, number, no_files(), message))
-}
-
-pub fn act(
-  studio: TestClient,
-  project_id: Str,
-  number: Int,
-  action: Action,
-  message: Message = "",
-) {
-  seen = Seen.of(thread(studio, project_id, number).revision)
-  studio.send(Server.requests.decide(seen, action, message))
-}
-
-pub fn thread(person: TestClient, project_id: Str, number: Int) -> threads.Thread {
-  copy person.send(Server.threads.list(project_id))[number - 1]
-}
 
 test "a request is answered, reopened and accepted, and each step has its author and its time"
     with scenarios {
@@ -209,14 +174,14 @@ test "setting the server's clock back doesn't let the studio backdate anything" 
 
     move_clock(day * 2)
     act(sam, id, 1, :stop_work)
-    expect cleo.send(Server.overviews.one(id)).timeline.due == march(12)
+    expect overview_of(cleo, id).timeline.due == march(12)
 
     act(sam, id, 1, :withdraw)
     move_clock(day * -2)
     expect sam.send(Server.projects.deliver(id)) fails e and e.message.contains("clock is behind")
     move_clock(day * 2)
     sam.send(Server.projects.deliver(id))
-    expect cleo.send(Server.overviews.one(id)).timeline.today == march(4)
+    expect overview_of(cleo, id).timeline.today == march(4)
   })
 }
 
@@ -242,7 +207,7 @@ test "a step that was dated by a fast clock doesn't keep the client from stoppin
     reply(cleo, id, 1)
     move_clock(day * 4)
     reply(cleo, id, 2)
-    expect cleo.send(Server.overviews.one(id)).timeline.client_days == 0
+    expect overview_of(cleo, id).timeline.client_days == 0
   })
 }
 

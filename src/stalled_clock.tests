@@ -1,15 +1,13 @@
 // The studio is mailed when the client's clock doesn't run because none of them can sign in.
 import server/scenarios { Checkpoint, checkpoint, kill, start, wait }
-import ./contacts { added, sam_and_cleo }
 import ./helpers/accounts { accept, id_of, invited, signed_in }
+import ./helpers/asking { act, ask, ask_by, thread }
 import ./helpers/calendar { at, march, pass_to }
 import ./helpers/mailbox { Mail, inbox, mail_to, not_running, warnings_to }
-import ./invitees { invite }
+import ./helpers/set_up { added, figures, invite, sam_and_cleo, two_weeks }
 import ./main { play }
 import ./people
-import ./projects { two_weeks }
-import ./requests { act, ask, ask_by, thread }
-import ./stop_dates { figures }
+import ./projects
 
 with scenarios
 

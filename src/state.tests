@@ -3,9 +3,10 @@
 import system
 import time
 import ../share/turns { Action, Standing }
+import ./helpers/histories { played }
 import ./promise { Change }
 import ./proposal { Decision, Ending, Stamp }
-import ./request { Move, played }
+import ./request { Move }
 
 const now = Moment.from_seconds(1_800_000_000)
 

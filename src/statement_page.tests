@@ -1,15 +1,15 @@
 // The statement's tables hide nothing, on a desktop's screen or on upright paper.
 import test_tabs { BrowserTab, css }
 import server/scenarios { day, move_clock }
-import ./agreed_page { hold_up_a_day }
-import ./contacts { added, sam_and_cleo }
 import ./helpers/accounts { invited, rename }
+import ./helpers/asking { ask, reply }
 import ./helpers/calendar { march }
+import ./helpers/proposing { agree_to, offer }
+import ./helpers/set_up { added, sam_and_cleo, two_weeks }
+import ./helpers/stories { hold_up_a_day }
 import ./main { play }
-import ./projects { NewProject, two_weeks }
-import ./proposals { agree_to, offer }
+import ./projects { NewProject }
 import ./request { Message, Title }
-import ./requests { ask, reply }
 import ./state { Name }
 
 with scenarios, test_tabs

@@ -1,12 +1,12 @@
 // Giving a request a date, and what the page shows before and after it.
 import test_tabs { BrowserTab, css, open_blank_tab }
 import server/scenarios { wait }
-import ./contacts { sam_and_cleo }
 import ./helpers/accounts { id_of, sign_in_by_form }
+import ./helpers/asking { act, ask, ask_by, reply, thread }
 import ./helpers/calendar { at, march, pass_nine, pass_to }
+import ./helpers/set_up { sam_and_cleo }
 import ./main { play }
 import ./people
-import ./requests { act, ask, ask_by, reply, thread }
 import ./threads
 
 with scenarios, test_tabs

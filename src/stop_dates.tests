@@ -3,15 +3,17 @@ import calls { Seen }
 import tasks
 import time { Date }
 import server/scenarios { TestClient, checkpoint, day, kill, move_clock, start, wait }
-import ./contacts { added, sam_and_cleo }
+import ./contacts
 import ./helpers/accounts { id_of, invited, signed_in }
+import ./helpers/asking { act, ask_by, no_files, reply, thread }
 import ./helpers/calendar { at, march, pass_nine, pass_to }
 import ./helpers/mailbox { inbox, mail_to }
+import ./helpers/proposing { agree_to, offer }
+import ./helpers/set_up { added, figures, overview_of, sam_and_cleo, two_weeks }
 import ./main { play }
 import ./people
-import ./projects { NewProject, two_weeks }
-import ./proposals { agree_to, offer, overview_of }
-import ./requests { NewRequest, act, ask, ask_by, no_files, reply, thread }
+import ./projects { NewProject }
+import ./requests { NewRequest }
 import ./threads
 import ./timeline { Day, Slip }
 
@@ -22,12 +24,6 @@ fn next_march(date: Int) -> Date { Date.of(2028, 3, date) else panic("March has 
 // The first request's steps after its posting.
 fn history(reader: TestClient, project_id: Str) -> List<(Action, Moment)> {
   thread(reader, project_id, 1).entries[1..].map(it => (it.action, it.at.round_down(1m)))
-}
-
-// The client's days, and the delivery date.
-pub fn figures(reader: TestClient, project_id: Str) -> (Int, Date) {
-  timeline = overview_of(reader, project_id).timeline
-  (timeline.client_days, timeline.due)
 }
 
 // When the first request says that work will stop. The overview has to say the same.

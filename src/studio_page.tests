@@ -1,13 +1,13 @@
 // The studio looks after a project through the page.
 import test_tabs { BrowserTab, css }
 import server/scenarios { becomes_true, day, move_clock }
-import ./contacts { sam_and_cleo }
+import ./contacts
 import ./helpers/accounts { accept, id_of, signed_in }
-import ./invitees { invite }
+import ./helpers/asking { act, ask }
+import ./helpers/set_up { invite, sam_and_cleo, two_weeks }
 import ./main { play }
 import ./people
-import ./projects { two_weeks }
-import ./requests { act, ask }
+import ./projects
 
 with scenarios, test_tabs
 

@@ -2,19 +2,14 @@
 import calls { Edit }
 import server/scenarios { TestClient, kill, set_peer, start, wait }
 import ../share/turns { Action }
-import ./contacts { sam_and_cleo }
 import ./helpers/accounts { id_of, rename, signed_in }
+import ./helpers/asking { act, ask, authors, reply, thread }
 import ./helpers/mailbox { mail_to }
+import ./helpers/set_up { overview_of, sam_and_cleo }
 import ./main { play }
-import ./overviews
 import ./people
-import ./requests { act, ask, reply, thread }
 
 with scenarios
-
-pub fn authors(reader: TestClient, project_id: Str) -> List<Text> {
-  thread(reader, project_id, 1).entries.map(it => it.author)
-}
 
 test "a history keeps the names that people had, and a list of people has their new ones" {
   play(() => {
@@ -33,7 +28,7 @@ test "a history keeps the names that people had, and a list of people has their 
 
     for reader in [copy sam, copy cleo] {
       expect authors(reader, id) == ["Sam", "Cleo", "Cleo Marsh"]
-      expect reader.send(Server.overviews.one(id)).contacts.map(it => it.name) == ["Sam"]
+      expect overview_of(reader, id).contacts.map(it => it.name) == ["Sam"]
     }
   })
 }

@@ -1,8 +1,8 @@
 import ../share/turns { Action }
 import ./helpers/calendar { at, march }
+import ./helpers/histories { played }
 import ./plain_model { History, Model, Terms }
 import ./promise { Change }
-import ./request { played }
 
 fn ten_days(zone: Str = "UTC") -> Promise { Promise { start: march(1), working_days: 10, zone } }
 

@@ -1,13 +1,15 @@
 import server/scenarios { checkpoint, day, kill, move_clock, start, wait }
-import ./contacts { added, sam_and_cleo }
+import ./contacts
 import ./helpers/accounts { id_of, invited, signed_in }
+import ./helpers/asking { act, ask, ask_by, reply }
 import ./helpers/calendar { march }
 import ./helpers/mailbox { mail_to }
+import ./helpers/proposing { agree_to, offer }
+import ./helpers/set_up { added, figures, sam_and_cleo, two_weeks }
 import ./main { play }
 import ./people
-import ./projects { NewProject, two_weeks }
-import ./proposals { agree_to, due_of, offer }
-import ./requests { act, ask, ask_by, reply }
+import ./projects { NewProject }
+import ./proposals
 
 test "each side is mailed when it becomes their turn, and not otherwise" with scenarios {
   play(() => {
@@ -172,7 +174,7 @@ test "a proposal keeps nobody on a project, and whoever is added is mailed it" w
     mails = mail_to("otto", () => sam.send(Server.contacts.add(id, "otto", "otto@example.com")))
     expect mails.size == 1 and mails[0].contains("1 more working day\n\nPackaging added")
     agree_to(otto, id, 1)
-    expect due_of(otto, id) == march(15)
+    expect figures(otto, id) == (0, march(15))
   })
 }
 

@@ -3,13 +3,14 @@ import server/scenarios { Checkpoint, TestClient, anonymous, checkpoint, wait }
 import ../share/turns { Action }
 import ./contacts
 import ./helpers/accounts { accept, invited, signed_in }
+import ./helpers/asking { act, ask, ask_by, reply, thread }
 import ./helpers/calendar { march, pass_nine }
 import ./helpers/mailbox { inbox, mailed_code, not_running, warnings_to }
+import ./helpers/set_up { two_weeks }
 import ./main { play }
 import ./overviews { Overview }
 import ./people { Person }
-import ./projects { two_weeks }
-import ./requests { act, ask, ask_by, reply, thread }
+import ./projects
 import ./roles { Role }
 
 type Who = cleo | otto | ivy | sam

@@ -1,11 +1,12 @@
 // What someone has typed or attached stays until they send it or give it up.
 import test_tabs { BrowserTab, css }
 import server/scenarios { becomes_true, day, move_clock, wait }
-import ./contacts { sam_and_cleo }
+import ./contacts
 import ./helpers/accounts { id_of }
+import ./helpers/asking { act, ask, reply, thread }
+import ./helpers/set_up { sam_and_cleo }
 import ./main { play }
 import ./people
-import ./requests { act, ask, reply, thread }
 
 with scenarios, test_tabs
 

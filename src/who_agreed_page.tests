@@ -2,14 +2,16 @@
 import test_tabs { BrowserTab, css }
 import server/scenarios { TestClient, kill, start }
 import ./agreements
-import ./contacts { added, sam_and_cleo }
+import ./contacts
 import ./helpers/accounts { id_of, rename, signed_in }
 import ./helpers/calendar { march }
+import ./helpers/proposing { agree_to, offer }
+import ./helpers/set_up { added, figures, sam_and_cleo, two_weeks }
 import ./main { play }
 import ./people
-import ./projects { two_weeks }
+import ./projects
 import ./proposal { Decision }
-import ./proposals { agree_to, due_of, offer }
+import ./proposals
 import ./state { Name }
 
 with scenarios, test_tabs
@@ -45,7 +47,7 @@ test "staff who agree under the client's name leave their own address on the rec
     agree_to(other, id, 1)
     sam.send(Server.contacts.add(id, "Cleo", "cleo@example.com"))
     sam.send(Server.contacts.remove(id, id_of(sam, "other")))
-    expect due_of(cleo, id) == (march(31).plus_days(9) else never)
+    expect figures(cleo, id) == (0, march(31).plus_days(9) else never)
     for reader in [copy sam, copy cleo] {
       check_who_agreed(reader, id, ["Cleo (other@example.com)"])
     }
