@@ -6,7 +6,6 @@ import ../share/turns { Action, Standing }
 import ./helpers/histories { played }
 import ./promise { Change }
 import ./proposal { Decision, Ending, Stamp }
-import ./request { Move }
 
 const now = Moment.from_seconds(1_800_000_000)
 
@@ -19,14 +18,7 @@ fn put_project(edit db: State, project: Project) {
   db.projects.put("logo", Private("logo", project))
 }
 
-// `played` gives its steps these names.
-fn with_names() -> State {
-  var db = State {}
-  db.names.put("sam", "Sam")
-  db.names.put("cleo", "Cleo")
-  db
-}
-
+fn asked() -> Request { played(now, false, []) }
 fn answered() -> Request { played(now - 48h, true, [(:answer, now - 24h)]) }
 
 // The answered request, with one more step that's taken now.
@@ -38,11 +30,52 @@ fn put_request(edit db: State, number: Int, request: Request) {
   db.requests.put(("logo", number), Private("logo", request))
 }
 
-// Returns the id of a new client's account.
-fn add_account(edit tx: saved_state.Tx, name: Str, has_accepted: Bool = true) -> Text {
-  password = if has_accepted { chosen_password() } else { members.no_password() }
-  members.add_account(edit tx, "{name}@example.com", password, database).to_member().id
+fn put_proposal(edit db: State, number: Int, proposal: Proposal) {
+  db.proposals.put(("logo", number), Private("logo", proposal))
 }
+
+// All but the last two are on the project.
+type Client =
+  | without_account  // An account's id can't be chosen, and this lets Cleo's be "cleo".
+  | active
+  | invited
+  | disabled
+  | made_staff
+  | not_added
+  | removed
+
+// Returns their id.
+fn add_client(
+  edit db: State,
+  edit tx: saved_state.Tx,
+  name: Name,
+  client: Client,
+) -> ignorable Text {
+  password = if client == :invited { members.no_password() } else { chosen_password() }
+  id = if client == :without_account {
+    name.lower_ascii()
+  } else {
+    members.add_account(edit tx, "{name}@example.com", password, database).to_member().id
+  }
+
+  permission = members.allowed_by_app()
+  match client {
+    :disabled => members.disable(edit tx, id, permission, database)
+    :made_staff => members.set_role(edit tx, id, Role.staff.rank(), permission, database)
+    :removed => members.remove_account(edit tx, id, permission, database)
+    else => {}
+  }
+
+  db.names.put(id, name)
+  if client is not :not_added | :removed { db.contacts.put(("logo", id), Contact {}) }
+  id
+}
+
+fn cleos_id(db: State) -> Text {
+  db.names.all().keys().first_where(id => db.names.get(id) == "Cleo") else panic("she has a name")
+}
+
+fn take_cleo_off(edit db: State) { db.contacts.remove(("logo", cleos_id(db))) }
 
 // Hashing a password takes an open store.
 fn chosen_password() -> members.PasswordHash {
@@ -58,20 +91,27 @@ fn rule_broken(before: State, after: State, edit tx: saved_state.Tx) -> Text? {
   tx.broken_rule.map(rule => "{rule.text()}")
 }
 
-// Returns the name of the rule that `user_id` would break by this edit. Sam works at the studio,
-// Cleo and Otto are the project's clients, and anyone else is a stranger.
+// Returns the name of the rule that `user_id` would break by this edit to the project. Sam works at
+// the studio, Cleo and Otto are from the client, and anyone else is a stranger.
 fn broken_by(
   user_id: Str,
   project: Project = logo(),
-  request: Request = answered(),
+  request: Request? = answered(),
+  proposal: Proposal? = none,
+  shared_at: Moment? = none,
+  cleo: Client = :without_account,
+  otto: Client = :active,
   make_edit: fn(edit State),
 ) -> Text? {
   role = if user_id == "sam" { Role.staff } else { Role.client }
-  var before = with_names(), tx = saved_state.fake_tx(user_id, now, role.rank())
+  var before = State {}, tx = saved_state.fake_tx(user_id, now, role.rank())
   put_project(edit before, project)
-  put_request(edit before, 1, request)
-  before.contacts.put(("logo", "cleo"), Contact {})
-  before.contacts.put(("logo", add_account(edit tx, "otto")), Contact {})
+  if request is some(first) { put_request(edit before, 1, first) }
+  if proposal is some(first) { put_proposal(edit before, 1, first) }
+  if shared_at is some(at) { before.shared_at.put("logo", at) }
+  before.names.put("sam", "Sam")
+  add_client(edit before, edit tx, "Cleo", cleo)
+  add_client(edit before, edit tx, "Otto", otto)
   var after = copy before
   make_edit(edit after)
   rule_broken(before, after, edit tx)
@@ -217,7 +257,12 @@ fn broken_by_date(
   steps = earlier.map(it => (it, now - 1h))
   var next = dated(stops_at, steps + [(action, now)])
   next.later[steps.size].author_id = user_id
-  next.later[steps.size].author_name = with_names().names.get(user_id) else ""
+  next.later[steps.size].author_name = match user_id {
+    "sam" => "Sam"
+    "cleo" => "Cleo"
+    else => ""
+  }
+
   broken_by(user_id, request: dated(stops_at, steps), db => put_request(edit db, 1, next))
 }
 
@@ -254,7 +299,7 @@ test "a delivery isn't backdated or undone" {
 }
 
 test "a project is delivered only after its requests have closed" {
-  request = each(played(now, false, []), answered(), withdrawn(now + 1ms))
+  request = each(asked(), answered(), withdrawn(now + 1ms))
   expect broken_by("sam", request: request, db => put_project(edit db, delivered(now)))
     == "a project is delivered only after its requests have closed"
 }
@@ -264,33 +309,21 @@ test "a project that has requests isn't deleted" {
     == "a project that has requests isn't deleted"
 }
 
-// The rule that Sam breaks by this edit, on a project that has no requests. Cleo is on it if
-// `has_client`, and `shared_at` is its saved row.
-fn broken_in_sharing(
-  has_client: Bool,
-  shared_at: Moment?,
-  make_edit: fn(edit State, Text),
-) -> Text? {
-  var before = with_names(), tx = saved_state.fake_tx("sam", now, Role.staff.rank())
-  cleo = add_account(edit tx, "cleo")
-  put_project(edit before, logo())
-  if has_client { before.contacts.put(("logo", cleo), Contact {}) }
-  if shared_at is some(at) { before.shared_at.put("logo", at) }
-  var after = copy before
-  make_edit(edit after, cleo)
-  rule_broken(before, after, edit tx)
+// The rule that Sam breaks by this edit, on a project that has no requests, and no client but Cleo.
+fn broken_in_sharing(cleo: Client, shared_at: Moment?, make_edit: fn(edit State)) -> Text? {
+  broken_by("sam", request: none, shared_at: shared_at, cleo: cleo, otto: :not_added, make_edit)
 }
 
 test "a project isn't deleted from 24 hours after its first client was added" {
-  (has_client, shared_at, stays) = each<(Bool, Moment?, Bool)>(
-    (false, none, false),
-    (true, now - 24h + 1ms, false),
-    (true, now - 24h, true),
-    (false, now - 24h, true),
-    (true, none, true),
+  (cleo, shared_at, stays) = each<(Client, Moment?, Bool)>(
+    (:not_added, none, false),
+    (:active, now - 24h + 1ms, false),
+    (:active, now - 24h, true),
+    (:not_added, now - 24h, true),
+    (:active, none, true),
   )
-  broken = broken_in_sharing(has_client, shared_at, (db, cleo) => {
-    db.contacts.remove(("logo", cleo))
+  broken = broken_in_sharing(cleo, shared_at, db => {
+    take_cleo_off(edit db)
     db.shared_at.remove("logo")
     db.projects.remove("logo")
   })
@@ -302,21 +335,21 @@ test "a project isn't deleted from 24 hours after its first client was added" {
 test "a project's first client is dated for good" {
   rule = "a project's first client is dated for good"
   for at in [now, now + 1ms] {
-    broken = broken_in_sharing(false, none, (db, cleo) => {
-      db.contacts.put(("logo", cleo), Contact {})
+    broken = broken_in_sharing(:not_added, none, db => {
+      db.contacts.put(("logo", cleos_id(db)), Contact {})
       db.shared_at.put("logo", at)
     })
 
     expect if at == now { broken is none } else { broken == rule }
   }
 
-  expect broken_in_sharing(false, now - 1h, (db, _) => db.shared_at.remove("logo")) == rule
+  expect broken_in_sharing(:not_added, now - 1h, db => db.shared_at.remove("logo")) == rule
   for saved in [some(now - 1h), none] {
-    expect broken_in_sharing(true, saved, (db, _) => db.shared_at.put("logo", now)) == rule
+    expect broken_in_sharing(:active, saved, db => db.shared_at.put("logo", now)) == rule
   }
 
   // An older project's only client is all that says that it has had one.
-  expect broken_in_sharing(true, none, (db, cleo) => db.contacts.remove(("logo", cleo))) == rule
+  expect broken_in_sharing(:active, none, take_cleo_off) == rule
 }
 
 test "nothing is added after delivery" {
@@ -329,104 +362,79 @@ test "nothing is added after delivery" {
 
 // ## Who is left to answer
 
-type Account = active | disabled | staff | removed
-
-// The rule that Sam breaks by taking Cleo off the project, or else by taking `action`, when the
-// only other person on it has such an account.
-fn broken_with_only(account: Account, request: Request, action: Action? = none) -> Text? {
-  var before = with_names(), tx = saved_state.fake_tx("sam", now, Role.staff.rank())
-  (otto, permission) = (add_account(edit tx, "otto"), members.allowed_by_app())
-  match account {
-    :active => {}
-    :disabled => members.disable(edit tx, otto, permission, database)
-    :staff => members.set_role(edit tx, otto, Role.staff.rank(), permission, database)
-    :removed => members.remove_account(edit tx, otto, permission, database)
-  }
-
-  put_project(edit before, logo())
-  put_request(edit before, 1, request)
-  before.contacts.put(("logo", "cleo"), Contact {})
-  if account != :removed { before.contacts.put(("logo", otto), Contact {}) }
-  var after = copy before
-  match action {
-    none => after.contacts.remove(("logo", "cleo"))
-    some(:post) => put_request(edit after, 2, played(now, false, []))
-    some(:reopen) => put_request(edit after, 1, answered_then(:reopen))
-    some(other) => put_request(edit after, 1, played(now, false, [(other, now)]))
-  }
-
-  rule_broken(before, after, edit tx)
+// Saves the first request's next step, or else a second request.
+fn put_latest(edit db: State, request: Request) {
+  put_request(edit db, if request.later.is_empty() { 2 } else { 1 }, request)
 }
 
 test "a project that has requests has someone from the client" {
-  expect broken_with_only(each(Account.active, :disabled), withdrawn(now)) is none
-  expect broken_with_only(
-    each(Account.staff, :removed),
-    withdrawn(now),
-    action: each(none, some(Action.post)),
-  ) == "a project that has requests has someone from the client"
+  closed = withdrawn(now)
+  for otto in [Client.active, :disabled] {
+    expect broken_by("sam", request: closed, otto: otto, take_cleo_off) is none
+  }
+
+  rule = "a project that has requests has someone from the client"
+  for otto in [Client.made_staff, :removed] {
+    expect broken_by("sam", request: closed, otto: otto, take_cleo_off) == rule
+    expect broken_by("sam", request: closed, otto: otto, db => put_latest(edit db, asked())) == rule
+  }
 }
 
 test "the client's turn isn't left to nobody" {
-  asked = played(now, false, [])
-  (request, action) = each<(Request, Action?)>(
-    (asked, :post),
-    (asked, :stop_work),
-    (answered(), :reopen),
-    (asked, none),
-  )
-  expect broken_with_only(:active, request, action: action) is none
-  expect broken_with_only(:disabled, request, action: action)
-    == "the client's turn isn't left to nobody"
-}
-
-// The rule that Sam breaks by turning `request` into `next`, or else by taking Cleo off, on a
-// project whose clients are Cleo and Otto. Those in `accepted` have accepted their invitations.
-fn broken_with_invitees(accepted: [Str], request: Request, next: Request? = none) -> Text? {
-  var before = with_names(), tx = saved_state.fake_tx("sam", now, Role.staff.rank())
-  cleo = add_account(edit tx, "cleo", has_accepted: accepted.has("cleo"))
-  otto = add_account(edit tx, "otto", has_accepted: accepted.has("otto"))
-  put_project(edit before, logo())
-  put_request(edit before, 1, request)
-  for id in [cleo, otto] { before.contacts.put(("logo", id), Contact {}) }
-  var after = copy before
-  match next {
-    none => after.contacts.remove(("logo", cleo))
-    some(changed) => put_request(edit after, if changed.later.is_empty() { 2 } else { 1 }, changed)
+  (otto, rule) =
+    each<(Client, Text?)>((:active, none), (:disabled, "the client's turn isn't left to nobody"))
+  for (request, next) in [
+    (asked(), asked()),
+    (asked(), played(now, false, [(:stop_work, now)])),
+    (answered(), answered_then(:reopen)),
+  ] {
+    expect broken_by("sam", request: request, otto: otto, db => put_latest(edit db, next)) == rule
   }
 
-  rule_broken(before, after, edit tx)
+  expect broken_by("sam", request: asked(), otto: otto, take_cleo_off) == rule
 }
 
 test "a blocking request has a client who can sign in" {
-  rule = "a blocking request has a client who can sign in"
-  (asked, stopped) = (played(now, false, []), played(now, true, []))
-  for (request, next) in [
-    (asked, stopped),
-    (asked, played(now, false, [(:stop_work, now)])),
-    (answered(), answered_then(:reopen)),
-  ] {
-    expect broken_with_invitees(["otto"], request, next: next) is none
-    expect broken_with_invitees([], request, next: next) == rule
+  rule: Text = "a blocking request has a client who can sign in"
+  stopped = played(now, true, [])
+  stopped_later = played(now, false, [(:stop_work, now)])
+  steps: List<(Request, Request, Client, Text?)> = [
+    (asked(), stopped, :active, none),
+    (asked(), stopped, :invited, rule),
+    (asked(), stopped_later, :active, none),
+    (asked(), stopped_later, :invited, rule),
+    (answered(), answered_then(:reopen), :active, none),
+    (answered(), answered_then(:reopen), :invited, rule),
+    (asked(), asked(), :invited, none),
+  ]
+  for (request, next, otto, broken) in steps {
+    expect broken_by(
+      "sam",
+      request: request,
+      cleo: :invited,
+      otto: otto,
+      db => put_latest(edit db, next),
+    ) == broken
   }
 
-  expect broken_with_invitees([], asked, next: asked) is none
-
-  // Cleo is taken off.
-  expect broken_with_invitees(["cleo", "otto"], stopped) is none
-  expect broken_with_invitees(["cleo"], asked) is none
-  expect broken_with_invitees(["cleo"], stopped) == rule
-  expect broken_with_invitees(["cleo"], answered()) == rule
-  expect broken_with_invitees([], stopped) == rule
-  expect broken_with_invitees([], answered()) is none
+  departures: List<(Request, Client, Client, Text?)> = [
+    (stopped, :active, :active, none),
+    (asked(), :active, :invited, none),
+    (stopped, :active, :invited, rule),
+    (answered(), :active, :invited, rule),
+    (stopped, :invited, :invited, rule),
+    (answered(), :invited, :invited, none),
+  ]
+  for (request, cleo, otto, broken) in departures {
+    expect broken_by("sam", request: request, cleo: cleo, otto: otto, take_cleo_off) == broken
+  }
 }
 
 test "only clients are on a project" {
   var after = State {}, tx = saved_state.fake_tx("sam", now, Role.admin.rank())
-  otto = add_account(edit tx, "otto")
   put_project(edit after, logo())
   without_otto = copy after
-  after.contacts.put(("logo", otto), Contact {})
+  otto = add_client(edit after, edit tx, "Otto", :active)
   after.shared_at.put("logo", now)
   expect rule_broken(without_otto, after, edit tx) is none
 
@@ -438,7 +446,7 @@ test "only clients are on a project" {
 
 test "nobody is on a project that doesn't exist" {
   var dangling = State {}, tx = saved_state.fake_tx("sam", now, Role.staff.rank())
-  dangling.contacts.put(("logo", add_account(edit tx, "otto")), Contact {})
+  add_client(edit dangling, edit tx, "Otto", :active)
   var whole = copy dangling
   put_project(edit whole, logo())
   before = if each(true, false) { whole } else { State {} }
@@ -458,59 +466,43 @@ fn ended(decision: Decision, stamp: Stamp, proposal: Proposal = proposed()) -> P
   Proposal { ..proposal, ending: Ending { decision, note: "", stamp } }
 }
 
-fn put_proposal(edit db: State, number: Int, proposal: Proposal) {
-  db.proposals.put(("logo", number), Private("logo", proposal))
-}
-
-// Like `broken_by`, on a project that has one proposal, and no request unless one is given.
-fn broken_after(
-  proposal: Proposal,
-  user_id: Str,
-  project: Project = logo(),
-  request: Request? = none,
-  make_edit: fn(edit State),
-) -> Text? {
-  role = if user_id == "sam" { Role.staff } else { Role.client }
-  var before = with_names(), tx = saved_state.fake_tx(user_id, now, role.rank())
-  put_project(edit before, project)
-  put_proposal(edit before, 1, proposal)
-  if request is some(first) { put_request(edit before, 1, first) }
-  if user_id != "sam" { before.contacts.put(("logo", "cleo"), Contact {}) }
-  var after = copy before
-  make_edit(edit after)
-  rule_broken(before, after, edit tx)
-}
-
 test "a proposal stays on the record, and ends just once" {
   rule = "a proposal stays on the record, and ends just once"
   agreed = ended(:agree, by_cleo(now))
-  expect broken_after(proposed(), "cleo", db => put_proposal(edit db, 1, agreed)) is none
+  expect broken_by("cleo", proposal: proposed(), db => put_proposal(edit db, 1, agreed)) is none
   for reworded in [
     Proposal { ..agreed, terms: Change { more_days: 2 } },
     Proposal { ..agreed, reason: "Something else" },
     Proposal { ..agreed, proposed: by_sam(now) },
   ] {
-    expect broken_after(proposed(), "cleo", db => put_proposal(edit db, 1, reworded)) == rule
+    expect broken_by("cleo", proposal: proposed(), db => put_proposal(edit db, 1, reworded)) == rule
   }
 
   declined = ended(:decline, by_cleo(now))
-  expect broken_after(declined, "cleo", db => put_proposal(edit db, 1, agreed)) == rule
-  expect broken_after(declined, "cleo", db => put_proposal(edit db, 2, agreed)) == rule
-  expect broken_after(agreed, "sam", db => put_proposal(edit db, 1, proposed())) == rule
-  expect broken_after(declined, "sam", db => db.proposals.remove(("logo", 1))) == rule
+  expect broken_by("cleo", proposal: declined, db => put_proposal(edit db, 1, agreed)) == rule
+  expect broken_by("cleo", proposal: declined, db => put_proposal(edit db, 2, agreed)) == rule
+  expect broken_by("sam", proposal: agreed, db => put_proposal(edit db, 1, proposed())) == rule
+  expect broken_by("sam", proposal: declined, db => db.proposals.remove(("logo", 1))) == rule
 }
 
 test "no step in a proposal is backdated, or in another's name" {
   rule = "no step in a proposal is backdated, or in another's name"
   for stamp in [by_sam(now - 1s), by_cleo(now), Stamp { ..by_sam(now), author_name: "Sue" }] {
-    expect broken_after(proposed(), "sam", db => put_proposal(edit db, 1, ended(:withdraw, stamp)))
-      == rule
+    expect broken_by(
+      "sam",
+      proposal: proposed(),
+      db => put_proposal(edit db, 1, ended(:withdraw, stamp)),
+    ) == rule
   }
 
   (first, request) = each((proposed(at: now + 1ms), answered()), (proposed(), withdrawn(now + 1ms)))
   agreed = ended(:agree, by_cleo(now), proposal: first)
-  expect broken_after(first, "cleo", request: request, db => put_proposal(edit db, 1, agreed))
-    == rule
+  expect broken_by(
+    "cleo",
+    request: request,
+    proposal: first,
+    db => put_proposal(edit db, 1, agreed),
+  ) == rule
 }
 
 test "only the studio proposes or withdraws, and only the client agrees or declines" {
@@ -518,13 +510,17 @@ test "only the studio proposes or withdraws, and only the client agrees or decli
   for stamp in [by_sam(now), by_cleo(now), Stamp { author_id: "mal", author_name: "", at: now }] {
     who = copy stamp.author_id
     for (decision, whose) in [(Decision.agree, "cleo"), (:decline, "cleo"), (:withdraw, "sam")] {
-      broken = broken_after(proposed(), who, db => put_proposal(edit db, 1, ended(decision, stamp)))
+      broken =
+        broken_by(who, proposal: proposed(), db => put_proposal(edit db, 1, ended(decision, stamp)))
       expect if who == whose { broken is none } else { broken == rule }
     }
 
     second = Proposal { ..proposed(), proposed: stamp }
-    broken =
-      broken_after(ended(:decline, by_cleo(now)), who, db => put_proposal(edit db, 2, second))
+    broken = broken_by(
+      who,
+      proposal: ended(:decline, by_cleo(now)),
+      db => put_proposal(edit db, 2, second),
+    )
     expect if who == "sam" { broken is none } else { broken == rule }
   }
 }
@@ -534,46 +530,57 @@ fn lapsed() -> Proposal { proposed(days_off: [time.date(now + 24h), time.date(no
 test "one proposal waits at a time, and only that one can be ended" {
   rule = "one proposal waits at a time, and only that one can be ended"
   second = proposed(at: now)
-  expect broken_after(lapsed(), "sam", db => put_proposal(edit db, 2, second)) is none
-  expect broken_after(proposed(), "sam", db => put_proposal(edit db, 2, second)) == rule
-  expect broken_after(
-    lapsed(),
+  expect broken_by("sam", proposal: lapsed(), db => put_proposal(edit db, 2, second)) is none
+  expect broken_by("sam", proposal: proposed(), db => put_proposal(edit db, 2, second)) == rule
+  expect broken_by(
     "sam",
     project: delivered(now),
+    proposal: lapsed(),
     db => put_proposal(edit db, 2, second),
   ) == rule
 
   too_late = ended(:agree, by_cleo(now), proposal: lapsed())
-  expect broken_after(lapsed(), "cleo", db => put_proposal(edit db, 1, too_late)) == rule
+  expect broken_by("cleo", proposal: lapsed(), db => put_proposal(edit db, 1, too_late)) == rule
 }
 
 test "the studio's steps and a delivery come after those in the proposals" {
   at = each(now, now + 1ms)
   declined = ended(:decline, by_cleo(at))
   for broken in [
-    broken_after(declined, "sam", db => put_project(edit db, delivered(now))),
-    broken_after(
-      declined,
-      "sam",
-      request: answered(),
-      db => put_request(edit db, 1, answered_then(:accept)),
-    ),
+    broken_by("sam", request: none, proposal: declined, db => put_project(edit db, delivered(now))),
+    broken_by("sam", proposal: declined, db => put_request(edit db, 1, answered_then(:accept))),
   ] {
     rule = "the studio's steps and a delivery come after those in the proposals"
     expect if at > now { broken == rule } else { broken is none }
   }
 
-  expect broken_after(
-    declined,
+  expect broken_by(
     "cleo",
-    request: answered(),
+    proposal: declined,
     db => put_request(edit db, 1, answered_then(:answer)),
   ) is none
 }
 
 test "a project isn't delivered while a proposal waits, or deleted once it has had one" {
   rule = "a project isn't delivered while a proposal waits, or deleted once it has had one"
-  expect broken_after(lapsed(), "sam", db => put_project(edit db, delivered(now))) is none
-  expect broken_after(proposed(), "sam", db => put_project(edit db, delivered(now))) == rule
-  expect broken_after(lapsed(), "sam", db => db.projects.remove("logo")) == rule
+  expect broken_by(
+    "sam",
+    request: none,
+    proposal: lapsed(),
+    db => put_project(edit db, delivered(now)),
+  ) is none
+  expect broken_by(
+    "sam",
+    request: none,
+    proposal: proposed(),
+    db => put_project(edit db, delivered(now)),
+  ) == rule
+  expect broken_by(
+    "sam",
+    request: none,
+    proposal: lapsed(),
+    cleo: :not_added,
+    otto: :not_added,
+    db => db.projects.remove("logo"),
+  ) == rule
 }
