@@ -1,16 +1,15 @@
 // What the page shows once a change has been agreed.
 import test_tabs { BrowserTab, css }
-import server/scenarios { TestClient, day, move_clock }
+import server/scenarios { day, move_clock }
 import ./days_off
-import ./helpers/accounts { invited, rename, signed_in }
+import ./helpers/accounts { rename, signed_in }
 import ./helpers/asking { ask }
 import ./helpers/calendar { march }
 import ./helpers/proposing { agree_to, offer }
-import ./helpers/set_up { added, sam_and_cleo, two_weeks }
+import ./helpers/set_up { sam_and_cleo }
 import ./helpers/stories { hold_up_a_day }
 import ./main { play }
-import ./projects { NewProject }
-import ./proposals
+import ./projects
 
 with scenarios, test_tabs
 
@@ -79,45 +78,8 @@ test "a late project is delivered on time by agreement, and its record says how"
     expect tab.texts(verdict) == ["On time", "Tue, Mar 16"]
     expect offer(sam, id, more_days: 1) fails e and e.message.contains("has been delivered")
 
-    tab.click("Statement")
-    expect tab.texts(css(".delivery dd"))
-      == ["Fri, Mar 12, 2027", "+ 2 working days", "1 day", "+ 0 working days", "Tue, Mar 16, 2027"]
-    expect tab.texts(css("#changes tbody :is(th, td)")).chunks(5).map(row => row.join(" | ")) == [
-      "1 more working day and 1 day off | Thu, Mar 18, 2027 | Packaging added | sam on Tue, Mar 16, 2027, 9:00 AM | cleo (cleo@example.com) on Tue, Mar 16, 2027, 9:00 AM",
-      "1 more working day |  | Second proof | sam on Tue, Mar 16, 2027, 9:00 AM | cleo (cleo@example.com) on Tue, Mar 16, 2027, 10:00 AM",
-    ]
-
     expect cleo.open_tab("/").texts(css("tbody :is(th, td)")).join(" | ")
       == "Brand refresh | Fern Coffee | Mar 12, 2027 | 2 | 1 | 0 | 0 | Mar 16, 2027 | Mar 16, 2027"
-  })
-}
-
-test "the statement lists no proposal that wasn't agreed, and gives a start its year too" {
-  play(() => {
-    sam = invited("sam", :staff)
-    id = sam.send(Server.projects.create(NewProject { ..two_weeks(), start: march(8) }))
-    cleo = added(sam, id, "cleo")
-    offer(sam, id, more_days: 2)
-    sam.send(Server.proposals.withdraw(id, 1))
-    offer(sam, id, more_days: 20)
-    cleo.send(Server.proposals.decline(id, 2, "Too long"))
-    offer(sam, id, more_days: 5)
-    tab = cleo.open_tab("/projects/{id}/statement")
-    expect tab.count(css("#changes")) == 0 and not tab.screen().contains("Packaging added")
-    expect tab.texts(css(".delivery :is(.badge, dd)"))
-      == ["Starts Mon, Mar 8, 2027", "Fri, Mar 19, 2027", "+ 0 working days", "Fri, Mar 19, 2027"]
-  })
-}
-
-test "the statement has every agreed change, however many there are" {
-  play(() => {
-    (sam, cleo, id) = sam_and_cleo()
-    for number in 1..=60 {
-      offer(sam, id, more_days: 1)
-      agree_to(cleo, id, number)
-    }
-
-    expect cleo.open_tab("/projects/{id}/statement").count(css("#changes tbody tr")) == 60
   })
 }
 

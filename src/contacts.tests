@@ -1,5 +1,5 @@
 import tasks
-import server/scenarios { TestClient, anonymous, checkpoint, day, move_clock }
+import server/scenarios { TestClient, day, move_clock }
 import ../share/turns { Action }
 import ./account
 import ./helpers/accounts { id_of, invited, signed_in }

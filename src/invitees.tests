@@ -2,7 +2,7 @@
 // hasn't accepted.
 import calls { Seen }
 import tasks
-import server/scenarios { TestClient, anonymous, checkpoint, day, move_clock, stored_rows }
+import server/scenarios { day, move_clock, stored_rows }
 import ./contacts
 import ./helpers/accounts { accept, id_of, invited, signed_in }
 import ./helpers/asking { act, ask, reply, thread }

@@ -1,5 +1,5 @@
 import test_tabs { open_tab }
-import server/scenarios { TestClient, anonymous, checkpoint }
+import server/scenarios { checkpoint }
 import ./helpers/accounts { accept, id_of, invited, signed_in }
 import ./helpers/mailbox { mailed_code }
 import ./main { play }

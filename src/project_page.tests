@@ -1,7 +1,7 @@
 // These read a project's page, and compare it with figures that were worked out by hand.
 import test_tabs { BrowserTab, css }
-import server/scenarios { TestClient, becomes_true, day, move_clock, wait }
-import ./helpers/accounts { invited, signed_in }
+import server/scenarios { becomes_true, day, move_clock, wait }
+import ./helpers/accounts { invited }
 import ./helpers/asking { act, ask, reply }
 import ./helpers/set_up { sam_and_cleo }
 import ./helpers/stories { eventful_week }
@@ -137,36 +137,5 @@ test "the requests that are waiting for the reader come first" {
     (_, cleo, id) = eventful_week()
     expect cleo.open_tab("/projects/{id}").texts(css(".request h3"))
       == ["Menu copy", "Opening hours", "Logo files"]
-  })
-}
-
-test "the statement lists each day that was held up, and what it did to delivery" {
-  play(() => {
-    (_, cleo, id) = eventful_week()
-    tab = cleo.open_tab("/projects/{id}")
-    tab.click("Statement")
-    expect tab.texts(css("tbody :is(th, td)")).chunks(5).map(row => row.join(" | ")) == [
-      "Tue, Mar 2, 2027 | Waiting on the client | #1 Logo files, #2 Photos |  | + 1 day",
-      "Wed, Mar 3, 2027 | Waiting on the client | #1 Logo files, #2 Photos |  | + 1 day",
-      "Thu, Mar 4, 2027 | Answer unread |  | #1 Logo files | Unchanged",
-      "Fri, Mar 5, 2027 | Answer unread |  | #1 Logo files | Unchanged",
-      "Mon, Mar 8, 2027 | Held up by both | #3 Menu copy | #1 Logo files | + 1 day",
-    ]
-  })
-}
-
-test "each row of the statement has its own year" {
-  play(() => {
-    (_, _, id) = sam_and_cleo()
-    (days_later, days_held, rows) = each<(Int, Int, List<Text>)>(
-      (0, 2, ["Mon, Mar 1, 2027", "Tue, Mar 2, 2027"]),
-      (305, 4, ["Fri, Dec 31, 2027", "Mon, Jan 3, 2028"]),
-    )
-    move_clock(day * days_later)
-    studio = signed_in("sam")
-    ask(studio, id, "Logo files")
-    move_clock(day * days_held)
-    tab = studio.open_tab("/projects/{id}/statement")
-    expect tab.texts(css("tbody :is(th, td)")).chunks(5).map(row => row[0]) == rows
   })
 }

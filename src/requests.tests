@@ -1,7 +1,7 @@
 // These call the server directly, as anyone could.
 import tasks
 import time
-import server/scenarios { TestClient, anonymous, day, move_clock }
+import server/scenarios { anonymous, day, move_clock }
 import ./contacts
 import ./helpers/accounts { id_of, invited, signed_in }
 import ./helpers/asking { act, ask, reply, thread }

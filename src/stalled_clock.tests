@@ -1,5 +1,5 @@
 // The studio is mailed when the client's clock doesn't run because none of them can sign in.
-import server/scenarios { Checkpoint, checkpoint, kill, start, wait }
+import server/scenarios { checkpoint, kill, start, wait }
 import ./helpers/accounts { accept, id_of, invited, signed_in }
 import ./helpers/asking { act, ask, ask_by, thread }
 import ./helpers/calendar { at, march, pass_to }

@@ -2,7 +2,7 @@
 // would notice if a rule were weakened or removed.
 import system
 import time
-import ../share/turns { Action, Standing }
+import ../share/turns { Action }
 import ./helpers/histories { played }
 import ./promise { Change }
 import ./proposal { Decision, Ending, Stamp }

@@ -1,6 +1,5 @@
 // A step keeps the name that its author had on taking it.
-import calls { Edit }
-import server/scenarios { TestClient, kill, set_peer, start, wait }
+import server/scenarios { kill, set_peer, start, wait }
 import ../share/turns { Action }
 import ./helpers/accounts { id_of, rename, signed_in }
 import ./helpers/asking { act, ask, authors, reply, thread }

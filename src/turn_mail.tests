@@ -1,4 +1,4 @@
-import server/scenarios { checkpoint, day, kill, move_clock, start, wait }
+import server/scenarios { day, kill, move_clock, start }
 import ./contacts
 import ./helpers/accounts { id_of, invited, signed_in }
 import ./helpers/asking { act, ask, ask_by, reply }

@@ -1,5 +1,5 @@
 // People come and go at random, on two projects, while requests pass back and forth.
-import server/scenarios { Checkpoint, TestClient, anonymous, checkpoint, wait }
+import server/scenarios { Checkpoint, TestClient, checkpoint, wait }
 import ../share/turns { Action }
 import ./contacts
 import ./helpers/accounts { accept, invited, signed_in }
