@@ -1,5 +1,5 @@
 import test_tabs { open_tab }
-import server/scenarios { Reply, anonymous, checkpoint }
+import server/scenarios { Reply, anonymous, checkpoint, wait }
 import ./helpers/accounts { invited, sign_in_by_form, signed_in }
 import ./helpers/mailbox { mailed_code }
 import ./main { play }
@@ -30,6 +30,22 @@ test "nobody joins without the code that was mailed to their address" with scena
     refusal = if anyone_may_join { "That code is wrong" } else { "You need an invitation" }
     expect post_join("bo", code).contains(refusal)
     expect anonymous().send(Server.account.sign_in("bo@example.com", "a-password")) fails _
+  })
+}
+
+test "a visitor isn't offered an account, and can't make one" with scenarios, test_tabs {
+  play(() => {
+    (tab, since) = (open_tab("/"), checkpoint())
+    expect tab.is_visible("Sign in") and not tab.is_visible("Create an account")
+
+    // This is written out, so that it fails if a parameter is renamed.
+    refusal = anonymous().post(
+      "/_calls/account/join",
+      `{"name":"Ann","email":"ann@example.com","password":"a-password"}`,
+    )
+    expect refusal.status() == 403 and refusal.contains("You need an invitation to join.")
+    wait(30s)
+    expect since.outgoing_calls("MAIL").is_empty()
   })
 }
 

@@ -2,6 +2,7 @@ import test_tabs { open_tab }
 import server/scenarios { checkpoint }
 import ./helpers/accounts { accept, id_of, invited, signed_in }
 import ./helpers/mailbox { mailed_code }
+import ./helpers/set_up { invite, overview_of, sam_and_cleo }
 import ./main { play }
 import ./people
 
@@ -44,5 +45,22 @@ test "an admin can disable another, even the first, but not themselves" with sce
     expect first.send(Server.people.list()) fails e and e.kind is :signed_out
     expect ann.send(Server.people.set_disabled(id_of(ann, "ann"), true)) fails e
       and e.kind is :forbidden
+  })
+}
+
+test "staff withdraw an invitation, but only one that hasn't been accepted"
+    with scenarios, test_tabs {
+  play(() => {
+    (sam, _, id) = sam_and_cleo()
+    code = invite(sam, id, "ivy")
+    tab = sam.open_tab("/people")
+    expect tab.is_visible("ivy@example.com")
+    for label in ["Change ivy@example.com", "Withdraw invitation"] { tab.click(label) }
+    expect not tab.is_visible("ivy@example.com")
+    expect overview_of(sam, id).contacts.map(it => it.name) == ["cleo"]
+    expect accept(code) fails e and e.message == "This link has been used or has expired."
+
+    tab.click("Change cleo@example.com")
+    expect tab.is_visible("Disable") and not tab.is_visible("Withdraw invitation")
   })
 }

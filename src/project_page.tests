@@ -4,7 +4,7 @@ import server/scenarios { becomes_true, day, move_clock, wait }
 import ./helpers/accounts { invited }
 import ./helpers/asking { act, ask, reply }
 import ./helpers/set_up { sam_and_cleo }
-import ./helpers/stories { eventful_week }
+import ./helpers/stories { delivered_late, eventful_week }
 import ./main { play }
 import ./projects
 
@@ -70,6 +70,27 @@ test "a delivery is on time up to the day that it's due" {
     move_clock(day * days_later)
     sam.send(Server.projects.deliver(id))
     expect cleo.open_tab("/projects/{id}").texts(css(".delivery .badge")) == [verdict]
+  })
+}
+
+test "a late delivery's strip ends on the day that it was done" {
+  play(() => {
+    (_, cleo, id) = delivered_late()
+    tab = cleo.open_tab("/projects/{id}")
+    expect tab.texts(css(".delivery .badge")) == ["2 working days late"]
+    expect tab.texts(css(".cell")).join(" ") == "1 2 3 4 5 8 9 10 11 12 15 16"
+    expect tab.texts(css(".day:has(.milestone) > *")) == ["12", "Due", "16", "Done"]
+    expect tab.texts(css(".cell.overdue")) == ["15", "16"]
+    expect tab.texts(css(".legend li:has(.overdue)")) == ["Past due"]
+  })
+}
+
+test "requests that work goes on for hold nothing up" {
+  play(() => {
+    (sam, cleo, id) = sam_and_cleo()
+    for title in ["Logo", "Photos"] { ask(sam, id, title, is_blocking: false) }
+    expect cleo.open_tab("/projects/{id}").texts(css(".notice"))
+      == ["Nobody is holding things up. Work goes on while the client answers 2 requests."]
   })
 }
 

@@ -1,10 +1,12 @@
 // The two sides take their turns through the page.
 import test_tabs { BrowserTab, css, open_blank_tab }
 import server/scenarios { anonymous, becomes_true, move_clock, wait }
-import ./helpers/accounts { invited, sign_in_by_form }
+import ./helpers/accounts { id_of, invited, rename, sign_in_by_form, signed_in }
 import ./helpers/asking { act, ask, reply, thread }
+import ./helpers/calendar { at, pass_to }
 import ./helpers/set_up { sam_and_cleo }
 import ./main { play }
+import ./people
 
 with scenarios, test_tabs
 
@@ -159,5 +161,25 @@ test "a file that's too large is turned away before it's sent" {
     tab.add_file("all.zip", "application/zip", List.filled(10_000_001, u8(0)))
     tab.drop_files("Your answer to Photos", ["all.zip"])
     expect tab.is_visible("all.zip is over 10 MB. Send a link to it instead.")
+  })
+}
+
+test "the history says who resumed work by disabling the client, and why" {
+  play(() => {
+    ((sam, _, id), admin) = (sam_and_cleo(), signed_in("admin"))
+    ask(sam, id, "Logo")
+    pass_to(at(1, 10))
+    admin.send(Server.people.set_disabled(id_of(admin, "cleo"), true))
+    pass_to(at(1, 11))
+    rename(admin, "Ada")
+    admin.send(Server.people.set_disabled(id_of(admin, "cleo"), false))
+
+    tab = signed_in("cleo").open_tab("/projects/{id}")
+    expect badges(tab) == ["Your turn", "Work goes on"]
+    expect tab.texts(css(".request li:nth-child(2) :is(.deed, small, .message)")) == [
+      "Admin resumed work",
+      "Mon, Mar 1, 10:00 AM",
+      "The client's clock was stopped, since none of them could sign in to answer.",
+    ]
   })
 }

@@ -6,7 +6,7 @@ import ./helpers/asking { ask, reply }
 import ./helpers/calendar { march }
 import ./helpers/proposing { agree_to, offer }
 import ./helpers/set_up { added, sam_and_cleo, two_weeks }
-import ./helpers/stories { eventful_week, hold_up_a_day }
+import ./helpers/stories { delivered_late, eventful_week, hold_up_a_day }
 import ./helpers/who_agreed { Fate, Who, addresses_sent, agreed_by_impostor, check_rounds, undated }
 import ./main { play }
 import ./people
@@ -53,6 +53,14 @@ test "each row of the statement has its own year" {
     move_clock(day * days_held)
     tab = studio.open_tab("/projects/{id}/statement")
     expect tab.texts(css("tbody :is(th, td)")).chunks(5).map(row => row[0]) == rows
+  })
+}
+
+test "a statement says so if no day was held up, even though delivery was late" {
+  play(() => {
+    (_, cleo, id) = delivered_late()
+    tab = cleo.open_tab("/projects/{id}/statement")
+    expect tab.is_visible("No day has been held up.") and not tab.is_visible("Agreed changes")
   })
 }
 

@@ -12,6 +12,10 @@ pub fn inbox(name: Str, since: Checkpoint) -> List<Mail> {
     .map(call => Mail { subject: call.header("subject"), text: call.body.replace("\r", "").trim() })
 }
 
+pub fn subjects(name: Str, since: Checkpoint) -> List<Text> {
+  inbox(name, since).map(mail => mail.subject)
+}
+
 // The texts of the mails that `name` gets because of `steps`.
 pub fn mail_to(name: Str, steps: fn()) -> List<Text> {
   wait(30s)

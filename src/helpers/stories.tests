@@ -1,7 +1,9 @@
-// Projects on which days have been held up.
+// Projects that are some way along.
 import server/scenarios { TestClient, day, move_clock }
+import ../projects
 import ../request { Title }
 import ./asking { act, ask, reply }
+import ./calendar { at, pass_to }
 import ./set_up { sam_and_cleo }
 
 // Plays the two-week project up to 9:00 on Tuesday, March 9. The studio worked on the 1st, and
@@ -33,4 +35,13 @@ pub fn hold_up_a_day(
   move_clock(8h)
   reply(cleo, project_id, 1)
   act(sam, project_id, 1, :accept)
+}
+
+// The studio delivers on Tuesday, March 16 at 10:00, having posted no request. It's now the 19th.
+pub fn delivered_late() -> (TestClient, TestClient, Text) {
+  (sam, cleo, id) = sam_and_cleo()
+  pass_to(at(16, 10))
+  sam.send(Server.projects.deliver(id))
+  pass_to(at(19, 10))
+  (sam, cleo, id)
 }
