@@ -4,11 +4,12 @@
 // - Mistyped, with Ivy, and work has stopped for her.
 // - Shared, with Cleo, and Offered, with Una. Neither has a request.
 // - Unshared, with nobody.
-import server/scenarios { TestClient, day, move_clock }
+import server/scenarios { Checkpoint, TestClient, checkpoint, day, move_clock }
 import ./contacts
 import ./helpers/accounts { id_of, rename, signed_in }
 import ./helpers/asking { act, ask_by, authors, reply, thread }
-import ./helpers/calendar { march, pass_nine }
+import ./helpers/calendar { at, march, pass_nine, pass_to }
+import ./helpers/mailbox { inbox, not_running }
 import ./helpers/proposing { agree_to, offer }
 import ./helpers/set_up { added, figures, overview_of, shared_too_long }
 import ./main { play }
@@ -16,12 +17,16 @@ import ./overviews
 import ./people
 import ./projects
 
-const saved_files = embed "old_data/"
+const old_data = embed "old_data/"
+
+fn play_on_store(saved_files: [(Str, [u8])], scene: fn()) {
+  paths = saved_files.map(file => "data/{file.0}")
+  play(files: List.filled_by(paths.size, i => (paths[i][..], saved_files[i].1)), scene)
+}
 
 // The scene begins an hour after the store was saved, and is given Sam.
 fn play_on_old_data(scene: fn(TestClient)) {
-  paths = saved_files.map(file => "data/{file.0}")
-  play(files: List.filled_by(paths.size, i => (paths[i][..], saved_files[i].1)), () => {
+  play_on_store(old_data, () => {
     move_clock(1h)
     scene(signed_in("sam"))
   })
@@ -129,5 +134,46 @@ test "an older request has no date, and a new one beside it can stop work by its
     pass_nine(4)
     expect [1, 2].map(number => thread(sam, id, number).entries.map(it => it.action))
       == [[:post, :answer], [:post, :stop_by_date]]
+  })
+}
+
+// ## Mail that's still queued
+
+// The last release before `Notice` had a version saved this on March 2, while its relay was down.
+// - On Brand refresh, Cleo has answered a request, declined one proposal and agreed to the next.
+// - On Menu, the admin has disabled Dana, which resumed work for the second request. The first then
+//   missed its date, and Otto was added.
+const old_mail = embed "old_mail/"
+
+// Each mail's subject, its first line, and what it links to.
+fn outlines(name: Str, since: Checkpoint) -> List<Text> {
+  inbox(name, since)
+    .map(mail => Text("{mail.subject} | {mail.text.lines()[0]} | {mail.link().cut('#').1 else ""}"))
+    .sorted()
+}
+
+test "every kind of mail that an older release queued goes out" with scenarios {
+  play_on_store(old_mail, () => {
+    since = checkpoint()
+    pass_to(at(2, 10))
+    stalled = "{not_running} on Menu | {not_running} for a request on Menu."
+    resumed: Text = "{stalled} Work resumed when the last of their people who could sign in was disabled. | request-2"
+    expect outlines("admin", since) == [resumed]
+    expect outlines("sam", since) == [
+      "A decision on Brand refresh | cleo has agreed to a change to the promise. | proposal-2",
+      "A decision on Brand refresh | cleo has declined a change to the promise. | proposal-1",
+      "{stalled} Work didn't stop on its date, since none of their people could sign in. | request-1",
+      resumed,
+      "Your turn on Brand refresh | cleo has answered, so the studio's clock is running. | request-1",
+    ]
+    expect outlines("cleo", since) == [
+      "Your turn on Brand refresh | sam needs something from you, and work has stopped until you answer. | request-1",
+      "Your turn on Brand refresh | sam proposes a change to the promise, for you to agree to or decline. | proposal-1",
+      "Your turn on Brand refresh | sam proposes a change to the promise, for you to agree to or decline. | proposal-2",
+    ]
+    expect outlines("otto", since) == [
+      "Your turn on Menu | Admin needs something from you, and is working on meanwhile. | request-2",
+      "Your turn on Menu | The studio needs something from you, and is working on meanwhile. | request-1",
+    ]
   })
 }

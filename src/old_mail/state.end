@@ -1,0 +1,2 @@
+
+2462919345 34925 31 3 12766
