@@ -1,10 +1,8 @@
-// Joining, signing in, and a user's own account.
+// Signing in, and a user's own account.
 import calls { Edit }
 import server/backend { Password, Session, User }
-import ../share/joining { anyone_may_join }
 import ../share/turns { Side }
 import ./access
-import ./account_mail
 import ./request { Move }
 import ./roles { Role }
 import ./state { database, Name, NameTable, State }
@@ -31,10 +29,7 @@ fn saved_name(db: State, user: User) -> Name {
 export query my_side(user: User) -> Side { access.side_of(user.role) }
 export query is_admin(user: User) -> Bool { user.role >= Role.admin.rank() }
 
-// The page calls this twice: the first call mails a code, and the second brings it. Without that, a
-// stranger could take someone's address, and be given their records by staff who go by it. The
-// function that's passed last runs in the transaction that adds the user. It can refuse them or
-// save rows.
+// People come only by invitation. The page never calls this, and whoever does is told why not.
 export mutation join(
   edit session: Session,
   name: Name,
@@ -44,11 +39,8 @@ export mutation join(
 ) by anyone {
   safe to repeat
 
-  if not anyone_may_join { fail calls.forbidden("You need an invitation to join.") }
-  account_mail.check_can_send()
-  backend.sign_up_with_code(edit session, email, password, code, database, (draft, user) => {
-    draft.state.names.insert(user.id, name)
-  })
+  _ = (session, name, email, password, code)  // They only say what such a call looks like.
+  fail calls.forbidden("You need an invitation to join.")
 }
 
 export mutation sign_in(edit session: Session, email: Text, password: Password) by anyone {

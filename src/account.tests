@@ -1,12 +1,7 @@
 import test_tabs { open_tab }
-import server/scenarios { Reply, anonymous, checkpoint, wait }
+import server/scenarios { anonymous, checkpoint, wait }
 import ./helpers/accounts { invited, sign_in_by_form, signed_in }
-import ./helpers/mailbox { mailed_code }
 import ./main { play }
-
-fn post_join(name: Str, code: Text?) -> Reply {
-  anonymous().post_call(Server.account.join(name, "{name}@example.com", "a-password", code))
-}
 
 test "signing in takes the right password, which its owner can change" with scenarios, test_tabs {
   play(() => {
@@ -22,17 +17,6 @@ test "signing in takes the right password, which its owner can change" with scen
   })
 }
 
-test "nobody joins without the code that was mailed to their address" with scenarios {
-  play(() => {
-    since = checkpoint()
-    _ = post_join("ann", none)
-    code = if anyone_may_join { mailed_code("ann", since) } else { "" }
-    refusal = if anyone_may_join { "That code is wrong" } else { "You need an invitation" }
-    expect post_join("bo", code).contains(refusal)
-    expect anonymous().send(Server.account.sign_in("bo@example.com", "a-password")) fails _
-  })
-}
-
 test "a visitor isn't offered an account, and can't make one" with scenarios, test_tabs {
   play(() => {
     (tab, since) = (open_tab("/"), checkpoint())
@@ -44,6 +28,9 @@ test "a visitor isn't offered an account, and can't make one" with scenarios, te
       `{"name":"Ann","email":"ann@example.com","password":"a-password"}`,
     )
     expect refusal.status() == 403 and refusal.contains("You need an invitation to join.")
+    joining = Server.account.join("Ann", "ann@example.com", "a-password", "123456")
+    expect anonymous().send(joining) fails e and e.message == "You need an invitation to join."
+    expect anonymous().send(Server.account.sign_in("ann@example.com", "a-password")) fails _
     wait(30s)
     expect since.outgoing_calls("MAIL").is_empty()
   })

@@ -41,7 +41,6 @@ pub fn add(edit router: backend.Router) {
   threads.add_routes(edit router)
   router.stream("GET /files/:project_id/:number/:step/:index", downloads.send)
   backend.add_sign_out(edit router, database)
-  router.background(() => account_mail.send_codes(database))
   router.background(() => account_mail.send_links(database))
   router.background(() => stop_dates.keep_dates())
   router.background(() => turn_mail.send_queued())
