@@ -1,6 +1,5 @@
 // A proposal to change a promise, and how it ended.
 import time { Date }
-import zone
 import ./promise { Change }
 import ./request { Message }
 
@@ -45,6 +44,3 @@ pub fn agreed_change(proposals: Map<Int, Proposal>) -> Change {
     days_off: agreed.flat_map(it => it.terms.days_off),
   }
 }
-
-// As in "Thu, Mar 4, 2027", for a refusal or a mail.
-pub fn written(date: Date) -> Text { zone.format("%a, %b %-d, %Y", date.start_of_day()) }

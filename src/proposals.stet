@@ -8,10 +8,11 @@ import ./account
 import ./days_off { DayOff }
 import ./projects
 import ./promise { Change, DayCount, Promise }
-import ./proposal { Decision, Ending, Proposal, Stamp, agreed_change, written }
+import ./proposal { Decision, Ending, Proposal, Stamp, agreed_change }
 import ./request { Message }
 import ./state { State }
 import ./turn_mail
+import ./words { full_date }
 
 const max_days_off = 30
 
@@ -92,7 +93,7 @@ fn checked_terms(wanted: NewProposal, promise: Promise, today: Date) -> Change {
     }
 
     if problem is some(why) {
-      fail calls.invalid("{written(date)} {why}.", field: "days_off")
+      fail calls.invalid("{full_date(date)} {why}.", field: "days_off")
     }
   }
 

@@ -12,12 +12,13 @@ import ./account
 import ./clock
 import ./projects
 import ./promise { Promise, zone_of }
-import ./proposal { agreed_change, written }
+import ./proposal { agreed_change }
 import ./request { Message, Move, Request, Title, max_answers_in_turn }
 import ./state { State }
 import ./threads { Revision }
 import ./timeline
 import ./turn_mail
+import ./words { full_date }
 
 pub data NewRequest { title: Title, message: Message, is_blocking: Bool, stops_on: Date? = none }
 
@@ -101,7 +102,7 @@ fn checked_stop(wanted: NewRequest, promise: Promise, now: Moment) -> Moment? {
   }
 
   if promise.why_not_upcoming(date, promise.date_at(now)) is some(why) {
-    fail calls.invalid("{written(date)} {why}.", field: "stops_on")
+    fail calls.invalid("{full_date(date)} {why}.", field: "stops_on")
   }
 
   clock.start_of(timeline.opening(zone_of(promise), date))

@@ -12,10 +12,11 @@ import ./access
 import ./account
 import ./mail_settings
 import ./promise { Change, Promise, zone_of }
-import ./proposal { Proposal, written }
+import ./proposal { Proposal }
 import ./request { Request }
 import ./roles
 import ./state { database, State }
+import ./words { full_date }
 
 // This holds only ids. The words are read when it's sent, and only if they may still see them.
 data Notice { user_id: Text, project_id: Text, number: Int, step: Int, topic: Topic = :request }
@@ -224,6 +225,6 @@ fn terms_text(terms: Change) -> Text {
     lines.push(terms.more_days.with_noun("more working day", "more working days"))
   }
 
-  for date in terms.days_off { lines.push("A day off on {written(date)}") }
+  for date in terms.days_off { lines.push("A day off on {full_date(date)}") }
   lines.join("\n")
 }

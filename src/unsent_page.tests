@@ -72,6 +72,19 @@ test "a stray click or key doesn't throw away a new request" {
   })
 }
 
+test "a new request that has only a file isn't thrown away either" {
+  play(() => {
+    (sam, _, id) = sam_and_cleo()
+    tab = sam.open_tab("/projects/{id}")
+    tab.click("New request")
+    attach(tab, "Details", "a.txt")
+    tab.press("escape")
+    expect tab.is_visible("Discard this request?")
+    tab.click("Keep writing")
+    expect tab.is_visible("Remove a.txt")
+  })
+}
+
 test "a request or a reason that's refused for want of a client says why, and is still there" {
   play(() => {
     (sam, cleo, id) = sam_and_cleo()

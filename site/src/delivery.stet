@@ -21,7 +21,7 @@ pub view DeliveryCard(project: Overview, has_years: Bool = false) {
     <dl>
       <div>
         <dt>"Promised in {working_days(project.promise.working_days)}"</dt>
-        <dd>{written(@timeline.promised, has_years)}</dd>
+        <dd>{short_or_full_date(@timeline.promised, has_years)}</dd>
       </div>
       if project.agreed.more_days > 0 {
         <div><dt>"Agreed extra days"</dt><dd>"+ {working_days(project.agreed.more_days)}"</dd></div>
@@ -34,12 +34,12 @@ pub view DeliveryCard(project: Overview, has_years: Bool = false) {
         <dt>"Waiting on the client"</dt>
         <dd>"+ {working_days(@timeline.client_days)}"</dd>
       </div>
-      <div class="total"><dt>"Due"</dt><dd>{written(@timeline.due, has_years)}</dd></div>
+      <div class="total"><dt>"Due"</dt><dd>{short_or_full_date(@timeline.due, has_years)}</dd></div>
     </dl>
   </div>
 }
 
-fn written(date: Date, has_year: Bool) -> Text {
+fn short_or_full_date(date: Date, has_year: Bool) -> Text {
   if has_year { full_date(date) } else { short_date(date) }
 }
 
@@ -54,6 +54,9 @@ pub fn progress(project: Overview, has_years: Bool = false) -> Text {
   // This is the weekend after it was due.
   if is_late(project) { return "Late" }
   if project.is_delivered { return "On time" }
-  if timeline.today < promise.start { return "Starts {written(promise.start, has_years)}" }
+  if timeline.today < promise.start {
+    return "Starts {short_or_full_date(promise.start, has_years)}"
+  }
+
   "Day {timeline.days_used} of {allowed}"
 }

@@ -1,28 +1,19 @@
 // The form on which the studio proposes a change to its promise.
-import form_state
 import icons { Icon }
-import widgets/dialog
 import widgets/toasts
 import ../../src/days_off { DayOff }
 import ../../src/proposals
+import ./draft_dialog { DraftDialog }
 import ./layout { Field }
 import ./words { full_date }
 
 pub view NewProposalDialog(project_id: Text, on.close) {
-  // Escape or a click beside the dialog may be a slip.
-  fn dismiss() {
-    if not form_state.is_dirty("new-proposal")
-        or await dialog.confirm(
-          "Discard this proposal?",
-          accept: "Discard it",
-          decline: "Keep writing",
-          is_destructive: true,
-        ) {
-      await on.close()
-    }
-  }
-
-  <dialog.Dialog aria-label="Propose a change" on.close={await dismiss()}>
+  <DraftDialog
+    label="Propose a change"
+    form_id="new-proposal"
+    question="Discard this proposal?"
+    on.close={on.close()}
+  >
     <form
       id="new-proposal"
       on.submit={
@@ -46,7 +37,7 @@ pub view NewProposalDialog(project_id: Text, on.close) {
         <button class="primary">"Send proposal"</button>
       </footer>
     </form>
-  </dialog.Dialog>
+  </DraftDialog>
 }
 
 view DaysOffFields(project_id: Text) {

@@ -1,10 +1,10 @@
 // The forms and buttons by which each side takes its turn.
 import calls
-import form_state
 import widgets/dialog
 import widgets/toasts
 import ../../src/requests
 import ../../src/threads { Thread }
+import ./draft_dialog { DraftDialog }
 import ./file_picker { FilePicker, Picked, files_of }
 import ./layout { Field }
 import ./words { zone_label }
@@ -12,21 +12,13 @@ import ./words { zone_label }
 pub view NewRequestDialog(project_id: Text, zone: Str, on.close) {
   var picked: List<Picked> = []
 
-  // Escape or a click beside the dialog may be a slip.
-  fn dismiss() {
-    is_blank = @picked.is_empty() and not form_state.is_dirty("new-request")
-    if is_blank
-        or await dialog.confirm(
-          "Discard this request?",
-          accept: "Discard it",
-          decline: "Keep writing",
-          is_destructive: true,
-        ) {
-      await on.close()
-    }
-  }
-
-  <dialog.Dialog aria-label="Ask the client" on.close={await dismiss()}>
+  <DraftDialog
+    label="Ask the client"
+    form_id="new-request"
+    question="Discard this request?"
+    has_files={not @picked.is_empty()}
+    on.close={on.close()}
+  >
     <form
       id="new-request"
       on.submit={
@@ -55,7 +47,7 @@ pub view NewRequestDialog(project_id: Text, zone: Str, on.close) {
         <button class="primary">"Post request"</button>
       </footer>
     </form>
-  </dialog.Dialog>
+  </DraftDialog>
 }
 
 pub view AnswerForm(thread: Thread) {

@@ -5,6 +5,7 @@ import widgets/list_keys
 import ../../share/turns { Side }
 import ../../src/overviews { Overview }
 import ../../src/timeline { Day, DayKind }
+import ./delivery { is_late }
 import ./words { short_date, zone_label }
 
 pub table kind_label(kind: DayKind) -> Str {
@@ -44,7 +45,7 @@ pub view Strip(project: Overview) {
         if not project.timeline.added_for_client.is_empty() {
           <li><span class="swatch added"></span>"Added for the client's days"</li>
         }
-        if project.timeline.today > project.timeline.due {
+        if is_late(project) {
           <li><span class="swatch overdue"></span>"Past due"</li>
         }
       </ul>
