@@ -40,14 +40,14 @@ pub fn Standing.held_up_by(self) -> Side? {
   if @stage == :asked and not @is_blocking { none } else { @stage.turn() }
 }
 
-// Whether the request keeps a client on its project, when none of the others can sign in.
-pub fn Standing.needs_client(self, can_sign_in: Bool) -> Bool {
-  claim if can_sign_in { result == (@is_blocking and @stage is :asked | :answered) }
+// Whether the request keeps a client from leaving its project, when none of the others can sign in.
+pub fn Standing.prevents_leaving(self, leaver_can_sign_in: Bool) -> Bool {
+  claim if leaver_can_sign_in { result == (@is_blocking and @stage is :asked | :answered) }
 
   // Someone who can't sign in isn't missed, but nobody leaves while the client's clock is running.
-  claim if not can_sign_in { result == (@is_blocking and @stage == :asked) }
+  claim if not leaver_can_sign_in { result == (@is_blocking and @stage == :asked) }
 
-  @held_up_by() == :client or (can_sign_in and @is_blocking and @stage.turn() is not none)
+  @held_up_by() == :client or (leaver_can_sign_in and @is_blocking and @stage.turn() is not none)
 }
 
 // Where the request stands after `action`, or none if that can't be done now.

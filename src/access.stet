@@ -174,9 +174,13 @@ pub spec fn has_no_open_request(db: State, project_id: Str) -> Bool {
   every number: Int { saved_request(db, project_id, number)?.is_open() != true }
 }
 
-pub spec fn no_request_needs(db: State, project_id: Str, can_sign_in: Bool) -> Bool {
+pub spec fn no_request_prevents_leaving(
+  db: State,
+  project_id: Str,
+  leaver_can_sign_in: Bool,
+) -> Bool {
   every number: Int {
-    saved_request(db, project_id, number)?.standing().needs_client(can_sign_in) != true
+    saved_request(db, project_id, number)?.standing().prevents_leaving(leaver_can_sign_in) != true
   }
 }
 

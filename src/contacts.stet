@@ -116,21 +116,22 @@ pub fn take_off_every_project(staff: Staff, edit db: State, accounts: Members, u
 fn check_client_remains(staff: Staff, db: State, accounts: Members, project_id: Str, user_id: Str) {
   claim if succeeds { client_remains(db, accounts, project_id, user_id) }
 
-  if db.requests.count_under(project_id) == 0 or db.client_can_sign_in(accounts, project_id) {
+  if db.requests.count_under(project_id) == 0
+      or db.has_client_who_can_sign_in(accounts, project_id) {
     return
   }
 
   requests = access.requests(db, access.viewer(db, User.of_staff(staff), project_id))
-  is_unanswerable =
-    not db.can_be_answered(accounts, project_id) and requests.any((_, request) => request.is_open())
-  if not db.has_client(accounts, project_id) or is_unanswerable {
+  has_nobody_to_ask = not db.has_enabled_client(accounts, project_id)
+    and requests.any((_, request) => request.is_open())
+  if not db.has_client(accounts, project_id) or has_nobody_to_ask {
     fail calls.invalid(
       "That would leave a project's requests with nobody from the client. Add someone else to it first."
     )
   }
 
-  could_sign_in = accounts.get(user_id) is some(left) and can_sign_in(left)
-  if requests.any((_, request) => request.standing().needs_client(could_sign_in)) {
+  leaver_can_sign_in = accounts.get(user_id) is some(leaver) and can_sign_in(leaver)
+  if requests.any((_, request) => request.standing().prevents_leaving(leaver_can_sign_in)) {
     fail calls.invalid(
       "That would leave a blocking request with nobody from the client who can sign in. Resume work, or close the request, first."
     )
@@ -138,11 +139,11 @@ fn check_client_remains(staff: Staff, db: State, accounts: Members, project_id: 
 }
 
 spec fn client_remains(db: State, accounts: Members, project_id: Str, user_id: Str) -> Bool {
-  could_sign_in = accounts.get(user_id) is some(left) and can_sign_in(left)
+  leaver_can_sign_in = accounts.get(user_id) is some(leaver) and can_sign_in(leaver)
   (db.requests.count_under(project_id) == 0 or db.has_client(accounts, project_id))
-    and (access.has_no_open_request(db, project_id) or db.can_be_answered(accounts, project_id))
-    and (access.no_request_needs(db, project_id, could_sign_in)
-      or db.client_can_sign_in(accounts, project_id))
+    and (access.has_no_open_request(db, project_id) or db.has_enabled_client(accounts, project_id))
+    and (access.no_request_prevents_leaving(db, project_id, leaver_can_sign_in)
+      or db.has_client_who_can_sign_in(accounts, project_id))
 }
 
 spec fn keeps_first_client(before: State, after: State, id: Str, has_lost_one: Bool) -> Bool {

@@ -31,7 +31,7 @@ export mutation propose(
   (project, earlier) = (access.project(db, viewer), access.proposals(db, viewer))
   projects.check_under_way(project)
   projects.check_clock(access.requests(db, viewer), earlier, tx.now)
-  if not db.client_can_sign_in(tx.members, project_id) {
+  if not db.has_client_who_can_sign_in(tx.members, project_id) {
     fail calls.invalid("Nobody could agree to this, since none of the client's people can sign in.")
   }
 

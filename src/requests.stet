@@ -62,7 +62,7 @@ Posting is backend_uploads.Change {
     }
 
     NewRequest { title, message, is_blocking, .. } = @wanted
-    check_someone_can_answer(db, tx, @project_id, is_blocking)
+    check_client_can_be_asked(db, tx, @project_id, is_blocking)
     stops_at = checked_stop(@wanted, project.promise.changed_by(agreed_change(proposals)), tx.now)
 
     standing = Standing { stage: :asked, is_blocking }
@@ -114,21 +114,21 @@ spec fn is_opening_of(at: Moment?, date: Date?, promise: Promise) -> Bool {
 }
 
 // An invitee can be asked, but it wouldn't be fair to start a clock that nobody can stop.
-fn check_someone_can_answer(db: State, tx: Tx, project_id: Str, is_blocking: Bool) {
+fn check_client_can_be_asked(db: State, tx: Tx, project_id: Str, is_blocking: Bool) {
   claim succeeds
     == if is_blocking {
-      db.client_can_sign_in(tx.members, project_id)
+      db.has_client_who_can_sign_in(tx.members, project_id)
     } else {
-      db.can_be_answered(tx.members, project_id)
+      db.has_enabled_client(tx.members, project_id)
     }
 
-  if not db.can_be_answered(tx.members, project_id) {
+  if not db.has_enabled_client(tx.members, project_id) {
     fail calls.invalid(
       "Nobody could answer this yet. Add someone from the client to the project first."
     )
   }
 
-  if is_blocking and not db.client_can_sign_in(tx.members, project_id) {
+  if is_blocking and not db.has_client_who_can_sign_in(tx.members, project_id) {
     fail calls.invalid(
       "Work can't stop while none of the client's people can sign in. One of them has to accept their invitation first."
     )
@@ -224,7 +224,7 @@ pub fn add_move(
   current = request.standing()
   standing = current.after(action) else fail calls.invalid(why_not(action, current.stage))
   if action is :reopen | :stop_work {
-    check_someone_can_answer(db, tx, viewer.project_id(), standing.is_blocking)
+    check_client_can_be_asked(db, tx, viewer.project_id(), standing.is_blocking)
   }
 
   request.later.push(Move {

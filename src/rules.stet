@@ -109,14 +109,14 @@ pub fn clients_stay(before: State, after: State, tx: Tx) -> Bool {
     })
 }
 
-pub fn someone_can_answer(before: State, after: State, tx: Tx) -> Bool {
+pub fn enabled_clients_stay(before: State, after: State, tx: Tx) -> Bool {
   after.contacts.all_changes(before.contacts, (key, _, now) => {
-    now is not none or after.can_be_answered(tx.members, key.0) or are_all_closed(after, key.0)
+    now is not none or after.has_enabled_client(tx.members, key.0) or are_all_closed(after, key.0)
   })
     and after.requests.all_changes(before.requests, (key, _, now) => {
       step = opened(now, key.0)?.latest() else return false
       step.action is not :post | :reopen | :stop_work | :stop_by_date
-        or after.can_be_answered(tx.members, key.0)
+        or after.has_enabled_client(tx.members, key.0)
     })
 }
 
@@ -130,19 +130,23 @@ fn are_all_closed(db: State, project_id: Str) -> Bool {
 pub fn someone_can_stop_the_clock(before: State, after: State, tx: Tx) -> Bool {
   after.contacts.all_changes(before.contacts, (key, _, now) => {
     now is not none
-      or after.client_can_sign_in(tx.members, key.0)
-      or can_spare(after, key.0, tx.members.get(key.1) is some(left) and can_sign_in(left))
+      or after.has_client_who_can_sign_in(tx.members, key.0)
+      or can_spare(after, key.0, tx.members.get(key.1) is some(leaver) and can_sign_in(leaver))
   })
     and after.requests.all_changes(before.requests, (key, _, now) => {
       standing = opened(now, key.0)?.standing() else return false
-      standing.held_up_by() != :client or after.client_can_sign_in(tx.members, key.0)
+      standing.held_up_by() != :client or after.has_client_who_can_sign_in(tx.members, key.0)
     })
 }
 
-fn can_spare(db: State, project_id: Str, could_sign_in: Bool) -> Bool {
-  claim if access.no_request_needs(db, project_id, could_sign_in) { result }
+fn can_spare(db: State, project_id: Str, leaver_can_sign_in: Bool) -> Bool {
+  claim if access.no_request_prevents_leaving(db, project_id, leaver_can_sign_in) { result }
 
-  all_requests(db, project_id, request => not request.standing().needs_client(could_sign_in))
+  all_requests(
+    db,
+    project_id,
+    request => not request.standing().prevents_leaving(leaver_can_sign_in),
+  )
 }
 
 pub fn only_clients_are_on_projects(before: State, after: State, tx: Tx) -> Bool {

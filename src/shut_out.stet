@@ -61,7 +61,7 @@ fn stranded_requests(staff: Staff, db: State, tx: Tx, user_id: Str) -> Map<Key, 
       found.has(key) == (is_stranded(db, tx, user_id, key) and project_ids[..done].has(key.0))
     }
 
-    if db.client_can_sign_in(tx.members, project_id) { continue }
+    if db.has_client_who_can_sign_in(tx.members, project_id) { continue }
     viewer = access.viewer(db, User.of_staff(staff), project_id)
     if access.project(db, viewer).delivered_at is not none { continue }
 
@@ -89,7 +89,7 @@ fn stranded_requests(staff: Staff, db: State, tx: Tx, user_id: Str) -> Map<Key, 
 spec fn is_stranded(db: State, tx: Tx, user_id: Str, key: Key) -> Bool {
   saved_request(db, key.0, key.1)?.standing() == Standing { stage: :asked, is_blocking: true }
     and db.contacts.has((key.0, user_id))
-    and not db.client_can_sign_in(tx.members, key.0)
+    and not db.has_client_who_can_sign_in(tx.members, key.0)
     and access.may_take_step(db, key.0, tx.now)
 }
 

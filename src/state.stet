@@ -114,12 +114,11 @@ pub fn State.has_client(self, accounts: Members, project_id: Str) -> Bool {
     @contacts.has((project_id, id)) and accounts.get(id) is some(member) and member.role < 1
   }
 
-  @contacts_on(project_id)
-    .any(id => accounts.get(id) is some(member) and not roles.is_studio(member.role))
+  @any_client(accounts, project_id, _ => true)
 }
 
-// Whether the project has a client whose account isn't disabled. They may only have been invited.
-pub fn State.can_be_answered(self, accounts: Members, project_id: Str) -> Bool {
+// An invitee counts, though they can't answer until they've accepted.
+pub fn State.has_enabled_client(self, accounts: Members, project_id: Str) -> Bool {
   claim result == any id: Text {
     @contacts.has((project_id, id))
       and accounts.get(id) is some(member)
@@ -127,13 +126,10 @@ pub fn State.can_be_answered(self, accounts: Members, project_id: Str) -> Bool {
       and not member.disabled
   }
 
-  @contacts_on(project_id).any(id => {
-    accounts.get(id) is some(member) and not roles.is_studio(member.role) and not member.disabled
-  })
+  @any_client(accounts, project_id, client => not client.disabled)
 }
 
-// Whether the project has a client who has accepted their invitation, and isn't disabled.
-pub fn State.client_can_sign_in(self, accounts: Members, project_id: Str) -> Bool {
+pub fn State.has_client_who_can_sign_in(self, accounts: Members, project_id: Str) -> Bool {
   claim result == any id: Text {
     @contacts.has((project_id, id))
       and accounts.get(id) is some(member)
@@ -142,8 +138,12 @@ pub fn State.client_can_sign_in(self, accounts: Members, project_id: Str) -> Boo
       and not member.invited
   }
 
+  @any_client(accounts, project_id, can_sign_in)
+}
+
+fn State.any_client(self, accounts: Members, project_id: Str, passes: fn(Member) -> Bool) -> Bool {
   @contacts_on(project_id).any(id => {
-    accounts.get(id) is some(member) and not roles.is_studio(member.role) and can_sign_in(member)
+    accounts.get(id) is some(member) and not roles.is_studio(member.role) and passes(member)
   })
 }
 
@@ -265,11 +265,11 @@ pub State is saved_state.Stored {
     )
     proved require kept_clients
 
-    kept_answerable = tx.keeps_rule(
+    kept_enabled = tx.keeps_rule(
       "the client's turn isn't left to nobody",
-      rules.someone_can_answer(before, after, tx),
+      rules.enabled_clients_stay(before, after, tx),
     )
-    proved require kept_answerable
+    proved require kept_enabled
 
     kept_stoppable = tx.keeps_rule(
       "a blocking request has a client who can sign in",

@@ -37,14 +37,14 @@ pub fn keep_date(edit db: State, edit tx: Tx, project_id: Str, number: Int) {
       and access.saved_request(db, project_id, number) is some(request)
       and request.coming_stop() is none
       and request.standing().is_blocking
-        == (old db).client_can_sign_in((old tx).members, project_id)
+        == (old db).has_client_who_can_sign_in((old tx).members, project_id)
   }
 
   viewer = access.timekeeper(db, tx, project_id, number) else return
   projects.check_clock(access.requests(db, viewer), access.proposals(db, viewer), tx.now)
 
   // It wouldn't be fair to start a clock that nobody can stop.
-  action: Action = if db.client_can_sign_in(tx.members, project_id) {
+  action: Action = if db.has_client_who_can_sign_in(tx.members, project_id) {
     :stop_by_date
   } else {
     :miss_date

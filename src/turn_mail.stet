@@ -15,7 +15,7 @@ import ./promise { Change, Promise, zone_of }
 import ./proposal { Proposal }
 import ./request { Request }
 import ./roles
-import ./state { database, State }
+import ./state { can_sign_in, database, State }
 import ./words { full_date }
 
 // This holds only ids. The words are read when it's sent, and only if they may still see them.
@@ -85,12 +85,12 @@ fn staff_on(accounts: Members, request: Request) -> List<Text> {
 // Those who have taken a step, or everyone at the studio if they've all left it.
 fn staff_to_tell(accounts: Members, author_ids: [Text]) -> List<Text> {
   involved = author_ids.filter_map(id => accounts.get(id))
-  candidates = if involved.any(is_at_studio) { involved } else { accounts.list().items }
-  candidates.filter(is_at_studio).map(member => member.id)
+  candidates = if involved.any(is_staff_who_can_sign_in) { involved } else { accounts.list().items }
+  candidates.filter(is_staff_who_can_sign_in).map(member => member.id)
 }
 
-fn is_at_studio(member: Member) -> Bool {
-  roles.is_studio(member.role) and not member.disabled and not member.invited
+fn is_staff_who_can_sign_in(member: Member) -> Bool {
+  roles.is_studio(member.role) and can_sign_in(member)
 }
 
 // Tells a client what's waiting for them. Call this when they're added to a project, or enabled.
