@@ -3,14 +3,14 @@ import calls { Edit }
 import server/backend { Password, Session, User }
 import ../share/turns { Side }
 import ./access
-import ./request { Move }
+import ./request { Step }
 import ./roles { Role }
 import ./state { database, Name, NameTable, State }
 
 pub fn name_of(names: NameTable, user_id: Str) -> Text { names.get(user_id) else "" }
 
 // A step that an older release saved has no name of its own, so it shows the current one.
-pub fn author_of(names: NameTable, step: Move) -> Text {
+pub fn author_of(names: NameTable, step: Step) -> Text {
   step.author_name else name_of(names, step.author_id)
 }
 

@@ -30,6 +30,6 @@ pub fn find(
   step: Int,
   index: Int,
 ) -> SavedFile {
-  moves = access.request(db, access.viewer(db, user, project_id), number).moves()
-  moves.get(step)?.files.get(index) else fail calls.not_found("There's no such file.")
+  steps = access.request(db, access.viewer(db, user, project_id), number).steps()
+  steps.get(step)?.files.get(index) else fail calls.not_found("There's no such file.")
 }

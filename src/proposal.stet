@@ -2,11 +2,9 @@
 import time { Date }
 import ./promise { Change }
 import ./request { Message }
+import ./stamp { Stamp }
 
 pub type Decision = agree | decline | withdraw
-
-// Who took a step, what they were called then, and when.
-pub data Stamp { author_id: Text, author_name: Text, at: Moment }
 
 pub data Ending { decision: Decision, note: Message, stamp: Stamp }
 

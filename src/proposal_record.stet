@@ -1,8 +1,9 @@
 // A project's proposals as both sides read them, with names and no ids.
 import time { Date }
 import ./promise { Change, Promise, zone_of }
-import ./proposal { Decision, Proposal, Stamp }
+import ./proposal { Decision, Proposal }
 import ./request { Request }
+import ./stamp { Stamp }
 
 pub data Byline { author: Text, at: Moment }
 

@@ -4,12 +4,12 @@ import time { Date }
 import server/backend { Now, Staff, Tx, User }
 import server/private_rows { Private }
 import ./access { Viewer }
-import ./account
 import ./days_off { DayOff }
 import ./projects
 import ./promise { Change, DayCount, Promise }
-import ./proposal { Decision, Ending, Proposal, Stamp, agreed_change }
+import ./proposal { Decision, Ending, Proposal, agreed_change }
 import ./request { Message }
+import ./stamp { Stamp }
 import ./state { State }
 import ./turn_mail
 import ./words { full_date }
@@ -41,7 +41,7 @@ export mutation propose(
   }
 
   terms = checked_terms(wanted, project.promise.changed_by(agreed_change(earlier)), today)
-  proposal = Proposal { terms, reason: wanted.reason, proposed: stamp(db, tx) }
+  proposal = Proposal { terms, reason: wanted.reason, proposed: Stamp(tx, db.names) }
   number = db.proposals.count_under(project_id) + 1
   turn_mail.queue_proposal(db, edit tx, project_id, number, proposal)
   db.proposals.insert((project_id, number), Private(project_id, proposal))
@@ -158,7 +158,7 @@ fn end(
     fail calls.invalid(why_not(proposal.ending?.decision))
   }
 
-  proposal.ending = Ending { decision, note, stamp: stamp(db, tx) }
+  proposal.ending = Ending { decision, note, stamp: Stamp(tx, db.names) }
   turn_mail.queue_proposal(db, edit tx, viewer.project_id(), number, proposal)
   db.proposals.put((viewer.project_id(), number), Private(viewer.project_id(), proposal))
 }
@@ -170,10 +170,6 @@ fn why_not(decided: Decision?) -> Str {
     some(:withdraw) => "The studio has withdrawn that proposal."
     none => "That proposal lapsed when its first day off began."
   }
-}
-
-fn stamp(db: State, tx: Tx) -> Stamp {
-  Stamp { author_id: tx.user_id, author_name: account.name_of(db.names, tx.user_id), at: tx.now }
 }
 
 // ## What the claims mean

@@ -2,6 +2,7 @@
 import server/backend_uploads { SavedFile }
 import ../share/turns { Action, Side, Standing }
 import ./clock { Minute, Wait, is_covered, minute_of }
+import ./stamp { Stamp }
 
 pub type Title = Text
   where not it.is_blank() and it.char_count() <= 120, "Say what you need, in up to 120 characters."
@@ -13,7 +14,7 @@ pub type Message = Text where it.char_count() <= 5_000, "Keep it to 5,000 charac
 pub const max_answers_in_turn = 50
 
 // One step in a request's history. `standing` is where it left the request.
-pub data Move {
+pub data Step {
   action: Action,
   standing: Standing,
   author_id: Text,
@@ -23,12 +24,23 @@ pub data Move {
   files: List<SavedFile> = [],
 }
 
+pub fn Step.new(
+  take stamp: Stamp,
+  action: Action,
+  standing: Standing,
+  message: Message,
+  files: [SavedFile],
+) -> Step {
+  Stamp { author_id, author_name, at } = take stamp
+  Step { action, standing, author_id, author_name, at, message, files }
+}
+
 // `stops_at` is 9:00 on the date that it was posted with. It stays on the record once it's spent.
-pub data Request { title: Title, posted: Move, later: List<Move> = [], stops_at: Moment? = none }
+pub data Request { title: Title, posted: Step, later: List<Step> = [], stops_at: Moment? = none }
 
-pub fn Request.moves(self) -> List<Move> { [@posted] + @later }
+pub fn Request.steps(self) -> List<Step> { [@posted] + @later }
 
-pub fn Request.latest(self) -> Move {
+pub fn Request.latest(self) -> Step {
   claim result == @step(@later.size)
 
   @later.last() else @posted
@@ -50,10 +62,10 @@ pub fn Request.coming_stop(self) -> Moment? {
 
 // Adding to an answer, or stopping work, doesn't begin a new turn.
 pub fn Request.turn_began(self) -> Moment {
-  moves = @moves()
+  steps = @steps()
   other_turn =
-    moves.find_last_where(move => move.standing.stage != @standing().stage) else return @posted.at
-  moves[other_turn + 1].at
+    steps.find_last_where(step => step.standing.stage != @standing().stage) else return @posted.at
+  steps[other_turn + 1].at
 }
 
 // How many times the client has answered since the studio's last step.
@@ -65,7 +77,7 @@ pub fn Request.unread_answers(self) -> Int {
 
   claim result == @later.size or @later[@later.size - result - 1].standing.stage != :answered
 
-  studios = @later.find_last_where(move => move.standing.stage != :answered) else return @later.size
+  studios = @later.find_last_where(step => step.standing.stage != :answered) else return @later.size
   @later.size - studios - 1
 }
 
@@ -76,7 +88,7 @@ pub fn Request.was_open_during(self, from: Minute, until: Minute) -> Bool {
     }
   }
 
-  minute_of(@posted.at) < until and (@is_open() or @later.any(move => minute_of(move.at) > from))
+  minute_of(@posted.at) < until and (@is_open() or @later.any(step => minute_of(step.at) > from))
 }
 
 // The times before `until` for which this request held things up, if nobody touches it again.
@@ -87,9 +99,9 @@ pub fn Request.waits(self, until: Minute) -> List<Wait> {
     }
   }
 
-  moves = @moves()
+  steps = @steps()
   var waits = List<Wait>(), from = minute_of(@posted.at)
-  for index, move in moves {
+  for index, step in steps {
     invariant every i in 0..index { minute_of(@step(i).at) <= from }
     invariant any i in 0..max(index, 1) { minute_of(@step(i).at) == from }
     invariant every side: Side {
@@ -99,9 +111,9 @@ pub fn Request.waits(self, until: Minute) -> List<Wait> {
       }
     }
 
-    from = max(from, minute_of(move.at))
-    side = move.standing.held_up_by() else continue
-    ended = if moves.get(index + 1) is some(next) { minute_of(next.at) } else { until }
+    from = max(from, minute_of(step.at))
+    side = step.standing.held_up_by() else continue
+    ended = if steps.get(index + 1) is some(next) { minute_of(next.at) } else { until }
     waits.push(Wait { side, from, until: min(ended, until) })
   }
 
@@ -130,7 +142,7 @@ spec fn Request.is_latest_step(self, index: Int, minute: Int) -> Bool {
     and (index == @later.size or minute < minute_of(@step(index + 1).at))
 }
 
-pub spec fn Request.step(self, index: Int) -> Move {
+pub spec fn Request.step(self, index: Int) -> Step {
   if 1 <= index <= @later.size { @later[index - 1] } else { @posted }
 }
 
@@ -154,7 +166,7 @@ pub proof fn nobody_is_charged_unfairly(request: Request, side: Side, minute: Mi
 pub proof fn a_step_changes_no_earlier_minute(
   before: Request,
   after: Request,
-  step: Move,
+  step: Step,
   side: Side,
   minute: Minute,
 ) {

@@ -8,12 +8,12 @@ import server/private_rows { Private }
 import ../share/file_limits { max_file_bytes, max_files }
 import ../share/turns { Action, Stage, Standing }
 import ./access { Viewer }
-import ./account
 import ./clock
 import ./projects
 import ./promise { Promise, zone_of }
 import ./proposal { agreed_change }
-import ./request { Message, Move, Request, Title, max_answers_in_turn }
+import ./request { Message, Request, Step, Title, max_answers_in_turn }
+import ./stamp { Stamp }
 import ./state { State }
 import ./threads { Revision }
 import ./timeline
@@ -66,16 +66,7 @@ Posting is backend_uploads.Change {
     stops_at = checked_stop(@wanted, project.promise.changed_by(agreed_change(proposals)), tx.now)
 
     standing = Standing { stage: :asked, is_blocking }
-    posted = Move {
-      action: :post,
-      standing,
-      author_id: tx.user_id,
-      author_name: account.name_of(db.names, tx.user_id),
-      at: tx.now,
-      message,
-      files,
-    }
-
+    posted = Step(Stamp(tx, db.names), :post, standing, message, files)
     number = db.requests.count_under(@project_id) + 1
     request = Request { title, posted, stops_at }
     turn_mail.queue(db, edit tx, @project_id, number, request)
@@ -175,7 +166,7 @@ pub Answer is backend_uploads.Change {
       fail calls.invalid("Write your answer, or attach a file.", field: "message")
     }
 
-    add_move(edit db, edit tx, viewer, @number, :answer, @message, files)
+    add_step(edit db, edit tx, viewer, @number, :answer, @message, files)
   }
 }
 
@@ -206,10 +197,10 @@ export mutation decide(
   }
 
   projects.check_clock(access.requests(db, viewer), access.proposals(db, viewer), tx.now)
-  add_move(edit db, edit tx, viewer, number, action, message, [])
+  add_step(edit db, edit tx, viewer, number, action, message, [])
 }
 
-pub fn add_move(
+pub fn add_step(
   edit db: State,
   edit tx: Tx,
   viewer: Viewer,
@@ -227,16 +218,7 @@ pub fn add_move(
     check_client_can_be_asked(db, tx, viewer.project_id(), standing.is_blocking)
   }
 
-  request.later.push(Move {
-    action,
-    standing,
-    author_id: tx.user_id,
-    author_name: account.name_of(db.names, tx.user_id),
-    at: tx.now,
-    message,
-    files,
-  })
-
+  request.later.push(Step(Stamp(tx, db.names), action, standing, message, files))
   if request.unread_answers() > max_answers_in_turn {
     fail calls.invalid(
       "You can't add any more to this answer. The studio can reopen the request if it needs more."

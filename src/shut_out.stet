@@ -4,9 +4,9 @@ import server/backend { Staff, Tx, User }
 import server/private_rows { Private }
 import ../share/turns { Standing }
 import ./access { saved_request }
-import ./account
 import ./projects
-import ./request { Move, Request }
+import ./request { Message, Request, Step }
+import ./stamp { Stamp }
 import ./state { NameTable, State }
 import ./turn_mail
 
@@ -35,15 +35,9 @@ pub fn stop_clocks(staff: Staff, edit db: State, edit tx: Tx, user_id: Str) {
 
 // It's a step like any other, so that both sides can see what happened.
 fn resumed(request: Request, tx: Tx, names: NameTable) -> Request {
-  step = Move {
-    action: :resume_work,
-    standing: Standing { stage: :asked, is_blocking: false },
-    author_id: tx.user_id,
-    author_name: account.name_of(names, tx.user_id),
-    at: tx.now,
-    message: "The client's clock was stopped, since none of them could sign in to answer.",
-  }
-
+  standing = Standing { stage: :asked, is_blocking: false }
+  why: Message = "The client's clock was stopped, since none of them could sign in to answer."
+  step = Step(Stamp(tx, names), :resume_work, standing, why, [])
   Request { ..request, later: request.later + [step] }
 }
 

@@ -5,7 +5,8 @@ import time
 import ../share/turns { Action }
 import ./helpers/histories { played }
 import ./promise { Change }
-import ./proposal { Decision, Ending, Stamp }
+import ./proposal { Decision, Ending }
+import ./stamp { Stamp }
 
 const now = Moment.from_seconds(1_800_000_000)
 

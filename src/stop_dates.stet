@@ -50,7 +50,7 @@ pub fn keep_date(edit db: State, edit tx: Tx, project_id: Str, number: Int) {
     :miss_date
   }
 
-  requests.add_move(edit db, edit tx, viewer, number, action, "", [])
+  requests.add_step(edit db, edit tx, viewer, number, action, "", [])
   if action == :miss_date {
     turn_mail.queue_stalled_clock(edit tx, project_id, number, access.request(db, viewer, number))
   }

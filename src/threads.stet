@@ -50,13 +50,13 @@ fn threads_of(viewer: Viewer, requests: Map<Int, Request>, names: NameTable) -> 
     title: request.title,
     standing: request.standing(),
     coming_stop: request.coming_stop(),
-    entries: request.moves().map(move => Entry {
-      action: move.action,
-      is_blocking: move.standing.is_blocking,
-      author: account.author_of(names, move),
-      at: move.at,
-      message: move.message,
-      files: move.files.map(file => Attachment { name: file.name, is_picture: file.is_picture() }),
+    entries: request.steps().map(step => Entry {
+      action: step.action,
+      is_blocking: step.standing.is_blocking,
+      author: account.author_of(names, step),
+      at: step.at,
+      message: step.message,
+      files: step.files.map(file => Attachment { name: file.name, is_picture: file.is_picture() }),
     }),
   })
 }

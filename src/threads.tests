@@ -58,13 +58,13 @@ test "whoever is renamed and whatever is done next, no step's name changes" (
     var (sam, cleo, id) = sam_and_cleo()
     var expected: List<Text> = ["sam"], sams_name: Text = "sam", cleos_name: Text = "cleo"
     ask(sam, id, "Logo")
-    for index, (event, is_sams_move) in events {
-      if is_sams_move { sams_name = "Name {index}" } else { cleos_name = "Name {index}" }
+    for index, (event, is_sams_step) in events {
+      if is_sams_step { sams_name = "Name {index}" } else { cleos_name = "Name {index}" }
       rename(sam, sams_name)
       rename(cleo, cleos_name)
       standing = thread(sam, id, 1).standing
       match event {
-        :step if is_sams_move => {
+        :step if is_sams_step => {
           action: Action = match standing.held_up_by() {
             some(:studio) => :reopen
             some(:client) => :resume_work

@@ -143,7 +143,7 @@ fn plain_letter(requests: [Request], day: Int) -> Str {
   for quarter in 0..32 {
     moment = at(day, 9, minute: quarter * 15)
     standings = requests.filter_map(
-      request => request.moves().last_where(move => move.at <= moment)?.standing
+      request => request.steps().last_where(step => step.at <= moment)?.standing
     )
     if standings.any(it => it.stage == :asked and it.is_blocking) { stopped += 1 }
     if standings.any(it => it.stage == :answered) { unread += 1 }

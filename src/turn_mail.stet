@@ -78,8 +78,8 @@ pub fn queue_proposal(db: State, edit tx: Tx, project_id: Str, number: Int, prop
 }
 
 fn staff_on(accounts: Members, request: Request) -> List<Text> {
-  studios = request.moves().filter(move => move.action.side() == :studio)
-  staff_to_tell(accounts, studios.map(move => move.author_id))
+  studios = request.steps().filter(step => step.action.side() == :studio)
+  staff_to_tell(accounts, studios.map(step => step.author_id))
 }
 
 // Those who have taken a step, or everyone at the studio if they've all left it.
@@ -175,7 +175,7 @@ fn compose(db: State, viewer: access.Viewer, notice: Notice, link: Href) -> (Tex
 }
 
 fn about_request(db: State, promise: Promise, request: Request, index: Int) -> List<Text> {
-  step = request.moves()[index]
+  step = request.steps()[index]
   what = news(step.action, step.standing.is_blocking) else panic("only news is queued")
   who = if step.action.is_by_date() { "The studio" } else { account.author_of(db.names, step) }
   ["{who} {what}.", request.title, step.message, stop_warning(promise, request)]
@@ -190,7 +190,7 @@ fn stop_warning(promise: Promise, request: Request) -> Text {
 }
 
 fn about_stalled_clock(project_name: Str, request: Request, index: Int) -> List<Text> {
-  why = if request.moves()[index].action == :miss_date {
+  why = if request.steps()[index].action == :miss_date {
     "Work didn't stop on its date, since none of their people could sign in."
   } else {
     "Work resumed when the last of their people who could sign in was disabled."

@@ -1,11 +1,11 @@
 // A saved request, made without a server.
 import ../../share/turns { Action, Standing }
-import ../request { Move, Request }
+import ../request { Request, Step }
 
 // Posts a request, and then takes each of the `steps` that's allowed.
 pub fn played(posted_at: Moment, is_blocking: Bool, steps: [(Action, Moment)]) -> Request {
   standing = Standing { stage: :asked, is_blocking }
-  posted = Move {
+  posted = Step {
     action: :post,
     standing,
     author_id: "sam",
@@ -23,7 +23,7 @@ pub fn played(posted_at: Moment, is_blocking: Bool, steps: [(Action, Moment)]) -
       else => ("sam", "Sam")
     }
 
-    request.later.push(Move {
+    request.later.push(Step {
       action,
       standing: next,
       author_id,
