@@ -140,6 +140,13 @@ pub fn proposals(db: State, viewer: Viewer) -> Map<Int, Proposal> {
   found
 }
 
+// All that has been asked and proposed on a project. Reading it copies it, so do that once.
+pub data Record { requests: Map<Int, Request>, proposals: Map<Int, Proposal> }
+
+pub fn record(db: State, viewer: Viewer) -> Record {
+  Record { requests: requests(db, viewer), proposals: proposals(db, viewer) }
+}
+
 // ## What's saved, for claims to compare with
 
 pub spec fn may_see(db: State, user: User, project_id: Str) -> Bool {

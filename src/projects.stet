@@ -6,9 +6,8 @@ import tzdata
 import server/backend { Now, Staff, Tx, User }
 import server/private_rows { Private }
 import ./access
+import ./backdating
 import ./promise { DayCount, Promise }
-import ./proposal { Proposal }
-import ./request { Request }
 import ./state { Name, Project, State }
 
 pub data NewProject { name: Name, client: Name, start: Date, working_days: DayCount, zone: Text }
@@ -55,14 +54,14 @@ export mutation deliver(staff: Staff, edit db: State, edit tx: Tx, id: Text) {
   viewer = access.viewer(db, User.of_staff(staff), id)
   project = access.project(db, viewer)
   check_under_way(project)
-  (requests, proposals) = (access.requests(db, viewer), access.proposals(db, viewer))
-  check_clock(requests, proposals, tx.now)
-  if requests.any((_, request) => request.is_open()) {
+  record = access.record(db, viewer)
+  backdating.check(record, tx.now)
+  if record.requests.any((_, request) => request.is_open()) {
     fail calls.invalid("Some requests are still open. Accept or withdraw them before you deliver.")
   }
 
   today = project.promise.date_at(tx.now)
-  if proposals.any((_, proposal) => proposal.is_waiting(today)) {
+  if record.proposals.any((_, proposal) => proposal.is_waiting(today)) {
     fail calls.invalid(
       "A proposal is still waiting. Withdraw it, or let the client decide, before you deliver."
     )
@@ -103,18 +102,4 @@ fn check_may_delete(staff: Staff, db: State, id: Str, now: Moment) {
 
 pub fn check_under_way(project: Project) {
   if project.delivered_at is not none { fail calls.invalid("This project has been delivered.") }
-}
-
-// The server's clock can be set back, so the studio can't act before anything that's on a project's
-// record, and nor can a proposal be decided. An answer has to follow only its own request, or a
-// step that was dated by a fast clock would keep the client from stopping theirs.
-pub fn check_clock(requests: Map<Int, Request>, proposals: Map<Int, Proposal>, now: Moment) {
-  if requests.any((_, request) => now < request.latest().at) { fail clock_is_behind() }
-  if proposals.any((_, proposal) => now < proposal.latest().at) { fail clock_is_behind() }
-}
-
-pub fn clock_is_behind() -> calls.CallError {
-  calls.invalid(
-    "The server's clock is behind this project's latest step, so this would be backdated. Try again once it has caught up."
-  )
 }

@@ -4,6 +4,7 @@ import time { Date }
 import server/backend { Now, Staff, Tx, User }
 import server/private_rows { Private }
 import ./access { Viewer }
+import ./backdating
 import ./days_off { DayOff }
 import ./projects
 import ./promise { Change, DayCount, Promise }
@@ -28,19 +29,19 @@ export mutation propose(
   wanted: NewProposal,
 ) -> Int {
   viewer = access.viewer(db, User.of_staff(staff), project_id)
-  (project, earlier) = (access.project(db, viewer), access.proposals(db, viewer))
+  (project, record) = (access.project(db, viewer), access.record(db, viewer))
   projects.check_under_way(project)
-  projects.check_clock(access.requests(db, viewer), earlier, tx.now)
+  backdating.check(record, tx.now)
   if not db.has_client_who_can_sign_in(tx.members, project_id) {
     fail calls.invalid("Nobody could agree to this, since none of the client's people can sign in.")
   }
 
   today = project.promise.date_at(tx.now)
-  if earlier.any((_, other) => other.is_waiting(today)) {
+  if record.proposals.any((_, other) => other.is_waiting(today)) {
     fail calls.invalid("Another proposal is still waiting. Withdraw it first.")
   }
 
-  terms = checked_terms(wanted, project.promise.changed_by(agreed_change(earlier)), today)
+  terms = checked_terms(wanted, project.promise.changed_by(agreed_change(record.proposals)), today)
   proposal = Proposal { terms, reason: wanted.reason, proposed: Stamp(tx, db.names) }
   number = db.proposals.count_under(project_id) + 1
   turn_mail.queue_proposal(db, edit tx, project_id, number, proposal)
@@ -152,7 +153,7 @@ fn end(
 ) {
   project = access.project(db, viewer)
   projects.check_under_way(project)
-  projects.check_clock(access.requests(db, viewer), access.proposals(db, viewer), tx.now)
+  backdating.check(access.record(db, viewer), tx.now)
   var proposal = access.proposal(db, viewer, number)
   if not proposal.is_waiting(project.promise.date_at(tx.now)) {
     fail calls.invalid(why_not(proposal.ending?.decision))

@@ -8,6 +8,7 @@ import server/private_rows { Private }
 import ../share/file_limits { max_file_bytes, max_files }
 import ../share/turns { Action, Stage, Standing }
 import ./access { Viewer }
+import ./backdating
 import ./clock
 import ./projects
 import ./promise { Promise, zone_of }
@@ -50,9 +51,9 @@ Posting is backend_uploads.Change {
     }
 
     viewer = access.viewer_for(:post, db, User.of_staff(staff), @project_id)
-    (project, proposals) = (access.project(db, viewer), access.proposals(db, viewer))
+    (project, record) = (access.project(db, viewer), access.record(db, viewer))
     projects.check_under_way(project)
-    projects.check_clock(access.requests(db, viewer), proposals, tx.now)
+    backdating.check(record, tx.now)
 
     // The rule that steps come in order rests on this, and its proof is unsteady without it.
     prove every earlier: Int {
@@ -63,7 +64,8 @@ Posting is backend_uploads.Change {
 
     NewRequest { title, message, is_blocking, .. } = @wanted
     check_client_can_be_asked(db, tx, @project_id, is_blocking)
-    stops_at = checked_stop(@wanted, project.promise.changed_by(agreed_change(proposals)), tx.now)
+    stops_at =
+      checked_stop(@wanted, project.promise.changed_by(agreed_change(record.proposals)), tx.now)
 
     standing = Standing { stage: :asked, is_blocking }
     posted = Step(Stamp(tx, db.names), :post, standing, message, files)
@@ -196,7 +198,7 @@ export mutation decide(
     fail calls.invalid("Tell the client what's still missing.", field: "message")
   }
 
-  projects.check_clock(access.requests(db, viewer), access.proposals(db, viewer), tx.now)
+  backdating.check(access.record(db, viewer), tx.now)
   add_step(edit db, edit tx, viewer, number, action, message, [])
 }
 
@@ -211,7 +213,7 @@ pub fn add_step(
 ) {
   projects.check_under_way(access.project(db, viewer))
   var request = access.request(db, viewer, number)
-  if tx.now < request.latest().at { fail projects.clock_is_behind() }
+  if tx.now < request.latest().at { fail backdating.refusal() }
   current = request.standing()
   standing = current.after(action) else fail calls.invalid(why_not(action, current.stage))
   if action is :reopen | :stop_work {

@@ -4,7 +4,7 @@ import server/backend { Staff, Tx, User }
 import server/private_rows { Private }
 import ../share/turns { Standing }
 import ./access { saved_request }
-import ./projects
+import ./backdating
 import ./request { Message, Request, Step }
 import ./stamp { Stamp }
 import ./state { NameTable, State }
@@ -60,9 +60,9 @@ fn stranded_requests(staff: Staff, db: State, tx: Tx, user_id: Str) -> Map<Key, 
     if access.project(db, viewer).delivered_at is not none { continue }
 
     // These steps can't be backdated either, so then it's left to the studio to resume work.
-    requests = access.requests(db, viewer)
-    projects.check_clock(requests, access.proposals(db, viewer), tx.now) catch _ { continue }
-    for number, request in requests {
+    record = access.record(db, viewer)
+    backdating.check(record, tx.now) catch _ { continue }
+    for number, request in record.requests {
       invariant are_saved(db, found)
       invariant every key: Key {
         found.has(key)

@@ -4,7 +4,7 @@ import server/backend { Tx }
 import server/jobs
 import ../share/turns { Action, Standing }
 import ./access
-import ./projects
+import ./backdating
 import ./requests
 import ./state { database, State }
 import ./turn_mail
@@ -41,7 +41,7 @@ pub fn keep_date(edit db: State, edit tx: Tx, project_id: Str, number: Int) {
   }
 
   viewer = access.timekeeper(db, tx, project_id, number) else return
-  projects.check_clock(access.requests(db, viewer), access.proposals(db, viewer), tx.now)
+  backdating.check(access.record(db, viewer), tx.now)
 
   // It wouldn't be fair to start a clock that nobody can stop.
   action: Action = if db.has_client_who_can_sign_in(tx.members, project_id) {
