@@ -1,5 +1,6 @@
 // How projects stand. Both sides are sent the same figures.
 import fields
+import json { Json }
 import time { Date }
 import server/backend { Now, User }
 import ../share/turns { Standing }
@@ -26,14 +27,16 @@ pub data NamedContact { key id: Text, name: Text }
 pub data Overview {
   key id: Text,
   names: Names,
-  promise: Promise,  // The original one.
-  agreed: Change,    // All that's been agreed since.
+  original_promise: Promise,
+  agreed: Change,  // All that's been agreed since.
   is_delivered: Bool,
   timeline: Timeline,  // As it was at delivery, if that has happened.
   open_requests: List<OpenRequest>,
   proposals: List<ShownProposal>,
   contacts: List<NamedContact>,
 }
+
+pub Overview is Json { original_promise as "promise" }
 
 export query one(user: User, db: State, now: Now, id: Text) -> Overview {
   claim succeeds == may_see(db, user, id)
@@ -150,18 +153,17 @@ fn overview(db: State, viewer: Viewer, now: Moment) -> Overview {
   (id, project, requests) =
     (viewer.project_id(), access.project(db, viewer), access.requests(db, viewer))
   (proposals, at) = (access.proposals(db, viewer), project.delivered_at else now)
-  agreed = agreed_change(proposals)
-  promise = project.promise.changed_by(agreed)
-  figures = timeline.reckon(project.promise, promise, requests, at)
+  current_promise = project.current_promise(proposals)
+  figures = timeline.reckon(project.original_promise, current_promise, requests, at)
   Overview {
     id,
     names: Names { name: project.name, client: project.client },
-    promise: project.promise,
-    agreed,
+    original_promise: project.original_promise,
+    agreed: agreed_change(proposals),
     is_delivered: project.delivered_at is not none,
     timeline: figures,
     open_requests: still_open(requests),
-    proposals: shown(proposals, requests, promise, figures.client_days, at),
+    proposals: shown(proposals, requests, current_promise, figures.client_days, at),
     contacts: named(db.contacts_on(id), db.names),
   }
 }
@@ -194,7 +196,7 @@ pub spec fn is_true_overview(sent: Overview, db: State, now: Moment) -> Bool {
   project = saved_project(db, sent.id) else return false
   at = project.delivered_at else now
   sent.names == Names { name: project.name, client: project.client }
-    and sent.promise == project.promise
+    and sent.original_promise == project.original_promise
     and sent.is_delivered == (project.delivered_at is not none)
     and db.contacts_on(sent.id) returns _
     and named(db.contacts_on(sent.id), db.names) returns _
@@ -203,7 +205,7 @@ pub spec fn is_true_overview(sent: Overview, db: State, now: Moment) -> Bool {
       any proposals: Map<Int, Proposal> {
         access.are_saved_requests(db, sent.id, requests)
           and access.are_saved_proposals(db, sent.id, proposals)
-          and has_true_figures(sent, project.promise, requests, proposals, at)
+          and has_true_figures(sent, project.original_promise, requests, proposals, at)
       }
     }
 }

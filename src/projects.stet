@@ -25,8 +25,8 @@ export mutation create(_: Staff, edit db: State, edit tx: Tx, wanted: NewProject
 
   id = tx.new_id()
   days_off = db.days_off.all().from(start).keys()
-  promise = Promise { start, working_days, zone, days_off }
-  db.projects.insert(id, Private(id, Project { name, client, promise }))
+  original_promise = Promise { start, working_days, zone, days_off }
+  db.projects.insert(id, Private(id, Project { name, client, original_promise }))
   id
 }
 
@@ -60,7 +60,7 @@ export mutation deliver(staff: Staff, edit db: State, edit tx: Tx, id: Text) {
     fail calls.invalid("Some requests are still open. Accept or withdraw them before you deliver.")
   }
 
-  today = project.promise.date_at(tx.now)
+  today = project.original_promise.date_at(tx.now)
   if record.proposals.any((_, proposal) => proposal.is_waiting(today)) {
     fail calls.invalid(
       "A proposal is still waiting. Withdraw it, or let the client decide, before you deliver."

@@ -19,6 +19,14 @@ test "a project is started once, even if it's sent again after a crash" with sce
   })
 }
 
+test "an overview sends the original promise as `promise`, which an open page goes by"
+    with scenarios {
+  play(() => {
+    (_, cleo, id) = sam_and_cleo()
+    expect cleo.post_call(Server.overviews.one(id)).int_at("promise.working_days") == 10
+  })
+}
+
 test "a client can't start a project" with scenarios {
   play(() => {
     expect invited("cleo").send(Server.projects.create(two_weeks())) fails e

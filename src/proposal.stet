@@ -36,9 +36,6 @@ pub fn agreed_change(proposals: Map<Int, Proposal>) -> Change {
     }
   }
 
-  agreed = proposals.values().filter(it => it.is_agreed())
-  Change {
-    more_days: agreed.sum(it => it.terms.more_days),
-    days_off: agreed.flat_map(it => it.terms.days_off),
-  }
+  agreed = proposals.map((_, it) => if it.is_agreed() { it.terms } else { Change {} })
+  Change { more_days: agreed.sum(it => it.more_days), days_off: agreed.flat_map(it => it.days_off) }
 }

@@ -21,11 +21,11 @@ pub data ShownProposal {
   outcome: Outcome,
 }
 
-// Oldest first. `promise` has all that's been agreed.
+// Oldest first.
 pub fn shown(
   proposals: Map<Int, Proposal>,
   requests: Map<Int, Request>,
-  promise: Promise,
+  current_promise: Promise,
   client_days: Size,
   now: Moment,
 ) -> List<ShownProposal> {
@@ -33,27 +33,33 @@ pub fn shown(
 
   // Setting the server's clock back doesn't revive one that had lapsed by the latest step.
   steps = proposals.map((_, it) => it.latest().at) + requests.map((_, it) => it.latest().at)
-  today = promise.date_at(max(now, steps.max() else now))
+  today = current_promise.date_at(max(now, steps.max() else now))
   proposals.map((number, proposal) => ShownProposal {
     number,
     terms: proposal.terms,
     reason: proposal.reason,
     proposed: byline(proposal.proposed),
-    outcome: outcome(proposal, promise, client_days, today),
+    outcome: outcome(proposal, current_promise, client_days, today),
   })
 }
 
-fn outcome(proposal: Proposal, promise: Promise, client_days: Size, today: Date) -> Outcome {
+fn outcome(
+  proposal: Proposal,
+  current_promise: Promise,
+  client_days: Size,
+  today: Date,
+) -> Outcome {
   if proposal.ending is some(ending) {
     return :decided(ending.decision, ending.note, byline(ending.stamp))
   }
 
-  lapses_at = proposal.terms.days_off.min().map(first => zone_of(promise).start_of_day(first))
+  lapses_at =
+    proposal.terms.days_off.min().map(first => zone_of(current_promise).start_of_day(first))
   if not proposal.is_waiting(today) {
     return :lapsed(lapses_at else panic("only a day off makes it lapse"))
   }
 
-  :waiting(promise.changed_by(proposal.terms).due_date(client_days), lapses_at)
+  :waiting(current_promise.changed_by(proposal.terms).due_date(client_days), lapses_at)
 }
 
 fn byline(stamp: Stamp) -> Byline { Byline { author: stamp.author_name, at: stamp.at } }

@@ -8,7 +8,7 @@ import ./backdating
 import ./days_off { DayOff }
 import ./projects
 import ./promise { Change, DayCount, Promise }
-import ./proposal { Decision, Ending, Proposal, agreed_change }
+import ./proposal { Decision, Ending, Proposal }
 import ./request { Message }
 import ./stamp { Stamp }
 import ./state { State }
@@ -36,12 +36,12 @@ export mutation propose(
     fail calls.invalid("Nobody could agree to this, since none of the client's people can sign in.")
   }
 
-  today = project.promise.date_at(tx.now)
+  today = project.original_promise.date_at(tx.now)
   if record.proposals.any((_, other) => other.is_waiting(today)) {
     fail calls.invalid("Another proposal is still waiting. Withdraw it first.")
   }
 
-  terms = checked_terms(wanted, project.promise.changed_by(agreed_change(record.proposals)), today)
+  terms = checked_terms(wanted, project.current_promise(record.proposals), today)
   proposal = Proposal { terms, reason: wanted.reason, proposed: Stamp(tx, db.names) }
   number = db.proposals.count_under(project_id) + 1
   turn_mail.queue_proposal(db, edit tx, project_id, number, proposal)
@@ -49,17 +49,16 @@ export mutation propose(
   number
 }
 
-// `promise` has all that's been agreed so far.
-fn checked_terms(wanted: NewProposal, promise: Promise, today: Date) -> Change {
+fn checked_terms(wanted: NewProposal, current_promise: Promise, today: Date) -> Change {
   spec more = wanted.more_days else 0
   spec off = wanted.days_off
   claim succeeds
     == (not wanted.reason.is_blank()
-      and 0 <= more <= 1_000 - promise.working_days
+      and 0 <= more <= 1_000 - current_promise.working_days
       and more + off.size > 0
       and off.size <= 30
       and every j in 0..off.size {
-        promise.is_upcoming(off[j], today) and every i in 0..j { off[i] != off[j] }
+        current_promise.is_upcoming(off[j], today) and every i in 0..j { off[i] != off[j] }
       })
 
   claim if succeeds { is_as_sent(result, wanted) }
@@ -71,9 +70,10 @@ fn checked_terms(wanted: NewProposal, promise: Promise, today: Date) -> Change {
     fail calls.invalid("A change can't take working days away.", field: "more_days")
   }
 
-  if more_days.checked_add(promise.working_days) is not some(total) or DayCount.of(total) is none {
+  if more_days.checked_add(current_promise.working_days) is not some(total)
+      or DayCount.of(total) is none {
     fail calls.invalid(
-      "A promise can total 1,000 working days at most, and this one has {promise.working_days.with_commas()}.",
+      "A promise can total 1,000 working days at most, and this one has {current_promise.working_days.with_commas()}.",
       field: "more_days",
     )
   }
@@ -90,7 +90,7 @@ fn checked_terms(wanted: NewProposal, promise: Promise, today: Date) -> Change {
     problem = if days_off[..index].has(date) {
       some("is listed twice")
     } else {
-      promise.why_not_upcoming(date, today)
+      current_promise.why_not_upcoming(date, today)
     }
 
     if problem is some(why) {
@@ -104,10 +104,9 @@ fn checked_terms(wanted: NewProposal, promise: Promise, today: Date) -> Change {
 // The studio's listed days off that could be proposed for this project.
 export query days_to_offer(staff: Staff, db: State, now: Now, project_id: Text) -> List<DayOff> {
   viewer = access.viewer(db, User.of_staff(staff), project_id)
-  promise =
-    access.project(db, viewer).promise.changed_by(agreed_change(access.proposals(db, viewer)))
-  today = promise.date_at(now)
-  days_off.list(staff, db).filter(day => promise.why_not_upcoming(day.date, today) is none)
+  current_promise = access.project(db, viewer).current_promise(access.proposals(db, viewer))
+  today = current_promise.date_at(now)
+  days_off.list(staff, db).filter(day => current_promise.why_not_upcoming(day.date, today) is none)
 }
 
 // These take no `Seen`. A proposal's terms never change, so its number says what was shown.
@@ -155,7 +154,7 @@ fn end(
   projects.check_under_way(project)
   backdating.check(access.record(db, viewer), tx.now)
   var proposal = access.proposal(db, viewer, number)
-  if not proposal.is_waiting(project.promise.date_at(tx.now)) {
+  if not proposal.is_waiting(project.original_promise.date_at(tx.now)) {
     fail calls.invalid(why_not(proposal.ending?.decision))
   }
 

@@ -158,7 +158,7 @@ test "agreed days move delivery once, and stay under the name that agreed to the
     agree_to(cleo, id, 1)
     agreed = overview_of(cleo, id)
     expect (agreed.timeline.promised, agreed.timeline.due) == (march(12), march(17))
-    expect (agreed.promise.working_days, agreed.agreed.more_days) == (10, 3)
+    expect (agreed.original_promise.working_days, agreed.agreed.more_days) == (10, 3)
     expect agree_to(cleo, id, 1) fails e and e.message.contains("already agreed")
     expect cleo.send(Server.proposals.decline(id, 1, "")) fails e
       and e.message.contains("already agreed")

@@ -12,7 +12,6 @@ import ./backdating
 import ./clock
 import ./projects
 import ./promise { Promise, zone_of }
-import ./proposal { agreed_change }
 import ./request { Message, Request, Step, Title, max_answers_in_turn }
 import ./stamp { Stamp }
 import ./state { State }
@@ -47,7 +46,7 @@ Posting is backend_uploads.Change {
         and saved.posted.message == @wanted.message
         and saved.posted.files == files
         and access.saved_project(old db, @project_id) is some(asked_in)
-        and is_opening_of(saved.coming_stop(), @wanted.stops_on, asked_in.promise)
+        and is_opening_of(saved.coming_stop(), @wanted.stops_on, asked_in.original_promise)
     }
 
     viewer = access.viewer_for(:post, db, User.of_staff(staff), @project_id)
@@ -64,8 +63,7 @@ Posting is backend_uploads.Change {
 
     NewRequest { title, message, is_blocking, .. } = @wanted
     check_client_can_be_asked(db, tx, @project_id, is_blocking)
-    stops_at =
-      checked_stop(@wanted, project.promise.changed_by(agreed_change(record.proposals)), tx.now)
+    stops_at = checked_stop(@wanted, project.current_promise(record.proposals), tx.now)
 
     standing = Standing { stage: :asked, is_blocking }
     posted = Step(Stamp(tx, db.names), :post, standing, message, files)
@@ -77,14 +75,15 @@ Posting is backend_uploads.Change {
   }
 }
 
-// When work is to stop, or none if no date was given. `promise` has all that's been agreed so far.
-fn checked_stop(wanted: NewRequest, promise: Promise, now: Moment) -> Moment? {
+// When work is to stop, or none if no date was given.
+fn checked_stop(wanted: NewRequest, current_promise: Promise, now: Moment) -> Moment? {
   claim succeeds == match wanted.stops_on {
     none => true
-    some(given) => not wanted.is_blocking and promise.is_upcoming(given, promise.date_at(now))
+    some(given) =>
+      not wanted.is_blocking and current_promise.is_upcoming(given, current_promise.date_at(now))
   }
 
-  claim if succeeds { is_opening_of(result, wanted.stops_on, promise) }
+  claim if succeeds { is_opening_of(result, wanted.stops_on, current_promise) }
 
   date = wanted.stops_on else return none
   if wanted.is_blocking {
@@ -94,11 +93,11 @@ fn checked_stop(wanted: NewRequest, promise: Promise, now: Moment) -> Moment? {
     )
   }
 
-  if promise.why_not_upcoming(date, promise.date_at(now)) is some(why) {
+  if current_promise.why_not_upcoming(date, current_promise.date_at(now)) is some(why) {
     fail calls.invalid("{full_date(date)} {why}.", field: "stops_on")
   }
 
-  clock.start_of(timeline.opening(zone_of(promise), date))
+  clock.start_of(timeline.opening(zone_of(current_promise), date))
 }
 
 spec fn is_opening_of(at: Moment?, date: Date?, promise: Promise) -> Bool {

@@ -42,7 +42,9 @@ pub fn may_set_up(before: State, after: State, tx: Tx) -> Bool {
 
 pub fn promises_stand(before: State, after: State) -> Bool {
   after.projects.all_changes(before.projects, (id, was, now) => {
-    was is none or now is none or opened(now, id)?.promise == opened(was, id)?.promise
+    was is none
+      or now is none
+      or opened(now, id)?.original_promise == opened(was, id)?.original_promise
   })
 }
 
@@ -288,7 +290,7 @@ pub fn proposals_are_by_their_side(before: State, after: State, tx: Tx) -> Bool 
 pub fn proposals_are_in_turn(before: State, after: State, tx: Tx) -> Bool {
   after.proposals.all_changes(before.proposals, (key, was, _) => {
     project = opened(before.projects.get(key.0), key.0) else return false
-    today = project.promise.date_at(tx.now)
+    today = project.original_promise.date_at(tx.now)
     if project.delivered_at is not none { return false }
     if opened(was, key.0) is some(previous) { return previous.is_waiting(today) }
     none_is_waiting(before, key.0, today)
@@ -315,6 +317,6 @@ pub fn projects_wait_for_proposals(before: State, after: State, tx: Tx) -> Bool 
   after.projects.all_changes(before.projects, (id, was, now) => {
     project = opened(now, id) else return after.proposals.count_under(id) == 0
     project.delivered_at == opened(was, id)?.delivered_at
-      or none_is_waiting(after, id, project.promise.date_at(tx.now))
+      or none_is_waiting(after, id, project.original_promise.date_at(tx.now))
   })
 }

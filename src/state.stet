@@ -6,7 +6,7 @@ import server/private_rows { Private }
 import server/saved_state
 import server/store
 import ./promise { Promise }
-import ./proposal { Proposal }
+import ./proposal { Proposal, agreed_change }
 import ./request { Request }
 import ./roles { Role }
 import ./rules
@@ -15,8 +15,19 @@ import ./rules
 pub type Name = Text
   where not it.is_blank() and it.char_count() <= 100, "Enter a name of up to 100 characters."
 
-// `client` is the name of the client's company. `promise` is the original one.
-pub data Project { name: Name, client: Name, promise: Promise, delivered_at: Moment? = none }
+// `client` is the name of the client's company.
+pub data Project {
+  name: Name,
+  client: Name,
+  original_promise: Promise,
+  delivered_at: Moment? = none,
+}
+
+pub Project is store.Row { original_promise as "promise" }
+
+pub fn Project.current_promise(self, proposals: Map<Int, Proposal>) -> Promise {
+  @original_promise.changed_by(agreed_change(proposals))
+}
 
 // Someone from the client who is on a project. The row's key says who, and which.
 pub data Contact {}

@@ -11,8 +11,8 @@ import ./stamp { Stamp }
 const now = Moment.from_seconds(1_800_000_000)
 
 fn logo() -> Project {
-  promise = Promise { start: time.date(now), working_days: 10, zone: "UTC" }
-  Project { name: "Logo", client: "Fern Coffee", promise }
+  original_promise = Promise { start: time.date(now), working_days: 10, zone: "UTC" }
+  Project { name: "Logo", client: "Fern Coffee", original_promise }
 }
 
 fn put_project(edit db: State, project: Project) {
@@ -137,14 +137,14 @@ test "only the studio sets up projects" {
 }
 
 test "the original promise never changes" {
-  was = logo().promise
-  promise = each(
+  was = logo().original_promise
+  original_promise = each(
     Promise { ..was, working_days: 11 },
     Promise { ..was, start: time.date(now + 24h) },
     Promise { ..was, zone: "Asia/Tokyo" },
     Promise { ..was, days_off: [was.start] },
   )
-  expect broken_by("sam", db => put_project(edit db, Project { ..logo(), promise }))
+  expect broken_by("sam", db => put_project(edit db, Project { ..logo(), original_promise }))
     == "the original promise never changes"
 }
 

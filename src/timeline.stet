@@ -38,27 +38,26 @@ pub data Timeline {
   next_slip: Slip?,
 }
 
-// How things stand at `now`. `promise` is `original` with the changes that have been agreed, and
-// the requests are by number.
+// How things stand at `now`. The requests are by number.
 pub fn reckon(
   original: Promise,
-  promise: Promise,
+  current: Promise,
   requests: Map<Int, Request>,
   now: Moment,
 ) -> Timeline {
   // The strip has each weekday once, in order, from the start until it's due or until today.
   spec last = max(result.today.day_number(), result.due.day_number())
-  claim result.today == zone_of(promise).to_local(now).date
-  claim has_each_weekday(result.days, promise.start.day_number(), last)
+  claim result.today == zone_of(current).to_local(now).date
+  claim has_each_weekday(result.days, current.start.day_number(), last)
 
   // Each day on it goes to whoever the requests' histories say held it up.
   claim every day in result.days {
-    if not promise.is_working_day(day.date) {
+    if not current.is_working_day(day.date) {
       day == Day { date: day.date, kind: :off }
     } else if day.date.day_number() > result.today.day_number() {
       day == Day { date: day.date, kind: :ahead }
     } else {
-      is_judged_fairly(day, requests, opening(zone_of(promise), day.date), minute_of(now))
+      is_judged_fairly(day, requests, opening(zone_of(current), day.date), minute_of(now))
     }
   }
 
@@ -67,9 +66,9 @@ pub fn reckon(
   claim result.studio_days == result.days.count(day => day.studio_minutes > 240)
 
   // The studio gets the days that it promised, and exactly one more for each of the client's.
-  claim promise.is_working_day(result.due)
-  claim promise.working_days_before(result.due.day_number() + 1)
-    == promise.working_days + result.client_days
+  claim current.is_working_day(result.due)
+  claim current.working_days_before(result.due.day_number() + 1)
+    == current.working_days + result.client_days
 
   // No change moves the date that was first promised.
   claim original.is_working_day(result.promised)
@@ -77,7 +76,7 @@ pub fn reckon(
 
   // As many days are added for the client as they have: the last working days up to the due date.
   claim result.added_for_client.size == result.client_days
-  claim promise.are_days_added(result.added_for_client)
+  claim current.are_days_added(result.added_for_client)
 
   // The rest since the promised date are added by agreement, unless they were off from the start.
   claim every date: Date {
@@ -96,26 +95,26 @@ pub fn reckon(
     (any _, request in requests {
       request.standing() == Standing { stage: :asked, is_blocking: true }
     })
-      and promise.is_working_day(slip.due)
-      and promise.working_days_before(slip.due.day_number() + 1)
-        == promise.working_days + result.client_days + 1
+      and current.is_working_day(slip.due)
+      and current.working_days_before(slip.due.day_number() + 1)
+        == current.working_days + result.client_days + 1
   }
 
   // This is for `agreeing_does_no_harm`.
-  claim days_so_far(promise, zone_of(promise), requests, result.today, minute_of(now)) returns _
+  claim days_so_far(current, zone_of(current), requests, result.today, minute_of(now)) returns _
     and is_made_of(
       result,
-      days_so_far(promise, zone_of(promise), requests, result.today, minute_of(now)),
+      days_so_far(current, zone_of(current), requests, result.today, minute_of(now)),
     )
 
-  zone = zone_of(promise)
+  zone = zone_of(current)
   today = zone.to_local(now).date
-  so_far = days_so_far(promise, zone, requests, today, minute_of(now))
+  so_far = days_so_far(current, zone, requests, today, minute_of(now))
   client_days = so_far.count(is_clients)
-  due = promise.due_date(client_days)
-  ahead = days_ahead(promise, today, due)
-  (promised, added_for_client) = (original.due_date(0), promise.days_added(client_days))
-  proof strips_join(so_far, ahead, promise.start.day_number(), today.day_number(), due.day_number())
+  due = current.due_date(client_days)
+  ahead = days_ahead(current, today, due)
+  (promised, added_for_client) = (original.due_date(0), current.days_added(client_days))
+  proof strips_join(so_far, ahead, current.start.day_number(), today.day_number(), due.day_number())
 
   // The totals count days by their kind, and the claims count them by their minutes.
   proof count_same(so_far + ahead, is_clients, day => day.client_minutes > 240)
@@ -131,8 +130,8 @@ pub fn reckon(
     client_days,
     studio_days: so_far.count(is_studios),
     days_used: so_far.count(is_used),
-    next_slip: deadline(promise, zone, requests, now)
-      .map(at => Slip { deadline: at, due: promise.due_date(client_days + 1) }),
+    next_slip: deadline(current, zone, requests, now)
+      .map(at => Slip { deadline: at, due: current.due_date(client_days + 1) }),
   }
 }
 
@@ -141,15 +140,15 @@ fn is_studios(day: Day) -> Bool { day.kind is :studio | :both }
 fn is_used(day: Day) -> Bool { day.kind is :worked | :studio | :unsettled }
 
 fn days_so_far(
-  promise: Promise,
+  current: Promise,
   zone: Zone,
   requests: Map<Int, Request>,
   today: Date,
   now: Minute,
 ) -> List<Day> {
-  claim has_each_weekday(result, promise.start.day_number(), today.day_number())
+  claim has_each_weekday(result, current.start.day_number(), today.day_number())
   claim every day in result {
-    if promise.is_working_day(day.date) {
+    if current.is_working_day(day.date) {
       is_judged_fairly(day, requests, opening(zone, day.date), now)
     } else {
       day == Day { date: day.date, kind: :off }
@@ -158,8 +157,8 @@ fn days_so_far(
 
   waits = all_waits(requests, now)
   is_running = requests.any((_, request) => request.standing().held_up_by() is not none)
-  weekdays(promise.start, today).map(date => {
-    if not promise.is_working_day(date) { return Day { date, kind: :off } }
+  weekdays(current.start, today).map(date => {
+    if not current.is_working_day(date) { return Day { date, kind: :off } }
     working_day(date, opening(zone, date), requests, waits, is_running, now)
   })
 }
@@ -235,20 +234,20 @@ fn causes(requests: Map<Int, Request>, opens: Minute, now: Minute) -> List<Cause
   found
 }
 
-fn days_ahead(promise: Promise, today: Date, due: Date) -> List<Day> {
+fn days_ahead(current: Promise, today: Date, due: Date) -> List<Day> {
   claim has_each_weekday(
     result,
-    max(promise.start.day_number(), today.day_number() + 1),
+    max(current.start.day_number(), today.day_number() + 1),
     due.day_number(),
   )
   claim every day in result {
     day
-      == Day { date: day.date, kind: if promise.is_working_day(day.date) { :ahead } else { :off } }
+      == Day { date: day.date, kind: if current.is_working_day(day.date) { :ahead } else { :off } }
   }
 
   tomorrow = today.plus_days(1) else return []
-  weekdays(max(promise.start, tomorrow), due)
-    .map(date => Day { date, kind: if promise.is_working_day(date) { :ahead } else { :off } })
+  weekdays(max(current.start, tomorrow), due)
+    .map(date => Day { date, kind: if current.is_working_day(date) { :ahead } else { :off } })
 }
 
 fn other_days_added(
@@ -267,7 +266,7 @@ fn other_days_added(
 }
 
 // The last minute in which the client can answer without losing another day, if work has stopped.
-fn deadline(promise: Promise, zone: Zone, requests: Map<Int, Request>, now: Moment) -> Moment? {
+fn deadline(current: Promise, zone: Zone, requests: Map<Int, Request>, now: Moment) -> Moment? {
   claim if result is not none {
     any _, request in requests { request.standing().held_up_by() == :client }
   }
@@ -275,9 +274,9 @@ fn deadline(promise: Promise, zone: Zone, requests: Map<Int, Request>, now: Mome
   if not requests.any((_, request) => request.standing().held_up_by() == :client) { return none }
 
   if_ignored = all_waits(requests, Int.max_value())
-  var date = max(promise.start, zone.to_local(now).date)
+  var date = max(current.start, zone.to_local(now).date)
   loop {
-    if promise.is_working_day(date)
+    if current.is_working_day(date)
         and clock.tipping_minute(if_ignored, :client, opening(zone, date)) is some(minute)
         and minute >= minute_of(now) {
       return clock.start_of(minute)
@@ -372,27 +371,27 @@ spec fn is_made_of(timeline: Timeline, so_far: [Day]) -> Bool {
 // brings delivery earlier. Nothing calls this code.
 pub fn agreeing_does_no_harm(
   original: Promise,
-  promise: Promise,
+  current: Promise,
   terms: Change,
   requests: Map<Int, Request>,
   now: Moment,
 ) -> ProofOnly<Bool> {
-  proved require every day_off in terms.days_off { promise.date_at(now) < day_off }
+  proved require every day_off in terms.days_off { current.date_at(now) < day_off }
   claim result
 
-  changed = promise.changed_by(terms)
+  changed = current.changed_by(terms)
   (was, will_be) =
-    (reckon(original, promise, requests, now), reckon(original, changed, requests, now))
-  (zone, same_zone) = (zone_of(promise), zone_of(changed))
+    (reckon(original, current, requests, now), reckon(original, changed, requests, now))
+  (zone, same_zone) = (zone_of(current), zone_of(changed))
   prove identical(zone, same_zone) and was.today == will_be.today
-  so_far = days_so_far(promise, zone, requests, was.today, minute_of(now))
+  so_far = days_so_far(current, zone, requests, was.today, minute_of(now))
   so_far_after = days_so_far(changed, same_zone, requests, will_be.today, minute_of(now))
-  proof has_same_days(promise, changed, zone, requests, was.today, minute_of(now))
+  proof has_same_days(current, changed, zone, requests, was.today, minute_of(now))
   prove so_far == so_far_after
   prove is_made_of(was, so_far)
   prove is_made_of(will_be, so_far_after)
   prove was.client_days == will_be.client_days
-  proof promise.is_due_no_sooner(changed, was.due, will_be.due)
+  proof current.is_due_no_sooner(changed, was.due, will_be.due)
   proof_only(
     was.days.all(day => day.date > was.today or will_be.days.has(day))
       and (was.client_days, was.studio_days, was.days_used)
@@ -402,24 +401,24 @@ pub fn agreeing_does_no_harm(
 }
 
 proof fn has_same_days(
-  promise: Promise,
+  current: Promise,
   changed: Promise,
   zone: Zone,
   requests: Map<Int, Request>,
   today: Date,
   now: Minute,
 ) {
-  require changed.start == promise.start and every date: Date {
-    if date <= today { promise.is_working_day(date) == changed.is_working_day(date) }
+  require changed.start == current.start and every date: Date {
+    if date <= today { current.is_working_day(date) == changed.is_working_day(date) }
   }
 
-  require days_so_far(promise, zone, requests, today, now) returns _
+  require days_so_far(current, zone, requests, today, now) returns _
   require days_so_far(changed, zone, requests, today, now) returns _
-  claim days_so_far(promise, zone, requests, today, now)
+  claim days_so_far(current, zone, requests, today, now)
     == days_so_far(changed, zone, requests, today, now)
 
   (a, b) = (
-    days_so_far(promise, zone, requests, today, now),
+    days_so_far(current, zone, requests, today, now),
     days_so_far(changed, zone, requests, today, now),
   )
   prove a.size == b.size

@@ -101,7 +101,7 @@ pub fn catch_up(db: State, edit tx: Tx, viewer: access.Viewer, user_id: Str) {
     }
   }
 
-  today = access.project(db, viewer).promise.date_at(tx.now)
+  today = access.project(db, viewer).original_promise.date_at(tx.now)
   for number, proposal in access.proposals(db, viewer) {
     if proposal.is_waiting(today) {
       add_proposal_notice(edit tx, user_id, viewer.project_id(), number, proposal)
@@ -158,8 +158,12 @@ fn compose(db: State, viewer: access.Viewer, notice: Notice, link: Href) -> (Tex
   project = access.project(db, viewer)
   name = project.name.lines().join(" ")
   paragraphs = match notice.topic {
-    :request =>
-      about_request(db, project.promise, access.request(db, viewer, notice.number), notice.step)
+    :request => about_request(
+      db,
+      project.original_promise,
+      access.request(db, viewer, notice.number),
+      notice.step,
+    )
     :proposal => about_proposal(access.proposal(db, viewer, notice.number), notice.step)
     :stalled_clock =>
       about_stalled_clock(name, access.request(db, viewer, notice.number), notice.step)

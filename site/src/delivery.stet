@@ -20,7 +20,7 @@ pub view DeliveryCard(project: Overview, has_years: Bool = false) {
     <p class="date">"{locale.date(@date, :weekday)}, {locale.date(@date)}"</p>
     <dl>
       <div>
-        <dt>"Promised in {working_days(project.promise.working_days)}"</dt>
+        <dt>"Promised in {working_days(project.original_promise.working_days)}"</dt>
         <dd>{short_or_full_date(@timeline.promised, has_years)}</dd>
       </div>
       if project.agreed.more_days > 0 {
@@ -46,16 +46,16 @@ fn short_or_full_date(date: Date, has_year: Bool) -> Text {
 pub fn is_late(project: Overview) -> Bool { project.timeline.today > project.timeline.due }
 
 pub fn progress(project: Overview, has_years: Bool = false) -> Text {
-  Overview { promise, agreed, timeline, .. } = project
-  allowed = promise.working_days + agreed.more_days
+  Overview { original_promise, agreed, timeline, .. } = project
+  allowed = original_promise.working_days + agreed.more_days
   overrun = timeline.days_used - allowed
   if overrun > 0 { return "{working_days(overrun)} late" }
 
   // This is the weekend after it was due.
   if is_late(project) { return "Late" }
   if project.is_delivered { return "On time" }
-  if timeline.today < promise.start {
-    return "Starts {short_or_full_date(promise.start, has_years)}"
+  if timeline.today < original_promise.start {
+    return "Starts {short_or_full_date(original_promise.start, has_years)}"
   }
 
   "Day {timeline.days_used} of {allowed}"

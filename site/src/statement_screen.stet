@@ -80,6 +80,6 @@ view StatementScreen(id: Text) at "/projects/{id}/statement" in Shell {
       }
     }
   </data_table.Table>
-  <CountingRule zone={@project.promise.zone}/>
+  <CountingRule zone={@project.original_promise.zone}/>
   <AgreedChanges proposals={@project.proposals} addresses={@addresses}/>
 }

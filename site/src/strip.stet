@@ -77,7 +77,7 @@ pub view Strip(project: Overview) {
       }
     </div>
     if @days.get(@shown) is some(day) { <DayDetail day={day}/> }
-    <CountingRule zone={project.promise.zone}/>
+    <CountingRule zone={project.original_promise.zone}/>
   </div>
 }
 

@@ -64,7 +64,7 @@ pub view StudioTools(project: Overview) {
   match @tool {
     some(:request) => <NewRequestDialog
       project_id={project.id}
-      zone={project.promise.zone}
+      zone={project.original_promise.zone}
       on.close={@tool = none}
     />
     some(:proposal) => <NewProposalDialog project_id={project.id} on.close={@tool = none}/>
