@@ -5,9 +5,9 @@ import server/members { Members }
 import server/password_reset
 import ./access
 import ./account_mail
+import ./notices
 import ./roles
 import ./state { can_sign_in, database, Name, State }
-import ./turn_mail
 
 pub data Account { id: Text, is_invited: Bool, is_disabled: Bool }
 
@@ -46,7 +46,7 @@ NewContact is backend.Change {
 
     if db.contacts.has((@project_id, user_id)) { return }
     db.add_contact(@project_id, user_id, tx.now)
-    turn_mail.catch_up(db, edit tx, viewer, user_id)
+    notices.catch_up(db, edit tx, viewer, user_id)
   }
 }
 

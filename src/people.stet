@@ -12,11 +12,11 @@ import ./access
 import ./account
 import ./account_mail
 import ./contacts
+import ./notices
 import ./roles
 import ./roles { Role }
 import ./shut_out
 import ./state { database, Name, State }
-import ./turn_mail
 
 // If the role went to whoever joined first, a stranger could take over a new server. If no admin
 // can sign in, a new ADMIN_EMAIL adds another, who can then disable the old ones.
@@ -110,7 +110,7 @@ export mutation set_disabled(
     members.enable(edit tx, id, members.as_staff(staff), database)
     if not was_disabled { return }
     for project_id in db.projects_of(id) {
-      turn_mail.catch_up(db, edit tx, access.viewer(db, User.of_staff(staff), project_id), id)
+      notices.catch_up(db, edit tx, access.viewer(db, User.of_staff(staff), project_id), id)
     }
   }
 }

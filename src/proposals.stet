@@ -9,10 +9,10 @@ import ./days_off { DayOff }
 import ./projects
 import ./promise { Change, DayCount, Promise }
 import ./proposal { Decision, Ending, Proposal }
+import ./proposal_mail
 import ./request { Message }
 import ./stamp { Stamp }
 import ./state { State }
-import ./turn_mail
 import ./words { full_date }
 
 const max_days_off = 30
@@ -44,7 +44,7 @@ export mutation propose(
   terms = checked_terms(wanted, project.current_promise(record.proposals), today)
   proposal = Proposal { terms, reason: wanted.reason, proposed: Stamp(tx, db.names) }
   number = db.proposals.count_under(project_id) + 1
-  turn_mail.queue_proposal(db, edit tx, project_id, number, proposal)
+  proposal_mail.queue_proposal(db, edit tx, project_id, number)
   db.proposals.insert((project_id, number), Private(project_id, proposal))
   number
 }
@@ -159,7 +159,7 @@ fn end(
   }
 
   proposal.ending = Ending { decision, note, stamp: Stamp(tx, db.names) }
-  turn_mail.queue_proposal(db, edit tx, viewer.project_id(), number, proposal)
+  proposal_mail.queue_decision(edit tx, viewer.project_id(), number, proposal)
   db.proposals.put((viewer.project_id(), number), Private(viewer.project_id(), proposal))
 }
 

@@ -8,6 +8,7 @@ import ./agreements
 import ./contacts
 import ./days_off
 import ./downloads
+import ./notices
 import ./overviews
 import ./people
 import ./projects
@@ -17,7 +18,6 @@ import ./reset
 import ./state { database }
 import ./stop_dates
 import ./threads
-import ./turn_mail
 
 pub fn config() -> http.Config {
   http.Config {
@@ -42,7 +42,7 @@ pub fn add(edit router: backend.Router) {
   backend.add_sign_out(edit router, database)
   router.background(() => account_mail.send_links(database))
   router.background(() => stop_dates.keep_dates())
-  router.background(() => turn_mail.send_queued())
+  router.background(() => notices.send_queued())
 }
 
 // Says who sent each request.

@@ -6,9 +6,9 @@ import ../share/turns { Standing }
 import ./access { saved_request }
 import ./backdating
 import ./request { Message, Request, Step }
+import ./stalled_clock_mail
 import ./stamp { Stamp }
 import ./state { NameTable, State }
-import ./turn_mail
 
 type Key = (Text, Int)  // A request's project id and number.
 
@@ -28,7 +28,7 @@ pub fn stop_clocks(staff: Staff, edit db: State, edit tx: Tx, user_id: Str) {
     invariant every done, _ in stranded { _rest.has(done) or has_resumed(old db, db, old tx, done) }
 
     stalled = resumed(request, tx, db.names)
-    turn_mail.queue_stalled_clock(edit tx, key.0, key.1, stalled)
+    stalled_clock_mail.queue(edit tx, key.0, key.1, stalled)
     db.requests.put(key, Private(key.0, stalled))
   }
 }

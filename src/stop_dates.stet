@@ -6,8 +6,8 @@ import ../share/turns { Action, Standing }
 import ./access
 import ./backdating
 import ./requests
+import ./stalled_clock_mail
 import ./state { database, State }
-import ./turn_mail
 
 // Runs until the server stops.
 pub fn keep_dates() {
@@ -52,6 +52,6 @@ pub fn keep_date(edit db: State, edit tx: Tx, project_id: Str, number: Int) {
 
   requests.add_step(edit db, edit tx, viewer, number, action, "", [])
   if action == :miss_date {
-    turn_mail.queue_stalled_clock(edit tx, project_id, number, access.request(db, viewer, number))
+    stalled_clock_mail.queue(edit tx, project_id, number, access.request(db, viewer, number))
   }
 }
