@@ -62,6 +62,7 @@ fn stranded_requests(staff: Staff, db: State, tx: Tx, user_id: Str) -> Map<Key, 
     // These steps can't be backdated either, so then it's left to the studio to resume work.
     record = access.record(db, viewer)
     backdating.check(record, tx.now) catch _ { continue }
+    prove access.may_take_step(db, project_id, tx.now)
     for number, request in record.requests {
       invariant are_saved(db, found)
       invariant every key: Key {
